@@ -1,0 +1,30 @@
+// These tests run the real main on a simulated network and clock.
+import server/scenarios { checkpoint, send_sigterm, udp_connect_to, write_bytes }
+
+with scenarios
+
+fn with_server(scenario: fn()) {
+  scenarios.run(main, settings: ["--listen", "127.0.0.1:8090"], scenario)
+}
+
+// Sends a datagram from the named display, and returns the reply, which is empty if none came.
+fn send(display: Str, request: Str) -> Text {
+  udp_connect_to(display, 8090)
+  write_bytes(display, request, 1s).bytes().utf8_lossy()
+}
+
+test "a request is answered, after datagrams that aren't" {
+  with_server(() => {
+    expect send("bench", "hello") == ""
+    expect send("bench", "ping".pad_end(max_datagram_size + 1)) == ""
+    expect send("bench", "ping".pad_end(max_datagram_size)) == "ok\n"
+  })
+}
+
+test "the server stops at once when it's told to" {
+  with_server(() => {
+    since = checkpoint()
+    send_sigterm()
+    expect since.exit_codes() == [0] and checkpoint().at - since.at < 1000
+  })
+}

@@ -1,0 +1,9 @@
+// Why a request gets no answer. Every stage fails with a Refusal, which the protocol sends as it
+// is.
+
+// A case's name is the `reason` in the reply.
+pub type Reason = bad_request
+
+pub data Refusal { reason: Reason, message: Text }
+
+pub fn Refusal.new(reason: Reason, message: Str) -> Refusal { Refusal { reason, message } }
