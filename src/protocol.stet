@@ -41,6 +41,8 @@ fn refused(refusal: Refusal) -> Message {
   var reply = Message { head: "refused" }
   reply.add("reason", refusal.reason.name)
   reply.add("message", refusal.message)
+  for choice in refusal.choices { reply.add("choice", choice) }
+
   reply
 }
 

@@ -2,8 +2,9 @@
 // is.
 
 // A case's name is the `reason` in the reply.
-pub type Reason = bad_request
+pub type Reason = bad_request | unreadable | ambiguous
 
-pub data Refusal { reason: Reason, message: Text }
+// `choices` has what could be written in place of something ambiguous.
+pub data Refusal { reason: Reason, message: Text, choices: List<Text> = [] }
 
 pub fn Refusal.new(reason: Reason, message: Str) -> Refusal { Refusal { reason, message } }
