@@ -8,7 +8,10 @@ pub type Ratio { pub readonly numerator: Integer, pub readonly denominator: Inte
 pub spec fn Ratio.top(self) -> Int { @numerator.value() }
 pub spec fn Ratio.bottom(self) -> Int { @denominator.value() }
 
-pub spec fn at_most(a: Ratio, b: Ratio) -> Bool { a.top() * b.bottom() <= b.top() * a.bottom() }
+pub spec fn at_most(a: Ratio, b: Ratio) -> Bool {
+  opaque
+  a.top() * b.bottom() <= b.top() * a.bottom()
+}
 
 // Whether `ratio` has the value top / bottom.
 pub spec fn is_exactly(ratio: Ratio, top: Int, bottom: Int) -> Bool {
@@ -129,4 +132,24 @@ fn divide_exactly(number: Integer, divisor: Integer) -> Integer {
   division = number.div_rem_floor(divisor) else panic("a common divisor isn't zero")
   if not division.remainder.is_zero() { panic("a common divisor leaves no remainder") }
   division.quotient
+}
+
+pub proof fn order_is_transitive(a: Ratio, b: Ratio, c: Ratio) {
+  about at_most(a, b), at_most(b, c)
+  claim if at_most(a, b) and at_most(b, c) { at_most(a, c) }
+}
+
+pub proof fn sums_keep_order(a: Ratio, b: Ratio, c: Ratio, d: Ratio) {
+  require at_most(a, b), at_most(c, d)
+  claim at_most(a.plus(c), b.plus(d))
+
+  mul_monotonic(a.top() * b.bottom(), b.top() * a.bottom(), c.bottom() * d.bottom())
+  mul_monotonic(c.top() * d.bottom(), d.top() * c.bottom(), a.bottom() * b.bottom())
+}
+
+pub proof fn products_keep_order(a: Ratio, b: Ratio, factor: Ratio) {
+  require at_most(a, b), factor.top() >= 0
+  claim at_most(a.times(factor), b.times(factor))
+
+  mul_monotonic(a.top() * b.bottom(), b.top() * a.bottom(), factor.top() * factor.bottom())
 }
