@@ -1,0 +1,209 @@
+// Splits a quantity into numerals, words and signs.
+import ./refusal { Refusal }
+
+pub type Kind =
+  | numeral(Text)  // in a form that the module numeral reads
+  | word(Text)     // letters, or one of the marks ° ' "
+  | power(Int)
+  | plus
+  | minus
+  | plus_or_minus
+  | slash
+  | times
+  | percent
+  | open
+  | close
+
+pub data Token { kind: Kind, follows_space: Bool }
+
+// Each way to type something is replaced by the one that the scanner knows.
+const spellings: List<(Text, Text)> = [
+  ("+/-", "±"),
+  ("+-", "±"),
+  ("−", "-"),
+  ("–", "-"),
+  ("\u{2044}", "/"),
+  ("·", "."),
+  ("\u{a0}", " "),
+  ("′", "'"),
+  ("’", "'"),
+  ("\u{2033}", "\""),
+  ("”", "\""),
+  ("''", "\""),
+  ("º", "°"),
+  ("℃", "°C"),
+  ("℉", "°F"),
+  ("µ", "u"),
+  ("μ", "u"),
+  ("Δ", " delta "),
+  ("#", " No "),
+  ("⁻¹", "^-1"),
+  ("⁻²", "^-2"),
+  ("⁻³", "^-3"),
+  ("²", "^2"),
+  ("³", "^3"),
+  ("⁴", "^4"),
+]
+
+const fraction_signs: List<(Text, Text)> = [
+  ("½", "1/2"),
+  ("¼", "1/4"),
+  ("¾", "3/4"),
+  ("⅛", "1/8"),
+  ("⅜", "3/8"),
+  ("⅝", "5/8"),
+  ("⅞", "7/8"),
+]
+
+const signs: List<(Text, Kind)> = [
+  ("+", :plus),
+  ("-", :minus),
+  ("±", :plus_or_minus),
+  ("/", :slash),
+  ("*", :times),
+  ("%", :percent),
+  ("(", :open),
+  (")", :close),
+  ("°", :word("°")),
+  ("'", :word("'")),
+  ("\"", :word("\"")),
+]
+
+const digits = ascii_set("0123456789")
+const numeral_bytes = ascii_set("0123456789.,")
+const letters = ascii_set_where(c => c is 'a'..='z' | 'A'..='Z' | '&')
+
+fn respell(written: Str) -> Text {
+  var text: Text = written
+  for (from, to) in spellings { text = text.replace(from, to) }
+
+  for (sign, fraction) in fraction_signs {
+    for digit in 0..10 {
+      text =
+        text.replace("{digit}{sign}", "{digit} {sign}").replace("{sign}{digit}", "{sign} {digit}")
+    }
+
+    text = text.replace(sign, fraction)
+  }
+
+  text
+}
+
+pub fn split(written: Str) -> List<Token> {
+  var scanner = Scanner { text: respell(written) }, tokens = List<Token>()
+  loop {
+    follows_space = not scanner.eat_run(" ").is_empty()
+    if scanner.rest().is_empty() { return tokens }
+    kind = scanner.next()
+    tokens.push(Token { kind, follows_space })
+    if kind is :word(word) and scanner.power_after(word) is some(power) {
+      tokens.push(Token { kind: :power(power), follows_space: false })
+    }
+  }
+}
+
+type Scanner { text: Text, at: Size = 0 }
+
+fn Scanner.rest(self) -> Str { @text[@at..] }
+
+fn Scanner.sees(self, set: AsciiSet, ahead: Size = 0) -> Bool {
+  @text.get(@at + ahead) is some(byte) and set.has(byte)
+}
+
+fn Scanner.eat(edit self, prefix: Str) -> Bool {
+  if not @rest().starts_with(prefix) { return false }
+  @at += prefix.size
+  true
+}
+
+fn Scanner.eat_run(edit self, set: AsciiSet) -> Text {
+  start = @at
+  @at = @text.skip(start, set)
+  @text[start..@at]
+}
+
+fn Scanner.unreadable(self) -> Refusal { Refusal(:unreadable, "can't read \"{@rest()}\"") }
+
+fn Scanner.next(edit self) -> Kind {
+  if @sees(digits) or (@sees(".") and @sees(digits, 1)) { return :numeral(@numeral()) }
+  if @sees(letters) {
+    word = @eat_run(letters)
+
+    // The point in "2 ft.6 in" might end the word or begin the number.
+    if @sees(".") and @sees(digits, 1) and word.lower_ascii() != "no" { fail @unreadable() }
+    _ = @eat(".")
+    return :word(word)
+  }
+
+  for (sign, kind) in signs {
+    if @eat(sign) { return kind }
+  }
+
+  fail @unreadable()
+}
+
+// Reads the exponent of "in^2" or "in2". In "5ft3in", the digit begins a number.
+fn Scanner.power_after(edit self, word: Str) -> Int? {
+  is_bare = letters.has(word[0])
+    and word.lower_ascii() != "no"
+    and @sees(digits)
+    and not @sees(letters, 1)
+    and not @sees(numeral_bytes, 1)
+    and not (@sees("/", 1) and @sees(digits, 2))
+  if not is_bare and not @eat("^") { return none }
+
+  sign = if @eat("-") { -1 } else { 1 }
+  power = u8.of(@eat_run(digits).to_int() else fail @unreadable()) else fail @unreadable()
+  if @sees(".") and not @sees(digits, 1) { @at += 1 }
+  sign * Int(power)
+}
+
+fn Scanner.numeral(edit self) -> Text {
+  if @fraction() is some(fraction) { return fraction }
+  whole = @eat_run(numeral_bytes)
+  end = @at
+
+  // A hyphen joins "1-3/8", but not the deviations "+0-1/64".
+  is_joined = not @eat_run(" ").is_empty() or (whole != "0" and @eat("-"))
+  if is_joined and whole.bytes.all(byte => byte.is_digit()) and @fraction() is some(fraction) {
+    return "{whole} {fraction}"
+  }
+
+  @at = end
+  whole
+}
+
+fn Scanner.fraction(edit self) -> Text? {
+  start = @at
+  if not @eat_run(digits).is_empty()
+      and @eat("/")
+      and not @eat_run(digits).is_empty()
+      and not @sees(numeral_bytes) {
+    return @text[start..@at]
+  }
+
+  @at = start
+  none
+}
+
+// Joins the words of a name such as "imp. gal" or "S.W.G.", taking the longest that `is_name`
+// knows.
+pub fn join_names(tokens: [Token], is_name: fn(Str) -> Bool) -> List<Token> {
+  var joined = List<Token>(), start = 0
+  while start < tokens.size {
+    var token = tokens[start], size = 1, run = ""
+    for index, next in tokens[start..] {
+      :word(word) = next.kind else break
+      run.add(word)
+      if is_name(run) {
+        token.kind = :word(run)
+        size = index + 1
+      }
+    }
+
+    joined.push(token)
+    start += size
+  }
+
+  joined
+}
