@@ -1,0 +1,98 @@
+// What a written name means, which can depend on where and when it was written.
+import ./refusal { Refusal }
+
+pub type Year = Int where 1000 <= it <= 9999
+
+// What isn't known of a drawing rules out no meaning.
+pub data Origin { place: Text? = none, year: Year? = none }
+
+// A tool was made long after the drawing, and not necessarily in the same country.
+pub const tool_origin: Origin = Origin { year: 9999 }
+
+// Reads "UK 1940", "UK" or "1940".
+pub fn Origin.parse(text: Str) -> Origin {
+  bad_origin = Refusal(:bad_request, "an origin is a place, a year or both, as in UK 1940")
+  var origin = Origin {}
+  for word in text.words() {
+    if word.bytes.all(byte => byte.is_letter()) and origin.place is none {
+      origin.place = word.upper_ascii()
+    } else if origin.year is none {
+      origin.year = Year.of(word.to_int() else fail bad_origin) else fail bad_origin
+    } else {
+      fail bad_origin
+    }
+  }
+
+  origin
+}
+
+// A unit that a name stood for in some places and years. With no places, it did so everywhere.
+pub data Meaning { unit: Text, places: List<Text> = [], from: Year? = none, until: Year? = none }
+
+spec fn is_ruled_out(meaning: Meaning, origin: Origin) -> Bool {
+  (origin.place is some(place) and meaning.places.size > 0 and not meaning.places.has(place))
+    or (origin.year is some(year) and meaning.from is some(from) and year < from)
+    or (origin.year is some(year) and meaning.until is some(until) and until < year)
+}
+
+fn Meaning.could_apply(self, origin: Origin) -> Bool {
+  claim result == not is_ruled_out(self, origin)
+
+  if origin.place is some(place) and not @places.is_empty() and not @places.has(place) {
+    return false
+  }
+
+  year = origin.year else return true
+  (@from else year) <= year <= (@until else year)
+}
+
+// Returns the unit that a name with these meanings stands for, or none if that's in doubt.
+pub fn choose(meanings: [Meaning], origin: Origin) -> Text? {
+  // A unit is chosen exactly when the origin leaves it, and rules out every other.
+  claim if result is some(unit) {
+    (any meaning in meanings { not is_ruled_out(meaning, origin) })
+      and every meaning in meanings { meaning.unit == unit or is_ruled_out(meaning, origin) }
+  }
+
+  claim if result is none {
+    every meaning in meanings {
+      is_ruled_out(meaning, origin) or any other in meanings {
+        other.unit != meaning.unit and not is_ruled_out(other, origin)
+      }
+    }
+  }
+
+  first = try meanings.first_where(meaning => meaning.could_apply(origin))
+  if meanings.any(other => other.could_apply(origin) and other.unit != first.unit) { return none }
+  first.unit
+}
+
+// The units to ask about when `choose` can't: those that the origin leaves, or else all of them.
+pub fn candidates(meanings: [Meaning], origin: Origin) -> List<Text> {
+  possible = meanings.filter(meaning => meaning.could_apply(origin))
+  asked = if possible.is_empty() { meanings } else { possible[..] }
+  Set.of(asked.map(meaning => meaning.unit)).keys()
+}
+
+// Names are looked up without their spaces and points, so "imp. gal" is "impgal".
+pub fn key_of(name: Str) -> Text { name.replace(" ", "").replace(".", "") }
+
+pub type Names {
+  as_spelled: Map<Text, List<Meaning>> = Map(),
+  in_capitals: Map<Text, List<Meaning>> = Map(),
+}
+
+pub fn Names.new() -> Names { Names {} }
+
+pub fn Names.add(edit self, name: Str, meaning: Meaning) {
+  key = key_of(name)
+  @as_spelled.get_or_insert(key, []).push(meaning)
+  @in_capitals.get_or_insert(key.upper_ascii(), []).push(meaning)
+}
+
+// Drawings are often lettered in capitals, so "MPA" is found. "mPa" isn't, as it's another unit.
+pub fn Names.meanings(self, key: Str) -> [Meaning] {
+  if @as_spelled.get(key) is some(meanings) { return meanings }
+  if @in_capitals.get(key) is some(meanings) { return meanings }
+  []
+}
