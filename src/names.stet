@@ -80,6 +80,7 @@ pub fn key_of(name: Str) -> Text { name.replace(" ", "").replace(".", "") }
 pub type Names {
   as_spelled: Map<Text, List<Meaning>> = Map(),
   in_capitals: Map<Text, List<Meaning>> = Map(),
+  phrases: Set<Text> = Set(),  // the keys, in capitals, of names that have several words
 }
 
 pub fn Names.new() -> Names { Names {} }
@@ -88,7 +89,18 @@ pub fn Names.add(edit self, name: Str, meaning: Meaning) {
   key = key_of(name)
   @as_spelled.get_or_insert(key, []).push(meaning)
   @in_capitals.get_or_insert(key.upper_ascii(), []).push(meaning)
+  if key != name { @phrases.add(key.upper_ascii()) }
 }
+
+// Whether these words make one name, as "imp gal" and the initials "p s i" do. "lb s" is a product,
+// and not "lbs".
+pub fn Names.is_one_name(self, words: [Text]) -> Bool {
+  key = words.join("")
+  not @meanings(key).is_empty()
+    and (@phrases.has(key.upper_ascii()) or words.all(word => word.char_count() == 1))
+}
+
+pub fn Names.has_spelling(self, name: Str) -> Bool { @as_spelled.has(key_of(name)) }
 
 // Drawings are often lettered in capitals, so "MPA" is found. "mPa" isn't, as it's another unit.
 pub fn Names.meanings(self, key: Str) -> [Meaning] {

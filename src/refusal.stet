@@ -2,7 +2,7 @@
 // is.
 
 // A case's name is the `reason` in the reply.
-pub type Reason = bad_request | unreadable | too_large | ambiguous
+pub type Reason = bad_request | unreadable | too_large | unknown_unit | ambiguous
 
 // `choices` has what could be written in place of something ambiguous.
 pub data Refusal { reason: Reason, message: Text, choices: List<Text> = [] }

@@ -188,15 +188,15 @@ fn Scanner.fraction(edit self) -> Text? {
 
 // Joins the words of a name such as "imp. gal" or "S.W.G.", taking the longest that `is_name`
 // knows.
-pub fn join_names(tokens: [Token], is_name: fn(Str) -> Bool) -> List<Token> {
+pub fn join_names(tokens: [Token], is_name: fn([Text]) -> Bool) -> List<Token> {
   var joined = List<Token>(), start = 0
   while start < tokens.size {
-    var token = tokens[start], size = 1, run = ""
+    var token = tokens[start], size = 1, run = List<Text>()
     for index, next in tokens[start..] {
       :word(word) = next.kind else break
-      run.add(word)
+      run.push(word)
       if is_name(run) {
-        token.kind = :word(run)
+        token.kind = :word(run.join(""))
         size = index + 1
       }
     }

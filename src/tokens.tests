@@ -31,7 +31,7 @@ test "what isn't known is refused" {
 
 test "the longest name is joined" {
   names = ["SWG", "impgal", "imp"]
-  joined = join_names(split("S.W.G. imp. gal h"), name => names.has(name))
+  joined = join_names(split("S.W.G. imp. gal h"), words => names.has(words.join("")))
   expect joined.map(token => token.kind) == [:word("SWG"), :word("impgal"), :word("h")]
 }
 

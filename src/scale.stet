@@ -1,0 +1,63 @@
+// The size and dimension of a unit.
+import ./bounds { Bounds }
+import ./ratio { Ratio }
+
+// An angle has a dimension, so that degrees are never taken for a plain number.
+pub type Base = length | mass | time | temperature | angle | current
+
+// The power of each Base.
+pub data Dimension { powers: [Int; 6] = [0; 6] }
+
+pub fn Dimension.of(base: Base) -> Dimension {
+  var dimension = Dimension {}
+  dimension.powers[Int(base)] = 1
+  dimension
+}
+
+// Writes it as "mass length^-1 time^-2".
+pub fn Dimension.describe(self) -> Text {
+  var parts = List<Text>()
+  for base in Base.all {
+    power = @powers[Int(base)]
+    if power != 0 {
+      parts.push(if power == 1 { base.name } else { "{base.name}^{power}" })
+    }
+  }
+
+  if parts.is_empty() { "a plain number" } else { parts.join(" ") }
+}
+
+// This is `factor` × pi^`pi_power` of the base units. Pi is kept apart so that it cancels exactly,
+// as it does from radians to milliradians.
+pub data Scale { factor: Ratio, pi_power: Int = 0, dimension: Dimension = Dimension {} }
+  where factor.sign() > 0
+
+pub fn Scale.one() -> Scale { Scale { factor: Ratio.of(1) } }
+
+pub fn Scale.times_number(self, number: Ratio) -> Scale {
+  require number.sign() > 0
+
+  Scale { ..self, factor: @factor.times(number).lowest_terms() }
+}
+
+// Multiplies by a power of `other`.
+pub fn Scale.times(self, other: Scale, power: Int) -> Scale {
+  var dimension = @dimension
+  for index, other_power in other.dimension.powers {
+    dimension.powers[index] += other_power * power
+  }
+
+  Scale {
+    factor: @factor.times(other.factor.power(power)).lowest_terms(),
+    pi_power: @pi_power + other.pi_power * power,
+    dimension,
+  }
+}
+
+// How many of `unit` make one of this. Returns none if they measure different things.
+pub fn Scale.in_units_of(self, unit: Scale) -> Bounds? {
+  claim (result is none) == (@dimension != unit.dimension)
+
+  if @dimension != unit.dimension { return none }
+  Bounds.pi_to_the(@pi_power - unit.pi_power).times(@factor.over(unit.factor).lowest_terms())
+}

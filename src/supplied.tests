@@ -1,0 +1,13 @@
+// The tables that come with the server, for other tests.
+import ./tables { Sources, Tables }
+
+const units: [u8] = embed "../tables/units.csv"
+const names: [u8] = embed "../tables/names.csv"
+
+pub fn sources() -> Sources {
+  Sources { units: units.utf8_lossy(), names: names.utf8_lossy() }
+}
+
+pub fn load() -> Tables {
+  tables.load(sources()) catch e { panic("{e.file}: {e.problem}") }
+}

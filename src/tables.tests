@@ -1,0 +1,70 @@
+import ./supplied
+
+fn size_of(tables: Tables, text: Str, origin: Str = "") -> Scale {
+  tables.size(notation.parse_term(tables.tokens(text)), Origin.parse(origin))
+}
+
+test "the supplied units have their published sizes" {
+  tables = supplied.load()
+  for (a, b) in [
+    ("1 statute mile", "1609.344 m"),
+    ("1 U.S. gal", "3785.411784 cc"),
+    ("160 imp. fl. oz.", "4546.09 cc"),
+    ("1 lbf", "4.4482216152605 N"),
+    ("1 long ton", "1016.0469088 kg"),
+    ("1 imp hp", "745.69987158227022 W"),
+    ("1 PS", "735.49875 W"),
+    ("1 mm Hg", "133.322387415 Pa"),
+    ("1 in water", "249.08891 Pa"),
+    ("1 at", "98066.5 Pa"),
+    ("1 kg s", "1 s kg"),
+    ("1 m.p.h.", "0.44704 m/s"),
+    ("60 rpm", "2 pi rad/s"),
+    ("4000000 cmil", "1 pi sq in"),
+  ] {
+    expect size_of(tables, a) == size_of(tables, b)
+  }
+}
+
+test "every unit's own name means it, whatever the origin" {
+  tables = supplied.load()
+  for name, _ in tables.units {
+    [Token { kind: :word(key), .. }] = tables.tokens(name)[..] else panic("{name} isn't one word")
+    expect tables.unit(key, Origin.parse("XX 1000")).name == name
+  }
+}
+
+test "a name with several meanings follows the origin" {
+  tables = supplied.load()
+  expect size_of(tables, "1 gal", "US") == size_of(tables, "231 cu in")
+  expect size_of(tables, "1 GALLS", "UK") == size_of(tables, "1 imp gal")
+  expect size_of(tables, "1 l", "DE 1940") == size_of(tables, "1000.028 cc")
+  expect size_of(tables, "1 ton", "CA") fails Refusal { reason: :ambiguous, .. }
+  expect size_of(tables, "1 mPa") fails Refusal { reason: :unknown_unit, .. }
+}
+
+fn problem_with(sources: Sources) -> Text {
+  _ = load(sources) catch e { return "{e.file}: {e.problem}" }
+  "none"
+}
+
+test "a mistake in a unit is reported with its row" {
+  (row, problem) = each(
+    ("x,2 y,,", "y isn't in the tables"),
+    ("x,0 m,,", "a size can't be zero"),
+    ("x,2 m,m.,", "m. is already a name in units.csv"),
+    (",2 m,,", "a name is missing"),
+  )
+  units = "unit,definition,also,description\nm,[length],,\n{row}"
+  expect problem_with(Sources { ..supplied.sources(), units }) == "units.csv: row 3: {problem}"
+}
+
+test "a mistake in a name is reported with its row" {
+  (row, problem) = each(
+    ("x,y,,,", "y isn't a unit in units.csv"),
+    ("US gal,imp gal,UK,,", "US gal is already a name in units.csv"),
+    ("x,m,,1950,1940", "1940 is before 1950"),
+  )
+  names = "names,unit,places,from,until\n{row}"
+  expect problem_with(Sources { ..supplied.sources(), names }) == "names.csv: row 2: {problem}"
+}
