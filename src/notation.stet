@@ -1,4 +1,5 @@
 // Parses a quantity as a drawing writes it. What its names mean is settled later.
+import ./numeral
 import ./refusal { Refusal }
 import ./tokens { Kind, Token }
 
@@ -10,6 +11,20 @@ pub data Factor { name: Text, power: Int }
 
 // A number and its unit, as in "3 1/2 in".
 pub data Term { numeral: Text, unit: List<Factor> }
+
+// Terms that add up, as in "5 ft 3 1/2 in".
+pub data Amount { is_negative: Bool = false, terms: List<Term> }
+
+// What a drawing says about how far a size may be from its amount.
+pub type Spread =
+  | unstated
+  | maximum
+  | minimum
+  | up_to(Amount)  // The two amounts are the limits.
+  | deviations(Amount, Amount)
+  | percent(Text)
+
+pub data Quantity { amount: Amount, spread: Spread }
 
 pub fn Term.lone_name(self) -> Str? {
   [factor] = @unit[..] else return none
@@ -23,6 +38,80 @@ pub fn parse_term(tokens: [Token]) -> Term {
   parser.expect_end()
   if term.unit.is_empty() { fail missing_unit(term) }
   term
+}
+
+pub fn parse_quantity(tokens: [Token]) -> Quantity {
+  var parser = Parser { tokens: copy tokens }
+  one_limit = parser.take_max_or_min()
+  amount = parser.signed_amount()
+  spread = one_limit else parser.spread(amount)
+  parser.expect_end()
+
+  var quantity = Quantity { amount, spread }
+  for term in quantity.terms() { check_is_no_range(term.numeral) }
+
+  quantity.share_unit()
+  quantity.read_marks_as_angles()
+  quantity
+}
+
+pub fn Quantity.terms(self) -> List<Term> {
+  match @spread {
+    :up_to(other) => @amount.terms + other.terms
+    :deviations(first, second) => @amount.terms + first.terms + second.terms
+    :unstated | :maximum | :minimum | :percent(_) => @amount.terms
+  }
+}
+
+fn Quantity.edit_amounts(edit self, change: fn(edit Amount)) {
+  change(edit @amount)
+  match edit @spread {
+    :up_to(other) => change(edit other)
+    :deviations(first, second) => {
+      change(edit first)
+      change(edit second)
+    }
+    :unstated | :maximum | :minimum | :percent(_) => {}
+  }
+}
+
+// "20/25 lb" is how many drawings write a range. Their large fractions are 32nds, 64ths and so on.
+fn check_is_no_range(written: Str) {
+  (before, after) = written.cut('/')
+  below = after else return
+  if before.has(' ') or before.size < 2 { return }
+  if below.to_u64()?.count_ones() == 1 { return }
+  fail Refusal {
+    reason: :ambiguous,
+    message: "{written} could be a fraction or a range",
+    choices: ["{before} to {below}", "0 {written}"],
+  }
+}
+
+// Gives the unit in "1.250 ± .005 in" to both numbers. That needs there to be just one unit.
+fn Quantity.share_unit(edit self) {
+  terms = @terms()
+  bare = terms.first_where(term => term.unit.is_empty()) else return
+  unit = (terms.first_where(term => not term.unit.is_empty()) else fail missing_unit(bare)).unit
+  if terms.any(term => not term.unit.is_empty() and term.unit != unit) { fail missing_unit(bare) }
+  @edit_amounts(amount => {
+    for edit term in amount.terms { term.unit = unit }
+  })
+}
+
+// Beside degrees, ' and " aren't feet and inches, and min and sec aren't times.
+fn Quantity.read_marks_as_angles(edit self) {
+  if not @terms().any(term => term.is_in(["°", "deg", "degs", "degree", "degrees"])) { return }
+  @edit_amounts(amount => {
+    for edit term in amount.terms {
+      if term.is_in(["'", "min", "mins", "minutes"]) { term.unit[0].name = "arcmin" }
+      if term.is_in(["\"", "sec", "secs", "seconds"]) { term.unit[0].name = "arcsec" }
+    }
+  })
+}
+
+fn Term.is_in(self, names: [Str]) -> Bool {
+  @lone_name() is some(name) and names.has(name.lower_ascii())
 }
 
 fn missing_unit(term: Term) -> Refusal { Refusal(:unreadable, "{term.numeral} needs a unit") }
@@ -53,10 +142,121 @@ fn Parser.sees_name(self, ahead: Size = 0) -> Bool {
   @peek(ahead) is some(:word(word)) and word.lower_ascii() is not "to" | "per"
 }
 
+// Removes a last word such as "max". In "5 min" and "5 ft/min", the last word is a unit.
+fn Parser.take_max_or_min(edit self) -> Spread? {
+  :word(last) = @tokens.last()?.kind else return none
+  follows_unit = match try @tokens.get(@tokens.size - 2)?.kind {
+    :word(word) => word.lower_ascii() != "per"
+    :power(_) | :close => true
+    else => false
+  }
+
+  spread: Spread = match last.lower_ascii() {
+    "max" | "maximum" => :maximum
+    "min" | "minimum" if follows_unit => :minimum
+    else => return none
+  }
+
+  _ = @tokens.pop()
+  spread
+}
+
+fn Parser.spread(edit self, amount: Amount) -> Spread {
+  if @eat(:plus_or_minus) {
+    if @peek(1) == :percent and @peek() is some(:numeral(percent)) {
+      @at += 2
+      return :percent(percent)
+    }
+
+    deviation = @amount()
+    return :deviations(Amount { ..deviation, is_negative: true }, deviation)
+  }
+
+  if @eat_word(["to"]) { return :up_to(@signed_amount()) }
+
+  // ".495/.505" is a pair of limits, where "1/2.5" may be a fraction.
+  if @eat(:slash) {
+    other = @amount()
+    if not amount.is_decimal() or not other.is_decimal() { fail unclear_limits() }
+    return :up_to(other)
+  }
+
+  if not @sees_sign() { return :unstated }
+  is_dash = @sees_dash()
+  first = @signed_amount()
+  if @peek() is not none {
+    _ = @eat(:slash)
+    if not @sees_sign() { fail unclear_limits() }
+    return :deviations(first.or_nothing(), @signed_amount().or_nothing())
+  }
+
+  // "20-25" is a range, where ".500 -.002" may be half of a tolerance.
+  other = Amount { ..first, is_negative: false }
+  if not is_dash or not amount.rises_to(other) { fail unclear_limits() }
+  :up_to(other)
+}
+
+fn unclear_limits() -> Refusal {
+  Refusal(:unreadable, "write limits as \"A to B\", or give both deviations, as in \"A +0 -B\"")
+}
+
+fn Amount.is_decimal(self) -> Bool {
+  @terms[..] is [term] and not @is_negative and (term.numeral.has('.') or term.numeral.has(','))
+}
+
+fn Amount.rises_to(self, other: Amount) -> Bool {
+  [start] = @terms[..] else return false
+  [end] = other.terms[..] else return false
+  not numeral.read(end.numeral).is_at_most(numeral.read(start.numeral))
+}
+
+// The deviation "+0" needs no unit, so it's left with no terms.
+fn Amount.or_nothing(take self) -> Amount {
+  if @terms[..] is [term] and term.unit.is_empty() and numeral.read(term.numeral).sign() == 0 {
+    return Amount { terms: [] }
+  }
+
+  self
+}
+
+fn Parser.sees_sign(self) -> Bool { @peek() is some(:plus | :minus) }
+
+// A dash has a space on both sides or on neither, unlike a minus sign.
+fn Parser.sees_dash(self) -> Bool {
+  @peek() == :minus and @tokens.get(@at + 1)?.follows_space == @tokens[@at].follows_space
+}
+
+fn Parser.signed_amount(edit self) -> Amount {
+  is_negative = not @eat(:plus) and @eat(:minus)
+  Amount { ..@amount(), is_negative }
+}
+
+fn Parser.amount(edit self) -> Amount {
+  var terms: List<Term> = [@term()]
+  while @peek() is some(:numeral(_)) or @eat_dash_before_inches(terms[terms.size - 1]) {
+    terms.push(@term())
+  }
+
+  if terms.size > 1 and terms.first_where(term => term.unit.is_empty()) is some(bare) {
+    fail missing_unit(bare)
+  }
+
+  Amount { terms }
+}
+
+// The dash in 5'-3" only separates feet from inches.
+fn Parser.eat_dash_before_inches(edit self, previous: Term) -> Bool {
+  previous.is_in(["'", "ft"])
+    and @sees_dash()
+    and @peek(2) is some(:word(next))
+    and next.lower_ascii() is "\"" | "in" | "ins"
+    and @eat(:minus)
+}
+
 fn Parser.term(edit self) -> Term {
-  :numeral(numeral) = @peek() else fail Refusal(:unreadable, "a number is missing")
+  :numeral(written) = @peek() else fail Refusal(:unreadable, "a number is missing")
   @at += 1
-  Term { numeral, unit: @unit() }
+  Term { numeral: written, unit: @unit() }
 }
 
 // All that follows a slash is below the line, as drawings mean by "lb/hp hr".

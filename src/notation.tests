@@ -27,3 +27,72 @@ test "a unit's powers are limited" {
   expect term("1 in^8/ft^8") == "1 in^8 ft^-8"
   expect term("1 in^8/ft^9") fails Refusal { reason: :too_large, .. }
 }
+
+fn Amount.outline(self) -> Text {
+  "{if @is_negative { "-" } else { "" }}[{@terms.map(term => term.outline()).join(", ")}]"
+}
+
+fn quantity(text: Str) -> Text {
+  Quantity { amount, spread } = parse_quantity(tokens.split(text))
+  amount.outline() + match spread {
+    :unstated => ""
+    :maximum => " max"
+    :minimum => " min"
+    :up_to(other) => " to {other.outline()}"
+    :deviations(first, second) => " {first.outline()} {second.outline()}"
+    :percent(percent) => " {percent}%"
+  }
+}
+
+test "a tolerance is read in each of its forms" {
+  expect quantity(each("2 ± .1 in", "2 in +/- .1", "2in -.1 +.1in", "2 -.1/+.1 in"))
+    == "[2 in] -[.1 in] [.1 in]"
+  expect quantity("2 in +0-1/64") == "[2 in] [] -[1/64 in]"
+  expect quantity("2 in +3 thou +1 thou") == "[2 in] [3 thou] [1 thou]"
+  expect quantity("90 psi ± 5%") == "[90 psi] 5%"
+  expect quantity(
+    each("1.5 to 2.5 in", "1.5-2.5 in", "1.5 in - 2.5 in", "1.5/2.5 in", "1.5 in/2.5 in")
+  ) == "[1.5 in] to [2.5 in]"
+  expect quantity("-5 TO -3 mm") == "-[5 mm] to -[3 mm]"
+  expect quantity(".01 in MAX.") == "[.01 in] max"
+}
+
+test "min is a limit only after a whole unit" {
+  expect quantity("2 in min") == "[2 in] min"
+  expect quantity("2 min") == "[2 min]"
+  expect quantity(each("2 ft/min", "2 ft per min")) == "[2 ft min^-1]"
+  expect quantity("2 ft/min min") == "[2 ft min^-1] min"
+}
+
+test "marks are feet and inches, except beside degrees" {
+  expect quantity(each(`5'-3 1/2"`, `5' 3½"`, `5'3-1/2"`)) == `[5 ', 3 1/2 "]`
+  expect quantity(`5'-0" +1/4" -0`) == `[5 ', 0 "] [1/4 "] []`
+  expect quantity(`12°30'15"`) == "[12 °, 30 arcmin, 15 arcsec]"
+  expect quantity("12 deg ± 30 min") == "[12 deg] -[30 arcmin] [30 arcmin]"
+}
+
+test "a tolerance that could be read in two ways is refused" {
+  text = each(
+    ".500 -.002 in",
+    ".500-.002 in",
+    "20 -25 lb",
+    "5 ft + 3 in",
+    "1/2.5 in",
+    "5 ft 3 in ± 1/8",
+    "5 ft 3",
+    "1 2 in",
+    "2 ± .1",
+    "2 in ± .1 max",
+    "2 in +.1 -.1 +.1",
+    "2 in ± -1",
+    "max",
+  )
+  expect quantity(text) fails Refusal { reason: :unreadable, .. }
+}
+
+test "a fraction that could be a range is refused" {
+  expect quantity(each("20/25 lb", "90/100 psi")) fails Refusal { reason: :ambiguous, .. }
+  expect quantity("0 20/25 lb") == "[0 20/25 lb]"
+  expect quantity("13/16 in") == "[13/16 in]"
+  expect quantity("2/3 in") == "[2/3 in]"
+}
