@@ -6,10 +6,12 @@ import serving
 import tasks
 import ./message { max_datagram_size }
 import ./protocol
+import ./tables { Sources, Tables }
 
 // Converts quantities from old drawings, for displays that ask over UDP.
 data Options is cli.Cli {
   listen: net.Address,  // where displays send their requests
+  tables: cli.File,     // the folder of tables
 }
 
 data Datagram { sender: net.Peer, bytes: List<u8> }
@@ -23,30 +25,39 @@ fn next_datagram(socket: net.Socket) -> tasks.Next<Datagram> {
   }
 }
 
-fn answer(socket: net.Socket, request: Datagram) {
-  reply = protocol.reply_to(request.bytes) else return
+fn answer(socket: net.Socket, tables: Tables, request: Datagram) {
+  reply = protocol.reply_to(tables, request.bytes) else return
   _ = Udp.reply(socket, request.sender, reply)  // If it's lost, the display asks again.
 }
 
 // Each request has a task of its own, so a panic ends only that one. Returns true if it was
 // canceled, and false if the socket failed.
-fn serve(socket: net.Socket) -> Bool {
+fn serve(socket: net.Socket, tables: Tables) -> Bool {
   tasks.workers<Datagram>(
     limits: tasks.request_limits,
     () => next_datagram(socket),
-    request => answer(socket, request),
+    request => answer(socket, tables, request),
   )
   tasks.is_canceled()
 }
 
+fn read_sources(folder: Path) -> Sources {
+  Sources { units: io.read_text("{folder}/units.csv"), names: io.read_text("{folder}/names.csv") }
+}
+
 fn main() -> u8 {
   options = cli.read<Options>("units") catch e { return cli.report(e) }
+  supplied = tables.load(read_sources(options.tables.path())) catch e {
+    return io.report(2, "units: {e}")
+  }
+
   _serving = serving.begin()
   socket = net.listen_udp(options.listen.host, options.listen.port) catch e {
     return io.report(1, "units: {e}")
   }
 
   Console.line("listening on {options.listen}")
-  was_told_to_stop = tasks.cancel_when(() => serve(socket), () => { _ = Signal.wait_for_term() })
+  was_told_to_stop =
+    tasks.cancel_when(() => serve(socket, supplied), () => { _ = Signal.wait_for_term() })
   if was_told_to_stop { 0 } else { io.report(1, "units: the socket failed") }
 }

@@ -1,10 +1,18 @@
 // These tests run the real main on a simulated network and clock.
+import tasks
 import server/scenarios { checkpoint, send_sigterm, udp_connect_to, write_bytes }
+import ./supplied
 
 with scenarios
 
 fn with_server(scenario: fn()) {
-  scenarios.run(main, settings: ["--listen", "127.0.0.1:8090"], scenario)
+  sources = supplied.sources()
+  scenarios.run(
+    main,
+    settings: ["--listen", "127.0.0.1:8090", "--tables", "tables"],
+    files: [("tables/units.csv", sources.units), ("tables/names.csv", sources.names)],
+    scenario,
+  )
 }
 
 // Sends a datagram from the named display, and returns the reply, which is empty if none came.
@@ -18,6 +26,16 @@ test "a request is answered, after datagrams that aren't" {
     expect send("bench", "hello") == ""
     expect send("bench", "ping".pad_end(max_datagram_size + 1)) == ""
     expect send("bench", "ping".pad_end(max_datagram_size)) == "ok\n"
+  })
+}
+
+test "displays that ask at once each get their own answer" {
+  with_server(() => {
+    replies = simulate(only: [], () => tasks.map_index(3, i => {
+      send("bench-{i}", "convert\nid: {i}\nquantity: {i} ft\ntool: 1 in")
+    }))
+
+    for i, reply in replies { expect reply.starts_with("ok\nid: {i}\nvalue: {12 * i}\n") }
   })
 }
 

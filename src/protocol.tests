@@ -1,4 +1,8 @@
-fn reply(request: Str) -> Text { reply_to(request) else panic("there's no reply") }
+import ./supplied
+
+fn reply(request: Str) -> Text {
+  reply_to(supplied.load(), request) else panic("there's no reply")
+}
 
 test "a reply carries its request's id" {
   expect reply("ping") == "ok\n"
@@ -17,10 +21,31 @@ test "a bad line is refused, with the id wherever that stands" {
 
 test "a field can't be repeated, and has to be UTF-8" {
   expect reply("ping\nid: 1\nid: 2").ends_with("id is given twice\n")
-  expect reply_to(concat(["ping\nid: ", [0xff]]))
+  expect reply_to(supplied.load(), concat(["ping\nid: ", [0xff]]))
     == "refused\nreason: bad_request\nmessage: a line isn't UTF-8\n"
 }
 
 test "only a request gets a reply" {
-  expect reply_to(each("", "\nping", "ok\nid: 1\n", "refused\n", "GET / HTTP/1.1\r\n")) is none
+  expect reply_to(
+    supplied.load(),
+    each("", "\nping", "ok\nid: 1\n", "refused\n", "GET / HTTP/1.1\r\n"),
+  ) is none
+}
+
+test "a refusal lists the choices" {
+  expect reply("convert\nquantity: 1 gal\ntool: 1 l") == """
+    refused
+    reason: ambiguous
+    message: it isn't certain what gal means
+    choice: US gal = US liquid gallon
+    choice: imp gal = imperial gallon
+
+    """
+}
+
+test "a reply that's too large for a datagram is refused whole" {
+  quantity = "{"9".repeat(180)} km^16 ± 1%"
+  tool = ".{"0".repeat(180)}1 um^16"
+  expect reply("convert\nid: 7\nquantity: {quantity}\ntool: {tool}")
+    .starts_with("refused\nid: 7\nreason: too_large\nmessage: the reply")
 }

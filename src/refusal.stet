@@ -2,7 +2,14 @@
 // is.
 
 // A case's name is the `reason` in the reply.
-pub type Reason = bad_request | unreadable | too_large | unknown_unit | ambiguous
+pub type Reason =
+  | bad_request
+  | unreadable
+  | too_large
+  | unknown_unit
+  | ambiguous
+  | wrong_dimension
+  | too_coarse
 
 // `choices` has what could be written in place of something ambiguous.
 pub data Refusal { reason: Reason, message: Text, choices: List<Text> = [] }

@@ -1,5 +1,6 @@
 // The supplied tables, and what they say that a written unit means. README.md has their formats.
 import csv
+import system
 import ./names { Meaning, Names, Origin, Year, key_of }
 import ./notation { Factor, Term }
 import ./numeral
@@ -23,7 +24,7 @@ pub fn Tables.unit(self, name: Str, origin: Origin) -> read Unit {
 
   fail Refusal {
     reason: :ambiguous,
-    message: "the origin doesn't settle what {name} means",
+    message: "it isn't certain what {name} means",
     choices: names.candidates(meanings, origin).map(unit => "{unit} = {@named(unit).description}"),
   }
 }
@@ -52,6 +53,10 @@ fn Tables.size(self, term: Term, origin: Origin) -> Scale {
 pub data Sources { units: Text, names: Text }
 
 pub data BadTable { file: Text, problem: Text }
+
+BadTable is Shown {
+  fn text(self) -> LogLine { system.unquoted_line("{@file}: {@problem}") }
+}
 
 data UnitRow is csv.Csv { unit: Text, definition: Text, also: Text, description: Text }
 data NameRow is csv.Csv { names: Text, unit: Text, places: Text, from: Year?, until: Year? }
@@ -116,6 +121,11 @@ fn Tables.add_meaning(edit self, row: NameRow, fixed_names: Names) {
   places = row.places.words().map(place => place.upper_ascii())
   for name in spellings(row.names) {
     check_is_new(name, fixed_names)
-    @names.add(name, Meaning { unit: row.unit, places, from: row.from, until: row.until })
+    @names.add(name, Meaning {
+      unit: row.unit,
+      places: copy places,
+      from: row.from,
+      until: row.until,
+    })
   }
 }

@@ -1,0 +1,102 @@
+import ./supplied
+
+fn ask(quantity: Str, tool: Str, origin: Str = "") -> Message {
+  var request = Message { head: "convert" }
+  request.add("quantity", quantity)
+  request.add("tool", tool)
+  request.add("origin", origin)
+  answer(supplied.load(), request)
+}
+
+// Writes the answer as "low < value < high".
+fn readings(quantity: Str, tool: Str, origin: Str = "") -> Text {
+  reply = ask(quantity, tool, origin)
+  ["low", "value", "high"].map(name => "{reply.get(name) else "_"}").join(" < ")
+}
+
+fn choices(quantity: Str, tool: Str, origin: Str = "") -> List<Text> {
+  _ = ask(quantity, tool, origin) catch refusal {
+    expect refusal.reason == :ambiguous
+    return refusal.choices.map(choice => "{choice.cut_text(" = ").0}")
+  }
+
+  []
+}
+
+test "a reply has the readings, the exact value and what each name was taken for" {
+  expect ask("1 3/8 ± 1/64 in", "0.01 mm").text() == """
+    ok
+    value: 34.92
+    low: 34.53
+    high: 35.32
+    unit: mm
+    exact: 34.925
+    read: in = inch of 25.4 mm
+
+    """
+  expect ask("1 kp/cm2", "1 lbf per sq in").get("unit") == "lbf/in^2"
+}
+
+test "limits are rounded inward" {
+  expect readings("25 ± 1 mm", "1/64 in") == "61/64 < 63/64 < 1 1/64"
+  expect readings(".505/.495 in", "0.02 mm") == "12.58 < 12.70 < 12.82"
+  expect readings("-1 in ± 10%", "1 mm") == "-27 < -25 < -23"
+  expect readings(`5'-3 1/2" ± 1/8"`, "1 mm") == "1610 < 1613 < 1616"
+  expect readings("20-25 lbf ft", "0.5 Nm") == "27.5 < 30.5 < 33.5"
+}
+
+test "a limit that's exactly on a reading is kept" {
+  expect readings("0.3 ± 0.1 in", "0.01 mm") == "5.08 < 7.62 < 10.16"
+  expect readings("1 ± 0.1 rad", "1 mrad") == "900 < 1000 < 1100"
+  expect readings("12°30' ± 15'", "0.25 deg") == "12.25 < 12.50 < 12.75"
+}
+
+test "a limit that involves pi is rounded inward, and has no exact value" {
+  expect readings("30 ± 1 deg", "0.0001 rad") == "0.5062 < 0.5236 < 0.5410"
+  expect readings("1 rad ± 1°", "0.01 deg") == "56.30 < 57.30 < 58.29"
+  expect ask("30 deg", "0.0001 rad").get("exact") is none
+}
+
+test "the value stays within the limits, even if the nominal size doesn't" {
+  expect readings(".03 in max", "0.1 mm") == "_ < 0.7 < 0.7"
+  expect readings(".01 in min", "0.2 mm") == "0.4 < 0.4 < _"
+  expect readings("1 in -.001 -.003", "0.01 mm") == "25.33 < 25.37 < 25.37"
+  expect readings("1/4 in", "0.1 mm") == "_ < 6.4 < _"
+}
+
+test "a tool that's too coarse gets no limits" {
+  expect ask(".2500 ± .0005 in", "0.1 mm") fails Refusal { reason: :too_coarse, .. }
+}
+
+test "dimensions have to agree, in every part" {
+  expect ask(
+    each("1 sq in", "1 in ± 1 s", "1 ft 3 oz", "1 in to 2 deg", "0 s"),
+    "1 mm",
+  ) fails Refusal { reason: :wrong_dimension, .. }
+}
+
+test "a sum's units have to get smaller" {
+  expect ask(each("1/2 in 1/4 in", "3 in 1 ft"), "1 mm") fails Refusal { reason: :unreadable, .. }
+}
+
+test "a gallon follows the drawing's origin, or is asked about" {
+  expect readings("10 gal/h", "0.1 l/h", "UK 1940") == "_ < 45.5 < _"
+  expect readings("10 gal/h", "0.1 l/h", "US 1940") == "_ < 37.9 < _"
+  expect ask("10 gal", "1 l", "UK").get("read") == "gal = imperial gallon"
+  expect choices("10 gal", "1 l", each("", "1940", "DE")) == ["US gal", "imp gal"]
+  expect choices("10 US gal ± 1 gal", "1 l") == ["US gal", "imp gal"]
+}
+
+test "the drawing's origin says nothing of the tool's gallon" {
+  expect choices("10 gal", "1 gal", "UK") == ["US gal", "imp gal"]
+  expect readings("10 gal", "0.1 US gal", "UK") == "_ < 12.0 < _"
+}
+
+test "a request needs a quantity, and a tool with a step" {
+  expect answer(supplied.load(), Message { head: "convert" }) fails Refusal {
+    reason: :bad_request,
+    ..,
+  }
+
+  expect ask("1 in", each("mm", "0 mm", "-1 mm", "1")) fails Refusal { reason: :unreadable, .. }
+}

@@ -1,0 +1,78 @@
+// Works out a quantity in the units of a tool. Nothing is rounded here.
+import ./bounds { Bounds }
+import ./names { Origin }
+import ./notation { Amount, Quantity }
+import ./numeral
+import ./ratio { Ratio }
+import ./refusal { Refusal }
+import ./scale { Scale }
+import ./tables { Tables }
+import ./tolerance { Tolerance }
+import ./tool { Tool }
+
+pub data Converted {
+  nominal: Bounds,
+  tolerance: Tolerance,
+  notes: List<Text>,  // what each name was taken to mean
+}
+
+type Converter { tables: read Tables, origin: Origin, tool: read Tool }
+
+pub fn convert(tables: Tables, quantity: Quantity, origin: Origin, tool: Tool) -> Converted {
+  converter = Converter { tables, origin, tool }
+  amount = converter.amount(quantity.amount)
+  var nominal = amount
+  tolerance = match quantity.spread {
+    :unstated => Tolerance {}
+    :maximum => Tolerance.maximum(amount)
+    :minimum => Tolerance.minimum(amount)
+    :up_to(written) => {
+      other = converter.amount(written)
+      nominal = amount.plus(other).times(Ratio.of(1, 2))
+      Tolerance.between(amount, other)
+    }
+    :deviations(first, second) =>
+      Tolerance.between(amount.plus(converter.amount(first)), amount.plus(converter.amount(second)))
+    :percent(percent) => {
+      deviation = amount.times(numeral.read(percent).over(Ratio.of(100)))
+      Tolerance.between(amount.plus(deviation.negated()), amount.plus(deviation))
+    }
+  }
+
+  Converted { nominal, tolerance, notes: converter.notes(quantity) }
+}
+
+fn Converter.amount(self, amount: Amount) -> Bounds {
+  var sum = Bounds.exactly(Ratio.of(0)), previous: Bounds? = none
+  for term in amount.terms {
+    unit = @in_tool_units(@tables.scale(term.unit, @origin))
+
+    // "1/2 in 1/4 in" is more likely a width and a thickness than a sum.
+    if previous is some(larger) and larger.low.is_at_most(unit.high) {
+      fail Refusal(:unreadable, "each part of a sum needs a smaller unit than the one before")
+    }
+
+    sum = sum.plus(unit.times(numeral.read(term.numeral)))
+    previous = unit
+  }
+
+  if amount.is_negative { sum.negated() } else { sum }
+}
+
+fn Converter.in_tool_units(self, scale: Scale) -> Bounds {
+  scale.in_units_of(@tool.scale) else fail Refusal(
+    :wrong_dimension,
+    "the drawing has {scale.dimension.describe()}, and the tool {@tool.scale.dimension.describe()}",
+  )
+}
+
+fn Converter.notes(self, quantity: Quantity) -> List<Text> {
+  var notes = List<Text>()
+  for term in quantity.terms() {
+    for factor in term.unit {
+      notes.push_unique("{factor.name} = {@tables.unit(factor.name, @origin).description}")
+    }
+  }
+
+  notes
+}

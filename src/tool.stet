@@ -1,0 +1,32 @@
+// The volunteer's tool, which is written as its smallest step, such as "0.02 mm" or "1/64 in".
+import ./names { tool_origin }
+import ./notation { Factor }
+import ./numeral { Style }
+import ./ratio { Ratio }
+import ./refusal { Refusal }
+import ./scale { Scale }
+import ./tables { Tables }
+
+pub data Tool { step: Ratio, style: Style, unit: List<Factor>, scale: Scale } where step.sign() > 0
+
+pub fn Tool.parse(tables: Tables, text: Str) -> Tool {
+  term = notation.parse_term(tables.tokens(text))
+  step = numeral.read(term.numeral)
+  if step.sign() <= 0 { fail Refusal(:unreadable, "a step can't be zero") }
+  scale = tables.scale(term.unit, tool_origin)
+  Tool { step, style: numeral.style_of(term.numeral), unit: term.unit, scale }
+}
+
+pub fn Tool.show(self, reading: Ratio) -> Text { numeral.write(reading, @style) }
+
+// Writes the unit as it was understood, as in "lbf/in^2".
+pub fn Tool.unit_text(self) -> Text {
+  above = @unit.filter(factor => factor.power >= 0).map(factor => factor_text(factor))
+  below = @unit.filter(factor => factor.power < 0).map(factor => "/{factor_text(factor)}")
+  above.join(" ") + below.join("")
+}
+
+fn factor_text(factor: Factor) -> Text {
+  power = factor.power.abs()
+  if power == 1 { factor.name } else { "{factor.name}^{power}" }
+}
