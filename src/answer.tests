@@ -1,11 +1,15 @@
 import ./supplied
 
+fn request(quantity: Str, tool: Str, origin: Str = "") -> Message {
+  var message = Message { head: "convert" }
+  message.add("quantity", quantity)
+  message.add("tool", tool)
+  message.add("origin", origin)
+  message
+}
+
 fn ask(quantity: Str, tool: Str, origin: Str = "") -> Message {
-  var request = Message { head: "convert" }
-  request.add("quantity", quantity)
-  request.add("tool", tool)
-  request.add("origin", origin)
-  answer(supplied.load(), request)
+  answer(supplied.load(), request(quantity, tool, origin))
 }
 
 // Writes the answer as "low < value < high".
@@ -99,4 +103,52 @@ test "a request needs a quantity, and a tool with a step" {
   }
 
   expect ask("1 in", each("mm", "0 mm", "-1 mm", "1")) fails Refusal { reason: :unreadable, .. }
+}
+
+test "a gauge number is looked up" {
+  tables = supplied.load()
+  for (quantity, inches) in [
+    ("16 S.W.G.", "0.064"),
+    ("000 SWG", "0.372"),
+    ("3/0 swg", "0.372"),
+    ("1/0 AWG", "0.3249"),
+    ("No. 18 B. & S.", "0.0403"),
+    ("20 BWG", "0.035"),
+    ("16 MSG", "0.0598"),
+    ("#30 DRILL", "0.1285"),
+    ("No.40 drill", "0.098"),
+    ("letter F drill", "0.257"),
+    ("Z drill", "0.413"),
+  ] {
+    expect answer(tables, request(quantity, "0.001 in")).get("exact") == inches
+  }
+}
+
+test "a gauge can have a tolerance, but can't be one" {
+  expect readings("16 SWG ± .004 in", "0.01 mm") == "1.53 < 1.63 < 1.72"
+  expect readings("16-18 SWG", ".001 in") == "0.048 < 0.056 < 0.064"
+  expect readings("20 SWG min", "0.1 mm") == "1.0 < 1.0 < _"
+  expect ask(
+    each("16 ± 1 SWG", "16 SWG ± 2", "1 in 16 SWG", "16 SWG/s", "-16 SWG"),
+    "1 mm",
+  ) fails Refusal { reason: :unreadable, .. }
+  expect ask("1 mm", "1 SWG") fails Refusal { reason: :unreadable, .. }
+}
+
+test "a gauge follows the drawing's origin, or is asked about" {
+  expect ask("16 G", "0.01 mm", "UK 1938").get("read") == "G = Imperial Standard Wire Gauge"
+  expect choices("16 GAUGE", "0.01 mm", "US 1942") == ["AWG", "BWG", "MSG"]
+  expect choices("16 gauge", "0.01 mm", "UK") == ["SWG", "BWG"]
+  expect choices("#30", "0.01 mm", "UK 1938") == ["twist drill", "SWG", "AWG", "BWG", "MSG"]
+}
+
+test "a number that only one gauge has doesn't settle which is meant" {
+  expect choices("40 gauge", "0.01 mm", "US 1942") == ["AWG", "BWG", "MSG"]
+}
+
+test "a number that a gauge doesn't have is refused" {
+  expect ask(each("51 SWG", "16.5 SWG", "1/4 drill"), "1 mm") fails Refusal {
+    reason: :unknown_gauge,
+    ..,
+  }
 }

@@ -20,14 +20,14 @@ type Converter { tables: read Tables, origin: Origin, tool: read Tool }
 
 pub fn convert(tables: Tables, quantity: Quantity, origin: Origin, tool: Tool) -> Converted {
   converter = Converter { tables, origin, tool }
-  amount = converter.amount(quantity.amount)
+  amount = converter.size(quantity.amount)
   var nominal = amount
   tolerance = match quantity.spread {
     :unstated => Tolerance {}
     :maximum => Tolerance.maximum(amount)
     :minimum => Tolerance.minimum(amount)
     :up_to(written) => {
-      other = converter.amount(written)
+      other = converter.size(written)
       nominal = amount.plus(other).times(Ratio.of(1, 2))
       Tolerance.between(amount, other)
     }
@@ -40,6 +40,17 @@ pub fn convert(tables: Tables, quantity: Quantity, origin: Origin, tool: Tool) -
   }
 
   Converted { nominal, tolerance, notes: converter.notes(quantity) }
+}
+
+// Only a whole size can be a gauge number. "± 1 SWG" isn't the thickness of 1 SWG.
+fn Converter.size(self, amount: Amount) -> Bounds {
+  if amount.terms[..] is [term]
+      and not amount.is_negative
+      and @tables.gauge_size(term, @origin) is some(size) {
+    return @in_tool_units(size)
+  }
+
+  @amount(amount)
 }
 
 fn Converter.amount(self, amount: Amount) -> Bounds {

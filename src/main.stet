@@ -42,7 +42,11 @@ fn serve(socket: net.Socket, tables: Tables) -> Bool {
 }
 
 fn read_sources(folder: Path) -> Sources {
-  Sources { units: io.read_text("{folder}/units.csv"), names: io.read_text("{folder}/names.csv") }
+  Sources {
+    units: io.read_text("{folder}/units.csv"),
+    names: io.read_text("{folder}/names.csv"),
+    gauges: io.read_text("{folder}/gauges.csv"),
+  }
 }
 
 fn main() -> u8 {

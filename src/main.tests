@@ -10,7 +10,11 @@ fn with_server(scenario: fn()) {
   scenarios.run(
     main,
     settings: ["--listen", "127.0.0.1:8090", "--tables", "tables"],
-    files: [("tables/units.csv", sources.units), ("tables/names.csv", sources.names)],
+    files: [
+      ("tables/units.csv", sources.units),
+      ("tables/names.csv", sources.names),
+      ("tables/gauges.csv", sources.gauges),
+    ],
     scenario,
   )
 }

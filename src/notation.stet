@@ -9,7 +9,7 @@ const max_total_power = 16
 // "lb/sq in" has the factors lb¹ and in⁻².
 pub data Factor { name: Text, power: Int }
 
-// A number and its unit, as in "3 1/2 in".
+// A number and its unit, as in "3 1/2 in". In a gauge, the numeral may be "3/0" or a letter.
 pub data Term { numeral: Text, unit: List<Factor> }
 
 // Terms that add up, as in "5 ft 3 1/2 in".
@@ -254,9 +254,19 @@ fn Parser.eat_dash_before_inches(edit self, previous: Term) -> Bool {
 }
 
 fn Parser.term(edit self) -> Term {
-  :numeral(written) = @peek() else fail Refusal(:unreadable, "a number is missing")
+  is_numbered = @eat_word(["no", "letter"])
+  written = match @peek() {
+    some(:numeral(number)) => number
+    some(:word(letter)) if letter.size == 1 and @sees_name(1) => letter
+    else => fail Refusal(:unreadable, "a number is missing")
+  }
+
   @at += 1
-  Term { numeral: written, unit: @unit() }
+
+  // "No. 30" by itself is a number in some gauge, and the tables say which it could be.
+  var unit = @unit()
+  if is_numbered and unit.is_empty() { unit.push(Factor { name: "No", power: 1 }) }
+  Term { numeral: written, unit }
 }
 
 // All that follows a slash is below the line, as drawings mean by "lb/hp hr".

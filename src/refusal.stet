@@ -7,6 +7,7 @@ pub type Reason =
   | unreadable
   | too_large
   | unknown_unit
+  | unknown_gauge
   | ambiguous
   | wrong_dimension
   | too_coarse

@@ -9,7 +9,10 @@ import ./refusal { Refusal }
 import ./scale { Base, Dimension, Scale }
 import ./tokens { Token }
 
-pub data Unit { name: Text, description: Text, scale: Scale }
+// A gauge isn't proportional to its numbers, so it lists the size of each.
+pub type Definition = scale(Scale) | gauge(Map<Text, Scale>)
+
+pub data Unit { name: Text, description: Text, definition: Definition }
 
 pub type Tables { units: Map<Text, Unit> = Map(), names: Names = Names() }
 
@@ -36,21 +39,37 @@ fn Tables.named(self, unit: Str) -> read Unit {
 pub fn Tables.scale(self, factors: [Factor], origin: Origin) -> Scale {
   var scale = Scale.one()
   for factor in factors {
-    scale = scale.times(@unit(factor.name, origin).scale, factor.power)
+    :scale(base) = @unit(factor.name, origin).definition
+      else fail Refusal(:unreadable, "{factor.name} is a gauge, which only names a whole size")
+    scale = scale.times(base, factor.power)
   }
 
   scale
 }
 
+// Returns none if the term isn't in a gauge.
+pub fn Tables.gauge_size(self, term: Term, origin: Origin) -> Scale? {
+  unit = @unit(try term.lone_name(), origin)
+  :gauge(sizes) = unit.definition else return none
+  sizes.get(gauge_number(term.numeral))
+    else fail Refusal(:unknown_gauge, "{term.numeral} {unit.name} isn't in the tables")
+}
+
+// "000" and "3/0" are the same number, and so are "0" and "1/0".
+fn gauge_number(written: Str) -> Text {
+  if written.bytes.all(byte => byte == '0') { "{written.size}/0" } else { written }
+}
+
 // Takes a whole term as a unit, such as "25.4 mm".
 fn Tables.size(self, term: Term, origin: Origin) -> Scale {
+  if @gauge_size(term, origin) is some(size) { return size }
   number = numeral.read(term.numeral)
   if number.sign() <= 0 { fail Refusal(:unreadable, "a size can't be zero") }
   @scale(term.unit, origin).times_number(number)
 }
 
 // The text of each file.
-pub data Sources { units: Text, names: Text }
+pub data Sources { units: Text, names: Text, gauges: Text }
 
 pub data BadTable { file: Text, problem: Text }
 
@@ -61,11 +80,14 @@ BadTable is Shown {
 data UnitRow is csv.Csv { unit: Text, definition: Text, also: Text, description: Text }
 data NameRow is csv.Csv { names: Text, unit: Text, places: Text, from: Year?, until: Year? }
 
+data GaugeRow is csv.Csv { gauge: Text, number: Text, size: Text }
+
 pub fn load(sources: Sources) -> Tables fails BadTable {
   var tables = Tables {}
   each_row<UnitRow>("units.csv", sources.units, row => tables.add_unit(row))
   fixed_names = copy tables.names
   each_row<NameRow>("names.csv", sources.names, row => tables.add_meaning(row, fixed_names))
+  each_row<GaugeRow>("gauges.csv", sources.gauges, row => tables.add_gauge_size(row))
   tables
 }
 
@@ -94,22 +116,38 @@ fn check_is_new(name: Str, fixed_names: Names) {
 }
 
 fn Tables.add_unit(edit self, row: UnitRow) {
-  scale = @define(row.definition)
+  definition = @define(row.definition)
   for name in [row.unit] + spellings(row.also) {
     check_is_new(name, @names)
     @names.add(name, Meaning { unit: row.unit })
   }
 
-  @units[row.unit] = Unit { name: row.unit, description: row.description, scale }
+  @units[row.unit] = Unit { name: row.unit, description: row.description, definition }
 }
 
-fn Tables.define(self, definition: Str) -> Scale {
-  if definition == "[pi]" { return Scale { ..Scale.one(), pi_power: 1 } }
+fn Tables.define(self, definition: Str) -> Definition {
+  if definition == "[gauge]" { return :gauge(Map()) }
+  if definition == "[pi]" { return :scale(Scale { ..Scale.one(), pi_power: 1 }) }
   if Base.all.first_where(base => definition == "[{base.name}]") is some(base) {
-    return Scale { ..Scale.one(), dimension: Dimension.of(base) }
+    return :scale(Scale { ..Scale.one(), dimension: Dimension.of(base) })
   }
 
-  @size(notation.parse_term(@tokens(definition)), Origin {})
+  :scale(@size_in_cell(definition))
+}
+
+fn Tables.size_in_cell(self, cell: Str) -> Scale {
+  @size(notation.parse_term(@tokens(cell)), Origin {})
+}
+
+fn Tables.add_gauge_size(edit self, row: GaugeRow) {
+  size = @size_in_cell(row.size)
+  if size.dimension != Dimension.of(:length) { fail bad_row("{row.size} isn't a length") }
+  not_a_gauge = bad_row("{row.gauge} isn't a gauge in units.csv")
+  edit unit = @units.get(row.gauge) else fail not_a_gauge
+  :gauge(sizes) = edit unit.definition else fail not_a_gauge
+  number = gauge_number(row.number)
+  if sizes.has(number) { fail bad_row("{row.number} {row.gauge} is listed twice") }
+  sizes[number] = size
 }
 
 fn Tables.add_meaning(edit self, row: NameRow, fixed_names: Names) {

@@ -68,3 +68,25 @@ test "a mistake in a name is reported with its row" {
   names = "names,unit,places,from,until\n{row}"
   expect problem_with(Sources { ..supplied.sources(), names }) == "names.csv: row 2: {problem}"
 }
+
+test "a mistake in a gauge is reported with its row" {
+  (row, problem) = each(
+    ("mm,1,1 in", "mm isn't a gauge in units.csv"),
+    ("SWG,1,1 lb", "1 lb isn't a length"),
+    ("SWG,00,1 in", "00 SWG is listed twice"),
+  )
+  gauges = "gauge,number,size\nSWG,2/0,0.348 in\n{row}"
+  expect problem_with(Sources { ..supplied.sources(), gauges }) == "gauges.csv: row 3: {problem}"
+}
+
+test "each supplied gauge gets thinner at every step, by a third at most" {
+  for _, unit in supplied.load().units {
+    :gauge(by_number) = unit.definition else continue
+    sizes = by_number.values().map(size => size.factor)
+    expect sizes.size > 20
+    for i in 1..sizes.size {
+      expect not sizes[i - 1].is_at_most(sizes[i])
+      expect sizes[i - 1].times(Ratio.of(2, 3)).is_at_most(sizes[i])
+    }
+  }
+}

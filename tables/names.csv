@@ -29,3 +29,14 @@ kt|kts|knot|knots,int knot,US,1954,
 kt|kts|knot|knots,int knot,DE FR IT RU SU JP,,
 Zoll,in,DE,,
 Zoll,Prussian Zoll,DE,,1872
+gauge|gage|ga|Gauge|Gage|Ga|G,SWG,UK GB CA AU NZ,1884,
+gauge|gage|ga|Gauge|Gage|Ga|G,BWG,UK GB AU NZ,,1884
+gauge|gage|ga|Gauge|Gage|Ga|G,AWG,US CA,,
+gauge|gage|ga|Gauge|Gage|Ga|G,BWG,US CA,,
+gauge|gage|ga|Gauge|Gage|Ga|G,MSG,US CA,,
+drill|Drill,twist drill,US UK GB CA AU NZ,,
+No,twist drill,,,
+No,SWG,,,
+No,AWG,,,
+No,BWG,,,
+No,MSG,,,

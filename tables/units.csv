@@ -98,3 +98,8 @@ PS,75 kgf m/s,CV|ch,metric horsepower
 A,[current],amp|amps,ampere
 V,1 W/A,volt|volts,volt
 ohm,1 V/A,ohms,ohm
+SWG,[gauge],swg|IWG,Imperial Standard Wire Gauge
+AWG,[gauge],awg|B & S|B & S gauge|B & S ga,American or Brown & Sharpe gauge
+BWG,[gauge],bwg|Stubs,Birmingham or Stubs iron wire gauge
+MSG,[gauge],msg,Manufacturers' Standard Gauge for sheet steel
+twist drill,[gauge],,number or letter drill
