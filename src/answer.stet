@@ -6,9 +6,10 @@ import ./notation
 import ./numeral
 import ./refusal { Refusal }
 import ./tables { Tables }
+import ./temperature { Kind }
 import ./tool { Tool }
 
-pub fn field_names() -> List<Str> { ["id", "quantity", "origin", "tool"] }
+pub fn field_names() -> List<Str> { ["id", "quantity", "origin", "tool", "kind"] }
 
 pub fn answer(tables: Tables, request: Message) -> Message {
   written = required(request, "quantity")
@@ -17,8 +18,12 @@ pub fn answer(tables: Tables, request: Message) -> Message {
   }
 
   origin = Origin.parse(request.get("origin") else "")
+  kind = request.get("kind").map(name => {
+    Kind.from_name(name) else fail Refusal(:bad_request, "kind is temperature or difference")
+  })
+
   quantity = notation.parse_quantity(tables.tokens(written))
-  converted = convert.convert(tables, quantity, origin, tool)
+  converted = convert.convert(tables, quantity, kind, origin, tool)
   readings = converted.tolerance.on_tool(converted.nominal.middle(), tool.step)
     else fail Refusal(:too_coarse, "no reading of the tool is within the tolerance")
 

@@ -1,20 +1,21 @@
 import ./supplied
 
-fn request(quantity: Str, tool: Str, origin: Str = "") -> Message {
+fn request(quantity: Str, tool: Str, origin: Str = "", kind: Str = "") -> Message {
   var message = Message { head: "convert" }
   message.add("quantity", quantity)
   message.add("tool", tool)
   message.add("origin", origin)
+  if not kind.is_empty() { message.add("kind", kind) }
   message
 }
 
-fn ask(quantity: Str, tool: Str, origin: Str = "") -> Message {
-  answer(supplied.load(), request(quantity, tool, origin))
+fn ask(quantity: Str, tool: Str, origin: Str = "", kind: Str = "") -> Message {
+  answer(supplied.load(), request(quantity, tool, origin, kind))
 }
 
 // Writes the answer as "low < value < high".
-fn readings(quantity: Str, tool: Str, origin: Str = "") -> Text {
-  reply = ask(quantity, tool, origin)
+fn readings(quantity: Str, tool: Str, origin: Str = "", kind: Str = "") -> Text {
+  reply = ask(quantity, tool, origin, kind)
   ["low", "value", "high"].map(name => "{reply.get(name) else "_"}").join(" < ")
 }
 
@@ -152,3 +153,42 @@ test "a number that a gauge doesn't have is refused" {
     ..,
   }
 }
+
+test "a temperature is counted from its zero, and its tolerance isn't" {
+  expect readings("925 ± 10 °F", "1 °C", kind: "temperature") == "491 < 496 < 501"
+  expect readings("212°F +0 -5°C", "1 deg C", kind: "temperature") == "95 < 100 < 100"
+  expect readings("-40 to 100 DEG. C", "1 °F", kind: "temperature") == "-40 < 86 < 212"
+  expect readings("0 °C to 212 °F", "0.1 K", kind: "temperature") == "273.2 < 323.2 < 373.1"
+  expect readings("80 °R max", "1 °C", "DE", "temperature") == "_ < 100 < 100"
+  expect readings("491.67 °R", "1 °C", "US", "temperature") == "_ < 0 < _"
+}
+
+test "a difference is only scaled" {
+  expect readings("90 ± 9 °F", "1 °C", kind: "difference") == "45 < 50 < 55"
+  expect readings(each("90 °F rise ± 9", "Δ90 ± 9°F", "81-99 °F DROP"), "1 °C") == "45 < 50 < 55"
+  expect readings("90 °F rise max", "1 °C") == "_ < 50 < 50"
+}
+
+test "a degree in a compound unit is a difference" {
+  expect ask("1 Btu/lb °F", "1 J/kg K").get("exact") == "4186.8"
+  expect ask("9 °F/min", "1 °C/h").get("exact") == "300"
+}
+
+test "degrees that could be either are asked about" {
+  expect choices(each("50 °F", "50 ± 5 K", "5-9 C"), "1 °C")
+    == ["kind: temperature", "kind: difference"]
+}
+
+test "what's written as a difference can't be called a temperature" {
+  (quantity, tool) = each(
+    ("50 °F rise", "1 °C"),
+    ("9 °F/min", "1 °C/h"),
+    ("1 in", "1 mm"),
+    ("50 °F ± 5%", "1 °C"),
+    ("5 °C 5 °F", "1 °C"),
+    ("50 °F", "1 K m/m"),
+  )
+  expect ask(quantity, tool, kind: "temperature") fails Refusal { reason: :wrong_kind, .. }
+}
+
+expect ask("50 °F", "1 °C", kind: "warm") fails Refusal { reason: :bad_request, .. }

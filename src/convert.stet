@@ -7,6 +7,7 @@ import ./ratio { Ratio }
 import ./refusal { Refusal }
 import ./scale { Scale }
 import ./tables { Tables }
+import ./temperature { Kind }
 import ./tolerance { Tolerance }
 import ./tool { Tool }
 
@@ -16,10 +17,22 @@ pub data Converted {
   notes: List<Text>,  // what each name was taken to mean
 }
 
-type Converter { tables: read Tables, origin: Origin, tool: read Tool }
+type Converter { tables: read Tables, origin: Origin, tool: read Tool, is_temperature: Bool }
 
-pub fn convert(tables: Tables, quantity: Quantity, origin: Origin, tool: Tool) -> Converted {
-  converter = Converter { tables, origin, tool }
+pub fn convert(
+  tables: Tables,
+  quantity: Quantity,
+  kind: Kind?,
+  origin: Origin,
+  tool: Tool,
+) -> Converted {
+  // Nothing is counted from a scale's zero unless the request and the drawing agree that it's a
+  // temperature.
+  claim if kind != :temperature or quantity.is_marked_difference { temperature.offset never called }
+
+  is_in_degrees = quantity.terms().any(term => tables.zero(term, origin) is not none)
+  is_temperature = temperature.is_temperature(kind, is_in_degrees, quantity.is_marked_difference)
+  converter = Converter { tables, origin, tool, is_temperature }
   amount = converter.size(quantity.amount)
   var nominal = amount
   tolerance = match quantity.spread {
@@ -34,6 +47,10 @@ pub fn convert(tables: Tables, quantity: Quantity, origin: Origin, tool: Tool) -
     :deviations(first, second) =>
       Tolerance.between(amount.plus(converter.amount(first)), amount.plus(converter.amount(second)))
     :percent(percent) => {
+      if is_temperature {
+        fail Refusal(:wrong_kind, "a percentage of a temperature depends on its scale")
+      }
+
       deviation = amount.times(numeral.read(percent).over(Ratio.of(100)))
       Tolerance.between(amount.plus(deviation.negated()), amount.plus(deviation))
     }
@@ -42,8 +59,10 @@ pub fn convert(tables: Tables, quantity: Quantity, origin: Origin, tool: Tool) -
   Converted { nominal, tolerance, notes: converter.notes(quantity) }
 }
 
-// Only a whole size can be a gauge number. "± 1 SWG" isn't the thickness of 1 SWG.
+// Converts a nominal size or a limit. Unlike a deviation, it can be a temperature or a gauge
+// number.
 fn Converter.size(self, amount: Amount) -> Bounds {
+  if @is_temperature { return @amount(amount).plus(@offset(amount)) }
   if amount.terms[..] is [term]
       and not amount.is_negative
       and @tables.gauge_size(term, @origin) is some(size) {
@@ -53,7 +72,21 @@ fn Converter.size(self, amount: Amount) -> Bounds {
   @amount(amount)
 }
 
+fn Converter.offset(self, amount: Amount) -> Bounds {
+  not_on_a_scale =
+    Refusal(:wrong_kind, "a temperature needs one scale on the drawing, and one on the tool")
+  [term] = amount.terms[..] else fail not_on_a_scale
+  temperature.offset(
+    @tables.zero(term, @origin) else fail not_on_a_scale,
+    @in_tool_units(@tables.scale(term.unit, @origin)),
+    @tool.zero else fail not_on_a_scale,
+  )
+}
+
 fn Converter.amount(self, amount: Amount) -> Bounds {
+  // Deviations are converted here, and "± 5 °F" is a difference even beside a temperature.
+  claim temperature.offset never called
+
   var sum = Bounds.exactly(Ratio.of(0)), previous: Bounds? = none
   for term in amount.terms {
     unit = @in_tool_units(@tables.scale(term.unit, @origin))

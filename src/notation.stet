@@ -24,7 +24,7 @@ pub type Spread =
   | deviations(Amount, Amount)
   | percent(Text)
 
-pub data Quantity { amount: Amount, spread: Spread }
+pub data Quantity { amount: Amount, spread: Spread, is_marked_difference: Bool }
 
 pub fn Term.lone_name(self) -> Str? {
   [factor] = @unit[..] else return none
@@ -41,18 +41,24 @@ pub fn parse_term(tokens: [Token]) -> Term {
 }
 
 pub fn parse_quantity(tokens: [Token]) -> Quantity {
-  var parser = Parser { tokens: copy tokens }
+  var parser = Parser { tokens: tokens.filter(token => not marks_difference(token)) }
+  is_marked_difference = tokens.any(token => marks_difference(token))
   one_limit = parser.take_max_or_min()
   amount = parser.signed_amount()
   spread = one_limit else parser.spread(amount)
   parser.expect_end()
 
-  var quantity = Quantity { amount, spread }
+  var quantity = Quantity { amount, spread, is_marked_difference }
   for term in quantity.terms() { check_is_no_range(term.numeral) }
 
   quantity.share_unit()
   quantity.read_marks_as_angles()
   quantity
+}
+
+fn marks_difference(token: Token) -> Bool {
+  token.kind is :word(word)
+    and word.lower_ascii() is "rise" | "drop" | "delta" | "diff" | "difference"
 }
 
 pub fn Quantity.terms(self) -> List<Term> {

@@ -33,7 +33,7 @@ fn Amount.outline(self) -> Text {
 }
 
 fn quantity(text: Str) -> Text {
-  Quantity { amount, spread } = parse_quantity(tokens.split(text))
+  Quantity { amount, spread, .. } = parse_quantity(tokens.split(text))
   amount.outline() + match spread {
     :unstated => ""
     :maximum => " max"

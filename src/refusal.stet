@@ -10,6 +10,7 @@ pub type Reason =
   | unknown_gauge
   | ambiguous
   | wrong_dimension
+  | wrong_kind
   | too_coarse
 
 // `choices` has what could be written in place of something ambiguous.

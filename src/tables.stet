@@ -12,7 +12,12 @@ import ./tokens { Token }
 // A gauge isn't proportional to its numbers, so it lists the size of each.
 pub type Definition = scale(Scale) | gauge(Map<Text, Scale>)
 
-pub data Unit { name: Text, description: Text, definition: Definition }
+pub data Unit {
+  name: Text,
+  description: Text,
+  definition: Definition,
+  zero: Ratio?,  // for a temperature scale, how far its zero is above absolute zero
+}
 
 pub type Tables { units: Map<Text, Unit> = Map(), names: Names = Names() }
 
@@ -47,6 +52,12 @@ pub fn Tables.scale(self, factors: [Factor], origin: Origin) -> Scale {
   scale
 }
 
+// Returns none unless the term's unit is a temperature scale by itself. In "Btu/lb °F", a degree is
+// always a difference.
+pub fn Tables.zero(self, term: Term, origin: Origin) -> Ratio? {
+  @unit(try term.lone_name(), origin).zero
+}
+
 // Returns none if the term isn't in a gauge.
 pub fn Tables.gauge_size(self, term: Term, origin: Origin) -> Scale? {
   unit = @unit(try term.lone_name(), origin)
@@ -77,7 +88,7 @@ BadTable is Shown {
   fn text(self) -> LogLine { system.unquoted_line("{@file}: {@problem}") }
 }
 
-data UnitRow is csv.Csv { unit: Text, definition: Text, also: Text, description: Text }
+data UnitRow is csv.Csv { unit: Text, definition: Text, zero: Text?, also: Text, description: Text }
 data NameRow is csv.Csv { names: Text, unit: Text, places: Text, from: Year?, until: Year? }
 
 data GaugeRow is csv.Csv { gauge: Text, number: Text, size: Text }
@@ -117,12 +128,17 @@ fn check_is_new(name: Str, fixed_names: Names) {
 
 fn Tables.add_unit(edit self, row: UnitRow) {
   definition = @define(row.definition)
+  zero = row.zero.map(written => numeral.read(written))
+  measures_temperature =
+    definition is :scale(scale) and scale.dimension == Dimension.of(:temperature)
+  if zero is not none and not measures_temperature { fail bad_row("only a temperature has a zero") }
+
   for name in [row.unit] + spellings(row.also) {
     check_is_new(name, @names)
     @names.add(name, Meaning { unit: row.unit })
   }
 
-  @units[row.unit] = Unit { name: row.unit, description: row.description, definition }
+  @units[row.unit] = Unit { name: row.unit, description: row.description, definition, zero }
 }
 
 fn Tables.define(self, definition: Str) -> Definition {

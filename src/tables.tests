@@ -50,12 +50,13 @@ fn problem_with(sources: Sources) -> Text {
 
 test "a mistake in a unit is reported with its row" {
   (row, problem) = each(
-    ("x,2 y,,", "y isn't in the tables"),
-    ("x,0 m,,", "a size can't be zero"),
-    ("x,2 m,m.,", "m. is already a name in units.csv"),
-    (",2 m,,", "a name is missing"),
+    ("x,2 y,,,", "y isn't in the tables"),
+    ("x,0 m,,,", "a size can't be zero"),
+    ("x,2 m,,m.,", "m. is already a name in units.csv"),
+    (",2 m,,,", "a name is missing"),
+    ("x,2 m,5,,", "only a temperature has a zero"),
   )
-  units = "unit,definition,also,description\nm,[length],,\n{row}"
+  units = "unit,definition,zero,also,description\nm,[length],,,\n{row}"
   expect problem_with(Sources { ..supplied.sources(), units }) == "units.csv: row 3: {problem}"
 }
 

@@ -7,14 +7,21 @@ import ./refusal { Refusal }
 import ./scale { Scale }
 import ./tables { Tables }
 
-pub data Tool { step: Ratio, style: Style, unit: List<Factor>, scale: Scale } where step.sign() > 0
+pub data Tool { step: Ratio, style: Style, unit: List<Factor>, scale: Scale, zero: Ratio? }
+  where step.sign() > 0
 
 pub fn Tool.parse(tables: Tables, text: Str) -> Tool {
   term = notation.parse_term(tables.tokens(text))
   step = numeral.read(term.numeral)
   if step.sign() <= 0 { fail Refusal(:unreadable, "a step can't be zero") }
   scale = tables.scale(term.unit, tool_origin)
-  Tool { step, style: numeral.style_of(term.numeral), unit: term.unit, scale }
+  Tool {
+    step,
+    style: numeral.style_of(term.numeral),
+    unit: term.unit,
+    scale,
+    zero: tables.zero(term, tool_origin),
+  }
 }
 
 pub fn Tool.show(self, reading: Ratio) -> Text { numeral.write(reading, @style) }

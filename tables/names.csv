@@ -27,6 +27,8 @@ kt|kts|knot|knots,old US knot,US,,1954
 kt|kts|knot|knots,int knot,UK GB CA AU NZ,1970,
 kt|kts|knot|knots,int knot,US,1954,
 kt|kts|knot|knots,int knot,DE FR IT RU SU JP,,
+°R|deg R,Rankine,US UK GB CA AU NZ,,
+°R|deg R,Reaumur,DE FR IT RU SU,,
 Zoll,in,DE,,
 Zoll,Prussian Zoll,DE,,1872
 gauge|gage|ga|Gauge|Gage|Ga|G,SWG,UK GB CA AU NZ,1884,
