@@ -192,3 +192,17 @@ test "what's written as a difference can't be called a temperature" {
 }
 
 expect ask("50 °F", "1 °C", kind: "warm") fails Refusal { reason: :bad_request, .. }
+
+test "a mass stands for its weight only where the dimensions need that" {
+  expect readings("100 ± 5 LB./SQ.IN.", "0.01 bar") == "6.56 < 6.89 < 7.23"
+  expect readings("25 tons/sq in min", "1 MPa", "UK") == "387 < 387 < _"
+  expect ask("1 lbf", "1 kg").get("exact") == "0.45359237"
+  expect ask("1 lb", "1 N").text().ends_with("read: a mass as its weight under standard gravity\n")
+  expect not ask("1 lb ft", "1 kg m").text().contains("weight")
+  expect ask(each("1 lb", "1 lb s", "1 J/lb"), "1 Pa") fails Refusal {
+    reason: :wrong_dimension,
+    ..,
+  }
+
+  expect ask("1 m/s^2", "1 s/s") fails Refusal { reason: :wrong_dimension, .. }
+}

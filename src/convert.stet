@@ -1,7 +1,7 @@
 // Works out a quantity in the units of a tool. Nothing is rounded here.
 import ./bounds { Bounds }
-import ./names { Origin }
-import ./notation { Amount, Quantity }
+import ./names { Origin, tool_origin }
+import ./notation { Amount, Quantity, Term }
 import ./numeral
 import ./ratio { Ratio }
 import ./refusal { Refusal }
@@ -78,7 +78,7 @@ fn Converter.offset(self, amount: Amount) -> Bounds {
   [term] = amount.terms[..] else fail not_on_a_scale
   temperature.offset(
     @tables.zero(term, @origin) else fail not_on_a_scale,
-    @in_tool_units(@tables.scale(term.unit, @origin)),
+    @unit(term),
     @tool.zero else fail not_on_a_scale,
   )
 }
@@ -89,7 +89,7 @@ fn Converter.amount(self, amount: Amount) -> Bounds {
 
   var sum = Bounds.exactly(Ratio.of(0)), previous: Bounds? = none
   for term in amount.terms {
-    unit = @in_tool_units(@tables.scale(term.unit, @origin))
+    unit = @unit(term)
 
     // "1/2 in 1/4 in" is more likely a width and a thickness than a sum.
     if previous is some(larger) and larger.low.is_at_most(unit.high) {
@@ -101,6 +101,28 @@ fn Converter.amount(self, amount: Amount) -> Bounds {
   }
 
   if amount.is_negative { sum.negated() } else { sum }
+}
+
+// The size of a term's unit, in the tool's units.
+fn Converter.unit(self, term: Term) -> Bounds {
+  @in_tool_units(@as_weight(term) else @tables.scale(term.unit, @origin))
+}
+
+// "lb/sq in" means pounds-force, and a spring balance shows a force in kg. If the dimensions agree
+// only when the masses on one side or both are weights, returns the term's unit with that much
+// gravity. The dimensions leave just one power of gravity, so there's no choice to make.
+fn Converter.as_weight(self, term: Term) -> Scale? {
+  scale = @tables.scale(term.unit, @origin)
+  if scale.dimension == @tool.scale.dimension { return none }
+  gravity = try @tables.gravity()
+  on_drawing = @tables.mass_power(term.unit, @origin)
+  on_tool = @tables.mass_power(@tool.unit, tool_origin)
+  for power in [on_drawing, -on_tool, on_drawing - on_tool] {
+    weighed = scale.times(gravity, power)
+    if weighed.dimension == @tool.scale.dimension { return weighed }
+  }
+
+  none
 }
 
 fn Converter.in_tool_units(self, scale: Scale) -> Bounds {
@@ -115,6 +137,10 @@ fn Converter.notes(self, quantity: Quantity) -> List<Text> {
   for term in quantity.terms() {
     for factor in term.unit {
       notes.push_unique("{factor.name} = {@tables.unit(factor.name, @origin).description}")
+    }
+
+    if @tables.gauge_size(term, @origin) is none and @as_weight(term) is not none {
+      notes.push_unique("a mass as its weight under standard gravity")
     }
   }
 

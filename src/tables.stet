@@ -52,6 +52,25 @@ pub fn Tables.scale(self, factors: [Factor], origin: Origin) -> Scale {
   scale
 }
 
+// The net power of the masses in a unit, any of which a drawing may write for its weight.
+pub fn Tables.mass_power(self, factors: [Factor], origin: Origin) -> Int {
+  var power = 0
+  for factor in factors {
+    if @unit(factor.name, origin).definition is :scale(scale)
+        and scale.dimension == Dimension.of(:mass) {
+      power += factor.power
+    }
+  }
+
+  power
+}
+
+// Standard gravity, if the tables have it.
+pub fn Tables.gravity(self) -> Scale? {
+  :scale(scale) = (try @units.get("gn")).definition else return none
+  scale
+}
+
 // Returns none unless the term's unit is a temperature scale by itself. In "Btu/lb °F", a degree is
 // always a difference.
 pub fn Tables.zero(self, term: Term, origin: Origin) -> Ratio? {
