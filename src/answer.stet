@@ -5,11 +5,13 @@ import ./names { Origin }
 import ./notation
 import ./numeral
 import ./refusal { Refusal }
+import ./stock { Candidate }
 import ./tables { Tables }
 import ./temperature { Kind }
+import ./tolerance { Tolerance, nearest_reading }
 import ./tool { Tool }
 
-pub fn field_names() -> List<Str> { ["id", "quantity", "origin", "tool", "kind"] }
+pub fn field_names() -> List<Str> { ["id", "quantity", "origin", "tool", "kind", "stock"] }
 
 pub fn answer(tables: Tables, request: Message) -> Message {
   written = required(request, "quantity")
@@ -24,7 +26,8 @@ pub fn answer(tables: Tables, request: Message) -> Message {
 
   quantity = notation.parse_quantity(tables.tokens(written))
   converted = convert.convert(tables, quantity, kind, origin, tool)
-  readings = converted.tolerance.on_tool(converted.nominal.middle(), tool.step)
+  nominal = converted.nominal.middle()
+  readings = converted.tolerance.on_tool(nominal, tool.step)
     else fail Refusal(:too_coarse, "no reading of the tool is within the tolerance")
 
   var reply = Message { head: "ok" }
@@ -33,9 +36,26 @@ pub fn answer(tables: Tables, request: Message) -> Message {
   if readings.limits.high is some(high) { reply.add("high", tool.show(high)) }
   reply.add("unit", tool.unit_text())
   if converted.nominal.exact() is some(exact) { reply.add("exact", numeral.write_exactly(exact)) }
+
+  sizes = stock.candidates(tables, request.get("stock"), tool, nominal)
+  if stock.best(sizes, converted.tolerance) is some(index) {
+    add_stock(edit reply, sizes[index], converted.tolerance, tool)
+  }
+
   for note in converted.notes { reply.add("read", note) }
 
   reply
+}
+
+fn add_stock(edit reply: Message, offer: Candidate, tolerance: Tolerance, tool: Tool) {
+  reply.add("stock", offer.list)
+  reply.add("stock-size", offer.label)
+  reply.add("stock-value", tool.show(nearest_reading(offer.size.middle(), tool.step)))
+
+  // With no tolerance, there's nothing to judge by.
+  if tolerance != Tolerance {} {
+    reply.add("stock-fits", if offer.fits(tolerance) { "yes" } else { "no" })
+  }
 }
 
 fn required(request: Message, name: Str) -> Str {

@@ -28,7 +28,7 @@ fn choices(quantity: Str, tool: Str, origin: Str = "") -> List<Text> {
   []
 }
 
-test "a reply has the readings, the exact value and what each name was taken for" {
+test "a reply has the readings, the exact value, a stock size and what each name was taken for" {
   expect ask("1 3/8 ± 1/64 in", "0.01 mm").text() == """
     ok
     value: 34.92
@@ -36,6 +36,10 @@ test "a reply has the readings, the exact value and what each name was taken for
     high: 35.32
     unit: mm
     exact: 34.925
+    stock: bar
+    stock-size: 1 3/8 in
+    stock-value: 34.92
+    stock-fits: yes
     read: in = inch of 25.4 mm
 
     """
@@ -205,4 +209,36 @@ test "a mass stands for its weight only where the dimensions need that" {
   }
 
   expect ask("1 m/s^2", "1 s/s") fails Refusal { reason: :wrong_dimension, .. }
+}
+
+fn offer(quantity: Str, list: Str, tool: Str = "0.01 mm") -> Text {
+  var message = request(quantity, tool)
+  message.add("stock", list)
+  reply = answer(supplied.load(), message)
+  ["stock-size", "stock-value", "stock-fits"].map(name => "{reply.get(name) else "_"}").join(", ")
+}
+
+test "the nearest stock size is offered, and judged if there's a tolerance" {
+  expect offer("17 SWG", "sheet") == "1.5 mm, 1.50, _"
+  expect offer("17 SWG ± .004 in", "sheet") == "1.5 mm, 1.50, yes"
+  expect offer("17 SWG ± .002 in", "sheet") == "1.5 mm, 1.50, no"
+  expect offer("18 mm", "wire") == "0.041 in, 1.04, _"
+  expect offer("4.5 mm", "sheet", "0.001 in") == "0.125 in, 0.125, _"
+  expect offer("45 mm", "bar") == "40 mm, 40.00, _"
+  expect offer("2000 cmil", "cable", "0.01 sq mm") == "1.0 mm^2, 1.00, _"
+}
+
+test "a size that fits is offered before a nearer one that doesn't" {
+  expect offer("1.52 mm", "sheet") == "1.5 mm, 1.50, _"
+  expect offer("1.52 mm min", "sheet") == "0.063 in, 1.60, yes"
+}
+
+test "a size fits by the drawing's limits, and not by what the tool shows" {
+  expect offer(".0631 to .0632 in", "sheet", "0.0001 in") == "0.063 in, 0.0630, no"
+  expect offer("1.59 to 1.60 mm", "sheet") == "0.063 in, 1.60, no"
+}
+
+test "a list offers only what the tool measures, and has to exist" {
+  expect offer("1 lb", "sheet", "1 g") == "_, _, _"
+  expect offer("1 mm", "cheese") fails Refusal { reason: :bad_request, .. }
 }

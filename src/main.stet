@@ -46,6 +46,7 @@ fn read_sources(folder: Path) -> Sources {
     units: io.read_text("{folder}/units.csv"),
     names: io.read_text("{folder}/names.csv"),
     gauges: io.read_text("{folder}/gauges.csv"),
+    stock: io.read_text("{folder}/stock.csv"),
   }
 }
 

@@ -14,6 +14,7 @@ fn with_server(scenario: fn()) {
       ("tables/units.csv", sources.units),
       ("tables/names.csv", sources.names),
       ("tables/gauges.csv", sources.gauges),
+      ("tables/stock.csv", sources.stock),
     ],
     scenario,
   )

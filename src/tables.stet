@@ -19,7 +19,13 @@ pub data Unit {
   zero: Ratio?,  // for a temperature scale, how far its zero is above absolute zero
 }
 
-pub type Tables { units: Map<Text, Unit> = Map(), names: Names = Names() }
+pub data StockItem { list: Text, label: Text, size: Scale }
+
+pub type Tables {
+  units: Map<Text, Unit> = Map(),
+  names: Names = Names(),
+  pub readonly stock: List<StockItem> = [],
+}
 
 pub fn Tables.tokens(self, text: Str) -> List<Token> {
   tokens.join_names(tokens.split(text), words => @names.is_one_name(words))
@@ -99,7 +105,7 @@ fn Tables.size(self, term: Term, origin: Origin) -> Scale {
 }
 
 // The text of each file.
-pub data Sources { units: Text, names: Text, gauges: Text }
+pub data Sources { units: Text, names: Text, gauges: Text, stock: Text }
 
 pub data BadTable { file: Text, problem: Text }
 
@@ -111,6 +117,7 @@ data UnitRow is csv.Csv { unit: Text, definition: Text, zero: Text?, also: Text,
 data NameRow is csv.Csv { names: Text, unit: Text, places: Text, from: Year?, until: Year? }
 
 data GaugeRow is csv.Csv { gauge: Text, number: Text, size: Text }
+data StockRow is csv.Csv { list: Text, size: Text }
 
 pub fn load(sources: Sources) -> Tables fails BadTable {
   var tables = Tables {}
@@ -118,6 +125,7 @@ pub fn load(sources: Sources) -> Tables fails BadTable {
   fixed_names = copy tables.names
   each_row<NameRow>("names.csv", sources.names, row => tables.add_meaning(row, fixed_names))
   each_row<GaugeRow>("gauges.csv", sources.gauges, row => tables.add_gauge_size(row))
+  each_row<StockRow>("stock.csv", sources.stock, row => tables.add_stock(row))
   tables
 }
 
@@ -201,4 +209,10 @@ fn Tables.add_meaning(edit self, row: NameRow, fixed_names: Names) {
       until: row.until,
     })
   }
+}
+
+fn Tables.add_stock(edit self, row: StockRow) {
+  size = @size_in_cell(row.size)
+  if size.dimension == Dimension.of(:temperature) { fail bad_row("a temperature isn't a size") }
+  @stock.push(StockItem { list: row.list, label: row.size, size })
 }
