@@ -26,7 +26,8 @@ fn next_datagram(socket: net.Socket) -> tasks.Next<Datagram> {
 }
 
 fn answer(socket: net.Socket, tables: Tables, request: Datagram) {
-  reply = protocol.reply_to(tables, request.bytes) else return
+  max_size = protocol.max_reply_size(request.sender.endpoint()?.address, request.bytes.size)
+  reply = protocol.reply_to(tables, request.bytes, max_size) else return
   _ = Udp.reply(socket, request.sender, reply)  // If it's lost, the display asks again.
 }
 

@@ -49,3 +49,19 @@ test "a reply that's too large for a datagram is refused whole" {
   expect reply("convert\nid: 7\nquantity: {quantity}\ntool: {tool}")
     .starts_with("refused\nid: 7\nreason: too_large\nmessage: the reply")
 }
+
+fn reply_from(sender: Str, request: Str) -> Text? {
+  reply_to(supplied.load(), request, max_reply_size(addr.parse(sender), request.size))
+}
+
+test "only a local sender gets a reply that's much larger than its request" {
+  request = "convert\nquantity: 1 in\ntool: 1 mm"
+  expect reply_from(each("127.0.0.1", "192.168.1.9", "::ffff:10.0.0.1", "fe80::1"), request)
+    == reply(request)
+
+  far = each("8.8.8.8", "2606:4700::1111")
+  expect reply_from(far, request)
+    == "refused\nreason: too_large\nmessage: the reply is over 99 bytes\n"
+  expect reply_from(far, request + "\n".repeat(400)) == reply(request)
+  expect reply_from(far, "convert") is none
+}
