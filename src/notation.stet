@@ -100,6 +100,14 @@ fn Quantity.share_unit(edit self) {
   bare = terms.first_where(term => term.unit.is_empty()) else return
   unit = (terms.first_where(term => not term.unit.is_empty()) else fail missing_unit(bare)).unit
   if terms.any(term => not term.unit.is_empty() and term.unit != unit) { fail missing_unit(bare) }
+
+  // "1.250 ± 2 thou" means 1.250 inches, and "25 ± 10 µm" means 25 millimetres.
+  if @spread is :deviations(_, _)
+      and @amount.terms[0].unit.is_empty()
+      and terms.any(term => term.is_in(["thou", "mil", "mils", "um", "micron", "microns"])) {
+    fail missing_unit(bare)
+  }
+
   @edit_amounts(amount => {
     for edit term in amount.terms { term.unit = unit }
   })

@@ -96,3 +96,9 @@ test "a fraction that could be a range is refused" {
   expect quantity("13/16 in") == "[13/16 in]"
   expect quantity("2/3 in") == "[2/3 in]"
 }
+
+test "a size doesn't borrow the fine unit of its tolerance" {
+  expect quantity(each("1.250 ± 2 thou", "25 +10 -0 µm")) fails Refusal { reason: :unreadable, .. }
+  expect quantity("10 thou ± 2") == "[10 thou] -[2 thou] [2 thou]"
+  expect quantity("2-4 thou") == "[2 thou] to [4 thou]"
+}
