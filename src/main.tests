@@ -5,8 +5,7 @@ import ./supplied
 
 with scenarios
 
-fn with_server(scenario: fn()) {
-  sources = supplied.sources()
+fn with_server(sources: Sources, scenario: fn()) {
   scenarios.run(
     main,
     settings: ["--listen", "127.0.0.1:8090", "--tables", "tables"],
@@ -27,7 +26,7 @@ fn send(display: Str, request: Str) -> Text {
 }
 
 test "a request is answered, after datagrams that aren't" {
-  with_server(() => {
+  with_server(supplied.sources(), () => {
     expect send("bench", "hello") == ""
     expect send("bench", "ping".pad_end(max_datagram_size + 1)) == ""
     expect send("bench", "ping".pad_end(max_datagram_size)) == "ok\n"
@@ -35,7 +34,15 @@ test "a request is answered, after datagrams that aren't" {
 }
 
 test "displays that ask at once each get their own answer" {
-  with_server(() => {
+  // Small tables load quickly, which leaves time for many orders of the tasks.
+  sources = Sources {
+    units: "unit,definition,zero,also,description\nin,[length],,,inch\nft,12 in,,,foot",
+    names: "names,unit,places,from,until",
+    gauges: "gauge,number,size",
+    stock: "list,size",
+  }
+
+  with_server(sources, () => {
     replies = simulate(only: [], () => tasks.map_index(3, i => {
       send("bench-{i}", "convert\nid: {i}\nquantity: {i} ft\ntool: 1 in")
     }))
@@ -45,7 +52,7 @@ test "displays that ask at once each get their own answer" {
 }
 
 test "the server stops at once when it's told to" {
-  with_server(() => {
+  with_server(supplied.sources(), () => {
     since = checkpoint()
     send_sigterm()
     expect since.exit_codes() == [0] and checkpoint().at - since.at < 1000

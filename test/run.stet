@@ -1,4 +1,4 @@
-// Checks the built server over a real socket. It starts in an empty folder, with the program's path
+// Checks the built server over real sockets. It starts in an empty folder, with the program's path
 // in PROGRAM and a free port in PORT.
 import exec
 import io
@@ -8,12 +8,49 @@ import tasks
 
 const tables = embed "../tables/"
 
-fn ask(socket: net.Socket, request: Str) -> Text {
+fn connect(port: net.Port) -> net.Socket {
+  :ok(socket) = Udp.connect("127.0.0.1", port) else panic("there's no socket")
+  socket
+}
+
+fn expect_reply(socket: net.Socket, request: Str, start: Str) {
   if Udp.write(socket, request) is not :sent { panic("the request wasn't sent") }
   var reply = List<u8>()
   :ok(_, _) = tasks.limit_waits(10s, () => Udp.receive(socket, edit reply, 65_536))
     else panic("there was no reply")
-  reply.utf8_lossy()
+  if not reply.starts_with(start) {
+    Log.line("{request} got {reply.utf8_lossy()}")
+    panic("a wrong reply")
+  }
+}
+
+fn check_many_displays(port: net.Port) {
+  _ = tasks.map_index(50, display => {
+    socket = connect(port)
+    for round in 0..40 {
+      id = "id: {display}-{round}"
+      expect_reply(
+        socket,
+        "convert\n{id}\nquantity: 1 3/8 ± 1/64 in\ntool: 0.01 mm",
+        "ok\n{id}\nvalue: 34.92\nlow: 34.53\nhigh: 35.32\n",
+      )
+    }
+  })
+}
+
+// Each of these fills its fields and its datagram, and the tool has the most powers of pi it can.
+fn check_largest_requests(port: net.Port) {
+  socket = connect(port)
+  tool = " mm gon^7/rad^7".pad_start(199, '7')
+  for (quantity, start) in [
+    // This is worked out in full, but its four numbers have over 370 digits each.
+    (" km ± 1%".pad_start(199, '7'), "refused\nreason: too_large\nmessage: the reply is over"),
+    ("1 nmi 1 km 1 m 1 yd 1 shaku 1 dm 1 sun 1 in 1 cm 1 mm 1 thou 1 um ± 1 km", "ok\n"),
+    ("1 {"a ".repeat(99)}", "refused\nreason: too_large\nmessage: a unit's powers"),
+  ] {
+    request = "convert\nquantity: {quantity}\ntool: .{tool}\n"
+    expect_reply(socket, request + "\n".repeat(1232 - request.size), start)
+  }
 }
 
 fn main() {
@@ -26,12 +63,8 @@ fn main() {
     else panic("the server didn't start")
   if Exec.stream(server, :output)?.next() is none { panic("the server didn't start") }
 
-  :ok(socket) = Udp.connect("127.0.0.1", port) else panic("there's no socket")
-  if ask(socket, "ping\nid: 1") != "ok\nid: 1\n" { panic("the ping wasn't answered") }
-  reply = ask(socket, "convert\nquantity: 1 3/8 ± 1/64 in\ntool: 0.01 mm")
-  if not reply.starts_with("ok\nvalue: 34.92\nlow: 34.53\nhigh: 35.32\n") {
-    panic("a wrong answer")
-  }
-
+  expect_reply(connect(port), "ping\nid: 1", "ok\nid: 1\n")
+  check_many_displays(port)
+  check_largest_requests(port)
   if exec.stop(server, :term, 10s) is not :exited(0) { panic("the server didn't stop cleanly") }
 }
