@@ -32,6 +32,13 @@ pub fn Tables.tokens(self, text: Str) -> List<Token> {
 }
 
 pub fn Tables.unit(self, name: Str, origin: Origin) -> read Unit {
+  // There's no fallback for a name that the origin doesn't settle.
+  claim if succeeds {
+    names.choose(@names.meanings(name), origin) is some(unit)
+      and @units.get(unit) is some(found)
+      and identical(result, found)
+  }
+
   meanings = @names.meanings(name)
   if meanings.is_empty() { fail Refusal(:unknown_unit, "{name} isn't in the tables") }
   if names.choose(meanings, origin) is some(unit) { return @named(unit) }

@@ -18,6 +18,13 @@ pub fn is_temperature(stated: Kind?, is_in_degrees: Bool, is_marked_difference: 
     stated == :difference or is_marked_difference
   }
 
+  // A request that's clear isn't refused.
+  claim if stated == :temperature and is_in_degrees and not is_marked_difference { succeeds }
+  claim if stated != :temperature
+      and (stated == :difference or is_marked_difference or not is_in_degrees) {
+    succeeds
+  }
+
   if stated == :temperature {
     if is_marked_difference or not is_in_degrees {
       fail Refusal(:wrong_kind, "the quantity isn't written as a temperature")
