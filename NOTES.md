@@ -8,7 +8,11 @@
   answer would be looser than the drawing.
 - **Is the nearest stock size wanted even when it's out of tolerance and another is within it?** The
   one within tolerance is offered. If there's none, the nearest is, marked as not fitting.
-- **Who supplies the tables?** Whoever starts the server, as a folder of CSV files.
+- **Who supplies the tables?** Whoever starts the server, as a folder of CSV files. The ones here
+  haven't been checked against the standards. They take a British "gauge" after 1884 for SWG, as
+  aircraft drawings do, though the steel trade also had a Birmingham sheet gauge.
+- **Is `lb/sq in` a dimension error?** No. A mass is read as its weight, on the drawing or the tool,
+  when only that makes the dimensions agree, and the reply says so.
 
 ## Rules that must always hold
 
@@ -20,3 +24,28 @@
 5. A temperature difference is never converted as though it were a temperature.
 6. I never get an answer in units that measure something else.
 7. A stock size is never said to fit when it's outside the drawing's tolerance.
+
+## Other rules
+
+- The drawing's origin says nothing about the tool, whose names have their present-day meanings from
+  any country. So a tool can be in `l` or `US gal`, but not in `gal` or `hp`.
+- A name whose listed meanings all belong to other places or years is asked about. In the year that
+  a meaning changed, both apply.
+- A gauge number that only one of the possible gauges has doesn't settle which is meant.
+- A name matches as the tables spell it, or else in capitals. `mPa` isn't `MPa`.
+- A number with no unit is refused, whatever the origin. It can share the unit of its tolerance,
+  unless that's thou or microns.
+- A point is always a decimal point, so a German `1.500 kg` is one and a half. A comma is too, but
+  `1,500` is asked about.
+- `20/25` is asked about, as it may be a range. That goes for any fraction with no whole part, two
+  or more digits above the line, and something other than a power of two below.
+- A lone deviation, as in `.500 -.002 in`, is refused. Both have to be given.
+- Everything after a slash or `per` is below the line.
+- `'` and `"` are feet and inches, except in a quantity that also has degrees of angle. A tool in
+  minutes of angle is written `1 arcmin`.
+- Each part of a sum needs a smaller unit than the one before.
+- A gauge number can be a size or a limit, but not a deviation or a tool's step.
+- A degree in a compound unit is always a difference. A temperature can't have a percent tolerance.
+- The nominal size of a range is its middle, and that of a maximum or a minimum is the limit itself.
+- A value halfway between two readings goes to the even number of steps. Of two stock sizes that are
+  equally near, the first listed is offered.

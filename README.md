@@ -1,3 +1,129 @@
 # Units From Old Drawings
 
-A UDP server that converts quantities from old drawings. So far it only answers `ping`.
+A UDP server that converts a quantity from an old drawing to the units on a volunteer's tool. It
+rounds the limits inward, so they're never looser than the drawing's, and names the nearest stock
+size. When a name could mean two things, it asks.
+
+    stet build
+    tmp/main --listen 127.0.0.1:7400 --tables tables
+
+Then, from another bash shell:
+
+    exec 3<>/dev/udp/127.0.0.1/7400
+    ask() { cat <<< "$1" >&3; timeout 2 dd bs=1232 count=1 status=none <&3; }
+    ask 'convert
+    quantity: 16 G ± .004 in
+    origin: UK 1938
+    tool: 0.01 mm
+    stock: sheet'
+
+The reply is:
+
+    ok
+    value: 1.63
+    low: 1.53
+    high: 1.72
+    unit: mm
+    exact: 1.6256
+    stock: sheet
+    stock-size: 16 SWG
+    stock-value: 1.63
+    stock-fits: yes
+    read: G = Imperial Standard Wire Gauge
+    read: in = inch of 25.4 mm
+
+With `origin: US 1942`, it's:
+
+    refused
+    reason: ambiguous
+    message: it isn't certain what G means
+    choice: AWG = American or Brown & Sharpe gauge
+    choice: BWG = Birmingham or Stubs iron wire gauge
+    choice: MSG = Manufacturers' Standard Gauge for sheet steel
+
+**The files in tables/ are a starting set, written without the standards at hand.** Check them
+against the museum's own references, and put the workshop's real stock in stock.csv.
+
+## The protocol
+
+A request is one datagram of UTF-8, and so is its reply. The first line is `convert`, or `ping` to
+get just `ok`. Each later line is `name: value`. The server keeps nothing between requests, so if no
+reply comes, send the request again.
+
+| In a request | |
+|-|-|
+| `quantity` | As the drawing has it. Required. |
+| `tool` | The tool's smallest step, such as `0.02 mm`, `1/64 in` or `5 psi`. Required. |
+| `origin` | The drawing's place, year or both, as in `UK 1938`. |
+| `kind` | `temperature` or `difference`, for a quantity in degrees. |
+| `stock` | The stock list to search. Without it, all are searched. |
+| `id` | Anything. The reply repeats it. |
+
+| In an `ok` | |
+|-|-|
+| `value` | The tool's reading that's nearest the nominal size and within the limits. It's a decimal or a fraction, as the step was. |
+| `low`, `high` | The lowest and highest readings within the tolerance. Each is there only if the drawing has that limit. |
+| `unit` | The tool's unit. |
+| `exact` | The nominal size before rounding, unless pi makes that irrational. |
+| `stock`, `stock-size`, `stock-value` | The stock size's list, its name, and its nearest reading on the tool. They're left out if no stock has the tool's dimension. |
+| `stock-fits` | `yes` or `no`, if the drawing has a limit. |
+| `read` | What a name on the drawing was taken to mean. There's one for each, and a display should show them. |
+
+A `refused` has a `reason`, a `message` for a person, and sometimes `choice` lines that say what
+could be written instead. The reasons are `bad_request`, `unreadable`, `too_large`, `unknown_unit`,
+`unknown_gauge`, `ambiguous`, `wrong_dimension`, `wrong_kind` and `too_coarse`, which means that no
+reading of the tool is within the tolerance.
+
+A datagram can have 1,232 bytes and a value 200, and a unit's powers can add up to 16. A longer
+datagram, or one that isn't a request, gets no reply. A sender outside the loopback, private and
+link-local networks gets at most three times the bytes that it sent, so it should pad its request
+with blank lines.
+
+## Quantities
+
+| | |
+|-|-|
+| Numbers | `.375 in`, `12,5 mm`, `1 3/8 in`, `1-3/8"`, `1⅜ in` |
+| Sums | `5'-3 1/2"`, `2 lb 4 oz`, `12°30'` |
+| Compound units | `90 LB./SQ.IN.`, `10 kg/cm²`, `25 ft-lb`, `.5 lb/hp hr`, `12 gal per hr` |
+| Gauges | `16 S.W.G.`, `3/0 AWG`, `No. 30 drill`, `F drill` |
+| Tolerances | `1.250 ± .005 in`, `25 mm +0,1 -0`, `90 psi +/- 5%`, `.010 in max`, `20 SWG min` |
+| Limits | `.495/.505 in`, `20-25 lb ft`, `-40 to 70 °C` |
+| Differences | `40 °F rise`, `40 °F drop`, `Δ40 °F` |
+
+## Tables
+
+The server reads four CSV files when it starts, and exits with 2 if it finds a mistake in them.
+
+- **units.csv** defines each unit by the rows above it, or as `[length]`, `[mass]`, `[time]`,
+  `[temperature]`, `[angle]`, `[current]`, `[pi]` or `[gauge]`. `also` has other spellings, with `|`
+  between them. `zero` is how far a temperature scale's zero is above absolute zero, in its own
+  degrees. The program relies on the names `arcmin`, `arcsec` and `gn`, which is standard gravity.
+- **names.csv** has a row for each meaning of a name that depends on the origin, with the places and
+  years in which it applied. An empty cell means all of them.
+- **gauges.csv** has the size of each number in each gauge.
+- **stock.csv** has the sizes in each stock list.
+
+## What's proved, and what's tested
+
+Proved, for all inputs:
+
+- Given the tolerance in the tool's units, the rounded limits allow nothing that it doesn't, and
+  lose no reading that it allows. The value is a reading within them. A limit that involves pi is
+  taken from its inner bound.
+- Fractions are added, multiplied, divided and compared exactly.
+- A name gets a unit only if the origin rules out all its other listed meanings.
+- The step that adds a scale's zero never runs unless the request says `kind: temperature` and the
+  quantity wasn't parsed as a rise or a drop.
+- One unit's size is expressed in another's only if their dimensions are equal.
+- Among the stock sizes that were found, the one chosen is the nearest that fits, or the nearest if
+  none does. One that's judged to fit is within the tolerance.
+
+Checked on every call: that reducing a fraction to its lowest terms leaves no remainder.
+
+Only tested: reading the notation and the tables, working out each unit's size and dimension,
+reading a mass as a weight, the bounds on pi, and building the tolerance from those, including that
+a temperature's ± is a difference. So are that the value is the nearest reading, finding the stock
+sizes and their distances, and writing the reply. Whole replies for lengths and temperatures are
+compared with a separate model, on generated requests. Of the tables' contents, only samples are
+tested.
