@@ -54,10 +54,10 @@ pub proof fn arithmetic_keeps_the_number(a: Bounds, x: Ratio, b: Bounds, y: Rati
   claim a.plus(b).holds(x.plus(y))
   claim if y.top() >= 0 { a.times(y).holds(x.times(y)) }
 
-  sums_keep_order(a.low, x, b.low, y)
-  sums_keep_order(x, a.high, y, b.high)
+  sums_keep_order(a.low, x, b.low, y)    // The number stays above the low bound,
+  sums_keep_order(x, a.high, y, b.high)  // and below the high one.
   if y.top() >= 0 {
     products_keep_order(a.low, x, y)
-    products_keep_order(x, a.high, y)
+    products_keep_order(x, a.high, y)  // The same goes for a product.
   }
 }

@@ -84,7 +84,6 @@ fn round_up(size: Ratio, step: Ratio) -> Ratio {
     }
   } by {
     scaling_keeps_order(other.top() / step.top(), count.value(), step.top() * size.bottom())
-    scaling_keeps_order(count.value(), other.top() / step.top(), step.top())
   }
 
   reading(count, step)
@@ -106,7 +105,6 @@ fn round_down(size: Ratio, step: Ratio) -> Ratio {
     }
   } by {
     scaling_keeps_order(count.value(), other.top() / step.top(), step.top() * size.bottom())
-    scaling_keeps_order(count.value(), other.top() / step.top(), step.top())
   }
 
   reading(count, step)
