@@ -242,3 +242,22 @@ test "a list offers only what the tool measures, and has to exist" {
   expect offer("1 lb", "sheet", "1 g") == "_, _, _"
   expect offer("1 mm", "cheese") fails Refusal { reason: :bad_request, .. }
 }
+
+test "a dash joins the parts of one size" {
+  (quantity, tool, expected) = each(
+    ("12°-30'", "0.1 deg", "_ < 12.5 < _"),
+    ("45°-30'", "0.1 deg", "_ < 45.5 < _"),
+    ("12 deg - 30 min", "0.1 deg", "_ < 12.5 < _"),
+    (`45°-30'-36"`, "0.01 deg", "_ < 45.51 < _"),
+    ("12°-30' ± 0°-15'", "0.1 deg", "12.3 < 12.5 < 12.7"),
+    ("5 ft-6 inches", "1 mm", "_ < 1676 < _"),
+    ("5 FEET-6 IN", "1 mm", "_ < 1676 < _"),
+    ("2 lb-4 oz", "1 g", "_ < 1021 < _"),
+  )
+  expect readings(quantity, tool) == expected
+}
+
+test "a size with a dash in it is exact" {
+  expect ask(each("5 ft-6 inches", "5 FEET-6 IN"), "1 mm").get("exact") == "1676.4"
+  expect ask("2 lb-4 oz", "1 g").get("exact") == "1020.5828325"
+}
