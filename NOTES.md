@@ -24,6 +24,7 @@
 5. A temperature difference is never converted as though it were a temperature.
 6. I never get an answer in units that measure something else.
 7. A stock size is never said to fit when it's outside the drawing's tolerance.
+8. A sum that I write with a dash gets the same reply as it does without the dash.
 
 ## Other rules
 
@@ -39,7 +40,12 @@
   `1,500` is asked about.
 - `20/25` is asked about, as it may be a range. That goes for any fraction with no whole part, two
   or more digits above the line, and something other than a power of two below.
-- A lone deviation, as in `.500 -.002 in`, is refused. Both have to be given.
+- A lone deviation, as in `.500 -.002 in`, is refused. Both have to be given. So `45°-30'+15'` is
+  refused too, since its dash makes a sum.
+- What looks like two limits with a dash between them, where the second is a sum with its own dash,
+  is refused and not read as two deviations. That's when the second begins at least as high as the
+  first (`12° - 13°-30'`), or both are sums that begin in one unit and the second doesn't begin with
+  0 (`13°30' - 12°-30'`).
 - Everything after a slash or `per` is below the line.
 - `'` and `"` are feet and inches, except in a quantity that also has degrees of angle. A tool in
   minutes of angle is written `1 arcmin`.

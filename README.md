@@ -84,12 +84,17 @@ with blank lines.
 | | |
 |-|-|
 | Numbers | `.375 in`, `12,5 mm`, `1 3/8 in`, `1-3/8"`, `1⅜ in` |
-| Sums | `5'-3 1/2"`, `2 lb 4 oz`, `12°30'` |
+| Sums | `5'-3 1/2"`, `2 lb 4 oz`, `2 lb-4 oz`, `12°30'`, `12°-30'` |
 | Compound units | `90 LB./SQ.IN.`, `10 kg/cm²`, `25 ft-lb`, `.5 lb/hp hr`, `12 gal per hr` |
 | Gauges | `16 S.W.G.`, `3/0 AWG`, `No. 30 drill`, `F drill` |
 | Tolerances | `1.250 ± .005 in`, `25 mm +0,1 -0`, `90 psi +/- 5%`, `.010 in max`, `20 SWG min` |
 | Limits | `.495/.505 in`, `20-25 lb ft`, `-40 to 70 °C` |
 | Differences | `40 °F rise`, `40 °F drop`, `Δ40 °F` |
+
+A dash has a space on both sides or on neither. It joins feet and inches, pounds and ounces, and
+degrees, minutes and seconds of angle into one sum, however they're spelled. Such a sum can be the
+size, follow `±`, or be either end of `to`. After a deviation's own `+` or `-`, a dash joins only
+feet and inches, so `45° +0°-30'` has two deviations.
 
 ## Tables
 
@@ -99,6 +104,7 @@ The server reads four CSV files when it starts, and exits with 2 if it finds a m
   `[temperature]`, `[angle]`, `[current]`, `[pi]` or `[gauge]`. `also` has other spellings, with `|`
   between them. `zero` is how far a temperature scale's zero is above absolute zero, in its own
   degrees. The program relies on the names `arcmin`, `arcsec` and `gn`, which is standard gravity.
+  It finds the other units that a dash joins by the names `ft`, `in`, `lb`, `oz` and `deg`.
 - **names.csv** has a row for each meaning of a name that depends on the origin, with the places and
   years in which it applied. An empty cell means all of them.
 - **gauges.csv** has the size of each number in each gauge.

@@ -1,5 +1,6 @@
 // Answers the request `convert`.
 import ./convert
+import ./glossary { Glossary }
 import ./message { Message }
 import ./names { Origin }
 import ./notation
@@ -24,7 +25,7 @@ pub fn answer(tables: Tables, request: Message) -> Message {
     Kind.from_name(name) else fail Refusal(:bad_request, "kind is temperature or difference")
   })
 
-  quantity = notation.parse_quantity(tables.tokens(written))
+  quantity = notation.parse_quantity(tables.tokens(written), Glossary { tables, origin })
   converted = convert.convert(tables, quantity, kind, origin, tool)
   nominal = converted.nominal.middle()
   readings = converted.tolerance.on_tool(nominal, tool.step)

@@ -261,3 +261,38 @@ test "a size with a dash in it is exact" {
   expect ask(each("5 ft-6 inches", "5 FEET-6 IN"), "1 mm").get("exact") == "1676.4"
   expect ask("2 lb-4 oz", "1 g").get("exact") == "1020.5828325"
 }
+
+test "after a deviation's sign, a dash joins only feet and inches" {
+  (quantity, tool, expected) = each(
+    ("45° +0°-30'", "0.1 deg", "44.5 < 45.0 < 45.0"),
+    ("45° -1°-30'", "0.1 deg", "44.0 < 44.5 < 44.5"),
+    ("45°-1°-30'", "0.1 deg", "44.0 < 44.5 < 44.5"),
+    ("45°-30' +1°-30'", "0.1 deg", "45.0 < 45.5 < 46.5"),
+    ("45°-30'-0°-30'", "0.1 deg", "45.0 < 45.5 < 45.5"),
+    (`45° +3'-36"`, "0.01 deg", "44.99 < 45.00 < 45.05"),
+    ("2 lb-4 oz +1 lb-4 oz", "1 oz", "32 < 36 < 52"),
+    ("10 ft +1 foot-6 inches -1'-1\"", "1 in", "107 < 120 < 138"),
+  )
+  expect readings(quantity, tool) == expected
+}
+
+test "minutes and seconds are joined if there are degrees anywhere" {
+  expect readings(each("30 min-36 sec to 1°", "1° to 30'-36 sec"), "0.001 deg")
+    == "0.510 < 0.755 < 1.000"
+}
+
+test "a doubtful name in a sum with a dash is asked about" {
+  expect choices("5 ft-6 Zoll", "1 mm", "DE") == ["in", "Prussian Zoll"]
+}
+
+test "the parts of a sum aren't taken for deviations" {
+  (quantity, tool) = each(
+    ("12°-30' - 13°-30'", "0.1 deg"),
+    ("13°-30'-12°-30'", "0.1 deg"),
+    ("0°-30' - 0°-45'", "0.1 deg"),
+    ("12° - 13°-30'", "0.1 deg"),
+    ("12°-30' +15'", "0.1 deg"),
+    ("8 oz - 1 lb-4 oz", "1 g"),
+  )
+  expect ask(quantity, tool) fails Refusal { reason: :unreadable, .. }
+}

@@ -1,10 +1,14 @@
 // Parses a quantity as a drawing writes it. What its names mean is settled later.
+import ./glossary { Glossary, Sum }
 import ./numeral
 import ./refusal { Refusal }
 import ./tokens { Kind, Token }
 
 // With this limit on the sum of a unit's powers, no fraction gets large enough to be slow.
 const max_total_power = 16
+
+// After a deviation's own sign, a dash joins only these sums. "+0°-30'" is two deviations.
+const joined_in_deviations: List<Sum> = [:length]
 
 // "lb/sq in" has the factors lb¹ and in⁻².
 pub data Factor { name: Text, power: Int }
@@ -33,26 +37,27 @@ pub fn Term.lone_name(self) -> Str? {
 
 // Parses one number and its unit, such as a tool's resolution.
 pub fn parse_term(tokens: [Token]) -> Term {
-  var parser = Parser { tokens: copy tokens }
+  var parser = Parser { tokens }
   term = parser.term()
   parser.expect_end()
   if term.unit.is_empty() { fail missing_unit(term) }
   term
 }
 
-pub fn parse_quantity(tokens: [Token]) -> Quantity {
-  var parser = Parser { tokens: tokens.filter(token => not marks_difference(token)) }
+pub fn parse_quantity(tokens: [Token], glossary: Glossary) -> Quantity {
+  unmarked = tokens.filter(token => not marks_difference(token))
+  var parser = Parser { tokens: unmarked }
   is_marked_difference = tokens.any(token => marks_difference(token))
   one_limit = parser.take_max_or_min()
-  amount = parser.signed_amount()
-  spread = one_limit else parser.spread(amount)
+  parser.has_degrees = parser.sees_degrees()
+  amount = parser.signed_amount(glossary, Sum.all)
+  spread = one_limit else parser.spread(glossary, amount)
   parser.expect_end()
 
   var quantity = Quantity { amount, spread, is_marked_difference }
   for term in quantity.terms() { check_is_no_range(term.numeral) }
 
   quantity.share_unit()
-  quantity.read_marks_as_angles()
   quantity
 }
 
@@ -114,14 +119,9 @@ fn Quantity.share_unit(edit self) {
 }
 
 // Beside degrees, ' and " aren't feet and inches, and min and sec aren't times.
-fn Quantity.read_marks_as_angles(edit self) {
-  if not @terms().any(term => term.is_in(["°", "deg", "degs", "degree", "degrees"])) { return }
-  @edit_amounts(amount => {
-    for edit term in amount.terms {
-      if term.is_in(["'", "min", "mins", "minutes"]) { term.unit[0].name = "arcmin" }
-      if term.is_in(["\"", "sec", "secs", "seconds"]) { term.unit[0].name = "arcsec" }
-    }
-  })
+fn Term.read_mark_as_angle(edit self) {
+  if @is_in(["'", "min", "mins", "minutes"]) { @unit[0].name = "arcmin" }
+  if @is_in(["\"", "sec", "secs", "seconds"]) { @unit[0].name = "arcsec" }
 }
 
 fn Term.is_in(self, names: [Str]) -> Bool {
@@ -130,7 +130,7 @@ fn Term.is_in(self, names: [Str]) -> Bool {
 
 fn missing_unit(term: Term) -> Refusal { Refusal(:unreadable, "{term.numeral} needs a unit") }
 
-type Parser { tokens: List<Token>, at: Size = 0 }
+type Parser { tokens: [Token], at: Size = 0, has_degrees: Bool = false }
 
 fn Parser.peek(self, ahead: Size = 0) -> Kind? { @tokens.get(@at + ahead)?.kind }
 
@@ -156,6 +156,23 @@ fn Parser.sees_name(self, ahead: Size = 0) -> Bool {
   @peek(ahead) is some(:word(word)) and word.lower_ascii() is not "to" | "per"
 }
 
+// The term that begins so many tokens ahead, if there's a number there.
+fn Parser.peek_term(self, ahead: Size) -> Term? {
+  if @peek(ahead) is not some(:numeral(_)) { return none }
+  var rest = Parser { ..self, at: @at + ahead }
+  rest.term()
+}
+
+fn Parser.sees_degrees(self) -> Bool {
+  for ahead in 0..@tokens.size {
+    if @peek_term(ahead) is some(term) and term.is_in(["°", "deg", "degs", "degree", "degrees"]) {
+      return true
+    }
+  }
+
+  false
+}
+
 // Removes a last word such as "max". In "5 min" and "5 ft/min", the last word is a unit.
 fn Parser.take_max_or_min(edit self) -> Spread? {
   :word(last) = @tokens.last()?.kind else return none
@@ -171,43 +188,57 @@ fn Parser.take_max_or_min(edit self) -> Spread? {
     else => return none
   }
 
-  _ = @tokens.pop()
+  @tokens = @tokens[..@tokens.size - 1]
   spread
 }
 
-fn Parser.spread(edit self, amount: Amount) -> Spread {
+fn Parser.spread(edit self, glossary: Glossary, amount: Amount) -> Spread {
   if @eat(:plus_or_minus) {
     if @peek(1) == :percent and @peek() is some(:numeral(percent)) {
       @at += 2
       return :percent(percent)
     }
 
-    deviation = @amount()
+    deviation = @amount(glossary, Sum.all)
     return :deviations(Amount { ..deviation, is_negative: true }, deviation)
   }
 
-  if @eat_word(["to"]) { return :up_to(@signed_amount()) }
+  if @eat_word(["to"]) { return :up_to(@signed_amount(glossary, Sum.all)) }
 
   // ".495/.505" is a pair of limits, where "1/2.5" may be a fraction.
   if @eat(:slash) {
-    other = @amount()
+    other = @amount(glossary, Sum.all)
     if not amount.is_decimal() or not other.is_decimal() { fail unclear_limits() }
     return :up_to(other)
   }
 
   if not @sees_sign() { return :unstated }
   is_dash = @sees_dash()
-  first = @signed_amount()
+  is_limit = is_dash and @sees_other_limit(glossary, amount)
+  first = @signed_amount(glossary, if is_limit { Sum.all[..] } else { joined_in_deviations[..] })
   if @peek() is not none {
     _ = @eat(:slash)
     if not @sees_sign() { fail unclear_limits() }
-    return :deviations(first.or_nothing(), @signed_amount().or_nothing())
+    second = @signed_amount(glossary, joined_in_deviations)
+    return :deviations(first.or_nothing(), second.or_nothing())
   }
 
   // "20-25" is a range, where ".500 -.002" may be half of a tolerance.
   other = Amount { ..first, is_negative: false }
   if not is_dash or not amount.rises_to(other) { fail unclear_limits() }
   :up_to(other)
+}
+
+// Whether the dash after `size` leads to a second limit, so that "12°-30' - 13°-30'" and
+// "12° - 13°-30'" don't get the deviations -13° and -30'.
+fn Parser.sees_other_limit(self, glossary: Glossary, size: Amount) -> Bool {
+  start = size.terms[0]
+  end = @peek_term(1) else return false
+  start_part = glossary.part(start) else return false
+  end_part = glossary.part(end) else return false
+  if end_part != start_part { return end_part.comes_before(start_part) }
+  number = numeral.read(end.numeral)
+  numeral.read(start.numeral).is_at_most(number) or (size.terms.size > 1 and number.sign() > 0)
 }
 
 fn unclear_limits() -> Refusal {
@@ -240,14 +271,15 @@ fn Parser.sees_dash(self) -> Bool {
   @peek() == :minus and @tokens.get(@at + 1)?.follows_space == @tokens[@at].follows_space
 }
 
-fn Parser.signed_amount(edit self) -> Amount {
+fn Parser.signed_amount(edit self, glossary: Glossary, joined: [Sum]) -> Amount {
   is_negative = not @eat(:plus) and @eat(:minus)
-  Amount { ..@amount(), is_negative }
+  Amount { ..@amount(glossary, joined), is_negative }
 }
 
-fn Parser.amount(edit self) -> Amount {
+// `joined` has the sums whose parts can have a dash between them here.
+fn Parser.amount(edit self, glossary: Glossary, joined: [Sum]) -> Amount {
   var terms: List<Term> = [@term()]
-  while @peek() is some(:numeral(_)) or @eat_dash_before_inches(terms[terms.size - 1]) {
+  while @peek() is some(:numeral(_)) or @eat_dash_in_sum(glossary, joined, terms[terms.size - 1]) {
     terms.push(@term())
   }
 
@@ -258,12 +290,14 @@ fn Parser.amount(edit self) -> Amount {
   Amount { terms }
 }
 
-// The dash in 5'-3" only separates feet from inches.
-fn Parser.eat_dash_before_inches(edit self, previous: Term) -> Bool {
-  previous.is_in(["'", "ft"])
-    and @sees_dash()
-    and @peek(2) is some(:word(next))
-    and next.lower_ascii() is "\"" | "in" | "ins"
+// The dash in 5'-3" only separates the parts of a sum.
+fn Parser.eat_dash_in_sum(edit self, glossary: Glossary, joined: [Sum], previous: Term) -> Bool {
+  @sees_dash()
+    and glossary.part(previous) is some(before)
+    and joined.has(before.sum)
+    and @peek_term(1) is some(next)
+    and glossary.part(next) is some(after)
+    and before.comes_before(after)
     and @eat(:minus)
 }
 
@@ -280,7 +314,9 @@ fn Parser.term(edit self) -> Term {
   // "No. 30" by itself is a number in some gauge, and the tables say which it could be.
   var unit = @unit()
   if is_numbered and unit.is_empty() { unit.push(Factor { name: "No", power: 1 }) }
-  Term { numeral: written, unit }
+  var term = Term { numeral: written, unit }
+  if @has_degrees { term.read_mark_as_angle() }
+  term
 }
 
 // All that follows a slash is below the line, as drawings mean by "lb/hp hr".

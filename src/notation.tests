@@ -1,3 +1,6 @@
+import ./names { Origin }
+import ./supplied
+
 fn Term.outline(self) -> Text {
   ([@numeral] + @unit.map(factor => "{factor.name}^{factor.power}")).join(" ").replace("^1", "")
 }
@@ -33,7 +36,9 @@ fn Amount.outline(self) -> Text {
 }
 
 fn quantity(text: Str) -> Text {
-  Quantity { amount, spread, .. } = parse_quantity(tokens.split(text))
+  tables = supplied.load()
+  glossary = Glossary { tables, origin: Origin {} }
+  Quantity { amount, spread, .. } = parse_quantity(tokens.split(text), glossary)
   amount.outline() + match spread {
     :unstated => ""
     :maximum => " max"

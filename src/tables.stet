@@ -50,6 +50,11 @@ pub fn Tables.unit(self, name: Str, origin: Origin) -> read Unit {
   }
 }
 
+// The units that a name could stand for. An unknown name has none.
+pub fn Tables.candidates(self, name: Str, origin: Origin) -> List<Text> {
+  names.candidates(@names.meanings(name), origin)
+}
+
 fn Tables.named(self, unit: Str) -> read Unit {
   @units.get(unit) else panic("every meaning was checked to be a unit")
 }

@@ -1,0 +1,34 @@
+// What the parser has to know of a drawing's units in order to read its punctuation. A name that
+// the origin doesn't settle counts as each unit that it could be, and is asked about when it's
+// converted.
+import ./names { Origin }
+import ./notation { Term }
+import ./tables { Tables }
+
+pub data Glossary { tables: read Tables, origin: Origin }
+
+// The sums that a dash can join.
+pub type Sum = length | weight | angle
+
+// The parts of each sum, from the largest down.
+pub table Part | sum: Sum | symbol: Str {
+  feet         | :length  | "ft"
+  inches       | :length  | "in"
+  pounds       | :weight  | "lb"
+  ounces       | :weight  | "oz"
+  degrees      | :angle   | "deg"
+  minutes      | :angle   | "arcmin"
+  seconds      | :angle   | "arcsec"
+}
+
+pub fn Part.comes_before(self, other: Part) -> Bool { @sum == other.sum and Int(self) < Int(other) }
+
+pub fn Glossary.part(self, term: Term) -> Part? {
+  name = try term.lone_name()
+  Part.all.first_where(part => @share_a_meaning(name, part.symbol))
+}
+
+fn Glossary.share_a_meaning(self, name: Str, other: Str) -> Bool {
+  units = @tables.candidates(name, @origin)
+  @tables.candidates(other, @origin).any(unit => units.has(unit))
+}
