@@ -296,3 +296,32 @@ test "the parts of a sum aren't taken for deviations" {
   )
   expect ask(quantity, tool) fails Refusal { reason: :unreadable, .. }
 }
+
+test "a dash between different units is refused" {
+  (quantity, tool) = each(
+    (".500 in - 2 thou", "0.01 mm"),
+    ("5'-6", "0.01 mm"),
+    ("1 yd-2 ft", "1 mm"),
+    ("1 in-2 ft", "1 mm"),
+    ("1 in-2 kg", "1 mm"),
+    ("5 ft-6 in^2", "1 mm"),
+    ("16 SWG-18 AWG", "0.01 mm"),
+    ("12°-30", "0.1 deg"),
+    ("12 min-30 sec", "1 s"),
+    ("1 gal-2 pt", "0.1 l"),
+    ("10 °C-20 K rise", "1 °C"),
+  )
+  expect ask(quantity, tool) fails Refusal { reason: :unreadable, .. }
+}
+
+test "a dash within one unit is a range, however it's spelled" {
+  expect readings("10°-20°", "0.1 deg") == "10.0 < 15.0 < 20.0"
+  expect readings(`1"-2 in`, "0.1 mm") == "25.4 < 38.1 < 50.8"
+  expect readings("8 lb/sq in-10 psi", "0.01 bar") == "0.56 < 0.62 < 0.68"
+}
+
+test "the origin decides whether a range's two names are one unit" {
+  expect readings("1 gal-2 imp gal", "0.1 l", "UK") == "4.6 < 6.8 < 9.0"
+  expect ask("1 gal-2 imp gal", "0.1 l", "US") fails Refusal { reason: :unreadable, .. }
+  expect choices("1 gal-2 imp gal", "0.1 l") == ["US gal", "imp gal"]
+}
