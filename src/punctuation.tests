@@ -9,6 +9,8 @@ fn reply(tables: Tables, quantity: Str, tool: Str, origin: Str = "UK 1940") -> T
   protocol.reply_to(tables, request) else panic("there's no reply")
 }
 
+const unreadable = "refused\nreason: unreadable\n"
+
 // Picks one of the options, which have | between them.
 fn pick(options: Str, draw: u8) -> Text {
   all = options.split('|').list()
@@ -39,9 +41,9 @@ data DrawnPart { number: u8, spelling: u8, dash: u8 }
 
 test "a dash in a sum changes nothing in the reply" (parts: [DrawnPart; 3]) {
   tables = supplied.load()
-  for (units, tool) in sums {
+  for (sum, tool) in sums {
     var plain = "", dashed = ""
-    for index, spellings in units {
+    for index, spellings in sum {
       part = parts[index]
       term = pick("1 |2 |11|30|45 |2.5|1/2 |3 1/2 |3-1/2|3½ ", part.number)
         + pick(spellings, part.spelling)
@@ -58,6 +60,73 @@ test "a dash in a sum changes nothing in the reply" (parts: [DrawnPart; 3]) {
       expected = reply(tables, place.replace("@", plain), tool, "DE 1940")
       expect expected.starts_with("ok\n")
       expect reply(tables, place.replace("@", dashed), tool, "DE 1940") == expected
+    }
+  }
+}
+
+// Each row has the spellings of one unit on a British drawing, and a tool that measures it.
+const units: List<(Text, Text)> = [
+  (feet, "0.001 mm"),
+  (inches, "0.001 mm"),
+  ("thou|mil|MILS", "0.001 mm"),
+  ("mm|millimetres", "0.001 mm"),
+  ("yd|yards", "0.001 mm"),
+  ("SWG|S.W.G.|gauge", "0.001 mm"),
+  ("AWG|B & S", "0.001 mm"),
+  ("sq in|in²|square inches", "1 mm²"),
+  ("gal|imp gal|gallons", "0.01 l"),
+  ("US gal|U.S. gallons", "0.01 l"),
+  (pounds, "0.1 g"),
+  (ounces, "0.1 g"),
+  ("lbf", "0.1 g"),
+  (degrees, "1 arcsec"),
+  ("arcmin", "1 arcsec"),
+  ("arcsec", "1 arcsec"),
+  ("rad|radians", "1 arcsec"),
+  ("psi|p.s.i.|lbf/in2|LB./SQ.IN.", "1 Pa"),
+  ("kg/cm²|kp per sq cm|at", "1 Pa"),
+  ("lb ft|ft-lbs|foot pounds", "0.01 Nm"),
+  ("lb in|in-lb", "0.01 Nm"),
+  ("°C|deg C|centigrade", "0.1 K"),
+  ("K|kelvin", "0.1 K"),
+]
+
+const joined_units: List<(Text, Text)> = [
+  (feet, inches),
+  (pounds, ounces),
+  (degrees, "arcmin"),
+  (degrees, "arcsec"),
+  ("arcmin", "arcsec"),
+]
+
+type GaugeNumber = Int where 1 <= it <= 18
+
+test "a dash gives a range only if the numbers rise and the unit stays the same" (
+  low: GaugeNumber,
+  rise: GaugeNumber,
+  draws: [u8; 3],
+) {
+  tables = supplied.load()
+  high = low + rise
+  dash = pick(dashes, draws[0])
+  for (first, tool) in units {
+    start = pick(first, draws[1])
+    range = reply(tables, "{low} to {high} {start}", tool)
+    expect range.starts_with("ok\n")
+    expect reply(tables, "{low}{dash}{high} {start}", tool) == range
+    expect reply(tables, "{low} {start}{dash}{high}", tool).starts_with(unreadable)
+    for (second, _) in units {
+      end = pick(second, draws[2])
+      answer = reply(tables, "{low} {start}{dash}{high} {end}", tool)
+      if first == second {
+        expect answer == reply(tables, "{low} {start} to {high} {end}", tool)
+        expect reply(tables, "{low} {start}{dash}{low} {end}", tool).starts_with(unreadable)
+        expect reply(tables, "{high} {start}{dash}{low} {end}", tool).starts_with(unreadable)
+      } else if joined_units.has((first, second)) {
+        expect answer.starts_with("ok\n") and not answer.contains("low: ")
+      } else {
+        expect answer.starts_with(unreadable)
+      }
     }
   }
 }
