@@ -25,6 +25,7 @@
 6. I never get an answer in units that measure something else.
 7. A stock size is never said to fit when it's outside the drawing's tolerance.
 8. A sum that I write with a dash gets the same reply as it does without the dash.
+9. A dash between two different units never gives me a range.
 
 ## Other rules
 
@@ -46,6 +47,9 @@
   is refused and not read as two deviations. That's when the second begins at least as high as the
   first (`12° - 13°-30'`), or both are sums that begin in one unit and the second doesn't begin with
   0 (`13°30' - 12°-30'`).
+- At the ends of a range with a dash, two names are the same unit only if the tables make them one,
+  so `°C` isn't `K` and `lb` isn't `lbf`. A compound unit is the same as any unit of its size, so
+  `lb/sq in` is `psi`. A range with a sum at either end needs `to`.
 - Everything after a slash or `per` is below the line.
 - `'` and `"` are feet and inches, except in a quantity that also has degrees of angle. A tool in
   minutes of angle is written `1 arcmin`.

@@ -96,6 +96,10 @@ degrees, minutes and seconds of angle into one sum, however they're spelled. Suc
 size, follow `±`, or be either end of `to`. After a deviation's own `+` or `-`, a dash joins only
 feet and inches, so `45° +0°-30'` has two deviations.
 
+A dash makes a range only if the numbers rise, and both ends have the same unit, however it's
+spelled, or only the second has one. Any other two amounts with just a dash between them, such as
+`.500 in - 2 thou` or `5'-6`, are `unreadable`.
+
 ## Tables
 
 The server reads four CSV files when it starts, and exits with 2 if it finds a mistake in them.

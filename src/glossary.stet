@@ -3,6 +3,7 @@
 // converted.
 import ./names { Origin }
 import ./notation { Term }
+import ./scale { Scale }
 import ./tables { Tables }
 
 pub data Glossary { tables: read Tables, origin: Origin }
@@ -26,6 +27,24 @@ pub fn Part.comes_before(self, other: Part) -> Bool { @sum == other.sum and Int(
 pub fn Glossary.part(self, term: Term) -> Part? {
   name = try term.lone_name()
   Part.all.first_where(part => @share_a_meaning(name, part.symbol))
+}
+
+// Two names have to be one unit in the tables, since °C isn't K. A compound unit spells any unit of
+// its size, with its masses as weights if need be, so "lb/sq in" is psi.
+pub fn Glossary.have_same_unit(self, a: Term, b: Term) -> Bool {
+  if a.unit == b.unit { return true }
+  if a.unit.is_empty() or b.unit.is_empty() { return false }
+  if a.lone_name() is some(name) and b.lone_name() is some(other) {
+    return @share_a_meaning(name, other)
+  }
+
+  @tables.scale(a.unit, @origin) == @tables.scale(b.unit, @origin) or @weighed(a) == @weighed(b)
+}
+
+fn Glossary.weighed(self, term: Term) -> Scale {
+  scale = @tables.scale(term.unit, @origin)
+  gravity = @tables.gravity() else return scale
+  scale.times(gravity, @tables.mass_power(term.unit, @origin))
 }
 
 fn Glossary.share_a_meaning(self, name: Str, other: Str) -> Bool {

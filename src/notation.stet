@@ -225,7 +225,7 @@ fn Parser.spread(edit self, glossary: Glossary, amount: Amount) -> Spread {
 
   // "20-25" is a range, where ".500 -.002" may be half of a tolerance.
   other = Amount { ..first, is_negative: false }
-  if not is_dash or not amount.rises_to(other) { fail unclear_limits() }
+  if not is_dash or not amount.rises_to(other, glossary) { fail unclear_limits() }
   :up_to(other)
 }
 
@@ -249,10 +249,12 @@ fn Amount.is_decimal(self) -> Bool {
   @terms[..] is [term] and not @is_negative and (term.numeral.has('.') or term.numeral.has(','))
 }
 
-fn Amount.rises_to(self, other: Amount) -> Bool {
+// Whether these are rising numbers in one unit, which the first may leave out.
+fn Amount.rises_to(self, other: Amount, glossary: Glossary) -> Bool {
   [start] = @terms[..] else return false
   [end] = other.terms[..] else return false
-  not numeral.read(end.numeral).is_at_most(numeral.read(start.numeral))
+  (start.unit.is_empty() or glossary.have_same_unit(start, end))
+    and not numeral.read(end.numeral).is_at_most(numeral.read(start.numeral))
 }
 
 // The deviation "+0" needs no unit, so it's left with no terms.

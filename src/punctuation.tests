@@ -99,6 +99,9 @@ const joined_units: List<(Text, Text)> = [
   ("arcmin", "arcsec"),
 ]
 
+// Beside degrees, these are minutes and seconds.
+fn is_mark(spelling: Str) -> Bool { spelling is "'" | "′" | "\"" | "''" }
+
 type GaugeNumber = Int where 1 <= it <= 18
 
 test "a dash gives a range only if the numbers rise and the unit stays the same" (
@@ -122,7 +125,7 @@ test "a dash gives a range only if the numbers rise and the unit stays the same"
         expect answer == reply(tables, "{low} {start} to {high} {end}", tool)
         expect reply(tables, "{low} {start}{dash}{low} {end}", tool).starts_with(unreadable)
         expect reply(tables, "{high} {start}{dash}{low} {end}", tool).starts_with(unreadable)
-      } else if joined_units.has((first, second)) {
+      } else if joined_units.has((first, second)) or (first == degrees and is_mark(end)) {
         expect answer.starts_with("ok\n") and not answer.contains("low: ")
       } else {
         expect answer.starts_with(unreadable)
