@@ -325,3 +325,31 @@ test "the origin decides whether a range's two names are one unit" {
   expect ask("1 gal-2 imp gal", "0.1 l", "US") fails Refusal { reason: :unreadable, .. }
   expect choices("1 gal-2 imp gal", "0.1 l") == ["US gal", "imp gal"]
 }
+
+test "two whole numbers with a slash are asked about" {
+  expect choices("8/10 psi", "0.01 bar") == ["8 to 10", "0 8/10"]
+  expect choices("30/32 psi", "0.01 bar") == ["30 to 32", "0 30/32"]
+  expect choices(each("9 psi ± 2/3", "9 psi +2/3 -0", "9 psi ± 2/3%"), "0.01 bar")
+    == ["2 to 3", "0 2/3"]
+  expect readings("8 to 10 psi", "0.01 bar") == "0.56 < 0.62 < 0.68"
+}
+
+test "a usual fraction, a gauge number and a tool's step aren't asked about" {
+  (quantity, tool, value) = each(
+    ("15/16 in", "0.01 mm", "23.81"),
+    ("1/10 in", "0.01 mm", "2.54"),
+    ("0 8/10 mm", "0.01 mm", "0.80"),
+    ("3/0 AWG", "0.01 mm", "10.40"),
+    ("4/0 AWG", "0.01 mm", "11.68"),
+    ("3/18446744073709551616 mm", "0.01 mm", "0.00"),
+    ("1 in", "2/100 mm", "25 2/5"),
+  )
+  expect ask(quantity, tool).get("value") == value
+}
+
+test "a zero below the line is unreadable, except in a gauge" {
+  expect ask(each("0/0 in", "3/0 in", "20/0 in", "8/00 in", "1 in ± 2/0%"), "1 mm") fails Refusal {
+    reason: :unreadable,
+    ..,
+  }
+}
