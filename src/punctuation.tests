@@ -133,3 +133,24 @@ test "a dash gives a range only if the numbers rise and the unit stays the same"
     }
   }
 }
+
+const ambiguous = "refused\nreason: ambiguous\n"
+
+test "a slash makes only the fractions that a drawing would have, wherever it is" {
+  tables = supplied.load()
+  place = each("@ in", "@ in max", "5'-@\"", "0 to @ in", "99 ± @ in", "99 in +0 -@", "99 in ± @%")
+  for top in 0..=33 {
+    for bottom in 0..=33 {
+      answer = reply(tables, place.replace("@", "{top}/{bottom}"), "0.01 mm")
+      if bottom == 0 {
+        expect answer.starts_with(unreadable)
+      } else if top == 1 or (top % 2 == 1 and bottom is 1 | 2 | 4 | 8 | 16 | 32) {
+        mixed = "{top / bottom} {top % bottom}/{bottom}"
+        expect answer.starts_with("ok\n")
+        expect answer == reply(tables, place.replace("@", mixed), "0.01 mm")
+      } else {
+        expect answer.starts_with(ambiguous)
+      }
+    }
+  }
+}
