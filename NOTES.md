@@ -39,8 +39,7 @@
   unless that's thou or microns.
 - A point is always a decimal point, so a German `1.500 kg` is one and a half. A comma is too, but
   `1,500` is asked about.
-- `20/25` is asked about, as it may be a range. That goes for any fraction with no whole part, two
-  or more digits above the line, and something other than a power of two below.
+- 1 counts as a power of two, so `3/1` is a fraction.
 - A lone deviation, as in `.500 -.002 in`, is refused. Both have to be given. So `45°-30'+15'` is
   refused too, since its dash makes a sum.
 - What looks like two limits with a dash between them, where the second is a sum with its own dash,

@@ -100,6 +100,11 @@ A dash makes a range only if the numbers rise, and both ends have the same unit,
 spelled, or only the second has one. Any other two amounts with just a dash between them, such as
 `.500 in - 2 thou` or `5'-6`, are `unreadable`.
 
+Two whole numbers with a slash and no whole part are a fraction only if the top is 1, or the top is
+odd and the bottom is a power of two. Any other, such as `8/10`, is `ambiguous`, and the choices are
+`8 to 10` and `0 8/10`. A zero below the line is `unreadable`, except in a gauge number. A tool's
+step and the tables can have any fraction.
+
 ## Tables
 
 The server reads four CSV files when it starts, and exits with 2 if it finds a mistake in them.

@@ -1,4 +1,5 @@
 // Parses a quantity as a drawing writes it. What its names mean is settled later.
+import big { Nat }
 import ./glossary { Glossary, Sum }
 import ./numeral
 import ./refusal { Refusal }
@@ -56,6 +57,7 @@ pub fn parse_quantity(tokens: [Token], glossary: Glossary) -> Quantity {
 
   var quantity = Quantity { amount, spread, is_marked_difference }
   for term in quantity.terms() { check_is_no_range(term.numeral) }
+  if quantity.spread is :percent(percent) { check_is_no_range(percent) }
 
   quantity.share_unit()
   quantity
@@ -86,16 +88,22 @@ fn Quantity.edit_amounts(edit self, change: fn(edit Amount)) {
   }
 }
 
-// "20/25 lb" is how many drawings write a range. Their large fractions are 32nds, 64ths and so on.
+// "8/10 psi" is how many drawings write a range. Their fractions have 1 on top, or are halves,
+// quarters and so on in their lowest terms. "3/0" is neither, and only a gauge can read it.
+fn could_be_range(top: Nat, bottom: Nat) -> Bool {
+  is_fraction = top.to_u64() == 1 or (top.is_odd() and bottom.count_ones() == 1)
+  not is_fraction and not bottom.is_zero()
+}
+
 fn check_is_no_range(written: Str) {
   (before, after) = written.cut('/')
-  below = after else return
-  if before.has(' ') or before.size < 2 { return }
-  if below.to_u64()?.count_ones() == 1 { return }
+  top = Nat.parse_decimal(before) else return
+  bottom = Nat.parse_decimal(after else return) else return
+  if not could_be_range(top, bottom) { return }
   fail Refusal {
     reason: :ambiguous,
     message: "{written} could be a fraction or a range",
-    choices: ["{before} to {below}", "0 {written}"],
+    choices: ["{top} to {bottom}", "0 {written}"],
   }
 }
 
@@ -260,6 +268,7 @@ fn Amount.rises_to(self, other: Amount, glossary: Glossary) -> Bool {
 // The deviation "+0" needs no unit, so it's left with no terms.
 fn Amount.or_nothing(take self) -> Amount {
   if @terms[..] is [term] and term.unit.is_empty() and numeral.read(term.numeral).sign() == 0 {
+    check_is_no_range(term.numeral)
     return Amount { terms: [] }
   }
 

@@ -96,10 +96,10 @@ test "a tolerance that could be read in two ways is refused" {
 }
 
 test "a fraction that could be a range is refused" {
-  expect quantity(each("20/25 lb", "90/100 psi")) fails Refusal { reason: :ambiguous, .. }
+  expect quantity(each("20/25 lb", "90/100 psi", "2/3 in")) fails Refusal { reason: :ambiguous, .. }
   expect quantity("0 20/25 lb") == "[0 20/25 lb]"
   expect quantity("13/16 in") == "[13/16 in]"
-  expect quantity("2/3 in") == "[2/3 in]"
+  expect quantity("1/3 in") == "[1/3 in]"
 }
 
 test "a size doesn't borrow the fine unit of its tolerance" {
