@@ -353,3 +353,16 @@ test "a zero below the line is unreadable, except in a gauge" {
     ..,
   }
 }
+
+test "a digit after a unit can begin the next part of a sum" {
+  (quantity, inches) = each(
+    (`5ft0"`, "60"),
+    ("5ft0 8/10in", "60.8"),
+    ("5ft1 1/2in", "61.5"),
+    ("5ft1-1/2in", "61.5"),
+    ("5ft2 1/2in", "62.5"),
+  )
+  expect ask(quantity, "0.1 in").get("exact") == inches
+}
+
+expect readings("1/4 in2-1/2 in2", "0.01 in2") == "0.25 < 0.38 < 0.50"
