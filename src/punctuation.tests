@@ -154,3 +154,23 @@ test "a slash makes only the fractions that a drawing would have, wherever it is
     }
   }
 }
+
+test "a sum with its parts run together never gets another size" {
+  tables = supplied.load()
+  (start, unit, tool) = each(
+    ("5ft", "in", "0.01 mm"),
+    ("5 ft", `"`, "0.01 mm"),
+    ("2lb", " oz", "1 g"),
+    ("9deg", "'", "1 arcsec"),
+  )
+  for whole in 0..=11 {
+    for rest in ["", ".5", " 1/2", "-1/2", "½"] {
+      answer = reply(tables, "{start}{whole}{rest}{unit}", tool)
+      if answer != reply(tables, "{start} {whole}{rest}{unit}", tool) {
+        // The digit could be a power here, as it is in "ft2 in" and "ft2-1/2 ft2".
+        expect answer.starts_with("refused\n")
+        expect 2 <= whole <= 9 and rest is "" | "-1/2"
+      }
+    }
+  }
+}
