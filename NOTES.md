@@ -52,6 +52,8 @@
 - Everything after a slash or `per` is below the line.
 - `'` and `"` are feet and inches, except in a quantity that also has degrees of angle. A tool in
   minutes of angle is written `1 arcmin`.
+- A digit straight after a unit, as in `in2`, is a power only if it's from 2 to 9 and doesn't begin
+  a number. So `5ft0"` and `5ft2 1/2in` are sums, but `5ft6"` is refused.
 - Each part of a sum needs a smaller unit than the one before.
 - A gauge number can be a size or a limit, but not a deviation or a tool's step.
 - A degree in a compound unit is always a difference. A temperature can't have a percent tolerance.

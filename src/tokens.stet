@@ -70,6 +70,7 @@ const signs: List<(Text, Kind)> = [
 ]
 
 const digits = ascii_set("0123456789")
+const bare_powers = ascii_set("23456789")
 const numeral_bytes = ascii_set("0123456789.,")
 const letters = ascii_set_where(c => c is 'a'..='z' | 'A'..='Z' | '&')
 
@@ -142,20 +143,27 @@ fn Scanner.next(edit self) -> Kind {
   fail @unreadable()
 }
 
-// Reads the exponent of "in^2" or "in2". In "5ft3in", the digit begins a number.
+// Reads the exponent of "in^2" or "in2". In "5ft3in", "5ft0 in" and "5ft3 1/2in", the digit begins
+// a number.
 fn Scanner.power_after(edit self, word: Str) -> Int? {
   is_bare = letters.has(word[0])
     and word.lower_ascii() != "no"
-    and @sees(digits)
+    and @sees(bare_powers)
     and not @sees(letters, 1)
     and not @sees(numeral_bytes, 1)
     and not (@sees("/", 1) and @sees(digits, 2))
+    and not (@sees(" ", 1) and @sees_mixed_number())
   if not is_bare and not @eat("^") { return none }
 
   sign = if @eat("-") { -1 } else { 1 }
   power = u8.of(@eat_run(digits).to_int() else fail @unreadable()) else fail @unreadable()
   if @sees(".") and not @sees(digits, 1) { @at += 1 }
   sign * Int(power)
+}
+
+fn Scanner.sees_mixed_number(self) -> Bool {
+  var ahead = copy self
+  ahead.numeral().has(' ')
 }
 
 fn Scanner.numeral(edit self) -> Text {
