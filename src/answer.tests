@@ -366,3 +366,8 @@ test "a digit after a unit can begin the next part of a sum" {
 }
 
 expect readings("1/4 in2-1/2 in2", "0.01 in2") == "0.25 < 0.38 < 0.50"
+
+test "both choices for a falling pair of numbers can be used" {
+  expect choices("12/10 mm", "0.01 mm").map(choice => readings("{choice} mm", "0.01 mm"))
+    == ["10.00 < 11.00 < 12.00", "_ < 1.20 < _"]
+}
