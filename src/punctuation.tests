@@ -1,6 +1,8 @@
 // Draws quantities with dashes and slashes, and checks whole replies against those for the same
 // quantity written without them.
+import ./numeral
 import ./protocol
+import ./ratio { Ratio }
 import ./supplied
 import ./tables { Tables }
 
@@ -172,5 +174,56 @@ test "a sum with its parts run together never gets another size" {
         expect 2 <= whole <= 9 and rest is "" | "-1/2"
       }
     }
+  }
+}
+
+// The replies that the choices get, when each is sent in place of `written`.
+fn replies_to_choices(tables: Tables, place: Str, written: Str) -> List<Text> {
+  question = reply(tables, place.replace("@", written), "0.001 mm")
+  expect question.starts_with(ambiguous)
+  question.lines()
+    .filter_map(line => line.strip_prefix("choice: "))
+    .map(choice => reply(tables, place.replace("@", choice), "0.001 mm"))
+}
+
+type Bottom = Int where 1 <= it <= 100
+
+test "each choice for a size is accepted, and means what was offered" (half: u8, bottom: Bottom) {
+  tables = supplied.load()
+  top = 2 * Int(half)
+
+  // Each place has its nominal size as a fraction, in tenths of a millimetre over `bottom`.
+  for (place, size) in [
+    ("@ mm", 10 * top),
+    ("@ ± 1 mm", 10 * top),
+    ("@ mm +1 -0", 10 * top),
+    ("@ mm max", 10 * top),
+    ("@ to 600 mm", 5 * top + 3000 * bottom),
+    ("@-600 mm", 5 * top + 3000 * bottom),
+    ("600 to @ mm", 5 * top + 3000 * bottom),
+    ("@ cm 3 mm", 100 * top + 30 * bottom),
+    (`1'-@"`, 254 * top + 3048 * bottom),
+    ("1ft@in", 254 * top + 3048 * bottom),
+  ] {
+    var replies = replies_to_choices(tables, place, "{top}/{bottom}")
+    fraction = replies.pop() else panic("there's no choice")
+    expect fraction.contains("\nexact: {numeral.write_exactly(Ratio.of(size, 10 * bottom))}\n")
+    if place == "@ mm" {
+      expect not fraction.contains("low: ")
+      expect replies[..] is [range]
+        and range.contains("low: {min(top, bottom)}.000\nhigh: {max(top, bottom)}.000\n")
+    } else {
+      expect replies.is_empty()
+    }
+  }
+}
+
+test "a gauge is offered only as a range" (half: GaugeNumber, bottom: GaugeNumber) {
+  tables = supplied.load()
+  top = 2 * half
+  for (prefix, gauge) in [("", "S.W.G."), ("", "gauge"), ("No. ", "B & S"), ("#", "drill")] {
+    expect replies_to_choices(tables, "{prefix}@ {gauge}", "{top}/{bottom}")
+      == [reply(tables, "{top} to {bottom} {gauge}", "0.001 mm")]
+    expect replies_to_choices(tables, "@ to 20 {gauge}", "{top}/{bottom}").is_empty()
   }
 }
