@@ -40,6 +40,10 @@
 - A point is always a decimal point, so a German `1.500 kg` is one and a half. A comma is too, but
   `1,500` is asked about.
 - 1 counts as a power of two, so `3/1` is a fraction.
+- A size with a doubtful slash is offered as a range only if it's the whole quantity, and as a
+  fraction only if it isn't in a gauge. So `8/10 ± 1 psi` and `16/18 SWG` have one choice each, and
+  `16/18 SWG max` has none. A deviation is offered both readings, though only the fraction can stand
+  in its place.
 - A lone deviation, as in `.500 -.002 in`, is refused. Both have to be given. So `45°-30'+15'` is
   refused too, since its dash makes a sum.
 - What looks like two limits with a dash between them, where the second is a sum with its own dash,

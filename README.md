@@ -101,9 +101,10 @@ spelled, or only the second has one. Any other two amounts with just a dash betw
 `.500 in - 2 thou` or `5'-6`, are `unreadable`.
 
 Two whole numbers with a slash and no whole part are a fraction only if the top is 1, or the top is
-odd and the bottom is a power of two. Any other, such as `8/10`, is `ambiguous`, and the choices are
-`8 to 10` and `0 8/10`. A zero below the line is `unreadable`, except in a gauge number. A tool's
-step and the tables can have any fraction.
+odd and the bottom is a power of two. Any other is `ambiguous`, with a choice for each reading:
+`12/10 mm` offers `12 to 10` and `1 2/10`. A size is offered only what can stand in its place. A
+zero below the line is `unreadable`, except in a gauge number. A tool's step and the tables can have
+any fraction.
 
 ## Tables
 

@@ -29,6 +29,12 @@ pub fn Glossary.part(self, term: Term) -> Part? {
   Part.all.first_where(part => @share_a_meaning(name, part.symbol))
 }
 
+// The name of the term's unit, if that's a gauge.
+pub fn Glossary.gauge(self, term: Term) -> Text? {
+  name = try term.lone_name()
+  if @tables.could_be_gauge(name, @origin) { name } else { none }
+}
+
 // Two names have to be one unit in the tables, since °C isn't K. A compound unit spells any unit of
 // its size, with its masses as weights if need be, so "lb/sq in" is psi.
 pub fn Glossary.have_same_unit(self, a: Term, b: Term) -> Bool {

@@ -1,8 +1,8 @@
 // Parses a quantity as a drawing writes it. What its names mean is settled later.
-import big { Nat }
 import ./glossary { Glossary, Sum }
 import ./numeral
 import ./refusal { Refusal }
+import ./slash
 import ./tokens { Kind, Token }
 
 // With this limit on the sum of a unit's powers, no fraction gets large enough to be slow.
@@ -56,9 +56,7 @@ pub fn parse_quantity(tokens: [Token], glossary: Glossary) -> Quantity {
   parser.expect_end()
 
   var quantity = Quantity { amount, spread, is_marked_difference }
-  for term in quantity.terms() { check_is_no_range(term.numeral) }
-  if quantity.spread is :percent(percent) { check_is_no_range(percent) }
-
+  quantity.check_slashes(glossary)
   quantity.share_unit()
   quantity
 }
@@ -88,23 +86,43 @@ fn Quantity.edit_amounts(edit self, change: fn(edit Amount)) {
   }
 }
 
-// "8/10 psi" is how many drawings write a range. Their fractions have 1 on top, or are halves,
-// quarters and so on in their lowest terms. "3/0" is neither, and only a gauge can read it.
-fn could_be_range(top: Nat, bottom: Nat) -> Bool {
-  is_fraction = top.to_u64() == 1 or (top.is_odd() and bottom.count_ones() == 1)
-  not is_fraction and not bottom.is_zero()
+fn Quantity.check_slashes(self, glossary: Glossary) {
+  @check_size(@amount, glossary)
+  match @spread {
+    :up_to(other) => @check_size(other, glossary)
+    :deviations(first, second) => {
+      for term in first.terms + second.terms { check_deviation(term.numeral) }
+    }
+    :percent(percent) => check_deviation(percent)
+    :unstated | :maximum | :minimum => {}
+  }
 }
 
-fn check_is_no_range(written: Str) {
-  (before, after) = written.cut('/')
-  top = Nat.parse_decimal(before) else return
-  bottom = Nat.parse_decimal(after else return) else return
-  if not could_be_range(top, bottom) { return }
-  fail Refusal {
-    reason: :ambiguous,
-    message: "{written} could be a fraction or a range",
-    choices: ["{top} to {bottom}", "0 {written}"],
+// Offers only what can stand in the numeral's place. A range has to be the whole quantity, and a
+// gauge has no fractions.
+fn Quantity.check_size(self, size: Amount, glossary: Glossary) {
+  for term in size.terms {
+    doubt = slash.doubt_about(term.numeral) else continue
+    terms = @terms()
+    is_alone = terms.size == 1 and @spread is :unstated
+    gauge = if term.unit.is_empty() {
+      terms.filter_map(other => glossary.gauge(other)).first()
+    } else {
+      glossary.gauge(term)
+    }
+
+    fail doubt.question(match gauge {
+      some(name) if is_alone => [doubt.as_gauges(name)]
+      some(_) => []
+      none if is_alone => [doubt.as_range(), doubt.as_fraction()]
+      none => [doubt.as_fraction()]
+    })
   }
+}
+
+fn check_deviation(written: Str) {
+  doubt = slash.doubt_about(written) else return
+  fail doubt.question([doubt.as_range(), doubt.as_fraction()])
 }
 
 // Gives the unit in "1.250 ± .005 in" to both numbers. That needs there to be just one unit.
@@ -268,7 +286,7 @@ fn Amount.rises_to(self, other: Amount, glossary: Glossary) -> Bool {
 // The deviation "+0" needs no unit, so it's left with no terms.
 fn Amount.or_nothing(take self) -> Amount {
   if @terms[..] is [term] and term.unit.is_empty() and numeral.read(term.numeral).sign() == 0 {
-    check_is_no_range(term.numeral)
+    check_deviation(term.numeral)
     return Amount { terms: [] }
   }
 

@@ -55,6 +55,10 @@ pub fn Tables.candidates(self, name: Str, origin: Origin) -> List<Text> {
   names.candidates(@names.meanings(name), origin)
 }
 
+pub fn Tables.could_be_gauge(self, name: Str, origin: Origin) -> Bool {
+  @candidates(name, origin).any(unit => @named(unit).definition is :gauge(_))
+}
+
 fn Tables.named(self, unit: Str) -> read Unit {
   @units.get(unit) else panic("every meaning was checked to be a unit")
 }

@@ -1,0 +1,34 @@
+// Two whole numbers with a slash between them, where that could be a fraction or a range.
+import big { Nat }
+import ./refusal { Refusal }
+
+pub type Doubt { top: Nat, bottom: Nat }
+
+// "8/10 psi" is how many drawings write a range. Their fractions have 1 on top, or are halves,
+// quarters and so on in their lowest terms. "3/0" is neither, and only a gauge can read it.
+pub fn doubt_about(numeral: Str) -> Doubt? {
+  (before, after) = numeral.cut('/')
+  bottom = try Nat.parse_decimal(try after)
+  top = try Nat.parse_decimal(before)
+  is_fraction = top.to_u64() == 1 or (top.is_odd() and bottom.count_ones() == 1)
+  if is_fraction or bottom.is_zero() { none } else { Doubt { top, bottom } }
+}
+
+pub fn Doubt.as_range(self) -> Text { "{@top} to {@bottom}" }
+
+// Both ends name the gauge, since "No. 16" would be asked about in "No. 16 to 18 SWG".
+pub fn Doubt.as_gauges(self, gauge: Str) -> Text { "{@top} {gauge} to {@bottom}" }
+
+// A mixed number is never in doubt, so this is one even if either of its parts is 0.
+pub fn Doubt.as_fraction(self) -> Text {
+  parts = @top.div_rem(@bottom) else panic("the bottom isn't 0")
+  "{parts.quotient} {parts.remainder}/{@bottom}"
+}
+
+pub fn Doubt.question(self, take choices: List<Text>) -> Refusal {
+  Refusal {
+    reason: :ambiguous,
+    message: "{@top}/{@bottom} could be a fraction or a range",
+    choices,
+  }
+}
