@@ -2,17 +2,8 @@
 
 ## Open questions about the spec
 
-- **Is a bare `40 °F` a temperature or a difference?** A drawing writes both the same way, so the
-  server asks, and the request has to say which.
-- **What if no reading of the tool lies within the tolerance?** The request is refused, since any
-  answer would be looser than the drawing.
-- **Is the nearest stock size wanted even when it's out of tolerance and another is within it?** The
-  one within tolerance is offered. If there's none, the nearest is, marked as not fitting.
-- **Who supplies the tables?** Whoever starts the server, as a folder of CSV files. The ones here
-  haven't been checked against the standards. They take a British "gauge" after 1884 for SWG, as
-  aircraft drawings do, though the steel trade also had a Birmingham sheet gauge.
-- **Is `lb/sq in` a dimension error?** No. A mass is read as its weight, on the drawing or the tool,
-  when only that makes the dimensions agree, and the reply says so.
+- **Should three amounts with two dashes be refused?** Pairs of deviations are to stay as they are,
+  so `1 h-30 min-15 sec` is an hour with the deviations -30 min and -15 sec, though it may be a sum.
 
 ## Rules that must always hold
 
@@ -29,6 +20,15 @@
 
 ## Other rules
 
+- A bare `40 °F` is asked about, and the request has to say whether it's a temperature or a
+  difference.
+- A request is refused if no reading of the tool lies within the tolerance.
+- A stock size that's within tolerance is offered before a nearer one that isn't. If there's none,
+  the nearest is offered, marked as not fitting.
+- Whoever starts the server supplies the tables, as a folder of CSV files. The ones here take a
+  British "gauge" after 1884 for SWG, as aircraft drawings do.
+- A mass is read as its weight, as in `lb/sq in`, on the drawing or the tool, when only that makes
+  the dimensions agree, and the reply says so.
 - The drawing's origin says nothing about the tool, whose names have their present-day meanings from
   any country. So a tool can be in `l` or `US gal`, but not in `gal` or `hp`.
 - A name whose listed meanings all belong to other places or years is asked about. In the year that
@@ -36,9 +36,8 @@
 - A gauge number that only one of the possible gauges has doesn't settle which is meant.
 - A name matches as the tables spell it, or else in capitals. `mPa` isn't `MPa`.
 - A number with no unit is refused, whatever the origin. It can share the unit of its tolerance,
-  unless that's thou or microns.
-- A point is always a decimal point, so a German `1.500 kg` is one and a half. A comma is too, but
-  `1,500` is asked about.
+  unless that's thou or microns, or of the other end of a range, except after a dash.
+- A comma is a decimal point, but `1,500` is asked about.
 - 1 counts as a power of two, so `3/1` is a fraction.
 - A size with a doubtful slash is offered as a range only if it's the whole quantity, and as a
   fraction only if it isn't in a gauge. So `8/10 ± 1 psi` and `16/18 SWG` have one choice each, and

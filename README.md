@@ -106,6 +106,12 @@ odd and the bottom is a power of two. Any other is `ambiguous`, with a choice fo
 zero below the line is `unreadable`, except in a gauge number. A tool's step and the tables can have
 any fraction.
 
+The writing can't settle everything, so check these against the drawing:
+
+- `3/4` and `7/8` are always fractions. For the range, write `3 to 4`.
+- A thread such as `10-32 in` is taken for a range.
+- A point is always a decimal point, even in a German `1.500 kg`.
+
 ## Tables
 
 The server reads four CSV files when it starts, and exits with 2 if it finds a mistake in them.
@@ -141,5 +147,7 @@ Only tested: reading the notation and the tables, working out each unit's size a
 reading a mass as a weight, the bounds on pi, and building the tolerance from those, including that
 a temperature's ± is a difference. So are that the value is the nearest reading, finding the stock
 sizes and their distances, and writing the reply. Whole replies for lengths and temperatures are
-compared with a separate model, on generated requests. Of the tables' contents, only samples are
+compared with a separate model, on generated requests. What dashes and slashes mean is only tested
+too, on generated quantities: a sum gets the same reply with a dash as without, two different units
+give no range, and each choice for a size is accepted. Of the tables' contents, only samples are
 tested.

@@ -1,5 +1,4 @@
-// Draws quantities with dashes and slashes, and checks whole replies against those for the same
-// quantity written without them.
+// Checks whole replies to generated quantities that have dashes and slashes.
 import ./numeral
 import ./protocol
 import ./ratio { Ratio }
