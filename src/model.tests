@@ -1,57 +1,136 @@
 // Checks whole replies against a plain model, which shares no code or tables with the server.
+import random { Rng }
+import ./longhand { Number }
 import ./protocol
 import ./supplied
+import ./tables { Tables }
 
-// Each length's size in tenths of a micrometre.
-table Length | size: Int {
-  um         | 10
-  thou       | 254
-  mm         | 10_000
-  cm         | 100_000
-  inch       | 254_000
-  ft         | 3_048_000
+type Measure = length | temperature
+
+// Each size is in SI units, and they're listed from the largest down.
+table Unit   | measure: Measure | name_on_drawing: Str | formula: Str | zero: Str {
+  ft         | :length          | "ft"                 | "0.3048"     | "0"
+  inch       | :length          | "inch"               | "0.0254"     | "0"
+  cm         | :length          | "cm"                 | "0.01"       | "0"
+  mm         | :length          | "mm"                 | "0.001"      | "0"
+  thou       | :length          | "thou"               | "0.0000254"  | "0"
+  um         | :length          | "um"                 | "0.000001"   | "0"
+  kelvin     | :temperature     | "K"                  | "1"          | "0"
+  celsius    | :temperature     | "°C"                 | "1"          | "273.15"
+  fahrenheit | :temperature     | "°F"                 | "5 / 9"      | "2298.35 / 9"
+  rankine    | :temperature     | "Rankine"            | "5 / 9"      | "0"
 }
 
-// A degree's size and the scale's zero, in 900ths of a kelvin.
-table Degrees | size: Int | zero: Int | symbol: Str {
-  kelvin      | 900       | 0         | "K"
-  celsius     | 900       | 245_835   | "°C"
-  fahrenheit  | 500       | 229_835   | "°F"
-  rankine     | 500       | 0         | "Rankine"
+// Works out "2 * 3 / 4".
+fn evaluate(formula: Str) -> Number {
+  var product = Number(1)
+  for pair in "* {formula}".words().list().chunks(2) {
+    factor = Number.parse(pair[1])
+    product = if pair[0] == "*" { product.times(factor) } else { product.over(factor) }
+  }
+
+  product
+}
+
+fn Unit.size(self) -> Number { evaluate(@formula) }
+
+// Some writing, and the number that it stands for. A size is in SI units.
+data Written { text: Text, value: Number }
+
+fn Written.whole(number: Int) -> Written { Written { text: "{number}", value: Number(number) } }
+
+fn Written.of(self, unit: Unit) -> Written {
+  Written { text: "{@text} {unit.name_on_drawing}", value: @value.times(unit.size()) }
+}
+
+fn Written.signed(self, sign: Str) -> Written {
+  Written { text: "{sign}{@text}", value: @value.times(Number(if sign == "-" { -1 } else { 1 })) }
+}
+
+// A temperature is counted from absolute zero.
+fn Written.above_zero_of(self, unit: Unit) -> Written {
+  Written { text: @text, value: @value.plus(evaluate(unit.zero)) }
+}
+
+data Drawing { text: Text, nominal: Number, low: Number? = none, high: Number? = none }
+
+fn between(text: Str, nominal: Number, a: Number, b: Number) -> Drawing {
+  (low, high) = if a.is_below(b) { (a, b) } else { (b, a) }
+  Drawing { text, nominal, low, high }
+}
+
+fn deviations(size: Written, first: Written, second: Written) -> Drawing {
+  text = "{size.text} {first.text} {second.text}"
+  between(text, size.value, size.value.plus(first.value), size.value.plus(second.value))
+}
+
+fn plus_or_minus(size: Written, deviation: Written) -> Drawing {
+  Drawing {
+    ..deviations(size, deviation, deviation.signed("-")),
+    text: "{size.text} ± {deviation.text}",
+  }
+}
+
+// `places` is none if the step is a fraction.
+data Tool { step: Written, places: Size?, unit: Unit, is_temperature: Bool }
+
+fn Tool.in_parts(divisor: Int, unit: Unit, is_temperature: Bool = false) -> Tool {
+  step = Written { text: "1/{divisor}", value: Number(1, divisor) }
+  Tool { step, places: none, unit, is_temperature }
+}
+
+fn Tool.measure(self, size: Number) -> Number {
+  size.minus(evaluate(if @is_temperature { @unit.zero } else { "0" })).over(@unit.size())
+}
+
+fn Tool.reading(self, size: Number, rounding: Round) -> Number {
+  @measure(size).rounded(@step.value, rounding)
+}
+
+fn Tool.show(self, reading: Number) -> Text {
+  places = @places else return reading.as_fraction()
+  reading.as_decimal(places) else panic("a reading has no more places than its step")
+}
+
+fn expected_lines(drawing: Drawing, tool: Tool) -> List<Text> {
+  low = drawing.low.map(limit => tool.reading(limit, :ceiling))
+  high = drawing.high.map(limit => tool.reading(limit, :floor))
+  if low is some(first) and high is some(last) and last.is_below(first) {
+    return ["refused", "reason: too_coarse"]
+  }
+
+  var value = tool.reading(drawing.nominal, :half_even)
+  if low is some(first) and value.is_below(first) { value = first }
+  if high is some(last) and last.is_below(value) { value = last }
+
+  var lines: List<Text> = ["ok", "value: {tool.show(value)}"]
+  if low is some(first) { lines.push("low: {tool.show(first)}") }
+  if high is some(last) { lines.push("high: {tool.show(last)}") }
+  lines.push("exact: {tool.measure(drawing.nominal).as_shortest()}")
+  lines
+}
+
+fn expect_agreement(tables: Tables, drawing: Drawing, tool: Tool) {
+  request = """
+    convert
+    quantity: {drawing.text}
+    kind: {if tool.is_temperature { "temperature" } else { "difference" }}
+    tool: {tool.step.of(tool.unit).text}
+    """
+  reply = protocol.reply_to(tables, request) else panic("there's no reply")
+  lines = reply.lines()
+    .filter(line => line.cut(':').0 is not "message" | "unit" | "read")
+    .filter(line => not line.starts_with("stock"))
+
+  // The request is on both sides so that a failure shows it.
+  expect (request, lines.join("\n")) == (request, expected_lines(drawing, tool).join("\n"))
 }
 
 type Count = Int where -3000 <= it <= 3000
 type Deviation = Int where 0 <= it <= 300
 type Divisor = Int where 1 <= it <= 64
-
-fn field(reply: Str, name: Str) -> Text {
-  "{reply.lines().filter_map(line => line.strip_prefix("{name}: ")).first() else "missing"}"
-}
-
-// Writes `steps` times 1/`divisor` as a mixed number.
-fn mixed(steps: Int, divisor: Int) -> Text {
-  sign = if steps < 0 { "-" } else { "" }
-  (whole, rest) = (steps.abs() / divisor, steps.abs() % divisor)
-  if rest == 0 { return "{sign}{whole}" }
-  fraction = "{rest / rest.gcd(divisor)}/{divisor / rest.gcd(divisor)}"
-  if whole == 0 { "{sign}{fraction}" } else { "{sign}{whole} {fraction}" }
-}
-
-// The tool's step is 1/`divisor` of `tool_size`. All of the sizes are counted from the tool's zero.
-fn expect_limits(request: Str, nominal: Int, low: Int, high: Int, tool_size: Int, divisor: Int) {
-  reply = protocol.reply_to(supplied.load(), "convert\n{request}") else panic("there's no reply")
-  first = (low * divisor).ceil_div(tool_size)
-  last = (high * divisor).floor_div(tool_size)
-  if first > last {
-    expect field(reply, "reason") == "too_coarse"
-    return
-  }
-
-  nearest = nominal.mul_div(divisor, tool_size, :half_even) else panic("that's a small number")
-  expect field(reply, "low") == mixed(first, divisor)
-  expect field(reply, "high") == mixed(last, divisor)
-  expect field(reply, "value") == mixed(nearest.clamp(first, last), divisor)
-}
+type Length = Unit where it.measure == :length
+type Degrees = Unit where it.measure == :temperature
 
 test "lengths agree with the model" (
   count: Count,
@@ -62,38 +141,118 @@ test "lengths agree with the model" (
   deviation_unit: Length,
   tool: Length,
 ) {
-  quantity = "{count} {unit.name} +{above} {deviation_unit.name} -{below} {deviation_unit.name}"
-  nominal = count * unit.size
-  expect_limits(
-    "quantity: {quantity}\ntool: 1/{divisor} {tool.name}",
-    nominal,
-    nominal - below * deviation_unit.size,
-    nominal + above * deviation_unit.size,
-    tool.size,
-    divisor,
+  drawing = deviations(
+    Written.whole(count).of(unit),
+    Written.whole(above).of(deviation_unit).signed("+"),
+    Written.whole(below).of(deviation_unit).signed("-"),
   )
+  expect_agreement(supplied.load(), drawing, Tool.in_parts(divisor, tool))
 }
 
 test "temperatures and differences agree with the model" (
   count: Count,
   deviation: Deviation,
   divisor: Divisor,
-  is_difference: Bool,
+  is_temperature: Bool,
   unit: Degrees,
   deviation_unit: Degrees,
   tool: Degrees,
 ) {
-  quantity = "{count} {unit.symbol} ± {deviation} {deviation_unit.symbol}"
-  kind = if is_difference { "difference" } else { "temperature" }
-  nominal = count * unit.size + if is_difference { 0 } else { unit.zero - tool.zero }
-  expect_limits(
-    "quantity: {quantity}\nkind: {kind}\ntool: 1/{divisor} {tool.symbol}",
-    nominal,
-    nominal - deviation * deviation_unit.size,
-    nominal + deviation * deviation_unit.size,
-    tool.size,
-    divisor,
+  size = Written.whole(count).of(unit)
+  drawing = plus_or_minus(
+    if is_temperature { size.above_zero_of(unit) } else { size },
+    Written.whole(deviation).of(deviation_unit),
   )
+  expect_agreement(supplied.load(), drawing, Tool.in_parts(divisor, tool, is_temperature))
+}
+
+// Makes up drawings and tools that measure one kind of thing.
+type Draftsman { rng: Rng, measure: Measure, is_temperature: Bool }
+
+fn Draftsman.pick(edit self, options: [Str]) -> Text { options[@rng.below(options.size)] }
+
+fn Draftsman.unit(edit self) -> Unit {
+  units = Unit.all.filter(unit => unit.measure == @measure)
+  units[@rng.below(units.size)]
+}
+
+// Half of them are 0, 1 or 2, so that sizes often tie, cancel or fall exactly on a reading.
+fn Draftsman.number(edit self) -> Written {
+  count = 1 + @rng.below(2000)
+  decimal = Number(count, 100).as_shortest()
+  match @rng.below(8) {
+    0 => Written.whole(count)
+    1 => Written { text: decimal.trim_prefix("0"), value: Number(count, 100) }
+    2 => Written { text: decimal.replace(".", ","), value: Number(count, 100) }
+    3 => Written { text: Number(count, 64).as_fraction(), value: Number(count, 64) }
+    else => Written.whole(@rng.below(3))
+  }
+}
+
+// One term, or a sum of up to three in ever smaller units.
+fn Draftsman.amount(edit self) -> Written {
+  var unit = @unit(), sum = @number().of(unit)
+  for _ in 0..@rng.below(3) {
+    next = @unit()
+    if not next.size().is_below(unit.size()) { break }
+    term = @number().of(next)
+    sum = Written { text: "{sum.text} {term.text}", value: sum.value.plus(term.value) }
+    unit = next
+  }
+
+  sum
+}
+
+fn Draftsman.size(edit self) -> Written {
+  sign = @pick(["", "", "", "-"])
+  if not @is_temperature { return @amount().signed(sign) }
+  unit = @unit()
+  @number().of(unit).signed(sign).above_zero_of(unit)
+}
+
+fn Draftsman.deviation(edit self) -> Written { @amount().signed(@pick(["+", "-"])) }
+
+fn Draftsman.drawing(edit self) -> Drawing {
+  size = @size()
+  nominal = size.value
+  match @rng.below(7) {
+    0 => Drawing { text: size.text, nominal }
+    1 => Drawing { text: "{size.text} max", nominal, high: nominal }
+    2 => Drawing { text: "{size.text} min", nominal, low: nominal }
+    3 => {
+      other = @size()
+      middle = nominal.plus(other.value).over(Number(2))
+      between("{size.text} to {other.text}", middle, nominal, other.value)
+    }
+    4 if not @is_temperature => {
+      percent = if @rng.below(8) == 0 { Written.whole(100) } else { @number() }
+      share = nominal.times(percent.value).over(Number(100))
+      plus_or_minus(size, Written { text: "{percent.text}%", value: share })
+    }
+    5 => plus_or_minus(size, @amount())
+    else => deviations(size, @deviation(), @deviation())
+  }
+}
+
+fn Draftsman.tool(edit self) -> Tool {
+  text = @pick(["1", "5", "0.5", ".02", "0,25", "0.010", "0.0001", "1/64", "1/3", "2/100", "3/2"])
+  pointed = text.replace(",", ".")
+  Tool {
+    step: Written { text, value: evaluate(pointed.replace("/", " / ")) },
+    places: if text.has('/') { none } else { pointed.cut('.').1?.size else 0 },
+    unit: @unit(),
+    is_temperature: @is_temperature,
+  }
+}
+
+test "every kind of quantity agrees with the model" (seed: u64) {
+  tables = supplied.load()
+  measure = each(Measure.all)
+  is_temperature = measure == :temperature and each(true, false)
+  var draftsman = Draftsman { rng: random.new(seed), measure, is_temperature }
+  for _ in 0..10 {
+    expect_agreement(tables, draftsman.drawing(), draftsman.tool())
+  }
 }
 
 const pieces: List<Text> = [
