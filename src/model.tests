@@ -5,21 +5,62 @@ import ./protocol
 import ./supplied
 import ./tables { Tables }
 
-type Measure = length | temperature
+type Measure = length | area | weight | pressure | torque | flow | temperature
 
-// Each size is in SI units, and they're listed from the largest down.
-table Unit   | measure: Measure | name_on_drawing: Str | formula: Str | zero: Str {
-  ft         | :length          | "ft"                 | "0.3048"     | "0"
-  inch       | :length          | "inch"               | "0.0254"     | "0"
-  cm         | :length          | "cm"                 | "0.01"       | "0"
-  mm         | :length          | "mm"                 | "0.001"      | "0"
-  thou       | :length          | "thou"               | "0.0000254"  | "0"
-  um         | :length          | "um"                 | "0.000001"   | "0"
-  kelvin     | :temperature     | "K"                  | "1"          | "0"
-  celsius    | :temperature     | "°C"                 | "1"          | "273.15"
-  fahrenheit | :temperature     | "°F"                 | "5 / 9"      | "2298.35 / 9"
-  rankine    | :temperature     | "Rankine"            | "5 / 9"      | "0"
+// Each size is in SI units, with a mass counted as its weight.
+table Unit     | measure: Measure | symbol: Str       | formula: Str {
+  ft           | :length          | "ft"              | "0.3048"
+  inch         | :length          | "inch"            | "0.0254"
+  cm           | :length          | "cm"              | "0.01"
+  mm           | :length          | "mm"              | "0.001"
+  thou         | :length          | "thou"            | "0.0000254"
+  um           | :length          | "um"              | "0.000001"
+  square_inch  | :area            | "sq in"           | "0.0254 * 0.0254"
+  square_mm    | :area            | "mm²"             | "0.000001"
+  kg           | :weight          | "kg"              | "9.80665"
+  lb           | :weight          | "lb"              | "0.45359237 * 9.80665"
+  lbf          | :weight          | "lbf"             | "0.45359237 * 9.80665"
+  newton       | :weight          | "N"               | "1"
+  oz           | :weight          | "oz"              | "0.45359237 * 9.80665 / 16"
+  ton_per_inch | :pressure        | "long tons/sq in" | "2240 * 0.45359237 * 9.80665 / 0.0254 / 0.0254"
+  kg_per_cm    | :pressure        | "kg/cm2"          | "98066.5"
+  lb_per_inch  | :pressure        | "LB./SQ.IN."      | "0.45359237 * 9.80665 / 0.0254 / 0.0254"
+  psi          | :pressure        | "psi"             | "0.45359237 * 9.80665 / 0.0254 / 0.0254"
+  kilopascal   | :pressure        | "kPa"             | "1000"
+  kg_metre     | :torque          | "kg m"            | "9.80665"
+  foot_pound   | :torque          | "ft-lb"           | "0.3048 * 0.45359237 * 9.80665"
+  newton_metre | :torque          | "N*m"             | "1"
+  ounce_inch   | :torque          | "ozf in"          | "0.45359237 * 9.80665 / 16 * 0.0254"
+  cubic_feet   | :flow            | "cu ft/min"       | "0.3048 * 0.3048 * 0.3048 / 60"
+  us_gallons   | :flow            | "US gal per min"  | "0.003785411784 / 60"
+  gallons      | :flow            | "imp. gal/h"      | "0.00454609 / 3600"
+  litres       | :flow            | "l h^-1"          | "0.001 / 3600"
+  kelvin       | :temperature     | "K"               | "1"
+  celsius      | :temperature     | "°C"              | "1"
+  fahrenheit   | :temperature     | "°F"              | "5 / 9"
+  rankine      | :temperature     | "Rankine"         | "5 / 9"
 }
+
+// How many kelvins a scale's zero is above absolute zero.
+table zero_of(unit: Unit) -> Str {
+  :celsius    => "273.15"
+  :fahrenheit => "459.67 * 5 / 9"
+  else        => "0"
+}
+
+const origin = "UK 1970"
+
+// Some gauge numbers, as a drawing from there writes them, and their sizes in inches.
+const gauges: List<(Text, Text)> = [
+  ("16 SWG", "0.064"),
+  ("18 gauge", "0.048"),
+  ("00 S.W.G.", "0.348"),
+  ("3/0 AWG", "0.4096"),
+  ("20 BWG", "0.035"),
+  ("16 MSG", "0.0598"),
+  ("No. 30 drill", "0.1285"),
+  ("F drill", "0.257"),
+]
 
 // Works out "2 * 3 / 4".
 fn evaluate(formula: Str) -> Number {
@@ -39,8 +80,12 @@ data Written { text: Text, value: Number }
 
 fn Written.whole(number: Int) -> Written { Written { text: "{number}", value: Number(number) } }
 
+fn Written.hundredths(count: Int) -> Written {
+  Written { text: "{count / 100}.{(count % 100).zero_pad(2)}", value: Number(count, 100) }
+}
+
 fn Written.of(self, unit: Unit) -> Written {
-  Written { text: "{@text} {unit.name_on_drawing}", value: @value.times(unit.size()) }
+  Written { text: "{@text} {unit.symbol}", value: @value.times(unit.size()) }
 }
 
 fn Written.signed(self, sign: Str) -> Written {
@@ -49,7 +94,7 @@ fn Written.signed(self, sign: Str) -> Written {
 
 // A temperature is counted from absolute zero.
 fn Written.above_zero_of(self, unit: Unit) -> Written {
-  Written { text: @text, value: @value.plus(evaluate(unit.zero)) }
+  Written { text: @text, value: @value.plus(evaluate(zero_of(unit))) }
 }
 
 data Drawing { text: Text, nominal: Number, low: Number? = none, high: Number? = none }
@@ -57,6 +102,10 @@ data Drawing { text: Text, nominal: Number, low: Number? = none, high: Number? =
 fn between(text: Str, nominal: Number, a: Number, b: Number) -> Drawing {
   (low, high) = if a.is_below(b) { (a, b) } else { (b, a) }
   Drawing { text, nominal, low, high }
+}
+
+fn range(text: Str, a: Number, b: Number) -> Drawing {
+  between(text, a.plus(b).over(Number(2)), a, b)
 }
 
 fn deviations(size: Written, first: Written, second: Written) -> Drawing {
@@ -80,7 +129,7 @@ fn Tool.in_parts(divisor: Int, unit: Unit, is_temperature: Bool = false) -> Tool
 }
 
 fn Tool.measure(self, size: Number) -> Number {
-  size.minus(evaluate(if @is_temperature { @unit.zero } else { "0" })).over(@unit.size())
+  size.minus(evaluate(if @is_temperature { zero_of(@unit) } else { "0" })).over(@unit.size())
 }
 
 fn Tool.reading(self, size: Number, rounding: Round) -> Number {
@@ -114,6 +163,7 @@ fn expect_agreement(tables: Tables, drawing: Drawing, tool: Tool) {
   request = """
     convert
     quantity: {drawing.text}
+    origin: {origin}
     kind: {if tool.is_temperature { "temperature" } else { "difference" }}
     tool: {tool.step.of(tool.unit).text}
     """
@@ -204,6 +254,11 @@ fn Draftsman.amount(edit self) -> Written {
 }
 
 fn Draftsman.size(edit self) -> Written {
+  if @measure == :length and @rng.below(4) == 0 {
+    (text, inches) = gauges[@rng.below(gauges.size)]
+    return Written { text, value: Number.parse(inches).times(Unit.inch.size()) }
+  }
+
   sign = @pick(["", "", "", "-"])
   if not @is_temperature { return @amount().signed(sign) }
   unit = @unit()
@@ -212,17 +267,27 @@ fn Draftsman.size(edit self) -> Written {
 
 fn Draftsman.deviation(edit self) -> Written { @amount().signed(@pick(["+", "-"])) }
 
+// Two rising limits that share a unit, as in "20-25 ft-lb" or "0.49/0.51 inch".
+fn Draftsman.short_range(edit self) -> Drawing {
+  unit = @unit()
+  start = @rng.below(300)
+  low = Written.hundredths(start)
+  high = Written.hundredths(start + 1 + @rng.below(300))
+  text = "{low.text}{@pick(["-", " - ", "/"])}{high.of(unit).text}"
+  zero = evaluate(if @is_temperature { zero_of(unit) } else { "0" })
+  range(text, low.of(unit).value.plus(zero), high.of(unit).value.plus(zero))
+}
+
 fn Draftsman.drawing(edit self) -> Drawing {
   size = @size()
   nominal = size.value
-  match @rng.below(7) {
+  match @rng.below(8) {
     0 => Drawing { text: size.text, nominal }
     1 => Drawing { text: "{size.text} max", nominal, high: nominal }
     2 => Drawing { text: "{size.text} min", nominal, low: nominal }
     3 => {
       other = @size()
-      middle = nominal.plus(other.value).over(Number(2))
-      between("{size.text} to {other.text}", middle, nominal, other.value)
+      range("{size.text} to {other.text}", nominal, other.value)
     }
     4 if not @is_temperature => {
       percent = if @rng.below(8) == 0 { Written.whole(100) } else { @number() }
@@ -230,6 +295,7 @@ fn Draftsman.drawing(edit self) -> Drawing {
       plus_or_minus(size, Written { text: "{percent.text}%", value: share })
     }
     5 => plus_or_minus(size, @amount())
+    6 => @short_range()
     else => deviations(size, @deviation(), @deviation())
   }
 }
