@@ -3,7 +3,7 @@ import random { Rng }
 import ./longhand { Number }
 import ./protocol
 import ./supplied
-import ./tables { Tables }
+import ./tables { Sources, Tables }
 
 type Measure = length | area | weight | pressure | torque | flow | temperature
 
@@ -23,7 +23,7 @@ table Unit     | measure: Measure | symbol: Str       | formula: Str {
   newton       | :weight          | "N"               | "1"
   oz           | :weight          | "oz"              | "0.45359237 * 9.80665 / 16"
   ton_per_inch | :pressure        | "long tons/sq in" | "2240 * 0.45359237 * 9.80665 / 0.0254 / 0.0254"
-  kg_per_cm    | :pressure        | "kg/cm2"          | "98066.5"
+  kg_per_cm    | :pressure        | "kg/cm^2"         | "98066.5"
   lb_per_inch  | :pressure        | "LB./SQ.IN."      | "0.45359237 * 9.80665 / 0.0254 / 0.0254"
   psi          | :pressure        | "psi"             | "0.45359237 * 9.80665 / 0.0254 / 0.0254"
   kilopascal   | :pressure        | "kPa"             | "1000"
@@ -75,6 +75,10 @@ fn evaluate(formula: Str) -> Number {
 
 fn Unit.size(self) -> Number { evaluate(@formula) }
 
+fn Unit.has_a_mass(self) -> Bool {
+  self is :kg | :lb | :oz | :ton_per_inch | :kg_per_cm | :lb_per_inch | :kg_metre | :foot_pound
+}
+
 // Some writing, and the number that it stands for. A size is in SI units.
 data Written { text: Text, value: Number }
 
@@ -82,6 +86,10 @@ fn Written.whole(number: Int) -> Written { Written { text: "{number}", value: Nu
 
 fn Written.hundredths(count: Int) -> Written {
   Written { text: "{count / 100}.{(count % 100).zero_pad(2)}", value: Number(count, 100) }
+}
+
+fn Written.gauge(text: Str, inches: Str) -> Written {
+  Written { text, value: Number.parse(inches).times(Unit.inch.size()) }
 }
 
 fn Written.of(self, unit: Unit) -> Written {
@@ -141,7 +149,48 @@ fn Tool.show(self, reading: Number) -> Text {
   reading.as_decimal(places) else panic("a reading has no more places than its step")
 }
 
-fn expected_lines(drawing: Drawing, tool: Tool) -> List<Text> {
+data Stocked { list: Text, size: Written, unit: Unit }
+
+// The supplied tables, with other stock.
+fn tables_with(stock: [Stocked]) -> Tables {
+  rows = stock.map(item => "{item.list},\"{item.size.text}\"\n").join("")
+  tables.load(Sources { ..supplied.sources(), stock: "list,size\n{rows}" }) catch e { panic("{e}") }
+}
+
+fn Drawing.allows(self, size: Number) -> Bool {
+  not size.is_below(@low else size) and not (@high else size).is_below(size)
+}
+
+fn Drawing.distance_to(self, size: Number) -> Number {
+  if size.is_below(@nominal) { @nominal.minus(size) } else { size.minus(@nominal) }
+}
+
+fn stock_lines(drawing: Drawing, tool: Tool, stock: [Stocked]) -> List<Text> {
+  // A stocked mass isn't offered for a force.
+  measured = stock.filter(item => {
+    item.unit.measure == tool.unit.measure and item.unit.has_a_mass() == tool.unit.has_a_mass()
+  })
+
+  fitting = measured.filter(item => drawing.allows(item.size.value))
+  choices = if fitting.is_empty() { measured } else { fitting }
+  offer = choices.first_where(item => {
+    distance = drawing.distance_to(item.size.value)
+    not choices.any(other => drawing.distance_to(other.size.value).is_below(distance))
+  }) else return []
+
+  var lines: List<Text> = [
+    "stock: {offer.list}",
+    "stock-size: {offer.size.text}",
+    "stock-value: {tool.show(tool.reading(offer.size.value, :half_even))}",
+  ]
+  if drawing.low is not none or drawing.high is not none {
+    lines.push("stock-fits: {if drawing.allows(offer.size.value) { "yes" } else { "no" }}")
+  }
+
+  lines
+}
+
+fn expected_lines(drawing: Drawing, tool: Tool, stock: [Stocked]) -> List<Text> {
   low = drawing.low.map(limit => tool.reading(limit, :ceiling))
   high = drawing.high.map(limit => tool.reading(limit, :floor))
   if low is some(first) and high is some(last) and last.is_below(first) {
@@ -156,24 +205,31 @@ fn expected_lines(drawing: Drawing, tool: Tool) -> List<Text> {
   if low is some(first) { lines.push("low: {tool.show(first)}") }
   if high is some(last) { lines.push("high: {tool.show(last)}") }
   lines.push("exact: {tool.measure(drawing.nominal).as_shortest()}")
-  lines
+  lines + stock_lines(drawing, tool, stock)
 }
 
-fn expect_agreement(tables: Tables, drawing: Drawing, tool: Tool) {
+fn expect_agreement(
+  tables: Tables,
+  drawing: Drawing,
+  tool: Tool,
+  stock: [Stocked] = [],
+  list: Str? = none,
+) {
   request = """
     convert
     quantity: {drawing.text}
     origin: {origin}
     kind: {if tool.is_temperature { "temperature" } else { "difference" }}
     tool: {tool.step.of(tool.unit).text}
+    {list.map(name => "stock: {name}") else ""}
     """
   reply = protocol.reply_to(tables, request) else panic("there's no reply")
-  lines = reply.lines()
-    .filter(line => line.cut(':').0 is not "message" | "unit" | "read")
-    .filter(line => not line.starts_with("stock"))
+  lines = reply.lines().filter(line => line.cut(':').0 is not "message" | "unit" | "read")
+  searched = stock.filter(item => item.list == (list else item.list))
+  expected = expected_lines(drawing, tool, searched)
 
   // The request is on both sides so that a failure shows it.
-  expect (request, lines.join("\n")) == (request, expected_lines(drawing, tool).join("\n"))
+  expect "{request}\n{lines.join("\n")}" == "{request}\n{expected.join("\n")}"
 }
 
 type Count = Int where -3000 <= it <= 3000
@@ -196,7 +252,7 @@ test "lengths agree with the model" (
     Written.whole(above).of(deviation_unit).signed("+"),
     Written.whole(below).of(deviation_unit).signed("-"),
   )
-  expect_agreement(supplied.load(), drawing, Tool.in_parts(divisor, tool))
+  expect_agreement(tables_with([]), drawing, Tool.in_parts(divisor, tool))
 }
 
 test "temperatures and differences agree with the model" (
@@ -213,7 +269,7 @@ test "temperatures and differences agree with the model" (
     if is_temperature { size.above_zero_of(unit) } else { size },
     Written.whole(deviation).of(deviation_unit),
   )
-  expect_agreement(supplied.load(), drawing, Tool.in_parts(divisor, tool, is_temperature))
+  expect_agreement(tables_with([]), drawing, Tool.in_parts(divisor, tool, is_temperature))
 }
 
 // Makes up drawings and tools that measure one kind of thing.
@@ -256,7 +312,7 @@ fn Draftsman.amount(edit self) -> Written {
 fn Draftsman.size(edit self) -> Written {
   if @measure == :length and @rng.below(4) == 0 {
     (text, inches) = gauges[@rng.below(gauges.size)]
-    return Written { text, value: Number.parse(inches).times(Unit.inch.size()) }
+    return Written.gauge(text, inches)
   }
 
   sign = @pick(["", "", "", "-"])
@@ -311,13 +367,36 @@ fn Draftsman.tool(edit self) -> Tool {
   }
 }
 
+// Two lists. Each has a gauge number, which a tool has to pass over unless it measures lengths.
+fn Draftsman.stock(edit self) -> List<Stocked> {
+  var stock: List<Stocked> = [
+    Stocked { list: "rack", size: Written.gauge("16 SWG", "0.064"), unit: :inch },
+    Stocked { list: "bin", size: Written.gauge("F drill", "0.257"), unit: :inch },
+  ]
+  if @measure == :temperature { return stock }
+  for _ in 0..@rng.below(16) {
+    unit = @unit()
+    size = @number().of(unit)
+
+    // The tables refuse a size of 0, and a litre, since stock has no origin to say which it is.
+    if Number(0).is_below(size.value) and unit != :litres {
+      stock.push(Stocked { list: @pick(["rack", "bin"]), size, unit })
+    }
+  }
+
+  stock
+}
+
 test "every kind of quantity agrees with the model" (seed: u64) {
-  tables = supplied.load()
   measure = each(Measure.all)
   is_temperature = measure == :temperature and each(true, false)
   var draftsman = Draftsman { rng: random.new(seed), measure, is_temperature }
-  for _ in 0..10 {
-    expect_agreement(tables, draftsman.drawing(), draftsman.tool())
+  stock = draftsman.stock()
+  tables = tables_with(stock)
+  for list in [none, none, some("rack"), some("bin")] {
+    for _ in 0..4 {
+      expect_agreement(tables, draftsman.drawing(), draftsman.tool(), stock, list)
+    }
   }
 }
 
