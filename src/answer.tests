@@ -66,6 +66,14 @@ test "a limit that involves pi is rounded inward, and has no exact value" {
   expect ask("30 deg", "0.0001 rad").get("exact") is none
 }
 
+test "a size or a limit in which pi cancels is exact" {
+  expect readings("5° ± 5°", "1 mrad") == "0 < 87 < 174"
+  expect readings("30' ± 0.5°", "1 mrad") == "0 < 9 < 17"
+  expect readings("1 rad ± 100%", "1 deg") == "0 < 57 < 114"
+  expect readings("1 deg 1 mrad +0 -1 mrad", "1 deg") == "1 < 1 < 1"
+  expect ask("-30 to 30 deg", "1 mrad").get("exact") == "0"
+}
+
 test "the value stays within the limits, even if the nominal size doesn't" {
   expect readings(".03 in max", "0.1 mm") == "_ < 0.7 < 0.7"
   expect readings(".01 in min", "0.2 mm") == "0.4 < 0.4 < _"

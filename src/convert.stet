@@ -4,6 +4,7 @@ import ./names { Origin, tool_origin }
 import ./notation { Amount, Quantity, Term }
 import ./numeral
 import ./ratio { Ratio }
+import ./real { Real }
 import ./refusal { Refusal }
 import ./scale { Scale }
 import ./tables { Tables }
@@ -37,31 +38,33 @@ pub fn convert(
   var nominal = amount
   tolerance = match quantity.spread {
     :unstated => Tolerance {}
-    :maximum => Tolerance.maximum(amount)
-    :minimum => Tolerance.minimum(amount)
+    :maximum => Tolerance.maximum(amount.bounds())
+    :minimum => Tolerance.minimum(amount.bounds())
     :up_to(written) => {
       other = converter.size(written)
       nominal = amount.plus(other).times(Ratio.of(1, 2))
-      Tolerance.between(amount, other)
+      Tolerance.between(amount.bounds(), other.bounds())
     }
-    :deviations(first, second) =>
-      Tolerance.between(amount.plus(converter.amount(first)), amount.plus(converter.amount(second)))
+    :deviations(first, second) => Tolerance.between(
+      amount.plus(converter.amount(first)).bounds(),
+      amount.plus(converter.amount(second)).bounds(),
+    )
     :percent(percent) => {
       if is_temperature {
         fail Refusal(:wrong_kind, "a percentage of a temperature depends on its scale")
       }
 
       deviation = amount.times(numeral.read(percent).over(Ratio.of(100)))
-      Tolerance.between(amount.plus(deviation.negated()), amount.plus(deviation))
+      Tolerance.between(amount.minus(deviation).bounds(), amount.plus(deviation).bounds())
     }
   }
 
-  Converted { nominal, tolerance, notes: converter.notes(quantity) }
+  Converted { nominal: nominal.bounds(), tolerance, notes: converter.notes(quantity) }
 }
 
 // Converts a nominal size or a limit. Unlike a deviation, it can be a temperature or a gauge
 // number.
-fn Converter.size(self, amount: Amount) -> Bounds {
+fn Converter.size(self, amount: Amount) -> Real {
   if @is_temperature { return @amount(amount).plus(@offset(amount)) }
   if amount.terms[..] is [term]
       and not amount.is_negative
@@ -72,7 +75,7 @@ fn Converter.size(self, amount: Amount) -> Bounds {
   @amount(amount)
 }
 
-fn Converter.offset(self, amount: Amount) -> Bounds {
+fn Converter.offset(self, amount: Amount) -> Real {
   not_on_a_scale =
     Refusal(:wrong_kind, "a temperature needs one scale on the drawing, and one on the tool")
   [term] = amount.terms[..] else fail not_on_a_scale
@@ -83,28 +86,28 @@ fn Converter.offset(self, amount: Amount) -> Bounds {
   )
 }
 
-fn Converter.amount(self, amount: Amount) -> Bounds {
+fn Converter.amount(self, amount: Amount) -> Real {
   // Deviations are converted here, and "± 5 °F" is a difference even beside a temperature.
   claim temperature.offset never called
 
-  var sum = Bounds.exactly(Ratio.of(0)), previous: Bounds? = none
+  var sum = Real.of(Ratio.of(0)), previous: Bounds? = none
   for term in amount.terms {
     unit = @unit(term)
 
     // "1/2 in 1/4 in" is more likely a width and a thickness than a sum.
-    if previous is some(larger) and larger.low.is_at_most(unit.high) {
+    if previous is some(larger) and larger.low.is_at_most(unit.bounds().high) {
       fail Refusal(:unreadable, "each part of a sum needs a smaller unit than the one before")
     }
 
     sum = sum.plus(unit.times(numeral.read(term.numeral)))
-    previous = unit
+    previous = unit.bounds()
   }
 
   if amount.is_negative { sum.negated() } else { sum }
 }
 
 // The size of a term's unit, in the tool's units.
-fn Converter.unit(self, term: Term) -> Bounds {
+fn Converter.unit(self, term: Term) -> Real {
   @in_tool_units(@as_weight(term) else @tables.scale(term.unit, @origin))
 }
 
@@ -125,7 +128,7 @@ fn Converter.as_weight(self, term: Term) -> Scale? {
   none
 }
 
-fn Converter.in_tool_units(self, scale: Scale) -> Bounds {
+fn Converter.in_tool_units(self, scale: Scale) -> Real {
   scale.in_units_of(@tool.scale) else fail Refusal(
     :wrong_dimension,
     "the drawing has {scale.dimension.describe()}, and the tool {@tool.scale.dimension.describe()}",

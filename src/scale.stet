@@ -1,6 +1,6 @@
 // The size and dimension of a unit.
-import ./bounds { Bounds }
 import ./ratio { Ratio }
+import ./real { Real }
 
 // An angle has a dimension, so that degrees are never taken for a plain number.
 pub type Base = length | mass | time | temperature | angle | current
@@ -55,9 +55,9 @@ pub fn Scale.times(self, other: Scale, power: Int) -> Scale {
 }
 
 // How many of `unit` make one of this. Returns none if they measure different things.
-pub fn Scale.in_units_of(self, unit: Scale) -> Bounds? {
+pub fn Scale.in_units_of(self, unit: Scale) -> Real? {
   claim (result is none) == (@dimension != unit.dimension)
 
   if @dimension != unit.dimension { return none }
-  Bounds.pi_to_the(@pi_power - unit.pi_power).times(@factor.over(unit.factor).lowest_terms())
+  Real.of(@factor.over(unit.factor).lowest_terms(), @pi_power - unit.pi_power)
 }

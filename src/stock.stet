@@ -22,7 +22,7 @@ pub fn candidates(tables: Tables, list: Str?, tool: Tool, nominal: Ratio) -> Lis
   var found = List<Candidate>()
   for item in tables.stock {
     if list is some(name) and item.list != name { continue }
-    size = item.size.in_units_of(tool.scale) else continue
+    size = (item.size.in_units_of(tool.scale) else continue).bounds()
     distance = size.middle().minus(nominal).abs()
     found.push(Candidate { list: item.list, label: item.label, size, distance })
   }

@@ -1,7 +1,7 @@
 // A temperature is counted from its scale's zero, and a difference isn't. So 50 °F is 10 °C as a
 // temperature, and nearly 28 °C as a rise.
-import ./bounds { Bounds }
 import ./ratio { Ratio }
+import ./real { Real }
 import ./refusal { Refusal }
 
 // What a request says that its quantity is.
@@ -46,6 +46,6 @@ pub fn is_temperature(stated: Kind?, is_in_degrees: Bool, is_marked_difference: 
 
 // Where the zero of the drawing's scale is on the tool's. Each `zero` is how many of a scale's own
 // degrees its zero is above absolute zero, and `degree` is the drawing's degree in the tool's.
-pub fn offset(drawing_zero: Ratio, degree: Bounds, tool_zero: Ratio) -> Bounds {
-  degree.times(drawing_zero).plus(Bounds.exactly(tool_zero.negated()))
+pub fn offset(drawing_zero: Ratio, degree: Real, tool_zero: Ratio) -> Real {
+  degree.times(drawing_zero).minus(Real.of(tool_zero))
 }
