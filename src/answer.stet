@@ -1,6 +1,7 @@
 // Answers the request `convert`.
 import ./convert
 import ./glossary { Glossary }
+import ./limits { Limits }
 import ./message { Message }
 import ./names { Origin }
 import ./notation
@@ -9,7 +10,7 @@ import ./refusal { Refusal }
 import ./stock { Candidate }
 import ./tables { Tables }
 import ./temperature { Kind }
-import ./tolerance { Tolerance, nearest_reading }
+import ./tolerance { nearest_reading }
 import ./tool { Tool }
 
 pub fn field_names() -> List<Str> { ["id", "quantity", "origin", "tool", "kind", "stock"] }
@@ -27,8 +28,8 @@ pub fn answer(tables: Tables, request: Message) -> Message {
 
   quantity = notation.parse_quantity(tables.tokens(written), Glossary { tables, origin })
   converted = convert.convert(tables, quantity, kind, origin, tool)
-  nominal = converted.nominal.middle()
-  readings = converted.tolerance.on_tool(nominal, tool.step)
+  nominal = converted.nominal.bounds().middle()
+  readings = converted.limits.tolerance().on_tool(nominal, tool.step)
     else fail Refusal(:too_coarse, "no reading of the tool is within the tolerance")
 
   var reply = Message { head: "ok" }
@@ -36,11 +37,13 @@ pub fn answer(tables: Tables, request: Message) -> Message {
   if readings.limits.low is some(low) { reply.add("low", tool.show(low)) }
   if readings.limits.high is some(high) { reply.add("high", tool.show(high)) }
   reply.add("unit", tool.unit_text())
-  if converted.nominal.exact() is some(exact) { reply.add("exact", numeral.write_exactly(exact)) }
+  if converted.nominal.bounds().exact() is some(exact) {
+    reply.add("exact", numeral.write_exactly(exact))
+  }
 
-  sizes = stock.candidates(tables, request.get("stock"), tool, nominal)
-  if stock.best(sizes, converted.tolerance) is some(index) {
-    add_stock(edit reply, sizes[index], converted.tolerance, tool)
+  sizes = stock.candidates(tables, request.get("stock"), tool, nominal, converted.limits)
+  if stock.best(sizes) is some(index) {
+    add_stock(edit reply, sizes[index], converted.limits, tool)
   }
 
   for note in converted.notes { reply.add("read", note) }
@@ -48,14 +51,14 @@ pub fn answer(tables: Tables, request: Message) -> Message {
   reply
 }
 
-fn add_stock(edit reply: Message, offer: Candidate, tolerance: Tolerance, tool: Tool) {
+fn add_stock(edit reply: Message, offer: Candidate, limits: Limits, tool: Tool) {
   reply.add("stock", offer.list)
   reply.add("stock-size", offer.label)
   reply.add("stock-value", tool.show(nearest_reading(offer.size.middle(), tool.step)))
 
   // With no tolerance, there's nothing to judge by.
-  if tolerance != Tolerance {} {
-    reply.add("stock-fits", if offer.fits(tolerance) { "yes" } else { "no" })
+  if limits is not :unstated {
+    reply.add("stock-fits", if offer.fits { "yes" } else { "no" })
   }
 }
 

@@ -246,6 +246,11 @@ test "a size fits by the drawing's limits, and not by what the tool shows" {
   expect offer("1.59 to 1.60 mm", "sheet") == "0.063 in, 1.60, no"
 }
 
+test "a size that's exactly on a limit fits, even if there's pi in both" {
+  expect offer("1.0 mm^2 max", "cable", "1 cmil") == "1.0 mm^2, 1974, yes"
+  expect offer("1.5 to 2 mm^2", "cable", "1 cmil") == "1.5 mm^2, 2960, yes"
+}
+
 test "a list offers only what the tool measures, and has to exist" {
   expect offer("1 lb", "sheet", "1 g") == "_, _, _"
   expect offer("1 mm", "cheese") fails Refusal { reason: :bad_request, .. }

@@ -1,5 +1,6 @@
 // Works out a quantity in the units of a tool. Nothing is rounded here.
 import ./bounds { Bounds }
+import ./limits { Limits }
 import ./names { Origin, tool_origin }
 import ./notation { Amount, Quantity, Term }
 import ./numeral
@@ -9,12 +10,11 @@ import ./refusal { Refusal }
 import ./scale { Scale }
 import ./tables { Tables }
 import ./temperature { Kind }
-import ./tolerance { Tolerance }
 import ./tool { Tool }
 
 pub data Converted {
-  nominal: Bounds,
-  tolerance: Tolerance,
+  nominal: Real,
+  limits: Limits,
   notes: List<Text>,  // what each name was taken to mean
 }
 
@@ -36,30 +36,28 @@ pub fn convert(
   converter = Converter { tables, origin, tool, is_temperature }
   amount = converter.size(quantity.amount)
   var nominal = amount
-  tolerance = match quantity.spread {
-    :unstated => Tolerance {}
-    :maximum => Tolerance.maximum(amount.bounds())
-    :minimum => Tolerance.minimum(amount.bounds())
+  limits: Limits = match quantity.spread {
+    :unstated => :unstated
+    :maximum => :maximum(amount)
+    :minimum => :minimum(amount)
     :up_to(written) => {
       other = converter.size(written)
       nominal = amount.plus(other).times(Ratio.of(1, 2))
-      Tolerance.between(amount.bounds(), other.bounds())
+      :between(amount, other)
     }
-    :deviations(first, second) => Tolerance.between(
-      amount.plus(converter.amount(first)).bounds(),
-      amount.plus(converter.amount(second)).bounds(),
-    )
+    :deviations(first, second) =>
+      :between(amount.plus(converter.amount(first)), amount.plus(converter.amount(second)))
     :percent(percent) => {
       if is_temperature {
         fail Refusal(:wrong_kind, "a percentage of a temperature depends on its scale")
       }
 
       deviation = amount.times(numeral.read(percent).over(Ratio.of(100)))
-      Tolerance.between(amount.minus(deviation).bounds(), amount.plus(deviation).bounds())
+      :between(amount.minus(deviation), amount.plus(deviation))
     }
   }
 
-  Converted { nominal: nominal.bounds(), tolerance, notes: converter.notes(quantity) }
+  Converted { nominal, limits, notes: converter.notes(quantity) }
 }
 
 // Converts a nominal size or a limit. Unlike a deviation, it can be a temperature or a gauge

@@ -5,7 +5,7 @@ import ./protocol
 import ./supplied
 import ./tables { Sources, Tables }
 
-type Measure = length | area | weight | pressure | torque | flow | temperature
+type Measure = length | area | weight | pressure | torque | flow | angle | temperature
 
 // Each size is in SI units, with a mass counted as its weight.
 table Unit     | measure: Measure | symbol: Str       | formula: Str {
@@ -17,6 +17,7 @@ table Unit     | measure: Measure | symbol: Str       | formula: Str {
   um           | :length          | "um"              | "0.000001"
   square_inch  | :area            | "sq in"           | "0.0254 * 0.0254"
   square_mm    | :area            | "mm²"             | "0.000001"
+  circular_mil | :area            | "cmil"            | "pi / 4 * 0.0000254 * 0.0000254"
   kg           | :weight          | "kg"              | "9.80665"
   lb           | :weight          | "lb"              | "0.45359237 * 9.80665"
   lbf          | :weight          | "lbf"             | "0.45359237 * 9.80665"
@@ -35,6 +36,11 @@ table Unit     | measure: Measure | symbol: Str       | formula: Str {
   us_gallons   | :flow            | "US gal per min"  | "0.003785411784 / 60"
   gallons      | :flow            | "imp. gal/h"      | "0.00454609 / 3600"
   litres       | :flow            | "l h^-1"          | "0.001 / 3600"
+  radian       | :angle           | "rad"             | "1"
+  degree       | :angle           | "deg"             | "pi / 180"
+  gon          | :angle           | "gon"             | "pi / 200"
+  milliradian  | :angle           | "mrad"            | "0.001"
+  minute       | :angle           | "arcmin"          | "pi / 10800"
   kelvin       | :temperature     | "K"               | "1"
   celsius      | :temperature     | "°C"              | "1"
   fahrenheit   | :temperature     | "°F"              | "5 / 9"
@@ -62,11 +68,14 @@ const gauges: List<(Text, Text)> = [
   ("F drill", "0.257"),
 ]
 
-// Works out "2 * 3 / 4".
+// One value of pi is used throughout, so it cancels wherever the real one does.
+const pi = "3.1415926535897932384626433832795028841971693993751058209749445923078164062862089986280"
+
+// Works out "2 * pi / 4".
 fn evaluate(formula: Str) -> Number {
   var product = Number(1)
   for pair in "* {formula}".words().list().chunks(2) {
-    factor = Number.parse(pair[1])
+    factor = Number.parse(pair[1].replace("pi", pi))
     product = if pair[0] == "*" { product.times(factor) } else { product.over(factor) }
   }
 
@@ -204,7 +213,10 @@ fn expected_lines(drawing: Drawing, tool: Tool, stock: [Stocked]) -> List<Text> 
   var lines: List<Text> = ["ok", "value: {tool.show(value)}"]
   if low is some(first) { lines.push("low: {tool.show(first)}") }
   if high is some(last) { lines.push("high: {tool.show(last)}") }
-  lines.push("exact: {tool.measure(drawing.nominal).as_shortest()}")
+
+  // A number takes this many digits only if there's pi in it.
+  exact = tool.measure(drawing.nominal).as_shortest()
+  if exact.size < pi.size { lines.push("exact: {exact}") }
   lines + stock_lines(drawing, tool, stock)
 }
 

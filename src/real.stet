@@ -35,6 +35,8 @@ pub fn Real.times(self, factor: Ratio) -> Real {
   Real { parts: @parts.map(part => Part { ..part, coefficient: part.coefficient.times(factor) }) }
 }
 
+pub fn Real.is_surely_at_most(self, other: Real) -> Bool { @minus(other).bounds().high.sign() <= 0 }
+
 pub fn Real.bounds(self) -> Bounds {
   var sum = Bounds.exactly(Ratio.of(0))
   for part in @parts { sum = sum.plus(part.bounds()) }
