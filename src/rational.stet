@@ -1,0 +1,257 @@
+// Fractions for claims to use. Each has one form, so `==` compares values, and a claim can be
+// written as plain arithmetic. None of this is built into the program.
+pub spec type Rational { top: Int, bottom: Int }
+  claim @bottom > 0 and reduced(@top, @bottom) == (@top, @bottom)
+
+// Puts a fraction in its lowest terms, by Euclid's algorithm.
+spec fn reduced(top: Int, bottom: Int) -> (Int, Int) {
+  opaque
+
+  require bottom > 0
+  decreases bottom
+  claim result.1 > 0 and result.0 * bottom == top * result.1
+
+  whole = top.floor_div(bottom)
+  rest = top - whole * bottom
+  if rest == 0 { return (whole, 1) }
+  inverse = reduced(bottom, rest)
+  (whole * inverse.0 + inverse.1, inverse.0)
+}
+
+proof fn reduces_one_way(a: Int, b: Int, c: Int, d: Int) {
+  require b > 0, d > 0, a * d == c * b
+  decreases b
+  claim reduced(a, b) == reduced(c, d)
+
+  whole = a.floor_div(b)
+  other = c.floor_div(d)
+  scaling_keeps_order(whole, other, b * d)
+  mul_monotonic(whole * b, a, d)
+  mul_monotonic(a + 1, (whole + 1) * b, d)
+  mul_monotonic(other * d, c, b)
+  mul_monotonic(c + 1, (other + 1) * d, b)
+  prove whole == other
+  if a != whole * b { reduces_one_way(b, a - whole * b, d, c - whole * d) }
+  unfold reduced(a, b)
+  unfold reduced(c, d)
+}
+
+pub spec fn Rational.new(top: Int, bottom: Int) -> Rational {
+  opaque
+
+  require bottom > 0
+  claim result.top * bottom == top * result.bottom
+
+  lowest = reduced(top, bottom)
+  reduces_one_way(lowest.0, lowest.1, top, bottom)
+  Rational { top: lowest.0, bottom: lowest.1 }
+}
+
+pub spec fn Rational.plus(self, other: Rational) -> Rational {
+  opaque
+  Rational(@top * other.bottom + other.top * @bottom, @bottom * other.bottom)
+}
+
+pub spec fn Rational.times(self, other: Rational) -> Rational {
+  opaque
+  Rational(@top * other.top, @bottom * other.bottom)
+}
+
+// Only a positive number is ever divided by.
+pub spec fn Rational.inverse(self) -> Rational {
+  opaque
+  if @top > 0 { Rational(@bottom, @top) } else { self }
+}
+
+pub spec fn Rational.is_at_most(self, other: Rational) -> Bool {
+  opaque
+  @top * other.bottom <= other.top * @bottom
+}
+
+pub spec fn Rational.negated(self) -> Rational { @times(Rational(-1, 1)) }
+pub spec fn Rational.minus(self, other: Rational) -> Rational { @plus(other.negated()) }
+pub spec fn Rational.over(self, divisor: Rational) -> Rational { @times(divisor.inverse()) }
+
+pub spec fn zero() -> Rational { Rational(0, 1) }
+pub spec fn one() -> Rational { Rational(1, 1) }
+
+pub spec fn Rational.is_positive(self) -> Bool { not @is_at_most(zero()) }
+pub spec fn Rational.is_whole(self) -> Bool { @bottom == 1 }
+
+pub spec fn Rational.abs(self) -> Rational {
+  if zero().is_at_most(self) { self } else { @negated() }
+}
+
+pub spec fn Rational.power(self, exponent: Int) -> Rational {
+  decreases exponent.abs()
+
+  if exponent == 0 { return one() }
+  if exponent > 0 { @power(exponent - 1).times(self) } else { @power(exponent + 1).over(self) }
+}
+
+pub proof fn equal_fractions(a: Int, b: Int, c: Int, d: Int) {
+  require b > 0, d > 0
+  claim (Rational(a, b) == Rational(c, d)) == (a * d == c * b)
+
+  if a * d == c * b { reduces_one_way(a, b, c, d) }
+}
+
+// Any form of two fractions gives the same sum, product and order.
+pub proof fn arithmetic(a: Int, b: Int, c: Int, d: Int) {
+  require b > 0, d > 0
+
+  spec x = Rational(a, b)
+  spec y = Rational(c, d)
+  claim x.plus(y) == Rational(a * d + c * b, b * d) by {
+    equal_fractions(x.top * y.bottom + y.top * x.bottom, x.bottom * y.bottom, a * d + c * b, b * d)
+  }
+
+  claim x.times(y) == Rational(a * c, b * d) by {
+    equal_fractions(x.top * y.top, x.bottom * y.bottom, a * c, b * d)
+  }
+
+  claim x.is_at_most(y) == (a * d <= c * b) by {
+    scaling_keeps_order(x.top * y.bottom, y.top * x.bottom, b * d)
+    scaling_keeps_order(a * d, c * b, x.bottom * y.bottom)
+  }
+
+  claim if c > 0 { y.inverse() == Rational(d, c) } by {
+    prove y.top > 0
+    equal_fractions(y.bottom, y.top, d, c)
+  }
+}
+
+proof fn own_form(x: Rational) { claim Rational(x.top, x.bottom) == x }
+
+pub proof fn order_is_total(x: Rational, y: Rational) {
+  about x.is_at_most(y)
+  claim x.is_at_most(y) or y.is_at_most(x)
+  claim (x.is_at_most(y) and y.is_at_most(x)) == (x == y)
+
+  own_form(x)
+  own_form(y)
+  equal_fractions(x.top, x.bottom, y.top, y.bottom)
+}
+
+pub proof fn order_is_transitive(x: Rational, y: Rational, z: Rational) {
+  about x.is_at_most(y), y.is_at_most(z)
+  claim if x.is_at_most(y) and y.is_at_most(z) { x.is_at_most(z) }
+}
+
+pub proof fn identities(x: Rational) {
+  claim x.plus(zero()) == x, zero().plus(x) == x, x.minus(x) == zero()
+  claim x.times(one()) == x, x.times(zero()) == zero(), zero().times(x) == zero()
+  claim x.negated().negated() == x
+  claim x.is_positive() == (x.top > 0)
+  claim if x.is_positive() { x.inverse().is_positive() and x.over(x) == one() }
+
+  (a, b) = (x.top, x.bottom)
+  own_form(x)
+  arithmetic(a, b, 0, 1)
+  arithmetic(0, 1, a, b)
+  arithmetic(a, b, 1, 1)
+  arithmetic(a, b, -1, 1)
+  arithmetic(-a, b, -1, 1)
+  arithmetic(a, b, -a, b)
+  equal_fractions(0, b, 0, 1)
+  equal_fractions(0, b * b, 0, 1)
+  if a > 0 {
+    arithmetic(b, a, 0, 1)
+    arithmetic(a, b, b, a)
+    equal_fractions(a * b, b * a, 1, 1)
+  }
+}
+
+pub proof fn operands_swap(x: Rational, y: Rational) {
+  claim x.plus(y) == y.plus(x), x.times(y) == y.times(x)
+}
+
+// Over one denominator, fractions are added and compared as whole numbers are.
+pub proof fn over_one_bottom(a: Int, b: Int, bottom: Int) {
+  require bottom > 0
+  claim Rational(a, bottom).plus(Rational(b, bottom)) == Rational(a + b, bottom)
+  claim Rational(a, bottom).negated() == Rational(-a, bottom)
+  claim Rational(a, bottom).is_at_most(Rational(b, bottom)) == (a <= b)
+
+  arithmetic(a, bottom, b, bottom)
+  arithmetic(a, bottom, -1, 1)
+  equal_fractions(a * bottom + b * bottom, bottom * bottom, a + b, bottom)
+  scaling_keeps_order(a, b, bottom)
+}
+
+// The tops of three fractions over one bottom, and that bottom.
+spec fn in_common(x: Rational, y: Rational, z: Rational) -> (Int, Int, Int, Int) {
+  opaque
+
+  claim result.3 > 0
+  claim x == Rational(result.0, result.3), y == Rational(result.1, result.3)
+  claim z == Rational(result.2, result.3)
+
+  bottom = x.bottom * y.bottom * z.bottom
+  (a, b, c) =
+    (x.top * y.bottom * z.bottom, x.bottom * y.top * z.bottom, x.bottom * y.bottom * z.top)
+  equal_fractions(x.top, x.bottom, a, bottom)
+  equal_fractions(y.top, y.bottom, b, bottom)
+  equal_fractions(z.top, z.bottom, c, bottom)
+  own_form(x)
+  own_form(y)
+  own_form(z)
+  (a, b, c, bottom)
+}
+
+pub proof fn brackets_move(x: Rational, y: Rational, z: Rational) {
+  spec common = in_common(x, y, z)
+  spec a = common.0
+  spec b = common.1
+  spec c = common.2
+  spec d = common.3
+  claim x.plus(y).plus(z) == x.plus(y.plus(z)) by {
+    over_one_bottom(a, b, d)
+    over_one_bottom(a + b, c, d)
+    over_one_bottom(b, c, d)
+    over_one_bottom(a, b + c, d)
+  }
+
+  claim x.times(y).times(z) == x.times(y.times(z)) by {
+    arithmetic(a, d, b, d)
+    arithmetic(a * b, d * d, c, d)
+    arithmetic(b, d, c, d)
+    arithmetic(a, d, b * c, d * d)
+  }
+
+  claim x.plus(y).times(z) == x.times(z).plus(y.times(z)) by {
+    over_one_bottom(a, b, d)
+    arithmetic(a + b, d, c, d)
+    arithmetic(a, d, c, d)
+    arithmetic(b, d, c, d)
+    over_one_bottom(a * c, b * c, d * d)
+  }
+}
+
+pub proof fn sums_keep_order(x: Rational, y: Rational, z: Rational) {
+  claim x.plus(z).is_at_most(y.plus(z)) == x.is_at_most(y)
+  claim z.plus(x).is_at_most(z.plus(y)) == x.is_at_most(y)
+
+  (a, b, c, d) = in_common(x, y, z)
+  over_one_bottom(a, b, d)
+  over_one_bottom(a, c, d)
+  over_one_bottom(b, c, d)
+  over_one_bottom(a + c, b + c, d)
+  operands_swap(x, z)
+  operands_swap(y, z)
+}
+
+pub proof fn products_keep_order(x: Rational, y: Rational, z: Rational) {
+  claim if z.is_positive() { x.times(z).is_at_most(y.times(z)) == x.is_at_most(y) }
+  claim if not zero().is_at_most(z) { x.times(z).is_at_most(y.times(z)) == y.is_at_most(x) }
+
+  (a, b, c, d) = in_common(x, y, z)
+  over_one_bottom(a, b, d)
+  over_one_bottom(b, a, d)
+  arithmetic(a, d, c, d)
+  arithmetic(b, d, c, d)
+  arithmetic(c, d, 0, 1)
+  arithmetic(0, 1, c, d)
+  over_one_bottom(a * c, b * c, d * d)
+  scaling_keeps_order(a, b, c.abs())
+}
