@@ -1,11 +1,12 @@
 // A number that's known to lie between two fractions. The two are equal unless pi is involved.
 import big { Integer }
-import ./ratio { Ratio, at_most, products_keep_order, sums_keep_order }
+import ./ratio { Ratio }
+import ./rational { Rational, products_keep_order, sums_keep_order }
 
 pub data Bounds { low: Ratio, high: Ratio }
 
-pub spec fn Bounds.holds(self, number: Ratio) -> Bool {
-  at_most(@low, number) and at_most(number, @high)
+pub spec fn Bounds.holds(self, number: Rational) -> Bool {
+  @low.value().is_at_most(number) and number.is_at_most(@high.value())
 }
 
 pub fn Bounds.exactly(number: Ratio) -> Bounds { Bounds { low: number, high: number } }
@@ -47,17 +48,26 @@ pub fn Bounds.times(self, factor: Ratio) -> Bounds {
 }
 
 // Arithmetic on bounds never loses the number that they stand for.
-pub proof fn arithmetic_keeps_the_number(a: Bounds, x: Ratio, b: Bounds, y: Ratio) {
-  require a.holds(x), b.holds(y)
+pub proof fn arithmetic_keeps_the_number(
+  a: Bounds,
+  x: Rational,
+  b: Bounds,
+  y: Rational,
+  factor: Ratio,
+) {
+  require a.holds(x), b.holds(y), factor.sign() >= 0
 
   claim a.negated().holds(x.negated())
   claim a.plus(b).holds(x.plus(y))
-  claim if y.top() >= 0 { a.times(y).holds(x.times(y)) }
+  claim a.times(factor).holds(x.times(factor.value()))
 
-  sums_keep_order(a.low, x, b.low, y)    // The number stays above the low bound,
-  sums_keep_order(x, a.high, y, b.high)  // and below the high one.
-  if y.top() >= 0 {
-    products_keep_order(a.low, x, y)
-    products_keep_order(x, a.high, y)  // The same goes for a product.
-  }
+  rational.arithmetic(0, 1, -1, 1)
+  products_keep_order(a.low.value(), x, Rational(-1, 1))
+  products_keep_order(x, a.high.value(), Rational(-1, 1))
+  sums_keep_order(a.low.value(), x, b.low.value())
+  sums_keep_order(b.low.value(), y, x)
+  sums_keep_order(x, a.high.value(), y)
+  sums_keep_order(y, b.high.value(), a.high.value())
+  products_keep_order(a.low.value(), x, factor.value())
+  products_keep_order(x, a.high.value(), factor.value())
 }

@@ -1,63 +1,67 @@
 // Exact fractions of any size. They aren't kept in lowest terms, so test two with `equals`.
 import big { Integer }
+import ./rational { Rational, arithmetic, equal_fractions, zero }
 
 pub type Ratio { pub readonly numerator: Integer, pub readonly denominator: Integer }
   claim @denominator.value() > 0
 
-// These two are for claims, whose whole numbers have no limit.
-pub spec fn Ratio.top(self) -> Int { @numerator.value() }
-pub spec fn Ratio.bottom(self) -> Int { @denominator.value() }
+spec fn Ratio.top(self) -> Int { @numerator.value() }
+spec fn Ratio.bottom(self) -> Int { @denominator.value() }
 
-pub spec fn at_most(a: Ratio, b: Ratio) -> Bool {
-  opaque
-  a.top() * b.bottom() <= b.top() * a.bottom()
-}
-
-// Whether `ratio` has the value top / bottom.
-pub spec fn is_exactly(ratio: Ratio, top: Int, bottom: Int) -> Bool {
-  bottom > 0 and ratio.top() * bottom == top * ratio.bottom()
-}
+pub spec fn Ratio.value(self) -> Rational { Rational(@top(), @bottom()) }
 
 pub fn Ratio.whole(number: Integer) -> Ratio {
-  claim result.top() == number.value() and result.bottom() == 1
+  claim result.value() == Rational(number.value(), 1)
 
   Ratio { numerator: number, denominator: Integer.from_int(1) }
 }
 
 pub fn Ratio.of(numerator: Int, denominator: Int = 1) -> Ratio {
   require denominator > 0
-  claim result.top() == numerator and result.bottom() == denominator
+  claim result.value() == Rational(numerator, denominator)
 
   Ratio { numerator: Integer.from_int(numerator), denominator: Integer.from_int(denominator) }
 }
 
 pub fn Ratio.sign(self) -> Int {
-  claim result == if @top() < 0 { -1 } else if @top() == 0 { 0 } else { 1 }
+  claim result == if @value() == zero() { 0 } else if @value().is_positive() { 1 } else { -1 } by {
+    arithmetic(@top(), @bottom(), 0, 1)
+    equal_fractions(@top(), @bottom(), 0, 1)
+  }
 
   @numerator.compare(Integer.from_int(0))
 }
 
 pub fn Ratio.is_at_most(self, other: Ratio) -> Bool {
-  claim result == at_most(self, other)
+  claim result == @value().is_at_most(other.value()) by {
+    arithmetic(@top(), @bottom(), other.top(), other.bottom())
+  }
 
   @numerator.mul(other.denominator).compare(other.numerator.mul(@denominator)) <= 0
 }
 
-pub fn Ratio.equals(self, other: Ratio) -> Bool { @is_at_most(other) and other.is_at_most(self) }
+pub fn Ratio.equals(self, other: Ratio) -> Bool {
+  claim result == (@value() == other.value())
+
+  @is_at_most(other) and other.is_at_most(self)
+}
 
 pub fn Ratio.negated(self) -> Ratio {
-  claim result.top() == -@top() and result.bottom() == @bottom()
+  claim result.value() == @value().negated() by { arithmetic(@top(), @bottom(), -1, 1) }
 
   Ratio { numerator: @numerator.neg(), denominator: @denominator }
 }
 
 pub fn Ratio.abs(self) -> Ratio {
+  claim result.value() == @value().abs()
+
   if @sign() < 0 { @negated() } else { self }
 }
 
 pub fn Ratio.plus(self, other: Ratio) -> Ratio {
-  claim result.top() == @top() * other.bottom() + other.top() * @bottom()
-  claim result.bottom() == @bottom() * other.bottom()
+  claim result.value() == @value().plus(other.value()) by {
+    arithmetic(@top(), @bottom(), other.top(), other.bottom())
+  }
 
   Ratio {
     numerator: @numerator.mul(other.denominator).add(other.numerator.mul(@denominator)),
@@ -65,10 +69,16 @@ pub fn Ratio.plus(self, other: Ratio) -> Ratio {
   }
 }
 
-pub fn Ratio.minus(self, other: Ratio) -> Ratio { @plus(other.negated()) }
+pub fn Ratio.minus(self, other: Ratio) -> Ratio {
+  claim result.value() == @value().minus(other.value())
+
+  @plus(other.negated())
+}
 
 pub fn Ratio.times(self, other: Ratio) -> Ratio {
-  claim result.top() == @top() * other.top() and result.bottom() == @bottom() * other.bottom()
+  claim result.value() == @value().times(other.value()) by {
+    arithmetic(@top(), @bottom(), other.top(), other.bottom())
+  }
 
   Ratio {
     numerator: @numerator.mul(other.numerator),
@@ -78,7 +88,10 @@ pub fn Ratio.times(self, other: Ratio) -> Ratio {
 
 pub fn Ratio.over(self, divisor: Ratio) -> Ratio {
   require divisor.sign() > 0
-  claim result.top() == @top() * divisor.bottom() and result.bottom() == @bottom() * divisor.top()
+  claim result.value() == @value().over(divisor.value()) by {
+    arithmetic(@top(), @bottom(), divisor.top(), divisor.bottom())
+    arithmetic(@top(), @bottom(), divisor.bottom(), divisor.top())
+  }
 
   Ratio {
     numerator: @numerator.mul(divisor.denominator),
@@ -88,9 +101,12 @@ pub fn Ratio.over(self, divisor: Ratio) -> Ratio {
 
 pub fn Ratio.power(self, exponent: Int) -> Ratio {
   require @sign() > 0
+  claim result.value() == @value().power(exponent)
 
   var product = Ratio.of(1)
-  for _ in 0..exponent.abs() {
+  for done in 0..exponent.abs() {
+    invariant product.value() == @value().power(if exponent > 0 { done } else { -done })
+
     product = if exponent > 0 { product.times(self) } else { product.over(self) }
   }
 
@@ -98,26 +114,46 @@ pub fn Ratio.power(self, exponent: Int) -> Ratio {
 }
 
 pub fn Ratio.floor(self) -> Integer {
-  claim result.value() * @bottom() <= @top() < (result.value() + 1) * @bottom()
+  claim Rational(result.value(), 1).is_at_most(@value()) by {
+    arithmetic(result.value(), 1, @top(), @bottom())
+  }
+
+  claim not Rational(result.value() + 1, 1).is_at_most(@value()) by {
+    arithmetic(result.value() + 1, 1, @top(), @bottom())
+  }
 
   (@numerator.div_rem_floor(@denominator) else panic("a denominator isn't zero")).quotient
 }
 
 pub fn Ratio.ceiling(self) -> Integer {
-  claim (result.value() - 1) * @bottom() < @top() <= result.value() * @bottom()
+  claim @value().is_at_most(Rational(result.value(), 1)) by {
+    arithmetic(@top(), @bottom(), result.value(), 1)
+  }
+
+  claim not @value().is_at_most(Rational(result.value() - 1, 1)) by {
+    arithmetic(@top(), @bottom(), result.value() - 1, 1)
+  }
 
   @negated().floor().neg()
 }
 
 // A tie goes to the even number, as the standards for converting inches to millimetres ask.
 pub fn Ratio.rounded(self) -> Integer {
-  claim -@bottom() <= 2 * (result.value() * @bottom() - @top()) <= @bottom()
+  claim Rational(2 * result.value() - 1, 2).is_at_most(@value()) by {
+    arithmetic(2 * result.value() - 1, 2, @top(), @bottom())
+  }
+
+  claim @value().is_at_most(Rational(2 * result.value() + 1, 2)) by {
+    arithmetic(@top(), @bottom(), 2 * result.value() + 1, 2)
+  }
 
   @numerator.div_rounded(@denominator, :half_even) else panic("a denominator isn't zero")
 }
 
 pub fn Ratio.lowest_terms(self) -> Ratio {
-  claim is_exactly(result, @top(), @bottom())
+  claim result.value() == @value() by {
+    equal_fractions(result.top(), result.bottom(), @top(), @bottom())
+  }
 
   common = @numerator.magnitude.gcd(@denominator.magnitude).to_integer()
   Ratio {
@@ -132,24 +168,4 @@ fn divide_exactly(number: Integer, divisor: Integer) -> Integer {
   division = number.div_rem_floor(divisor) else panic("a common divisor isn't zero")
   if not division.remainder.is_zero() { panic("a common divisor leaves no remainder") }
   division.quotient
-}
-
-pub proof fn order_is_transitive(a: Ratio, b: Ratio, c: Ratio) {
-  about at_most(a, b), at_most(b, c)
-  claim if at_most(a, b) and at_most(b, c) { at_most(a, c) }
-}
-
-pub proof fn sums_keep_order(a: Ratio, b: Ratio, c: Ratio, d: Ratio) {
-  require at_most(a, b), at_most(c, d)
-  claim at_most(a.plus(c), b.plus(d))
-
-  mul_monotonic(a.top() * b.bottom(), b.top() * a.bottom(), c.bottom() * d.bottom())
-  mul_monotonic(c.top() * d.bottom(), d.top() * c.bottom(), a.bottom() * b.bottom())
-}
-
-pub proof fn products_keep_order(a: Ratio, b: Ratio, factor: Ratio) {
-  require at_most(a, b), factor.top() >= 0
-  claim at_most(a.times(factor), b.times(factor))
-
-  mul_monotonic(a.top() * b.bottom(), b.top() * a.bottom(), factor.top() * factor.bottom())
 }

@@ -243,6 +243,11 @@ pub proof fn sums_keep_order(x: Rational, y: Rational, z: Rational) {
 
 pub proof fn products_keep_order(x: Rational, y: Rational, z: Rational) {
   claim if z.is_positive() { x.times(z).is_at_most(y.times(z)) == x.is_at_most(y) }
+  claim if z == zero() { x.times(z) == y.times(z) } by {
+    identities(x)
+    identities(y)
+  }
+
   claim if not zero().is_at_most(z) { x.times(z).is_at_most(y.times(z)) == y.is_at_most(x) }
 
   (a, b, c, d) = in_common(x, y, z)
@@ -254,4 +259,36 @@ pub proof fn products_keep_order(x: Rational, y: Rational, z: Rational) {
   arithmetic(0, 1, c, d)
   over_one_bottom(a * c, b * c, d * d)
   scaling_keeps_order(a, b, c.abs())
+}
+
+pub proof fn division_undoes(x: Rational, divisor: Rational) {
+  require divisor.is_positive()
+  claim x.times(divisor).over(divisor) == x, x.over(divisor).times(divisor) == x
+
+  brackets_move(x, divisor, divisor.inverse())
+  brackets_move(x, divisor.inverse(), divisor)
+  operands_swap(divisor, divisor.inverse())
+  identities(divisor)
+  identities(x)
+}
+
+pub proof fn quotients_keep_order(x: Rational, y: Rational, divisor: Rational) {
+  about x.times(divisor.inverse()), y.times(divisor.inverse())
+  claim if divisor.is_positive() {
+    x.over(divisor).is_at_most(y.over(divisor)) == x.is_at_most(y)
+  }
+
+  identities(divisor)
+  products_keep_order(x, y, divisor.inverse())
+}
+
+pub proof fn whole_numbers(n: Int, x: Rational) {
+  about Rational(n, 1), x.is_whole()
+  claim Rational(n, 1).is_whole()
+  claim if x.is_whole() {
+    x.is_at_most(Rational(n, 1)) == (x.top <= n) and Rational(n, 1).is_at_most(x) == (n <= x.top)
+  }
+
+  unfold Rational.new(n, 1)
+  unfold reduced(n, 1)
 }

@@ -1,7 +1,7 @@
 // Picks the stock size to offer.
 import ./bounds { Bounds }
 import ./limits { Limits }
-import ./ratio { Ratio, at_most }
+import ./ratio { Ratio }
 import ./refusal { Refusal }
 import ./tables { Tables }
 import ./tool { Tool }
@@ -71,5 +71,5 @@ pub fn best(sizes: [Candidate]) -> Size? {
 }
 
 spec fn is_as_good(a: Candidate, b: Candidate) -> Bool {
-  (a.fits or not b.fits) and (a.fits != b.fits or at_most(a.distance, b.distance))
+  (a.fits or not b.fits) and (a.fits != b.fits or a.distance.value().is_at_most(b.distance.value()))
 }

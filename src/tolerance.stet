@@ -1,28 +1,30 @@
 // The limits of a size, and how they're rounded to what a tool can show.
 import big { Integer }
 import ./bounds { Bounds, larger, smaller }
-import ./ratio { Ratio, at_most }
+import ./ratio { Ratio }
+import ./rational { Rational }
 
 // Both limits are allowed sizes. A maximum has no `low`, and a size with no tolerance has neither.
 pub data Tolerance { low: Ratio? = none, high: Ratio? = none }
 
-pub spec fn Tolerance.allows(self, size: Ratio) -> Bool {
-  (if @low is some(low) { at_most(low, size) }) and (if @high is some(high) { at_most(size, high) })
+pub spec fn Tolerance.allows(self, size: Rational) -> Bool {
+  (if @low is some(low) { low.value().is_at_most(size) })
+    and (if @high is some(high) { size.is_at_most(high.value()) })
 }
 
 // Each of these takes the inner bound of a limit that isn't known exactly.
 
 pub fn Tolerance.minimum(limit: Bounds) -> Tolerance {
-  claim every exact: Ratio, size: Ratio {
-    if limit.holds(exact) and result.allows(size) { at_most(exact, size) }
+  claim every exact: Rational, size: Rational {
+    if limit.holds(exact) and result.allows(size) { exact.is_at_most(size) }
   }
 
   Tolerance { low: limit.high }
 }
 
 pub fn Tolerance.maximum(limit: Bounds) -> Tolerance {
-  claim every exact: Ratio, size: Ratio {
-    if limit.holds(exact) and result.allows(size) { at_most(size, exact) }
+  claim every exact: Rational, size: Rational {
+    if limit.holds(exact) and result.allows(size) { size.is_at_most(exact) }
   }
 
   Tolerance { high: limit.low }
@@ -30,10 +32,10 @@ pub fn Tolerance.maximum(limit: Bounds) -> Tolerance {
 
 // The limits may come in either order.
 pub fn Tolerance.between(a: Bounds, b: Bounds) -> Tolerance {
-  claim every exact_a: Ratio, exact_b: Ratio, size: Ratio {
+  claim every exact_a: Rational, exact_b: Rational, size: Rational {
     if a.holds(exact_a) and b.holds(exact_b) and result.allows(size) {
-      (at_most(exact_a, size) or at_most(exact_b, size))
-        and (at_most(size, exact_a) or at_most(size, exact_b))
+      (exact_a.is_at_most(size) or exact_b.is_at_most(size))
+        and (size.is_at_most(exact_a) or size.is_at_most(exact_b))
     }
   }
 
@@ -41,29 +43,29 @@ pub fn Tolerance.between(a: Bounds, b: Bounds) -> Tolerance {
 }
 
 pub fn Tolerance.contains(self, size: Ratio) -> Bool {
-  claim result == @allows(size)
+  claim result == @allows(size.value())
 
   if @low is some(low) and not low.is_at_most(size) { return false }
   if @high is some(high) and not size.is_at_most(high) { return false }
   true
 }
 
-// Whether `size` is a whole number of steps, written over the step's denominator.
-pub spec fn is_reading(size: Ratio, step: Ratio) -> Bool {
-  opaque
-  size.bottom() == step.bottom() and step.top() > 0 and size.top() % step.top() == 0
-}
+// Whether `size` is a whole number of steps.
+pub spec fn is_reading(size: Rational, step: Ratio) -> Bool { size.over(step.value()).is_whole() }
 
 // The reading of a tool that has moved `count` steps from zero.
 fn reading(count: Integer, step: Ratio) -> Ratio {
   require step.sign() > 0
-  claim is_reading(result, step)
+  claim result.value().over(step.value()) == Rational(count.value(), 1) by {
+    rational.division_undoes(Rational(count.value(), 1), step.value())
+  }
 
   Ratio.whole(count).times(step)
 }
 
 pub fn nearest_reading(size: Ratio, step: Ratio) -> Ratio {
   require step.sign() > 0
+  claim is_reading(result.value(), step)
 
   reading(size.over(step).rounded(), step)
 }
@@ -72,42 +74,28 @@ pub fn nearest_reading(size: Ratio, step: Ratio) -> Ratio {
 fn round_up(size: Ratio, step: Ratio) -> Ratio {
   require step.sign() > 0
 
-  claim is_reading(result, step) and at_most(size, result)
-  claim every other: Ratio {
-    if is_reading(other, step) and at_most(size, other) { at_most(result, other) }
-  }
-
-  count = size.over(step).ceiling()
-  prove every other: Ratio {
-    if is_reading(other, step) and at_most(size, other) {
-      count.value() * step.top() <= other.top()
+  claim is_reading(result.value(), step) and size.value().is_at_most(result.value())
+  claim every other: Rational {
+    if is_reading(other, step) and size.value().is_at_most(other) {
+      result.value().is_at_most(other)
     }
-  } by {
-    scaling_keeps_order(other.top() / step.top(), count.value(), step.top() * size.bottom())
   }
 
-  reading(count, step)
+  reading(size.over(step).ceiling(), step)
 }
 
 // The highest reading that isn't above `size`.
 fn round_down(size: Ratio, step: Ratio) -> Ratio {
   require step.sign() > 0
 
-  claim is_reading(result, step) and at_most(result, size)
-  claim every other: Ratio {
-    if is_reading(other, step) and at_most(other, size) { at_most(other, result) }
-  }
-
-  count = size.over(step).floor()
-  prove every other: Ratio {
-    if is_reading(other, step) and at_most(other, size) {
-      other.top() <= count.value() * step.top()
+  claim is_reading(result.value(), step) and result.value().is_at_most(size.value())
+  claim every other: Rational {
+    if is_reading(other, step) and other.is_at_most(size.value()) {
+      other.is_at_most(result.value())
     }
-  } by {
-    scaling_keeps_order(count.value(), other.top() / step.top(), step.top() * size.bottom())
   }
 
-  reading(count, step)
+  reading(size.over(step).floor(), step)
 }
 
 // What to aim for and stay within, as readings of a tool.
@@ -120,13 +108,13 @@ pub fn Tolerance.on_tool(self, nominal: Ratio, step: Ratio) -> Readings? {
 
   // The limits are never looser.
   claim if result is some(readings) {
-    every size: Ratio {
+    every size: Rational {
       if readings.limits.allows(size) { @allows(size) }
     }
   }
 
   // No good reading is lost, either to the rounding or to a refusal.
-  claim every size: Ratio {
+  claim every size: Rational {
     if is_reading(size, step) and @allows(size) {
       result is some(readings) and readings.limits.allows(size)
     }
@@ -134,10 +122,10 @@ pub fn Tolerance.on_tool(self, nominal: Ratio, step: Ratio) -> Readings? {
 
   // The tool can show all three numbers, and the value is within the limits.
   claim if result is some(readings) {
-    is_reading(readings.value, step)
-      and readings.limits.allows(readings.value)
-      and (if readings.limits.low is some(low) { is_reading(low, step) })
-      and (if readings.limits.high is some(high) { is_reading(high, step) })
+    is_reading(readings.value.value(), step)
+      and readings.limits.allows(readings.value.value())
+      and (if readings.limits.low is some(low) { is_reading(low.value(), step) })
+      and (if readings.limits.high is some(high) { is_reading(high.value(), step) })
   }
 
   limits = Tolerance {
