@@ -9,6 +9,14 @@ pub spec fn Bounds.holds(self, number: Rational) -> Bool {
   @low.value().is_at_most(number) and number.is_at_most(@high.value())
 }
 
+pub spec fn Bounds.is_surely_at_most(self, size: Rational) -> Bool {
+  @high.value().is_at_most(size)
+}
+
+pub spec fn Bounds.is_surely_at_least(self, size: Rational) -> Bool {
+  size.is_at_most(@low.value())
+}
+
 pub fn Bounds.exactly(number: Ratio) -> Bounds { Bounds { low: number, high: number } }
 
 const pi_digits = "31415926535897932384626433832795028841971"  // 40 places, rounded down

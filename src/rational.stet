@@ -82,6 +82,14 @@ pub spec fn Rational.abs(self) -> Rational {
   if zero().is_at_most(self) { self } else { @negated() }
 }
 
+pub spec fn Rational.distance_to(self, target: Rational) -> Rational { @minus(target).abs() }
+
+// Whether this is at least as near to `target` as `other` is.
+pub spec fn Rational.is_as_near(self, target: Rational, other: Rational) -> Bool {
+  opaque
+  @distance_to(target).is_at_most(other.distance_to(target))
+}
+
 pub spec fn Rational.power(self, exponent: Int) -> Rational {
   decreases exponent.abs()
 
@@ -291,4 +299,79 @@ pub proof fn whole_numbers(n: Int, x: Rational) {
 
   unfold Rational.new(n, 1)
   unfold reduced(n, 1)
+}
+
+proof fn nearness_over_one_bottom(a: Int, target: Int, b: Int, bottom: Int) {
+  require bottom > 0
+  claim Rational(a, bottom).is_as_near(Rational(target, bottom), Rational(b, bottom))
+    == ((a - target).abs() <= (b - target).abs())
+
+  equal_fractions(0, 1, 0, bottom)
+  over_one_bottom(target, 0, bottom)
+  over_one_bottom(a, -target, bottom)
+  over_one_bottom(b, -target, bottom)
+  over_one_bottom(0, a - target, bottom)
+  over_one_bottom(0, b - target, bottom)
+  over_one_bottom(a - target, 0, bottom)
+  over_one_bottom(b - target, 0, bottom)
+  over_one_bottom((a - target).abs(), (b - target).abs(), bottom)
+}
+
+// On one side of the target, nearness follows the order.
+pub proof fn nearness_and_order(x: Rational, target: Rational, y: Rational) {
+  about x.is_as_near(target, y)
+  claim if x.is_at_most(y) { x.is_as_near(target, y) or not target.is_at_most(x) }
+  claim if y.is_at_most(x) { x.is_as_near(target, y) or not x.is_at_most(target) }
+  claim if x.is_as_near(target, y) and x != y {
+    if x.is_at_most(y) { target.is_at_most(y) } else { y.is_at_most(target) }
+  }
+
+  (a, t, b, d) = in_common(x, target, y)
+  nearness_over_one_bottom(a, t, b, d)
+  over_one_bottom(a, b, d)
+  over_one_bottom(b, a, d)
+  over_one_bottom(a, t, d)
+  over_one_bottom(t, a, d)
+  over_one_bottom(b, t, d)
+  over_one_bottom(t, b, d)
+}
+
+pub proof fn quotients_keep_nearness(
+  x: Rational,
+  target: Rational,
+  y: Rational,
+  divisor: Rational,
+) {
+  require divisor.is_positive()
+  claim x.over(divisor).is_as_near(target.over(divisor), y.over(divisor)) == x.is_as_near(target, y)
+
+  (a, t, b, d) = in_common(x, target, y)
+  (m, n) = (divisor.inverse().top, divisor.inverse().bottom)
+  identities(divisor)
+  identities(divisor.inverse())
+  own_form(divisor.inverse())
+  arithmetic(a, d, m, n)
+  arithmetic(t, d, m, n)
+  arithmetic(b, d, m, n)
+  nearness_over_one_bottom(a, t, b, d)
+  nearness_over_one_bottom(a * m, t * m, b * m, d * n)
+  scaling_keeps_order(a, t, m)
+  scaling_keeps_order(b, t, m)
+  scaling_keeps_order((a - t).abs(), (b - t).abs(), m)
+}
+
+pub proof fn nearest_whole_number(n: Int, target: Rational, other: Rational) {
+  require Rational(2 * n - 1, 2).is_at_most(target), target.is_at_most(Rational(2 * n + 1, 2))
+  require other.is_whole()
+  claim Rational(n, 1).is_as_near(target, other)
+
+  (t, d) = (target.top, target.bottom)
+  own_form(target)
+  own_form(other)
+  arithmetic(2 * n - 1, 2, t, d)
+  arithmetic(t, d, 2 * n + 1, 2)
+  equal_fractions(n, 1, n * d, d)
+  equal_fractions(other.top, 1, other.top * d, d)
+  nearness_over_one_bottom(n * d, t, other.top * d, d)
+  scaling_keeps_order(n, other.top, d)
 }

@@ -12,12 +12,15 @@ pub spec fn Tolerance.allows(self, size: Rational) -> Bool {
     and (if @high is some(high) { size.is_at_most(high.value()) })
 }
 
-// Each of these takes the inner bound of a limit that isn't known exactly.
+// Each of these takes the inner bound of a limit that isn't known exactly. Its first claim is
+// that it's never looser than the limit, and its second that it gives up nothing more than that.
 
 pub fn Tolerance.minimum(limit: Bounds) -> Tolerance {
   claim every exact: Rational, size: Rational {
     if limit.holds(exact) and result.allows(size) { exact.is_at_most(size) }
   }
+
+  claim every size: Rational { result.allows(size) == limit.is_surely_at_most(size) }
 
   Tolerance { low: limit.high }
 }
@@ -26,6 +29,8 @@ pub fn Tolerance.maximum(limit: Bounds) -> Tolerance {
   claim every exact: Rational, size: Rational {
     if limit.holds(exact) and result.allows(size) { size.is_at_most(exact) }
   }
+
+  claim every size: Rational { result.allows(size) == limit.is_surely_at_least(size) }
 
   Tolerance { high: limit.low }
 }
@@ -37,6 +42,12 @@ pub fn Tolerance.between(a: Bounds, b: Bounds) -> Tolerance {
       (exact_a.is_at_most(size) or exact_b.is_at_most(size))
         and (size.is_at_most(exact_a) or size.is_at_most(exact_b))
     }
+  }
+
+  claim every size: Rational {
+    result.allows(size)
+      == ((a.is_surely_at_most(size) or b.is_surely_at_most(size))
+        and (a.is_surely_at_least(size) or b.is_surely_at_least(size)))
   }
 
   Tolerance { low: smaller(a.high, b.high), high: larger(a.low, b.low) }
@@ -66,8 +77,24 @@ fn reading(count: Integer, step: Ratio) -> Ratio {
 pub fn nearest_reading(size: Ratio, step: Ratio) -> Ratio {
   require step.sign() > 0
   claim is_reading(result.value(), step)
+  claim every other: Rational {
+    if is_reading(other, step) { result.value().is_as_near(size.value(), other) }
+  }
 
-  reading(size.over(step).rounded(), step)
+  count = size.over(step).rounded()
+  nearest = reading(count, step)
+  prove every other: Rational {
+    if is_reading(other, step) { nearest.value().is_as_near(size.value(), other) }
+  } by {
+    rational.nearest_whole_number(
+      count.value(),
+      size.value().over(step.value()),
+      other.over(step.value()),
+    )
+    rational.quotients_keep_nearness(nearest.value(), size.value(), other, step.value())
+  }
+
+  nearest
 }
 
 // The lowest reading that isn't below `size`.
@@ -128,6 +155,21 @@ pub fn Tolerance.on_tool(self, nominal: Ratio, step: Ratio) -> Readings? {
       and (if readings.limits.high is some(high) { is_reading(high.value(), step) })
   }
 
+  // No good reading is nearer to the nominal size than the value is.
+  claim if result is some(readings) {
+    every size: Rational {
+      if is_reading(size, step) and @allows(size) {
+        readings.value.value().is_as_near(nominal.value(), size)
+      }
+    }
+  }
+
+  // There's a limit only where the drawing has one.
+  claim if result is some(readings) {
+    (readings.limits.low is none) == (@low is none)
+      and (readings.limits.high is none) == (@high is none)
+  }
+
   limits = Tolerance {
     low: @low.map(low => round_up(low, step)),
     high: @high.map(high => round_down(high, step)),
@@ -135,8 +177,30 @@ pub fn Tolerance.on_tool(self, nominal: Ratio, step: Ratio) -> Readings? {
 
   if limits.low is some(low) and not limits.contains(low) { return none }
 
-  var value = nearest_reading(nominal, step)
-  if limits.low is some(low) { value = larger(value, low) }
-  if limits.high is some(high) { value = smaller(value, high) }
-  Readings { value, limits }
+  Readings { value: limits.nearest_reading(nominal, step), limits }
+}
+
+// The reading within these limits that's nearest to `nominal`.
+fn Tolerance.nearest_reading(self, nominal: Ratio, step: Ratio) -> Ratio {
+  require step.sign() > 0
+  proved require if @low is some(low) { is_reading(low.value(), step) and @allows(low.value()) }
+  proved require if @high is some(high) { is_reading(high.value(), step) }
+
+  claim is_reading(result.value(), step) and @allows(result.value())
+  claim every size: Rational {
+    if is_reading(size, step) and @allows(size) { result.value().is_as_near(nominal.value(), size) }
+  }
+
+  nearest = nearest_reading(nominal, step)
+  if @low is some(low) and not low.is_at_most(nearest) {
+    prove nearest.value().is_as_near(nominal.value(), low.value())
+    return low
+  }
+
+  if @high is some(high) and not nearest.is_at_most(high) {
+    prove nearest.value().is_as_near(nominal.value(), high.value())
+    return high
+  }
+
+  nearest
 }
