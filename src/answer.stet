@@ -28,7 +28,7 @@ pub fn answer(tables: Tables, request: Message) -> Message {
 
   quantity = notation.parse_quantity(tables.tokens(written), Glossary { tables, origin })
   converted = convert.convert(tables, quantity, kind, origin, tool)
-  nominal = converted.nominal.bounds().middle()
+  nominal = converted.nominal.approximate()
   readings = converted.limits.tolerance().on_tool(nominal, tool.step)
     else fail Refusal(:too_coarse, "no reading of the tool is within the tolerance")
 
@@ -37,7 +37,7 @@ pub fn answer(tables: Tables, request: Message) -> Message {
   if readings.limits.low is some(low) { reply.add("low", tool.show(low)) }
   if readings.limits.high is some(high) { reply.add("high", tool.show(high)) }
   reply.add("unit", tool.unit_text())
-  if converted.nominal.bounds().exact() is some(exact) {
+  if converted.nominal.fraction() is some(exact) {
     reply.add("exact", numeral.write_exactly(exact))
   }
 
@@ -54,7 +54,7 @@ pub fn answer(tables: Tables, request: Message) -> Message {
 fn add_stock(edit reply: Message, offer: Candidate, limits: Limits, tool: Tool) {
   reply.add("stock", offer.list)
   reply.add("stock-size", offer.label)
-  reply.add("stock-value", tool.show(nearest_reading(offer.size.middle(), tool.step)))
+  reply.add("stock-value", tool.show(nearest_reading(offer.size, tool.step)))
 
   // With no tolerance, there's nothing to judge by.
   if limits is not :unstated {

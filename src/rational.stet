@@ -375,3 +375,70 @@ pub proof fn nearest_whole_number(n: Int, target: Rational, other: Rational) {
   nearness_over_one_bottom(n * d, t, other.top * d, d)
   scaling_keeps_order(n, other.top, d)
 }
+
+pub proof fn sums_of_greater_are_greater(a: Rational, b: Rational, c: Rational, d: Rational) {
+  require a.is_at_most(b), c.is_at_most(d)
+  claim a.plus(c).is_at_most(b.plus(d))
+
+  sums_keep_order(a, b, c)
+  sums_keep_order(c, d, b)
+}
+
+pub spec fn Rational.is_between(self, a: Rational, b: Rational) -> Bool {
+  (a.is_at_most(self) or b.is_at_most(self)) and (@is_at_most(a) or @is_at_most(b))
+}
+
+pub proof fn products_stay_between(a: Rational, x: Rational, b: Rational, factor: Rational) {
+  require x.is_between(a, b)
+  claim factor.times(x).is_between(factor.times(a), factor.times(b))
+
+  products_keep_order(a, x, factor)
+  products_keep_order(x, b, factor)
+  operands_swap(a, factor)
+  operands_swap(x, factor)
+  operands_swap(b, factor)
+}
+
+proof fn products_of_greater_are_greater(a: Rational, b: Rational, c: Rational, d: Rational) {
+  require a.is_positive(), a.is_at_most(b), c.is_positive(), c.is_at_most(d)
+  claim a.times(c).is_positive() and a.times(c).is_at_most(b.times(d))
+
+  identities(c)
+  products_keep_order(a, zero(), c)
+  products_keep_order(a, b, c)
+  products_keep_order(c, d, b)
+  operands_swap(b, c)
+  operands_swap(b, d)
+}
+
+pub proof fn powers_keep_order(x: Rational, y: Rational, exponent: Int) {
+  require x.is_positive(), x.is_at_most(y)
+  decreases exponent.abs()
+  claim x.power(exponent).is_positive() and y.power(exponent).is_positive()
+  claim if exponent >= 0 { x.power(exponent).is_at_most(y.power(exponent)) }
+  claim if exponent <= 0 { y.power(exponent).is_at_most(x.power(exponent)) }
+
+  arithmetic(1, 1, 0, 1)
+  if exponent > 0 {
+    powers_keep_order(x, y, exponent - 1)
+    products_of_greater_are_greater(x.power(exponent - 1), y.power(exponent - 1), x, y)
+  } else if exponent < 0 {
+    powers_keep_order(x, y, exponent + 1)
+    identities(x)
+    identities(y)
+    arithmetic(y.bottom, y.top, x.bottom, x.top)
+    products_of_greater_are_greater(
+      y.power(exponent + 1),
+      x.power(exponent + 1),
+      y.inverse(),
+      x.inverse(),
+    )
+  }
+}
+
+pub proof fn difference_shows_order(x: Rational, y: Rational) {
+  claim x.minus(y).is_at_most(zero()) == x.is_at_most(y)
+
+  identities(y)
+  sums_keep_order(x, y, y.negated())
+}

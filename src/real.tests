@@ -7,7 +7,13 @@ test "pi cancels exactly" (fraction: Small, terms: List<(Small, Power)>) {
 
   for (top, power) in reverse terms { sum = sum.minus(Real.of(Ratio.of(top, 7), power)) }
 
-  expect sum.bounds().exact()?.lowest_terms() == Ratio.of(fraction, 3).lowest_terms()
+  expect sum.fraction()?.lowest_terms() == Ratio.of(fraction, 3).lowest_terms()
 }
 
-expect Real.of(Ratio.of(1), 1).minus(Real.of(Ratio.of(1), 2)).bounds().exact() is none
+test "a power of pi is irrational and has bounds, unless it's the zeroth" {
+  one = Ratio.of(1)
+  expect Real.of(one, 1).fraction() is none
+  expect Real.of(one, 1).minus(Real.of(one, 2)).fraction() is none
+  expect Real.of(one, -1).bounds().low.times(pi_bounds.high).equals(one)
+  expect Real.of(one, 0).fraction() == one
+}

@@ -1,5 +1,4 @@
 // Picks the stock size to offer.
-import ./bounds { Bounds }
 import ./limits { Limits }
 import ./ratio { Ratio }
 import ./refusal { Refusal }
@@ -8,7 +7,7 @@ import ./tool { Tool }
 
 // A stock size in the tool's units, and how far it is from the nominal size.
 // `fits` goes by the drawing's own limits, and not by the tool's rounding of them.
-pub data Candidate { list: Str, label: Str, size: Bounds, distance: Ratio, fits: Bool }
+pub data Candidate { list: Str, label: Str, size: Ratio, distance: Ratio, fits: Bool }
 
 // Finds the sizes that the tool can measure, in one list or in all.
 pub fn candidates(
@@ -30,8 +29,8 @@ pub fn candidates(
   for item in tables.stock {
     if list is some(name) and item.list != name { continue }
     exact = item.size.in_units_of(tool.scale) else continue
-    size = exact.bounds()
-    distance = size.middle().minus(nominal).abs()
+    size = exact.approximate()
+    distance = size.minus(nominal).abs()
     found.push(Candidate {
       list: item.list,
       label: item.label,
