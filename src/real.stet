@@ -36,15 +36,19 @@ pub fn Real.of(coefficient: Ratio, pi_power: Int = 0) -> Real {
     identities(coefficient.value().times(pi.power(pi_power)))
   }
 
+  claim result.has_pi() == (pi_power != 0 and coefficient.value() != zero())
+
   Real { parts: [Part { coefficient, pi_power }] }
 }
 
 pub fn Real.plus(take self, other: Real) -> Real {
   claim every pi: Rational { result.at(pi) == @at(pi).plus(other.at(pi)) }
+  claim if result.has_pi() { @has_pi() or other.has_pi() }
 
   prove every pi: Rational { @at(pi).plus(zero()) == @at(pi) } by { identities(@at(pi)) }
   var sum = self
   for done, part in other.parts {
+    invariant if sum.has_pi() { (old self).has_pi() or other.has_pi() }
     invariant every pi: Rational {
       sum.at(pi) == (old self).at(pi).plus(total(other.parts[..done], pi))
     }
@@ -63,6 +67,7 @@ pub fn Real.plus(take self, other: Real) -> Real {
 
 fn Real.add(edit self, part: Part) {
   claim every pi: Rational { @at(pi) == (old self).at(pi).plus(part.at(pi)) }
+  claim if @has_pi() { (old self).has_pi() or part.has_pi() } by { identities(zero()) }
 
   if @parts.find_where(own => own.pi_power == part.pi_power) is some(at) {
     sum = Part { ..part, coefficient: @parts[at].coefficient.plus(part.coefficient) }
@@ -85,12 +90,14 @@ fn Real.add(edit self, part: Part) {
 
 pub fn Real.minus(take self, other: Real) -> Real {
   claim every pi: Rational { result.at(pi) == @at(pi).minus(other.at(pi)) }
+  claim if result.has_pi() { @has_pi() or other.has_pi() }
 
   @plus(other.negated())
 }
 
 pub fn Real.negated(self) -> Real {
   claim every pi: Rational { result.at(pi) == @at(pi).negated() }
+  claim if result.has_pi() { @has_pi() }
 
   @times(Ratio.of(-1))
 }
@@ -99,6 +106,8 @@ pub fn Real.times(self, factor: Ratio) -> Real {
   claim every pi: Rational { result.at(pi) == @at(pi).times(factor.value()) } by {
     every_part_scales(@parts, result.parts, factor.value(), pi)
   }
+
+  claim if result.has_pi() { @has_pi() } by { identities(factor.value()) }
 
   Real { parts: @parts.map(part => Part { ..part, coefficient: part.coefficient.times(factor) }) }
 }
@@ -191,9 +200,8 @@ pub fn Real.is_surely_at_most(self, other: Real) -> Bool {
     if result and pi_bounds.holds(pi) { @at(pi).is_at_most(other.at(pi)) }
   }
 
-  // It's in doubt only if there's pi in the difference.
   claim every pi: Rational {
-    if not @minus(other).has_pi() and @at(pi).is_at_most(other.at(pi)) { result }
+    if not @has_pi() and not other.has_pi() { result == @at(pi).is_at_most(other.at(pi)) }
   }
 
   difference = @minus(other)
