@@ -442,3 +442,33 @@ pub proof fn difference_shows_order(x: Rational, y: Rational) {
   identities(y)
   sums_keep_order(x, y, y.negated())
 }
+
+pub proof fn abs_drops_the_sign(x: Rational) {
+  claim zero().is_at_most(x.abs())
+  claim x == if zero().is_at_most(x) { x.abs() } else { x.abs().negated() }
+
+  identities(x)
+  sums_keep_order(x, zero(), x.negated())
+  identities(x.negated())
+}
+
+pub proof fn whole_part_and_rest(x: Rational, whole: Int) {
+  spec rest = x.minus(Rational(whole, 1))
+
+  require zero().is_at_most(x), Rational(whole, 1).is_at_most(x)
+  require not Rational(whole + 1, 1).is_at_most(x)
+
+  claim whole >= 0 and zero().is_at_most(rest) and Rational(whole, 1).plus(rest) == x
+  claim if whole == 0 { rest == x }
+  claim if rest == zero() { x == Rational(whole, 1) }
+
+  n = Rational(whole, 1)
+  over_one_bottom(whole + 1, 0, 1)
+  identities(n)
+  identities(x)
+  identities(rest)
+  sums_keep_order(n, x, n.negated())
+  brackets_move(x, n.negated(), n)
+  operands_swap(n, rest)
+  operands_swap(n, n.negated())
+}
