@@ -6,7 +6,7 @@ import ./notation { Factor, Term }
 import ./numeral
 import ./ratio { Ratio }
 import ./refusal { Refusal }
-import ./scale { Base, Dimension, Scale }
+import ./scale { Base, Dimension, Measure, Scale, plain_number }
 import ./tokens { Token }
 
 // A gauge isn't proportional to its numbers, so it lists the size of each.
@@ -31,12 +31,41 @@ pub fn Tables.tokens(self, text: Str) -> List<Token> {
   tokens.join_names(tokens.split(text), words => @names.is_one_name(words))
 }
 
+// The unit that a name stands for, or none if it's unknown or the origin leaves it in doubt.
+pub spec fn Tables.meaning(self, name: Str, origin: Origin) -> Unit? {
+  opaque
+  @units.get(try names.choose(@names.meanings(name), origin))
+}
+
+// The product of some factors, or none if one of them has no meaning or is a gauge.
+pub spec fn Tables.product(self, factors: [Factor], origin: Origin) -> Measure? {
+  last = factors.last() else return plain_number()
+  :scale(base) = (try @meaning(last.name, origin)).definition else return none
+  (try @product(factors[..factors.size - 1], origin)).times(base.measure(), last.power)
+}
+
+pub spec fn Tables.is_mass(self, name: Str, origin: Origin) -> Bool {
+  @meaning(name, origin)?.definition is some(:scale(scale))
+    and scale.dimension.powers == [0, 1, 0, 0, 0, 0]
+}
+
+pub spec fn Tables.masses_in(self, factors: [Factor], origin: Origin) -> Int {
+  factors.sum(factor => if @is_mass(factor.name, origin) { factor.power } else { 0 })
+}
+
+// The unit of a term that has just one name, with no power.
+pub spec fn Tables.lone_unit(self, term: Term, origin: Origin) -> Unit? {
+  if term.unit.size == 1 and term.unit[0].power == 1 {
+    @meaning(term.unit[0].name, origin)
+  } else {
+    none
+  }
+}
+
 pub fn Tables.unit(self, name: Str, origin: Origin) -> read Unit {
   // There's no fallback for a name that the origin doesn't settle.
   claim if succeeds {
-    names.choose(@names.meanings(name), origin) is some(unit)
-      and @units.get(unit) is some(found)
-      and identical(result, found)
+    @meaning(name, origin) is some(found) and identical(result, found)
   }
 
   meanings = @names.meanings(name)
@@ -64,8 +93,12 @@ fn Tables.named(self, unit: Str) -> read Unit {
 }
 
 pub fn Tables.scale(self, factors: [Factor], origin: Origin) -> Scale {
+  claim if succeeds { @product(factors, origin) == result.measure() }
+
   var scale = Scale.one()
-  for factor in factors {
+  for done, factor in factors {
+    invariant @product(factors[..done], origin) == scale.measure()
+
     :scale(base) = @unit(factor.name, origin).definition
       else fail Refusal(:unreadable, "{factor.name} is a gauge, which only names a whole size")
     scale = scale.times(base, factor.power)
@@ -76,8 +109,12 @@ pub fn Tables.scale(self, factors: [Factor], origin: Origin) -> Scale {
 
 // The net power of the masses in a unit, any of which a drawing may write for its weight.
 pub fn Tables.mass_power(self, factors: [Factor], origin: Origin) -> Int {
+  claim if succeeds { result == @masses_in(factors, origin) }
+
   var power = 0
-  for factor in factors {
+  for done, factor in factors {
+    invariant power == @masses_in(factors[..done], origin)
+
     if @unit(factor.name, origin).definition is :scale(scale)
         and scale.dimension == Dimension.of(:mass) {
       power += factor.power
@@ -96,11 +133,21 @@ pub fn Tables.gravity(self) -> Scale? {
 // Returns none unless the term's unit is a temperature scale by itself. In "Btu/lb °F", a degree is
 // always a difference.
 pub fn Tables.zero(self, term: Term, origin: Origin) -> Ratio? {
+  claim if succeeds { result == @lone_unit(term, origin)?.zero }
+
   @unit(try term.lone_name(), origin).zero
 }
 
 // Returns none if the term isn't in a gauge.
 pub fn Tables.gauge_size(self, term: Term, origin: Origin) -> Scale? {
+  claim if succeeds {
+    if @lone_unit(term, origin)?.definition is some(:gauge(sizes)) {
+      result is not none and result == sizes.get(gauge_number(term.numeral))
+    } else {
+      result is none
+    }
+  }
+
   unit = @unit(try term.lone_name(), origin)
   :gauge(sizes) = unit.definition else return none
   sizes.get(gauge_number(term.numeral))
@@ -108,7 +155,7 @@ pub fn Tables.gauge_size(self, term: Term, origin: Origin) -> Scale? {
 }
 
 // "000" and "3/0" are the same number, and so are "0" and "1/0".
-fn gauge_number(written: Str) -> Text {
+pub fn gauge_number(written: Str) -> Text {
   if written.bytes.all(byte => byte == '0') { "{written.size}/0" } else { written }
 }
 
