@@ -1,10 +1,12 @@
 // Works out a quantity in the units of a tool. Nothing is rounded here.
 import ./bounds { Bounds }
+import ./drawing { Drawing }
 import ./limits { Limits }
 import ./names { Origin, tool_origin }
 import ./notation { Amount, Quantity, Term }
 import ./numeral
 import ./ratio { Ratio }
+import ./rational { Rational }
 import ./real { Real }
 import ./refusal { Refusal }
 import ./scale { Scale }
@@ -20,6 +22,10 @@ pub data Converted {
 
 type Converter { tables: read Tables, origin: Origin, tool: read Tool, is_temperature: Bool }
 
+spec fn Converter.drawing(self) -> Drawing {
+  Drawing { tables: @tables, origin: @origin, tool: @tool, is_temperature: @is_temperature }
+}
+
 pub fn convert(
   tables: Tables,
   quantity: Quantity,
@@ -27,6 +33,22 @@ pub fn convert(
   origin: Origin,
   tool: Tool,
 ) -> Converted {
+  spec drawing = Drawing { tables, origin, tool, is_temperature: kind == :temperature }
+
+  // The result is exactly what the drawing says.
+  claim if succeeds {
+    every pi: Rational {
+      drawing.nominal(quantity, pi) == result.nominal.at(pi)
+        and drawing.limits(quantity, pi) == result.limits.at(pi)
+    }
+  }
+
+  // A rise or a drop isn't taken for a temperature, and bare degrees aren't taken for anything.
+  claim if kind == :temperature and quantity.is_marked_difference { fails }
+  claim if succeeds and kind is none and not quantity.is_marked_difference {
+    every term in quantity.terms() { tables.lone_unit(term, origin)?.zero is none }
+  }
+
   // Nothing is counted from a scale's zero unless the request and the drawing agree that it's a
   // temperature.
   claim if kind != :temperature or quantity.is_marked_difference { temperature.offset never called }
@@ -63,6 +85,10 @@ pub fn convert(
 // Converts a nominal size or a limit. Unlike a deviation, it can be a temperature or a gauge
 // number.
 fn Converter.size(self, amount: Amount) -> Real {
+  claim if succeeds {
+    every pi: Rational { @drawing().size(amount, pi) == result.at(pi) }
+  }
+
   if @is_temperature { return @amount(amount).plus(@offset(amount)) }
   if amount.terms[..] is [term]
       and not amount.is_negative
@@ -87,9 +113,14 @@ fn Converter.offset(self, amount: Amount) -> Real {
 fn Converter.amount(self, amount: Amount) -> Real {
   // Deviations are converted here, and "± 5 °F" is a difference even beside a temperature.
   claim temperature.offset never called
+  claim if succeeds {
+    every pi: Rational { @drawing().difference(amount, pi) == result.at(pi) }
+  }
 
   var sum = Real.of(Ratio.of(0)), previous: Bounds? = none
-  for term in amount.terms {
+  for done, term in amount.terms {
+    invariant every pi: Rational { @drawing().sum(amount.terms[..done], pi) == sum.at(pi) }
+
     unit = @unit(term)
 
     // "1/2 in 1/4 in" is more likely a width and a thickness than a sum.
@@ -106,6 +137,10 @@ fn Converter.amount(self, amount: Amount) -> Real {
 
 // The size of a term's unit, in the tool's units.
 fn Converter.unit(self, term: Term) -> Real {
+  claim if succeeds {
+    every pi: Rational { @drawing().unit(term, pi) == result.at(pi) }
+  }
+
   @in_tool_units(@as_weight(term) else @tables.scale(term.unit, @origin))
 }
 
@@ -113,6 +148,8 @@ fn Converter.unit(self, term: Term) -> Real {
 // only when the masses on one side or both are weights, returns the term's unit with that much
 // gravity. The dimensions leave just one power of gravity, so there's no choice to make.
 fn Converter.as_weight(self, term: Term) -> Scale? {
+  claim if succeeds and result is some(weighed) { @drawing().measure(term) == weighed.measure() }
+
   scale = @tables.scale(term.unit, @origin)
   if scale.dimension == @tool.scale.dimension { return none }
   gravity = try @tables.gravity()
@@ -127,6 +164,12 @@ fn Converter.as_weight(self, term: Term) -> Scale? {
 }
 
 fn Converter.in_tool_units(self, scale: Scale) -> Real {
+  claim if succeeds {
+    every pi: Rational {
+      scale.measure().in_units_of(@tool.scale.measure(), pi) == result.at(pi)
+    }
+  }
+
   scale.in_units_of(@tool.scale) else fail Refusal(
     :wrong_dimension,
     "the drawing has {scale.dimension.describe()}, and the tool {@tool.scale.dimension.describe()}",

@@ -36,6 +36,12 @@ pub fn Real.of(coefficient: Ratio, pi_power: Int = 0) -> Real {
     identities(coefficient.value().times(pi.power(pi_power)))
   }
 
+  claim every pi: Rational {
+    if pi_power == 0 { result.at(pi) == coefficient.value() }
+  } by {
+    identities(coefficient.value())
+  }
+
   claim result.has_pi() == (pi_power != 0 and coefficient.value() != zero())
 
   Real { parts: [Part { coefficient, pi_power }] }

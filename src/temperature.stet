@@ -1,6 +1,7 @@
 // A temperature is counted from its scale's zero, and a difference isn't. So 50 °F is 10 °C as a
 // temperature, and nearly 28 °C as a rise.
 import ./ratio { Ratio }
+import ./rational { Rational }
 import ./real { Real }
 import ./refusal { Refusal }
 
@@ -47,5 +48,9 @@ pub fn is_temperature(stated: Kind?, is_in_degrees: Bool, is_marked_difference: 
 // Where the zero of the drawing's scale is on the tool's. Each `zero` is how many of a scale's own
 // degrees its zero is above absolute zero, and `degree` is the drawing's degree in the tool's.
 pub fn offset(drawing_zero: Ratio, degree: Real, tool_zero: Ratio) -> Real {
+  claim every pi: Rational {
+    result.at(pi) == degree.at(pi).times(drawing_zero.value()).minus(tool_zero.value())
+  }
+
   degree.times(drawing_zero).minus(Real.of(tool_zero))
 }
