@@ -7,8 +7,8 @@ import ./names { Origin }
 import ./notation
 import ./numeral
 import ./refusal { Refusal }
-import ./stock { Candidate }
-import ./tables { Tables }
+import ./stock { Candidate, Search }
+import ./tables { StockItem, Tables }
 import ./temperature { Kind }
 import ./tolerance { nearest_reading }
 import ./tool { Tool }
@@ -41,9 +41,9 @@ pub fn answer(tables: Tables, request: Message) -> Message {
     reply.add("exact", numeral.write_exactly(exact))
   }
 
-  sizes = stock.candidates(tables, request.get("stock"), tool, nominal, converted.limits)
-  if stock.best(sizes) is some(index) {
-    add_stock(edit reply, sizes[index], converted.limits, tool)
+  search = Search { list: request.get("stock"), tool, nominal, limits: converted.limits }
+  if search.offer(tables) is some(offer) {
+    add_stock(edit reply, tables.stock[offer.position], offer, converted.limits, tool)
   }
 
   for note in converted.notes { reply.add("read", note) }
@@ -51,9 +51,9 @@ pub fn answer(tables: Tables, request: Message) -> Message {
   reply
 }
 
-fn add_stock(edit reply: Message, offer: Candidate, limits: Limits, tool: Tool) {
-  reply.add("stock", offer.list)
-  reply.add("stock-size", offer.label)
+fn add_stock(edit reply: Message, item: StockItem, offer: Candidate, limits: Limits, tool: Tool) {
+  reply.add("stock", item.list)
+  reply.add("stock-size", item.label)
   reply.add("stock-value", tool.show(nearest_reading(offer.size, tool.step)))
 
   // With no tolerance, there's nothing to judge by.
