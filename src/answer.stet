@@ -1,21 +1,34 @@
 // Answers the request `convert`.
+import ./bounds { pi_bounds }
 import ./convert
+import ./drawing { Drawing }
 import ./glossary { Glossary }
 import ./limits { Limits }
 import ./message { Message }
 import ./names { Origin }
-import ./notation
-import ./numeral
+import ./notation { Quantity }
+import ./numeral { signed_value_of }
+import ./ratio { Ratio }
+import ./rational { Rational }
+import ./real { rough_pi }
 import ./refusal { Refusal }
 import ./stock { Candidate, Search }
 import ./tables { StockItem, Tables }
 import ./temperature { Kind }
-import ./tolerance { nearest_reading }
+import ./tolerance { Readings, is_reading, nearest_reading }
 import ./tool { Tool }
 
 pub fn field_names() -> List<Str> { ["id", "quantity", "origin", "tool", "kind", "stock"] }
 
 pub fn answer(tables: Tables, request: Message) -> Message {
+  claim if succeeds { result == Question.parse(tables, request).answer(tables) }
+
+  Question.parse(tables, request).answer(tables)
+}
+
+data Question { quantity: Quantity, kind: Kind?, origin: Origin, tool: Tool, list: Text? }
+
+fn Question.parse(tables: Tables, request: Message) -> Question {
   written = required(request, "quantity")
   tool = Tool.parse(tables, required(request, "tool")) catch refusal {
     fail Refusal { ..refusal, message: "on the tool, {refusal.message}" }
@@ -27,31 +40,133 @@ pub fn answer(tables: Tables, request: Message) -> Message {
   })
 
   quantity = notation.parse_quantity(tables.tokens(written), Glossary { tables, origin })
-  converted = convert.convert(tables, quantity, kind, origin, tool)
-  nominal = converted.nominal.approximate()
-  readings = converted.limits.tolerance().on_tool(nominal, tool.step)
+  Question { quantity, kind, origin, tool, list: request.get("stock") }
+}
+
+fn required(request: Message, name: Str) -> Str {
+  request.get(name) else fail Refusal(:bad_request, "{name} is missing")
+}
+
+spec fn Question.drawing(self, tables: Tables) -> Drawing {
+  Drawing { tables, origin: @origin, tool: @tool, is_temperature: @kind == :temperature }
+}
+
+// Whether the drawing itself allows a size.
+spec fn Question.allows(self, tables: Tables, size: Rational, pi: Rational) -> Bool {
+  @drawing(tables).limits(@quantity, pi) is some(limits) and limits.allows(size)
+}
+
+// The number that a volunteer reads in one of a reply's fields.
+spec fn number_in(reply: Message, name: Str) -> Rational? { signed_value_of(try reply.get(name)) }
+
+// Whether a size is within the limits that a reply shows.
+spec fn reply_allows(reply: Message, size: Rational) -> Bool {
+  (if number_in(reply, "low") is some(low) { low.is_at_most(size) })
+    and (if number_in(reply, "high") is some(high) { size.is_at_most(high) })
+}
+
+fn Question.answer(self, tables: Tables) -> Message {
+  spec unrounded = convert.convert(tables, @quantity, @kind, @origin, @tool)
+  spec limits = unrounded.limits
+  spec step = @tool.step
+
+  // A part that's within the reply's limits is within the drawing's.
+  claim if succeeds {
+    every size: Rational, pi: Rational {
+      if reply_allows(result, size) and pi_bounds.holds(pi) { @allows(tables, size, pi) }
+    }
+  }
+
+  // No reading that's within the drawing's limits is left out, unless pi leaves that in doubt.
+  claim if succeeds {
+    every size: Rational, pi: Rational {
+      if is_reading(size, step)
+          and if limits.have_pi() { limits.surely_allow(size) } else { @allows(tables, size, pi) } {
+        reply_allows(result, size)
+      }
+    }
+  }
+
+  // Nor is one lost to a refusal.
+  claim if unrounded succeeds and (@list is none or tables.stock.any(item => @list == item.list)) {
+    every size: Rational {
+      if is_reading(size, step) and limits.surely_allow(size) { succeeds }
+    }
+  }
+
+  // The tool can show each limit that's given.
+  claim if succeeds {
+    every name in ["low", "high"] {
+      result.get(name) is none
+        or (number_in(result, name) is some(limit) and is_reading(limit, step))
+    }
+  }
+
+  // The value is the reading within those limits that's nearest to the drawing's nominal size.
+  claim if succeeds {
+    number_in(result, "value") is some(value)
+      and @drawing(tables).nominal(@quantity, rough_pi()) is some(nominal)
+      and is_reading(value, step)
+      and reply_allows(result, value)
+      and every size: Rational {
+        if is_reading(size, step) and reply_allows(result, size) { value.is_as_near(nominal, size) }
+      }
+  }
+
+  // The exact size is given unless there's pi in it, and it's the drawing's.
+  claim if succeeds {
+    if unrounded.nominal.has_pi() {
+      result.get("exact") is none
+    } else {
+      every pi: Rational {
+        number_in(result, "exact") == @drawing(tables).nominal(@quantity, pi)
+      }
+    }
+  }
+
+  converted = convert.convert(tables, @quantity, @kind, @origin, @tool)
+  middle = converted.nominal.approximate()
+  readings = converted.limits.tolerance().on_tool(middle, @tool.step)
     else fail Refusal(:too_coarse, "no reading of the tool is within the tolerance")
+
+  var reply = with_readings(readings, converted.nominal.fraction(), @tool)
+  search = Search { list: @list, tool: @tool, nominal: middle, limits: converted.limits }
+  if search.offer(tables) is some(offer) {
+    add_stock(edit reply, tables.stock[offer.position], offer, converted.limits, @tool)
+  }
+
+  add_notes(edit reply, converted.notes)
+  prove shows(reply, "low", readings.limits.low) and shows(reply, "high", readings.limits.high)
+  prove shows(reply, "value", readings.value)
+  prove every size: Rational { reply_allows(reply, size) == readings.limits.allows(size) }
+  reply
+}
+
+spec fn shows(reply: Message, name: Str, number: Ratio?) -> Bool {
+  (reply.get(name) is none) == (number is none) and number_in(reply, name) == number?.value()
+}
+
+fn with_readings(readings: Readings, exact: Ratio?, tool: Tool) -> Message {
+  claim shows(result, "value", readings.value) and shows(result, "exact", exact)
+  claim shows(result, "low", readings.limits.low) and shows(result, "high", readings.limits.high)
+  claim every name in stock_fields { result.get(name) is none }
 
   var reply = Message { head: "ok" }
   reply.add("value", tool.show(readings.value))
   if readings.limits.low is some(low) { reply.add("low", tool.show(low)) }
   if readings.limits.high is some(high) { reply.add("high", tool.show(high)) }
   reply.add("unit", tool.unit_text())
-  if converted.nominal.fraction() is some(exact) {
-    reply.add("exact", numeral.write_exactly(exact))
-  }
-
-  search = Search { list: request.get("stock"), tool, nominal, limits: converted.limits }
-  if search.offer(tables) is some(offer) {
-    add_stock(edit reply, tables.stock[offer.position], offer, converted.limits, tool)
-  }
-
-  for note in converted.notes { reply.add("read", note) }
-
+  if exact is some(size) { reply.add("exact", numeral.write_exactly(size)) }
   reply
 }
 
+const stock_fields: List<Text> = ["stock", "stock-size", "stock-value", "stock-fits"]
+
 fn add_stock(edit reply: Message, item: StockItem, offer: Candidate, limits: Limits, tool: Tool) {
+  claim every name: Text {
+    stock_fields.has(name) or reply.get(name) == (old reply).get(name)
+  }
+
   reply.add("stock", item.list)
   reply.add("stock-size", item.label)
   reply.add("stock-value", tool.show(nearest_reading(offer.size, tool.step)))
@@ -62,6 +177,8 @@ fn add_stock(edit reply: Message, item: StockItem, offer: Candidate, limits: Lim
   }
 }
 
-fn required(request: Message, name: Str) -> Str {
-  request.get(name) else fail Refusal(:bad_request, "{name} is missing")
+fn add_notes(edit reply: Message, notes: [Text]) {
+  claim every name: Text { name == "read" or reply.get(name) == (old reply).get(name) }
+
+  for note in notes { reply.add("read", note) }
 }

@@ -9,7 +9,12 @@ pub const max_value_size = 200
 pub data Field { name: Text, value: Text }
 pub data Message { head: Text, fields: List<Field> = [] }
 
-pub fn Message.add(edit self, name: Str, value: Str) { @fields.push(Field { name, value }) }
+pub fn Message.add(edit self, name: Str, value: Str) {
+  claim @get(name) == ((old self).get(name) else value)
+  claim every other: Text { other == name or @get(other) == (old self).get(other) }
+
+  @fields.push(Field { name, value })
+}
 
 pub fn Message.get(self, name: Str) -> Str? {
   (try @fields.first_where(field => field.name == name)).value[..]
