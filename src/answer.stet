@@ -1,6 +1,6 @@
 // Answers the request `convert`.
 import ./bounds { pi_bounds }
-import ./convert
+import ./convert { Converted }
 import ./drawing { Drawing }
 import ./glossary { Glossary }
 import ./limits { Limits }
@@ -54,6 +54,16 @@ spec fn Question.drawing(self, tables: Tables) -> Drawing {
 // Whether the drawing itself allows a size.
 spec fn Question.allows(self, tables: Tables, size: Rational, pi: Rational) -> Bool {
   @drawing(tables).limits(@quantity, pi) is some(limits) and limits.allows(size)
+}
+
+spec fn Question.allows_item(self, tables: Tables, item: StockItem) -> Bool {
+  opaque
+  every pi: Rational {
+    if pi_bounds.holds(pi) {
+      item.size.measure().in_units_of(@tool.scale.measure(), pi) is some(size)
+        and @allows(tables, size, pi)
+    }
+  }
 }
 
 // The number that a volunteer reads in one of a reply's fields.
@@ -124,32 +134,94 @@ fn Question.answer(self, tables: Tables) -> Message {
     }
   }
 
-  converted = convert.convert(tables, @quantity, @kind, @origin, @tool)
-  middle = converted.nominal.approximate()
-  readings = converted.limits.tolerance().on_tool(middle, @tool.step)
-    else fail Refusal(:too_coarse, "no reading of the tool is within the tolerance")
-
-  var reply = with_readings(readings, converted.nominal.fraction(), @tool)
-  search = Search { list: @list, tool: @tool, nominal: middle, limits: converted.limits }
-  if search.offer(tables) is some(offer) {
-    add_stock(edit reply, tables.stock[offer.position], offer, converted.limits, @tool)
+  // If a stock size is said to fit, the one that's named is within the drawing's limits.
+  claim if succeeds and result.get("stock-fits") == "yes" {
+    any item in tables.stock { names_item(result, item) and @allows_item(tables, item) }
   }
 
-  add_notes(edit reply, converted.notes)
-  prove shows(reply, "low", readings.limits.low) and shows(reply, "high", readings.limits.high)
-  prove shows(reply, "value", readings.value)
+  // It's the one that a search for the drawing's size and limits offers.
+  claim if succeeds {
+    if @search(unrounded).offer(tables) is some(offer) {
+      shows_stock(result, tables.stock[offer.position], offer, limits, step)
+    } else {
+      has_no_stock(result)
+    }
+  }
+
+  converted = convert.convert(tables, @quantity, @kind, @origin, @tool)
+  search = @search(converted)
+  readings = converted.limits.tolerance().on_tool(search.nominal, @tool.step)
+    else fail Refusal(:too_coarse, "no reading of the tool is within the tolerance")
+
+  offer = search.offer(tables)
+  proof if offer is some(chosen) and chosen.fits {
+    allowed_by_the_drawing(self, tables, search, tables.stock[chosen.position])
+  }
+
+  reply = write(converted, readings, tables.stock, offer, @tool)
   prove every size: Rational { reply_allows(reply, size) == readings.limits.allows(size) }
   reply
+}
+
+proof fn allowed_by_the_drawing(
+  question: Question,
+  tables: Tables,
+  search: Search,
+  item: StockItem,
+) {
+  require search.tool == question.tool, search.covers(item), search.allows(item)
+  require every pi: Rational {
+    question.drawing(tables).limits(question.quantity, pi) == search.limits.at(pi)
+  }
+
+  claim question.allows_item(tables, item)
+}
+
+fn Question.search(self, converted: Converted) -> Search {
+  claim result.nominal.value() == converted.nominal.at(rough_pi())
+  claim result.list == @list and result.tool == @tool and result.limits == converted.limits
+
+  Search {
+    list: @list,
+    tool: @tool,
+    nominal: converted.nominal.approximate(),
+    limits: converted.limits,
+  }
 }
 
 spec fn shows(reply: Message, name: Str, number: Ratio?) -> Bool {
   (reply.get(name) is none) == (number is none) and number_in(reply, name) == number?.value()
 }
 
+fn write(
+  converted: Converted,
+  readings: Readings,
+  stock: [StockItem],
+  offer: Candidate?,
+  tool: Tool,
+) -> Message {
+  claim shows(result, "value", readings.value)
+    and shows(result, "exact", converted.nominal.fraction())
+  claim shows(result, "low", readings.limits.low) and shows(result, "high", readings.limits.high)
+  claim if offer is some(chosen) {
+    shows_stock(result, stock[chosen.position], chosen, converted.limits, tool.step)
+  } else {
+    has_no_stock(result)
+  }
+
+  var reply = with_readings(readings, converted.nominal.fraction(), tool)
+  if offer is some(chosen) {
+    add_stock(edit reply, stock[chosen.position], chosen, converted.limits, tool)
+  }
+
+  add_notes(edit reply, converted.notes)
+  reply
+}
+
 fn with_readings(readings: Readings, exact: Ratio?, tool: Tool) -> Message {
   claim shows(result, "value", readings.value) and shows(result, "exact", exact)
   claim shows(result, "low", readings.limits.low) and shows(result, "high", readings.limits.high)
-  claim every name in stock_fields { result.get(name) is none }
+  claim has_no_stock(result)
 
   var reply = Message { head: "ok" }
   reply.add("value", tool.show(readings.value))
@@ -162,7 +234,38 @@ fn with_readings(readings: Readings, exact: Ratio?, tool: Tool) -> Message {
 
 const stock_fields: List<Text> = ["stock", "stock-size", "stock-value", "stock-fits"]
 
+spec fn has_no_stock(reply: Message) -> Bool {
+  every name in stock_fields { reply.get(name) is none }
+}
+
+spec fn names_item(reply: Message, item: StockItem) -> Bool {
+  reply.get("stock") == item.list and reply.get("stock-size") == item.label
+}
+
+spec fn shows_stock(
+  reply: Message,
+  item: StockItem,
+  offer: Candidate,
+  limits: Limits,
+  step: Ratio,
+) -> Bool {
+  verdict = reply.get("stock-fits")
+  names_item(reply, item)
+    and (if limits is :unstated {
+      verdict is none
+    } else {
+      verdict == if offer.fits { "yes" } else { "no" }
+    })
+    and number_in(reply, "stock-value") is some(value)
+    and is_reading(value, step)
+    and every other: Rational {
+      if is_reading(other, step) { value.is_as_near(offer.size.value(), other) }
+    }
+}
+
 fn add_stock(edit reply: Message, item: StockItem, offer: Candidate, limits: Limits, tool: Tool) {
+  proved require has_no_stock(reply)
+  claim shows_stock(reply, item, offer, limits, tool.step)
   claim every name: Text {
     stock_fields.has(name) or reply.get(name) == (old reply).get(name)
   }

@@ -13,12 +13,14 @@ import ./tool { Tool }
 pub spec data Drawing { tables: Tables, origin: Origin, tool: Tool, is_temperature: Bool }
 
 pub spec fn Drawing.nominal(self, quantity: Quantity, pi: Rational) -> Rational? {
+  opaque
   size = try @size(quantity.amount, pi)
   :up_to(other) = quantity.spread else return size
   size.plus(try @size(other, pi)).times(Rational(1, 2))
 }
 
 pub spec fn Drawing.limits(self, quantity: Quantity, pi: Rational) -> Span? {
+  opaque
   size = try @size(quantity.amount, pi)
   match quantity.spread {
     :unstated => :unstated

@@ -11,6 +11,7 @@ pub type Limits = unstated | minimum(Real) | maximum(Real) | between(Real, Real)
 pub spec type Span = unstated | minimum(Rational) | maximum(Rational) | between(Rational, Rational)
 
 pub spec fn Span.allows(self, size: Rational) -> Bool {
+  opaque
   match self {
     :unstated => true
     :minimum(limit) => limit.is_at_most(size)
@@ -20,6 +21,7 @@ pub spec fn Span.allows(self, size: Rational) -> Bool {
 }
 
 pub spec fn Limits.at(self, pi: Rational) -> Span {
+  opaque
   match self {
     :unstated => :unstated
     :minimum(limit) => :minimum(limit.at(pi))
@@ -38,6 +40,7 @@ pub spec fn Limits.have_pi(self) -> Bool {
 
 // Whether pi's 40 places are enough to show that `size` is within the limits.
 pub spec fn Limits.surely_allow(self, size: Rational) -> Bool {
+  opaque
   match self {
     :unstated => true
     :minimum(limit) => limit.greatest().is_at_most(size)
