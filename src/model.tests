@@ -284,6 +284,22 @@ test "temperatures and differences agree with the model" (
   expect_agreement(tables_with([]), drawing, Tool.in_parts(divisor, tool, is_temperature))
 }
 
+test "a unit converts only to its own kind, and says so if that takes gravity" {
+  tables = tables_with([])
+  unit = each(Unit.all)
+  for tool in Unit.all {
+    request = "convert\nquantity: 1 {unit.symbol}\ntool: 1 {tool.symbol}\norigin: {origin}"
+    reply = protocol.reply_to(tables, "{request}\nkind: difference") else panic("there's no reply")
+    if unit.measure == tool.measure {
+      expect reply.starts_with("ok\n")
+      expect reply.contains("read: a mass as its weight")
+        == (unit.has_a_mass() != tool.has_a_mass())
+    } else {
+      expect reply.starts_with("refused\nreason: wrong_dimension\n")
+    }
+  }
+}
+
 // Makes up drawings and tools that measure one kind of thing.
 type Draftsman { rng: Rng, measure: Measure, is_temperature: Bool }
 

@@ -1,0 +1,71 @@
+// Checks that the server asks whenever a name or a degree could mean two things. The proofs start
+// after the tables and the notation have been read, so these start from their text.
+import ./names { Origin }
+import ./protocol
+import ./supplied
+import ./tables { Tables }
+
+data Row { names: List<Text>, unit: Text, places: List<Text>, from: Int, until: Int }
+
+fn rows() -> List<Row> {
+  supplied.sources().names.lines()[1..].map(line => {
+    cells = line.split(',').list()
+    Row {
+      names: cells[0].split('|').map(name => "{name}"),
+      unit: cells[1],
+      places: cells[2].words().map(place => "{place}"),
+      from: cells[3].to_int() else 0,
+      until: cells[4].to_int() else 9999,
+    }
+  })
+}
+
+fn Row.applies(self, place: Str, year: Str) -> Bool {
+  (place.is_empty() or @places.is_empty() or @places.has(place))
+    and @from <= (year.to_int() else @from) <= @until
+}
+
+// Leaves out the lines that quote the drawing's names.
+fn reply(tables: Tables, quantity: Str, tool: Str, more: Str) -> Text {
+  request = "convert\nquantity: {quantity}\ntool: {tool}\n{more}"
+  text = protocol.reply_to(tables, request) else panic("there's no reply")
+  text.lines().filter(line => line.cut(':').0 is not "read" | "message").join("\n")
+}
+
+test "each name in names.csv has the origin's one meaning, or is asked about" {
+  tables = supplied.load()
+  all = rows()
+  place = each("", "UK", "US", "CA", "DE", "FR", "XX")
+  year = each("", "1872", "1883", "1884", "1902", "1954", "1965", "1970", "1971")
+  more = "origin: {place} {year}\nkind: difference\nstock: wire"
+  for name in Set.of(all.flat_map(row => row.names)).keys() {
+    listed = all.filter(row => row.names.has(name))
+    units = Set.of(listed.filter(row => row.applies(place, year)).map(row => row.unit)).keys()
+    tool = if tables.could_be_gauge(name, Origin {}) { "mm" } else { listed[0].unit[..] }
+    for quantity in ["16 @", "1 {tool} to 16 @", "16 {tool} ± 1 @"] {
+      got = reply(tables, quantity.replace("@", name), "0.001 {tool}", more)
+      if units[..] is [unit] {
+        expect got == reply(tables, quantity.replace("@", unit), "0.001 {tool}", more)
+        expect got.starts_with("ok\n") or (tool == "mm" and quantity.contains("±"))
+      } else {
+        expect got.starts_with("refused\nreason: ambiguous\nchoice: ")
+      }
+    }
+  }
+}
+
+test "a word for a difference counts wherever it stands" {
+  tables = supplied.load()
+  mark = each("rise", "RISE", "Drop", "delta", "Δ", "diff", "diff.", "difference")
+  for quantity in [
+    "@ 9 °F", "9 °F @", "9 °F @ ± 1 °C", "9 ± 2 °F @", "9 °F @ max", "9 °F min @", "@ 9 to 18 °F",
+  ] {
+    marked = quantity.replace("@", mark)
+    plain = quantity.replace("@", "")
+    as_difference = reply(tables, plain, "1 °C", "kind: difference")
+    expect as_difference.starts_with("ok\n")
+    expect reply(tables, marked, "1 °C", "") == as_difference
+    expect reply(tables, marked, "1 °C", "kind: temperature") == "refused\nreason: wrong_kind"
+    expect reply(tables, plain, "1 °C", "").starts_with("refused\nreason: ambiguous\n")
+  }
+}
