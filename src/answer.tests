@@ -199,6 +199,7 @@ test "what's written as a difference can't be called a temperature" {
     ("50 °F ± 5%", "1 °C"),
     ("5 °C 5 °F", "1 °C"),
     ("50 °F", "1 K m/m"),
+    ("50 °F m/m ± 1 °F", "1 °C"),
   )
   expect ask(quantity, tool, kind: "temperature") fails Refusal { reason: :wrong_kind, .. }
 }
@@ -217,6 +218,32 @@ test "a mass stands for its weight only where the dimensions need that" {
   }
 
   expect ask("1 m/s^2", "1 s/s") fails Refusal { reason: :wrong_dimension, .. }
+}
+
+test "without standard gravity in the tables, a mass is never a weight" {
+  sources = tables.Sources {
+    units: """
+      unit,definition,zero,also,description
+      m,[length],,,
+      s,[time],,,
+      kg,[mass],,,
+      N,1 kg m/s^2,,,
+      """,
+    names: "names,unit,places,from,until",
+    gauges: "gauge,number,size",
+    stock: "list,size",
+  }
+
+  loaded = tables.load(sources)
+  expect answer(loaded, request("1 kg", "1 N")) fails Refusal { reason: :wrong_dimension, .. }
+  expect answer(loaded, request("1 kg/m-2 N/m", "1 N/m")) fails Refusal { reason: :unreadable, .. }
+}
+
+test "half of a tolerance is refused" {
+  expect ask(
+    each("1 in +1 mm / 2 mm", "1 in +1 mm", "1 in -1 mm", "1 in - F drill"),
+    "1 mm",
+  ) fails Refusal { reason: :unreadable, .. }
 }
 
 fn offer(quantity: Str, list: Str, tool: Str = "0.01 mm") -> Text {

@@ -32,6 +32,7 @@ pub fn write(
   offer: Candidate?,
   tool: Tool,
 ) -> Message {
+  require if offer is some(chosen) { chosen.position < stock.size }
   claim shows(result, "value", readings.value)
     and shows(result, "exact", converted.nominal.fraction())
   claim shows(result, "low", readings.limits.low) and shows(result, "high", readings.limits.high)

@@ -73,12 +73,26 @@ test "a mistake in a name is reported with its row" {
 test "a mistake in a gauge is reported with its row" {
   (row, problem) = each(
     ("mm,1,1 in", "mm isn't a gauge in units.csv"),
+    ("XWG,1,1 in", "XWG isn't a gauge in units.csv"),
     ("SWG,1,1 lb", "1 lb isn't a length"),
     ("SWG,00,1 in", "00 SWG is listed twice"),
   )
   gauges = "gauge,number,size\nSWG,2/0,0.348 in\n{row}"
   expect problem_with(Sources { ..supplied.sources(), gauges }) == "gauges.csv: row 3: {problem}"
 }
+
+test "a mistake in the stock is reported with its row" {
+  (size, problem) = each(
+    ("20 °C", "a temperature isn't a size"),
+    ("1 gal", "it isn't certain what gal means"),
+    ("16 gauge", "it isn't certain what gauge means"),
+    ("0 mm", "a size can't be zero"),
+  )
+  stock = "list,size\nbin,1 mm\nbin,{size}"
+  expect problem_with(Sources { ..supplied.sources(), stock }) == "stock.csv: row 3: {problem}"
+}
+
+expect problem_with(Sources { ..supplied.sources(), stock: "list\nbin" }).starts_with("stock.csv: ")
 
 test "each supplied gauge gets thinner at every step, by a third at most" {
   for _, unit in supplied.load().units {
