@@ -144,7 +144,6 @@ fn write_decimal(number: Ratio, places: Size) -> Text? {
     rational.products_keep_order(rational.zero(), number.value(), power_of_ten(places).value())
     rational.identities(power_of_ten(places).value())
     rational.arithmetic(0, 1, whole.value(), 1)
-    prove whole.value() >= 0
     padding_keeps_value(whole.value(), places + 1)
     point_divides(digits, point)
   }

@@ -27,13 +27,9 @@ proof fn reduces_one_way(a: Int, b: Int, c: Int, d: Int) {
   other = c.floor_div(d)
   scaling_keeps_order(whole, other, b * d)
   mul_monotonic(whole * b, a, d)
-  mul_monotonic(a + 1, (whole + 1) * b, d)
   mul_monotonic(other * d, c, b)
   mul_monotonic(c + 1, (other + 1) * d, b)
-  prove whole == other
   if a != whole * b { reduces_one_way(b, a - whole * b, d, c - whole * d) }
-  unfold reduced(a, b)
-  unfold reduced(c, d)
 }
 
 pub spec fn Rational.new(top: Int, bottom: Int) -> Rational {
@@ -118,15 +114,9 @@ pub proof fn arithmetic(a: Int, b: Int, c: Int, d: Int) {
     equal_fractions(x.top * y.top, x.bottom * y.bottom, a * c, b * d)
   }
 
-  claim x.is_at_most(y) == (a * d <= c * b) by {
-    scaling_keeps_order(x.top * y.bottom, y.top * x.bottom, b * d)
-    scaling_keeps_order(a * d, c * b, x.bottom * y.bottom)
-  }
+  claim x.is_at_most(y) == (a * d <= c * b)
 
-  claim if c > 0 { y.inverse() == Rational(d, c) } by {
-    prove y.top > 0
-    equal_fractions(y.bottom, y.top, d, c)
-  }
+  claim if c > 0 { y.inverse() == Rational(d, c) } by { equal_fractions(y.bottom, y.top, d, c) }
 }
 
 proof fn own_form(x: Rational) { claim Rational(x.top, x.bottom) == x }
@@ -136,8 +126,6 @@ pub proof fn order_is_total(x: Rational, y: Rational) {
   claim x.is_at_most(y) or y.is_at_most(x)
   claim (x.is_at_most(y) and y.is_at_most(x)) == (x == y)
 
-  own_form(x)
-  own_form(y)
   equal_fractions(x.top, x.bottom, y.top, y.bottom)
 }
 
@@ -156,7 +144,6 @@ pub proof fn identities(x: Rational) {
   (a, b) = (x.top, x.bottom)
   own_form(x)
   arithmetic(a, b, 0, 1)
-  arithmetic(0, 1, a, b)
   arithmetic(a, b, 1, 1)
   arithmetic(a, b, -1, 1)
   arithmetic(-a, b, -1, 1)
@@ -164,7 +151,6 @@ pub proof fn identities(x: Rational) {
   equal_fractions(0, b, 0, 1)
   equal_fractions(0, b * b, 0, 1)
   if a > 0 {
-    arithmetic(b, a, 0, 1)
     arithmetic(a, b, b, a)
     equal_fractions(a * b, b * a, 1, 1)
   }
@@ -184,7 +170,6 @@ pub proof fn over_one_bottom(a: Int, b: Int, bottom: Int) {
   arithmetic(a, bottom, b, bottom)
   arithmetic(a, bottom, -1, 1)
   equal_fractions(a * bottom + b * bottom, bottom * bottom, a + b, bottom)
-  scaling_keeps_order(a, b, bottom)
 }
 
 // The tops of three fractions over one bottom, and that bottom.
@@ -228,10 +213,8 @@ pub proof fn brackets_move(x: Rational, y: Rational, z: Rational) {
   }
 
   claim x.plus(y).times(z) == x.times(z).plus(y.times(z)) by {
-    over_one_bottom(a, b, d)
     arithmetic(a + b, d, c, d)
     arithmetic(a, d, c, d)
-    arithmetic(b, d, c, d)
     over_one_bottom(a * c, b * c, d * d)
   }
 }
@@ -245,16 +228,11 @@ pub proof fn sums_keep_order(x: Rational, y: Rational, z: Rational) {
   over_one_bottom(a, c, d)
   over_one_bottom(b, c, d)
   over_one_bottom(a + c, b + c, d)
-  operands_swap(x, z)
-  operands_swap(y, z)
 }
 
 pub proof fn products_keep_order(x: Rational, y: Rational, z: Rational) {
   claim if z.is_positive() { x.times(z).is_at_most(y.times(z)) == x.is_at_most(y) }
-  claim if z == zero() { x.times(z) == y.times(z) } by {
-    identities(x)
-    identities(y)
-  }
+  claim if z == zero() { x.times(z) == y.times(z) } by { identities(x) }
 
   claim if not zero().is_at_most(z) { x.times(z).is_at_most(y.times(z)) == y.is_at_most(x) }
 
@@ -266,7 +244,6 @@ pub proof fn products_keep_order(x: Rational, y: Rational, z: Rational) {
   arithmetic(c, d, 0, 1)
   arithmetic(0, 1, c, d)
   over_one_bottom(a * c, b * c, d * d)
-  scaling_keeps_order(a, b, c.abs())
 }
 
 pub proof fn division_undoes(x: Rational, divisor: Rational) {
@@ -275,7 +252,6 @@ pub proof fn division_undoes(x: Rational, divisor: Rational) {
 
   brackets_move(x, divisor, divisor.inverse())
   brackets_move(x, divisor.inverse(), divisor)
-  operands_swap(divisor, divisor.inverse())
   identities(divisor)
   identities(x)
 }
@@ -286,7 +262,6 @@ pub proof fn quotients_keep_order(x: Rational, y: Rational, divisor: Rational) {
     x.over(divisor).is_at_most(y.over(divisor)) == x.is_at_most(y)
   }
 
-  identities(divisor)
   products_keep_order(x, y, divisor.inverse())
 }
 
@@ -298,7 +273,6 @@ pub proof fn whole_numbers(n: Int, x: Rational) {
   }
 
   unfold Rational.new(n, 1)
-  unfold reduced(n, 1)
 }
 
 proof fn nearness_over_one_bottom(a: Int, target: Int, b: Int, bottom: Int) {
@@ -328,12 +302,6 @@ pub proof fn nearness_and_order(x: Rational, target: Rational, y: Rational) {
 
   (a, t, b, d) = in_common(x, target, y)
   nearness_over_one_bottom(a, t, b, d)
-  over_one_bottom(a, b, d)
-  over_one_bottom(b, a, d)
-  over_one_bottom(a, t, d)
-  over_one_bottom(t, a, d)
-  over_one_bottom(b, t, d)
-  over_one_bottom(t, b, d)
 }
 
 pub proof fn quotients_keep_nearness(
@@ -394,9 +362,6 @@ pub proof fn products_stay_between(a: Rational, x: Rational, b: Rational, factor
 
   products_keep_order(a, x, factor)
   products_keep_order(x, b, factor)
-  operands_swap(a, factor)
-  operands_swap(x, factor)
-  operands_swap(b, factor)
 }
 
 proof fn products_of_greater_are_greater(a: Rational, b: Rational, c: Rational, d: Rational) {
@@ -407,8 +372,6 @@ proof fn products_of_greater_are_greater(a: Rational, b: Rational, c: Rational, 
   products_keep_order(a, zero(), c)
   products_keep_order(a, b, c)
   products_keep_order(c, d, b)
-  operands_swap(b, c)
-  operands_swap(b, d)
 }
 
 pub proof fn powers_keep_order(x: Rational, y: Rational, exponent: Int) {
@@ -418,13 +381,11 @@ pub proof fn powers_keep_order(x: Rational, y: Rational, exponent: Int) {
   claim if exponent >= 0 { x.power(exponent).is_at_most(y.power(exponent)) }
   claim if exponent <= 0 { y.power(exponent).is_at_most(x.power(exponent)) }
 
-  arithmetic(1, 1, 0, 1)
   if exponent > 0 {
     powers_keep_order(x, y, exponent - 1)
     products_of_greater_are_greater(x.power(exponent - 1), y.power(exponent - 1), x, y)
   } else if exponent < 0 {
     powers_keep_order(x, y, exponent + 1)
-    identities(x)
     identities(y)
     arithmetic(y.bottom, y.top, x.bottom, x.top)
     products_of_greater_are_greater(
@@ -449,7 +410,6 @@ pub proof fn abs_drops_the_sign(x: Rational) {
 
   identities(x)
   sums_keep_order(x, zero(), x.negated())
-  identities(x.negated())
 }
 
 pub proof fn whole_part_and_rest(x: Rational, whole: Int) {
@@ -469,6 +429,4 @@ pub proof fn whole_part_and_rest(x: Rational, whole: Int) {
   identities(rest)
   sums_keep_order(n, x, n.negated())
   brackets_move(x, n.negated(), n)
-  operands_swap(n, rest)
-  operands_swap(n, n.negated())
 }

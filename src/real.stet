@@ -54,7 +54,6 @@ pub fn Real.plus(take self, other: Real) -> Real {
   prove every pi: Rational { @at(pi).plus(zero()) == @at(pi) } by { identities(@at(pi)) }
   var sum = self
   for done, part in other.parts {
-    invariant if sum.has_pi() { (old self).has_pi() or other.has_pi() }
     invariant every pi: Rational {
       sum.at(pi) == (old self).at(pi).plus(total(other.parts[..done], pi))
     }

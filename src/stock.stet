@@ -87,13 +87,6 @@ fn Search.candidates(self, stock: [StockItem]) -> List<Candidate> {
 
   var found = List<Candidate>()
   for position in 0..stock.size {
-    invariant every candidate in found { @has_judged(stock, candidate) }
-    invariant every i in 0..position {
-      if @covers(stock[i]) {
-        any candidate in found { candidate.position == i }
-      }
-    }
-
     if @judge(stock, position) is some(candidate) { found.push(candidate) }
   }
 
@@ -130,6 +123,7 @@ fn best(sizes: [Candidate]) -> Size? {
   if sizes.is_empty() { return none }
   var chosen: Size = 0
   for index in 1..sizes.size {
+    // The chosen size is the best so far.
     invariant chosen < index and every i in 0..index { is_as_good(sizes[chosen], sizes[i]) }
 
     fits = sizes[index].fits

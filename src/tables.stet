@@ -96,9 +96,7 @@ pub fn Tables.scale(self, factors: [Factor], origin: Origin) -> Scale {
   claim if succeeds { @product(factors, origin) == result.measure() }
 
   var scale = Scale.one()
-  for done, factor in factors {
-    invariant @product(factors[..done], origin) == scale.measure()
-
+  for factor in factors {
     :scale(base) = @unit(factor.name, origin).definition
       else fail Refusal(:unreadable, "{factor.name} is a gauge, which only names a whole size")
     scale = scale.times(base, factor.power)
@@ -112,9 +110,7 @@ pub fn Tables.mass_power(self, factors: [Factor], origin: Origin) -> Int {
   claim if succeeds { result == @masses_in(factors, origin) }
 
   var power = 0
-  for done, factor in factors {
-    invariant power == @masses_in(factors[..done], origin)
-
+  for factor in factors {
     if @unit(factor.name, origin).definition is :scale(scale)
         and scale.dimension == Dimension.of(:mass) {
       power += factor.power

@@ -9,8 +9,6 @@ proof fn whole_reads_back(number: Int) {
   require number >= 0
   claim decimal(number).size > 0 and are_digits(decimal(number))
   claim value_of_whole(decimal(number)) == Rational(number, 1)
-
-  decimal_back(number)
 }
 
 proof fn padding_keeps_value(number: Int, width: Int) {
@@ -20,7 +18,6 @@ proof fn padding_keeps_value(number: Int, width: Int) {
 
   claim are_digits(digits) and value_of_whole(digits) == Rational(number, 1)
 
-  whole_reads_back(number)
   zeros_add_nothing(width - decimal(number).char_count(), decimal(number))
 }
 
@@ -37,7 +34,6 @@ proof fn point_divides(digits: [u8], point: Int) {
   prove text.replace(",", ".") == text and digits.replace(",", ".") == digits
   cut_join(digits[..point], '.', digits[point..])
   cut_join(digits, '.', [])
-  prove digits[..point] + digits[point..] == digits
   rational.identities(whole)
   rational.arithmetic(1, 1, 1, 1)
 }
@@ -60,7 +56,6 @@ proof fn fraction_reads_back(whole: Int, top: Int, bottom: Int) {
   cut_join(decimal(top), '/', decimal(bottom))
   cut_join(decimal(whole), ' ', fraction)
   cut_join(fraction, ' ', [])
-  prove fraction[decimal(top).size] == '/'
   prove (decimal(whole) + [' '] + fraction).has('/')
   rational.arithmetic(bottom, 1, 0, 1)
   rational.arithmetic(top, 1, bottom, 1)

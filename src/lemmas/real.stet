@@ -9,11 +9,7 @@ proof fn one_part_grows(parts: [Part], at: Int, grown: Part, growth: Rational, p
   brackets_move(total(rest, pi), last, growth)
   if at < rest.size {
     one_part_grows(rest, at, grown, growth, pi)
-    prove parts.with_item_at(at, grown)[..rest.size] == rest.with_item_at(at, grown)
     brackets_move(total(rest, pi), growth, last)
-    operands_swap(growth, last)
-  } else {
-    prove parts.with_item_at(at, grown)[..rest.size] == rest
   }
 }
 
@@ -32,7 +28,6 @@ proof fn every_part_scales(parts: [Part], scaled: [Part], factor: Rational, pi: 
     brackets_move(total(parts[..parts.size - 1], pi), last.at(pi), factor)
     brackets_move(last.coefficient.value(), factor, pi.power(last.pi_power))
     brackets_move(last.coefficient.value(), pi.power(last.pi_power), factor)
-    operands_swap(factor, pi.power(last.pi_power))
   }
 }
 
