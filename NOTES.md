@@ -4,6 +4,10 @@
 
 - **Should three amounts with two dashes be refused?** Pairs of deviations are to stay as they are,
   so `1 h-30 min-15 sec` is an hour with the deviations -30 min and -15 sec, though it may be a sum.
+- **Are 40 places of pi enough?** Rule 2 has no exception, but a reading that's within about one
+  part in 10^40 of an irrational limit is left out, and a stock size that's so close is said not to
+  fit. It takes a step or a size with some 40 digits to see that. The limits are never looser for
+  it.
 
 ## Rules that must always hold
 
@@ -60,6 +64,8 @@
 - Each part of a sum needs a smaller unit than the one before.
 - A gauge number can be a size or a limit, but not a deviation or a tool's step.
 - A degree in a compound unit is always a difference. A temperature can't have a percent tolerance.
+- Pi cancels exactly, so `5° ± 5°` has a low limit of 0 in radians too. A stock size that's exactly
+  on a limit fits, even if there's pi in both.
 - The nominal size of a range is its middle, and that of a maximum or a minimum is the limit itself.
 - A value halfway between two readings goes to the even number of steps. Of two stock sizes that are
   equally near, the first listed is offered.

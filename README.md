@@ -128,26 +128,48 @@ The server reads four CSV files when it starts, and exits with 2 if it finds a m
 
 ## What's proved, and what's tested
 
-Proved, for all inputs:
+The proofs begin once the request's notation and the tables have been read, and end at the text of
+the reply's fields. src/drawing.stet defines what a quantity means, and the main claims are on
+`Question.answer` in src/answer.stet. Proved, for every `ok`:
 
-- Given the tolerance in the tool's units, the rounded limits allow nothing that it doesn't, and
-  lose no reading that it allows. The value is a reading within them. A limit that involves pi is
-  taken from its inner bound.
-- Fractions are added, multiplied, divided and compared exactly.
-- A name gets a unit only if the origin rules out all its other listed meanings.
-- The step that adds a scale's zero never runs unless the request says `kind: temperature` and the
-  quantity wasn't parsed as a rise or a drop.
-- One unit's size is expressed in another's only if their dimensions are equal.
-- Among the stock sizes that were found, the one chosen is the nearest that fits, or the nearest if
-  none does. One that's judged to fit is within the tolerance.
+- `low` and `high` are readings of the tool, and allow nothing that the drawing doesn't. That covers
+  sums, ranges, deviations, percents, maxima, minima, gauges, compound units, weights and
+  temperatures.
+- They leave out no reading that the drawing allows. If pi is in a limit and doesn't cancel, they
+  leave out only what its first 40 places can't show to be within the limits.
+- `value` is the reading within them that's nearest the nominal size.
+- `exact` is the nominal size, and it's there unless pi is in it and doesn't cancel. Numerals are
+  read and written without rounding.
+- A name was given a unit only if the origin rules out all of its other listed meanings.
+- A scale's zero counts only with `kind: temperature`, and never in a deviation or in a quantity
+  that was parsed as a rise or a drop. Bare degrees get no answer without a `kind`.
+- Each of the quantity's units has the tool's dimension, as written or with masses as weights.
+- With `stock-fits: yes`, the stock size that's named is within the drawing's limits. With `no`,
+  it's outside them, and so is every other size that was searched. No size that fits is nearer than
+  the one that's named, and after a `no`, none at all is. What this says of `no` and of other sizes
+  that fit is proved only where no pi is left in the sizes or the limits. `stock-value` is the named
+  size's nearest reading.
+
+"Nearest" takes pi to 40 places. It's also proved that a quantity which converts is answered, if the
+tool has a reading within its limits and the stock list exists, and that no reply is larger than the
+limit that's worked out for its sender.
 
 Checked on every call: that reducing a fraction to its lowest terms leaves no remainder.
 
-Only tested: reading the notation and the tables, working out each unit's size and dimension,
-reading a mass as a weight, the bounds on pi, and building the tolerance from those, including that
-a temperature's ± is a difference. So are that the value is the nearest reading, finding the stock
-sizes and their distances, and writing the reply. Whole replies for lengths and temperatures are
-compared with a separate model, on generated requests. What dashes and slashes mean is only tested
-too, on generated quantities: a sum gets the same reply with a dash as without, two different units
-give no range, and each choice for a size is accepted. Of the tables' contents, only samples are
-tested.
+Only tested:
+
+- Reading the request, its notation and its tool, including the words that mark a difference.
+- Loading the tables: that a unit, a gauge number or a stock size gets the size that its row says,
+  and finding a name's listed meanings, a gauge's number and standard gravity. Of the tables'
+  contents, only samples are tested. Every name in names.csv is tried with 63 origins.
+- That a well-written quantity converts at all, and the reason that's given when one doesn't.
+- The 40 places of pi, against Machin's formula, and that a stock size on a limit with pi in it fits.
+- How ties are broken, whether a number is shown as a decimal or a fraction, the `unit` and `read`
+  lines, and putting the fields in a datagram.
+- What dashes and slashes mean, on generated quantities: a sum gets the same reply with a dash as
+  without, two different units give no range, and each choice for a size is accepted.
+
+Replies are also compared with a separate model, src/model.tests, from datagram to datagram, apart
+from their `unit`, `read` and `message` lines. It generates every kind of quantity that the first
+point above names, with and without pi, on tools with decimal or fractional steps, and with
+generated stock.
