@@ -163,7 +163,8 @@ Only tested:
   and finding a name's listed meanings, a gauge's number and standard gravity. Of the tables'
   contents, only samples are tested. Every name in names.csv is tried with 63 origins.
 - That a well-written quantity converts at all, and the reason that's given when one doesn't.
-- The 40 places of pi, against Machin's formula, and that a stock size on a limit with pi in it fits.
+- The 40 places of pi, against Machin's formula.
+- That a stock size fits when it's exactly on a limit with pi in it.
 - How ties are broken, whether a number is shown as a decimal or a fraction, the `unit` and `read`
   lines, and putting the fields in a datagram.
 - What dashes and slashes mean, on generated quantities: a sum gets the same reply with a dash as
