@@ -191,6 +191,17 @@ test "degrees that could be either are asked about" {
     == ["kind: temperature", "kind: difference"]
 }
 
+test "degrees that are spelled out are still degrees" {
+  (quantity, tool) = each(
+    ("212 degrees Fahrenheit", "1 degree Celsius"),
+    ("212 deg-F", "1 deg-C"),
+    ("212 F°", "1 C°"),
+  )
+  expect choices(quantity, tool) == ["kind: temperature", "kind: difference"]
+  expect readings(quantity, tool, kind: "temperature") == "_ < 100 < _"
+  expect readings(quantity, tool, kind: "difference") == "_ < 118 < _"
+}
+
 test "what's written as a difference can't be called a temperature" {
   (quantity, tool) = each(
     ("50 °F rise", "1 °C"),
