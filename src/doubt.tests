@@ -69,3 +69,36 @@ test "a word for a difference counts wherever it stands" {
     expect reply(tables, plain, "1 °C", "").starts_with("refused\nreason: ambiguous\n")
   }
 }
+
+const degree_words: List<Text> = ["°", "deg", "DEG.", "degs", "degree", "degrees", "DEGREES"]
+
+const scales: List<Text> = [
+  "C", "Celsius", "centigrade", "F", "FAHRENHEIT", "K", "kelvin", "Rankine", "Reaumur", "°R",
+]
+
+test "a word for degrees beside a scale's name changes nothing" {
+  tables = supplied.load()
+  more = "origin: UK\n{each("", "kind: temperature", "kind: difference")}"
+  form = each("DEGREES SCALE", "DEGREES-SCALE", "SCALE DEGREES")
+  for word in degree_words {
+    for scale in scales {
+      unit = form.replace("DEGREES", word).replace("SCALE", scale)
+      for (quantity, tool) in [
+        ("212 @", "1 °C"),
+        ("212 °F", "1 @"),
+        ("212 ± 9 @", "1 @"),
+        ("9 @-18 @ rise", "1 °C"),
+        ("9 @/min", "1 K/h"),
+        ("1 Btu/lb @", "1 J/kg K"),
+      ] {
+        got = reply(tables, quantity.replace("@", unit), tool.replace("@", unit), more)
+        expected = reply(tables, quantity.replace("@", scale), tool.replace("@", scale), more)
+        expect without_unit(got) == without_unit(expected)
+      }
+    }
+  }
+}
+
+fn without_unit(reply: Str) -> Text {
+  reply.lines().filter(line => not line.starts_with("unit: ")).join("\n")
+}
