@@ -37,8 +37,8 @@ pub fn Term.lone_name(self) -> Str? {
 }
 
 // Parses one number and its unit, such as a tool's resolution.
-pub fn parse_term(tokens: [Token]) -> Term {
-  var parser = Parser { tokens }
+pub fn parse_term(tokens: [Token], glossary: Glossary) -> Term {
+  var parser = Parser { tokens, glossary }
   term = parser.term()
   parser.expect_end()
   if term.unit.is_empty() { fail missing_unit(term) }
@@ -47,12 +47,12 @@ pub fn parse_term(tokens: [Token]) -> Term {
 
 pub fn parse_quantity(tokens: [Token], glossary: Glossary) -> Quantity {
   unmarked = tokens.filter(token => not marks_difference(token))
-  var parser = Parser { tokens: unmarked }
+  var parser = Parser { tokens: unmarked, glossary }
   is_marked_difference = tokens.any(token => marks_difference(token))
   one_limit = parser.take_max_or_min()
   parser.has_degrees = parser.sees_degrees()
-  amount = parser.signed_amount(glossary, Sum.all)
-  spread = one_limit else parser.spread(glossary, amount)
+  amount = parser.signed_amount(Sum.all)
+  spread = one_limit else parser.spread(amount)
   parser.expect_end()
 
   var quantity = Quantity { amount, spread, is_marked_difference }
@@ -156,7 +156,7 @@ fn Term.is_in(self, names: [Str]) -> Bool {
 
 fn missing_unit(term: Term) -> Refusal { Refusal(:unreadable, "{term.numeral} needs a unit") }
 
-type Parser { tokens: [Token], at: Size = 0, has_degrees: Bool = false }
+type Parser { tokens: [Token], glossary: Glossary, at: Size = 0, has_degrees: Bool = false }
 
 fn Parser.peek(self, ahead: Size = 0) -> Kind? { @tokens.get(@at + ahead)?.kind }
 
@@ -218,50 +218,50 @@ fn Parser.take_max_or_min(edit self) -> Spread? {
   spread
 }
 
-fn Parser.spread(edit self, glossary: Glossary, amount: Amount) -> Spread {
+fn Parser.spread(edit self, amount: Amount) -> Spread {
   if @eat(:plus_or_minus) {
     if @peek(1) == :percent and @peek() is some(:numeral(percent)) {
       @at += 2
       return :percent(percent)
     }
 
-    deviation = @amount(glossary, Sum.all)
+    deviation = @amount(Sum.all)
     return :deviations(Amount { ..deviation, is_negative: true }, deviation)
   }
 
-  if @eat_word(["to"]) { return :up_to(@signed_amount(glossary, Sum.all)) }
+  if @eat_word(["to"]) { return :up_to(@signed_amount(Sum.all)) }
 
   // ".495/.505" is a pair of limits, where "1/2.5" may be a fraction.
   if @eat(:slash) {
-    other = @amount(glossary, Sum.all)
+    other = @amount(Sum.all)
     if not amount.is_decimal() or not other.is_decimal() { fail unclear_limits() }
     return :up_to(other)
   }
 
   if not @sees_sign() { return :unstated }
   is_dash = @sees_dash()
-  is_limit = is_dash and @sees_other_limit(glossary, amount)
-  first = @signed_amount(glossary, if is_limit { Sum.all[..] } else { joined_in_deviations[..] })
+  is_limit = is_dash and @sees_other_limit(amount)
+  first = @signed_amount(if is_limit { Sum.all[..] } else { joined_in_deviations[..] })
   if @peek() is not none {
     _ = @eat(:slash)
     if not @sees_sign() { fail unclear_limits() }
-    second = @signed_amount(glossary, joined_in_deviations)
+    second = @signed_amount(joined_in_deviations)
     return :deviations(first.or_nothing(), second.or_nothing())
   }
 
   // "20-25" is a range, where ".500 -.002" may be half of a tolerance.
   other = Amount { ..first, is_negative: false }
-  if not is_dash or not amount.rises_to(other, glossary) { fail unclear_limits() }
+  if not is_dash or not amount.rises_to(other, @glossary) { fail unclear_limits() }
   :up_to(other)
 }
 
 // Whether the dash after `size` leads to a second limit, so that "12°-30' - 13°-30'" and
 // "12° - 13°-30'" don't get the deviations -13° and -30'.
-fn Parser.sees_other_limit(self, glossary: Glossary, size: Amount) -> Bool {
+fn Parser.sees_other_limit(self, size: Amount) -> Bool {
   start = size.terms[0]
   end = @peek_term(1) else return false
-  start_part = glossary.part(start) else return false
-  end_part = glossary.part(end) else return false
+  start_part = @glossary.part(start) else return false
+  end_part = @glossary.part(end) else return false
   if end_part != start_part { return end_part.comes_before(start_part) }
   number = numeral.read(end.numeral)
   numeral.read(start.numeral).is_at_most(number) or (size.terms.size > 1 and number.sign() > 0)
@@ -300,15 +300,15 @@ fn Parser.sees_dash(self) -> Bool {
   @peek() == :minus and @tokens.get(@at + 1)?.follows_space == @tokens[@at].follows_space
 }
 
-fn Parser.signed_amount(edit self, glossary: Glossary, joined: [Sum]) -> Amount {
+fn Parser.signed_amount(edit self, joined: [Sum]) -> Amount {
   is_negative = not @eat(:plus) and @eat(:minus)
-  Amount { ..@amount(glossary, joined), is_negative }
+  Amount { ..@amount(joined), is_negative }
 }
 
 // `joined` has the sums whose parts can have a dash between them here.
-fn Parser.amount(edit self, glossary: Glossary, joined: [Sum]) -> Amount {
+fn Parser.amount(edit self, joined: [Sum]) -> Amount {
   var terms: List<Term> = [@term()]
-  while @peek() is some(:numeral(_)) or @eat_dash_in_sum(glossary, joined, terms[terms.size - 1]) {
+  while @peek() is some(:numeral(_)) or @eat_dash_in_sum(joined, terms[terms.size - 1]) {
     terms.push(@term())
   }
 
@@ -320,12 +320,12 @@ fn Parser.amount(edit self, glossary: Glossary, joined: [Sum]) -> Amount {
 }
 
 // The dash in 5'-3" only separates the parts of a sum.
-fn Parser.eat_dash_in_sum(edit self, glossary: Glossary, joined: [Sum], previous: Term) -> Bool {
+fn Parser.eat_dash_in_sum(edit self, joined: [Sum], previous: Term) -> Bool {
   @sees_dash()
-    and glossary.part(previous) is some(before)
+    and @glossary.part(previous) is some(before)
     and joined.has(before.sum)
     and @peek_term(1) is some(next)
-    and glossary.part(next) is some(after)
+    and @glossary.part(next) is some(after)
     and before.comes_before(after)
     and @eat(:minus)
 }

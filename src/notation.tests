@@ -5,7 +5,10 @@ fn Term.outline(self) -> Text {
   ([@numeral] + @unit.map(factor => "{factor.name}^{factor.power}")).join(" ").replace("^1", "")
 }
 
-fn term(text: Str) -> Text { parse_term(tokens.split(text)).outline() }
+fn term(text: Str) -> Text {
+  tables = supplied.load()
+  parse_term(tokens.split(text), Glossary { tables, origin: Origin {} }).outline()
+}
 
 test "a compound unit is read in each of its forms" {
   expect term(each("5 lb/sq.in.", "5 lb per square in", "5lb/in²", "5 lb in^-2", "5 lb/(in2)"))

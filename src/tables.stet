@@ -1,6 +1,7 @@
 // The supplied tables, and what they say that a written unit means. README.md has their formats.
 import csv
 import system
+import ./glossary { Glossary }
 import ./names { Meaning, Names, Origin, Year, key_of }
 import ./notation { Factor, Term }
 import ./numeral
@@ -238,7 +239,8 @@ fn Tables.define(self, definition: Str) -> Definition {
 }
 
 fn Tables.size_in_cell(self, cell: Str) -> Scale {
-  @size(notation.parse_term(@tokens(cell)), Origin {})
+  origin = Origin {}
+  @size(notation.parse_term(@tokens(cell), Glossary { tables: self, origin }), origin)
 }
 
 fn Tables.add_gauge_size(edit self, row: GaugeRow) {

@@ -1,7 +1,8 @@
 import ./supplied
 
-fn size_of(tables: Tables, text: Str, origin: Str = "") -> Scale {
-  tables.size(notation.parse_term(tables.tokens(text)), Origin.parse(origin))
+fn size_of(tables: Tables, text: Str, written_origin: Str = "") -> Scale {
+  origin = Origin.parse(written_origin)
+  tables.size(notation.parse_term(tables.tokens(text), Glossary { tables, origin }), origin)
 }
 
 test "the supplied units have their published sizes" {

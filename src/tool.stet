@@ -1,4 +1,5 @@
 // The volunteer's tool, which is written as its smallest step, such as "0.02 mm" or "1/64 in".
+import ./glossary { Glossary }
 import ./names { tool_origin }
 import ./notation { Factor }
 import ./numeral { Style }
@@ -11,7 +12,7 @@ pub data Tool { step: Ratio, style: Style, unit: List<Factor>, scale: Scale, zer
   where step.sign() > 0
 
 pub fn Tool.parse(tables: Tables, text: Str) -> Tool {
-  term = notation.parse_term(tables.tokens(text))
+  term = notation.parse_term(tables.tokens(text), Glossary { tables, origin: tool_origin })
   step = numeral.read(term.numeral)
   if step.sign() <= 0 { fail Refusal(:unreadable, "a step can't be zero") }
   scale = tables.scale(term.unit, tool_origin)
