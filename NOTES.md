@@ -63,6 +63,8 @@
   a number. So `5ft0"` and `5ft2 1/2in` are sums, but `5ft6"` is refused.
 - Each part of a sum needs a smaller unit than the one before.
 - A gauge number can be a size or a limit, but not a deviation or a tool's step.
+- A word for degrees beside a temperature scale is part of the scale's name, and not an angle. So
+  `40 degrees Fahrenheit` and `40 F°` are both `40 °F`, and are asked about as it is.
 - A degree in a compound unit is always a difference. A temperature can't have a percent tolerance.
 - Pi cancels exactly, so `5° ± 5°` has a low limit of 0 in radians too. A stock size that's exactly
   on a limit fits, even if there's pi in both.

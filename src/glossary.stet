@@ -2,7 +2,7 @@
 // the origin doesn't settle counts as each unit that it could be, and is asked about when it's
 // converted.
 import ./names { Origin }
-import ./notation { Term }
+import ./notation { Factor, Term }
 import ./scale { Scale }
 import ./tables { Tables }
 
@@ -33,6 +33,20 @@ pub fn Glossary.part(self, term: Term) -> Part? {
 pub fn Glossary.gauge(self, term: Term) -> Text? {
   name = try term.lone_name()
   if @tables.could_be_gauge(name, @origin) { name } else { none }
+}
+
+// There's no angle in "degrees Fahrenheit" or "F°". If two neighbours are a word for degrees and a
+// temperature scale, returns the scale.
+pub fn Glossary.scale_in(self, first: Factor, second: Factor) -> Factor? {
+  if first.power != second.power { return none }
+  for (word, scale) in [(first, second), (second, first)] {
+    if @share_a_meaning(word.name, Part.degrees.symbol)
+        and @tables.could_be_temperature(scale.name, @origin) {
+      return scale
+    }
+  }
+
+  none
 }
 
 // Two names have to be one unit in the tables, since °C isn't K. A compound unit spells any unit of

@@ -378,8 +378,13 @@ fn Parser.product(edit self, sign: Int) -> List<Factor> {
   loop {
     if not factors.is_empty() and @sees_name(1) { _ = @eat(:times) or @eat(:minus) }
     if not @sees_name() { return factors }
-    factor = @factor()
-    factors.push(Factor { ..factor, power: sign * factor.power })
+    written = @factor()
+    factor = Factor { ..written, power: sign * written.power }
+    if factors.last() is some(last) and @glossary.scale_in(last, factor) is some(scale) {
+      factors[factors.size - 1] = scale
+    } else {
+      factors.push(factor)
+    }
   }
 }
 

@@ -89,6 +89,10 @@ pub fn Tables.could_be_gauge(self, name: Str, origin: Origin) -> Bool {
   @candidates(name, origin).any(unit => @named(unit).definition is :gauge(_))
 }
 
+pub fn Tables.could_be_temperature(self, name: Str, origin: Origin) -> Bool {
+  @candidates(name, origin).any(unit => @named(unit).zero is not none)
+}
+
 fn Tables.named(self, unit: Str) -> read Unit {
   @units.get(unit) else panic("every meaning was checked to be a unit")
 }
