@@ -332,6 +332,21 @@ test "minutes and seconds are joined if there are degrees anywhere" {
     == "0.510 < 0.755 < 1.000"
 }
 
+test "one minute and one second are parts of an angle too" {
+  expect ask(each("12 degrees 1 minute 1 second", "12 degrees-1 minute-1 second"), "1 arcsec")
+      .get("exact")
+    == "43261"
+}
+
+test "a size doesn't borrow a thou that the tables spell in another way" {
+  units = supplied.sources().units.replace("thou,0.001 in,,", "thou,0.001 in,,thous")
+  loaded = tables.load(tables.Sources { ..supplied.sources(), units })
+  expect answer(loaded, request("1.250 ± 2 thous", "0.001 mm")) fails Refusal {
+    reason: :unreadable,
+    ..,
+  }
+}
+
 test "a doubtful name in a sum with a dash is asked about" {
   expect choices("5 ft-6 Zoll", "1 mm", "DE") == ["in", "Prussian Zoll"]
 }
