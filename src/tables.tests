@@ -1,3 +1,4 @@
+import ./protocol
 import ./supplied
 
 fn size_of(tables: Tables, text: Str, written_origin: Str = "") -> Scale {
@@ -42,6 +43,39 @@ test "a name with several meanings follows the origin" {
   expect size_of(tables, "1 l", "DE 1940") == size_of(tables, "1000.028 cc")
   expect size_of(tables, "1 ton", "CA") fails Refusal { reason: :ambiguous, .. }
   expect size_of(tables, "1 mPa") fails Refusal { reason: :unknown_unit, .. }
+}
+
+// Leaves out the lines that quote the drawing's names.
+fn reply(tables: Tables, quantity: Str, tool: Str) -> List<Text> {
+  request = "convert\nquantity: {quantity}\ntool: 0.001 {tool}\nkind: difference\nstock: wire"
+  text = protocol.reply_to(tables, request) else panic("there's no reply")
+  text.lines().filter(line => line.cut(':').0 is not "read" | "message").map(line => "{line}")
+}
+
+test "every spelling of a unit is read alike, even one that's new to the tables" {
+  loaded = supplied.load()
+  for row in csv.decode<UnitRow>(supplied.sources().units, ',') {
+    var tables = copy loaded
+    tables.names.add("Novel", Meaning { unit: row.unit })
+    for (quantity, tool) in [
+      ("1.250 ± 2 @", row.unit[..]),
+      ("1 @-2 {row.unit}", row.unit[..]),
+      ("5 ft-6 @", "mm"),
+      ("5 @-6 in", "mm"),
+      ("2 lb-4 @", "g"),
+      ("2 @-4 oz", "g"),
+      ("12°-30 @", "arcsec"),
+      ("12 @ ± 30'", "arcsec"),
+    ] {
+      expected = reply(tables, quantity.replace("@", row.unit), tool)
+      for name in spellings("Novel|{row.also}") {
+        // Beside degrees, these marks stand for other units.
+        if name is "'" | "\"" and quantity.contains("°") { continue }
+        got = reply(tables, quantity.replace("@", name), tool)
+        expect (quantity.replace("@", name), got) == (quantity.replace("@", name), expected)
+      }
+    }
+  }
 }
 
 fn problem_with(sources: Sources) -> Text {
