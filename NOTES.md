@@ -57,8 +57,8 @@
   so `°C` isn't `K` and `lb` isn't `lbf`. A compound unit is the same as any unit of its size, so
   `lb/sq in` is `psi`. A range with a sum at either end needs `to`.
 - Everything after a slash or `per` is below the line.
-- `'` and `"` are feet and inches, except in a quantity that also has degrees of angle. A tool in
-  minutes of angle is written `1 arcmin`.
+- `'` and `"` are feet and inches, and minutes and seconds are times, except in a quantity that also
+  has degrees of angle. A tool in minutes of angle is written `1 arcmin`.
 - A digit straight after a unit, as in `in2`, is a power only if it's from 2 to 9 and doesn't begin
   a number. So `5ft0"` and `5ft2 1/2in` are sums, but `5ft6"` is refused.
 - Each part of a sum needs a smaller unit than the one before.

@@ -333,9 +333,9 @@ test "minutes and seconds are joined if there are degrees anywhere" {
 }
 
 test "one minute and one second are parts of an angle too" {
-  expect ask(each("12 degrees 1 minute 1 second", "12 degrees-1 minute-1 second"), "1 arcsec")
-      .get("exact")
-    == "43261"
+  quantity =
+    each("12 degrees 1 minute 1 second", "12 degrees-1 minute-1 second", "12° 1 Min. 1 Sec.")
+  expect ask(quantity, "1 arcsec").get("exact") == "43261"
 }
 
 test "a size doesn't borrow a thou that the tables spell in another way" {

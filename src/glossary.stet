@@ -29,6 +29,14 @@ pub fn Glossary.part(self, term: Term) -> Part? {
   Part.all.first_where(part => @share_a_meaning(name, part.symbol))
 }
 
+// Whether the term's unit is one of these, in any of its spellings and in any case.
+pub fn Glossary.is_one_of(self, term: Term, symbols: [Str]) -> Bool {
+  name = term.lone_name() else return false
+  symbols.any(symbol => {
+    @share_a_meaning(name, symbol) or @share_a_meaning(name.lower_ascii(), symbol)
+  })
+}
+
 // The name of the term's unit, if that's a gauge.
 pub fn Glossary.gauge(self, term: Term) -> Text? {
   name = try term.lone_name()

@@ -1,5 +1,5 @@
 // Parses a quantity as a drawing writes it. What its names mean is settled later.
-import ./glossary { Glossary, Sum }
+import ./glossary { Glossary, Part, Sum }
 import ./numeral
 import ./refusal { Refusal }
 import ./slash
@@ -57,7 +57,7 @@ pub fn parse_quantity(tokens: [Token], glossary: Glossary) -> Quantity {
 
   var quantity = Quantity { amount, spread, is_marked_difference }
   quantity.check_slashes(glossary)
-  quantity.share_unit()
+  quantity.share_unit(glossary)
   quantity
 }
 
@@ -126,7 +126,7 @@ fn check_deviation(written: Str) {
 }
 
 // Gives the unit in "1.250 ± .005 in" to both numbers. That needs there to be just one unit.
-fn Quantity.share_unit(edit self) {
+fn Quantity.share_unit(edit self, glossary: Glossary) {
   terms = @terms()
   bare = terms.first_where(term => term.unit.is_empty()) else return
   unit = (terms.first_where(term => not term.unit.is_empty()) else fail missing_unit(bare)).unit
@@ -135,7 +135,7 @@ fn Quantity.share_unit(edit self) {
   // "1.250 ± 2 thou" means 1.250 inches, and "25 ± 10 µm" means 25 millimetres.
   if @spread is :deviations(_, _)
       and @amount.terms[0].unit.is_empty()
-      and terms.any(term => term.is_in(["thou", "mil", "mils", "um", "micron", "microns"])) {
+      and terms.any(term => glossary.is_one_of(term, ["thou", "mil", "um", "micron"])) {
     fail missing_unit(bare)
   }
 
@@ -145,13 +145,12 @@ fn Quantity.share_unit(edit self) {
 }
 
 // Beside degrees, ' and " aren't feet and inches, and min and sec aren't times.
-fn Term.read_mark_as_angle(edit self) {
-  if @is_in(["'", "min", "mins", "minutes"]) { @unit[0].name = "arcmin" }
-  if @is_in(["\"", "sec", "secs", "seconds"]) { @unit[0].name = "arcsec" }
-}
-
-fn Term.is_in(self, names: [Str]) -> Bool {
-  @lone_name() is some(name) and names.has(name.lower_ascii())
+fn Term.read_mark_as_angle(edit self, glossary: Glossary) {
+  if @lone_name() == "'" or glossary.is_one_of(self, ["min"]) {
+    @unit[0].name = Part.minutes.symbol
+  } else if @lone_name() == "\"" or glossary.is_one_of(self, ["sec"]) {
+    @unit[0].name = Part.seconds.symbol
+  }
 }
 
 fn missing_unit(term: Term) -> Refusal { Refusal(:unreadable, "{term.numeral} needs a unit") }
@@ -191,9 +190,7 @@ fn Parser.peek_term(self, ahead: Size) -> Term? {
 
 fn Parser.sees_degrees(self) -> Bool {
   for ahead in 0..@tokens.size {
-    if @peek_term(ahead) is some(term) and term.is_in(["°", "deg", "degs", "degree", "degrees"]) {
-      return true
-    }
+    if @peek_term(ahead) is some(term) and @glossary.part(term) == :degrees { return true }
   }
 
   false
@@ -344,7 +341,7 @@ fn Parser.term(edit self) -> Term {
   var unit = @unit()
   if is_numbered and unit.is_empty() { unit.push(Factor { name: "No", power: 1 }) }
   var term = Term { numeral: written, unit }
-  if @has_degrees { term.read_mark_as_angle() }
+  if @has_degrees { term.read_mark_as_angle(@glossary) }
   term
 }
 
