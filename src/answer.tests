@@ -92,6 +92,13 @@ test "dimensions have to agree, in every part" {
   ) fails Refusal { reason: :wrong_dimension, .. }
 }
 
+test "a power after N m is the metre's" {
+  expect ask("5 N m⁻²", "1 Pa").get("exact") == "5"
+  expect ask("5 N/mm", "1 N·m^-1").get("exact") == "5000"
+  expect ask("5 N m^2", "1 J^2") fails Refusal { reason: :wrong_dimension, .. }
+  expect ask("5 m.m.²", "1 sq mm").get("exact") == "5"
+}
+
 test "a sum's units have to get smaller" {
   expect ask(each("1/2 in 1/4 in", "3 in 1 ft"), "1 mm") fails Refusal { reason: :unreadable, .. }
 }
