@@ -45,6 +45,22 @@ test "a name with several meanings follows the origin" {
   expect size_of(tables, "1 mPa") fails Refusal { reason: :unknown_unit, .. }
 }
 
+test "a product is the same with a space or a point as with a star, whatever its power" {
+  products = "Wh,1 W h,,,\nAh,1 A h,,,\nVA,1 V A,,,\nNs,1 N s,,,\nNms,1 N m s,,,\n"
+  tables = load(Sources { ..supplied.sources(), units: supplied.sources().units + products })
+  letters = ["m", "s", "h", "g", "N", "J", "W", "A", "V"]
+  gap = each(" ", ".", "·")
+  form = each("1 @", "1 @^2", "1 @⁻¹", "1 sq @", "1 kg/@²", "1 @{gap}s^-2")
+  for first in letters {
+    for second in letters {
+      // Old drawings write "m.m." for millimetres.
+      if first == "m" and second == "m" { continue }
+      expect size_of(tables, form.replace("@", "{first}{gap}{second}"))
+        == size_of(tables, form.replace("@", "{first}*{second}"))
+    }
+  }
+}
+
 // Leaves out the lines that quote the drawing's names.
 fn reply(tables: Tables, quantity: Str, tool: Str) -> List<Text> {
   request = "convert\nquantity: {quantity}\ntool: 0.001 {tool}\nkind: difference\nstock: wire"
