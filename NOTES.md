@@ -39,6 +39,8 @@
   a meaning changed, both apply.
 - A gauge number that only one of the possible gauges has doesn't settle which is meant.
 - A name matches as the tables spell it, or else in capitals. `mPa` isn't `MPa`.
+- Single letters that spell a name are that name, so `m.m.²` is mm² and `K W` is kW. They stay apart
+  if the name is just their product, as with `N m`, or if there's a `*` between them.
 - A number with no unit is refused, whatever the origin. It can share the unit of its tolerance,
   unless that's thou or microns, or of the other end of a range, except after a dash.
 - A comma is a decimal point, but `1,500` is asked about.

@@ -29,7 +29,19 @@ pub type Tables {
 }
 
 pub fn Tables.tokens(self, text: Str) -> List<Token> {
-  tokens.join_names(tokens.split(text), words => @names.is_one_name(words))
+  tokens.join_names(tokens.split(text), words => {
+    @names.is_one_name(words) and not @name_their_product(words)
+  })
+}
+
+// "N m" spells Nm, but has to stay two names, or the power in "N m^2" would go to both.
+fn Tables.name_their_product(self, words: [Text]) -> Bool {
+  if words.size < 2 { return false }
+  apart = words.map(name => Factor { name, power: 1 })
+  joined = Factor { name: words.join(""), power: 1 }
+
+  // The refusal says that a word isn't a unit by itself, or that there's no one size to compare.
+  (@scale(apart, Origin {}) == @scale([joined], Origin {})) catch _ { false }
 }
 
 // The unit that a name stands for, or none if it's unknown or the origin leaves it in doubt.
