@@ -387,6 +387,11 @@ test "a dash between different units is refused" {
   expect ask(quantity, tool) fails Refusal { reason: :unreadable, .. }
 }
 
+test "a slash between different units is refused" {
+  quantity = each(".75 in/1.0 ft", "25.0 mm/1.0 in", ".500 in/2.0 thou")
+  expect ask(quantity, "0.01 mm") fails Refusal { reason: :unreadable, .. }
+}
+
 test "a dash within one unit is a range, however it's spelled" {
   expect readings("10°-20°", "0.1 deg") == "10.0 < 15.0 < 20.0"
   expect readings(`1"-2 in`, "0.1 mm") == "25.4 < 38.1 < 50.8"
