@@ -135,6 +135,26 @@ test "a dash gives a range only if the numbers rise and the unit stays the same"
   }
 }
 
+test "a slash between decimals gives limits only if the unit stays the same" (draws: [u8; 3]) {
+  tables = supplied.load()
+  slash = pick("/| / |\u{2044}", draws[0])
+  for (first, tool) in units {
+    start = pick(first, draws[1])
+    range = reply(tables, "2.5 to 1.5 {start}", tool)
+    expect reply(tables, "2.5{slash}1.5 {start}", tool) == range
+    expect reply(tables, "2.5 {start}{slash}1.5", tool) == range
+    for (second, _) in units {
+      end = pick(second, draws[2])
+      answer = reply(tables, "2.5 {start}{slash}1.5 {end}", tool)
+      if first == second {
+        expect answer == reply(tables, "2.5 {start} to 1.5 {end}", tool)
+      } else {
+        expect answer.starts_with(unreadable)
+      }
+    }
+  }
+}
+
 const ambiguous = "refused\nreason: ambiguous\n"
 
 test "a slash makes only the fractions that a drawing would have, wherever it is" {
