@@ -55,7 +55,7 @@
   is refused and not read as two deviations. That's when the second begins at least as high as the
   first (`12° - 13°-30'`), or both are sums that begin in one unit and the second doesn't begin with
   0 (`13°30' - 12°-30'`).
-- At the ends of a range with a dash, two names are the same unit only if the tables make them one,
+- At the ends of a range with a dash or a slash, two names are the same unit only if the tables make them one,
   so `°C` isn't `K` and `lb` isn't `lbf`. A compound unit is the same as any unit of its size, so
   `lb/sq in` is `psi`. A range with a sum at either end needs `to`.
 - Everything after a slash or `per` is below the line.

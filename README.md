@@ -98,7 +98,8 @@ feet and inches, so `45° +0°-30'` has two deviations.
 
 A dash makes a range only if the numbers rise, and both ends have the same unit, however it's
 spelled, or only the second has one. Any other two amounts with just a dash between them, such as
-`.500 in - 2 thou` or `5'-6`, are `unreadable`.
+`.500 in - 2 thou` or `5'-6`, are `unreadable`. So are two decimals in different units with a slash
+between them, such as `.75 in/1.0 ft`.
 
 Two whole numbers with a slash and no whole part are a fraction only if the top is 1, or the top is
 odd and the bottom is a power of two. Any other is `ambiguous`, with a choice for each reading:

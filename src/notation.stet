@@ -228,10 +228,9 @@ fn Parser.spread(edit self, amount: Amount) -> Spread {
 
   if @eat_word(["to"]) { return :up_to(@signed_amount(Sum.all)) }
 
-  // ".495/.505" is a pair of limits, where "1/2.5" may be a fraction.
   if @eat(:slash) {
     other = @amount(Sum.all)
-    if not amount.is_decimal() or not other.is_decimal() { fail unclear_limits() }
+    if not amount.pairs_with(other, @glossary) { fail unclear_limits() }
     return :up_to(other)
   }
 
@@ -268,8 +267,17 @@ fn unclear_limits() -> Refusal {
   Refusal(:unreadable, "write limits as \"A to B\", or give both deviations, as in \"A +0 -B\"")
 }
 
-fn Amount.is_decimal(self) -> Bool {
-  @terms[..] is [term] and not @is_negative and (term.numeral.has('.') or term.numeral.has(','))
+// Whether a slash makes these a pair of limits, as in ".495/.505 in". "1/2.5" may be a fraction,
+// and ".75 in/1.0 ft" a taper.
+fn Amount.pairs_with(self, other: Amount, glossary: Glossary) -> Bool {
+  first = @lone_decimal() else return false
+  second = other.lone_decimal() else return false
+  first.unit.is_empty() or second.unit.is_empty() or glossary.have_same_unit(first, second)
+}
+
+fn Amount.lone_decimal(self) -> Term? {
+  [term] = @terms[..] else return none
+  if not @is_negative and (term.numeral.has('.') or term.numeral.has(',')) { term } else { none }
 }
 
 // Whether these are rising numbers in one unit, which the first may leave out.
