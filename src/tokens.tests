@@ -11,6 +11,8 @@ test "a hyphen or a slash between two numbers stays a sign" {
   expect kinds(".500-1/64") == [:numeral(".500"), :minus, :numeral("1/64")]
 }
 
+expect kinds("+/−") == [:plus_or_minus]
+
 test "a power is read in each of its forms" {
   expect kinds(each("in^2", "in2", "in²", "in.²")) == [:word("in"), :power(2)]
   expect kinds("s⁻¹") == [:word("s"), :power(-1)]
