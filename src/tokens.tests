@@ -13,6 +13,19 @@ test "a hyphen or a slash between two numbers stays a sign" {
 
 expect kinds("+/−") == [:plus_or_minus]
 
+test "a typeset sign is read as the plain one, whatever is around it" {
+  (plain, typeset) = each(("-", "−"), ("-", "–"), ("/", "\u{2044}"), ("'", "′"), ("'", "’"))
+  pieces = ["", "+", "-", "/", "'", "1", "in^"]
+  for first in pieces {
+    for second in pieces {
+      for third in pieces {
+        text = "{first}{second}{third}2"
+        expect (kinds(text.replace(plain, typeset)) catch _ { [] }) == (kinds(text) catch _ { [] })
+      }
+    }
+  }
+}
+
 test "a power is read in each of its forms" {
   expect kinds(each("in^2", "in2", "in²", "in.²")) == [:word("in"), :power(2)]
   expect kinds("s⁻¹") == [:word("s"), :power(-1)]
