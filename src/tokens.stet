@@ -16,13 +16,14 @@ pub type Kind =
 
 pub data Token { kind: Kind, follows_space: Bool }
 
-// Each way to type something is replaced by the one that the scanner knows.
+// Each way to type something is replaced by the one that the scanner knows. They're replaced in
+// order, so a spelling with several signs comes after those of its signs.
 const spellings: List<(Text, Text)> = [
-  ("+/-", "±"),
-  ("+-", "±"),
   ("−", "-"),
   ("–", "-"),
   ("\u{2044}", "/"),
+  ("+/-", "±"),
+  ("+-", "±"),
   ("·", "."),
   ("\u{a0}", " "),
   ("′", "'"),
