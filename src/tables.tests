@@ -116,6 +116,8 @@ test "a mistake in a name is reported with its row" {
     ("x,y,,,", "y isn't a unit in units.csv"),
     ("US gal,imp gal,UK,,", "US gal is already a name in units.csv"),
     ("x,m,,1950,1940", "1940 is before 1950"),
+    ("x,m,UK|GB,,", "UK|GB isn't a place, which is one word of letters"),
+    (`x,m,"UK, GB",,`, "UK, isn't a place, which is one word of letters"),
   )
   names = "names,unit,places,from,until\n{row}"
   expect problem_with(Sources { ..supplied.sources(), names }) == "names.csv: row 2: {problem}"
