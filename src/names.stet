@@ -3,8 +3,11 @@ import ./refusal { Refusal }
 
 pub type Year = Int where 1000 <= it <= 9999
 
+// The tables and an origin spell a place alike, or a meaning would be ruled out by mistake.
+pub type Place = Text where not it.is_empty() and it.bytes.all(byte => byte is 'A'..='Z')
+
 // What isn't known of a drawing rules out no meaning.
-pub data Origin { place: Text? = none, year: Year? = none }
+pub data Origin { place: Place? = none, year: Year? = none }
 
 // A tool was made long after the drawing, and not necessarily in the same country.
 pub const tool_origin: Origin = Origin { year: 9999 }
@@ -27,7 +30,7 @@ pub fn Origin.parse(text: Str) -> Origin {
 }
 
 // A unit that a name stood for in some places and years. With no places, it did so everywhere.
-pub data Meaning { unit: Text, places: List<Text> = [], from: Year? = none, until: Year? = none }
+pub data Meaning { unit: Text, places: List<Place> = [], from: Year? = none, until: Year? = none }
 
 spec fn is_ruled_out(meaning: Meaning, origin: Origin) -> Bool {
   (origin.place is some(place) and meaning.places.size > 0 and not meaning.places.has(place))

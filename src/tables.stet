@@ -2,7 +2,7 @@
 import csv
 import system
 import ./glossary { Glossary }
-import ./names { Meaning, Names, Origin, Year, key_of }
+import ./names { Meaning, Names, Origin, Place, Year, key_of }
 import ./notation { Factor, Term }
 import ./numeral
 import ./ratio { Ratio }
@@ -276,7 +276,9 @@ fn Tables.add_meaning(edit self, row: NameRow, fixed_names: Names) {
     fail bad_row("{until} is before {from}")
   }
 
-  places = row.places.words().map(place => place.upper_ascii())
+  var places = List<Place>()
+  for word in row.places.words() { places.push(word.upper_ascii()) }
+
   for name in spellings(row.names) {
     check_is_new(name, fixed_names)
     @names.add(name, Meaning {
