@@ -124,7 +124,8 @@ The server reads four CSV files when it starts, and exits with 2 if it finds a m
   It finds the other units that a dash joins by the names `ft`, `in`, `lb`, `oz`, `deg`, `min` and
   `sec`, and those that a bare size can't borrow by `thou`, `mil`, `um` and `micron`.
 - **names.csv** has a row for each meaning of a name that depends on the origin, with the places and
-  years in which it applied. An empty cell means all of them.
+  years in which it applied. An empty cell means all of them. Each place is one word of letters,
+  and they have spaces between them.
 - **gauges.csv** has the size of each number in each gauge.
 - **stock.csv** has the sizes in each stock list.
 

@@ -17,8 +17,8 @@ pub fn Origin.parse(text: Str) -> Origin {
   bad_origin = Refusal(:bad_request, "an origin is a place, a year or both, as in UK 1940")
   var origin = Origin {}
   for word in text.words() {
-    if word.bytes.all(byte => byte.is_letter()) and origin.place is none {
-      origin.place = word.upper_ascii()
+    if origin.place is none and Place.of(word.upper_ascii()) is some(place) {
+      origin.place = place
     } else if origin.year is none {
       origin.year = Year.of(word.to_int() else fail bad_origin) else fail bad_origin
     } else {

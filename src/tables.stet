@@ -277,7 +277,11 @@ fn Tables.add_meaning(edit self, row: NameRow, fixed_names: Names) {
   }
 
   var places = List<Place>()
-  for word in row.places.words() { places.push(word.upper_ascii()) }
+  for word in row.places.words() {
+    place = Place.of(word.upper_ascii())
+      else fail bad_row("{word} isn't a place, which is one word of letters")
+    places.push(place)
+  }
 
   for name in spellings(row.names) {
     check_is_new(name, fixed_names)
