@@ -106,6 +106,7 @@ test "a mistake in a unit is reported with its row" {
     ("x,2 m,,m.,", "m. is already a name in units.csv"),
     (",2 m,,,", "a name is missing"),
     ("x,2 m,5,,", "only a temperature has a zero"),
+    ("x,[temperature],,,", "a temperature needs a zero"),
   )
   units = "unit,definition,zero,also,description\nm,[length],,,\n{row}"
   expect problem_with(Sources { ..supplied.sources(), units }) == "units.csv: row 3: {problem}"
