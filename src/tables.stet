@@ -13,12 +13,18 @@ import ./tokens { Token }
 // A gauge isn't proportional to its numbers, so it lists the size of each.
 pub type Definition = scale(Scale) | gauge(Map<Text, Scale>)
 
+fn Definition.measures(self, base: Base) -> Bool {
+  self is :scale(scale) and scale.dimension == Dimension.of(base)
+}
+
 pub data Unit {
   name: Text,
   description: Text,
   definition: Definition,
   zero: Ratio?,  // for a temperature scale, how far its zero is above absolute zero
 }
+  // Degrees are known by their zero, so a scale without one would never be asked about.
+  where (zero is not none) == definition.measures(:temperature)
 
 pub data StockItem { list: Text, label: Text, size: Scale }
 
