@@ -120,7 +120,7 @@ The server reads four CSV files when it starts, and exits with 2 if it finds a m
 - **units.csv** defines each unit by the rows above it, or as `[length]`, `[mass]`, `[time]`,
   `[temperature]`, `[angle]`, `[current]`, `[pi]` or `[gauge]`. `also` has other spellings, with `|`
   between them. `zero` is how far a temperature scale's zero is above absolute zero, in its own
-  degrees. The program relies on the names `arcmin`, `arcsec` and `gn`, which is standard gravity.
+  degrees, and every scale needs one. The program relies on the names `arcmin`, `arcsec` and `gn`, which is standard gravity.
   It finds the other units that a dash joins by the names `ft`, `in`, `lb`, `oz`, `deg`, `min` and
   `sec`, and those that a bare size can't borrow by `thou`, `mil`, `um` and `micron`.
 - **names.csv** has a row for each meaning of a name that depends on the origin, with the places and

@@ -134,10 +134,7 @@ pub fn Tables.mass_power(self, factors: [Factor], origin: Origin) -> Int {
 
   var power = 0
   for factor in factors {
-    if @unit(factor.name, origin).definition is :scale(scale)
-        and scale.dimension == Dimension.of(:mass) {
-      power += factor.power
-    }
+    if @unit(factor.name, origin).definition.measures(:mass) { power += factor.power }
   }
 
   power
@@ -238,9 +235,9 @@ fn check_is_new(name: Str, fixed_names: Names) {
 fn Tables.add_unit(edit self, row: UnitRow) {
   definition = @define(row.definition)
   zero = row.zero.map(written => numeral.read(written))
-  measures_temperature =
-    definition is :scale(scale) and scale.dimension == Dimension.of(:temperature)
-  if zero is not none and not measures_temperature { fail bad_row("only a temperature has a zero") }
+  is_temperature = definition.measures(:temperature)
+  if zero is not none and not is_temperature { fail bad_row("only a temperature has a zero") }
+  if zero is none and is_temperature { fail bad_row("a temperature needs a zero") }
 
   for name in [row.unit] + spellings(row.also) {
     check_is_new(name, @names)
