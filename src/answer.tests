@@ -257,6 +257,12 @@ test "without standard gravity in the tables, a mass is never a weight" {
   expect answer(loaded, request("1 kg/m-2 N/m", "1 N/m")) fails Refusal { reason: :unreadable, .. }
 }
 
+test "a gn that's a grain isn't taken for gravity" {
+  units = supplied.sources().units.replace("gn", "gee") + "gn,1/7000 lb,,,grain\n"
+  loaded = tables.load(tables.Sources { ..supplied.sources(), units })
+  expect answer(loaded, request("1 lb", "1 kg^2")) fails Refusal { reason: :wrong_dimension, .. }
+}
+
 test "half of a tolerance is refused" {
   expect ask(
     each("1 in +1 mm / 2 mm", "1 in +1 mm", "1 in -1 mm", "1 in - F drill"),
