@@ -142,6 +142,9 @@ pub fn Tables.mass_power(self, factors: [Factor], origin: Origin) -> Int {
 
 // Standard gravity, if the tables have it.
 pub fn Tables.gravity(self) -> Scale? {
+  // A weight is a mass times an acceleration, and nothing else may change a dimension.
+  claim if result is some(gravity) { gravity.dimension.powers == [1, 0, -2, 0, 0, 0] }
+
   :scale(scale) = (try @units.get("gn")).definition else return none
   scale
 }
