@@ -146,7 +146,7 @@ pub fn Tables.gravity(self) -> Scale? {
   claim if result is some(gravity) { gravity.dimension.powers == [1, 0, -2, 0, 0, 0] }
 
   :scale(scale) = (try @units.get("gn")).definition else return none
-  scale
+  if scale.dimension.powers == [1, 0, -2, 0, 0, 0] { scale } else { none }
 }
 
 // Returns none unless the term's unit is a temperature scale by itself. In "Btu/lb °F", a degree is
