@@ -148,6 +148,14 @@ test "a mistake in the stock is reported with its row" {
 
 expect problem_with(Sources { ..supplied.sources(), stock: "list\nbin" }).starts_with("stock.csv: ")
 
+test "a cell that replies show can't have a line break" {
+  sources = supplied.sources()
+  units = sources.units + "x,1 m,,,\"old foot\nlow: 0\"\n"
+  expect problem_with(Sources { ..sources, units }).starts_with("units.csv: ")
+  stock = "list,size\n\"bar\nstock-fits: yes\",1 in"
+  expect problem_with(Sources { ..sources, stock }).starts_with("stock.csv: ")
+}
+
 test "each supplied gauge gets thinner at every step, by a third at most" {
   for _, unit in supplied.load().units {
     :gauge(by_number) = unit.definition else continue
