@@ -6,6 +6,12 @@ import ./refusal { Refusal }
 pub const max_datagram_size = 1232
 pub const max_value_size = 200
 
+// Text that a reply can quote. A display shouldn't be sent control characters, and a line break
+// would begin another field.
+pub type Line = Text where is_printable(it), "has a control character"
+
+fn is_printable(text: Str) -> Bool { not text.char_list().any(char => char.is_unsafe_to_print()) }
+
 pub data Field { name: Text, value: Text }
 pub data Message { head: Text, fields: List<Field> = [] }
 
@@ -32,10 +38,7 @@ pub fn Message.read_line(edit self, line: [u8], allowed_names: [Str]) {
   text = line.trim().utf8() else fail Refusal(:bad_request, "a line isn't UTF-8")
   if text.is_empty() { return }
 
-  // Replies quote the request, and a display shouldn't be sent control characters.
-  if text.char_list().any(char => char.is_unsafe_to_print()) {
-    fail Refusal(:bad_request, "a line has a control character")
-  }
+  if not is_printable(text) { fail Refusal(:bad_request, "a line has a control character") }
 
   (before, after) = text.cut(':')
   name = before.trim()

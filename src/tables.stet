@@ -2,6 +2,7 @@
 import csv
 import system
 import ./glossary { Glossary }
+import ./message { Line }
 import ./names { Meaning, Names, Origin, Place, Year, key_of }
 import ./notation { Factor, Term }
 import ./numeral
@@ -18,15 +19,15 @@ fn Definition.measures(self, base: Base) -> Bool {
 }
 
 pub data Unit {
-  name: Text,
-  description: Text,
+  name: Line,
+  description: Line,
   definition: Definition,
   zero: Ratio?,  // for a temperature scale, how far its zero is above absolute zero
 }
   // Degrees are known by their zero, so a scale without one would never be asked about.
   where (zero is not none) == definition.measures(:temperature)
 
-pub data StockItem { list: Text, label: Text, size: Scale }
+pub data StockItem { list: Line, label: Line, size: Scale }
 
 pub type Tables {
   units: Map<Text, Unit> = Map(),
