@@ -115,7 +115,8 @@ The writing can't settle everything, so check these against the drawing:
 
 ## Tables
 
-The server reads four CSV files when it starts, and exits with 2 if it finds a mistake in them.
+The server reads four CSV files when it starts, and exits with 2 if it finds a mistake in them. A
+cell that replies quote can't have a line break or another control character.
 
 - **units.csv** defines each unit by the rows above it, or as `[length]`, `[mass]`, `[time]`,
   `[temperature]`, `[angle]`, `[current]`, `[pi]` or `[gauge]`. `also` has other spellings, with `|`

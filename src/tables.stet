@@ -196,11 +196,11 @@ BadTable is Shown {
   fn text(self) -> LogLine { system.unquoted_line("{@file}: {@problem}") }
 }
 
-data UnitRow is csv.Csv { unit: Text, definition: Text, zero: Text?, also: Text, description: Text }
+data UnitRow is csv.Csv { unit: Line, definition: Text, zero: Text?, also: Text, description: Line }
 data NameRow is csv.Csv { names: Text, unit: Text, places: Text, from: Year?, until: Year? }
 
 data GaugeRow is csv.Csv { gauge: Text, number: Text, size: Text }
-data StockRow is csv.Csv { list: Text, size: Text }
+data StockRow is csv.Csv { list: Line, size: Line }
 
 pub fn load(sources: Sources) -> Tables fails BadTable {
   var tables = Tables {}

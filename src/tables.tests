@@ -153,7 +153,8 @@ test "a cell that replies show can't have a line break" {
   units = sources.units + "x,1 m,,,\"old foot\nlow: 0\"\n"
   expect problem_with(Sources { ..sources, units }).starts_with("units.csv: ")
   stock = "list,size\n\"bar\nstock-fits: yes\",1 in"
-  expect problem_with(Sources { ..sources, stock }).starts_with("stock.csv: ")
+  expect problem_with(Sources { ..sources, stock })
+    == "stock.csv: list: has a control character, on line 2"
 }
 
 test "each supplied gauge gets thinner at every step, by a third at most" {
