@@ -148,6 +148,12 @@ test "a mistake in the stock is reported with its row" {
 
 expect problem_with(Sources { ..supplied.sources(), stock: "list\nbin" }).starts_with("stock.csv: ")
 
+test "blank lines count toward a row's number" {
+  stock = "list,size\n\nbin,1 mm\n\nbin,0 mm"
+  expect problem_with(Sources { ..supplied.sources(), stock })
+    == "stock.csv: row 5: a size can't be zero"
+}
+
 test "a cell that replies show can't have a line break" {
   sources = supplied.sources()
   units = sources.units + "x,1 m,,,\"old foot\nlow: 0\"\n"
