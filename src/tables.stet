@@ -219,8 +219,20 @@ fn each_row<Row: csv.Csv + Owned>(file: Str, text: Str, add: fn(Row) fails Refus
 
   for index, row in rows {
     add(row) catch refusal {
-      fail BadTable { file, problem: "row {index + 2}: {refusal.message}" }
+      fail BadTable { file, problem: "row {line_of_row(text, index)}: {refusal.message}" }
     }
+  }
+}
+
+// Unlike a row's index, this counts the header and any blank lines.
+fn line_of_row(text: Str, index: Size) -> Size {
+  {
+    var reader = csv.named_reader(text, ',')
+    for _ in 0..=index { _ = reader.next() }
+
+    reader.line
+  } catch _ {
+    panic("the text was read once already")
   }
 }
 
