@@ -81,6 +81,13 @@ test "the value stays within the limits, even if the nominal size doesn't" {
   expect readings("1/4 in", "0.1 mm") == "_ < 6.4 < _"
 }
 
+test "a unit with many powers of pi is refused, since it would be slow" {
+  sum = List.filled_by(16, i => "1m pi^{15 - i}").join(" ")
+  expect ask("{sum} ± 1%", "1 mm/pi^15") fails Refusal { reason: :too_large, .. }
+  expect ask("1 mm", "1 mm rad^3/deg^3") fails Refusal { reason: :too_large, .. }
+  expect readings("1 rad^2", "1 deg^2") == "_ < 3283 < _"
+}
+
 test "a tool that's too coarse gets no limits" {
   expect ask(".2500 ± .0005 in", "0.1 mm") fails Refusal { reason: :too_coarse, .. }
 }
