@@ -55,6 +55,38 @@ fn check_largest_requests(port: net.Port) {
   }
 }
 
+// A sum with as many powers of pi as fit in `size` bytes, from `highest` down to its opposite.
+fn sum_of_powers(highest: Int, size: Size) -> Text {
+  var sum = ""
+  for power in reverse -highest..=highest {
+    term = "1m pi^{power} "
+    if sum.size + term.size <= size { sum.add(term) }
+  }
+
+  sum
+}
+
+// Requests are answered in turn, so one that's slow holds up every display. These are the slowest
+// kind that's known, at each size that a unit's powers allow, and it doesn't matter here which of
+// them are refused.
+fn check_slowest_requests(port: net.Port) {
+  socket = connect(port)
+  started = Clock.monotonic()
+  for _ in 0..4 {
+    for highest in 0..=15 {
+      short = sum_of_powers(highest, 64)
+      for quantity in ["{sum_of_powers(highest, 190)}± 1%", "{short}+{short}-{short}"] {
+        for sign in ["", "-"] {
+          tool = ".{"7".repeat(170)} mm pi^{sign}{highest}"
+          expect_reply(socket, "convert\nquantity: {quantity}\ntool: {tool}\n", "")
+        }
+      }
+    }
+  }
+
+  if Clock.monotonic() - started > 3s { panic("the slowest requests took over 3 s") }
+}
+
 fn main() {
   program = Env.get("PROGRAM") else panic("PROGRAM isn't set")
   port = settings.port("PORT") else panic("PORT isn't set")
@@ -68,5 +100,6 @@ fn main() {
   expect_reply(connect(port), "ping\nid: 1", "ok\nid: 1\n")
   check_many_displays(port)
   check_largest_requests(port)
+  check_slowest_requests(port)
   if exec.stop(server, :term, 10s) is not :exited(0) { panic("the server didn't stop cleanly") }
 }
