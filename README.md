@@ -74,8 +74,9 @@ could be written instead. The reasons are `bad_request`, `unreadable`, `too_larg
 `unknown_gauge`, `ambiguous`, `wrong_dimension`, `wrong_kind` and `too_coarse`, which means that no
 reading of the tool is within the tolerance.
 
-A datagram can have 1,232 bytes and a value 200, and a unit's powers can add up to 16. A longer
-datagram, or one that isn't a request, gets no reply. A sender outside the loopback, private and
+A datagram can have 1,232 bytes and a value 200, and a unit's powers can add up to 16. A unit can
+have pi at most twice above the line or below it, as `rad^2` does. A longer datagram, or one that
+isn't a request, gets no reply. A sender outside the loopback, private and
 link-local networks gets at most three times the bytes that it sent, so it should pad its request
 with blank lines.
 

@@ -5,7 +5,8 @@ import ./refusal { Refusal }
 import ./slash
 import ./tokens { Kind, Token }
 
-// With this limit on the sum of a unit's powers, no fraction gets large enough to be slow.
+// With this limit on the sum of a unit's powers, and the one on pi in tables.stet, no fraction gets
+// large enough to be slow.
 const max_total_power = 16
 
 // After a deviation's own sign, a dash joins only these sums. "+0°-30'" is two deviations.

@@ -11,6 +11,10 @@ import ./refusal { Refusal }
 import ./scale { Base, Dimension, Measure, Scale, plain_number }
 import ./tokens { Token }
 
+// Each power of pi is another 40 digits, and another part of a sum to weigh against every stock
+// size.
+const max_pi_power = 2
+
 // A gauge isn't proportional to its numbers, so it lists the size of each.
 pub type Definition = scale(Scale) | gauge(Map<Text, Scale>)
 
@@ -124,6 +128,10 @@ pub fn Tables.scale(self, factors: [Factor], origin: Origin) -> Scale {
     :scale(base) = @unit(factor.name, origin).definition
       else fail Refusal(:unreadable, "{factor.name} is a gauge, which only names a whole size")
     scale = scale.times(base, factor.power)
+  }
+
+  if scale.pi_power.abs() > max_pi_power {
+    fail Refusal(:too_large, "a unit has pi to a power of more than {max_pi_power}")
   }
 
   scale

@@ -41,7 +41,7 @@ fn check_many_displays(port: net.Port) {
 // Each of these fills its fields and its datagram, and the tool has the most powers of pi it can.
 fn check_largest_requests(port: net.Port) {
   socket = connect(port)
-  tool = " mm gon^7/rad^7".pad_start(199, '7')
+  tool = " mm gon^2 J^5/rad^2 Btu^5".pad_start(199, '7')
   for (quantity, start) in [
     // This is worked out in full, but its four numbers have over 370 digits each.
     (" km ± 1%".pad_start(199, '7'), "refused\nreason: too_large\nmessage: the reply is over"),
