@@ -26,6 +26,13 @@ fn next_datagram(socket: net.Socket) -> tasks.Next<Datagram> {
 }
 
 fn answer(socket: net.Socket, tables: Tables, request: Datagram) {
+  // Whoever's address was forged gets no more than three times what the forger sent.
+  claim before Udp.reply(_, to, sent) {
+    to == request.sender
+      and sent.size <= max_datagram_size
+      and (protocol.is_local(to.endpoint()?.address) or sent.size <= 3 * request.bytes.size)
+  }
+
   max_size = protocol.max_reply_size(request.sender.endpoint()?.address, request.bytes.size)
   reply = protocol.reply_to(tables, request.bytes, max_size) else return
   _ = Udp.reply(socket, request.sender, reply)  // If it's lost, the display asks again.

@@ -18,8 +18,11 @@ fn Command.field_names(self) -> List<Str> {
 // A sender's address can be forged, so as to flood someone else with replies. One outside the local
 // network gets no more than three times what it sent, and can pad its request with blank lines.
 pub fn max_reply_size(sender: addr.Addr?, request_size: Size) -> Size {
-  is_local = sender?.unmapped().scope() is some(:loopback | :private | :link_local)
-  if is_local { max_datagram_size } else { min(3 * request_size, max_datagram_size) }
+  if is_local(sender) { max_datagram_size } else { min(3 * request_size, max_datagram_size) }
+}
+
+pub fn is_local(sender: addr.Addr?) -> Bool {
+  sender?.unmapped().scope() is some(:loopback | :private | :link_local)
 }
 
 // Returns none if the datagram isn't a request. No reply is a request, so two servers can't be set
