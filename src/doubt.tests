@@ -54,6 +54,29 @@ test "each name in names.csv has the origin's one meaning, or is asked about" {
   }
 }
 
+// The `read` lines of a reply, without the names that they quote.
+fn meanings_read(tables: Tables, quantity: Str, tool: Str, origin: Str) -> List<Text> {
+  request = "convert\nquantity: {quantity}\ntool: {tool}\norigin: {origin}\nkind: difference"
+  text = protocol.reply_to(tables, request) else panic("there's no reply")
+  text.lines().filter_map(line => line.strip_prefix("read: ")?.cut_text(" = ").1).map(m => "{m}")
+}
+
+test "the read line describes the meaning that was used" {
+  tables = supplied.load()
+  units = supplied.sources().units.lines()
+  all = rows()
+  (place, year) = each(("UK", "1940"), ("US", "1940"), ("DE", "1940"), ("UK", "1880"))
+  for row in all.filter(row => row.applies(place, year)) {
+    defined = units.first_where(line => line.starts_with("{row.unit},")) else panic("it's a unit")
+    tool = if tables.could_be_gauge(row.names[0], Origin {}) { "mm" } else { row.unit[..] }
+    for name in row.names {
+      if all.count(other => other.names.has(name) and other.applies(place, year)) > 1 { continue }
+      expect meanings_read(tables, "16 {name}", "0.001 {tool}", "{place} {year}")[..] is [meaning]
+        and defined.ends_with(",{meaning}")
+    }
+  }
+}
+
 test "a word for a difference counts wherever it stands" {
   tables = supplied.load()
   mark = each("rise", "RISE", "Drop", "delta", "Δ", "diff", "diff.", "difference")

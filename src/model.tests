@@ -300,6 +300,18 @@ test "a unit converts only to its own kind, and says so if that takes gravity" {
   }
 }
 
+test "the unit line can be read back as the tool's unit" {
+  tables = tables_with([])
+  for unit in Unit.all {
+    ask = "convert\ntool: 1 {unit.symbol}\norigin: {origin}\nkind: difference\nquantity: 7"
+    first = protocol.reply_to(tables, "{ask} {unit.symbol}") else panic("there's no reply")
+    shown = first.lines().filter_map(line => line.strip_prefix("unit: "))
+    expect shown.size == 1
+    again = protocol.reply_to(tables, "{ask} {shown[0]}") else panic("there's no reply")
+    expect again.contains("\nexact: 7\n") and not again.contains("weight")
+  }
+}
+
 // Makes up drawings and tools that measure one kind of thing.
 type Draftsman { rng: Rng, measure: Measure, is_temperature: Bool }
 
