@@ -3,11 +3,17 @@
 ## Open questions about the spec
 
 - **Should three amounts with two dashes be refused?** Pairs of deviations are to stay as they are,
-  so `1 h-30 min-15 sec` is an hour with the deviations -30 min and -15 sec, though it may be a sum.
+  so `1 m-20 cm-5 mm` gets limits of 800 to 995 mm, though it may be a sum of 1205 mm, and
+  `13° - 12°-30'` gets 1° to 12.5°, though it may be two limits. Either would break rule 1. They
+  could be refused unless each deviation has a space before its sign and none after it.
+- **Should `45 ± 30 arcmin` and `1.495/.505 in` be refused?** The first is read as 45 minutes, where
+  a drawing may mean 45°, and could be refused as `1.250 ± 2 thou` is. The second is read as .505 to
+  1.495, where a drawing may have left the 1 off 1.505.
 - **Are 40 places of pi enough?** Rule 2 has no exception, but a reading that's within about one
   part in 10^40 of an irrational limit is left out, and a stock size that's so close is said not to
-  fit. It takes a step or a size with some 40 digits to see that. The limits are never looser for
-  it.
+  fit. A `value` with more digits than that is wrong in its last ones. It takes a step or a size
+  with some 40 digits to see either, and the limits are never looser for it. Such a request could be
+  refused instead.
 
 ## Rules that must always hold
 
@@ -55,9 +61,11 @@
   is refused and not read as two deviations. That's when the second begins at least as high as the
   first (`12° - 13°-30'`), or both are sums that begin in one unit and the second doesn't begin with
   0 (`13°30' - 12°-30'`).
-- At the ends of a range with a dash or a slash, two names are the same unit only if the tables make them one,
-  so `°C` isn't `K` and `lb` isn't `lbf`. A compound unit is the same as any unit of its size, so
-  `lb/sq in` is `psi`. A range with a sum at either end needs `to`.
+- At the ends of a range with a dash or a slash, two names are the same unit only if the tables make
+  them one, so `°C` isn't `K` and `lb` isn't `lbf`. A compound unit is the same as any unit of its
+  size, so `lb/sq in` is `psi`. A range with a sum at either end needs `to`.
+- The numbers of a range with a dash have to rise without the first one's sign. So `-20-40 °C` ends
+  at +40, and `-40-20 °C`, which could end at -20, is refused.
 - Everything after a slash or `per` is below the line.
 - `'` and `"` are feet and inches, and minutes and seconds are times, except in a quantity that also
   has degrees of angle. A tool in minutes of angle is written `1 arcmin`.

@@ -76,9 +76,8 @@ reading of the tool is within the tolerance.
 
 A datagram can have 1,232 bytes and a value 200, and a unit's powers can add up to 16. A unit can
 have pi at most twice above the line or below it, as `rad^2` does. A longer datagram, or one that
-isn't a request, gets no reply. A sender outside the loopback, private and
-link-local networks gets at most three times the bytes that it sent, so it should pad its request
-with blank lines.
+isn't a request, gets no reply. A sender outside the loopback, private and link-local networks gets
+at most three times the bytes that it sent, so it should pad its request with blank lines.
 
 ## Quantities
 
@@ -122,9 +121,10 @@ cell that replies quote can't have a line break or another control character.
 - **units.csv** defines each unit by the rows above it, or as `[length]`, `[mass]`, `[time]`,
   `[temperature]`, `[angle]`, `[current]`, `[pi]` or `[gauge]`. `also` has other spellings, with `|`
   between them. `zero` is how far a temperature scale's zero is above absolute zero, in its own
-  degrees, and every scale needs one. The program relies on the names `arcmin`, `arcsec` and `gn`, which is standard gravity.
-  It finds the other units that a dash joins by the names `ft`, `in`, `lb`, `oz`, `deg`, `min` and
-  `sec`, and those that a bare size can't borrow by `thou`, `mil`, `um` and `micron`.
+  degrees, and every scale needs one. The program relies on the names `arcmin`, `arcsec` and `gn`,
+  which is standard gravity. It finds the other units that a dash joins by the names `ft`, `in`,
+  `lb`, `oz`, `deg`, `min` and `sec`, and those that a bare size can't borrow by `thou`, `mil`, `um`
+  and `micron`.
 - **names.csv** has a row for each meaning of a name that depends on the origin, with the places and
   years in which it applied. An empty cell means all of them. Each place is one word of letters,
   and they have spaces between them.
@@ -147,8 +147,10 @@ the reply's fields. src/drawing.stet defines what a quantity means, and the main
   read and written without rounding.
 - A name was given a unit only if the origin rules out all of its other listed meanings.
 - A scale's zero counts only with `kind: temperature`, and never in a deviation or in a quantity
-  that was parsed as a rise or a drop. Bare degrees get no answer without a `kind`.
+  that was parsed as a rise or a drop. Any other quantity whose unit was parsed as just a
+  temperature scale gets no answer without a `kind`.
 - Each of the quantity's units has the tool's dimension, as written or with masses as weights.
+  Only an acceleration is taken for gravity.
 - With `stock-fits: yes`, the stock size that's named is within the drawing's limits. With `no`,
   it's outside them, and so is every other size that was searched. No size that fits is nearer than
   the one that's named, and after a `no`, none at all is. What this says of `no` and of other sizes
@@ -156,14 +158,17 @@ the reply's fields. src/drawing.stet defines what a quantity means, and the main
   size's nearest reading.
 
 "Nearest" takes pi to 40 places. It's also proved that a quantity which converts is answered, if the
-tool has a reading within its limits and the stock list exists, and that no reply is larger than the
-limit that's worked out for its sender.
+tool has a reading that those 40 places show to be within its limits and the stock list exists,
+though the answer may then be too large to send. And no reply is sent that's over 1,232 bytes, or
+over three times the request unless its sender counts as local.
 
 Checked on every call: that reducing a fraction to its lowest terms leaves no remainder.
 
 Only tested:
 
-- Reading the request, its notation and its tool, including the words that mark a difference.
+- Reading the request, its notation and its tool, including the words that mark a difference, that
+  `degrees Fahrenheit` is just a scale, and that all the spellings of a unit are read alike.
+- Which senders count as local, and that the slowest requests known take only milliseconds.
 - Loading the tables: that a unit, a gauge number or a stock size gets the size that its row says,
   and finding a name's listed meanings, a gauge's number and standard gravity. Of the tables'
   contents, only samples are tested. Every name in names.csv is tried with 63 origins.
