@@ -457,6 +457,7 @@ test "a digit after a unit can begin the next part of a sum" {
 }
 
 expect readings("1/4 in2-1/2 in2", "0.01 in2") == "0.25 < 0.38 < 0.50"
+expect readings("1.5 mm2/2.5 mm2", "0.1 mm2") == "1.5 < 2.0 < 2.5"
 
 test "both choices for a falling pair of numbers can be used" {
   expect choices("12/10 mm", "0.01 mm").map(choice => readings("{choice} mm", "0.01 mm"))
