@@ -152,7 +152,7 @@ fn Scanner.power_after(edit self, word: Str) -> Int? {
     and @sees(bare_powers)
     and not @sees(letters, 1)
     and not @sees(numeral_bytes, 1)
-    and not (@sees("/", 1) and @sees(digits, 2))
+    and not @sees_fraction()
     and not (@sees(" ", 1) and @sees_mixed_number())
   if not is_bare and not @eat("^") { return none }
 
@@ -160,6 +160,11 @@ fn Scanner.power_after(edit self, word: Str) -> Int? {
   power = u8.of(@eat_run(digits).to_int() else fail @unreadable()) else fail @unreadable()
   if @sees(".") and not @sees(digits, 1) { @at += 1 }
   sign * Int(power)
+}
+
+fn Scanner.sees_fraction(self) -> Bool {
+  var ahead = copy self
+  ahead.fraction() is not none
 }
 
 fn Scanner.sees_mixed_number(self) -> Bool {
