@@ -463,3 +463,27 @@ test "both choices for a falling pair of numbers can be used" {
   expect choices("12/10 mm", "0.01 mm").map(choice => readings("{choice} mm", "0.01 mm"))
     == ["10.00 < 11.00 < 12.00", "_ < 1.20 < _"]
 }
+
+test "a second limit that may have lost its whole part is asked about" {
+  offered = choices("1.495/.505 in", "0.01 mm")
+  expect offered == ["1.495 to 1.505", "1.495 to 0.505"]
+  expect offered.map(choice => readings("{choice} in", "0.01 mm"))
+    == ["37.98 < 38.10 < 38.22", "12.83 < 25.40 < 37.97"]
+  expect choices(`1.505"/.495"`, "0.01 mm") == ["1.505 to 1.495", "1.505 to 0.495"]
+  expect choices("2.002/.998 in", "0.01 mm") == ["2.002 to 2.998", "2.002 to 0.998"]
+  expect choices("1.25/.75 in", "0.01 mm") == ["1.25 to 1.75", "1.25 to 0.75"]
+}
+
+test "other limits are read as they're written" {
+  expect readings(each("1.002/.998 in", ".998/1.002 in"), "0.01 mm") == "25.35 < 25.40 < 25.45"
+  expect readings("1.24/.75 in", "0.01 mm") == "19.05 < 25.27 < 31.49"
+  expect readings(each("1.495/0.505 in", "1.495 to .505 in"), "0.01 mm") == "12.83 < 25.40 < 37.97"
+}
+
+test "a shortened limit isn't asked about if neither choice could be used" {
+  expect ask(
+    each("1.495/.505", "1.495/.505 in max", "1.495/.505 in ± .001", "1.495 in/.505 mm"),
+    "0.01 mm",
+  ) fails Refusal { reason: :unreadable, .. }
+  expect ask("1.5/.5 SWG", "0.01 mm") fails Refusal { reason: :unknown_gauge, .. }
+}
