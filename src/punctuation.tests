@@ -196,12 +196,14 @@ test "a sum with its parts run together never gets another size" {
   }
 }
 
+fn choices_in(question: Str) -> List<Text> {
+  expect question.starts_with(ambiguous)
+  question.lines().filter_map(line => line.strip_prefix("choice: ")).map(choice => "{choice}")
+}
+
 // The replies that the choices get, when each is sent in place of `written`.
 fn replies_to_choices(tables: Tables, place: Str, written: Str) -> List<Text> {
-  question = reply(tables, place.replace("@", written), "0.001 mm")
-  expect question.starts_with(ambiguous)
-  question.lines()
-    .filter_map(line => line.strip_prefix("choice: "))
+  choices_in(reply(tables, place.replace("@", written), "0.001 mm"))
     .map(choice => reply(tables, place.replace("@", choice), "0.001 mm"))
 }
 
@@ -244,5 +246,56 @@ test "a gauge is offered only as a range" (half: GaugeNumber, bottom: GaugeNumbe
     expect replies_to_choices(tables, "{prefix}@ {gauge}", "{top}/{bottom}")
       == [reply(tables, "{top} to {bottom} {gauge}", "0.001 mm")]
     expect replies_to_choices(tables, "@ to 20 {gauge}", "{top}/{bottom}").is_empty()
+  }
+}
+
+type Thousandths = Int where 0 <= it <= 999
+
+fn decimal(thousandths: Int) -> Text { "{thousandths / 1000}.{(thousandths % 1000).zero_pad(3)}" }
+
+// Whether a reply on a tool of 0.001 in has just these limits, which are in thousandths.
+fn has_limits(answer: Str, a: Int, b: Int) -> Bool {
+  answer.contains("\nlow: {decimal(min(a, b))}\nhigh: {decimal(max(a, b))}\n")
+}
+
+test "a second limit with no whole part is read as written only if it's near the first" (
+  whole: u8,
+  first_part: Thousandths,
+  second: Thousandths,
+  draws: [u8; 4],
+) {
+  tables = supplied.load()
+  unit = pick(inches, draws[0])
+  slash = pick("/| / |\u{2044}", draws[1])
+  form = pick("A/B @|A @/B|A @/B @", draws[2]).replace("/", slash)
+  point = pick(".|·", draws[3])
+  for first in [
+    first_part,
+    1000 + first_part,
+    1000 * Int(whole) + first_part,
+    999,
+    1000,
+    second + 499,
+    second + 500,
+  ] {
+    restored = first - first % 1000 + second
+    for start in [decimal(first), decimal(first).replace(".", ",")] {
+      place = form.replace("A", start).replace("B", "{point}{second.zero_pad(3)}")
+      answer = reply(tables, place.replace("@", unit), "0.001 in")
+      if first >= 1000 and first - second >= 500 {
+        offered = choices_in(answer).map(choice => reply(tables, "{choice} {unit}", "0.001 in"))
+        expect offered[..] is [shortened, as_written]
+          and has_limits(shortened, first, restored)
+          and has_limits(as_written, first, second)
+      } else if first >= 1000 and start.has(',') {
+        expect choices_in(answer) == ["{first}", decimal(first)]
+      } else {
+        expect has_limits(answer, first, second)
+      }
+    }
+
+    for end in ["{slash}{decimal(second)}", " to {point}{second.zero_pad(3)}"] {
+      expect has_limits(reply(tables, "{decimal(first)}{end} {unit}", "0.001 in"), first, second)
+    }
   }
 }
