@@ -6,9 +6,8 @@
   so `1 m-20 cm-5 mm` gets limits of 800 to 995 mm, though it may be a sum of 1205 mm, and
   `13° - 12°-30'` gets 1° to 12.5°, though it may be two limits. Either would break rule 1. They
   could be refused unless each deviation has a space before its sign and none after it.
-- **Should `45 ± 30 arcmin` and `1.495/.505 in` be refused?** The first is read as 45 minutes, where
-  a drawing may mean 45°, and could be refused as `1.250 ± 2 thou` is. The second is read as .505 to
-  1.495, where a drawing may have left the 1 off 1.505.
+- **Should `45 ± 30 arcmin` be refused?** It's read as 45 minutes, where a drawing may mean 45°, and
+  could be refused as `1.250 ± 2 thou` is.
 - **Are 40 places of pi enough?** Rule 2 has no exception, but a reading that's within about one
   part in 10^40 of an irrational limit is left out, and a stock size that's so close is said not to
   fit. A `value` with more digits than that is wrong in its last ones. It takes a step or a size
@@ -27,6 +26,7 @@
 7. A stock size is never said to fit when it's outside the drawing's tolerance.
 8. A sum that I write with a dash gets the same reply as it does without the dash.
 9. A dash between two different units never gives me a range.
+10. Each choice that I'm offered for a size is accepted, and means what it says.
 
 ## Other rules
 
@@ -49,7 +49,10 @@
   if the name is just their product, as with `N m`, or if there's a `*` between them.
 - A number with no unit is refused, whatever the origin. It can share the unit of its tolerance,
   unless that's thou or microns, or of the other end of a range, except after a dash.
-- A comma is a decimal point, but `1,500` is asked about.
+- A comma is a decimal point, but `1,500` is asked about. The choices for a shortened second limit
+  have points, so `1,495/.505 in` gets the same two as `1.495/.505 in`.
+- A shortened second limit isn't asked about if it has no unit or is in a gauge, since neither
+  choice could be used.
 - 1 counts as a power of two, so `3/1` is a fraction.
 - A size with a doubtful slash is offered as a range only if it's the whole quantity, and as a
   fraction only if it isn't in a gauge. So `8/10 ± 1 psi` and `16/18 SWG` have one choice each, and

@@ -107,9 +107,16 @@ odd and the bottom is a power of two. Any other is `ambiguous`, with a choice fo
 zero below the line is `unreadable`, except in a gauge number. A tool's step and the tables can have
 any fraction.
 
+A drawing may leave the whole part off its second limit. So two limits with a slash between them are
+`ambiguous` if the first is 1 or more, the second begins with its decimal point, and as written they
+differ by 0.5 or more. `1.495/.505 in` offers `1.495 to 1.505` and then `1.495 to 0.505`, either of
+which can be sent with the unit after it. Other limits are read as they're written, such as
+`1.002/.998 in`, `1.495/0.505 in` and any range with `to`.
+
 The writing can't settle everything, so check these against the drawing:
 
 - `3/4` and `7/8` are always fractions. For the range, write `3 to 4`.
+- `1.24/.75 in` is .75 to 1.24, even if the drawing meant 1.24 to 1.75.
 - A thread such as `10-32 in` is taken for a range.
 - A point is always a decimal point, even in a German `1.500 kg`.
 

@@ -53,12 +53,14 @@ pub fn parse_quantity(tokens: [Token], glossary: Glossary) -> Quantity {
   one_limit = parser.take_max_or_min()
   parser.has_degrees = parser.sees_degrees()
   amount = parser.signed_amount(Sum.all)
+  has_slash = parser.peek() == :slash
   spread = one_limit else parser.spread(amount)
   parser.expect_end()
 
   var quantity = Quantity { amount, spread, is_marked_difference }
   quantity.check_slashes(glossary)
   quantity.share_unit(glossary)
+  if has_slash { quantity.check_slashed_limits(glossary) }
   quantity
 }
 
@@ -124,6 +126,13 @@ fn Quantity.check_size(self, size: Amount, glossary: Glossary) {
 fn check_deviation(written: Str) {
   doubt = slash.doubt_about(written) else return
   fail doubt.question([doubt.as_range(), doubt.as_fraction()])
+}
+
+// A gauge's numbers are only names, and have no whole part to leave off.
+fn Quantity.check_slashed_limits(self, glossary: Glossary) {
+  if @terms()[..] is [first, second] and glossary.gauge(first) is none {
+    slash.check_limits(first.numeral, second.numeral)
+  }
 }
 
 // Gives the unit in "1.250 ± .005 in" to both numbers. That needs there to be just one unit.
