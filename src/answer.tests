@@ -487,3 +487,31 @@ test "a shortened limit isn't asked about if neither choice could be used" {
   ) fails Refusal { reason: :unreadable, .. }
   expect ask("1.5/.5 SWG", "0.01 mm") fails Refusal { reason: :unknown_gauge, .. }
 }
+
+test "three amounts with two dashes are refused" {
+  (quantity, tool) = each(
+    ("13° - 12°-30'", "0.1 deg"),
+    ("20-25-30 psi", "1 psi"),
+    ("1 m-20 cm-5 mm", "1 mm"),
+    ("1 h-30 min-15 sec", "1 s"),
+    (".250-.001-.003 in", "0.001 mm"),
+    (".250 -.001-.003 in", "0.001 mm"),
+    (".250 - .001 - .003 in", "0.001 mm"),
+    (".250-0-.003 in", "0.001 mm"),
+    ("8/10-1-2 psi", "1 psi"),
+  )
+  expect ask(quantity, tool) fails Refusal { reason: :unreadable, .. }
+}
+
+test "deviations that are spaced as signs, or have a slash or a plus, are read" {
+  expect readings(each(".250 -.001 -.003 in", ".250-.001/-.003 in"), "0.001 mm")
+    == "6.274 < 6.324 < 6.324"
+  expect readings(".250-.001+.003 in", "0.001 mm") == "6.325 < 6.350 < 6.426"
+}
+
+test "a dash in a sum or a mixed number isn't a deviation's minus" {
+  expect readings(`12°-30'-36"`, "0.01 deg") == "_ < 12.51 < _"
+  expect readings("12°-30' -5' -15'", "0.01 deg") == "12.25 < 12.41 < 12.41"
+  expect readings("1-3/8-1-1/2 in", "0.01 mm") == "34.93 < 36.51 < 38.10"
+  expect readings(`10 ft -1'-1" -1-1/2"`, "0.5 in") == "107.0 < 118.5 < 118.5"
+}
