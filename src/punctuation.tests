@@ -299,3 +299,63 @@ test "a second limit with no whole part is read as written only if it's near the
     }
   }
 }
+
+// The ways to space a sign. The first is the only one that no dash has.
+const spacings: List<Text> = [" @", "@", " @ ", "@ "]
+
+test "two minus deviations need a slash, or a space before each minus and none after it" (
+  size: u8,
+  first: Thousandths,
+  second: Thousandths,
+  draws: [u8; 3],
+) {
+  tables = supplied.load()
+  minus = pick("-|−|–", draws[0])
+  form = pick("S<A>B @|S @<A>B|S @<A @>B @", draws[1])
+  nominal = 1000 + 1000 * Int(size)
+  for (a, b) in [(first, second), (0, second), (first, 0)] {
+    place = form
+      .replace("S", decimal(nominal))
+      .replace("A", decimal(a))
+      .replace("B", decimal(b))
+      .replace("@", pick(inches, draws[2]))
+    for (sign_a, sign_b) in [(-1, -1), (-1, 1), (1, -1), (1, 1)] {
+      for before in spacings {
+        for between in spacings + spacings.map(spacing => "/{spacing}") {
+          quantity = place
+            .replace("<", before.replace("@", if sign_a < 0 { minus } else { "+" }))
+            .replace(">", between.replace("@", if sign_b < 0 { minus } else { "+" }))
+          answer = reply(tables, quantity, "0.001 in")
+          if sign_a > 0 or sign_b > 0 or between.has('/') or (before == " @" and between == " @") {
+            expect has_limits(answer, nominal + sign_a * a, nominal + sign_b * b)
+          } else {
+            expect answer.starts_with(unreadable) and answer.contains(`"A -B -C" or "A -B/-C"`)
+          }
+        }
+      }
+    }
+  }
+}
+
+test "three amounts with two dashes never get deviations" (
+  numbers: [GaugeNumber; 3],
+  draws: [u8; 5],
+) {
+  tables = supplied.load()
+  for (first, tool) in units {
+    related = units.filter(row => row.1 == tool).map(row => row.0)
+    for second in related {
+      for third in related {
+        quantity = "{numbers[0]} {pick(first, draws[0])}{pick(dashes, draws[1])}"
+          + "{numbers[1]} {pick(second, draws[2])}{pick(dashes, draws[3])}"
+          + "{numbers[2]} {pick(third, draws[4])}"
+        answer = reply(tables, quantity, tool)
+        if joined_units.has((first, second)) and joined_units.has((second, third)) {
+          expect answer.starts_with("ok\n") and not answer.contains("low: ")
+        } else {
+          expect answer.starts_with(unreadable)
+        }
+      }
+    }
+  }
+}
