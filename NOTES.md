@@ -2,10 +2,6 @@
 
 ## Open questions about the spec
 
-- **Should three amounts with two dashes be refused?** Pairs of deviations are to stay as they are,
-  so `1 m-20 cm-5 mm` gets limits of 800 to 995 mm, though it may be a sum of 1205 mm, and
-  `13° - 12°-30'` gets 1° to 12.5°, though it may be two limits. Either would break rule 1. They
-  could be refused unless each deviation has a space before its sign and none after it.
 - **Should `45 ± 30 arcmin` be refused?** It's read as 45 minutes, where a drawing may mean 45°, and
   could be refused as `1.250 ± 2 thou` is.
 - **Are 40 places of pi enough?** Rule 2 has no exception, but a reading that's within about one
@@ -27,6 +23,8 @@
 8. A sum that I write with a dash gets the same reply as it does without the dash.
 9. A dash between two different units never gives me a range.
 10. Each choice that I'm offered for a size is accepted, and means what it says.
+11. A dash with a space on both sides or on neither never gives me one of two minus deviations,
+    unless I put a slash between them.
 
 ## Other rules
 
@@ -60,10 +58,11 @@
   in its place.
 - A lone deviation, as in `.500 -.002 in`, is refused. Both have to be given. So `45°-30'+15'` is
   refused too, since its dash makes a sum.
-- What looks like two limits with a dash between them, where the second is a sum with its own dash,
-  is refused and not read as two deviations. That's when the second begins at least as high as the
-  first (`12° - 13°-30'`), or both are sums that begin in one unit and the second doesn't begin with
-  0 (`13°30' - 12°-30'`).
+- A minus deviation of zero counts as one, so `.250-0-.003 in` is refused.
+- In what looks like two limits with a dash between them, a dash in the second joins a sum, and
+  isn't a deviation's minus. That's when the second begins at least as high as the first
+  (`12° - 13°-30'`), or both are sums that begin in one unit and the second doesn't begin with 0
+  (`13°30' - 12°-30'`).
 - At the ends of a range with a dash or a slash, two names are the same unit only if the tables make
   them one, so `°C` isn't `K` and `lb` isn't `lbf`. A compound unit is the same as any unit of its
   size, so `lb/sq in` is `psi`. A range with a sum at either end needs `to`.

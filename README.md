@@ -101,6 +101,10 @@ spelled, or only the second has one. Any other two amounts with just a dash betw
 `.500 in - 2 thou` or `5'-6`, are `unreadable`. So are two decimals in different units with a slash
 between them, such as `.75 in/1.0 ft`.
 
+Two minus deviations need a slash between them, as in `.250-.001/-.003 in`, or else a space before
+each minus and none after it, as in `.250 -.001 -.003 in`. Any others, such as `.250-.001-.003 in`
+and `20-25-30 psi`, are `unreadable`. A pair that has a plus can be spaced in any way.
+
 Two whole numbers with a slash and no whole part are a fraction only if the top is 1, or the top is
 odd and the bottom is a power of two. Any other is `ambiguous`, with a choice for each reading:
 `12/10 mm` offers `12 to 10` and `1 2/10`. A size is offered only what can stand in its place. A

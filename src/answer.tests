@@ -336,10 +336,10 @@ test "a size with a dash in it is exact" {
 test "after a deviation's sign, a dash joins only feet and inches" {
   (quantity, tool, expected) = each(
     ("45° +0°-30'", "0.1 deg", "44.5 < 45.0 < 45.0"),
-    ("45° -1°-30'", "0.1 deg", "44.0 < 44.5 < 44.5"),
-    ("45°-1°-30'", "0.1 deg", "44.0 < 44.5 < 44.5"),
+    ("45° -1° -30'", "0.1 deg", "44.0 < 44.5 < 44.5"),
+    ("45°-1°/-30'", "0.1 deg", "44.0 < 44.5 < 44.5"),
     ("45°-30' +1°-30'", "0.1 deg", "45.0 < 45.5 < 46.5"),
-    ("45°-30'-0°-30'", "0.1 deg", "45.0 < 45.5 < 45.5"),
+    ("45°-30'-0°/-30'", "0.1 deg", "45.0 < 45.5 < 45.5"),
     (`45° +3'-36"`, "0.01 deg", "44.99 < 45.00 < 45.05"),
     ("2 lb-4 oz +1 lb-4 oz", "1 oz", "32 < 36 < 52"),
     ("10 ft +1 foot-6 inches -1'-1\"", "1 in", "107 < 120 < 138"),
@@ -499,6 +499,9 @@ test "three amounts with two dashes are refused" {
     (".250 - .001 - .003 in", "0.001 mm"),
     (".250-0-.003 in", "0.001 mm"),
     ("8/10-1-2 psi", "1 psi"),
+    ("45° -1°-30'", "0.1 deg"),
+    ("45°-1°-30'", "0.1 deg"),
+    ("45°-30'-0°-30'", "0.1 deg"),
   )
   expect ask(quantity, tool) fails Refusal { reason: :unreadable, .. }
 }

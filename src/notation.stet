@@ -246,12 +246,20 @@ fn Parser.spread(edit self, amount: Amount) -> Spread {
 
   if not @sees_sign() { return :unstated }
   is_dash = @sees_dash()
+  is_spaced = @sees_spaced_sign()
   is_limit = is_dash and @sees_other_limit(amount)
   first = @signed_amount(if is_limit { Sum.all[..] } else { joined_in_deviations[..] })
   if @peek() is not none {
-    _ = @eat(:slash)
+    has_slash = @eat(:slash)
     if not @sees_sign() { fail unclear_limits() }
+    are_spaced = is_spaced and @sees_spaced_sign()
     second = @signed_amount(joined_in_deviations)
+
+    // "20-25-30" may be a range with its middle, and "1 m-20 cm-5 mm" a sum.
+    if first.is_negative and second.is_negative and not has_slash and not are_spaced {
+      fail unclear_minuses()
+    }
+
     return :deviations(first.or_nothing(), second.or_nothing())
   }
 
@@ -261,8 +269,8 @@ fn Parser.spread(edit self, amount: Amount) -> Spread {
   :up_to(other)
 }
 
-// Whether the dash after `size` leads to a second limit, so that "12°-30' - 13°-30'" and
-// "12° - 13°-30'" don't get the deviations -13° and -30'.
+// Whether the dash after `size` leads to a second limit, as in "12°-30' - 13°-30'" and
+// "12° - 13°-30'". There the dash in 13°-30' joins a sum, and isn't a deviation's minus.
 fn Parser.sees_other_limit(self, size: Amount) -> Bool {
   start = size.terms[0]
   end = @peek_term(1) else return false
@@ -275,6 +283,13 @@ fn Parser.sees_other_limit(self, size: Amount) -> Bool {
 
 fn unclear_limits() -> Refusal {
   Refusal(:unreadable, "write limits as \"A to B\", or give both deviations, as in \"A +0 -B\"")
+}
+
+fn unclear_minuses() -> Refusal {
+  Refusal(
+    :unreadable,
+    `write two minus deviations as "A -B -C" or "A -B/-C", or limits as "A to B"`,
+  )
 }
 
 // Whether a slash makes these a pair of limits, as in ".495/.505 in". "1/2.5" may be a fraction,
@@ -309,6 +324,11 @@ fn Amount.or_nothing(take self) -> Amount {
 }
 
 fn Parser.sees_sign(self) -> Bool { @peek() is some(:plus | :minus) }
+
+// Whether the sign that's next has a space before it and none after it.
+fn Parser.sees_spaced_sign(self) -> Bool {
+  @tokens[@at].follows_space and @tokens.get(@at + 1)?.follows_space == false
+}
 
 // A dash has a space on both sides or on neither, unlike a minus sign.
 fn Parser.sees_dash(self) -> Bool {
