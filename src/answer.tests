@@ -518,3 +518,9 @@ test "a dash in a sum or a mixed number isn't a deviation's minus" {
   expect readings("1-3/8-1-1/2 in", "0.01 mm") == "34.93 < 36.51 < 38.10"
   expect readings(`10 ft -1'-1" -1-1/2"`, "0.5 in") == "107.0 < 118.5 < 118.5"
 }
+
+test "a Δ beside a minus isn't taken for a space" {
+  expect ask("20Δ-25 -30 °F", "1 °F") fails Refusal { reason: :unreadable, .. }
+  expect ask("20Δ-25Δ-30Δ °F", "1 °F") fails Refusal { reason: :unreadable, .. }
+  expect readings("Δ20 -Δ1 -Δ3 °F", "1 °F") == "17 < 19 < 19"
+}
