@@ -125,3 +125,20 @@ test "a word for degrees beside a scale's name changes nothing" {
 fn without_unit(reply: Str) -> Text {
   reply.lines().filter(line => not line.starts_with("unit: ")).join("\n")
 }
+
+test "a mark for a difference doesn't change how a minus beside it is read" {
+  tables = supplied.load()
+  form = each("Δ@ °F", "@ °FΔ", "delta @ °F", "@ °F rise")
+  minuses = ["-", " -", "- ", " - "]
+  for first in minuses {
+    for quantity in ["A{first}B"] + minuses.map(second => "A{first}B{second}C") {
+      var marked = quantity, plain = quantity
+      for (name, number) in [("A", "9"), ("B", "18"), ("C", "27")] {
+        marked = marked.replace(name, form.replace("@", number))
+        plain = plain.replace(name, "{number} °F")
+      }
+
+      expect reply(tables, marked, "1 °C", "") == reply(tables, plain, "1 °C", "kind: difference")
+    }
+  }
+}
