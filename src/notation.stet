@@ -66,7 +66,7 @@ pub fn parse_quantity(tokens: [Token], glossary: Glossary) -> Quantity {
 
 fn marks_difference(token: Token) -> Bool {
   token.kind is :word(word)
-    and word.lower_ascii() is "rise" | "drop" | "delta" | "diff" | "difference"
+    and word.lower_ascii() is "rise" | "drop" | "Δ" | "delta" | "diff" | "difference"
 }
 
 pub fn Quantity.terms(self) -> List<Term> {
@@ -327,12 +327,12 @@ fn Parser.sees_sign(self) -> Bool { @peek() is some(:plus | :minus) }
 
 // Whether the sign that's next has a space before it and none after it.
 fn Parser.sees_spaced_sign(self) -> Bool {
-  @tokens[@at].follows_space and @tokens.get(@at + 1)?.follows_space == false
+  @tokens[@at].follows_space and not @tokens[@at].precedes_space
 }
 
 // A dash has a space on both sides or on neither, unlike a minus sign.
 fn Parser.sees_dash(self) -> Bool {
-  @peek() == :minus and @tokens.get(@at + 1)?.follows_space == @tokens[@at].follows_space
+  @peek() == :minus and @tokens[@at].follows_space == @tokens[@at].precedes_space
 }
 
 fn Parser.signed_amount(edit self, joined: [Sum]) -> Amount {

@@ -3,7 +3,7 @@ import ./refusal { Refusal }
 
 pub type Kind =
   | numeral(Text)  // in a form that the module numeral reads
-  | word(Text)     // letters, or one of the marks ° ' "
+  | word(Text)     // letters, or one of the marks ° ' " Δ
   | power(Int)
   | plus
   | minus
@@ -14,7 +14,7 @@ pub type Kind =
   | open
   | close
 
-pub data Token { kind: Kind, follows_space: Bool }
+pub data Token { kind: Kind, follows_space: Bool, precedes_space: Bool }
 
 // Each way to type something is replaced by the one that the scanner knows. They're replaced in
 // order, so a spelling with several signs comes after those of its signs.
@@ -36,7 +36,6 @@ const spellings: List<(Text, Text)> = [
   ("℉", "°F"),
   ("µ", "u"),
   ("μ", "u"),
-  ("Δ", " delta "),
   ("#", " No "),
   ("⁻¹", "^-1"),
   ("⁻²", "^-2"),
@@ -68,6 +67,7 @@ const signs: List<(Text, Kind)> = [
   ("°", :word("°")),
   ("'", :word("'")),
   ("\"", :word("\"")),
+  ("Δ", :word("Δ")),
 ]
 
 const digits = ascii_set("0123456789")
@@ -97,9 +97,13 @@ pub fn split(written: Str) -> List<Token> {
     follows_space = not scanner.eat_run(" ").is_empty()
     if scanner.rest().is_empty() { return tokens }
     kind = scanner.next()
-    tokens.push(Token { kind, follows_space })
+    tokens.push(Token { kind, follows_space, precedes_space: scanner.sees(" ") })
     if kind is :word(word) and scanner.power_after(word) is some(power) {
-      tokens.push(Token { kind: :power(power), follows_space: false })
+      tokens.push(Token {
+        kind: :power(power),
+        follows_space: false,
+        precedes_space: scanner.sees(" "),
+      })
     }
   }
 }
@@ -211,6 +215,7 @@ pub fn join_names(tokens: [Token], is_name: fn([Text]) -> Bool) -> List<Token> {
       run.push(word)
       if is_name(run) {
         token.kind = :word(run.join(""))
+        token.precedes_space = next.precedes_space
         size = index + 1
       }
     }
