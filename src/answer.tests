@@ -524,3 +524,15 @@ test "a Δ beside a minus isn't taken for a space" {
   expect ask("20Δ-25Δ-30Δ °F", "1 °F") fails Refusal { reason: :unreadable, .. }
   expect readings("Δ20 -Δ1 -Δ3 °F", "1 °F") == "17 < 19 < 19"
 }
+
+test "a size doesn't borrow minutes or seconds of angle from its tolerance" {
+  expect ask(
+    each("45 ± 30 arcmin", "45 +30 -0 arcsec", "8/10 ± 30 arcmin"),
+    "0.1 deg",
+  ) fails Refusal { reason: :unreadable, .. }
+}
+
+test "the numbers of an angle share a unit in every other way" {
+  expect readings(each("45° ± 30 arcmin", "45 ± 1/2°"), "0.1 deg") == "44.5 < 45.0 < 45.5"
+  expect readings(each("45 arcmin ± 30", "15-75 arcmin"), "1 arcmin") == "15 < 45 < 75"
+}
