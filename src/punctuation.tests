@@ -359,3 +359,82 @@ test "three amounts with two dashes never get deviations" (
     }
   }
 }
+
+// The spellings of the units that a drawing has for a tolerance on a size in a larger unit.
+const fine_units: List<(Text, Text)> = [
+  ("thou|THOU|mil|MILS", "0.001 mm"),
+  ("um|µm|micron|MICRONS", "0.001 mm"),
+  ("arcmin|ARCMIN.|arcmin^1|moa|minutes of arc", "0.1 arcsec"),
+  ("arcsec|ARCSEC.|arcsec^1|seconds of arc", "0.1 arcsec"),
+]
+
+const ordinary_units: List<(Text, Text)> = [
+  (feet, "0.001 mm"),
+  (inches, "0.001 mm"),
+  ("mm|millimetres", "0.001 mm"),
+  (degrees, "0.1 arcsec"),
+  ("rad|mrad|gon", "0.1 arcsec"),
+  ("min|minutes|s|SEC", "0.1 s"),
+]
+
+const tolerances: List<Text> = [" ± N @", " +N -0 @", " +N @ -0", " -N -20 @", " +1 @/-N @"]
+
+fn tables_with_more_spellings() -> Tables {
+  spelled = supplied.sources().units
+    .replace(",,,minute of angle", ",,moa|minutes of arc,minute of angle")
+    .replace(",,,second of angle", ",,seconds of arc,second of angle")
+  tables.load(tables.Sources { ..supplied.sources(), units: spelled }) catch e { panic("{e}") }
+}
+
+test "a size takes its tolerance's unit unless that's a fine one" (
+  size: u8,
+  deviation: GaugeNumber,
+  draw: u8,
+) {
+  loaded = tables_with_more_spellings()
+  for row in fine_units + ordinary_units {
+    (spellings, tool) = row
+    unit = pick(spellings, draw)
+    for form in tolerances {
+      tolerance = form.replace("N", "{deviation}")
+      in_full = reply(loaded, "{size} @{tolerance}".replace("@", unit), tool)
+      expect in_full.starts_with("ok\n")
+      expect reply(loaded, "{size} {unit}{tolerance.replace(" @", "")}", tool) == in_full
+      answer = reply(loaded, "{size}{tolerance.replace("@", unit)}", tool)
+      expect if fine_units.has(row) { answer.starts_with(unreadable) } else { answer == in_full }
+    }
+
+    range = reply(loaded, "{size} {unit} to 300 {unit}", tool)
+    expect range.starts_with("ok\n")
+    for form in ["@ to 300 {unit}", "@ {unit} to 300", "@-300 {unit}"] {
+      expect reply(loaded, form.replace("@", "{size}"), tool) == range
+    }
+  }
+}
+
+test "a size is offered a choice only if it could take its tolerance's unit" (draw: u8) {
+  loaded = tables_with_more_spellings()
+  for row in fine_units + ordinary_units {
+    (spellings, tool) = row
+    for form in tolerances {
+      tolerance = form.replace("N", "2").replace("@", pick(spellings, draw))
+      answer = reply(loaded, "8/10{tolerance}", tool)
+      if fine_units.has(row) {
+        expect answer.starts_with(unreadable)
+      } else {
+        expect choices_in(answer)[..] is [choice]
+          and reply(loaded, "{choice}{tolerance}", tool).starts_with("ok\n")
+      }
+    }
+  }
+}
+
+test "a bare size gets no angle from any spelling of minutes or seconds" {
+  tables = supplied.load()
+  for unit in "{minutes}|{seconds}".split('|') {
+    for form in tolerances + [" +0° -N @", " ± 0° N @"] {
+      quantity = "45{form.replace("N", "30").replace("@", unit)}"
+      expect reply(tables, quantity, "0.1 arcsec").starts_with("refused\n")
+    }
+  }
+}
