@@ -2,8 +2,6 @@
 
 ## Open questions about the spec
 
-- **Should `45 ± 30 arcmin` be refused?** It's read as 45 minutes, where a drawing may mean 45°, and
-  could be refused as `1.250 ± 2 thou` is.
 - **Are 40 places of pi enough?** Rule 2 has no exception, but a reading that's within about one
   part in 10^40 of an irrational limit is left out, and a stock size that's so close is said not to
   fit. A `value` with more digits than that is wrong in its last ones. It takes a step or a size
@@ -45,8 +43,10 @@
 - A name matches as the tables spell it, or else in capitals. `mPa` isn't `MPa`.
 - Single letters that spell a name are that name, so `m.m.²` is mm² and `K W` is kW. They stay apart
   if the name is just their product, as with `N m`, or if there's a `*` between them.
-- A number with no unit is refused, whatever the origin. It can share the unit of its tolerance,
-  unless that's thou or microns, or of the other end of a range, except after a dash.
+- A number with no unit is refused, whatever the origin, unless it can share one. A tolerance can
+  take any unit from its size, and so can one end of a range from the other, except after a dash.
+  A size that can't take its tolerance's unit is refused before its slash is asked about, as in
+  `8/10 ± 30 arcmin`.
 - A comma is a decimal point, but `1,500` is asked about. The choices for a shortened second limit
   have points, so `1,495/.505 in` gets the same two as `1.495/.505 in`.
 - A shortened second limit isn't asked about if it has no unit or is in a gauge, since neither
@@ -70,7 +70,8 @@
   at +40, and `-40-20 °C`, which could end at -20, is refused.
 - Everything after a slash or `per` is below the line.
 - `'` and `"` are feet and inches, and minutes and seconds are times, except in a quantity that also
-  has degrees of angle. A tool in minutes of angle is written `1 arcmin`.
+  has degrees of angle. A tool in minutes of angle is written `1 arcmin`. So `45 ± 30'` is in
+  feet, and a tool for angles refuses it as `wrong_dimension`.
 - A digit straight after a unit, as in `in2`, is a power only if it's from 2 to 9 and doesn't begin
   a number. So `5ft0"` and `5ft2 1/2in` are sums, but `5ft6"` is refused.
 - Each part of a sum needs a smaller unit than the one before.

@@ -91,6 +91,9 @@ at most three times the bytes that it sent, so it should pad its request with bl
 | Limits | `.495/.505 in`, `20-25 lb ft`, `-40 to 70 °C` |
 | Differences | `40 °F rise`, `40 °F drop`, `Δ40 °F` |
 
+A size with no unit takes its tolerance's, unless that's thou, microns, or minutes or seconds of
+angle. So `1.250 ± 2 thou` and `45 ± 30 arcmin` are `unreadable`.
+
 A dash has a space on both sides or on neither. It joins feet and inches, pounds and ounces, and
 degrees, minutes and seconds of angle into one sum, however they're spelled. Such a sum can be the
 size, follow `±`, or be either end of `to`. After a deviation's own `+` or `-`, a dash joins only
@@ -134,8 +137,8 @@ cell that replies quote can't have a line break or another control character.
   between them. `zero` is how far a temperature scale's zero is above absolute zero, in its own
   degrees, and every scale needs one. The program relies on the names `arcmin`, `arcsec` and `gn`,
   which is standard gravity. It finds the other units that a dash joins by the names `ft`, `in`,
-  `lb`, `oz`, `deg`, `min` and `sec`, and those that a bare size can't borrow by `thou`, `mil`, `um`
-  and `micron`.
+  `lb`, `oz`, `deg`, `min` and `sec`, and the others that a bare size can't borrow by `thou`,
+  `mil`, `um` and `micron`.
 - **names.csv** has a row for each meaning of a name that depends on the origin, with the places and
   years in which it applied. An empty cell means all of them. Each place is one word of letters,
   and they have spaces between them.

@@ -58,8 +58,11 @@ pub fn parse_quantity(tokens: [Token], glossary: Glossary) -> Quantity {
   parser.expect_end()
 
   var quantity = Quantity { amount, spread, is_marked_difference }
+
+  // This comes before any question about a slash, whose choices it would refuse.
+  quantity.check_borrowed_unit(glossary)
   quantity.check_slashes(glossary)
-  quantity.share_unit(glossary)
+  quantity.share_unit()
   if has_slash { quantity.check_slashed_limits(glossary) }
   quantity
 }
@@ -86,6 +89,17 @@ fn Quantity.edit_amounts(edit self, change: fn(edit Amount)) {
       change(edit second)
     }
     :unstated | :maximum | :minimum | :percent(_) => {}
+  }
+}
+
+// "1.250 ± 2 thou" means 1.250 inches, and "45 ± 30 arcmin" means 45 degrees.
+fn Quantity.check_borrowed_unit(self, glossary: Glossary) {
+  fine_units = ["thou", "mil", "um", "micron", Part.minutes.symbol, Part.seconds.symbol]
+  size = @amount.terms[0]
+  if @spread is :deviations(_, _)
+      and size.unit.is_empty()
+      and @terms().any(term => glossary.is_one_of(term, fine_units)) {
+    fail missing_unit(size)
   }
 }
 
@@ -136,18 +150,11 @@ fn Quantity.check_slashed_limits(self, glossary: Glossary) {
 }
 
 // Gives the unit in "1.250 ± .005 in" to both numbers. That needs there to be just one unit.
-fn Quantity.share_unit(edit self, glossary: Glossary) {
+fn Quantity.share_unit(edit self) {
   terms = @terms()
   bare = terms.first_where(term => term.unit.is_empty()) else return
   unit = (terms.first_where(term => not term.unit.is_empty()) else fail missing_unit(bare)).unit
   if terms.any(term => not term.unit.is_empty() and term.unit != unit) { fail missing_unit(bare) }
-
-  // "1.250 ± 2 thou" means 1.250 inches, and "25 ± 10 µm" means 25 millimetres.
-  if @spread is :deviations(_, _)
-      and @amount.terms[0].unit.is_empty()
-      and terms.any(term => glossary.is_one_of(term, ["thou", "mil", "um", "micron"])) {
-    fail missing_unit(bare)
-  }
 
   @edit_amounts(amount => {
     for edit term in amount.terms { term.unit = unit }
