@@ -2,17 +2,18 @@
 
 ## Open questions about the spec
 
-- **Are 40 places of pi enough?** Rule 2 has no exception, but a reading that's within about one
-  part in 10^40 of an irrational limit is left out, and a stock size that's so close is said not to
-  fit. A `value` with more digits than that is wrong in its last ones. It takes a step or a size
-  with some 40 digits to see either, and the limits are never looser for it. Such a request could be
-  refused instead.
+- **Should a comma beside a slash always be a decimal point?** `1,002/.998 in` is asked about for
+  its comma, and offered `1002` and `1.002`. In its place, `1002` is `unreadable`, since a slash
+  makes limits only of decimals, and that falls short of rule 10. Such limits are to be read as
+  before, so the question stays.
 
 ## Rules that must always hold
 
-1. A part that I make within the converted limits is within the drawing's tolerance.
+1. A part that I make within the converted limits is within the drawing's tolerance. This has no
+   exception.
 2. I lose no more of the tolerance than my tool's resolution forces, and the value that I'm told to
-   aim for is within the limits.
+   aim for is within the limits. The one exception to losing no more is that pi is taken to 40
+   places, so a reading that they can't show to be within a limit is left out.
 3. Nothing is rounded on the way: where the definitions are exact, so is the arithmetic.
 4. A gallon or a gauge that could mean two things is never chosen for me.
 5. A temperature difference is never converted as though it were a temperature.
@@ -56,6 +57,8 @@
   fraction only if it isn't in a gauge. So `8/10 ± 1 psi` and `16/18 SWG` have one choice each, and
   `16/18 SWG max` has none. A deviation is offered both readings, though only the fraction can stand
   in its place.
+- A choice settles only what was asked about. The request can still be refused for something else,
+  such as its unit, its length, or a tool that's too coarse for `1.505 to 1.505`.
 - A lone deviation, as in `.500 -.002 in`, is refused. Both have to be given. So `45°-30'+15'` is
   refused too, since its dash makes a sum.
 - A minus deviation of zero counts as one, so `.250-0-.003 in` is refused.
@@ -81,6 +84,8 @@
 - A degree in a compound unit is always a difference. A temperature can't have a percent tolerance.
 - Pi cancels exactly, so `5° ± 5°` has a low limit of 0 in radians too. A stock size that's exactly
   on a limit fits, even if there's pi in both.
+- Where pi doesn't cancel, a `value` with over some 40 digits is wrong in its last ones, and a stock
+  size that's as close as that to a limit is said not to fit.
 - The nominal size of a range is its middle, and that of a maximum or a minimum is the limit itself.
 - A value halfway between two readings goes to the even number of steps. Of two stock sizes that are
   equally near, the first listed is offered.
