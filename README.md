@@ -192,7 +192,10 @@ Only tested:
 - How ties are broken, whether a number is shown as a decimal or a fraction, the `unit` and `read`
   lines, and putting the fields in a datagram.
 - What dashes and slashes mean, on generated quantities: a sum gets the same reply with a dash as
-  without, two different units give no range, and each choice for a size is accepted.
+  without, two different units give no range, a dash with no slash gives no pair of minus
+  deviations, a shortened second limit is asked about, and each choice for a size with a doubtful
+  slash is accepted and means what it says.
+- Which units a bare size takes from its tolerance.
 
 Replies are also compared with a separate model, src/model.tests, from datagram to datagram, apart
 from their `unit`, `read` and `message` lines. It generates every kind of quantity that the first
