@@ -48,6 +48,7 @@ fn check_largest_requests(port: net.Port) {
     ("1 nmi 1 km 1 m 1 yd 1 shaku 1 dm 1 sun 1 in 1 cm 1 mm 1 thou 1 um ± 1 km", "ok\n"),
     ("{"1'-1\"".repeat(39)}1°", "refused\nreason: wrong_dimension\n"),
     ("{"8".repeat(98)}/{"7".repeat(98)} mm", "refused\nreason: ambiguous\n"),
+    ("{"8".repeat(96)}.5/.{"7".repeat(97)} mm", "refused\nreason: ambiguous\n"),
     ("1 {"a ".repeat(99)}", "refused\nreason: too_large\nmessage: a unit's powers"),
   ] {
     request = "convert\nquantity: {quantity}\ntool: .{tool}\n"
