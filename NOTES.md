@@ -73,8 +73,8 @@
   at +40, and `-40-20 °C`, which could end at -20, is refused.
 - Everything after a slash or `per` is below the line.
 - `'` and `"` are feet and inches, and minutes and seconds are times, except in a quantity that also
-  has degrees of angle. A tool in minutes of angle is written `1 arcmin`. So `45 ± 30'` is in
-  feet, and a tool for angles refuses it as `wrong_dimension`.
+  has degrees of angle. So `45 ± 30'` is in feet, and on a tool for angles it's `wrong_dimension`.
+  A tool in minutes of angle is written `1 arcmin`.
 - A digit straight after a unit, as in `in2`, is a power only if it's from 2 to 9 and doesn't begin
   a number. So `5ft0"` and `5ft2 1/2in` are sums, but `5ft6"` is refused.
 - Each part of a sum needs a smaller unit than the one before.

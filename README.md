@@ -106,7 +106,7 @@ between them, such as `.75 in/1.0 ft`.
 
 Two minus deviations need a slash between them, as in `.250-.001/-.003 in`, or else a space before
 each minus and none after it, as in `.250 -.001 -.003 in`. Any others, such as `.250-.001-.003 in`
-and `20-25-30 psi`, are `unreadable`. A pair that has a plus can be spaced in any way.
+and `20-25-30 psi`, are `unreadable`. A pair that has a plus needs neither.
 
 Two whole numbers with a slash and no whole part are a fraction only if the top is 1, or the top is
 odd and the bottom is a power of two. Any other is `ambiguous`, with a choice for each reading:
