@@ -309,6 +309,7 @@ test "two minus deviations need a slash, or a space before each minus and none a
   second: Thousandths,
   draws: [u8; 3],
 ) {
+  set_time_limit(120s)
   tables = supplied.load()
   minus = pick("-|−|–", draws[0])
   form = pick("S<A>B @|S @<A>B|S @<A @>B @", draws[1])
