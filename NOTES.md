@@ -2,15 +2,20 @@
 
 ## Open questions about the spec
 
-- **Should a comma beside a slash always be a decimal point?** `1,002/.998 in` is asked about for
-  its comma, and offered `1002` and `1.002`. In its place, `1002` is `unreadable`, since a slash
-  makes limits only of decimals, and that falls short of rule 10. Such limits are to be read as
-  before, so the question stays.
+- **Which unit has the 2 in `1.250 in +2 -1 thou`?** It's refused for lack of one, so it should take
+  the title block's. But +2 inches would break rule 1 if the drawing means 2 thou. So a bare
+  deviation that can't share a unit stays `unreadable` if the other deviation is in a unit other
+  than the block's.
+- **Is `1.250 MIN` a minimum?** Without a block it's minutes, and a tool for lengths refuses it for
+  its dimension, not for lack of a unit. On such a tool it's taken as a minimum if there's a
+  `block-unit`, or a mark of a diameter or a radius.
+- **Should `16 SWG ± .004` take the block's unit?** Its tolerance shares the gauge, as `± 2` would,
+  so it stays `unreadable`.
 
 ## Rules that must always hold
 
-1. A part that I make within the converted limits is within the drawing's tolerance. This has no
-   exception.
+1. A part that I make within the converted limits is within the drawing's tolerance, whether that's
+   the size's own or the title block's. This has no exception.
 2. I lose no more of the tolerance than my tool's resolution forces, and the value that I'm told to
    aim for is within the limits. The one exception to losing no more is that pi is taken to 40
    places, so a reading that they can't show to be within a limit is left out.
@@ -24,6 +29,9 @@
 10. Each choice that I'm offered for a size is accepted, and means what it says.
 11. A dash with a space on both sides or on neither never gives me one of two minus deviations,
     unless I put a slash between them.
+12. A general tolerance never replaces or changes one that a size has of its own.
+13. Adding `block-unit` to a request that gets `ok` never changes the reply, if the block itself is
+    accepted.
 
 ## Other rules
 
@@ -44,12 +52,27 @@
 - A name matches as the tables spell it, or else in capitals. `mPa` isn't `MPa`.
 - Single letters that spell a name are that name, so `m.m.²` is mm² and `K W` is kW. They stay apart
   if the name is just their product, as with `N m`, or if there's a `*` between them.
-- A number with no unit is refused, whatever the origin, unless it can share one. A tolerance can
-  take any unit from its size, and so can one end of a range from the other, except after a dash.
-  A size that can't take its tolerance's unit is refused before its slash is asked about, as in
-  `8/10 ± 30 arcmin`.
+- A number with no unit is refused, whatever the origin, unless it can share one or take the title
+  block's. A tolerance can take any unit from its size, and so can one end of a range from the
+  other, except after a dash. With no block, a size that can't take its tolerance's unit is refused
+  before its slash is asked about, as in `8/10 ± 30 arcmin`.
+- In `1.250 +2 -1 thou`, only the size takes the block's unit, and both deviations are in thou.
+- With a block, what may be a thread is refused before its slash is asked about, as in `6/32-40`.
+- The block is checked after the tool, the origin and the kind, and before the quantity. Its first
+  doubt or mistake is the one that's reported. An empty field or entry is a mistake.
+- A class can be in capitals or small letters, and its `±` can be `+/-`. Its amount can be a sum,
+  but not a percentage. For `angles`, `min` and `sec` are parts of a degree too.
+- The N of `up to N` is a bare number. A sum is compared with it whole, so `5'-3"` is 63. A sum
+  with pi in it gets no general tolerance if 40 places can't show which entry is its own.
+- `1.` is a decimal with no places, so only `decimals` or `up to` covers it.
+- A size that's for reference keeps a tolerance of its own.
+- A quantity can have only one mark of a diameter or a radius, which can also stand outside its
+  brackets, `TYP` or `REF`. In a quantity that has a power or a unit below the line, `rad` is always
+  the radian.
+- A radius is still refused if its `stock` names no list.
 - A comma is a decimal point, but `1,500` is asked about. The choices for a shortened second limit
-  have points, so `1,495/.505 in` gets the same two as `1.495/.505 in`.
+  have points, so `1,495/.505 in` gets the same two as `1.495/.505 in`. In the two ranges that other
+  limits with a slash are offered, a comma that isn't in doubt stays, as in `0,998 to 1.002`.
 - A shortened second limit isn't asked about if it has no unit or is in a gauge, since neither
   choice could be used.
 - 1 counts as a power of two, so `3/1` is a fraction.
