@@ -120,6 +120,10 @@ differ by 0.5 or more. `1.495/.505 in` offers `1.495 to 1.505` and then `1.495 t
 which can be sent with the unit after it. Other limits are read as they're written, such as
 `1.002/.998 in`, `1.495/0.505 in` and any range with `to`.
 
+A comma that could mark thousands is `ambiguous`. In two limits with a slash, unless the second is
+shortened, the choices are two whole ranges: `1,500/2,000 rpm` offers `1500 to 2000` and then
+`1.500 to 2.000`.
+
 The writing can't settle everything, so check these against the drawing:
 
 - `3/4` and `7/8` are always fractions. For the range, write `3 to 4`.

@@ -137,7 +137,10 @@ fn Question.answer(self, tables: Tables) -> Message {
     }
   }
 
-  converted = convert.convert(tables, @quantity, @kind, @origin, @tool)
+  converted = convert.convert(tables, @quantity, @kind, @origin, @tool) catch refusal {
+    fail @quantity.fit_choices(refusal)
+  }
+
   search = @search(converted)
   readings = converted.limits.tolerance().on_tool(search.nominal, @tool.step)
     else fail Refusal(:too_coarse, "no reading of the tool is within the tolerance")

@@ -474,6 +474,24 @@ test "a second limit that may have lost its whole part is asked about" {
   expect choices("1.25/.75 in", "0.01 mm") == ["1.25 to 1.75", "1.25 to 0.75"]
 }
 
+test "a doubtful comma in limits with a slash offers two whole ranges" {
+  speeds = choices("1,500/2,000 rpm", "1 rpm")
+  expect speeds == ["1500 to 2000", "1.500 to 2.000"]
+  expect speeds.map(choice => readings("{choice} rpm", "1 rpm"))
+    == ["1500 < 1750 < 2000", "2 < 2 < 2"]
+  sizes = choices("1,002/.998 in", "0.01 mm")
+  expect sizes == ["1002 to .998", "1.002 to .998"]
+  expect sizes.map(choice => readings("{choice} in", "0.01 mm"))
+    == ["25.35 < 12738.07 < 25450.80", "25.35 < 25.40 < 25.45"]
+  expect choices("0,998/1,002 in", "0.01 mm") == ["0,998 to 1002", "0,998 to 1.002"]
+}
+
+test "other questions about numbers with commas keep their choices" {
+  expect choices("1,495/.505 in", "0.01 mm") == ["1.495 to 1.505", "1.495 to 0.505"]
+  expect choices("1,500 to 2,000 rpm", "1 rpm") == ["1500", "1.500"]
+  expect choices("1,500/2,000 gal", "1 l") == ["US gal", "imp gal"]
+}
+
 test "other limits are read as they're written" {
   expect readings(each("1.002/.998 in", ".998/1.002 in"), "0.01 mm") == "25.35 < 25.40 < 25.45"
   expect readings("1.24/.75 in", "0.01 mm") == "19.05 < 25.27 < 31.49"

@@ -30,7 +30,12 @@ pub type Spread =
   | deviations(Amount, Amount)
   | percent(Text)
 
-pub data Quantity { amount: Amount, spread: Spread, is_marked_difference: Bool }
+pub data Quantity {
+  amount: Amount,
+  spread: Spread,
+  is_marked_difference: Bool,
+  has_slash: Bool,  // between two limits
+}
 
 pub fn Term.lone_name(self) -> Str? {
   [factor] = @unit[..] else return none
@@ -57,7 +62,7 @@ pub fn parse_quantity(tokens: [Token], glossary: Glossary) -> Quantity {
   spread = one_limit else parser.spread(amount)
   parser.expect_end()
 
-  var quantity = Quantity { amount, spread, is_marked_difference }
+  var quantity = Quantity { amount, spread, is_marked_difference, has_slash }
 
   // This comes before any question about a slash, whose choices it would refuse.
   quantity.check_borrowed_unit(glossary)
@@ -147,6 +152,15 @@ fn Quantity.check_slashed_limits(self, glossary: Glossary) {
   if @terms()[..] is [first, second] and glossary.gauge(first) is none {
     slash.check_limits(first.numeral, second.numeral)
   }
+}
+
+// Makes the choices of a refusal to convert this quantity ones that can stand in it.
+pub fn Quantity.fit_choices(self, take refusal: Refusal) -> Refusal {
+  if @has_slash and @terms()[..] is [first, second] {
+    return slash.with_whole_ranges(refusal, first.numeral, second.numeral)
+  }
+
+  refusal
 }
 
 // Gives the unit in "1.250 ± .005 in" to both numbers. That needs there to be just one unit.

@@ -52,13 +52,7 @@ spec fn value_of_fraction(numeral: [u8]) -> Rational? {
 pub fn read(numeral: Str) -> Ratio {
   claim if succeeds { value_of(numeral) == result.value() }
 
-  if could_be_thousands(numeral) {
-    fail Refusal {
-      reason: :ambiguous,
-      message: "the comma in {numeral} could mark thousands or decimals",
-      choices: [numeral.replace(",", ""), numeral.replace(",", ".")],
-    }
-  }
+  if could_be_thousands(numeral) { fail comma_question(numeral) }
 
   value = if numeral.has('/') { read_fraction(numeral) } else { read_decimal(numeral) }
   value else fail Refusal(:unreadable, "{numeral} isn't a number")
@@ -73,6 +67,19 @@ pub fn style_of(numeral: Str) -> Style {
 fn could_be_thousands(numeral: Str) -> Bool {
   (before, after) = numeral.cut(',')
   after?.size == 3 and 1 <= before.size <= 3 and not before.starts_with("0")
+}
+
+pub fn comma_question(numeral: Str) -> Refusal {
+  Refusal {
+    reason: :ambiguous,
+    message: "the comma in {numeral} could mark thousands or decimals",
+    choices: [settle_comma(numeral, ""), settle_comma(numeral, ".")],
+  }
+}
+
+// Puts `mark` in place of a comma that's in doubt.
+pub fn settle_comma(numeral: Str, mark: Str) -> Text {
+  if could_be_thousands(numeral) { numeral.replace(",", mark) } else { numeral }
 }
 
 fn read_digits(digits: Str) -> Ratio? {

@@ -288,7 +288,8 @@ test "a second limit with no whole part is read as written only if it's near the
           and has_limits(shortened, first, restored)
           and has_limits(as_written, first, second)
       } else if first >= 1000 and start.has(',') {
-        expect choices_in(answer) == ["{first}", decimal(first)]
+        end = ".{second.zero_pad(3)}"
+        expect choices_in(answer) == ["{first} to {end}", "{decimal(first)} to {end}"]
       } else {
         expect has_limits(answer, first, second)
       }
@@ -296,6 +297,40 @@ test "a second limit with no whole part is read as written only if it's near the
 
     for end in ["{slash}{decimal(second)}", " to {point}{second.zero_pad(3)}"] {
       expect has_limits(reply(tables, "{decimal(first)}{end} {unit}", "0.001 in"), first, second)
+    }
+  }
+}
+
+// A limit as it's written, and its size in thousandths with each reading of a doubtful comma.
+fn ways_to_write(thousandths: Int) -> List<(Text, Int, Int)> {
+  as_thousands = if 1000 <= thousandths { 1000 * thousandths } else { thousandths }
+  [
+    (decimal(thousandths), thousandths, thousandths),
+    (decimal(thousandths).replace(".", ",") + "0", thousandths, thousandths),
+    (decimal(thousandths).replace(".", ","), as_thousands, thousandths),
+  ]
+}
+
+test "both ranges for a doubtful comma beside a slash are accepted, and mean what they say" (
+  first: u16,
+  second: u16,
+  draw: u8,
+) {
+  tables = supplied.load()
+  form = pick("A/B in|A in/B|A in / B in", draw)
+  for (a, b) in [(Int(first), Int(second) + 1000), (Int(first) + 1000, Int(second))] {
+    for (start, large_start, small_start) in ways_to_write(a) {
+      for (end, large_end, small_end) in ways_to_write(b) {
+        answer = reply(tables, form.replace("A", start).replace("B", end), "0.001 in")
+        if (large_start, large_end) == (a, b) {
+          expect has_limits(answer, a, b)
+        } else {
+          offered = choices_in(answer).map(choice => reply(tables, "{choice} in", "0.001 in"))
+          expect offered[..] is [thousands, points]
+            and has_limits(thousands, large_start, large_end)
+            and has_limits(points, small_start, small_end)
+        }
+      }
     }
   }
 }

@@ -41,8 +41,8 @@ pub fn Doubt.question(self, take choices: List<Text>) -> Refusal {
 pub fn check_limits(first: Str, second: Str) {
   if not second.starts_with(".") { return }
 
-  // Only decimals make such limits, so a comma can't mark thousands. What isn't a number at all is
-  // refused when it's converted.
+  // Only a decimal lends its whole part, so a comma can't mark thousands here. What isn't a number
+  // at all is refused when it's converted.
   start = first.replace(",", ".")
   (high, low) = (numeral.read(start), numeral.read(second)) catch _ { return }
   if Ratio.of(1).is_at_most(high) and Ratio.of(1, 2).is_at_most(high.minus(low)) {
@@ -53,4 +53,14 @@ pub fn check_limits(first: Str, second: Str) {
       choices: ["{start} to {whole}{second}", "{start} to 0{second}"],
     }
   }
+}
+
+// "1500" can't stand in the place of "1,500" in "1,500/2,000", since only decimals make such
+// limits. So a question about either comma offers whole ranges.
+pub fn with_whole_ranges(take refusal: Refusal, first: Str, second: Str) -> Refusal {
+  limits = [first, second]
+  if not limits.any(limit => refusal == numeral.comma_question(limit)) { return refusal }
+  choices =
+    ["", "."].map(mark => limits.map(limit => numeral.settle_comma(limit, mark)).join(" to "))
+  Refusal { ..refusal, choices }
 }
