@@ -57,6 +57,7 @@ reply comes, send the request again.
 | `origin` | The drawing's place, year or both, as in `UK 1938`. |
 | `kind` | `temperature` or `difference`, for a quantity in degrees. |
 | `stock` | The stock list to search. Without it, all are searched. |
+| `block-unit` | The unit of length in the drawing's title block, such as `in`. |
 | `id` | Anything. The reply repeats it. |
 
 | In an `ok` | |
@@ -92,7 +93,7 @@ at most three times the bytes that it sent, so it should pad its request with bl
 | Differences | `40 °F rise`, `40 °F drop`, `Δ40 °F` |
 
 A size with no unit takes its tolerance's, unless that's thou, microns, or minutes or seconds of
-angle. So `1.250 ± 2 thou` and `45 ± 30 arcmin` are `unreadable`.
+angle. So with no title block, `1.250 ± 2 thou` and `45 ± 30 arcmin` are `unreadable`.
 
 A dash has a space on both sides or on neither. It joins feet and inches, pounds and ounces, and
 degrees, minutes and seconds of angle into one sum, however they're spelled. Such a sum can be the
@@ -130,6 +131,19 @@ The writing can't settle everything, so check these against the drawing:
 - `1.24/.75 in` is .75 to 1.24, even if the drawing meant 1.24 to 1.75.
 - A thread such as `10-32 in` is taken for a range.
 - A point is always a decimal point, even in a German `1.500 kg`.
+
+## The title block
+
+`block-unit` is read by the origin, as any name is. A number that has no unit and can't share one
+takes it, as in `1.250`, `.495/.505`, `1.250 ± 2 thou` and `5'-3 1/2" ± 1/16`. These are still
+`unreadable`:
+
+- A bare part of a sum, as in `5' 6`.
+- Two bare numbers with a dash, unless both are decimals. `1/4-28` and `10-32` are threads.
+- A bare deviation that could as well be in the other one's unit, as in `1.250 in +2 -1 thou`.
+
+A doubtful name or number in the block is asked about. Any other mistake in it is `bad_request`,
+whatever the quantity.
 
 ## Tables
 

@@ -1,4 +1,5 @@
 // Answers the request `convert`.
+import ./block { Block }
 import ./bounds { pi_bounds }
 import ./convert { Converted }
 import ./drawing { Drawing }
@@ -16,7 +17,9 @@ import ./temperature { Kind }
 import ./tolerance { is_reading }
 import ./tool { Tool }
 
-pub fn field_names() -> List<Str> { ["id", "quantity", "origin", "tool", "kind", "stock"] }
+pub fn field_names() -> List<Str> {
+  ["id", "quantity", "origin", "tool", "kind", "stock", "block-unit"]
+}
 
 pub fn answer(tables: Tables, request: Message) -> Message {
   claim if succeeds { result == Question.parse(tables, request).answer(tables) }
@@ -37,7 +40,10 @@ fn Question.parse(tables: Tables, request: Message) -> Question {
     Kind.from_name(name) else fail Refusal(:bad_request, "kind is temperature or difference")
   })
 
-  quantity = notation.parse_quantity(tables.tokens(written), Glossary { tables, origin })
+  glossary = Glossary { tables, origin }
+  block = Block.parse(glossary, request.get("block-unit"))
+  quantity =
+    notation.parse_quantity(tables.tokens(written), glossary, block.unit, tool.measures(:length))
   Question { quantity, kind, origin, tool, list: request.get("stock") }
 }
 

@@ -69,6 +69,10 @@ pub fn Glossary.have_same_unit(self, a: Term, b: Term) -> Bool {
   @tables.scale(a.unit, @origin) == @tables.scale(b.unit, @origin) or @weighed(a) == @weighed(b)
 }
 
+pub fn Glossary.is_in(self, term: Term, unit: List<Factor>) -> Bool {
+  @gauge(term) is none and @have_same_unit(term, Term { ..term, unit })
+}
+
 fn Glossary.weighed(self, term: Term) -> Scale {
   scale = @tables.scale(term.unit, @origin)
   gravity = @tables.gravity() else return scale

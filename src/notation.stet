@@ -42,6 +42,8 @@ pub fn Term.lone_name(self) -> Str? {
   if factor.power == 1 { factor.name[..] } else { none }
 }
 
+pub fn Term.is_decimal(self) -> Bool { @numeral.has('.') or @numeral.has(',') }
+
 // Parses one number and its unit, such as a tool's resolution.
 pub fn parse_term(tokens: [Token], glossary: Glossary) -> Term {
   var parser = Parser { tokens, glossary }
@@ -51,11 +53,26 @@ pub fn parse_term(tokens: [Token], glossary: Glossary) -> Term {
   term
 }
 
-pub fn parse_quantity(tokens: [Token], glossary: Glossary) -> Quantity {
+// Parses a unit that has no number.
+pub fn parse_unit(tokens: [Token], glossary: Glossary) -> List<Factor> {
+  var parser = Parser { tokens, glossary }
+  unit = parser.unit()
+  parser.expect_end()
+  unit
+}
+
+// `block_unit` is the title block's, if there's one.
+pub fn parse_quantity(
+  tokens: [Token],
+  glossary: Glossary,
+  block_unit: List<Factor> = [],
+  is_for_lengths: Bool = false,
+) -> Quantity {
+  has_block = not block_unit.is_empty()
   unmarked = tokens.filter(token => not marks_difference(token))
-  var parser = Parser { tokens: unmarked, glossary }
+  var parser = Parser { tokens: unmarked, glossary, has_block }
   is_marked_difference = tokens.any(token => marks_difference(token))
-  one_limit = parser.take_max_or_min()
+  one_limit = parser.take_max_or_min(is_length: is_for_lengths and has_block)
   parser.has_degrees = parser.sees_degrees()
   amount = parser.signed_amount(Sum.all)
   has_slash = parser.peek() == :slash
@@ -65,9 +82,12 @@ pub fn parse_quantity(tokens: [Token], glossary: Glossary) -> Quantity {
   var quantity = Quantity { amount, spread, is_marked_difference, has_slash }
 
   // This comes before any question about a slash, whose choices it would refuse.
-  quantity.check_borrowed_unit(glossary)
+  if not has_block and quantity.would_borrow_fine_unit(glossary) {
+    fail missing_unit(quantity.amount.terms[0])
+  }
+
   quantity.check_slashes(glossary)
-  quantity.share_unit()
+  quantity.fill_in_units(glossary, block_unit)
   if has_slash { quantity.check_slashed_limits(glossary) }
   quantity
 }
@@ -98,14 +118,11 @@ fn Quantity.edit_amounts(edit self, change: fn(edit Amount)) {
 }
 
 // "1.250 ± 2 thou" means 1.250 inches, and "45 ± 30 arcmin" means 45 degrees.
-fn Quantity.check_borrowed_unit(self, glossary: Glossary) {
+fn Quantity.would_borrow_fine_unit(self, glossary: Glossary) -> Bool {
   fine_units = ["thou", "mil", "um", "micron", Part.minutes.symbol, Part.seconds.symbol]
-  size = @amount.terms[0]
-  if @spread is :deviations(_, _)
-      and size.unit.is_empty()
-      and @terms().any(term => glossary.is_one_of(term, fine_units)) {
-    fail missing_unit(size)
-  }
+  @spread is :deviations(_, _)
+    and @amount.terms[0].unit.is_empty()
+    and @terms().any(term => glossary.is_one_of(term, fine_units))
 }
 
 fn Quantity.check_slashes(self, glossary: Glossary) {
@@ -163,16 +180,38 @@ pub fn Quantity.fit_choices(self, take refusal: Refusal) -> Refusal {
   refusal
 }
 
-// Gives the unit in "1.250 ± .005 in" to both numbers. That needs there to be just one unit.
-fn Quantity.share_unit(edit self) {
-  terms = @terms()
-  bare = terms.first_where(term => term.unit.is_empty()) else return
-  unit = (terms.first_where(term => not term.unit.is_empty()) else fail missing_unit(bare)).unit
-  if terms.any(term => not term.unit.is_empty() and term.unit != unit) { fail missing_unit(bare) }
+// Gives the unit in "1.250 ± .005 in" to both numbers. A number that can't share a unit takes the
+// block's.
+fn Quantity.fill_in_units(edit self, glossary: Glossary, block_unit: List<Factor>) {
+  bare = @terms().first_where(term => term.unit.is_empty()) else return
+  shared = @only_unit()
+  if shared is none and (block_unit.is_empty() or @has_rival_unit(glossary, block_unit)) {
+    fail missing_unit(bare)
+  }
 
+  if @would_borrow_fine_unit(glossary) { @amount.terms[0].unit = block_unit }
+  unit = shared else block_unit
   @edit_amounts(amount => {
-    for edit term in amount.terms { term.unit = unit }
+    for edit term in amount.terms {
+      if term.unit.is_empty() { term.unit = unit }
+    }
   })
+}
+
+// The unit that's written, if there's just one.
+fn Quantity.only_unit(self) -> List<Factor>? {
+  units = @terms().map(term => term.unit).filter(unit => not unit.is_empty())
+  first = try units.first()
+  if units.all(unit => unit == first) { first } else { none }
+}
+
+// Whether a bare deviation may be in the other one's unit and not the block's, as the 2 may in
+// "1.250 in +2 -1 thou".
+fn Quantity.has_rival_unit(self, glossary: Glossary, block_unit: List<Factor>) -> Bool {
+  :deviations(first, second) = @spread else return false
+  ends = [first, second].filter_map(deviation => deviation.terms.last())
+  ends.any(term => term.unit.is_empty())
+    and ends.any(term => not term.unit.is_empty() and not glossary.is_in(term, block_unit))
 }
 
 // Beside degrees, ' and " aren't feet and inches, and min and sec aren't times.
@@ -186,7 +225,13 @@ fn Term.read_mark_as_angle(edit self, glossary: Glossary) {
 
 fn missing_unit(term: Term) -> Refusal { Refusal(:unreadable, "{term.numeral} needs a unit") }
 
-type Parser { tokens: [Token], glossary: Glossary, at: Size = 0, has_degrees: Bool = false }
+type Parser {
+  tokens: [Token],
+  glossary: Glossary,
+  at: Size = 0,
+  has_degrees: Bool = false,
+  has_block: Bool = false,
+}
 
 fn Parser.peek(self, ahead: Size = 0) -> Kind? { @tokens.get(@at + ahead)?.kind }
 
@@ -227,18 +272,20 @@ fn Parser.sees_degrees(self) -> Bool {
   false
 }
 
-// Removes a last word such as "max". In "5 min" and "5 ft/min", the last word is a unit.
-fn Parser.take_max_or_min(edit self) -> Spread? {
+// Removes a last word such as "max". In "5 min" and "5 ft/min", the last word is a unit, but a
+// lone number that's known to be a length has no minutes.
+fn Parser.take_max_or_min(edit self, is_length: Bool) -> Spread? {
   :word(last) = @tokens.last()?.kind else return none
-  follows_unit = match try @tokens.get(@tokens.size - 2)?.kind {
+  follows_size = match try @tokens.get(@tokens.size - 2)?.kind {
     :word(word) => word.lower_ascii() != "per"
     :power(_) | :close => true
+    :numeral(_) => is_length and @tokens.count(token => token.kind is :numeral(_)) == 1
     else => false
   }
 
   spread: Spread = match last.lower_ascii() {
     "max" | "maximum" => :maximum
-    "min" | "minimum" if follows_unit => :minimum
+    "min" | "minimum" if follows_size => :minimum
     else => return none
   }
 
@@ -287,7 +334,15 @@ fn Parser.spread(edit self, amount: Amount) -> Spread {
   // "20-25" is a range, where ".500 -.002" may be half of a tolerance.
   other = Amount { ..first, is_negative: false }
   if not is_dash or not amount.rises_to(other, @glossary) { fail unclear_limits() }
+  if @has_block { check_is_no_thread(amount.terms[0], other.terms[0]) }
   :up_to(other)
+}
+
+// "1/4-28" and "10-32" are threads, so only decimals with a dash can take the block's unit.
+fn check_is_no_thread(start: Term, end: Term) {
+  if end.unit.is_empty() and not (start.is_decimal() and end.is_decimal()) {
+    fail missing_unit(start)
+  }
 }
 
 // Whether the dash after `size` leads to a second limit, as in "12°-30' - 13°-30'" and
@@ -323,7 +378,7 @@ fn Amount.pairs_with(self, other: Amount, glossary: Glossary) -> Bool {
 
 fn Amount.lone_decimal(self) -> Term? {
   [term] = @terms[..] else return none
-  if not @is_negative and (term.numeral.has('.') or term.numeral.has(',')) { term } else { none }
+  if not @is_negative and term.is_decimal() { term } else { none }
 }
 
 // Whether these are rising numbers in one unit, which the first may leave out.

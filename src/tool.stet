@@ -5,7 +5,7 @@ import ./notation { Factor }
 import ./numeral { Style }
 import ./ratio { Ratio }
 import ./refusal { Refusal }
-import ./scale { Scale }
+import ./scale { Base, Dimension, Scale }
 import ./tables { Tables }
 
 pub data Tool { step: Ratio, style: Style, unit: List<Factor>, scale: Scale, zero: Ratio? }
@@ -24,6 +24,8 @@ pub fn Tool.parse(tables: Tables, text: Str) -> Tool {
     zero: tables.zero(term, tool_origin),
   }
 }
+
+pub fn Tool.measures(self, base: Base) -> Bool { @scale.dimension == Dimension.of(base) }
 
 pub fn Tool.show(self, reading: Ratio) -> Text { numeral.write(reading, @style) }
 
