@@ -58,6 +58,7 @@ reply comes, send the request again.
 | `kind` | `temperature` or `difference`, for a quantity in degrees. |
 | `stock` | The stock list to search. Without it, all are searched. |
 | `block-unit` | The unit of length in the drawing's title block, such as `in`. |
+| `block-tolerance` | The title block's general tolerances, such as `fractions ±1/64; .XX ±.01`. |
 | `id` | Anything. The reply repeats it. |
 
 | In an `ok` | |
@@ -68,6 +69,7 @@ reply comes, send the request again.
 | `exact` | The nominal size before rounding, unless pi makes that irrational. |
 | `stock`, `stock-size`, `stock-value` | The stock size's list, its name, and its nearest reading on the tool. They're left out if no stock has the tool's dimension. |
 | `stock-fits` | `yes` or `no`, if the drawing has a limit. |
+| `general` | The entry of `block-tolerance` that gave the limits, as it was written. |
 | `read` | What a name on the drawing was taken to mean. There's one for each, and a display should show them. |
 
 A `refused` has a `reason`, a `message` for a person, and sometimes `choice` lines that say what
@@ -142,8 +144,24 @@ takes it, as in `1.250`, `.495/.505`, `1.250 ± 2 thou` and `5'-3 1/2" ± 1/16`.
 - Two bare numbers with a dash, unless both are decimals. `1/4-28` and `10-32` are threads.
 - A bare deviation that could as well be in the other one's unit, as in `1.250 in +2 -1 thou`.
 
+`block-tolerance` has entries with `;` between them. Each is a class, `±` and an amount. A bare
+amount is in the block's unit. For `angles`, `'` and `"` are minutes and seconds.
+
+| Class | Covers |
+|-|-|
+| `fractions` | Whole numbers, fractions and mixed numbers. |
+| `.X`, `.XX` and so on | Decimals with just that many places as written, so `.25` isn't `.250`. |
+| `decimals` | Any other decimal. |
+| `angles` | Any angle. |
+
+All but `angles` cover only sizes in the block's unit, whether that's written or not. A sum counts
+as written like its last part. An entry serves only a size with no tolerance, limits, maximum or
+minimum of its own, and never a gauge number. The reply is then as if the entry's tolerance followed
+the size. A size that nothing covers gets no limits.
+
 A doubtful name or number in the block is asked about. Any other mistake in it is `bad_request`,
-whatever the quantity.
+whatever the quantity. That includes tolerances without `block-unit`, a wrong dimension and a class
+that's given twice.
 
 ## Tables
 

@@ -6,7 +6,7 @@ import ./drawing { Drawing }
 import ./glossary { Glossary }
 import ./message { Message }
 import ./names { Origin }
-import ./notation { Quantity }
+import ./notation { Quantity, Spread }
 import ./rational { Rational }
 import ./real { rough_pi }
 import ./refusal { Refusal }
@@ -18,7 +18,7 @@ import ./tolerance { is_reading }
 import ./tool { Tool }
 
 pub fn field_names() -> List<Str> {
-  ["id", "quantity", "origin", "tool", "kind", "stock", "block-unit"]
+  ["id", "quantity", "origin", "tool", "kind", "stock", "block-unit", "block-tolerance"]
 }
 
 pub fn answer(tables: Tables, request: Message) -> Message {
@@ -27,7 +27,14 @@ pub fn answer(tables: Tables, request: Message) -> Message {
   Question.parse(tables, request).answer(tables)
 }
 
-data Question { quantity: Quantity, kind: Kind?, origin: Origin, tool: Tool, list: Text? }
+data Question {
+  quantity: Quantity,
+  kind: Kind?,
+  origin: Origin,
+  tool: Tool,
+  list: Text?,
+  general: Text? = none,  // the title block's entry, if the quantity's tolerance came from there
+}
 
 fn Question.parse(tables: Tables, request: Message) -> Question {
   written = required(request, "quantity")
@@ -41,10 +48,17 @@ fn Question.parse(tables: Tables, request: Message) -> Question {
   })
 
   glossary = Glossary { tables, origin }
-  block = Block.parse(glossary, request.get("block-unit"))
+  block = Block.parse(glossary, request.get("block-unit"), request.get("block-tolerance"))
   quantity =
     notation.parse_quantity(tables.tokens(written), glossary, block.unit, tool.measures(:length))
-  Question { quantity, kind, origin, tool, list: request.get("stock") }
+  Question { quantity, kind, origin, tool, list: request.get("stock") }.under(tables, block)
+}
+
+// The same question, with the block's tolerance after the size if an entry serves it.
+fn Question.under(self, tables: Tables, block: Block) -> Question {
+  entry = block.entry_for(Glossary { tables, origin: @origin }, @quantity, @tool) else return self
+  quantity = Quantity { ..@quantity, spread: Spread.plus_or_minus(entry.deviation) }
+  Question { ..self, quantity, general: entry.written }
 }
 
 fn required(request: Message, name: Str) -> Str {
@@ -156,7 +170,7 @@ fn Question.answer(self, tables: Tables) -> Message {
     allowed_by_the_drawing(self, tables, search, tables.stock[chosen.position])
   }
 
-  reply = ok.write(converted, readings, tables.stock, offer, @tool)
+  reply = ok.write(converted, readings, tables.stock, offer, @tool, @general)
   prove every size: Rational { reply_allows(reply, size) == readings.limits.allows(size) }
   reply
 }

@@ -5,6 +5,11 @@ import ./tables { Tables }
 
 pub const inch_block = "block-unit: in"
 
+pub const full_block = """
+  block-unit: in
+  block-tolerance: fractions ±1/64; .XX ±.01; .XXX ±.005; decimals ±.002; angles ±30'
+  """
+
 pub type Bench { tables: Tables, lines: Text }
 
 // `lines` are sent with every request.
@@ -21,11 +26,13 @@ fn values(reply: Str, name: Str) -> List<Text> {
   reply.lines().filter_map(line => line.strip_prefix("{name}: ")).map(value => "{value}")
 }
 
-// Writes the reply as "low < value < high", or as "refused" and the reason.
+// Writes the reply as "low < value < high" and "by" any general tolerance, or as "refused" and the
+// reason.
 pub fn Bench.readings(self, quantity: Str, tool: Str = "0.01 mm") -> Text {
   reply = @reply(quantity, tool)
   if values(reply, "reason")[..] is [reason] { return "refused {reason}" }
-  ["low", "value", "high"].map(name => values(reply, name).first() else "_").join(" < ")
+  numbers = ["low", "value", "high"].map(name => values(reply, name).first() else "_").join(" < ")
+  ([numbers] + values(reply, "general")).join(" by ")
 }
 
 pub fn Bench.choices(self, quantity: Str) -> List<Text> {

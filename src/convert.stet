@@ -82,6 +82,11 @@ pub fn convert(
   Converted { nominal, limits, notes: converter.notes(quantity) }
 }
 
+// Converts an amount that's only scaled, as a deviation is.
+pub fn difference(tables: Tables, amount: Amount, origin: Origin, tool: Tool) -> Real {
+  Converter { tables, origin, tool, is_temperature: false }.amount(amount)
+}
+
 // Converts a nominal size or a limit. Unlike a deviation, it can be a temperature or a gauge
 // number.
 fn Converter.size(self, amount: Amount) -> Real {

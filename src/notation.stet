@@ -42,7 +42,14 @@ pub fn Term.lone_name(self) -> Str? {
   if factor.power == 1 { factor.name[..] } else { none }
 }
 
-pub fn Term.is_decimal(self) -> Bool { @numeral.has('.') or @numeral.has(',') }
+// How many places a decimal is written with. A whole number or a fraction has none.
+pub fn Term.places(self) -> Size? { @numeral.replace(",", ".").cut('.').1?.size }
+
+fn Term.is_decimal(self) -> Bool { @places() is not none }
+
+pub fn Spread.plus_or_minus(deviation: Amount) -> Spread {
+  :deviations(Amount { ..deviation, is_negative: true }, deviation)
+}
 
 // Parses one number and its unit, such as a tool's resolution.
 pub fn parse_term(tokens: [Token], glossary: Glossary) -> Term {
@@ -59,6 +66,22 @@ pub fn parse_unit(tokens: [Token], glossary: Glossary) -> List<Factor> {
   unit = parser.unit()
   parser.expect_end()
   unit
+}
+
+// Parses what follows the ± of a general tolerance.
+pub fn parse_deviation(
+  tokens: [Token],
+  glossary: Glossary,
+  block_unit: List<Factor>,
+  is_for_angles: Bool,
+) -> Amount {
+  var parser = Parser { tokens, glossary, has_degrees: is_for_angles }
+  var deviation = parser.amount(Sum.all)
+  parser.expect_end()
+  for term in deviation.terms { check_deviation(term.numeral) }
+
+  deviation.fill_in_unit(block_unit)
+  deviation
 }
 
 // `block_unit` is the title block's, if there's one.
@@ -191,11 +214,13 @@ fn Quantity.fill_in_units(edit self, glossary: Glossary, block_unit: List<Factor
 
   if @would_borrow_fine_unit(glossary) { @amount.terms[0].unit = block_unit }
   unit = shared else block_unit
-  @edit_amounts(amount => {
-    for edit term in amount.terms {
-      if term.unit.is_empty() { term.unit = unit }
-    }
-  })
+  @edit_amounts(amount => amount.fill_in_unit(unit))
+}
+
+fn Amount.fill_in_unit(edit self, unit: List<Factor>) {
+  for edit term in @terms {
+    if term.unit.is_empty() { term.unit = unit }
+  }
 }
 
 // The unit that's written, if there's just one.
@@ -300,8 +325,7 @@ fn Parser.spread(edit self, amount: Amount) -> Spread {
       return :percent(percent)
     }
 
-    deviation = @amount(Sum.all)
-    return :deviations(Amount { ..deviation, is_negative: true }, deviation)
+    return Spread.plus_or_minus(@amount(Sum.all))
   }
 
   if @eat_word(["to"]) { return :up_to(@signed_amount(Sum.all)) }

@@ -31,6 +31,7 @@ pub fn write(
   stock: [StockItem],
   offer: Candidate?,
   tool: Tool,
+  general: Text?,
 ) -> Message {
   require if offer is some(chosen) { chosen.position < stock.size }
   claim shows(result, "value", readings.value)
@@ -47,6 +48,7 @@ pub fn write(
     add_stock(edit reply, stock[chosen.position], chosen, converted.limits, tool)
   }
 
+  if general is some(entry) { reply.add("general", entry) }
   add_notes(edit reply, converted.notes)
   reply
 }

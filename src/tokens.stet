@@ -75,7 +75,7 @@ const bare_powers = ascii_set("23456789")
 const numeral_bytes = ascii_set("0123456789.,")
 const letters = ascii_set_where(c => c is 'a'..='z' | 'A'..='Z' | '&')
 
-fn respell(written: Str) -> Text {
+pub fn respell(written: Str) -> Text {
   var text: Text = written
   for (from, to) in spellings { text = text.replace(from, to) }
 

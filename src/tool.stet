@@ -25,6 +25,12 @@ pub fn Tool.parse(tables: Tables, text: Str) -> Tool {
   }
 }
 
+// A tool in one of the tables' base units, to measure an amount whatever the request's tool is.
+pub fn Tool.for_base(base: Base) -> Tool {
+  scale = Scale { ..Scale.one(), dimension: Dimension.of(base) }
+  Tool { step: Ratio.of(1), style: :fraction, unit: [], scale, zero: none }
+}
+
 pub fn Tool.measures(self, base: Base) -> Bool { @scale.dimension == Dimension.of(base) }
 
 pub fn Tool.show(self, reading: Ratio) -> Text { numeral.write(reading, @style) }
