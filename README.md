@@ -152,6 +152,7 @@ amount is in the block's unit. For `angles`, `'` and `"` are minutes and seconds
 | `fractions` | Whole numbers, fractions and mixed numbers. |
 | `.X`, `.XX` and so on | Decimals with just that many places as written, so `.25` isn't `.250`. |
 | `decimals` | Any other decimal. |
+| `up to N` | Sizes of N or less, ignoring their sign, that no earlier entry covers. |
 | `angles` | Any angle. |
 
 All but `angles` cover only sizes in the block's unit, whether that's written or not. A sum counts
@@ -160,8 +161,8 @@ minimum of its own, and never a gauge number. The reply is then as if the entry'
 the size. A size that nothing covers gets no limits.
 
 A doubtful name or number in the block is asked about. Any other mistake in it is `bad_request`,
-whatever the quantity. That includes tolerances without `block-unit`, a wrong dimension and a class
-that's given twice.
+whatever the quantity. That includes tolerances without `block-unit`, a wrong dimension, a class
+that's given twice, `up to` sizes that don't rise, and `up to` beside another class of length.
 
 ## Tables
 

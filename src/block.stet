@@ -2,14 +2,17 @@
 import ./convert
 import ./glossary { Glossary }
 import ./notation { Amount, Factor, Quantity, Term }
+import ./numeral
+import ./ratio { Ratio }
 import ./real { Real }
 import ./refusal { Refusal }
 import ./scale { Base, Dimension }
+import ./slash
 import ./tokens
 import ./tool { Tool }
 
 // The sizes that an entry covers.
-pub type Class = fractions | places(Size) | decimals | angles
+pub type Class = fractions | places(Size) | decimals | up_to(Ratio) | angles
 
 // A general tolerance, such as ".XX ±.01". Each term of `deviation` has a unit.
 pub data Entry { written: Text, class: Class, deviation: Amount }
@@ -54,6 +57,7 @@ fn Block.add_entry(edit self, glossary: Glossary, written: Str) {
   amount = after else fail mistake("each entry needs a class, ± and an amount")
   class = read_class(name.trim())
   if @entry_of(class) is not none { fail mistake("{name.trim()} is given twice") }
+  for earlier in @entries { check_order(earlier.class, class) }
 
   base: Base = if class == :angles { :angle } else { :length }
   deviation =
@@ -75,11 +79,34 @@ fn read_class(written: Str) -> Class {
     return :places(places.size)
   }
 
+  if name.starts_with("up ") { return :up_to(read_upper_size(name)) }
+
   match name {
     "fractions" => :fractions
     "decimals" => :decimals
     "angles" => :angles
-    else => fail mistake("the classes are fractions, .X, .XX and so on, decimals and angles")
+    else =>
+      fail mistake("the classes are fractions, .X, .XX and so on, decimals, up to N and angles")
+  }
+}
+
+// Reads the 30 of "up to 30".
+fn read_upper_size(name: Str) -> Ratio {
+  kinds = tokens.split(name).map(token => token.kind)
+  [:word("up"), :word("to"), :numeral(size)] =
+    kinds[..] else fail mistake("up to needs a number with no unit")
+  if slash.doubt_about(size) is some(doubt) { fail doubt.question([doubt.as_fraction()]) }
+  numeral.read(size)
+}
+
+fn check_order(earlier: Class, later: Class) {
+  match (earlier, later) {
+    (:angles, _) | (_, :angles) => {}
+    (:up_to(smaller), :up_to(larger)) => {
+      if larger.is_at_most(smaller) { fail mistake("the sizes after up to have to rise") }
+    }
+    (:up_to(_), _) | (_, :up_to(_)) => fail mistake("up to can't be beside another class of length")
+    else => {}
   }
 }
 
@@ -99,6 +126,25 @@ pub fn Block.entry_for(self, glossary: Glossary, quantity: Quantity, tool: Tool)
   if tool.measures(:angle) { return @entry_of(:angles) }
   last = try quantity.amount.terms.last()
   if not tool.measures(:length) or not glossary.is_in(last, @unit) { return none }
+  if @entries.any(entry => entry.class is :up_to(_)) {
+    return @entry_by_size(glossary, quantity.amount)
+  }
+
   places = last.places() else return @entry_of(:fractions)
   @entry_of(:places(places)) else @entry_of(:decimals)
+}
+
+fn Block.entry_by_size(self, glossary: Glossary, amount: Amount) -> Entry? {
+  size = measure(glossary, Amount { ..amount, is_negative: false }, :length)
+  unit = measure(glossary, Amount { terms: [Term { numeral: "1", unit: @unit }] }, :length)
+  for entry in @entries {
+    :up_to(number) = entry.class else continue
+    largest = unit.times(number)
+    if size.is_surely_at_most(largest) { return entry }
+
+    // Where pi leaves it in doubt, the next entry could be looser than the drawing.
+    if not largest.is_surely_at_most(size) { return none }
+  }
+
+  none
 }

@@ -198,6 +198,55 @@ test "a mistake in the general tolerances is refused, whatever the quantity" {
   for quantity in ["1 in ± .01", "12/10", "?"] { expect bench.readings(quantity) == bad_request }
 }
 
+test "a size gets the first entry that goes up to it" {
+  bench =
+    Bench("block-unit: mm\nblock-tolerance: up to 6 ±0,1; up to 30 ±0,2; up to 120 ±0,3", "DE 1940")
+  for (quantity, expected) in [
+    ("6", "0.233 < 0.236 < 0.240 by up to 6 ±0,1"),
+    ("6,5", "0.249 < 0.256 < 0.263 by up to 30 ±0,2"),
+    ("25 mm", "0.977 < 0.984 < 0.992 by up to 30 ±0,2"),
+    ("-25", "-0.992 < -0.984 < -0.977 by up to 30 ±0,2"),
+    ("2 cm 5 mm", "0.977 < 0.984 < 0.992 by up to 30 ±0,2"),
+    ("121", "_ < 4.764 < _"),
+    ("2,5 cm", "_ < 0.984 < _"),
+    ("16 SWG", "_ < 0.064 < _"),
+    ("1,500", "refused ambiguous"),
+  ] {
+    expect bench.readings(quantity, "0.001 in") == expected
+  }
+}
+
+test "entries by size can stand beside one for angles" {
+  bench = with_tolerances("UP TO 1 1/2 ±.01; angles ±1°; Up To 63 ±.1")
+  expect bench.readings("1.5", "0.01 in") == "1.49 < 1.50 < 1.51 by UP TO 1 1/2 ±.01"
+  expect bench.readings(`5'-3"`, "0.1 in") == "62.9 < 63.0 < 63.1 by Up To 63 ±.1"
+  expect bench.readings(`5'-3 1/2"`, "0.1 in") == "_ < 63.5 < _"
+  expect bench.readings("1°", "1 deg") == "0 < 1 < 2 by angles ±1°"
+}
+
+test "a size gets no entry if pi leaves it in doubt which is its own" {
+  bench = with_tolerances("up to 4 ±.01; up to 5 ±1")
+  expect bench.readings("1 in pi .8584 in", "0.01 in") == "3.99 < 4.00 < 4.00 by up to 4 ±.01"
+  expect bench.readings("1 in pi .858407346410206761537356616720497115802830600 in", "0.01 in")
+    == "_ < 4.00 < _"
+}
+
+test "entries by size have to rise, and be the only ones for lengths" {
+  bench = with_tolerances(
+    each(
+      "up to 30 ±.2; up to 6 ±.1",
+      "up to 6 ±.1; angles ±1°; up to 6.0 ±.2",
+      "up to 6 ±.1; .XX ±.01",
+      "decimals ±.01; up to 6 ±.1",
+      "up to ±.1",
+      "up to -6 ±.1",
+      "up to 6 in ±.1",
+      "up to 6 ±1°",
+    )
+  )
+  expect bench.readings("1 in ± .01") == bad_request
+}
+
 test "general tolerances need the block's unit" {
   bench = Bench("block-tolerance: {each(".XX ±.01 in", "angles ±1°")}")
   expect bench.readings("1 in ± .01") == bad_request
@@ -206,6 +255,8 @@ test "general tolerances need the block's unit" {
 test "a doubtful name or number in a general tolerance is asked about" {
   expect with_tolerances(".XX ±1,000").choices("1 in ± .01") == ["1000", "1.000"]
   expect with_tolerances("fractions ±2/64").choices("1 in ± .01") == ["2 to 64", "0 2/64"]
+  expect with_tolerances("up to 1,000 ±1").choices("1 in ± .01") == ["1000", "1.000"]
+  expect with_tolerances("up to 6/10 ±1").choices("1 in ± .01") == ["0 6/10"]
   expect with_tolerances(".XX ±1 Zoll").choices("1 in ± .01").size == 2
 }
 
