@@ -93,6 +93,7 @@ at most three times the bytes that it sent, so it should pad its request with bl
 | Tolerances | `1.250 ± .005 in`, `25 mm +0,1 -0`, `90 psi +/- 5%`, `.010 in max`, `20 SWG min` |
 | Limits | `.495/.505 in`, `20-25 lb ft`, `-40 to 70 °C` |
 | Differences | `40 °F rise`, `40 °F drop`, `Δ40 °F` |
+| Marks | `1/4 in TYP`, `1.250 in REF`, `(1.250 in)` |
 
 A size with no unit takes its tolerance's, unless that's thou, microns, or minutes or seconds of
 angle. So with no title block, `1.250 ± 2 thou` and `45 ± 30 arcmin` are `unreadable`.
@@ -126,6 +127,10 @@ which can be sent with the unit after it. Other limits are read as they're writt
 A comma that could mark thousands is `ambiguous`. In two limits with a slash, unless the second is
 shortened, the choices are two whole ranges: `1,500/2,000 rpm` offers `1500 to 2000` and then
 `1.500 to 2.000`.
+
+Marks can be in capitals or small letters. `TYP` at the end changes nothing. `REF` at the end, or
+brackets round the whole quantity, marks a size that's only for reference, which no general
+tolerance covers.
 
 The writing can't settle everything, so check these against the drawing:
 

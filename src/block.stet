@@ -122,7 +122,10 @@ fn Block.entry_of(self, class: Class) -> Entry? {
 // The entry that serves a quantity, if one does. A quantity that doesn't measure what the tool does
 // is refused when it's converted, so the tool says which sizes are angles.
 pub fn Block.entry_for(self, glossary: Glossary, quantity: Quantity, tool: Tool) -> Entry? {
-  if @entries.is_empty() or quantity.spread is not :unstated { return none }
+  if @entries.is_empty() or quantity.spread is not :unstated or quantity.is_reference {
+    return none
+  }
+
   if tool.measures(:angle) { return @entry_of(:angles) }
   last = try quantity.amount.terms.last()
   if not tool.measures(:length) or not glossary.is_in(last, @unit) { return none }

@@ -1,5 +1,6 @@
 // Parses a quantity as a drawing writes it. What its names mean is settled later.
 import ./glossary { Glossary, Part, Sum }
+import ./marks
 import ./numeral
 import ./refusal { Refusal }
 import ./slash
@@ -34,6 +35,7 @@ pub data Quantity {
   amount: Amount,
   spread: Spread,
   is_marked_difference: Bool,
+  is_reference: Bool,
   has_slash: Bool,  // between two limits
 }
 
@@ -92,7 +94,8 @@ pub fn parse_quantity(
   is_for_lengths: Bool = false,
 ) -> Quantity {
   has_block = not block_unit.is_empty()
-  unmarked = tokens.filter(token => not marks_difference(token))
+  marked = marks.read(tokens)
+  unmarked = marked.tokens.filter(token => not marks_difference(token))
   var parser = Parser { tokens: unmarked, glossary, has_block }
   is_marked_difference = tokens.any(token => marks_difference(token))
   one_limit = parser.take_max_or_min(is_length: is_for_lengths and has_block)
@@ -102,7 +105,13 @@ pub fn parse_quantity(
   spread = one_limit else parser.spread(amount)
   parser.expect_end()
 
-  var quantity = Quantity { amount, spread, is_marked_difference, has_slash }
+  var quantity = Quantity {
+    amount,
+    spread,
+    is_marked_difference,
+    is_reference: marked.is_reference,
+    has_slash,
+  }
 
   // This comes before any question about a slash, whose choices it would refuse.
   if not has_block and quantity.would_borrow_fine_unit(glossary) {
