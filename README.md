@@ -67,7 +67,7 @@ reply comes, send the request again.
 | `low`, `high` | The lowest and highest readings within the tolerance. Each is there only if the drawing has that limit. |
 | `unit` | The tool's unit. |
 | `exact` | The nominal size before rounding, unless pi makes that irrational. |
-| `stock`, `stock-size`, `stock-value` | The stock size's list, its name, and its nearest reading on the tool. They're left out if no stock has the tool's dimension. |
+| `stock`, `stock-size`, `stock-value` | The stock size's list, its name, and its nearest reading on the tool. They're left out for a radius, or if no stock has the tool's dimension. |
 | `stock-fits` | `yes` or `no`, if the drawing has a limit. |
 | `general` | The entry of `block-tolerance` that gave the limits, as it was written. |
 | `read` | What a name on the drawing was taken to mean. There's one for each, and a display should show them. |
@@ -93,7 +93,7 @@ at most three times the bytes that it sent, so it should pad its request with bl
 | Tolerances | `1.250 ± .005 in`, `25 mm +0,1 -0`, `90 psi +/- 5%`, `.010 in max`, `20 SWG min` |
 | Limits | `.495/.505 in`, `20-25 lb ft`, `-40 to 70 °C` |
 | Differences | `40 °F rise`, `40 °F drop`, `Δ40 °F` |
-| Marks | `1/4 in TYP`, `1.250 in REF`, `(1.250 in)` |
+| Marks | `Ø25 mm`, `.06 in R max`, `1/4" DIA. TYP`, `1.250 in REF`, `(1.250 in)` |
 
 A size with no unit takes its tolerance's, unless that's thou, microns, or minutes or seconds of
 angle. So with no title block, `1.250 ± 2 thou` and `45 ± 30 arcmin` are `unreadable`.
@@ -128,9 +128,14 @@ A comma that could mark thousands is `ambiguous`. In two limits with a slash, un
 shortened, the choices are two whole ranges: `1,500/2,000 rpm` offers `1500 to 2000` and then
 `1.500 to 2.000`.
 
-Marks can be in capitals or small letters. `TYP` at the end changes nothing. `REF` at the end, or
-brackets round the whole quantity, marks a size that's only for reference, which no general
-tolerance covers.
+Marks can be in capitals or small letters, and work with or without a title block.
+
+- `Ø`, `⌀` and `DIA` mark a diameter, and `R` and `RAD` a radius. One can stand before the size,
+  after it, or after its tolerance. It changes no figure, but a radius is offered no stock. These
+  are marks only on a tool for lengths, and `R drill` is still a drill.
+- `TYP` at the end changes nothing.
+- `REF` at the end, or brackets round the whole quantity, marks a size that's only for reference. No
+  general tolerance covers it.
 
 The writing can't settle everything, so check these against the drawing:
 
@@ -138,6 +143,7 @@ The writing can't settle everything, so check these against the drawing:
 - `1.24/.75 in` is .75 to 1.24, even if the drawing meant 1.24 to 1.75.
 - A thread such as `10-32 in` is taken for a range.
 - A point is always a decimal point, even in a German `1.500 kg`.
+- So is the point in `DIA.25`. For 25, write `DIA. 25`.
 
 ## The title block
 

@@ -49,8 +49,9 @@ fn Question.parse(tables: Tables, request: Message) -> Question {
 
   glossary = Glossary { tables, origin }
   block = Block.parse(glossary, request.get("block-unit"), request.get("block-tolerance"))
-  quantity =
-    notation.parse_quantity(tables.tokens(written), glossary, block.unit, tool.measures(:length))
+  is_for_lengths = tool.measures(:length)
+  tokens = tables.tokens(written, is_for_lengths)
+  quantity = notation.parse_quantity(tokens, glossary, block.unit, is_for_lengths)
   Question { quantity, kind, origin, tool, list: request.get("stock") }.under(tables, block)
 }
 
@@ -192,11 +193,13 @@ proof fn allowed_by_the_drawing(
 fn Question.search(self, converted: Converted) -> Search {
   claim result.nominal.value() == converted.nominal.at(rough_pi())
   claim result.list == @list and result.tool == @tool and result.limits == converted.limits
+  claim result.is_radius == @quantity.is_radius
 
   Search {
     list: @list,
     tool: @tool,
     nominal: converted.nominal.approximate(),
     limits: converted.limits,
+    is_radius: @quantity.is_radius,
   }
 }

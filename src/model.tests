@@ -294,6 +294,9 @@ test "a unit converts only to its own kind, and says so if that takes gravity" {
       expect reply.starts_with("ok\n")
       expect reply.contains("read: a mass as its weight")
         == (unit.has_a_mass() != tool.has_a_mass())
+    } else if unit == :radian and tool.measure == :length {
+      // There it's a radius of 1, with no unit.
+      expect reply.starts_with("refused\nreason: unreadable\n")
     } else {
       expect reply.starts_with("refused\nreason: wrong_dimension\n")
     }

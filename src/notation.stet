@@ -35,6 +35,7 @@ pub data Quantity {
   amount: Amount,
   spread: Spread,
   is_marked_difference: Bool,
+  is_radius: Bool,
   is_reference: Bool,
   has_slash: Bool,  // between two limits
 }
@@ -94,13 +95,15 @@ pub fn parse_quantity(
   is_for_lengths: Bool = false,
 ) -> Quantity {
   has_block = not block_unit.is_empty()
-  marked = marks.read(tokens)
+  marked = marks.read(tokens, glossary, is_for_lengths)
   unmarked = marked.tokens.filter(token => not marks_difference(token))
   var parser = Parser { tokens: unmarked, glossary, has_block }
   is_marked_difference = tokens.any(token => marks_difference(token))
-  one_limit = parser.take_max_or_min(is_length: is_for_lengths and has_block)
+  is_length = is_for_lengths and (has_block or marked.shape is not none)
+  one_limit = parser.take_max_or_min(is_length)
   parser.has_degrees = parser.sees_degrees()
   amount = parser.signed_amount(Sum.all)
+  _ = parser.eat(:shape)
   has_slash = parser.peek() == :slash
   spread = one_limit else parser.spread(amount)
   parser.expect_end()
@@ -109,6 +112,7 @@ pub fn parse_quantity(
     amount,
     spread,
     is_marked_difference,
+    is_radius: marked.shape == :radius,
     is_reference: marked.is_reference,
     has_slash,
   }
@@ -312,7 +316,7 @@ fn Parser.take_max_or_min(edit self, is_length: Bool) -> Spread? {
   :word(last) = @tokens.last()?.kind else return none
   follows_size = match try @tokens.get(@tokens.size - 2)?.kind {
     :word(word) => word.lower_ascii() != "per"
-    :power(_) | :close => true
+    :power(_) | :close | :shape => true
     :numeral(_) => is_length and @tokens.count(token => token.kind is :numeral(_)) == 1
     else => false
   }

@@ -148,6 +148,9 @@ test "a slash between decimals gives limits only if the unit stays the same" (dr
       answer = reply(tables, "2.5 {start}{slash}1.5 {end}", tool)
       if first == second {
         expect answer == reply(tables, "2.5 {start} to 1.5 {end}", tool)
+      } else if end == "rad" and tool == "0.001 mm" {
+        // On a tool for lengths, that's no unit, but marks a radius.
+        expect answer == reply(tables, "R 2.5 to 1.5 {start}", tool)
       } else {
         expect answer.starts_with(unreadable)
       }

@@ -8,15 +8,24 @@ import ./refusal { Refusal }
 import ./tables { StockItem, Tables }
 import ./tool { Tool }
 
-// What's wanted, in the tool's units. With no `list`, all of them are searched.
-pub data Search { list: Str?, tool: read Tool, nominal: Ratio, limits: read Limits }
+// What's wanted, in the tool's units. With no `list`, all of them are searched. No stock is
+// sized by its radius.
+pub data Search {
+  list: Str?,
+  tool: read Tool,
+  nominal: Ratio,
+  limits: read Limits,
+  is_radius: Bool,
+}
 
 // An item of the tables' stock, its size in the tool's units, and how far that is from the nominal
 // size. `fits` goes by the drawing's own limits, and not by the tool's rounding of them.
 pub data Candidate { position: Size, size: Ratio, distance: Ratio, fits: Bool }
 
 pub spec fn Search.covers(self, item: StockItem) -> Bool {
-  (@list is none or @list == item.list) and item.size.dimension == @tool.scale.dimension
+  not @is_radius
+    and (@list is none or @list == item.list)
+    and item.size.dimension == @tool.scale.dimension
 }
 
 pub spec fn Search.size_of(self, item: StockItem, pi: Rational) -> Rational {
@@ -49,7 +58,7 @@ pub spec fn Search.has_judged(self, stock: [StockItem], candidate: Candidate) ->
     and if candidate.fits { @allows(item) } else { not @plainly_allows(item) }
 }
 
-// Returns the nearest size that fits, or else the nearest, or none if the tool can measure none.
+// Returns the nearest size that fits, or else the nearest, or none if the search covers none.
 pub fn Search.offer(self, tables: Tables) -> Candidate? {
   claim fails == (@list is some(name) and not tables.stock.any(item => item.list == name))
   claim if succeeds and result is none {
@@ -101,7 +110,7 @@ fn Search.judge(self, stock: [StockItem], position: Size) -> Candidate? {
   }
 
   item = stock[position]
-  if @list is some(name) and item.list != name { return none }
+  if @is_radius or (@list is some(name) and item.list != name) { return none }
   exact = try item.size.in_units_of(@tool.scale)
   size = exact.approximate()
   Candidate {

@@ -39,8 +39,8 @@ pub type Tables {
   pub readonly stock: List<StockItem> = [],
 }
 
-pub fn Tables.tokens(self, text: Str) -> List<Token> {
-  tokens.join_names(tokens.split(text), words => {
+pub fn Tables.tokens(self, text: Str, is_for_lengths: Bool = false) -> List<Token> {
+  tokens.join_names(tokens.split(text, is_for_lengths), words => {
     @names.is_one_name(words) and not @name_their_product(words)
   })
 }

@@ -83,7 +83,9 @@ test "every spelling of a unit is read alike, even one that's new to the tables"
       ("12°-30 @", "arcsec"),
       ("12 @ ± 30'", "arcsec"),
     ] {
-      expected = reply(tables, quantity.replace("@", row.unit), tool)
+      // On a tool for lengths, rad marks a radius.
+      usual = if row.unit == "rad" and tool == "mm" { "radian" } else { row.unit[..] }
+      expected = reply(tables, quantity.replace("@", usual), tool)
       for name in spellings("Novel|{row.also}") {
         // Beside degrees, these marks stand for other units.
         if name is "'" | "\"" and quantity.contains("°") { continue }

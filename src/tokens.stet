@@ -13,6 +13,18 @@ pub type Kind =
   | percent
   | open
   | close
+  | shape  // a word that the module marks has found to mark a diameter or a radius
+
+pub type Shape = diameter | radius
+
+// What a word would mark on a length.
+pub fn shape_of(word: Str) -> Shape? {
+  match word.lower_ascii() {
+    "dia" => :diameter
+    "r" | "rad" => :radius
+    else => none
+  }
+}
 
 pub data Token { kind: Kind, follows_space: Bool, precedes_space: Bool }
 
@@ -70,6 +82,8 @@ const signs: List<(Text, Kind)> = [
   ("Δ", :word("Δ")),
 ]
 
+const diameter_signs: List<Text> = ["Ø", "ø", "⌀"]
+
 const digits = ascii_set("0123456789")
 const bare_powers = ascii_set("23456789")
 const numeral_bytes = ascii_set("0123456789.,")
@@ -91,11 +105,17 @@ pub fn respell(written: Str) -> Text {
   text
 }
 
-pub fn split(written: Str) -> List<Token> {
+// Only a length can have a mark of a diameter or a radius.
+pub fn split(written: Str, is_for_lengths: Bool = false) -> List<Token> {
   var scanner = Scanner { text: respell(written) }, tokens = List<Token>()
   loop {
     follows_space = not scanner.eat_run(" ").is_empty()
     if scanner.rest().is_empty() { return tokens }
+    if is_for_lengths and scanner.shape_word(tokens) is some(word) {
+      tokens.push(Token { kind: :word(word), follows_space, precedes_space: scanner.sees(" ") })
+      continue
+    }
+
     kind = scanner.next()
     tokens.push(Token { kind, follows_space, precedes_space: scanner.sees(" ") })
     if kind is :word(word) and scanner.power_after(word) is some(power) {
@@ -130,8 +150,25 @@ fn Scanner.eat_run(edit self, set: AsciiSet) -> Text {
 
 fn Scanner.unreadable(self) -> Refusal { Refusal(:unreadable, "can't read \"{@rest()}\"") }
 
+// Reads a diameter's sign as a word. Also reads a mark that runs into the size, so that the point
+// in "R.250" is a decimal point, and the digit in "R2" isn't a power.
+fn Scanner.shape_word(edit self, before: [Token]) -> Text? {
+  for sign in diameter_signs {
+    if @eat(sign) { return "dia" }
+  }
+
+  if before.any(token => token.kind != :open) { return none }
+  start = @at
+  word = @eat_run(letters)
+  if shape_of(word) is not none and @sees_numeral() { return word }
+  @at = start
+  none
+}
+
+fn Scanner.sees_numeral(self) -> Bool { @sees(digits) or (@sees(".") and @sees(digits, 1)) }
+
 fn Scanner.next(edit self) -> Kind {
-  if @sees(digits) or (@sees(".") and @sees(digits, 1)) { return :numeral(@numeral()) }
+  if @sees_numeral() { return :numeral(@numeral()) }
   if @sees(letters) {
     word = @eat_run(letters)
 
