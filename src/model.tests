@@ -114,7 +114,15 @@ fn Written.above_zero_of(self, unit: Unit) -> Written {
   Written { text: @text, value: @value.plus(evaluate(zero_of(unit))) }
 }
 
-data Drawing { text: Text, nominal: Number, low: Number? = none, high: Number? = none }
+data Drawing {
+  text: Text,
+  nominal: Number,
+  low: Number? = none,
+  high: Number? = none,
+  block: Text = "",       // the request's lines for the title block
+  general: Text? = none,  // the entry that the limits came from
+  is_radius: Bool = false,
+}
 
 fn between(text: Str, nominal: Number, a: Number, b: Number) -> Drawing {
   (low, high) = if a.is_below(b) { (a, b) } else { (b, a) }
@@ -217,7 +225,9 @@ fn expected_lines(drawing: Drawing, tool: Tool, stock: [Stocked]) -> List<Text> 
   // A number takes this many digits only if there's pi in it.
   exact = tool.measure(drawing.nominal).as_shortest()
   if exact.size < pi.size { lines.push("exact: {exact}") }
-  lines + stock_lines(drawing, tool, stock)
+  if not drawing.is_radius { lines += stock_lines(drawing, tool, stock) }
+  if drawing.general is some(entry) { lines.push("general: {entry}") }
+  lines
 }
 
 fn expect_agreement(
@@ -234,6 +244,7 @@ fn expect_agreement(
     kind: {if tool.is_temperature { "temperature" } else { "difference" }}
     tool: {tool.step.of(tool.unit).text}
     {list.map(name => "stock: {name}") else ""}
+    {drawing.block}
     """
   reply = protocol.reply_to(tables, request) else panic("there's no reply")
   lines = reply.lines().filter(line => line.cut(':').0 is not "message" | "unit" | "read")
@@ -443,10 +454,151 @@ test "every kind of quantity agrees with the model" (seed: u64) {
   }
 }
 
+// An entry of a title block. `largest` is the N of "up to N", in SI units.
+data General { class: Text, largest: Number? = none, amount: Written }
+
+fn General.text(self) -> Text { "{@class} ±{@amount.text}" }
+
+data TitleBlock { unit: Unit, entries: List<General> }
+
+fn TitleBlock.lines(self) -> Text {
+  tolerances = @entries.map(entry => entry.text()).join("; ")
+  "block-unit: {@unit.symbol}\n{if @entries.is_empty() { "" } else { "block-tolerance: {tolerances}" }}"
+}
+
+fn TitleBlock.entry(self, class: Str) -> General? {
+  @entries.first_where(entry => entry.class == class)
+}
+
+// The entry for a size in the block's unit, whose last part is written with so many places.
+fn TitleBlock.covering(self, size: Number, places: Size) -> General? {
+  by_size =
+    @entries.first_where(entry => entry.largest is some(largest) and not largest.is_below(size))
+  if places == 0 { return by_size else @entry("fractions") }
+  by_size else @entry(".{"X".repeat(places)}") else @entry("decimals")
+}
+
+// A number of `unit`, which may be left unsaid.
+fn Draftsman.in_block_unit(edit self, number: Written, unit: Unit) -> Written {
+  if @rng.below(2) == 0 {
+    number.of(unit)
+  } else {
+    Written { ..number.of(unit), text: number.text }
+  }
+}
+
+fn Draftsman.title_block(edit self) -> TitleBlock {
+  lengths = Unit.all.filter(unit => unit.measure == :length)
+  unit = lengths[@rng.below(lengths.size)]
+  var entries = List<General>(), largest = 0
+  is_by_size = @rng.below(2) == 0
+  for class in [".XXX", "decimals", "fractions", ".X", ".XX"] {
+    if @rng.below(3) == 0 { continue }
+    amount = if @rng.below(4) == 0 {
+      @number().of(lengths[@rng.below(lengths.size)])
+    } else {
+      @in_block_unit(@number(), unit)
+    }
+
+    largest += 1 + @rng.below(2)
+    entries.push(
+      if is_by_size {
+        General { class: "up to {largest}", largest: Number(largest).times(unit.size()), amount }
+      } else {
+        General { class, amount }
+      }
+    )
+  }
+
+  if @rng.below(3) > 0 {
+    minutes = Written.whole(@rng.below(90))
+    amount = Written { ..minutes.of(:minute), text: "{minutes.text}'" }
+    entries.insert(@rng.below(entries.size + 1), General { class: "angles", amount })
+  }
+
+  TitleBlock { unit, entries }
+}
+
+fn Drawing.under(take self, general: General?) -> Drawing {
+  entry = general else return self
+  size = Written { text: @text, value: @nominal }
+  Drawing { ..plus_or_minus(size, entry.amount), text: @text, general: entry.text() }
+}
+
+// A length that has no tolerance of its own, and the entry that covers it. Half of the numbers are
+// whole, so that they often fall on the N of "up to N".
+fn Draftsman.plain_length(edit self, block: TitleBlock) -> (Drawing, General?) {
+  places: Size = @rng.below(5)
+  value = Number(@rng.below(8) * 2 + @rng.below(2), 2)
+  text = if places == 0 {
+    value.as_fraction()
+  } else {
+    value.as_decimal(places) else panic("it's in halves")
+  }
+
+  number = Written { text, value }
+  unit = if @rng.below(4) == 0 { @unit() } else { block.unit }
+  larger = @unit()
+  size = if unit.size().is_below(larger.size()) and @rng.below(3) == 0 {
+    (first, last) = (@number().of(larger), number.of(unit))
+    Written { text: "{first.text} {last.text}", value: first.value.plus(last.value) }
+  } else if unit == block.unit {
+    @in_block_unit(number, unit)
+  } else {
+    number.of(unit)
+  }
+
+  signed = size.signed(@pick(["", "", "-"]))
+  general = if unit == block.unit { block.covering(size.value, places) } else { none }
+  (Drawing { text: signed.text, nominal: signed.value }, general)
+}
+
+// Any size under a title block, and the entry that covers it.
+fn Draftsman.covered(edit self, block: TitleBlock) -> (Drawing, General?) {
+  if @measure == :length and @rng.below(4) > 0 { return @plain_length(block) }
+  if @measure == :length and @rng.below(4) == 0 {
+    (text, inches) = gauges[@rng.below(gauges.size)]
+    return (Drawing { text, nominal: Written.gauge(text, inches).value }, none)
+  }
+
+  loop {
+    drawing = @drawing()
+    if drawing.low is not none or drawing.high is not none { return (drawing, none) }
+    if @measure == :angle { return (drawing, block.entry("angles")) }
+    if @measure != :length { return (drawing, none) }
+  }
+}
+
+test "sizes with marks and a title block agree with the model" (seed: u64) {
+  measure = each(Measure.length, Measure.angle, Measure.pressure)
+  var draftsman = Draftsman { rng: random.new(seed), measure, is_temperature: false }
+  stock = draftsman.stock()
+  tables = tables_with(stock)
+  for _ in 0..24 {
+    block = draftsman.title_block()
+    (plain, general) = draftsman.covered(block)
+    shape = if measure == :length {
+      draftsman.pick(["@", "Ø@", "@ DIA", "R @", "@ RAD"])
+    } else {
+      "@"
+    }
+
+    note = draftsman.pick(["@", "@", "@", "@ TYP", "@ REF", "(@)"])
+    drawing = Drawing {
+      ..plain.under(if note is "@ REF" | "(@)" { none } else { general }),
+      text: note.replace("@", shape.replace("@", plain.text)),
+      block: block.lines(),
+      is_radius: shape.has('R'),
+    }
+
+    expect_agreement(tables, drawing, draftsman.tool(), stock)
+  }
+}
+
 const pieces: List<Text> = [
   "0", "1", "16", ".5", "2,5", "3/8", "3/0", "½", " ", " ", " ", "-", "+", "±", "/", "%", "(", ")",
   "^0", "^-2", "²", ".", "'", "\"", "°", "#", "in", "mm", "lb", "rad", "gal", "F", "SWG", "drill",
-  "sq", "per", "to", "max", "min", "rise", "é",
+  "sq", "per", "to", "max", "min", "rise", "é", "Ø", "R", "DIA", "TYP", "REF",
 ]
 
 const tools: List<Text> = ["0.01 mm", "1/64 in", "1 °C", "1 mrad", "1 N", "1 in^0"]
@@ -460,5 +612,22 @@ test "any jumble of notation is answered or refused" (jumbles: [[u8]], tool: u8,
       + "tool: {tools[tool % tools.size]}\n{if is_hot { "kind: temperature" } else { "" }}"
     reply = protocol.reply_to(tables, request) else panic("there's no reply")
     expect reply.starts_with("ok\nvalue: ") or reply.starts_with("refused\nreason: ")
+  }
+}
+
+test "any jumble of a title block is accepted, asked about or a bad request" (jumbles: [[u8]]) {
+  tables = supplied.load()
+  start = each("", "in\nblock-tolerance: .XX ±", "in\nblock-tolerance: angles ±1°; up to ")
+  for jumble in jumbles {
+    block = start + jumble.first_items(4).map(piece => pieces[piece % pieces.size]).join("")
+    for end in ["", " ±1"] {
+      request = "convert\nquantity: 1 in ± .1\ntool: 0.1 mm\nblock-unit: {block}{end}"
+      reply = protocol.reply_to(tables, request) else panic("there's no reply")
+      expect [
+        "ok\nvalue: 25.4\nlow: 22.9\nhigh: 27.9",
+        "refused\nreason: ambiguous",
+        "refused\nreason: bad_request",
+      ].any(head => reply.starts_with(head))
+    }
   }
 }

@@ -13,13 +13,18 @@ fn connect(port: net.Port) -> net.Socket {
   socket
 }
 
-fn expect_reply(socket: net.Socket, request: Str, start: Str) {
+fn reply_to(socket: net.Socket, request: Str) -> Text {
   if Udp.write(socket, request) is not :sent { panic("the request wasn't sent") }
   var reply = List<u8>()
   :ok(_, _) = tasks.limit_waits(10s, () => Udp.receive(socket, edit reply, 65_536))
     else panic("there was no reply")
+  reply.utf8_lossy()
+}
+
+fn expect_reply(socket: net.Socket, request: Str, start: Str) {
+  reply = reply_to(socket, request)
   if not reply.starts_with(start) {
-    Log.line("{request} got {reply.utf8_lossy()}")
+    Log.line("{request} got {reply}")
     panic("a wrong reply")
   }
 }
@@ -53,6 +58,28 @@ fn check_largest_requests(port: net.Port) {
   ] {
     request = "convert\nquantity: {quantity}\ntool: .{tool}\n"
     expect_reply(socket, request + "\n".repeat(1232 - request.size), start)
+  }
+}
+
+// Each block fills its field with entries, and the size is the longest that the last one covers.
+fn check_largest_blocks(port: net.Port) {
+  socket = connect(port)
+  by_size = List.filled_by(15, i => "up to {i + 1}±1").join(";")
+  for (quantity, tolerances, general) in [
+    ("(Ø14.{"7".repeat(180)}) TYP", by_size, ""),
+    ("Ø14.{"7".repeat(180)} TYP", by_size, "general: up to 15±1"),
+    ("{"(".repeat(99)}1{")".repeat(99)}", by_size, ""),
+    ("R.{"7".repeat(190)}", ".{"X".repeat(190)} ±1", "general: .{"X".repeat(190)} ±1"),
+  ] {
+    request =
+      "convert\nquantity: {quantity}\ntool: 1 mm\nblock-unit: in\nblock-tolerance: {tolerances}\n"
+    reply = reply_to(socket, request + "\n".repeat(1232 - request.size))
+    if not reply.starts_with("ok\n")
+        or reply.contains("low: ") == general.is_empty()
+        or not reply.contains(general) {
+      Log.line("{request} got {reply}")
+      panic("a wrong reply")
+    }
   }
 }
 
@@ -101,6 +128,7 @@ fn main() {
   expect_reply(connect(port), "ping\nid: 1", "ok\nid: 1\n")
   check_many_displays(port)
   check_largest_requests(port)
+  check_largest_blocks(port)
   check_slowest_requests(port)
   if exec.stop(server, :term, 10s) is not :exited(0) { panic("the server didn't stop cleanly") }
 }
