@@ -195,15 +195,19 @@ cell that replies quote can't have a line break or another control character.
 
 ## What's proved, and what's tested
 
-The proofs begin once the request's notation and the tables have been read, and end at the text of
-the reply's fields. src/drawing.stet defines what a quantity means, and the main claims are on
-`Question.answer` in src/answer.stet. Proved, for every `ok`:
+The proofs begin once the request's notation, its title block and the tables have been read, and end
+at the text of the reply's fields. src/drawing.stet defines what a quantity means, and the main
+claims are on `Question.answer` and `Question.under` in src/answer.stet. Proved, for every `ok`:
 
 - `low` and `high` are readings of the tool, and allow nothing that the drawing doesn't. That covers
   sums, ranges, deviations, percents, maxima, minima, gauges, compound units, weights and
   temperatures.
 - They leave out no reading that the drawing allows. If pi is in a limit and doesn't cancel, they
   leave out only what its first 40 places can't show to be within the limits.
+- General tolerances change nothing for a size that was parsed as having a tolerance, limits, a
+  maximum or a minimum, or as being for reference. If there's a `general` line, it names an entry of
+  the block, and all that's said here holds of the size with that entry's tolerance. Which entry
+  covers a size, if any, is only tested.
 - `value` is the reading within them that's nearest the nominal size.
 - `exact` is the nominal size, and it's there unless pi is in it and doesn't cancel. Numerals are
   read and written without rounding.
@@ -217,7 +221,7 @@ the reply's fields. src/drawing.stet defines what a quantity means, and the main
   it's outside them, and so is every other size that was searched. No size that fits is nearer than
   the one that's named, and after a `no`, none at all is. What this says of `no` and of other sizes
   that fit is proved only where no pi is left in the sizes or the limits. `stock-value` is the named
-  size's nearest reading.
+  size's nearest reading. A size that was parsed as a radius is offered no stock.
 
 "Nearest" takes pi to 40 places. It's also proved that a quantity which converts is answered, if the
 tool has a reading that those 40 places show to be within its limits and the stock list exists,
@@ -243,9 +247,10 @@ Only tested:
   without, two different units give no range, a dash with no slash gives no pair of minus
   deviations, a shortened second limit is asked about, and each choice for a size with a doubtful
   slash is accepted and means what it says.
-- Which units a bare size takes from its tolerance.
+- Which units a bare size takes from its tolerance, and which numbers take the title block's.
+- Reading the title block and the marks, and that `block-unit` changes no `ok`.
 
 Replies are also compared with a separate model, src/model.tests, from datagram to datagram, apart
 from their `unit`, `read` and `message` lines. It generates every kind of quantity that the first
 point above names, with and without pi, on tools with decimal or fractional steps, and with
-generated stock.
+generated stock, title blocks and marks.

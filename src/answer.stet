@@ -6,7 +6,7 @@ import ./drawing { Drawing }
 import ./glossary { Glossary }
 import ./message { Message }
 import ./names { Origin }
-import ./notation { Quantity, Spread }
+import ./notation { Amount, Quantity, Spread }
 import ./rational { Rational }
 import ./real { rough_pi }
 import ./refusal { Refusal }
@@ -57,6 +57,20 @@ fn Question.parse(tables: Tables, request: Message) -> Question {
 
 // The same question, with the block's tolerance after the size if an entry serves it.
 fn Question.under(self, tables: Tables, block: Block) -> Question {
+  // A size keeps a tolerance of its own, and one that's for reference is given none.
+  claim if @quantity.spread is not :unstated or @quantity.is_reference {
+    succeeds and result == self
+  }
+
+  // The only change is to put one of the block's entries on both sides of the size, and name it.
+  claim if succeeds {
+    result == self or any entry in block.entries {
+      below = Amount { ..entry.deviation, is_negative: true }
+      quantity = Quantity { ..@quantity, spread: :deviations(below, entry.deviation) }
+      result == Question { ..self, quantity, general: entry.written }
+    }
+  }
+
   entry = block.entry_for(Glossary { tables, origin: @origin }, @quantity, @tool) else return self
   quantity = Quantity { ..@quantity, spread: Spread.plus_or_minus(entry.deviation) }
   Question { ..self, quantity, general: entry.written }
@@ -157,6 +171,9 @@ fn Question.answer(self, tables: Tables) -> Message {
       has_no_stock(result)
     }
   }
+
+  claim if succeeds and @quantity.is_radius { has_no_stock(result) }
+  claim if succeeds { result.get("general") == @general }
 
   converted = convert.convert(tables, @quantity, @kind, @origin, @tool) catch refusal {
     fail @quantity.fit_choices(refusal)

@@ -122,6 +122,9 @@ fn Block.entry_of(self, class: Class) -> Entry? {
 // The entry that serves a quantity, if one does. A quantity that doesn't measure what the tool does
 // is refused when it's converted, so the tool says which sizes are angles.
 pub fn Block.entry_for(self, glossary: Glossary, quantity: Quantity, tool: Tool) -> Entry? {
+  claim if quantity.spread is not :unstated or quantity.is_reference { succeeds and result is none }
+  claim if succeeds and result is some(entry) { @entries.has(entry) }
+
   if @entries.is_empty() or quantity.spread is not :unstated or quantity.is_reference {
     return none
   }

@@ -43,6 +43,8 @@ pub fn write(
     has_no_stock(result)
   }
 
+  claim result.get("general") == general
+
   var reply = with_readings(readings, converted.nominal.fraction(), tool)
   if offer is some(chosen) {
     add_stock(edit reply, stock[chosen.position], chosen, converted.limits, tool)
@@ -56,7 +58,7 @@ pub fn write(
 fn with_readings(readings: Readings, exact: Ratio?, tool: Tool) -> Message {
   claim shows(result, "value", readings.value) and shows(result, "exact", exact)
   claim shows(result, "low", readings.limits.low) and shows(result, "high", readings.limits.high)
-  claim has_no_stock(result)
+  claim has_no_stock(result) and result.get("general") is none
 
   var reply = Message { head: "ok" }
   reply.add("value", tool.show(readings.value))
