@@ -69,6 +69,7 @@
 - A quantity can have only one mark of a diameter or a radius, which can also stand outside its
   brackets, `TYP` or `REF`. In a quantity that has a power or a unit below the line, `rad` is always
   the radian.
+- A dash between such a mark and the size, as in `R-16`, is refused, and isn't a minus.
 - A radius is still refused if its `stock` names no list.
 - A comma is a decimal point, but `1,500` is asked about. The choices for a shortened second limit
   have points, so `1,495/.505 in` gets the same two as `1.495/.505 in`. In the two ranges that other

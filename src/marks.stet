@@ -22,6 +22,12 @@ fn Marked.find_shape(edit self, glossary: Glossary) {
       fail Refusal(:unreadable, "a size can have only one mark of a diameter or a radius")
     }
 
+    // "R-16" isn't a radius of minus 16.
+    is_first = @tokens[..index].all(token => token.kind == :open)
+    if is_first and @tokens.get(index + 1) is some(next) and next.is_dash() {
+      fail Refusal(:unreadable, "write the size after its mark with no dash")
+    }
+
     @shape = shape
     @tokens[index].kind = :shape
   }

@@ -163,6 +163,12 @@ test "a size has one mark at most, and none inside it or its tolerance" {
   }
 }
 
+test "a dash after a mark doesn't make the size negative" {
+  bench = Bench(full_block)
+  expect bench.readings(each("R-16 in", "R - .5", "Ø-.250", "(DIA.-1/4)")) == unreadable
+  expect bench.readings("R -.250") == "-6.47 < -6.35 < -6.23 by .XXX ±.005"
+}
+
 test "a mark isn't read in any other place" {
   bench = Bench(full_block)
   for quantity in ["REF", "()", "(1.250", "1.250)", "(1.250) ± .01", "(1) in^2/(in)", "TYP 1.250"] {

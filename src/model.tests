@@ -578,7 +578,7 @@ test "sizes with marks and a title block agree with the model" (seed: u64) {
     block = draftsman.title_block()
     (plain, general) = draftsman.covered(block)
     shape = if measure == :length {
-      draftsman.pick(["@", "Ø@", "@ DIA", "R @", "@ RAD"])
+      draftsman.pick(["@", "Ø @", "@ DIA", "R @", "@ RAD"])
     } else {
       "@"
     }

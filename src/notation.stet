@@ -443,10 +443,7 @@ fn Parser.sees_spaced_sign(self) -> Bool {
   @tokens[@at].follows_space and not @tokens[@at].precedes_space
 }
 
-// A dash has a space on both sides or on neither, unlike a minus sign.
-fn Parser.sees_dash(self) -> Bool {
-  @peek() == :minus and @tokens[@at].follows_space == @tokens[@at].precedes_space
-}
+fn Parser.sees_dash(self) -> Bool { @tokens.get(@at) is some(token) and token.is_dash() }
 
 fn Parser.signed_amount(edit self, joined: [Sum]) -> Amount {
   is_negative = not @eat(:plus) and @eat(:minus)

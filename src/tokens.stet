@@ -28,6 +28,9 @@ pub fn shape_of(word: Str) -> Shape? {
 
 pub data Token { kind: Kind, follows_space: Bool, precedes_space: Bool }
 
+// A dash has a space on both sides or on neither, unlike a minus sign.
+pub fn Token.is_dash(self) -> Bool { @kind == :minus and @follows_space == @precedes_space }
+
 // Each way to type something is replaced by the one that the scanner knows. They're replaced in
 // order, so a spelling with several signs comes after those of its signs.
 const spellings: List<(Text, Text)> = [
