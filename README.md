@@ -246,7 +246,7 @@ Only tested:
 - What dashes and slashes mean, on generated quantities: a sum gets the same reply with a dash as
   without, two different units give no range, a dash with no slash gives no pair of minus
   deviations, a shortened second limit is asked about, and each choice for a size with a doubtful
-  slash is accepted and means what it says.
+  slash, or for a comma beside a slash, is accepted and means what it says.
 - Which units a bare size takes from its tolerance, and which numbers take the title block's.
 - Reading the title block and the marks, and that `block-unit` changes no `ok`.
 
