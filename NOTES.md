@@ -2,20 +2,16 @@
 
 ## Open questions about the spec
 
-- **Which unit has the 2 in `1.250 in +2 -1 thou`?** It's refused for lack of one, so it should take
-  the title block's. But +2 inches would break rule 1 if the drawing means 2 thou. So a bare
-  deviation that can't share a unit stays `unreadable` if the other deviation is in a unit other
-  than the block's.
-- **Is `1.250 MIN` a minimum?** Without a block it's minutes, and a tool for lengths refuses it for
-  its dimension, not for lack of a unit. On such a tool it's taken as a minimum if there's a
-  `block-unit`, or a mark of a diameter or a radius.
-- **Should `16 SWG ± .004` take the block's unit?** Its tolerance shares the gauge, as `± 2` would,
-  so it stays `unreadable`.
+- **Should the reply say so when a mass in `tool-error` is read as its weight?** `2 lb/sq in` is
+  accepted on a tool in `psi`. It gets no `read` line, since an error of zero can't add one.
+- **Is a `tool-error` of `16 gauge` asked about, or `bad_request`?** It's a doubtful name and a gauge
+  number. It's asked about, as a tool in `gauge` is, though each choice is then `bad_request`.
 
 ## Rules that must always hold
 
 1. A part that I make within the converted limits is within the drawing's tolerance, whether that's
-   the size's own or the title block's. This has no exception.
+   the size's own or the title block's, on a tool that's out by just the `tool-error` that I gave.
+   This has no exception.
 2. I lose no more of the tolerance than my tool's resolution forces, and the value that I'm told to
    aim for is within the limits. The one exception to losing no more is that pi is taken to 40
    places, so a reading that they can't show to be within a limit is left out.
@@ -32,6 +28,10 @@
 12. A general tolerance never replaces or changes one that a size has of its own.
 13. Adding `block-unit` to a request that gets `ok` never changes the reply, if the block itself is
     accepted.
+14. With a `tool-error` of zero, the reply is the same as with none, apart from its `tool-error`
+    line. That line counts towards the size of a datagram, as any does.
+15. `exact`, the stock size that's named and `stock-fits` are about the part. In an `ok`, they never
+    depend on the tool's error.
 
 ## Other rules
 
@@ -46,6 +46,10 @@
   the dimensions agree, and the reply says so.
 - The drawing's origin says nothing about the tool, whose names have their present-day meanings from
   any country. So a tool can be in `l` or `US gal`, but not in `gal` or `hp`.
+- The tool's error is added before anything is rounded. So one that isn't a whole number of steps
+  can decide whether the tool is too coarse, and a reading can be below zero.
+- `tool-error` is checked straight after the tool, and its unit before its number. The choices for a
+  comma in it stand for just the number, so its sign and its unit have to be kept.
 - A name whose listed meanings all belong to other places or years is asked about. In the year that
   a meaning changed, both apply.
 - A gauge number that only one of the possible gauges has doesn't settle which is meant.
@@ -57,9 +61,12 @@
   other, except after a dash. With no block, a size that can't take its tolerance's unit is refused
   before its slash is asked about, as in `8/10 ± 30 arcmin`.
 - In `1.250 +2 -1 thou`, only the size takes the block's unit, and both deviations are in thou.
+- `16 SWG ± .004` is `unreadable` even with a block, since its tolerance shares the gauge.
+- On a tool for lengths, `1.250 MIN` is a minimum if there's a `block-unit`, or a mark of a diameter
+  or a radius. Otherwise it's minutes.
 - With a block, what may be a thread is refused before its slash is asked about, as in `6/32-40`.
-- The block is checked after the tool, the origin and the kind, and before the quantity. Its first
-  doubt or mistake is the one that's reported. An empty field or entry is a mistake.
+- The block is checked after the tool, its error, the origin and the kind, and before the quantity.
+  Its first doubt or mistake is the one that's reported. An empty field or entry is a mistake.
 - A class can be in capitals or small letters, and its `±` can be `+/-`. Its amount can be a sum,
   but not a percentage. For `angles`, `min` and `sec` are parts of a degree too.
 - The N of `up to N` is a bare number. A sum is compared with it whole, so `5'-3"` is 63. A sum
@@ -102,12 +109,13 @@
 - A digit straight after a unit, as in `in2`, is a power only if it's from 2 to 9 and doesn't begin
   a number. So `5ft0"` and `5ft2 1/2in` are sums, but `5ft6"` is refused.
 - Each part of a sum needs a smaller unit than the one before.
-- A gauge number can be a size or a limit, but not a deviation or a tool's step.
+- A gauge number can be a size or a limit, but not a deviation, or a tool's step or error.
 - A word for degrees beside a temperature scale is part of the scale's name, and not an angle. So
   `40 degrees Fahrenheit` and `40 F°` are both `40 °F`, and are asked about as it is.
-- A degree in a compound unit is always a difference. A temperature can't have a percent tolerance.
-- Pi cancels exactly, so `5° ± 5°` has a low limit of 0 in radians too. A stock size that's exactly
-  on a limit fits, even if there's pi in both.
+- A degree in a compound unit or in `tool-error` is always a difference. A temperature can't have a
+  percent tolerance.
+- Pi cancels exactly, so `5° ± 5°` has a low limit of 0 in radians too. It also cancels between a
+  limit and the tool's error. A stock size that's exactly on a limit fits, even with pi in both.
 - Where pi doesn't cancel, a `value` with over some 40 digits is wrong in its last ones, and a stock
   size that's as close as that to a limit is said not to fit.
 - The nominal size of a range is its middle, and that of a maximum or a minimum is the limit itself.
