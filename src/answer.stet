@@ -16,9 +16,13 @@ import ./tables { StockItem, Tables }
 import ./temperature { Kind }
 import ./tolerance { is_reading }
 import ./tool { Tool }
+import ./tool_error { ToolError }
 
 pub fn field_names() -> List<Str> {
-  ["id", "quantity", "origin", "tool", "kind", "stock", "block-unit", "block-tolerance"]
+  [
+    "id", "quantity", "origin", "tool", "kind", "stock", "block-unit", "block-tolerance",
+    "tool-error",
+  ]
 }
 
 pub fn answer(tables: Tables, request: Message) -> Message {
@@ -32,6 +36,7 @@ data Question {
   kind: Kind?,
   origin: Origin,
   tool: Tool,
+  error: ToolError,
   list: Text?,
   general: Text? = none,  // the title block's entry, if the quantity's tolerance came from there
 }
@@ -42,6 +47,7 @@ fn Question.parse(tables: Tables, request: Message) -> Question {
     fail Refusal { ..refusal, message: "on the tool, {refusal.message}" }
   }
 
+  error = ToolError.parse(tables, request.get("tool-error"), tool)
   origin = Origin.parse(request.get("origin") else "")
   kind = request.get("kind").map(name => {
     Kind.from_name(name) else fail Refusal(:bad_request, "kind is temperature or difference")
@@ -52,7 +58,7 @@ fn Question.parse(tables: Tables, request: Message) -> Question {
   is_for_lengths = tool.measures(:length)
   tokens = tables.tokens(written, is_for_lengths)
   quantity = notation.parse_quantity(tokens, glossary, block.unit, is_for_lengths)
-  Question { quantity, kind, origin, tool, list: request.get("stock") }.under(tables, block)
+  Question { quantity, kind, origin, tool, error, list: request.get("stock") }.under(tables, block)
 }
 
 // The same question, with the block's tolerance after the size if an entry serves it.
@@ -101,22 +107,29 @@ spec fn Question.allows_item(self, tables: Tables, item: StockItem) -> Bool {
 
 fn Question.answer(self, tables: Tables) -> Message {
   spec unrounded = convert.convert(tables, @quantity, @kind, @origin, @tool)
-  spec limits = unrounded.limits
+  spec limits = @error.shift_limits(unrounded.limits)
   spec step = @tool.step
 
-  // A part that's within the reply's limits is within the drawing's.
+  // A part that the tool shows to be within the reply's limits is within the drawing's.
   claim if succeeds {
     every size: Rational, pi: Rational {
-      if reply_allows(result, size) and pi_bounds.holds(pi) { @allows(tables, size, pi) }
+      if reply_allows(result, @error.indicated(size, pi)) and pi_bounds.holds(pi) {
+        @allows(tables, size, pi)
+      }
     }
   }
 
   // No reading that's within the drawing's limits is left out, unless pi leaves that in doubt.
   claim if succeeds {
     every size: Rational, pi: Rational {
-      if is_reading(size, step)
-          and if limits.have_pi() { limits.surely_allow(size) } else { @allows(tables, size, pi) } {
-        reply_allows(result, size)
+      shown = @error.indicated(size, pi)
+      if is_reading(shown, step)
+          and if limits.have_pi() {
+            limits.surely_allow(shown)
+          } else {
+            @allows(tables, size, pi)
+          } {
+        reply_allows(result, shown)
       }
     }
   }
@@ -136,14 +149,17 @@ fn Question.answer(self, tables: Tables) -> Message {
     }
   }
 
-  // The value is the reading within those limits that's nearest to the drawing's nominal size.
+  // The value is the reading within those limits that's nearest to what the tool indicates for the
+  // drawing's nominal size.
   claim if succeeds {
     number_in(result, "value") is some(value)
       and @drawing(tables).nominal(@quantity, rough_pi()) is some(nominal)
       and is_reading(value, step)
       and reply_allows(result, value)
       and every size: Rational {
-        if is_reading(size, step) and reply_allows(result, size) { value.is_as_near(nominal, size) }
+        if is_reading(size, step) and reply_allows(result, size) {
+          value.is_as_near(@error.indicated(nominal, rough_pi()), size)
+        }
       }
   }
 
@@ -166,7 +182,7 @@ fn Question.answer(self, tables: Tables) -> Message {
   // It's the one that a search for the drawing's size and limits offers.
   claim if succeeds {
     if @search(unrounded).offer(tables) is some(offer) {
-      shows_stock(result, tables.stock[offer.position], offer, limits, step)
+      shows_stock(result, tables.stock[offer.position], offer, unrounded.limits, step, @error)
     } else {
       has_no_stock(result)
     }
@@ -174,13 +190,15 @@ fn Question.answer(self, tables: Tables) -> Message {
 
   claim if succeeds and @quantity.is_radius { has_no_stock(result) }
   claim if succeeds { result.get("general") == @general }
+  claim if succeeds { result.get("tool-error") == @error.written() }
 
   converted = convert.convert(tables, @quantity, @kind, @origin, @tool) catch refusal {
     fail @quantity.fit_choices(refusal)
   }
 
   search = @search(converted)
-  readings = converted.limits.tolerance().on_tool(search.nominal, @tool.step)
+  tolerance = @error.shift_limits(converted.limits).tolerance()
+  readings = tolerance.on_tool(@error.shift_size(search.nominal), @tool.step)
     else fail Refusal(:too_coarse, "no reading of the tool is within the tolerance")
 
   offer = search.offer(tables)
@@ -188,7 +206,7 @@ fn Question.answer(self, tables: Tables) -> Message {
     allowed_by_the_drawing(self, tables, search, tables.stock[chosen.position])
   }
 
-  reply = ok.write(converted, readings, tables.stock, offer, @tool, @general)
+  reply = ok.write(converted, readings, tables.stock, offer, @tool, @error, @general)
   prove every size: Rational { reply_allows(reply, size) == readings.limits.allows(size) }
   reply
 }

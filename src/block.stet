@@ -21,13 +21,7 @@ pub data Entry { written: Text, class: Class, deviation: Amount }
 pub data Block { unit: List<Factor> = [], entries: List<Entry> = [] }
 
 pub fn Block.parse(glossary: Glossary, unit: Str?, tolerances: Str?) -> Block {
-  read_block(glossary, unit, tolerances) catch refusal {
-    fail Refusal {
-      reason: if refusal.reason == :ambiguous { :ambiguous } else { :bad_request },
-      message: "in the title block, {refusal.message}",
-      choices: refusal.choices,
-    }
-  }
+  read_block(glossary, unit, tolerances) catch refusal { fail refusal.within("the title block") }
 }
 
 fn mistake(message: Str) -> Refusal { Refusal(:bad_request, message) }

@@ -57,6 +57,22 @@ pub proof fn sureness_is_right(limits: Limits, size: Rational, pi: Rational) {
   claim if not limits.have_pi() { limits.surely_allow(size) == limits.at(pi).allows(size) }
 }
 
+// Nothing is rounded, so pi can cancel between a limit and `shift`.
+pub fn Limits.plus(self, shift: Real) -> Limits {
+  claim every size: Rational, pi: Rational {
+    result.at(pi).allows(size.plus(shift.at(pi))) == @at(pi).allows(size)
+  }
+
+  claim if result.have_pi() { @have_pi() or shift.has_pi() }
+
+  match self {
+    :unstated => :unstated
+    :minimum(limit) => :minimum(limit.plus(shift))
+    :maximum(limit) => :maximum(limit.plus(shift))
+    :between(a, b) => :between(a.plus(shift), b.plus(shift))
+  }
+}
+
 // The same limits as fractions, which are on their inner side if there's pi in them.
 pub fn Limits.tolerance(self) -> Tolerance {
   claim every size: Rational { result.allows(size) == @surely_allow(size) }

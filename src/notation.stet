@@ -63,6 +63,16 @@ pub fn parse_term(tokens: [Token], glossary: Glossary) -> Term {
   term
 }
 
+// Parses one number that may have a sign, such as a tool's error. If it's bare, it takes `unit`.
+pub fn parse_signed_term(tokens: [Token], glossary: Glossary, unit: List<Factor>) -> Amount {
+  var parser = Parser { tokens, glossary }
+  is_negative = parser.eat_sign()
+  var amount = Amount { is_negative, terms: [parser.term()] }
+  parser.expect_end()
+  amount.fill_in_unit(unit)
+  amount
+}
+
 // Parses a unit that has no number.
 pub fn parse_unit(tokens: [Token], glossary: Glossary) -> List<Factor> {
   var parser = Parser { tokens, glossary }
@@ -445,8 +455,11 @@ fn Parser.sees_spaced_sign(self) -> Bool {
 
 fn Parser.sees_dash(self) -> Bool { @tokens.get(@at) is some(token) and token.is_dash() }
 
+// Takes any sign that's next, and returns whether it's a minus.
+fn Parser.eat_sign(edit self) -> Bool { not @eat(:plus) and @eat(:minus) }
+
 fn Parser.signed_amount(edit self, joined: [Sum]) -> Amount {
-  is_negative = not @eat(:plus) and @eat(:minus)
+  is_negative = @eat_sign()
   Amount { ..@amount(joined), is_negative }
 }
 

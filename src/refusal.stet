@@ -17,3 +17,13 @@ pub type Reason =
 pub data Refusal { reason: Reason, message: Text, choices: List<Text> = [] }
 
 pub fn Refusal.new(reason: Reason, message: Str) -> Refusal { Refusal { reason, message } }
+
+// Outside the quantity and the tool, a doubt is still asked about, but any other mistake is a bad
+// request. `place` names the field.
+pub fn Refusal.within(self, place: Str) -> Refusal {
+  Refusal {
+    reason: if @reason == :ambiguous { :ambiguous } else { :bad_request },
+    message: "in {place}, {@message}",
+    choices: @choices,
+  }
+}

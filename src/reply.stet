@@ -5,10 +5,12 @@ import ./message { Message }
 import ./numeral { signed_value_of }
 import ./ratio { Ratio }
 import ./rational { Rational }
+import ./real { rough_pi }
 import ./stock { Candidate }
 import ./tables { StockItem }
 import ./tolerance { Readings, is_reading, nearest_reading }
 import ./tool { Tool }
+import ./tool_error { ToolError }
 
 // The number that a volunteer reads in one of a reply's fields.
 pub spec fn number_in(reply: Message, name: Str) -> Rational? {
@@ -31,6 +33,7 @@ pub fn write(
   stock: [StockItem],
   offer: Candidate?,
   tool: Tool,
+  error: ToolError,
   general: Text?,
 ) -> Message {
   require if offer is some(chosen) { chosen.position < stock.size }
@@ -38,19 +41,20 @@ pub fn write(
     and shows(result, "exact", converted.nominal.fraction())
   claim shows(result, "low", readings.limits.low) and shows(result, "high", readings.limits.high)
   claim if offer is some(chosen) {
-    shows_stock(result, stock[chosen.position], chosen, converted.limits, tool.step)
+    shows_stock(result, stock[chosen.position], chosen, converted.limits, tool.step, error)
   } else {
     has_no_stock(result)
   }
 
-  claim result.get("general") == general
+  claim result.get("general") == general and result.get("tool-error") == error.written()
 
   var reply = with_readings(readings, converted.nominal.fraction(), tool)
   if offer is some(chosen) {
-    add_stock(edit reply, stock[chosen.position], chosen, converted.limits, tool)
+    add_stock(edit reply, stock[chosen.position], chosen, converted.limits, tool, error)
   }
 
   if general is some(entry) { reply.add("general", entry) }
+  if error.written() is some(written) { reply.add("tool-error", written) }
   add_notes(edit reply, converted.notes)
   reply
 }
@@ -58,7 +62,7 @@ pub fn write(
 fn with_readings(readings: Readings, exact: Ratio?, tool: Tool) -> Message {
   claim shows(result, "value", readings.value) and shows(result, "exact", exact)
   claim shows(result, "low", readings.limits.low) and shows(result, "high", readings.limits.high)
-  claim has_no_stock(result) and result.get("general") is none
+  claim has_no_stock(result) and result.get("general") is none and result.get("tool-error") is none
 
   var reply = Message { head: "ok" }
   reply.add("value", tool.show(readings.value))
@@ -85,6 +89,7 @@ pub spec fn shows_stock(
   offer: Candidate,
   limits: Limits,
   step: Ratio,
+  error: ToolError,
 ) -> Bool {
   verdict = reply.get("stock-fits")
   names_item(reply, item)
@@ -96,20 +101,29 @@ pub spec fn shows_stock(
     and number_in(reply, "stock-value") is some(value)
     and is_reading(value, step)
     and every other: Rational {
-      if is_reading(other, step) { value.is_as_near(offer.size.value(), other) }
+      if is_reading(other, step) {
+        value.is_as_near(error.indicated(offer.size.value(), rough_pi()), other)
+      }
     }
 }
 
-fn add_stock(edit reply: Message, item: StockItem, offer: Candidate, limits: Limits, tool: Tool) {
+fn add_stock(
+  edit reply: Message,
+  item: StockItem,
+  offer: Candidate,
+  limits: Limits,
+  tool: Tool,
+  error: ToolError,
+) {
   proved require has_no_stock(reply)
-  claim shows_stock(reply, item, offer, limits, tool.step)
+  claim shows_stock(reply, item, offer, limits, tool.step, error)
   claim every name: Text {
     stock_fields.has(name) or reply.get(name) == (old reply).get(name)
   }
 
   reply.add("stock", item.list)
   reply.add("stock-size", item.label)
-  reply.add("stock-value", tool.show(nearest_reading(offer.size, tool.step)))
+  reply.add("stock-value", tool.show(nearest_reading(error.shift_size(offer.size), tool.step)))
 
   // With no tolerance, there's nothing to judge by.
   if limits is not :unstated {
