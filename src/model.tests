@@ -145,8 +145,8 @@ fn plus_or_minus(size: Written, deviation: Written) -> Drawing {
   }
 }
 
-// `places` is none if the step is a fraction.
-data Tool { step: Written, places: Size?, unit: Unit, is_temperature: Bool }
+// `places` is none if the step is a fraction. `error` is how much too high the tool reads.
+data Tool { step: Written, places: Size?, unit: Unit, is_temperature: Bool, error: Written? = none }
 
 fn Tool.in_parts(divisor: Int, unit: Unit, is_temperature: Bool = false) -> Tool {
   step = Written { text: "1/{divisor}", value: Number(1, divisor) }
@@ -158,8 +158,10 @@ fn Tool.measure(self, size: Number) -> Number {
 }
 
 fn Tool.reading(self, size: Number, rounding: Round) -> Number {
-  @measure(size).rounded(@step.value, rounding)
+  @measure(size.plus(@error?.value else Number(0))).rounded(@step.value, rounding)
 }
+
+fn Tool.error_line(self) -> Text? { "tool-error: {(try @error).text}" }
 
 fn Tool.show(self, reading: Number) -> Text {
   places = @places else return reading.as_fraction()
@@ -227,7 +229,21 @@ fn expected_lines(drawing: Drawing, tool: Tool, stock: [Stocked]) -> List<Text> 
   if exact.size < pi.size { lines.push("exact: {exact}") }
   if not drawing.is_radius { lines += stock_lines(drawing, tool, stock) }
   if drawing.general is some(entry) { lines.push("general: {entry}") }
+  if tool.error_line() is some(line) { lines.push(line) }
   lines
+}
+
+fn request_for(drawing: Drawing, tool: Tool, list: Str? = none) -> Text {
+  """
+    convert
+    quantity: {drawing.text}
+    origin: {origin}
+    kind: {if tool.is_temperature { "temperature" } else { "difference" }}
+    tool: {tool.step.of(tool.unit).text}
+    {tool.error_line() else ""}
+    {list.map(name => "stock: {name}") else ""}
+    {drawing.block}
+    """
 }
 
 fn expect_agreement(
@@ -237,15 +253,7 @@ fn expect_agreement(
   stock: [Stocked] = [],
   list: Str? = none,
 ) {
-  request = """
-    convert
-    quantity: {drawing.text}
-    origin: {origin}
-    kind: {if tool.is_temperature { "temperature" } else { "difference" }}
-    tool: {tool.step.of(tool.unit).text}
-    {list.map(name => "stock: {name}") else ""}
-    {drawing.block}
-    """
+  request = request_for(drawing, tool, list)
   reply = protocol.reply_to(tables, request) else panic("there's no reply")
   lines = reply.lines().filter(line => line.cut(':').0 is not "message" | "unit" | "read")
   searched = stock.filter(item => item.list == (list else item.list))
@@ -479,7 +487,7 @@ fn TitleBlock.covering(self, size: Number, places: Size) -> General? {
 }
 
 // A number of `unit`, which may be left unsaid.
-fn Draftsman.in_block_unit(edit self, number: Written, unit: Unit) -> Written {
+fn Draftsman.in_implied_unit(edit self, number: Written, unit: Unit) -> Written {
   if @rng.below(2) == 0 {
     number.of(unit)
   } else {
@@ -497,7 +505,7 @@ fn Draftsman.title_block(edit self) -> TitleBlock {
     amount = if @rng.below(4) == 0 {
       @number().of(lengths[@rng.below(lengths.size)])
     } else {
-      @in_block_unit(@number(), unit)
+      @in_implied_unit(@number(), unit)
     }
 
     largest += 1 + @rng.below(2)
@@ -543,7 +551,7 @@ fn Draftsman.plain_length(edit self, block: TitleBlock) -> (Drawing, General?) {
     (first, last) = (@number().of(larger), number.of(unit))
     Written { text: "{first.text} {last.text}", value: first.value.plus(last.value) }
   } else if unit == block.unit {
-    @in_block_unit(number, unit)
+    @in_implied_unit(number, unit)
   } else {
     number.of(unit)
   }
@@ -595,6 +603,60 @@ test "sizes with marks and a title block agree with the model" (seed: u64) {
   }
 }
 
+// A tool that's out by some amount in its own unit, or in another.
+fn Draftsman.worn_tool(edit self) -> Tool {
+  tool = @tool()
+  number = @number()
+  amount = if @rng.below(2) == 0 { @in_implied_unit(number, tool.unit) } else { number.of(@unit()) }
+  Tool { ..tool, error: amount.signed(@pick(["", "+", "-", "-"])) }
+}
+
+test "tools that read high or low agree with the model" (seed: u64) {
+  measure = each(Measure.all)
+  is_temperature = measure == :temperature and each(true, false)
+  var draftsman = Draftsman { rng: random.new(seed), measure, is_temperature }
+  stock = draftsman.stock()
+  tables = tables_with(stock)
+  for _ in 0..8 {
+    expect_agreement(tables, draftsman.drawing(), draftsman.worn_tool(), stock)
+    block = draftsman.title_block()
+    (plain, general) = draftsman.covered(block)
+    drawing = Drawing { ..plain.under(general), block: block.lines() }
+    expect_agreement(tables, drawing, draftsman.worn_tool(), stock)
+  }
+}
+
+// The whole reply, apart from any line that repeats the error.
+fn reply_with(tables: Tables, drawing: Drawing, tool: Tool, error: Str?) -> List<Text> {
+  line = error.map(text => "tool-error: {text}") else ""
+  request = "{request_for(drawing, tool)}\n{line}"
+  reply = protocol.reply_to(tables, request) else panic("there's no reply")
+  reply.lines().filter(other => other != line).map(other => "{other}")
+}
+
+fn about_the_part(lines: [Text]) -> List<Text> {
+  lines.filter(line => line.cut(':').0 is not "value" | "low" | "high" | "stock-value")
+}
+
+test "an error changes only the readings, and an error of zero changes nothing" (seed: u64) {
+  measure = each(Measure.all)
+  is_temperature = measure == :temperature and each(true, false)
+  var draftsman = Draftsman { rng: random.new(seed), measure, is_temperature }
+  tables = tables_with(draftsman.stock())
+  for _ in 0..6 {
+    (drawing, tool) = (draftsman.drawing(), draftsman.tool())
+    plain = reply_with(tables, drawing, tool, none)
+    zero =
+      draftsman.pick(["0", "+0.00", "-0/8"]) + draftsman.pick(["", " {draftsman.unit().symbol}"])
+    expect reply_with(tables, drawing, tool, zero) == plain
+
+    worn = reply_with(tables, drawing, tool, draftsman.worn_tool().error?.text)
+    if not plain.has("reason: too_coarse") and not worn.has("reason: too_coarse") {
+      expect about_the_part(worn) == about_the_part(plain)
+    }
+  }
+}
+
 const pieces: List<Text> = [
   "0", "1", "16", ".5", "2,5", "3/8", "3/0", "½", " ", " ", " ", "-", "+", "±", "/", "%", "(", ")",
   "^0", "^-2", "²", ".", "'", "\"", "°", "#", "in", "mm", "lb", "rad", "gal", "F", "SWG", "drill",
@@ -629,5 +691,18 @@ test "any jumble of a title block is accepted, asked about or a bad request" (ju
         "refused\nreason: bad_request",
       ].any(head => reply.starts_with(head))
     }
+  }
+}
+
+test "any jumble of a tool's error is accepted, asked about or a bad request" (jumbles: [[u8]]) {
+  tables = supplied.load()
+  start = each("", "1", "-1 ")
+  for jumble in jumbles {
+    error = start + jumble.first_items(4).map(piece => pieces[piece % pieces.size]).join("")
+    request = "convert\nquantity: 1 in ± .1\ntool: 0.1 mm\ntool-error: {error}"
+    reply = protocol.reply_to(tables, request) else panic("there's no reply")
+    expect (reply.contains("\nexact: 25.4\n") and reply.contains("\ntool-error: {error.trim()}\n"))
+      or reply.starts_with("refused\nreason: ambiguous")
+      or reply.starts_with("refused\nreason: bad_request")
   }
 }
