@@ -83,6 +83,22 @@ fn check_largest_blocks(port: net.Port) {
   }
 }
 
+// Each error fills its field.
+fn check_largest_errors(port: net.Port) {
+  socket = connect(port)
+  for (error, start) in [
+    ("-.{"3".repeat(198)}", "ok\nvalue: 25.07\nlow: 22.53\nhigh: 27.60\n"),
+    ("{"3".repeat(98)}/{"9".repeat(98)} in", "ok\nvalue: 33.87\nlow: 31.33\nhigh: 36.40\n"),
+    ("1{"0".repeat(199)}", "ok\nvalue: 1{"0".repeat(197)}25.40\n"),
+    (" km^8 pi^2/um^6".pad_start(200, '7'), "refused\nreason: bad_request\n"),
+    // At this size, 40 places of pi can't show that any reading is within the limits.
+    (" km^7 pi^2/um^6".pad_start(200, '7'), "refused\nreason: too_coarse\n"),
+  ] {
+    request = "convert\nquantity: 1 ± .1 in\ntool: 0.01 mm\ntool-error: {error}\n"
+    expect_reply(socket, request + "\n".repeat(1232 - request.size), start)
+  }
+}
+
 // A sum with as many powers of pi as fit in `size` bytes, from `highest` down to its opposite.
 fn sum_of_powers(highest: Int, size: Size) -> Text {
   var sum = ""
@@ -97,7 +113,7 @@ fn sum_of_powers(highest: Int, size: Size) -> Text {
 // Requests are answered in turn, so one that's slow holds up every display. These are the slowest
 // kind that's known, at each size that a unit's powers allow, and it doesn't matter here which of
 // them are refused.
-fn check_slowest_requests(port: net.Port) {
+fn check_slowest_requests(port: net.Port, more_lines: Str = "") {
   socket = connect(port)
   started = Clock.monotonic()
   for _ in 0..4 {
@@ -106,7 +122,7 @@ fn check_slowest_requests(port: net.Port) {
       for quantity in ["{sum_of_powers(highest, 190)}± 1%", "{short}+{short}-{short}"] {
         for sign in ["", "-"] {
           tool = ".{"7".repeat(170)} mm pi^{sign}{highest}"
-          expect_reply(socket, "convert\nquantity: {quantity}\ntool: {tool}\n", "")
+          expect_reply(socket, "convert\nquantity: {quantity}\ntool: {tool}\n{more_lines}", "")
         }
       }
     }
@@ -129,6 +145,8 @@ fn main() {
   check_many_displays(port)
   check_largest_requests(port)
   check_largest_blocks(port)
+  check_largest_errors(port)
   check_slowest_requests(port)
+  check_slowest_requests(port, "tool-error: -.{"7".repeat(190)} in pi^2")
   if exec.stop(server, :term, 10s) is not :exited(0) { panic("the server didn't stop cleanly") }
 }
