@@ -211,6 +211,42 @@ fn Question.answer(self, tables: Tables) -> Message {
   reply
 }
 
+// What an `ok` says of the part is the same whatever the tool's error is.
+pub proof fn the_part_ignores_the_error(tables: Tables, question: Question, error: ToolError) {
+  spec one = question.answer(tables)
+  spec other = Question { ..question, error }.answer(tables)
+  claim if one succeeds and other succeeds {
+    number_in(one, "exact") == number_in(other, "exact")
+      and every name in ["stock", "stock-size", "stock-fits"] { one.get(name) == other.get(name) }
+  }
+
+  if one succeeds and other succeeds {
+    converted =
+      convert.convert(tables, question.quantity, question.kind, question.origin, question.tool)
+    prove identical(question.search(converted), Question { ..question, error }.search(converted))
+    if question.search(converted).offer(tables) is some(offer) {
+      prove shows_stock(
+        one,
+        tables.stock[offer.position],
+        offer,
+        converted.limits,
+        question.tool.step,
+        question.error,
+      )
+      prove shows_stock(
+        other,
+        tables.stock[offer.position],
+        offer,
+        converted.limits,
+        question.tool.step,
+        error,
+      )
+    } else {
+      prove has_no_stock(one) and has_no_stock(other)
+    }
+  }
+}
+
 proof fn allowed_by_the_drawing(
   question: Question,
   tables: Tables,

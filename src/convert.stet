@@ -84,6 +84,14 @@ pub fn convert(
 
 // Converts an amount that's only scaled, as a deviation is.
 pub fn difference(tables: Tables, amount: Amount, origin: Origin, tool: Tool) -> Real {
+  claim temperature.offset never called
+  claim if succeeds {
+    every pi: Rational {
+      Drawing { tables, origin, tool, is_temperature: false }.difference(amount, pi)
+        == result.at(pi)
+    }
+  }
+
   Converter { tables, origin, tool, is_temperature: false }.amount(amount)
 }
 

@@ -61,6 +61,8 @@ pub proof fn sureness_is_right(limits: Limits, size: Rational, pi: Rational) {
 pub fn Limits.plus(self, shift: Real) -> Limits {
   claim every size: Rational, pi: Rational {
     result.at(pi).allows(size.plus(shift.at(pi))) == @at(pi).allows(size)
+  } by {
+    shift_keeps_order(size, shift.at(pi))
   }
 
   claim if result.have_pi() { @have_pi() or shift.has_pi() }
@@ -70,6 +72,16 @@ pub fn Limits.plus(self, shift: Real) -> Limits {
     :minimum(limit) => :minimum(limit.plus(shift))
     :maximum(limit) => :maximum(limit.plus(shift))
     :between(a, b) => :between(a.plus(shift), b.plus(shift))
+  }
+}
+
+proof fn shift_keeps_order(size: Rational, shift: Rational) {
+  claim every limit: Rational {
+    limit.plus(shift).is_at_most(size.plus(shift)) == limit.is_at_most(size)
+      and size.plus(shift).is_at_most(limit.plus(shift)) == size.is_at_most(limit)
+  } by {
+    rational.sums_keep_order(limit, size, shift)
+    rational.sums_keep_order(size, limit, shift)
   }
 }
 

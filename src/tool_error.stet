@@ -9,6 +9,7 @@ import ./rational { Rational }
 import ./real { Real, rough_pi }
 import ./refusal { Refusal }
 import ./tables { Tables }
+import ./temperature
 import ./tool { Tool }
 import ./notation
 
@@ -22,6 +23,9 @@ pub fn ToolError.parse(tables: Tables, field: Str?, tool: Tool) -> ToolError {
 }
 
 fn read_excess(tables: Tables, written: Str, tool: Tool) -> Real {
+  // A thermometer that reads 2 °F high is out by a difference, whatever it's measuring.
+  claim temperature.offset never called
+
   glossary = Glossary { tables, origin: tool_origin }
   amount = notation.parse_signed_term(tables.tokens(written), glossary, tool.unit)
   convert.difference(
