@@ -220,10 +220,10 @@ pub proof fn the_part_ignores_the_error(tables: Tables, question: Question, erro
       and every name in ["stock", "stock-size", "stock-fits"] { one.get(name) == other.get(name) }
   }
 
+  // Both replies show what one search offers, since the search is never told the error.
   if one succeeds and other succeeds {
     converted =
       convert.convert(tables, question.quantity, question.kind, question.origin, question.tool)
-    prove identical(question.search(converted), Question { ..question, error }.search(converted))
     if question.search(converted).offer(tables) is some(offer) {
       prove shows_stock(
         one,

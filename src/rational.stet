@@ -383,6 +383,8 @@ pub proof fn powers_keep_order(x: Rational, y: Rational, exponent: Int) {
 
   if exponent > 0 {
     powers_keep_order(x, y, exponent - 1)
+
+    // Each side gains one more factor.
     products_of_greater_are_greater(x.power(exponent - 1), y.power(exponent - 1), x, y)
   } else if exponent < 0 {
     powers_keep_order(x, y, exponent + 1)
