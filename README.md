@@ -54,6 +54,7 @@ reply comes, send the request again.
 |-|-|
 | `quantity` | As the drawing has it. Required. |
 | `tool` | The tool's smallest step, such as `0.02 mm`, `1/64 in` or `5 psi`. Required. |
+| `tool-error` | How much too high the tool reads, such as `+0.02 mm`. A minus means that it reads low. |
 | `origin` | The drawing's place, year or both, as in `UK 1938`. |
 | `kind` | `temperature` or `difference`, for a quantity in degrees. |
 | `stock` | The stock list to search. Without it, all are searched. |
@@ -70,6 +71,7 @@ reply comes, send the request again.
 | `stock`, `stock-size`, `stock-value` | The stock size's list, its name, and its nearest reading on the tool. They're left out for a radius, or if no stock has the tool's dimension. |
 | `stock-fits` | `yes` or `no`, if the drawing has a limit. |
 | `general` | The entry of `block-tolerance` that gave the limits, as it was written. |
+| `tool-error` | The request's field, as it was written. The readings already allow for it. |
 | `read` | What a name on the drawing was taken to mean. There's one for each, and a display should show them. |
 
 A `refused` has a `reason`, a `message` for a person, and sometimes `choice` lines that say what
@@ -175,6 +177,29 @@ A doubtful name or number in the block is asked about. Any other mistake in it i
 whatever the quantity. That includes tolerances without `block-unit`, a wrong dimension, a class
 that's given twice, `up to` sizes that don't rise, and `up to` beside another class of length.
 
+## A tool that reads high or low
+
+`tool-error` is what the tool shows, less the true size. If a micrometer shows 25.02 on a 25 mm
+block, its error is `+0.02`, and if it shows 24.97, that's `-0.03`. No sign is a plus. A label that
+gives a *correction*, to be added to each reading, has the opposite sign.
+
+`value`, `low`, `high` and `stock-value` are then what this tool will show, so work to them as they
+stand. They're higher on a tool that reads high. `exact`, the stock size that's named and
+`stock-fits` are about the part, and don't change. For `1.250 ± .005 in` on `0.01 mm`:
+
+| `tool-error` | `low` | `value` | `high` | `exact` |
+|-|-|-|-|-|
+| none, or `0` | 31.63 | 31.75 | 31.87 | 31.75 |
+| `+0.02 mm` | 31.65 | 31.77 | 31.89 | 31.75 |
+| `-0.03` | 31.60 | 31.72 | 31.84 | 31.75 |
+
+The error is one number, written as a tool's step is, though it can be zero. A bare number is in the
+tool's unit, and it can have any other unit that measures what the tool does. Its names are read as
+the tool's are, whatever the origin and the title block say.
+
+A doubtful name or comma in it is asked about. Any other mistake is `bad_request`, including an empty
+field, a wrong dimension, a percentage, a gauge number, a sum and a tolerance.
+
 ## Tables
 
 The server reads four CSV files when it starts, and exits with 2 if it finds a mistake in them. A
@@ -195,9 +220,11 @@ cell that replies quote can't have a line break or another control character.
 
 ## What's proved, and what's tested
 
-The proofs begin once the request's notation, its title block and the tables have been read, and end
-at the text of the reply's fields. src/drawing.stet defines what a quantity means, and the main
-claims are on `Question.answer` and `Question.under` in src/answer.stet. Proved, for every `ok`:
+The proofs begin once the request's notation, its tool's error, its title block and the tables have
+been read, and end at the text of the reply's fields. src/drawing.stet defines what a quantity means,
+and the main claims are on `Question.answer` and `Question.under` in src/answer.stet. With a
+`tool-error`, each size or limit that's compared with a reading below has the error added to it
+first, with no rounding. Proved, for every `ok`:
 
 - `low` and `high` are readings of the tool, and allow nothing that the drawing doesn't. That covers
   sums, ranges, deviations, percents, maxima, minima, gauges, compound units, weights and
@@ -211,6 +238,9 @@ claims are on `Question.answer` and `Question.under` in src/answer.stet. Proved,
 - `value` is the reading within them that's nearest the nominal size.
 - `exact` is the nominal size, and it's there unless pi is in it and doesn't cancel. Numerals are
   read and written without rounding.
+- Two requests that differ only in the tool's error, or in having one, get the same number for
+  `exact`, and the same `stock`, `stock-size` and `stock-fits`. There's a `tool-error` line just when
+  an error was read, and a scale's zero never counts in one.
 - A name was given a unit only if the origin rules out all of its other listed meanings.
 - A scale's zero counts only with `kind: temperature`, and never in a deviation or in a quantity
   that was parsed as a rise or a drop. Any other quantity whose unit was parsed as just a
@@ -249,8 +279,10 @@ Only tested:
   slash, or for a comma beside a slash, is accepted and means what it says.
 - Which units a bare size takes from its tolerance, and which numbers take the title block's.
 - Reading the title block and the marks, and that `block-unit` changes no `ok`.
+- Reading `tool-error`, including its sign and its unit, and that an error of zero adds only its own
+  line.
 
 Replies are also compared with a separate model, src/model.tests, from datagram to datagram, apart
 from their `unit`, `read` and `message` lines. It generates every kind of quantity that the first
 point above names, with and without pi, on tools with decimal or fractional steps, and with
-generated stock, title blocks and marks.
+generated stock, title blocks, marks and tool errors.
