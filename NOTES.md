@@ -4,8 +4,8 @@
 
 - **Should the reply say so when a mass in `tool-error` is read as its weight?** `2 lb/sq in` is
   accepted on a tool in `psi`. It gets no `read` line, since an error of zero can't add one.
-- **Is a `tool-error` of `16 gauge` asked about, or `bad_request`?** It's a doubtful name and a gauge
-  number. It's asked about, as a tool in `gauge` is, though each choice is then `bad_request`.
+- **Is a `tool-error` of `16 gauge` asked about, or `bad_request`?** It's a doubtful name and a
+  gauge number. It's asked about, as a tool in `gauge` is, though each choice is then `bad_request`.
 
 ## Rules that must always hold
 

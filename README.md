@@ -197,8 +197,8 @@ The error is one number, written as a tool's step is, though it can be zero. A b
 tool's unit, and it can have any other unit that measures what the tool does. Its names are read as
 the tool's are, whatever the origin and the title block say.
 
-A doubtful name or comma in it is asked about. Any other mistake is `bad_request`, including an empty
-field, a wrong dimension, a percentage, a gauge number, a sum and a tolerance.
+A doubtful name or comma in it is asked about. Any other mistake is `bad_request`, including an
+empty field, a wrong dimension, a percentage, a gauge number, a sum and a tolerance.
 
 ## Tables
 
@@ -221,8 +221,8 @@ cell that replies quote can't have a line break or another control character.
 ## What's proved, and what's tested
 
 The proofs begin once the request's notation, its tool's error, its title block and the tables have
-been read, and end at the text of the reply's fields. src/drawing.stet defines what a quantity means,
-and the main claims are on `Question.answer` and `Question.under` in src/answer.stet. With a
+been read, and end at the text of the reply's fields. src/drawing.stet defines what a quantity
+means, and the main claims are on `Question.answer` and `Question.under` in src/answer.stet. With a
 `tool-error`, each size or limit that's compared with a reading below has the error added to it
 first, with no rounding. Proved, for every `ok`:
 
@@ -239,8 +239,8 @@ first, with no rounding. Proved, for every `ok`:
 - `exact` is the nominal size, and it's there unless pi is in it and doesn't cancel. Numerals are
   read and written without rounding.
 - Two requests that differ only in the tool's error, or in having one, get the same number for
-  `exact`, and the same `stock`, `stock-size` and `stock-fits`. There's a `tool-error` line just when
-  an error was read, and a scale's zero never counts in one.
+  `exact`, and the same `stock`, `stock-size` and `stock-fits`. There's a `tool-error` line just
+  when an error was read, and no temperature scale's zero is added to an error.
 - A name was given a unit only if the origin rules out all of its other listed meanings.
 - A scale's zero counts only with `kind: temperature`, and never in a deviation or in a quantity
   that was parsed as a rise or a drop. Any other quantity whose unit was parsed as just a
