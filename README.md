@@ -220,43 +220,45 @@ cell that replies quote can't have a line break or another control character.
 
 ## What's proved, and what's tested
 
-The proofs begin once the request's notation, its tool's error, its title block and the tables have
-been read, and end at the text of the reply's fields. src/drawing.stet defines what a quantity
-means, and the main claims are on `Question.answer` and `Question.under` in src/answer.stet. With a
-`tool-error`, each size or limit that's compared with a reading below has the error added to it
-first, with no rounding. Proved, for every `ok`:
+The proofs cover the arithmetic, and not the reading. They start from what the program took the
+request and the tables to say, and end at the text of the reply's fields. So if a quantity is
+misread, its limits can be wrong. src/drawing.stet defines what a quantity means once it's read, and
+the main claims are on `Question.answer` and `Question.under` in src/answer.stet.
 
-- `low` and `high` are readings of the tool, and allow nothing that the drawing doesn't. That covers
-  sums, ranges, deviations, percents, maxima, minima, gauges, compound units, weights and
-  temperatures.
-- They leave out no reading that the drawing allows. If pi is in a limit and doesn't cancel, they
-  leave out only what its first 40 places can't show to be within the limits.
-- General tolerances change nothing for a size that was parsed as having a tolerance, limits, a
-  maximum or a minimum, or as being for reference. If there's a `general` line, it names an entry of
-  the block, and all that's said here holds of the size with that entry's tolerance. Which entry
-  covers a size, if any, is only tested.
-- `value` is the reading within them that's nearest the nominal size.
-- `exact` is the nominal size, and it's there unless pi is in it and doesn't cancel. Numerals are
-  read and written without rounding.
-- Two requests that differ only in the tool's error, or in having one, get the same number for
-  `exact`, and the same `stock`, `stock-size` and `stock-fits`. There's a `tool-error` line just
-  when an error was read, and no temperature scale's zero is added to an error.
-- A name was given a unit only if the origin rules out all of its other listed meanings.
-- A scale's zero counts only with `kind: temperature`, and never in a deviation or in a quantity
-  that was parsed as a rise or a drop. Any other quantity whose unit was parsed as just a
-  temperature scale gets no answer without a `kind`.
-- Each of the quantity's units has the tool's dimension, as written or with masses as weights.
-  Only an acceleration is taken for gravity.
-- With `stock-fits: yes`, the stock size that's named is within the drawing's limits. With `no`,
-  it's outside them, and so is every other size that was searched. No size that fits is nearer than
-  the one that's named, and after a `no`, none at all is. What this says of `no` and of other sizes
-  that fit is proved only where no pi is left in the sizes or the limits. `stock-value` is the named
-  size's nearest reading. A size that was parsed as a radius is offered no stock.
+Proved, for every `ok`:
 
-"Nearest" takes pi to 40 places. It's also proved that a quantity which converts is answered, if the
-tool has a reading that those 40 places show to be within its limits and the stock list exists,
-though the answer may then be too large to send. And no reply is sent that's over 1,232 bytes, or
-over three times the request unless its sender counts as local.
+- **Limits.** `low` and `high` are readings of the tool. They allow nothing that the drawing
+  doesn't, and leave out no reading that it allows. That covers sums, ranges, deviations, percents,
+  maxima, minima, gauges, compound units, weights and temperatures.
+- **Value.** `value` is the reading within those limits that's nearest the nominal size. `exact` is
+  the nominal size itself. Numerals are read and written without rounding.
+- **The tool's error.** These rules hold on a tool that's out by just the `tool-error`. The error
+  never changes `exact`, `stock`, `stock-size` or `stock-fits`, and it's never converted as a
+  temperature. The reply has a `tool-error` line just when there's an error, even of zero.
+- **General tolerances.** They change nothing for a size that has its own tolerance, limits, maximum
+  or minimum, or that's for reference. A `general` line names an entry of the block, and these rules
+  then hold with that entry's tolerance. Which entry covers a size, if any, is only tested.
+- **Names.** A name is given a meaning only if the origin rules out all of its other listed ones.
+- **Temperatures.** Degrees are converted as a temperature only with `kind: temperature`, and never
+  in a deviation, a rise or a drop. Any other size in just a temperature scale, such as `40 °F`,
+  gets no answer without a `kind`. Spotting such a size is only tested.
+- **Dimensions.** Each unit in the quantity measures what the tool does, as written or with masses
+  as weights.
+- **Stock.** With `stock-fits: yes`, the named size is within the drawing's limits, and no size that
+  fits is nearer. With `no`, nothing that was searched fits, and the named size is the nearest.
+  `stock-value` is its nearest reading, which can be a step outside `low` or `high` even if it fits.
+  A radius is offered no stock.
+
+Where pi doesn't cancel, as from degrees to radians, it's taken to 40 places and there's no `exact`.
+The limits are still never looser, and a `yes` still means that the size fits. But "nearest" goes by
+those 40 places, and a reading that they can't show to be within the limits is left out. With pi,
+it isn't proved that the search finds every stock size that fits.
+
+Also proved:
+
+- Once a quantity is in the tool's units, it's refused only if the tool has no reading within its
+  limits, the stock list doesn't exist, or the answer is too large to send.
+- No reply is over 1,232 bytes, or over three times the request unless its sender counts as local.
 
 Checked on every call: that reducing a fraction to its lowest terms leaves no remainder.
 
@@ -283,6 +285,6 @@ Only tested:
   line.
 
 Replies are also compared with a separate model, src/model.tests, from datagram to datagram, apart
-from their `unit`, `read` and `message` lines. It generates every kind of quantity that the first
-point above names, with and without pi, on tools with decimal or fractional steps, and with
+from their `unit`, `read` and `message` lines. It generates every kind of quantity that's named
+under "Limits" above, with and without pi, on tools with decimal or fractional steps, and with
 generated stock, title blocks, marks and tool errors.
