@@ -35,6 +35,8 @@ pub fn Number.over(self, positive: Number) -> Number {
 
 pub fn Number.is_below(self, other: Number) -> Bool { @minus(other).top.negative }
 
+pub fn Number.is_whole(self) -> Bool { not @rounded(Number(1), :floor).is_below(self) }
+
 // Rounds to a multiple of `step`.
 pub fn Number.rounded(self, step: Number, rounding: Round) -> Number {
   steps = @over(step)

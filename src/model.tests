@@ -114,6 +114,25 @@ fn Written.above_zero_of(self, unit: Unit) -> Written {
   Written { text: @text, value: @value.plus(evaluate(zero_of(unit))) }
 }
 
+// One of several amounts that stand side by side.
+data Addend { number: Written, unit: Unit }
+
+// Whether `next` can come after this in a sum.
+fn Addend.leads_to(self, next: Addend) -> Bool {
+  next.unit.size().is_below(@unit.size())
+    and @number.value.is_whole()
+    and @unit.size().over(next.unit.size()).is_whole()
+    and next.number.of(next.unit).value.is_below(@unit.size())
+}
+
+fn added_up(parts: [Addend]) -> Written {
+  terms = parts.map(part => part.number.of(part.unit))
+  var value = Number(0)
+  for term in terms { value = value.plus(term.value) }
+
+  Written { text: terms.map(term => term.text).join(" "), value }
+}
+
 data Drawing {
   text: Text,
   nominal: Number,
@@ -357,18 +376,17 @@ fn Draftsman.number(edit self) -> Written {
   }
 }
 
-// One term, or a sum of up to three in ever smaller units.
+fn Draftsman.addend(edit self) -> Addend { Addend { number: @number(), unit: @unit() } }
+
+// One term, or a sum of up to three. Few terms can follow another, so it has several tries.
 fn Draftsman.amount(edit self) -> Written {
-  var unit = @unit(), sum = @number().of(unit)
-  for _ in 0..@rng.below(3) {
-    next = @unit()
-    if not next.size().is_below(unit.size()) { break }
-    term = @number().of(next)
-    sum = Written { text: "{sum.text} {term.text}", value: sum.value.plus(term.value) }
-    unit = next
+  var parts: List<Addend> = [@addend()]
+  for _ in 0..@rng.below(8) {
+    next = @addend()
+    if parts.size < 3 and parts[parts.size - 1].leads_to(next) { parts.push(next) }
   }
 
-  sum
+  added_up(parts)
 }
 
 fn Draftsman.size(edit self) -> Written {
@@ -462,6 +480,69 @@ test "every kind of quantity agrees with the model" (seed: u64) {
   }
 }
 
+// The quantities in which an amount can stand, beside another size.
+fn places_for(amount: Written, other: Written) -> List<Drawing> {
+  [
+    Drawing { text: amount.text, nominal: amount.value },
+    Drawing { text: "{amount.text} max", nominal: amount.value, high: amount.value },
+    range("{other.text} to {amount.text}", other.value, amount.value),
+    plus_or_minus(other, amount),
+    deviations(other, other.signed("+"), amount.signed("-")),
+  ]
+}
+
+fn expect_size_once(tables: Tables, drawing: Drawing, tool: Tool, reason: Str = "unreadable") {
+  request = request_for(drawing, tool)
+  reply = protocol.reply_to(tables, request) else panic("there's no reply")
+  expect (request, reply.lines()[1], reply.contains("give the size once"))
+    == (request, "reason: {reason}", true)
+}
+
+test "amounts side by side are added up if they make a sum, and are otherwise refused" (seed: u64) {
+  var draftsman = Draftsman {
+    rng: random.new(seed),
+    measure: each(Measure.all),
+    is_temperature: false,
+  }
+
+  tables = tables_with([])
+  for size in [2, 2, 2, 2, 3, 3] {
+    parts = List.filled_by(size, _ => draftsman.addend())
+    is_sum = (every i in 1..size { parts[i - 1].leads_to(parts[i]) })
+    tool = draftsman.tool()
+    for drawing in places_for(added_up(parts), draftsman.amount()) {
+      if is_sum {
+        expect_agreement(tables, drawing, tool)
+      } else {
+        expect_size_once(tables, drawing, tool)
+      }
+    }
+  }
+}
+
+type Places = Int where 0 <= it <= 8
+
+test "a size that's written twice is never added to itself" (count: u8, places: Places) {
+  tables = tables_with([])
+  step = Number(1, 10.pow(places))
+  for unit in Unit.all {
+    for other in Unit.all.filter(other => other.measure == unit.measure) {
+      for number in [Written.whole(1 + count), Written.hundredths(1 + count)] {
+        value = number.of(unit).value.over(other.size()).rounded(step, :half_even)
+        again = Addend { number: Written { text: value.as_shortest(), value }, unit: other }
+        twice = added_up([Addend { number, unit }, again])
+        tool = Tool.in_parts(64, other)
+        expect_size_once(tables, Drawing { text: twice.text, nominal: twice.value }, tool)
+        if unit.measure == :length {
+          block = "block-unit: inch\nblock-tolerance: fractions ±{twice.text}"
+          drawing = Drawing { text: "1", nominal: Unit.inch.size(), block }
+          expect_size_once(tables, drawing, tool, "bad_request")
+        }
+      }
+    }
+  }
+}
+
 // An entry of a title block. `largest` is the N of "up to N", in SI units.
 data General { class: Text, largest: Number? = none, amount: Written }
 
@@ -546,10 +627,9 @@ fn Draftsman.plain_length(edit self, block: TitleBlock) -> (Drawing, General?) {
 
   number = Written { text, value }
   unit = if @rng.below(4) == 0 { @unit() } else { block.unit }
-  larger = @unit()
-  size = if unit.size().is_below(larger.size()) and @rng.below(3) == 0 {
-    (first, last) = (@number().of(larger), number.of(unit))
-    Written { text: "{first.text} {last.text}", value: first.value.plus(last.value) }
+  (first, last) = (@addend(), Addend { number, unit })
+  size = if first.leads_to(last) {
+    added_up([first, last])
   } else if unit == block.unit {
     @in_implied_unit(number, unit)
   } else {

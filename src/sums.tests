@@ -45,3 +45,47 @@ test "the parts of one size are added up" {
 test "a doubtful name in a sum is asked about" {
   expect Bench("", "").readings("1 gal 2 pt", "0.1 l") == "refused ambiguous"
 }
+
+test "a dash doesn't make a sum of what isn't one" {
+  for (quantity, tool) in [
+    (`1/4"@6.35 mm`, "0.01 mm"),
+    (`6.35 mm@1/4"`, "0.01 mm"),
+    ("3 ft@36 in", "0.01 mm"),
+    ("16 SWG@.064 in", "0.01 mm"),
+    ("1 in ± 1/64 in@0.4 mm", "0.01 mm"),
+    (`9' +1'@12" -0`, "0.01 mm"),
+    ("2 bar@200 kPa max", "0.1 bar"),
+    ("1.5 lb@24 oz", "1 g"),
+    (`1°@0'@60"`, "1 arcsec"),
+    ("100 °C@212 °F", "1 °C"),
+  ] {
+    for gap in [" ", "-", " - "] {
+      written = quantity.replace("@", gap)
+      expect (written, says_to_give_it_once(Bench("").reply(written, tool))) == (written, true)
+    }
+  }
+}
+
+test "a doubtful number in a sum is offered just the readings that can stand there" (
+  whole: u8,
+  thousandths: u8,
+) {
+  bench = Bench(each("", "{inch_block}\nblock-tolerance: up to 6 ±.1"))
+  decimals = (Int(thousandths) % 4 * 250).zero_pad(3)
+  (start, top) = (1 + Int(whole) % 20, 2 * Int(whole))
+  for (written, readings) in [
+    ("{start},{decimals}", ["{start}{decimals}", "{start}.{decimals}"]),
+    ("{top}/6", ["{top / 6} {top % 6}/6"]),
+  ] {
+    for place in ["@ ft 3 in", `1'-@"`, "1 yd @ ft 3 in", "1 km @ mm", `0 in to 1'-@"`] {
+      quantity = place.replace("@", written)
+      usable =
+        readings.filter(reading => bench.reply(place.replace("@", reading)).starts_with("ok\n"))
+      if usable.is_empty() {
+        expect says_to_give_it_once(bench.reply(quantity))
+      } else {
+        expect bench.choices(quantity) == usable
+      }
+    }
+  }
+}
