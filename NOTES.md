@@ -32,6 +32,7 @@
     line. That line counts towards the size of a datagram, as any does.
 15. `exact`, the stock size that's named and `stock-fits` are about the part. In an `ok`, they never
     depend on the tool's error.
+16. One size that's written twice, in any two units, is never added to itself.
 
 ## Other rules
 
@@ -69,8 +70,7 @@
   Its first doubt or mistake is the one that's reported. An empty field or entry is a mistake.
 - A class can be in capitals or small letters, and its `±` can be `+/-`. Its amount can be a sum,
   but not a percentage. For `angles`, `min` and `sec` are parts of a degree too.
-- The N of `up to N` is a bare number. A sum is compared with it whole, so `5'-3"` is 63. A sum
-  with pi in it gets no general tolerance if 40 places can't show which entry is its own.
+- The N of `up to N` is a bare number. A sum is compared with it whole, so `5'-3"` is 63.
 - `1.` is a decimal with no places, so only `decimals` or `up to` covers it.
 - A size that's for reference keeps a tolerance of its own.
 - A quantity can have only one mark of a diameter or a radius, which can also stand outside its
@@ -108,7 +108,11 @@
   A tool in minutes of angle is written `1 arcmin`.
 - A digit straight after a unit, as in `in2`, is a power only if it's from 2 to 9 and doesn't begin
   a number. So `5ft0"` and `5ft2 1/2in` are sums, but `5ft6"` is refused.
-- Each part of a sum needs a smaller unit than the one before.
+- A part of a sum is whole by its value, so `5.0 ft 3 in` is a sum. A mass counts as its weight
+  there, as in `2 lbf 4 oz`. Parts that measure different things are `wrong_dimension`.
+- A doubtful slash or comma in a sum is asked about only if one of its readings makes a sum, and a
+  comma is offered only those that do. So `8/10 cm 3 mm` is `unreadable`, and `1,500 ft 6 in` has one
+  choice. A doubtful name there is offered all of its meanings.
 - A gauge number can be a size or a limit, but not a deviation, or a tool's step or error.
 - A word for degrees beside a temperature scale is part of the scale's name, and not an angle. So
   `40 degrees Fahrenheit` and `40 F°` are both `40 °F`, and are asked about as it is.

@@ -100,6 +100,16 @@ at most three times the bytes that it sent, so it should pad its request with bl
 A size with no unit takes its tolerance's, unless that's thou, microns, or minutes or seconds of
 angle. So with no title block, `1.250 ± 2 thou` and `45 ± 30 arcmin` are `unreadable`.
 
+Amounts that stand side by side make a sum only if all of these hold:
+
+- Each part but the last is a whole number.
+- Each later part's unit is smaller than the one before, and goes into it a whole number of times.
+- Each later part is less than one of the unit before it.
+
+Anything else may be one size that's given twice, so it's `unreadable`, with or without a dash, and
+the message says to give the size once. That covers `1/4" 6.35 mm`, `2 bar 200 kPa`, `1.5 ft 3 in`
+and `1'-12"`. In the title block it's `bad_request`. A size in the tables is never a sum.
+
 A dash has a space on both sides or on neither. It joins feet and inches, pounds and ounces, and
 degrees, minutes and seconds of angle into one sum, however they're spelled. Such a sum can be the
 size, follow `±`, or be either end of `to`. After a deviation's own `+` or `-`, a dash joins only
@@ -279,6 +289,7 @@ Only tested:
   without, two different units give no range, a dash with no slash gives no pair of minus
   deviations, a shortened second limit is asked about, and each choice for a size with a doubtful
   slash, or for a comma beside a slash, is accepted and means what it says.
+- Which amounts make a sum, and that one size that's written in two units is never added to itself.
 - Which units a bare size takes from its tolerance, and which numbers take the title block's.
 - Reading the title block and the marks, and that `block-unit` changes no `ok`.
 - Reading `tool-error`, including its sign and its unit, and that an error of zero adds only its own

@@ -70,7 +70,8 @@ test "a size or a limit in which pi cancels is exact" {
   expect readings("5° ± 5°", "1 mrad") == "0 < 87 < 174"
   expect readings("30' ± 0.5°", "1 mrad") == "0 < 9 < 17"
   expect readings("1 rad ± 100%", "1 deg") == "0 < 57 < 114"
-  expect readings("1 deg 1 mrad +0 -1 mrad", "1 deg") == "1 < 1 < 1"
+  expect readings("1 mrad +1 deg -1 mrad", "1 deg") == "0 < 0 < 1"
+  expect readings("1 mrad -1 mrad -1 deg", "1 deg") == "0 < 0 < 0"
   expect ask("-30 to 30 deg", "1 mrad").get("exact") == "0"
 }
 
@@ -222,7 +223,7 @@ test "what's written as a difference can't be called a temperature" {
     ("9 °F/min", "1 °C/h"),
     ("1 in", "1 mm"),
     ("50 °F ± 5%", "1 °C"),
-    ("5 °C 5 °F", "1 °C"),
+    ("5 °C 5 K mm/m", "1 °C"),
     ("50 °F", "1 K m/m"),
     ("50 °F m/m ± 1 °F", "1 °C"),
   )

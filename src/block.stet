@@ -137,14 +137,9 @@ pub fn Block.entry_for(self, glossary: Glossary, quantity: Quantity, tool: Tool)
 fn Block.entry_by_size(self, glossary: Glossary, amount: Amount) -> Entry? {
   size = measure(glossary, Amount { ..amount, is_negative: false }, :length)
   unit = measure(glossary, Amount { terms: [Term { numeral: "1", unit: @unit }] }, :length)
-  for entry in @entries {
-    :up_to(number) = entry.class else continue
-    largest = unit.times(number)
-    if size.is_surely_at_most(largest) { return entry }
 
-    // Where pi leaves it in doubt, the next entry could be looser than the drawing.
-    if not largest.is_surely_at_most(size) { return none }
-  }
-
-  none
+  // Each part of the size is in a whole number of the block's unit, so pi can't leave a doubt.
+  @entries.first_where(entry => {
+    entry.class is :up_to(number) and size.is_surely_at_most(unit.times(number))
+  })
 }

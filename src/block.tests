@@ -128,7 +128,7 @@ test "any angle gets the tolerance for angles" {
   expect bench.readings("12°30'", "0.1 deg") == "12.0 < 12.5 < 13.0 by angles ±30'"
   expect bench.readings("1 RAD", "0.1 deg") == "56.8 < 57.3 < 57.7 by angles ±30'"
   expect bench.readings(each("45", "30'"), "0.1 deg") == "refused wrong_dimension"
-  entry = "angles ±{each("0°30'", "0°-30'", "1/2°", `1800"`, `29'-60"`, "30 min")}"
+  entry = "angles ±{each("0°30'", "0°-30'", "1/2°", `1800"`, `30'-0"`, "30 min")}"
   expect with_tolerances(entry).readings("45°", "0.1 deg") == "44.5 < 45.0 < 45.5 by {entry}"
 }
 
@@ -189,6 +189,7 @@ test "a mistake in the general tolerances is refused, whatever the quantity" {
       ".XX ±1 cubit",
       ".XX ±16 SWG",
       ".XX ±1 in 1 ft",
+      `angles ±29'-60"`,
       ".XX ±1 in 2",
       ".XX ±1/0",
       ".XX ±1.2.3",
@@ -224,11 +225,15 @@ test "entries by size can stand beside one for angles" {
   expect bench.readings("1°", "1 deg") == "0 < 1 < 2 by angles ±1°"
 }
 
-test "a size gets no entry if pi leaves it in doubt which is its own" {
+test "pi can't leave it in doubt which entry is a size's own" {
   bench = with_tolerances("up to 4 ±.01; up to 5 ±1")
-  expect bench.readings("1 in pi .8584 in", "0.01 in") == "3.99 < 4.00 < 4.00 by up to 4 ±.01"
-  expect bench.readings("1 in pi .858407346410206761537356616720497115802830600 in", "0.01 in")
-    == "_ < 4.00 < _"
+  rest = each(".8584", ".858407346410206761537356616720497115802830600")
+  expect bench.readings("1 in pi {rest} in", "0.01 in") == unreadable
+
+  with_pi = Bench("block-unit: in pi\nblock-tolerance: up to 13 ±.01; up to 14 ±1")
+  expect with_pi.readings("1 ft pi 1 in pi", "0.01 in") == "40.81 < 40.84 < 40.87 by up to 13 ±.01"
+  expect with_pi.readings("1 ft pi 1.{"0".repeat(50)}1 in pi", "0.01 in")
+    == "37.70 < 40.84 < 43.98 by up to 14 ±1"
 }
 
 test "entries by size have to rise, and be the only ones for lengths" {

@@ -1,5 +1,4 @@
 // Works out a quantity in the units of a tool. Nothing is rounded here.
-import ./bounds { Bounds }
 import ./drawing { Drawing }
 import ./limits { Limits }
 import ./names { Origin, tool_origin }
@@ -130,19 +129,11 @@ fn Converter.amount(self, amount: Amount) -> Real {
     every pi: Rational { @drawing().difference(amount, pi) == result.at(pi) }
   }
 
-  var sum = Real.of(Ratio.of(0)), previous: Bounds? = none
+  var sum = Real.of(Ratio.of(0))
   for done, term in amount.terms {
     invariant every pi: Rational { @drawing().sum(amount.terms[..done], pi) == sum.at(pi) }
 
-    unit = @unit(term)
-
-    // "1/2 in 1/4 in" is more likely a width and a thickness than a sum.
-    if previous is some(larger) and larger.low.is_at_most(unit.bounds().high) {
-      fail Refusal(:unreadable, "each part of a sum needs a smaller unit than the one before")
-    }
-
-    sum = sum.plus(unit.times(numeral.read(term.numeral)))
-    previous = unit.bounds()
+    sum = sum.plus(@unit(term).times(numeral.read(term.numeral)))
   }
 
   if amount.is_negative { sum.negated() } else { sum }

@@ -3,7 +3,8 @@
 // converted.
 import ./names { Origin }
 import ./notation { Factor, Term }
-import ./scale { Scale }
+import ./real { Real }
+import ./scale { Base, Scale }
 import ./tables { Tables }
 
 pub data Glossary { tables: read Tables, origin: Origin }
@@ -71,6 +72,17 @@ pub fn Glossary.have_same_unit(self, a: Term, b: Term) -> Bool {
 
 pub fn Glossary.is_in(self, term: Term, unit: List<Factor>) -> Bool {
   @gauge(term) is none and @have_same_unit(term, Term { ..term, unit })
+}
+
+// How many of `other` make one `unit`, with masses as weights if need be. Returns none if they
+// measure different things, or if either has no one size.
+pub fn Glossary.size_in(self, unit: [Factor], other: [Factor]) -> Real? {
+  (a, b) = (@tables.scale(unit, @origin), @tables.scale(other, @origin)) catch _ { return none }
+  gravity = @tables.gravity() else return a.in_units_of(b)
+
+  // Gravity has one length in it, so no other power of it could make the dimensions agree.
+  length = Int(Base.length)
+  a.times(gravity, b.dimension.powers[length] - a.dimension.powers[length]).in_units_of(b)
 }
 
 fn Glossary.weighed(self, term: Term) -> Scale {

@@ -4,6 +4,7 @@ import ./marks
 import ./numeral
 import ./refusal { Refusal }
 import ./slash
+import ./sums
 import ./tokens { Kind, Token }
 
 // With this limit on the sum of a unit's powers, and the one on pi in tables.stet, no fraction gets
@@ -296,9 +297,10 @@ fn Parser.eat_word(edit self, words: [Str]) -> Bool {
 }
 
 fn Parser.expect_end(self) {
-  if @peek() is not none {
-    fail Refusal(:unreadable, "there's something extra at the end")
-  }
+  if @peek() is none { return }
+  extra = Refusal(:unreadable, "there's something extra at the end")
+  is_second_amount = @at > 0 and @peek(if @sees_dash() { 1 } else { 0 }) is some(:numeral(_))
+  fail if is_second_amount { maybe_given_twice(extra) } else { extra }
 }
 
 fn Parser.sees_name(self, ahead: Size = 0) -> Bool {
@@ -380,7 +382,11 @@ fn Parser.spread(edit self, amount: Amount) -> Spread {
 
   // "20-25" is a range, where ".500 -.002" may be half of a tolerance.
   other = Amount { ..first, is_negative: false }
-  if not is_dash or not amount.rises_to(other, @glossary) { fail unclear_limits() }
+  if not is_dash or not amount.rises_to(other, @glossary) {
+    have_units = (amount.terms + other.terms).all(term => not term.unit.is_empty())
+    fail if is_dash and have_units { maybe_given_twice(unclear_limits()) } else { unclear_limits() }
+  }
+
   if @has_block { check_is_no_thread(amount.terms[0], other.terms[0]) }
   :up_to(other)
 }
@@ -406,6 +412,11 @@ fn Parser.sees_other_limit(self, size: Amount) -> Bool {
 
 fn unclear_limits() -> Refusal {
   Refusal(:unreadable, "write limits as \"A to B\", or give both deviations, as in \"A +0 -B\"")
+}
+
+// What's refused may be a size in a second unit, as in "1/4 in-6.35 mm".
+fn maybe_given_twice(refusal: Refusal) -> Refusal {
+  Refusal { ..refusal, message: "{refusal.message}; give the size once" }
 }
 
 fn unclear_minuses() -> Refusal {
@@ -474,6 +485,7 @@ fn Parser.amount(edit self, joined: [Sum]) -> Amount {
     fail missing_unit(bare)
   }
 
+  sums.check(terms, @glossary)
   Amount { terms }
 }
 

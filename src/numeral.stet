@@ -73,8 +73,14 @@ pub fn comma_question(numeral: Str) -> Refusal {
   Refusal {
     reason: :ambiguous,
     message: "the comma in {numeral} could mark thousands or decimals",
-    choices: [settle_comma(numeral, ""), settle_comma(numeral, ".")],
+    choices: comma_readings(numeral),
   }
+}
+
+// The two ways to read a numeral whose comma is in doubt, or else just the numeral.
+pub fn comma_readings(numeral: Str) -> List<Text> {
+  if not could_be_thousands(numeral) { return [numeral] }
+  [settle_comma(numeral, ""), settle_comma(numeral, ".")]
 }
 
 // Puts `mark` in place of a comma that's in doubt.

@@ -38,17 +38,25 @@ const sums: List<(List<Text>, Text)> = [
   (["arcmin", "arcsec"], "0.1 arcsec"),
 ]
 
+// Whether a number below 60 is too large for the part of a sum that follows this one.
+fn overflows(before: Str, number: Int) -> Bool {
+  (before == feet and number >= 12) or (before == pounds and number >= 16)
+}
+
 data DrawnPart { number: u8, spelling: u8, dash: u8 }
 
 test "a dash in a sum changes nothing in the reply" (parts: [DrawnPart; 3]) {
   tables = supplied.load()
   for (sum, tool) in sums {
-    var plain = "", dashed = ""
+    var plain = "", dashed = "", is_sum = true
     for index, spellings in sum {
       part = parts[index]
-      term = pick("1 |2 |11|30|45 |2.5|1/2 |3 1/2 |3-1/2|3½ ", part.number)
-        + pick(spellings, part.spelling)
+      number = pick("1 |2 |11|30|45 |2.5|1/2 |3 1/2 |3-1/2|3½ ", part.number)
+      term = number + pick(spellings, part.spelling)
+      whole = number.trim().to_int()
+      if whole is none and index < sum.size - 1 { is_sum = false }
       if index > 0 {
+        if overflows(sum[index - 1], whole else 0) { is_sum = false }
         plain += " "
         dashed += pick("{dashes}| ", part.dash)
       }
@@ -59,7 +67,7 @@ test "a dash in a sum changes nothing in the reply" (parts: [DrawnPart; 3]) {
 
     for place in ["@", "-@", "@ max", "@ min", "@ ± 5%", "@ ± @", "-@ to @", "@ to -@"] {
       expected = reply(tables, place.replace("@", plain), tool, "DE 1940")
-      expect expected.starts_with("ok\n")
+      expect expected.starts_with(if is_sum { "ok\n" } else { unreadable })
       expect reply(tables, place.replace("@", dashed), tool, "DE 1940") == expected
     }
   }
@@ -126,7 +134,8 @@ test "a dash gives a range only if the numbers rise and the unit stays the same"
         expect answer == reply(tables, "{low} {start} to {high} {end}", tool)
         expect reply(tables, "{low} {start}{dash}{low} {end}", tool).starts_with(unreadable)
         expect reply(tables, "{high} {start}{dash}{low} {end}", tool).starts_with(unreadable)
-      } else if joined_units.has((first, second)) or (first == degrees and is_mark(end)) {
+      } else if (joined_units.has((first, second)) and not overflows(first, high))
+          or (first == degrees and is_mark(end)) {
         expect answer.starts_with("ok\n") and not answer.contains("low: ")
       } else {
         expect answer.starts_with(unreadable)
@@ -166,7 +175,7 @@ test "a slash makes only the fractions that a drawing would have, wherever it is
   for top in 0..=33 {
     for bottom in 0..=33 {
       answer = reply(tables, place.replace("@", "{top}/{bottom}"), "0.01 mm")
-      if bottom == 0 {
+      if bottom == 0 or (place.starts_with("5'") and top >= 12 * bottom) {
         expect answer.starts_with(unreadable)
       } else if top == 1 or (top % 2 == 1 and bottom is 1 | 2 | 4 | 8 | 16 | 32) {
         mixed = "{top / bottom} {top % bottom}/{bottom}"
@@ -229,6 +238,14 @@ test "each choice for a size is accepted, and means what was offered" (half: u8,
     (`1'-@"`, 254 * top + 3048 * bottom),
     ("1ft@in", 254 * top + 3048 * bottom),
   ] {
+    // A fraction that would make no sum isn't offered.
+    if (place == "@ cm 3 mm" and top % bottom != 0)
+        or (place.starts_with("1") and top >= 12 * bottom) {
+      answer = reply(tables, place.replace("@", "{top}/{bottom}"), "0.001 mm")
+      expect answer.starts_with(unreadable)
+      continue
+    }
+
     var replies = replies_to_choices(tables, place, "{top}/{bottom}")
     fraction = replies.pop() else panic("there's no choice")
     expect fraction.contains("\nexact: {numeral.write_exactly(Ratio.of(size, 10 * bottom))}\n")

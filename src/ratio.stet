@@ -125,6 +125,12 @@ pub fn Ratio.floor(self) -> Integer {
   (@numerator.div_rem_floor(@denominator) else panic("a denominator isn't zero")).quotient
 }
 
+pub fn Ratio.is_whole(self) -> Bool {
+  claim result == @value().is_whole()
+
+  Ratio.whole(@floor()).equals(self)
+}
+
 pub fn Ratio.ceiling(self) -> Integer {
   claim @value().is_at_most(Rational(result.value(), 1)) by {
     arithmetic(@top(), @bottom(), result.value(), 1)

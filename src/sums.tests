@@ -42,6 +42,11 @@ test "the parts of one size are added up" {
   }
 }
 
+test "a part is whole by its value, and a mass can be a part of a weight" {
+  expect Bench("").readings(each("5.0 ft 3 in", "5 0/2 ft 3 in"), "1 in") == "_ < 63 < _"
+  expect Bench("").readings(each("2 lbf 4 oz", "2 lb 4 ozf"), "1 oz") == "_ < 36 < _"
+}
+
 test "a doubtful name in a sum is asked about" {
   expect Bench("", "").readings("1 gal 2 pt", "0.1 l") == "refused ambiguous"
 }

@@ -143,6 +143,7 @@ test "a mistake in the stock is reported with its row" {
     ("1 gal", "it isn't certain what gal means"),
     ("16 gauge", "it isn't certain what gauge means"),
     ("0 mm", "a size can't be zero"),
+    ("1/4 in 6.35 mm", "there's something extra at the end; give the size once"),
   )
   stock = "list,size\nbin,1 mm\nbin,{size}"
   expect problem_with(Sources { ..supplied.sources(), stock }) == "stock.csv: row 3: {problem}"

@@ -50,8 +50,12 @@ fn check_largest_requests(port: net.Port) {
   for (quantity, start) in [
     // This is worked out in full, but its four numbers have over 370 digits each.
     (" km ± 1%".pad_start(199, '7'), "refused\nreason: too_large\nmessage: the reply is over"),
-    ("1 nmi 1 km 1 m 1 yd 1 shaku 1 dm 1 sun 1 in 1 cm 1 mm 1 thou 1 um ± 1 km", "ok\n"),
-    ("{"1'-1\"".repeat(39)}1°", "refused\nreason: wrong_dimension\n"),
+    ("1 nmi 1 m 1 dm 1 cm 1 mm 1 um ± 1 mi 1 yd 1 ft 1 in 1 liniya 1 thou", "ok\n"),
+    (
+      "1 nmi 1 km 1 m 1 yd 1 shaku 1 dm 1 sun 1 in 1 cm 1 mm 1 thou 1 um ± 1 km",
+      "refused\nreason: unreadable\n",
+    ),
+    ("{"1'-1\"".repeat(39)}1°", "refused\nreason: unreadable\n"),
     ("{"8".repeat(98)}/{"7".repeat(98)} mm", "refused\nreason: ambiguous\n"),
     ("{"8".repeat(96)}.5/.{"7".repeat(97)} mm", "refused\nreason: ambiguous\n"),
     ("1 {"a ".repeat(99)}", "refused\nreason: too_large\nmessage: a unit's powers"),
@@ -110,6 +114,20 @@ fn sum_of_powers(highest: Int, size: Size) -> Text {
   sum
 }
 
+// The longest sum that fits in `size` bytes, with a power of pi in each part.
+fn longest_sum(pi_power: Int, size: Size) -> Text {
+  var sum = ""
+  for unit in [
+    "km^3/mm^2", "km^2/mm", "km^2/cm", "km^2/dm", "km^2/m", "km", "m", "dm", "cm", "mm", "um",
+    "um^2/mm",
+  ] {
+    term = "1pi^{pi_power} {unit} "
+    if sum.size + term.size <= size { sum.add(term) }
+  }
+
+  sum
+}
+
 // Requests are answered in turn, so one that's slow holds up every display. These are the slowest
 // kind that's known, at each size that a unit's powers allow, and it doesn't matter here which of
 // them are refused.
@@ -119,7 +137,12 @@ fn check_slowest_requests(port: net.Port, more_lines: Str = "") {
   for _ in 0..4 {
     for highest in 0..=15 {
       short = sum_of_powers(highest, 64)
-      for quantity in ["{sum_of_powers(highest, 190)}± 1%", "{short}+{short}-{short}"] {
+      for quantity in [
+        "{sum_of_powers(highest, 190)}± 1%",
+        "{short}+{short}-{short}",
+        "{longest_sum(highest, 190)}± 1%",
+        "{longest_sum(highest, 64)}+{longest_sum(-highest, 64)}-{longest_sum(0, 64)}",
+      ] {
         for sign in ["", "-"] {
           tool = ".{"7".repeat(170)} mm pi^{sign}{highest}"
           expect_reply(socket, "convert\nquantity: {quantity}\ntool: {tool}\n{more_lines}", "")
