@@ -112,6 +112,27 @@ test "an error in degrees is a difference, even beside a temperature" {
   expect out_by(error).readings("18 °F", "1 °C") == "refused ambiguous"
 }
 
+test "a difference is refused on a tool that's out" {
+  (quantity, tool, error, lines) = each(
+    ("2 psi drop max", "0.5 psi", "+5", ""),
+    ("2 psi drop max", "0.5 psi", "-5", ""),
+    ("2 ± .1 psi drop", "5 psi", "+1", ""),
+    ("40 °F rise max", "0.5 °C", "+2", ""),
+    ("Δ40 °F max", "0.5 °C", "+2", ""),
+    ("36 ± 2 °F", "0.5 °C", "+2", "kind: difference"),
+  )
+  reply = out_by(error, lines).reply(quantity, tool)
+  expect reply.starts_with("refused\nreason: wrong_kind\n")
+  expect reply.contains("leave the error out if you're taking two readings")
+}
+
+test "an error of zero goes with a difference, and any error with a temperature or a rate" {
+  expect out_by("0").readings("40 °F rise max", "0.5 °C") == "_ < 22.0 < 22.0"
+  expect out_by("0").reply("40 °F rise max", "0.5 °C").contains("\ntool-error: 0\n")
+  expect out_by("+2", "kind: temperature").readings("100 °F max", "0.5 °C") == "_ < 39.5 < 39.5"
+  expect out_by("+1").readings("10 °F/min max", "0.5 °C/min") == "_ < 6.5 < 6.5"
+}
+
 test "an error can be a mass that stands for its weight, or the other way round" {
   expect out_by("2 lb/sq in").readings("90 ± 5 psi", "1 psi") == "87 < 92 < 97"
   expect out_by("-9.80665 N").readings("10 ± 1 kg", "0.1 kg") == "8.0 < 9.0 < 10.0"
