@@ -119,6 +119,12 @@ fn Question.answer(self, tables: Tables) -> Message {
     }
   }
 
+  // A difference gets figures only on a tool that's true. So they hold whether it's read directly,
+  // or taken between two readings, where an error would cancel.
+  claim if succeeds and (@quantity.is_marked_difference or @kind == :difference) {
+    every size: Rational, pi: Rational { @error.indicated(size, pi) == size }
+  }
+
   // No reading that's within the drawing's limits is left out, unless pi leaves that in doubt.
   claim if succeeds {
     every size: Rational, pi: Rational {

@@ -141,6 +141,7 @@ data Drawing {
   block: Text = "",       // the request's lines for the title block
   general: Text? = none,  // the entry that the limits came from
   is_radius: Bool = false,
+  is_marked_difference: Bool = false,
 }
 
 fn between(text: Str, nominal: Number, a: Number, b: Number) -> Drawing {
@@ -164,21 +165,25 @@ fn plus_or_minus(size: Written, deviation: Written) -> Drawing {
   }
 }
 
+type Kind = temperature | difference
+
 // `places` is none if the step is a fraction. `error` is how much too high the tool reads.
-data Tool { step: Written, places: Size?, unit: Unit, is_temperature: Bool, error: Written? = none }
+data Tool { step: Written, places: Size?, unit: Unit, kind: Kind?, error: Written? = none }
 
 fn Tool.in_parts(divisor: Int, unit: Unit, is_temperature: Bool = false) -> Tool {
   step = Written { text: "1/{divisor}", value: Number(1, divisor) }
-  Tool { step, places: none, unit, is_temperature }
+  Tool { step, places: none, unit, kind: if is_temperature { :temperature } else { :difference } }
 }
 
 fn Tool.measure(self, size: Number) -> Number {
-  size.minus(evaluate(if @is_temperature { zero_of(@unit) } else { "0" })).over(@unit.size())
+  size.minus(evaluate(if @kind == :temperature { zero_of(@unit) } else { "0" })).over(@unit.size())
 }
 
 fn Tool.reading(self, size: Number, rounding: Round) -> Number {
   @measure(size.plus(@error?.value else Number(0))).rounded(@step.value, rounding)
 }
+
+fn Tool.is_out(self) -> Bool { @error is some(error) and not error.value.top.is_zero() }
 
 fn Tool.error_line(self) -> Text? { "tool-error: {(try @error).text}" }
 
@@ -229,6 +234,10 @@ fn stock_lines(drawing: Drawing, tool: Tool, stock: [Stocked]) -> List<Text> {
 }
 
 fn expected_lines(drawing: Drawing, tool: Tool, stock: [Stocked]) -> List<Text> {
+  if (drawing.is_marked_difference or tool.kind == :difference) and tool.is_out() {
+    return ["refused", "reason: wrong_kind"]
+  }
+
   low = drawing.low.map(limit => tool.reading(limit, :ceiling))
   high = drawing.high.map(limit => tool.reading(limit, :floor))
   if low is some(first) and high is some(last) and last.is_below(first) {
@@ -257,7 +266,7 @@ fn request_for(drawing: Drawing, tool: Tool, list: Str? = none) -> Text {
     convert
     quantity: {drawing.text}
     origin: {origin}
-    kind: {if tool.is_temperature { "temperature" } else { "difference" }}
+    {tool.kind.map(kind => "kind: {kind.name}") else ""}
     tool: {tool.step.of(tool.unit).text}
     {tool.error_line() else ""}
     {list.map(name => "stock: {name}") else ""}
@@ -443,8 +452,14 @@ fn Draftsman.tool(edit self) -> Tool {
     step: Written { text, value: evaluate(pointed.replace("/", " / ")) },
     places: if text.has('/') { none } else { pointed.cut('.').1?.size else 0 },
     unit: @unit(),
-    is_temperature: @is_temperature,
+    kind: @kind(),
   }
+}
+
+// Degrees need a kind, and anything else can be called a difference.
+fn Draftsman.kind(edit self) -> Kind? {
+  if @is_temperature { return :temperature }
+  if @measure == :temperature or @rng.below(4) == 0 { :difference } else { none }
 }
 
 // Two lists. Each has a gauge number, which a tool has to pass over unless it measures lengths.
@@ -706,6 +721,21 @@ test "tools that read high or low agree with the model" (seed: u64) {
   }
 }
 
+test "a quantity that's marked as a difference gets figures only on a true tool" (seed: u64) {
+  var draftsman = Draftsman {
+    rng: random.new(seed),
+    measure: each(Measure.all),
+    is_temperature: false,
+  }
+
+  tables = tables_with([])
+  for form in ["@ rise", "@ DROP", "Δ@", "delta @", "@ diff.", "difference @"] {
+    plain = draftsman.drawing()
+    drawing = Drawing { ..plain, text: form.replace("@", plain.text), is_marked_difference: true }
+    expect_agreement(tables, drawing, Tool { ..draftsman.worn_tool(), kind: none })
+  }
+}
+
 // The whole reply, apart from any line that repeats the error.
 fn reply_with(tables: Tables, drawing: Drawing, tool: Tool, error: Str?) -> List<Text> {
   line = error.map(text => "tool-error: {text}") else ""
@@ -730,8 +760,11 @@ test "an error changes only the readings, and an error of zero changes nothing" 
       draftsman.pick(["0", "+0.00", "-0/8"]) + draftsman.pick(["", " {draftsman.unit().symbol}"])
     expect reply_with(tables, drawing, tool, zero) == plain
 
-    worn = reply_with(tables, drawing, tool, draftsman.worn_tool().error?.text)
-    if not plain.has("reason: too_coarse") and not worn.has("reason: too_coarse") {
+    worn_tool = draftsman.worn_tool()
+    worn = reply_with(tables, drawing, tool, worn_tool.error?.text)
+    if tool.kind == :difference and worn_tool.is_out() {
+      expect worn.has("reason: wrong_kind")
+    } else if not plain.has("reason: too_coarse") and not worn.has("reason: too_coarse") {
       expect about_the_part(worn) == about_the_part(plain)
     }
   }
