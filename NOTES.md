@@ -2,10 +2,7 @@
 
 ## Open questions about the spec
 
-- **Should the reply say so when a mass in `tool-error` is read as its weight?** `2 lb/sq in` is
-  accepted on a tool in `psi`. It gets no `read` line, since an error of zero can't add one.
-- **Is a `tool-error` of `16 gauge` asked about, or `bad_request`?** It's a doubtful name and a
-  gauge number. It's asked about, as a tool in `gauge` is, though each choice is then `bad_request`.
+None.
 
 ## Rules that must always hold
 
@@ -33,6 +30,7 @@
 15. `exact`, the stock size that's named and `stock-fits` are about the part. In an `ok`, they never
     depend on the tool's error.
 16. One size that's written twice, in any two units, is never added to itself.
+17. An error other than zero never gets me figures for a quantity that's marked as a difference.
 
 ## Other rules
 
@@ -51,6 +49,11 @@
   can decide whether the tool is too coarse, and a reading can be below zero.
 - `tool-error` is checked straight after the tool, and its unit before its number. The choices for a
   comma in it stand for just the number, so its sign and its unit have to be kept.
+- A mass in `tool-error` is read as its weight, as in `2 lb/sq in`, with no `read` line.
+- A `tool-error` of `16 gauge` is asked about, as a tool in `gauge` is, though each choice is then
+  `bad_request`.
+- `delta`, `diff` and `difference` mark a difference, as `rise` does. One on a tool that's out is
+  refused after any doubt or mistake in the quantity itself.
 - A name whose listed meanings all belong to other places or years is asked about. In the year that
   a meaning changed, both apply.
 - A gauge number that only one of the possible gauges has doesn't settle which is meant.

@@ -56,7 +56,7 @@ reply comes, send the request again.
 | `tool` | The tool's smallest step, such as `0.02 mm`, `1/64 in` or `5 psi`. Required. |
 | `tool-error` | How much too high the tool reads, such as `+0.02 mm`. A minus means that it reads low. |
 | `origin` | The drawing's place, year or both, as in `UK 1938`. |
-| `kind` | `temperature` or `difference`, for a quantity in degrees. |
+| `kind` | `temperature` or `difference`, for a quantity in degrees. Any other can be a `difference` too. |
 | `stock` | The stock list to search. Without it, all are searched. |
 | `block-unit` | The unit of length in the drawing's title block, such as `in`. |
 | `block-tolerance` | The title block's general tolerances, such as `fractions ±1/64; .XX ±.01`. |
@@ -210,6 +210,11 @@ the tool's are, whatever the origin and the title block say.
 A doubtful name or comma in it is asked about. Any other mistake is `bad_request`, including an
 empty field, a wrong dimension, a percentage, a gauge number, a sum and a tolerance.
 
+A fixed error cancels between two readings, but some tools show a difference directly, and a request
+can't say which it has. So unless the error is zero, a quantity with `rise`, `drop`, `Δ` or
+`kind: difference` is `wrong_kind`, in any unit. That comes before `too_coarse`. If you're taking two
+readings, leave the error out. A rate with no such mark, as in `10 °F/min`, gets the error as usual.
+
 ## Tables
 
 The server reads four CSV files when it starts, and exits with 2 if it finds a mistake in them. A
@@ -244,7 +249,8 @@ Proved, for every `ok`:
   the nominal size itself. Numerals are read and written without rounding.
 - **The tool's error.** These rules hold on a tool that's out by just the `tool-error`. The error
   never changes `exact`, `stock`, `stock-size` or `stock-fits`, and it's never converted as a
-  temperature. The reply has a `tool-error` line just when there's an error, even of zero.
+  temperature. The reply has a `tool-error` line just when there's an error, even of zero. A
+  quantity that's marked as a difference gets figures only if the error is zero.
 - **General tolerances.** They change nothing for a size that has its own tolerance, limits, maximum
   or minimum, or that's for reference. A `general` line names an entry of the block, and these rules
   then hold with that entry's tolerance. Which entry covers a size, if any, is only tested.
@@ -267,7 +273,8 @@ it isn't proved that the search finds every stock size that fits.
 Also proved:
 
 - Once a quantity is in the tool's units, it's refused only if the tool has no reading within its
-  limits, the stock list doesn't exist, or the answer is too large to send.
+  limits, it's a difference and the tool has an error, the stock list doesn't exist, or the answer
+  is too large to send.
 - No reply is over 1,232 bytes, or over three times the request unless its sender counts as local.
 
 Checked on every call: that reducing a fraction to its lowest terms leaves no remainder.

@@ -140,8 +140,10 @@ fn Question.answer(self, tables: Tables) -> Message {
     }
   }
 
-  // Nor is one lost to a refusal.
-  claim if unrounded succeeds and (@list is none or tables.stock.any(item => @list == item.list)) {
+  // Nor is one lost to a refusal, unless it's a difference on a tool that's out.
+  claim if unrounded succeeds
+      and (@list is none or tables.stock.any(item => @list == item.list))
+      and (@error.is_zero() or not (@quantity.is_marked_difference or @kind == :difference)) {
     every size: Rational {
       if is_reading(size, step) and limits.surely_allow(size) { succeeds }
     }
@@ -202,6 +204,7 @@ fn Question.answer(self, tables: Tables) -> Message {
     fail @quantity.fit_choices(refusal)
   }
 
+  @check_error()
   search = @search(converted)
   tolerance = @error.shift_limits(converted.limits).tolerance()
   readings = tolerance.on_tool(@error.shift_size(search.nominal), @tool.step)
@@ -215,6 +218,17 @@ fn Question.answer(self, tables: Tables) -> Message {
   reply = ok.write(converted, readings, tables.stock, offer, @tool, @error, @general)
   prove every size: Rational { reply_allows(reply, size) == readings.limits.allows(size) }
   reply
+}
+
+// A fixed error cancels between two readings, but not on a tool that shows a difference directly.
+// A request can't say which it has.
+fn Question.check_error(self) {
+  if (@quantity.is_marked_difference or @kind == :difference) and not @error.is_zero() {
+    fail Refusal(
+      :wrong_kind,
+      "a tool's error cancels in a difference, so leave the error out if you're taking two readings",
+    )
+  }
 }
 
 // What an `ok` says of the part is the same whatever the tool's error is.

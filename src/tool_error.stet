@@ -44,6 +44,16 @@ pub spec fn ToolError.indicated(self, size: Rational, pi: Rational) -> Rational 
   if self is :stated(_, excess) { size.plus(excess.at(pi)) } else { size }
 }
 
+// An error that isn't stated counts as zero.
+pub fn ToolError.is_zero(self) -> Bool {
+  claim every size: Rational, pi: Rational {
+    if result { @indicated(size, pi) == size }
+  }
+
+  :stated(_, excess) = self else return true
+  excess.fraction()?.sign() == 0
+}
+
 // Takes pi to 40 places. That's good for finding what's nearest, but not for a limit.
 pub fn ToolError.shift_size(self, size: Ratio) -> Ratio {
   claim result.value() == @indicated(size.value(), rough_pi())

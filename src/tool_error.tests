@@ -108,7 +108,7 @@ test "the stock size and its fit are the part's, however far out the tool is" {
 test "an error in degrees is a difference, even beside a temperature" {
   error = each("+5", "5 °C", "5 K", "9 °F", "9 degrees Fahrenheit")
   expect out_by(error, "kind: temperature").readings("212 ± 9 °F", "1 °C") == "100 < 105 < 110"
-  expect out_by(error).readings("18 °F rise", "1 °C") == "_ < 15 < _"
+  expect out_by(error).readings("18 °F rise", "1 °C") == "refused wrong_kind"
   expect out_by(error).readings("18 °F", "1 °C") == "refused ambiguous"
 }
 
