@@ -61,9 +61,12 @@ None.
 - Single letters that spell a name are that name, so `m.m.²` is mm² and `K W` is kW. They stay apart
   if the name is just their product, as with `N m`, or if there's a `*` between them.
 - A number with no unit is refused, whatever the origin, unless it can share one or take the title
-  block's. A tolerance can take any unit from its size, and so can one end of a range from the
-  other, except after a dash. With no block, a size that can't take its tolerance's unit is refused
-  before its slash is asked about, as in `8/10 ± 30 arcmin`.
+  block's. One end of a range can take any unit from the other, except after a dash. With no block,
+  a size that can't take its tolerance's unit is refused before its slash is asked about, as in
+  `8/10 ± 30 arcmin`. With or without one, so is a size that can't lend its own, as in
+  `8/10 ft ± 1`.
+- A bare deviation can be in feet or metres if it doesn't get them from the size. So
+  `5000 +50 -20 ft` is read, and so is `2 ± .5` with `block-unit: m`, but `5000 ft +50 -20 ft` isn't.
 - In `1.250 +2 -1 thou`, only the size takes the block's unit, and both deviations are in thou.
 - `16 SWG ± .004` is `unreadable` even with a block, since its tolerance shares the gauge.
 - On a tool for lengths, `1.250 MIN` is a minimum if there's a `block-unit`, or a mark of a diameter
@@ -112,7 +115,7 @@ None.
 - A digit straight after a unit, as in `in2`, is a power only if it's from 2 to 9 and doesn't begin
   a number. So `5ft0"` and `5ft2 1/2in` are sums, but `5ft6"` is refused.
 - A part of a sum is whole by its value, so `5.0 ft 3 in` is a sum. A mass counts as its weight
-  there, as in `2 lbf 4 oz`. Parts that measure different things are `wrong_dimension`.
+  there, as in `2 lbf 4 oz`. But `1 ft 3 oz` is `wrong_dimension`.
 - A doubtful slash or comma in a sum is asked about only if one of its readings makes a sum, and a
   comma is offered only those that do. So `8/10 cm 3 mm` is `unreadable`, and `1,500 ft 6 in` has one
   choice. A doubtful name there is offered all of its meanings.

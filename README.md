@@ -100,6 +100,10 @@ at most three times the bytes that it sent, so it should pad its request with bl
 A size with no unit takes its tolerance's, unless that's thou, microns, or minutes or seconds of
 angle. So with no title block, `1.250 ± 2 thou` and `45 ± 30 arcmin` are `unreadable`.
 
+A tolerance or a deviation with no unit takes its size's, unless that's a length of a foot or more.
+So `5' ± 1/16` and `2 m ± 5` are `unreadable`, with or without a title block, and the message asks
+for the unit. A zero needs none, as in `5' +1/8" -0`.
+
 Amounts that stand side by side make a sum only if all of these hold:
 
 - Each part but the last is a whole number.
@@ -164,6 +168,7 @@ takes it, as in `1.250`, `.495/.505`, `1.250 ± 2 thou` and `5'-3 1/2" ± 1/16`.
 `unreadable`:
 
 - A bare part of a sum, as in `5' 6`.
+- A bare tolerance on a size in just feet, metres or the like, as in `5' ± 1/16`.
 - Two bare numbers with a dash, unless both are decimals. `1/4-28` and `10-32` are threads.
 - A bare deviation that could as well be in the other one's unit, as in `1.250 in +2 -1 thou`.
 
@@ -226,7 +231,8 @@ cell that replies quote can't have a line break or another control character.
   degrees, and every scale needs one. The program relies on the names `arcmin`, `arcsec` and `gn`,
   which is standard gravity. It finds the other units that a dash joins by the names `ft`, `in`,
   `lb`, `oz`, `deg`, `min` and `sec`, and the others that a bare size can't borrow by `thou`,
-  `mil`, `um` and `micron`.
+  `mil`, `um` and `micron`. A foot is `ft`, or else 0.3048 `m`. In tables with neither, a bare
+  tolerance can't take any length from its size.
 - **names.csv** has a row for each meaning of a name that depends on the origin, with the places and
   years in which it applied. An empty cell means all of them. Each place is one word of letters,
   and they have spaces between them.
@@ -297,7 +303,8 @@ Only tested:
   deviations, a shortened second limit is asked about, and each choice for a size with a doubtful
   slash, or for a comma beside a slash, is accepted and means what it says.
 - Which amounts make a sum, and that one size that's written in two units is never added to itself.
-- Which units a bare size takes from its tolerance, and which numbers take the title block's.
+- Which units a bare size takes from its tolerance, or a bare tolerance from its size, and which
+  numbers take the title block's.
 - Reading the title block and the marks, and that `block-unit` changes no `ok`.
 - Reading `tool-error`, including its sign and its unit, and that an error of zero adds only its own
   line.

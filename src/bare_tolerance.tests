@@ -1,5 +1,7 @@
 // Checks whole replies to tolerances that have no unit of their own.
 import ./bench { Bench, inch_block }
+import ./protocol
+import ./tables
 
 fn asks_for_a_unit(reply: Str) -> Bool {
   reply.starts_with("refused\nreason: unreadable\n") and reply.contains("needs a unit")
@@ -41,13 +43,10 @@ const units: List<(Text, Text, Bool)> = [
   ("long ton|kg", "g", false),
 ]
 
-test "a bare tolerance takes its size's unit unless that's a length of a foot or more" (
-  size: u8,
-  count: u8,
-  form: u8,
-) {
+test "a bare tolerance takes its size's unit unless that's a length of a foot or more" {
   bench = Bench(each("", inch_block, "block-unit: m"))
-  number = ["{1 + count}", ".{1 + count}", "{count} 1/16"][form % 3]
+  (size, number) =
+    each(("0", "1"), ("255", "256"), ("2.5", ".005"), ("5 1/2", "1/16"), ("5", "2 1/16"))
   for (spellings, tool_unit, is_large) in units {
     tool = "0.001 {tool_unit}"
     for unit in spellings.split('|') {
@@ -66,7 +65,7 @@ test "a bare tolerance takes its size's unit unless that's a length of a foot or
         ("S @ to 300~", false),
         ("S~ - 300 @", false),
       ] {
-        written = quantity.replace("S", "{size}").replace("N", number).replace("@", unit)
+        written = quantity.replace("S", size).replace("N", number).replace("@", unit)
         bare = bench.reply(written.replace("~", ""), tool)
         if is_large and borrows_from_size {
           expect (written, asks_for_a_unit(bare)) == (written, true)
@@ -88,4 +87,22 @@ test "a size with no unit of its own lends none" {
 test "nothing is asked about a size whose tolerance needs a unit" {
   quantity = each("8/10 ft ± 1", "5 ft ± 2/3", "1,500 m ± 5", "5 m ± 1,500")
   expect asks_for_a_unit(Bench("").reply(quantity))
+}
+
+test "tables with no foot go by the metre, and with neither they lend no length" {
+  (rows, lends) = each(
+    ("m,[length],,,\nx,0.3047 m,,,", true),
+    ("m,[length],,,\nx,0.3048 m,,,", false),
+    ("x,[length],,,", false),
+  )
+  loaded = tables.load(tables.Sources {
+    units: "unit,definition,zero,also,description\n{rows}",
+    names: "names,unit,places,from,until",
+    gauges: "gauge,number,size",
+    stock: "list,size",
+  })
+
+  reply = protocol.reply_to(loaded, "convert\nquantity: 5 x ± 1\ntool: 1 x")
+    else panic("there's no reply")
+  expect if lends { reply.starts_with("ok\n") } else { asks_for_a_unit(reply) }
 }

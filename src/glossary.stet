@@ -3,8 +3,9 @@
 // converted.
 import ./names { Origin }
 import ./notation { Factor, Term }
+import ./ratio { Ratio }
 import ./real { Real }
-import ./scale { Base, Scale }
+import ./scale { Base, Dimension, Scale }
 import ./tables { Tables }
 
 pub data Glossary { tables: read Tables, origin: Origin }
@@ -83,6 +84,18 @@ pub fn Glossary.size_in(self, unit: [Factor], other: [Factor]) -> Real? {
   // Gravity has one length in it, so no other power of it could make the dimensions agree.
   length = Int(Base.length)
   a.times(gravity, b.dimension.powers[length] - a.dimension.powers[length]).in_units_of(b)
+}
+
+// Tables that have no foot go by the metre. With neither, any length may be that long.
+pub fn Glossary.is_a_foot_or_more(self, unit: [Factor]) -> Bool {
+  scale = @tables.scale(unit, @origin) catch _ { return false }
+  if scale.dimension != Dimension.of(:length) { return false }
+  for (name, foot) in [(Part.feet.symbol, Ratio.of(1)), ("m", Ratio.of(3048, 10_000))] {
+    size = @size_in(unit, [Factor { name, power: 1 }]) else continue
+    return Real.of(foot).is_surely_at_most(size)
+  }
+
+  true
 }
 
 fn Glossary.weighed(self, term: Term) -> Scale {

@@ -51,6 +51,11 @@ pub fn Term.places(self) -> Size? { @numeral.replace(",", ".").cut('.').1?.size 
 
 fn Term.is_decimal(self) -> Bool { @places() is not none }
 
+// A numeral that can't be read, or is in doubt, isn't zero.
+fn Term.is_zero(self) -> Bool {
+  (numeral.read(@numeral).sign() == 0) catch _ { false }
+}
+
 pub fn Spread.plus_or_minus(deviation: Amount) -> Spread {
   :deviations(Amount { ..deviation, is_negative: true }, deviation)
 }
@@ -128,10 +133,12 @@ pub fn parse_quantity(
     has_slash,
   }
 
-  // This comes before any question about a slash, whose choices it would refuse.
+  // These come before any question about a slash, whose choices they would refuse.
   if not has_block and quantity.would_borrow_fine_unit(glossary) {
     fail missing_unit(quantity.amount.terms[0])
   }
+
+  if quantity.borrower_of_large_unit(glossary) is some(bare) { fail missing_unit(bare) }
 
   quantity.check_slashes(glossary)
   quantity.fill_in_units(glossary, block_unit)
@@ -170,6 +177,16 @@ fn Quantity.would_borrow_fine_unit(self, glossary: Glossary) -> Bool {
   @spread is :deviations(_, _)
     and @amount.terms[0].unit.is_empty()
     and @terms().any(term => glossary.is_one_of(term, fine_units))
+}
+
+// A bare deviation that would take a length of a foot or more from the size. "5' ± 1/16" means a
+// sixteenth of an inch, and "2 m ± 5" five millimetres.
+fn Quantity.borrower_of_large_unit(self, glossary: Glossary) -> Term? {
+  :deviations(first, second) = @spread else return none
+  deviations = first.terms + second.terms
+  bare = try deviations.first_where(term => term.unit.is_empty() and not term.is_zero())
+  unit = @amount.terms[0].unit
+  if @only_unit() == unit and glossary.is_a_foot_or_more(unit) { bare } else { none }
 }
 
 fn Quantity.check_slashes(self, glossary: Glossary) {

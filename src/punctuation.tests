@@ -453,9 +453,11 @@ test "a size takes its tolerance's unit unless that's a fine one" (
     unit = pick(spellings, draw)
     for form in tolerances {
       tolerance = form.replace("N", "{deviation}")
-      in_full = reply(loaded, "{size} @{tolerance}".replace("@", unit), tool)
+      with_every_unit = form.replace("N @", "N").replace("N", "{deviation} @")
+      in_full = reply(loaded, "{size} @{with_every_unit}".replace("@", unit), tool)
       expect in_full.starts_with("ok\n")
-      expect reply(loaded, "{size} {unit}{tolerance.replace(" @", "")}", tool) == in_full
+      lent = reply(loaded, "{size} {unit}{tolerance.replace(" @", "")}", tool)
+      expect if spellings == feet { lent.starts_with(unreadable) } else { lent == in_full }
       answer = reply(loaded, "{size}{tolerance.replace("@", unit)}", tool)
       expect if fine_units.has(row) { answer.starts_with(unreadable) } else { answer == in_full }
     }
