@@ -126,6 +126,34 @@ test "a mistake in a name is reported with its row" {
   expect problem_with(Sources { ..supplied.sources(), names }) == "names.csv: row 2: {problem}"
 }
 
+fn with_rows(names: Str, units: Str = "") -> Sources {
+  sources = supplied.sources()
+  Sources { ..sources, names: "{sources.names}{names}\n", units: "{sources.units}{units}\n" }
+}
+
+test "a spelling in capitals that lacks a meaning of its name is reported, with both spellings" {
+  (sources, problem) = each(
+    (
+      with_rows("GAL,US gal,US,,"),
+      "row 3: GAL is gal in capitals, so it needs the meaning imp gal",
+    ),
+    (with_rows("GA,MSG,US,,"), "row 34: GA is ga in capitals, so it needs the meaning SWG"),
+    (
+      with_rows("", "GAL,1 US gal,,,gallon"),
+      "row 2: GAL is gal in capitals, so it needs the meaning US gal",
+    ),
+  )
+  expect problem_with(sources) == "names.csv: {problem}, with this row's places and years"
+}
+
+test "a spelling in capitals that has every meaning is asked about, as its name is" {
+  tables = load(with_rows("GAL,US gal,US,,\nGAL,imp gal,UK GB CA AU NZ,,"))
+  request = "convert\nquantity: 10 GAL\ntool: 0.1 l"
+  expect protocol.reply_to(tables, request)?.starts_with("refused\nreason: ambiguous\n") == true
+  expect protocol.reply_to(tables, "{request}\norigin: UK 1938")?.starts_with("ok\nvalue: 45.5\n")
+    == true
+}
+
 test "a mistake in a gauge is reported with its row" {
   (row, problem) = each(
     ("mm,1,1 in", "mm isn't a gauge in units.csv"),
