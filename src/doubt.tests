@@ -3,7 +3,7 @@
 import ./names { Origin }
 import ./protocol
 import ./supplied
-import ./tables { Tables }
+import ./tables { Sources, Tables }
 
 data Row { names: List<Text>, unit: Text, places: List<Text>, from: Int, until: Int }
 
@@ -51,6 +51,87 @@ test "each name in names.csv has the origin's one meaning, or is asked about" {
         expect got.starts_with("refused\nreason: ambiguous\nchoice: ")
       }
     }
+  }
+}
+
+// Ways to copy a row for another spelling. All but the first three lose some of it.
+type Copying =
+  | exactly
+  | places_reversed
+  | place_by_place
+  | not_at_all
+  | one_place_less
+  | years_cut
+  | other_unit
+
+fn Row.line(self, name: Str) -> Text {
+  years = [@from, @until].map(year => if year is 0 | 9999 { "" } else { "{year}" }).join(",")
+  "{name},{@unit},{@places.join(" ")},{years}\n"
+}
+
+fn Row.copies(self, copying: Copying) -> List<Row> {
+  match copying {
+    :exactly => [self]
+    :places_reversed => [Row { ..self, places: @places.reversed() }]
+    :place_by_place if @places.is_empty() => [self]
+    :place_by_place => @places.map(place => Row { ..self, places: [place] })
+    :not_at_all => []
+    :one_place_less if @places.size < 2 => [Row { ..self, places: ["XX"] }]
+    :one_place_less => [Row { ..self, places: copy @places[1..] }]
+    :years_cut if @until < 9999 => [Row { ..self, until: @until - 1 }]
+    :years_cut => [Row { ..self, from: max(@from + 1, 1900) }]
+    :other_unit => [Row { ..self, unit: "mm" }]
+  }
+}
+
+test "tables load only if a spelling in capitals means all that its name does" (
+  draws: [u8; 2],
+  copying: Copying,
+  has_points: Bool,
+) {
+  all = rows()
+  spellings = Set.of(all.flat_map(row => row.names)).keys()
+  candidates = spellings.filter(name => not spellings.has(name.upper_ascii()))
+  name = candidates[draws[0] % candidates.size]
+  capitals = if has_points {
+    "{name.upper_ascii().replace(" ", ". ")}."
+  } else {
+    name.upper_ascii()
+  }
+
+  // The spelling has a meaning of its own too, in a place that's never asked about below.
+  listed = all.filter(row => row.names.has(name))
+  var added = "{capitals},{listed[0].unit},ZZ,,\n"
+  for index, row in listed {
+    for copied in row.copies(if index == draws[1] % listed.size { copying } else { :exactly }) {
+      added += copied.line(capitals)
+    }
+  }
+
+  is_complete = copying is :exactly | :places_reversed | :place_by_place
+  sources = Sources { ..supplied.sources(), names: supplied.sources().names + added }
+  loaded = tables.load(sources) catch e {
+    expect not is_complete and e.problem.contains("{capitals} is ")
+    return
+  }
+
+  expect is_complete
+  tool = if loaded.could_be_gauge(name, Origin {}) { "mm" } else { listed[0].unit[..] }
+  for place in ["UK", "US", "CA", "DE", "XX"] {
+    for year in ["", "1872", "1884", "1902", "1965"] {
+      more = "origin: {place} {year}\nkind: difference\nstock: wire"
+      expect reply(loaded, "16 {capitals}", "0.001 {tool}", more)
+        == reply(loaded, "16 {name}", "0.001 {tool}", more)
+    }
+  }
+}
+
+test "no unit can be spelled as the capitals of a doubtful name" {
+  form = each("@,1 mm,,,", "novel,1 mm,,@,")
+  for name in Set.of(rows().flat_map(row => row.names)).keys() {
+    row = form.replace("@", name.upper_ascii())
+    sources = Sources { ..supplied.sources(), units: supplied.sources().units + row }
+    expect tables.load(sources) fails tables.BadTable { .. }
   }
 }
 
