@@ -31,6 +31,7 @@ None.
     depend on the tool's error.
 16. One size that's written twice, in any two units, is never added to itself.
 17. An error other than zero never gets me figures for a quantity that's marked as a difference.
+18. No row in capitals can hide a meaning of a doubtful name.
 
 ## Other rules
 
@@ -58,6 +59,9 @@ None.
   a meaning changed, both apply.
 - A gauge number that only one of the possible gauges has doesn't settle which is meant.
 - A name matches as the tables spell it, or else in capitals. `mPa` isn't `MPa`.
+- A spelling in capitals is known without its points and spaces, so `G.A.L.` needs the meanings of
+  `gal`. Each needs the same years, and has to list each of its places, in any order and in any
+  number of rows. An empty cell doesn't list them. The spelling can have more meanings besides.
 - Single letters that spell a name are that name, so `m.m.²` is mm² and `K W` is kW. They stay apart
   if the name is just their product, as with `N m`, or if there's a `*` between them.
 - A number with no unit is refused, whatever the origin, unless it can share one or take the title

@@ -235,7 +235,9 @@ cell that replies quote can't have a line break or another control character.
   tolerance can't take any length from its size.
 - **names.csv** has a row for each meaning of a name that depends on the origin, with the places and
   years in which it applied. An empty cell means all of them. Each place is one word of letters,
-  and they have spaces between them.
+  and they have spaces between them. A spelling in either file that's the capitals of a name here
+  must have all of that name's meanings, with their places and years. So `GAL` needs both of the rows
+  that `gal` has, or none. Otherwise the server exits with 2, and names both spellings.
 - **gauges.csv** has the size of each number in each gauge.
 - **stock.csv** has the sizes in each stock list.
 
@@ -293,6 +295,7 @@ Only tested:
 - Loading the tables: that a unit, a gauge number or a stock size gets the size that its row says,
   and finding a name's listed meanings, a gauge's number and standard gravity. Of the tables'
   contents, only samples are tested. Every name in names.csv is tried with 63 origins.
+- That tables are refused if a spelling in capitals would hide a meaning.
 - That a well-written quantity converts at all, and the reason that's given when one doesn't.
 - The 40 places of pi, against Machin's formula.
 - That a stock size fits when it's exactly on a limit with pi in it.

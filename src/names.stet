@@ -77,13 +77,33 @@ pub fn candidates(meanings: [Meaning], origin: Origin) -> List<Text> {
   Set.of(asked.map(meaning => meaning.unit)).keys()
 }
 
+// Whether these meanings have `wanted`, with its years and its places. The places can be in any
+// order, and in several rows.
+fn include(meanings: [Meaning], wanted: Meaning) -> Bool {
+  // Wherever that meaning could apply, no other is chosen.
+  claim every origin: Origin {
+    if result and not is_ruled_out(wanted, origin) and choose(meanings, origin) is some(unit) {
+      unit == wanted.unit
+    }
+  }
+
+  if wanted.places.is_empty() { return meanings.has(wanted) }
+  wanted.places.all(place => meanings.any(meaning => {
+    meaning.unit == wanted.unit
+      and meaning.from == wanted.from
+      and meaning.until == wanted.until
+      and meaning.places.has(place)
+  }))
+}
+
 // Names are looked up without their spaces and points, so "imp. gal" is "impgal".
 pub fn key_of(name: Str) -> Text { name.replace(" ", "").replace(".", "") }
 
 pub type Names {
   as_spelled: Map<Text, List<Meaning>> = Map(),
   in_capitals: Map<Text, List<Meaning>> = Map(),
-  phrases: Set<Text> = Set(),  // the keys, in capitals, of names that have several words
+  phrases: Set<Text> = Set(),        // the keys, in capitals, of names that have several words
+  written: Map<Text, Text> = Map(),  // how the tables first write each key
 }
 
 pub fn Names.new() -> Names { Names {} }
@@ -93,6 +113,7 @@ pub fn Names.add(edit self, name: Str, meaning: Meaning) {
   @as_spelled.get_or_insert(key, []).push(meaning)
   @in_capitals.get_or_insert(key.upper_ascii(), []).push(meaning)
   if key != name { @phrases.add(key.upper_ascii()) }
+  if not @written.has(key) { @written[key] = name }
 }
 
 // Whether these words make one name, as "imp gal" and the initials "p s i" do. "lb s" is a product,
@@ -104,6 +125,13 @@ pub fn Names.is_one_name(self, words: [Text]) -> Bool {
 }
 
 pub fn Names.has_spelling(self, name: Str) -> Bool { @as_spelled.has(key_of(name)) }
+
+// A spelling that's the capitals of `name` is found in its place. Returns that spelling if it lacks
+// this meaning of the name.
+pub fn Names.capitals_without(self, name: Str, meaning: Meaning) -> Text? {
+  key = key_of(name).upper_ascii()
+  if include(try @as_spelled.get(key), meaning) { none } else { @written.get(key) }
+}
 
 // Drawings are often lettered in capitals, so "MPA" is found. "mPa" isn't, as it's another unit.
 pub fn Names.meanings(self, key: Str) -> [Meaning] {

@@ -215,6 +215,7 @@ pub fn load(sources: Sources) -> Tables fails BadTable {
   each_row<UnitRow>("units.csv", sources.units, row => tables.add_unit(row))
   fixed_names = copy tables.names
   each_row<NameRow>("names.csv", sources.names, row => tables.add_meaning(row, fixed_names))
+  each_row<NameRow>("names.csv", sources.names, row => tables.check_capitals(row))
   each_row<GaugeRow>("gauges.csv", sources.gauges, row => tables.add_gauge_size(row))
   each_row<StockRow>("stock.csv", sources.stock, row => tables.add_stock(row))
   tables
@@ -297,27 +298,38 @@ fn Tables.add_gauge_size(edit self, row: GaugeRow) {
   sizes[number] = size
 }
 
-fn Tables.add_meaning(edit self, row: NameRow, fixed_names: Names) {
-  if not @units.has(row.unit) { fail bad_row("{row.unit} isn't a unit in units.csv") }
-  if row.from is some(from) and row.until is some(until) and until < from {
+fn NameRow.meaning(self) -> Meaning {
+  if @from is some(from) and @until is some(until) and until < from {
     fail bad_row("{until} is before {from}")
   }
 
   var places = List<Place>()
-  for word in row.places.words() {
+  for word in @places.words() {
     place = Place.of(word.upper_ascii())
       else fail bad_row("{word} isn't a place, which is one word of letters")
     places.push(place)
   }
 
+  Meaning { unit: @unit, places, from: @from, until: @until }
+}
+
+fn Tables.add_meaning(edit self, row: NameRow, fixed_names: Names) {
+  if not @units.has(row.unit) { fail bad_row("{row.unit} isn't a unit in units.csv") }
+  meaning = row.meaning()
   for name in spellings(row.names) {
     check_is_new(name, fixed_names)
-    @names.add(name, Meaning {
-      unit: row.unit,
-      places: copy places,
-      from: row.from,
-      until: row.until,
-    })
+    @names.add(name, meaning)
+  }
+}
+
+// This has to wait for all of the names, since the capitals' rows can be anywhere.
+fn Tables.check_capitals(self, row: NameRow) {
+  meaning = row.meaning()
+  for name in spellings(row.names) {
+    capitals = @names.capitals_without(name, meaning) else continue
+    fail bad_row(
+      "{capitals} is {name} in capitals, so it needs the meaning {row.unit}, with this row's places and years"
+    )
   }
 }
 
