@@ -21,3 +21,7 @@ expect_mistake "stock.csv: row 2: it isn't certain what gauge means"
 fresh_tables
 echo 'GAL,US gal,US,,' >> names.csv
 expect_mistake "GAL is gal in capitals"
+
+fresh_tables
+printf 'list,size\nscrew,#10-3/4 in\n' > stock.csv
+expect_mistake "stock.csv: row 2: .* gauge or drill number"
