@@ -1,5 +1,7 @@
 // Checks whole replies to numbers that follow # or No.
-import ./bench { Bench }
+import ./bench { Bench, inch_block }
+import ./supplied
+import ./tables { Sources }
 
 test "a screw's number isn't read as a length" {
   quantity = each(`#10-3/4"`, "No. 6 3/8 in", "#10 in", "1 in ± #10 thou")
@@ -11,4 +13,63 @@ test "a gauge or drill number is still read, or asked about" {
   expect bench.readings("#10") == "refused ambiguous"
   expect bench.readings("#30 drill") == "_ < 3.26 < _"
   expect bench.readings("No. 16 SWG ± .004 in") == "1.53 < 1.63 < 1.72"
+}
+
+const signs: List<Text> = ["#", "# ", "No. ", "No.", "NO ", "no", "letter "]
+
+// Each unit in the tables, and whether it's a gauge.
+fn units() -> List<(Text, Bool)> {
+  supplied.sources().units.lines()[1..].map(row => ("{row.cut(',').0}", row.contains("[gauge]")))
+}
+
+type GaugeNumber = Int where 3 <= it <= 36
+
+test "a number sign changes nothing before a gauge, and is refused before any other unit" (
+  number: GaugeNumber,
+  draw: u8,
+) {
+  bench = Bench("kind: difference\n{each("", inch_block)}")
+  sign = signs[draw % signs.size]
+  for (unit, is_gauge) in units() {
+    tool = if is_gauge { "0.001 mm" } else { "0.001 {unit}" }
+    for place in ["@", "@ max", "@ to 3 {unit}", "3 {unit} to @", "(@) TYP"] {
+      plain = bench.reply(place.replace("@", "{number} {unit}"), tool)
+      quantity = place.replace("@", "{sign}{number} {unit}")
+      expect plain.starts_with("ok\n")
+      if is_gauge {
+        expect bench.reply(quantity, tool) == plain
+      } else {
+        expect (quantity, bench.readings(quantity, tool)) == (quantity, "refused unreadable")
+      }
+    }
+  }
+}
+
+test "a number sign is refused before a length, wherever a number is read" {
+  numbered = each(signs) + each("10 in", "10-3/4 in", "6 3/8 in", "0.5 mm", "2 sq in/ft")
+  for place in [
+    "-@", "Ø @", "1 in ± @", "1 in +@ -0", "1 in +0 -@", "1 ft @", "1 ft-@", "@ ± 1%", "0.1 mm/@",
+    "0.1 in - @",
+  ] {
+    quantity = place.replace("@", numbered)
+    expect (quantity, Bench("").readings(quantity)) == (quantity, "refused unreadable")
+  }
+
+  expect Bench("").readings("1 in", numbered) == "refused unreadable"
+  for field in [
+    "tool-error: @",
+    "{inch_block}\nblock-tolerance: .XX ±@",
+    "{inch_block}\nblock-tolerance: .XX ±1 ft @",
+  ] {
+    expect Bench(field.replace("@", numbered)).readings("1 in") == "refused bad_request"
+  }
+
+  sources = supplied.sources()
+  for changed in [
+    Sources { ..sources, units: "{sources.units}screw,{numbered},,," },
+    Sources { ..sources, gauges: "{sources.gauges}SWG,99,{numbered}" },
+    Sources { ..sources, stock: "{sources.stock}screw,{numbered}" },
+  ] {
+    expect tables.load(changed) fails tables.BadTable { .. }
+  }
 }
