@@ -123,6 +123,8 @@ None.
 - A doubtful slash or comma in a sum is asked about only if one of its readings makes a sum, and a
   comma is offered only those that do. So `8/10 cm 3 mm` is `unreadable`, and `1,500 ft 6 in` has one
   choice. A doubtful name there is offered all of its meanings.
+- A number after `letter` is treated as one after `No.` is. Either is `unreadable` with a name that
+  isn't in the tables, as in `#10 UNF`.
 - A gauge number can be a size or a limit, but not a deviation, or a tool's step or error.
 - A word for degrees beside a temperature scale is part of the scale's name, and not an angle. So
   `40 degrees Fahrenheit` and `40 F°` are both `40 °F`, and are asked about as it is.

@@ -104,6 +104,10 @@ A tolerance or a deviation with no unit takes its size's, unless that's a length
 So `5' ± 1/16` and `2 m ± 5` are `unreadable`, with or without a title block, and the message asks
 for the unit. A zero needs none, as in `5' +1/8" -0`.
 
+A number after `#` or `No.` can only be a gauge or drill number. With any other unit, as in the
+screw `#10-3/4"`, it's `unreadable` in a quantity, and a mistake in any other field or in the
+tables. `#10` by itself is asked about.
+
 Amounts that stand side by side make a sum only if all of these hold:
 
 - Each part but the last is a whole number.
@@ -308,6 +312,7 @@ Only tested:
 - Which amounts make a sum, and that one size that's written in two units is never added to itself.
 - Which units a bare size takes from its tolerance, or a bare tolerance from its size, and which
   numbers take the title block's.
+- That a number after `#` or `No.` is refused with every unit but a gauge.
 - Reading the title block and the marks, and that `block-unit` changes no `ok`.
 - Reading `tool-error`, including its sign and its unit, and that an error of zero adds only its own
   line.

@@ -14,6 +14,9 @@ const max_total_power = 16
 // After a deviation's own sign, a dash joins only these sums. "+0°-30'" is two deviations.
 const joined_in_deviations: List<Sum> = [:length]
 
+// The words that come before a gauge or drill number. A # has been respelled as the first.
+fn number_signs() -> List<Str> { ["no", "letter"] }
+
 // "lb/sq in" has the factors lb¹ and in⁻².
 pub data Factor { name: Text, power: Int }
 
@@ -518,7 +521,7 @@ fn Parser.eat_dash_in_sum(edit self, joined: [Sum], previous: Term) -> Bool {
 }
 
 fn Parser.term(edit self) -> Term {
-  is_numbered = @eat_word(["no", "letter"])
+  is_numbered = @eat_word(number_signs()) or @follows_number_sign()
   written = match @peek() {
     some(:numeral(number)) => number
     some(:word(letter)) if letter.size == 1 and @sees_name(1) => letter
@@ -527,12 +530,22 @@ fn Parser.term(edit self) -> Term {
 
   @at += 1
 
-  // "No. 30" by itself is a number in some gauge, and the tables say which it could be.
-  var unit = @unit()
-  if is_numbered and unit.is_empty() { unit.push(Factor { name: "No", power: 1 }) }
-  var term = Term { numeral: written, unit }
+  var term = Term { numeral: written, unit: @unit() }
+  if is_numbered and term.unit.is_empty() {
+    // "No. 30" by itself is a number in some gauge, and the tables say which it could be.
+    term.unit.push(Factor { name: "No", power: 1 })
+  } else if is_numbered and @glossary.gauge(term) is none {
+    // "#10-3/4 in" is a screw's number and its length.
+    fail Refusal(:unreadable, "a number after # or No. can only be a gauge or drill number")
+  }
+
   if @has_degrees { term.read_mark_as_angle(@glossary) }
   term
+}
+
+// In "1 ft #10 in", the sign has been taken as a name in the unit before.
+fn Parser.follows_number_sign(self) -> Bool {
+  @tokens.get(@at - 1)?.kind is some(:word(word)) and number_signs().has(word.lower_ascii())
 }
 
 // All that follows a slash is below the line, as drawings mean by "lb/hp hr".

@@ -35,7 +35,9 @@ test "a number sign changes nothing before a gauge, and is refused before any ot
     for place in ["@", "@ max", "@ to 3 {unit}", "3 {unit} to @", "(@) TYP"] {
       plain = bench.reply(place.replace("@", "{number} {unit}"), tool)
       quantity = place.replace("@", "{sign}{number} {unit}")
-      expect plain.starts_with("ok\n")
+
+      // MSG ends at 30, and no reading need lie between a gauge number and itself.
+      if not is_gauge or 3 < number <= 30 { expect plain.starts_with("ok\n") }
       if is_gauge {
         expect bench.reply(quantity, tool) == plain
       } else {
