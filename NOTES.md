@@ -2,7 +2,9 @@
 
 ## Open questions about the spec
 
-None.
+- **Should a bare tolerance take a block's unit of a foot or more?** With `block-unit: m`, `2 ± 5`
+  allows 5 m, and with `block-unit: ft`, `5'-0" ± 1/16` allows 3/4 in. Only a unit that comes from
+  the size is refused, so these are read as the block says.
 
 ## Rules that must always hold
 
@@ -70,7 +72,8 @@ None.
   `8/10 ± 30 arcmin`. With or without one, so is a size that can't lend its own, as in
   `8/10 ft ± 1`.
 - A bare deviation can be in feet or metres if it doesn't get them from the size. So
-  `5000 +50 -20 ft` is read, and so is `2 ± .5` with `block-unit: m`, but `5000 ft +50 -20 ft` isn't.
+  `5000 +50 -20 ft` is read, and so is `2 ± .5` with `block-unit: m`, but `5000 ft +50 -20 ft`
+  isn't.
 - In `1.250 +2 -1 thou`, only the size takes the block's unit, and both deviations are in thou.
 - `16 SWG ± .004` is `unreadable` even with a block, since its tolerance shares the gauge.
 - On a tool for lengths, `1.250 MIN` is a minimum if there's a `block-unit`, or a mark of a diameter
@@ -121,8 +124,8 @@ None.
 - A part of a sum is whole by its value, so `5.0 ft 3 in` is a sum. A mass counts as its weight
   there, as in `2 lbf 4 oz`. But `1 ft 3 oz` is `wrong_dimension`.
 - A doubtful slash or comma in a sum is asked about only if one of its readings makes a sum, and a
-  comma is offered only those that do. So `8/10 cm 3 mm` is `unreadable`, and `1,500 ft 6 in` has one
-  choice. A doubtful name there is offered all of its meanings.
+  comma is offered only those that do. So `8/10 cm 3 mm` is `unreadable`, and `1,500 ft 6 in` has
+  one choice. A doubtful name there is offered all of its meanings.
 - A number after `letter` is treated as one after `No.` is. Either is `unreadable` with a name that
   isn't in the tables, as in `#10 UNF`.
 - A gauge number can be a size or a limit, but not a deviation, or a tool's step or error.

@@ -221,8 +221,9 @@ empty field, a wrong dimension, a percentage, a gauge number, a sum and a tolera
 
 A fixed error cancels between two readings, but some tools show a difference directly, and a request
 can't say which it has. So unless the error is zero, a quantity with `rise`, `drop`, `Δ` or
-`kind: difference` is `wrong_kind`, in any unit. That comes before `too_coarse`. If you're taking two
-readings, leave the error out. A rate with no such mark, as in `10 °F/min`, gets the error as usual.
+`kind: difference` is `wrong_kind`, in any unit. That comes before `too_coarse`. If you're taking
+two readings, leave the error out. A rate with no such mark, as in `10 °F/min`, gets the error as
+usual.
 
 ## Tables
 
@@ -240,8 +241,9 @@ cell that replies quote can't have a line break or another control character.
 - **names.csv** has a row for each meaning of a name that depends on the origin, with the places and
   years in which it applied. An empty cell means all of them. Each place is one word of letters,
   and they have spaces between them. A spelling in either file that's the capitals of a name here
-  must have all of that name's meanings, with their places and years. So `GAL` needs both of the rows
-  that `gal` has, or none. Otherwise the server exits with 2, and names both spellings.
+  must have all of that name's meanings, with their places and years. So a row for `GAL` isn't
+  enough without both of those that `gal` has. The server then exits with 2, and names both
+  spellings.
 - **gauges.csv** has the size of each number in each gauge.
 - **stock.csv** has the sizes in each stock list.
 

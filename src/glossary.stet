@@ -91,7 +91,8 @@ pub fn Glossary.is_a_foot_or_more(self, unit: [Factor]) -> Bool {
   scale = @tables.scale(unit, @origin) catch _ { return false }
   if scale.dimension != Dimension.of(:length) { return false }
   for (name, foot) in [(Part.feet.symbol, Ratio.of(1)), ("m", Ratio.of(3048, 10_000))] {
-    size = @size_in(unit, [Factor { name, power: 1 }]) else continue
+    known = @tables.scale([Factor { name, power: 1 }], @origin) catch _ { continue }
+    size = scale.in_units_of(known) else continue
     return Real.of(foot).is_surely_at_most(size)
   }
 

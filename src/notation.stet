@@ -529,7 +529,6 @@ fn Parser.term(edit self) -> Term {
   }
 
   @at += 1
-
   var term = Term { numeral: written, unit: @unit() }
   if is_numbered and term.unit.is_empty() {
     // "No. 30" by itself is a number in some gauge, and the tables say which it could be.

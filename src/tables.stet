@@ -327,9 +327,8 @@ fn Tables.check_capitals(self, row: NameRow) {
   meaning = row.meaning()
   for name in spellings(row.names) {
     capitals = @names.capitals_without(name, meaning) else continue
-    fail bad_row(
-      "{capitals} is {name} in capitals, so it needs the meaning {row.unit}, with this row's places and years"
-    )
+    needed = "the meaning {row.unit}, with this row's places and years"
+    fail bad_row("{capitals} is {name} in capitals, so it needs {needed}")
   }
 }
 

@@ -146,6 +146,11 @@ test "a spelling in capitals that lacks a meaning of its name is reported, with 
   expect problem_with(sources) == "names.csv: {problem}, with this row's places and years"
 }
 
+test "a spelling in capitals is named as it's written, and needs the very places of its name" {
+  sources = with_rows("G.A.L.,US gal,,,\nG.A.L.,imp gal,,,")
+  expect problem_with(sources).starts_with("names.csv: row 2: G.A.L. is gal in capitals")
+}
+
 test "a spelling in capitals that has every meaning is asked about, as its name is" {
   tables = load(with_rows("GAL,US gal,US,,\nGAL,imp gal,UK GB CA AU NZ,,"))
   request = "convert\nquantity: 10 GAL\ntool: 0.1 l"
