@@ -5,7 +5,7 @@ import ./glossary { Glossary }
 import ./limits { Limits }
 import ./names { tool_origin }
 import ./ratio { Ratio }
-import ./rational { Rational }
+import ./rational { Rational, zero }
 import ./real { Real, rough_pi }
 import ./refusal { Refusal }
 import ./tables { Tables }
@@ -48,6 +48,10 @@ pub spec fn ToolError.indicated(self, size: Rational, pi: Rational) -> Rational 
 pub fn ToolError.is_zero(self) -> Bool {
   claim every size: Rational, pi: Rational {
     if result { @indicated(size, pi) == size }
+  }
+
+  claim if not result {
+    self is :stated(_, excess) and (excess.has_pi() or excess.at(rough_pi()) != zero())
   }
 
   :stated(_, excess) = self else return true
