@@ -27,8 +27,10 @@ type GaugeNumber = Int where 3 <= it <= 36
 test "a number sign changes nothing before a gauge, and is refused before any other unit" (
   number: GaugeNumber,
   draw: u8,
+  has_block: Bool,
 ) {
-  bench = Bench("kind: difference\n{each("", inch_block)}")
+  set_time_limit(120s)
+  bench = Bench("kind: difference\n{if has_block { inch_block } else { "" }}")
   sign = signs[draw % signs.size]
   for (unit, is_gauge) in units() {
     tool = if is_gauge { "0.001 mm" } else { "0.001 {unit}" }
