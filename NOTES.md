@@ -1,11 +1,5 @@
 # Notes
 
-## Open questions about the spec
-
-- **Should a bare tolerance take a block's unit of a foot or more?** With `block-unit: m`, `2 ± 5`
-  allows 5 m, and with `block-unit: ft`, `5'-0" ± 1/16` allows 3/4 in. Only a unit that comes from
-  the size is refused, so these are read as the block says.
-
 ## Rules that must always hold
 
 1. A part that I make within the converted limits is within the drawing's tolerance, whether that's
@@ -72,8 +66,9 @@
   `8/10 ± 30 arcmin`. With or without one, so is a size that can't lend its own, as in
   `8/10 ft ± 1`.
 - A bare deviation can be in feet or metres if it doesn't get them from the size. So
-  `5000 +50 -20 ft` is read, and so is `2 ± .5` with `block-unit: m`, but `5000 ft +50 -20 ft`
-  isn't.
+  `5000 +50 -20 ft` is read, but `5000 ft +50 -20 ft` isn't.
+- A bare tolerance that takes the title block's unit does so even if that's feet or metres. With
+  `block-unit: m`, `2 ± 5` allows 5 m.
 - In `1.250 +2 -1 thou`, only the size takes the block's unit, and both deviations are in thou.
 - `16 SWG ± .004` is `unreadable` even with a block, since its tolerance shares the gauge.
 - On a tool for lengths, `1.250 MIN` is a minimum if there's a `block-unit`, or a mark of a diameter
