@@ -1,10 +1,9 @@
 // Checks whole replies to tolerances that have no unit of their own.
-import ./bench { Bench, inch_block }
-import ./protocol
-import ./tables
+import ./bench { Bench, Reply, inch_block, too_coarse, unreadable }
+import ./supplied
 
-fn asks_for_a_unit(reply: Str) -> Bool {
-  reply.starts_with("refused\nreason: unreadable\n") and reply.contains("needs a unit")
+fn asks_for_a_unit(reply: Reply) -> Bool {
+  reply.outcome() == unreadable and reply.says("needs a unit")
 }
 
 test "a bare tolerance isn't taken in feet or metres" {
@@ -44,7 +43,7 @@ const units: List<(Text, Text, Bool)> = [
 ]
 
 test "a bare tolerance takes its size's unit unless that's a length of a foot or more" {
-  bench = Bench(each("", inch_block, "block-unit: m"))
+  bench = Bench("origin: US 1942\n{each("", inch_block, "block-unit: m")}")
   (size, number) =
     each(("0", "1"), ("255", "256"), ("2.5", ".005"), ("5 1/2", "1/16"), ("5", "2 1/16"))
   for (spellings, tool_unit, is_large) in units {
@@ -71,7 +70,7 @@ test "a bare tolerance takes its size's unit unless that's a length of a foot or
           expect (written, asks_for_a_unit(bare)) == (written, true)
         } else {
           expect (written, bare) == (written, bench.reply(written.replace("~", " {unit}"), tool))
-          expect bare.starts_with("ok\n") or bare.contains("too_coarse")
+          expect bare.is_ok() or bare.outcome() == too_coarse
         }
       }
     }
@@ -79,14 +78,14 @@ test "a bare tolerance takes its size's unit unless that's a length of a foot or
 }
 
 test "a size with no unit of its own lends none" {
-  expect Bench("").readings(each("5000 +50 -20 ft", "5000 +50 ft -20"), "1 ft")
+  expect Bench().readings(each("5000 +50 -20 ft", "5000 +50 ft -20"), "1 ft")
     == "4980 < 5000 < 5050"
   expect Bench("block-unit: m").readings("2 ± .5", "1 mm") == "1500 < 2000 < 2500"
 }
 
 test "nothing is asked about a size whose tolerance needs a unit" {
   quantity = each("8/10 ft ± 1", "5 ft ± 2/3", "1,500 m ± 5", "5 m ± 1,500")
-  expect asks_for_a_unit(Bench("").reply(quantity))
+  expect asks_for_a_unit(Bench().reply(quantity))
 }
 
 test "tables with no foot go by the metre, and with neither they lend no length" {
@@ -95,14 +94,6 @@ test "tables with no foot go by the metre, and with neither they lend no length"
     ("m,[length],,,\nx,0.3048 m,,,", false),
     ("x,[length],,,", false),
   )
-  loaded = tables.load(tables.Sources {
-    units: "unit,definition,zero,also,description\n{rows}",
-    names: "names,unit,places,from,until",
-    gauges: "gauge,number,size",
-    stock: "list,size",
-  })
-
-  reply = protocol.reply_to(loaded, "convert\nquantity: 5 x ± 1\ntool: 1 x")
-    else panic("there's no reply")
-  expect if lends { reply.starts_with("ok\n") } else { asks_for_a_unit(reply) }
+  reply = Bench(tables: supplied.load(supplied.only_units(rows))).reply("5 x ± 1", "1 x")
+  expect if lends { reply.is_ok() } else { asks_for_a_unit(reply) }
 }

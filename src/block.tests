@@ -1,8 +1,7 @@
 // Checks whole replies to requests that have a title block.
-import ./bench { Bench, full_block, inch_block }
-
-const unreadable = "refused unreadable"
-const bad_request = "refused bad_request"
+import ./bench {
+  Bench, ambiguous, bad_request, full_block, inch_block, too_coarse, unreadable, wrong_dimension,
+}
 
 test "a number that lacks a unit takes the block's" {
   bench = Bench(inch_block)
@@ -11,13 +10,13 @@ test "a number that lacks a unit takes the block's" {
   expect bench.readings("1.250 ± .020") == "31.25 < 31.75 < 32.25"
   expect bench.readings("1.250 max") == "_ < 31.75 < 31.75"
   expect bench.readings(`5'-3 1/2" ± 1/16`, "0.1 mm") == "1611.4 < 1612.9 < 1614.4"
-  expect bench.reply("1.250").ends_with("\nread: in = inch of 25.4 mm\n")
+  expect bench.reply("1.250").text.ends_with("\nread: in = inch of 25.4 mm\n")
 }
 
 test "a bare quantity gets the reply that it has with the block's unit written out" {
   (unit, origin) = each(("in", "US 1942"), (`"`, ""), ("mm", "FR"), ("Zoll", "DE 1940"))
-  bench = Bench("block-unit: {unit}", origin)
-  plain = Bench("", origin)
+  bench = Bench("block-unit: {unit}\norigin: {origin}")
+  plain = Bench("origin: {origin}")
   for form in [
     "1.250 @",
     "-2 @",
@@ -69,14 +68,15 @@ test "a thread and a bare part of a sum take no unit" {
 test "min is a time after a bare number, unless there's a block and the tool is for lengths" {
   expect Bench(inch_block).readings("1.250 MIN") == "31.75 < 31.75 < _"
   expect Bench(inch_block).readings("2 min", "1 s") == "_ < 120 < _"
-  expect Bench(inch_block).readings("5 ft 3 min") == "refused wrong_dimension"
-  expect Bench("").readings("1.250 MIN") == "refused wrong_dimension"
+  expect Bench(inch_block).readings("5 ft 3 min") == wrong_dimension
+  expect Bench().readings("1.250 MIN") == wrong_dimension
 }
 
 test "the block's unit is read by the origin" {
-  expect Bench("block-unit: Zoll", "").choices("1 in ± .01")
+  expect Bench("block-unit: Zoll").reply("1 in ± .01").values("choice")
     == ["in = inch of 25.4 mm", "Prussian Zoll = Prussian inch"]
-  expect Bench("block-unit: Zoll", "DE 1940").readings("1") == "_ < 25.40 < _"
+  expect Bench("block-unit: Zoll").readings("1 in ± .01") == ambiguous
+  expect Bench("block-unit: Zoll\norigin: DE 1940").readings("1") == "_ < 25.40 < _"
 }
 
 test "a block's unit has to be a length, whatever the quantity" {
@@ -95,11 +95,11 @@ test "a size gets the general tolerance for the way that it's written" {
   expect bench.readings("1.") == "25.35 < 25.40 < 25.45 by decimals ±.002"
   expect bench.readings(each("1 1/4", "1-1/4")) == "31.36 < 31.75 < 32.14 by fractions ±1/64"
   expect bench.readings("-1") == "-25.79 < -25.40 < -25.01 by fractions ±1/64"
-  expect bench.readings("1.250", "1 mm") == "refused too_coarse"
+  expect bench.readings("1.250", "1 mm") == too_coarse
 }
 
 test "a reply names its general tolerance, and judges the stock by it" {
-  expect Bench("{full_block}\nstock: bar").reply(".254") == """
+  expect Bench("{full_block}\nstock: bar").reply(".254").text == """
     ok
     value: 6.45
     low: 6.33
@@ -127,7 +127,7 @@ test "any angle gets the tolerance for angles" {
   bench = Bench(full_block)
   expect bench.readings("12°30'", "0.1 deg") == "12.0 < 12.5 < 13.0 by angles ±30'"
   expect bench.readings("1 RAD", "0.1 deg") == "56.8 < 57.3 < 57.7 by angles ±30'"
-  expect bench.readings(each("45", "30'"), "0.1 deg") == "refused wrong_dimension"
+  expect bench.readings(each("45", "30'"), "0.1 deg") == wrong_dimension
   entry = "angles ±{each("0°30'", "0°-30'", "1/2°", `1800"`, `30'-0"`, "30 min")}"
   expect with_tolerances(entry).readings("45°", "0.1 deg") == "44.5 < 45.0 < 45.5 by {entry}"
 }
@@ -200,8 +200,8 @@ test "a mistake in the general tolerances is refused, whatever the quantity" {
 }
 
 test "a size gets the first entry that goes up to it" {
-  bench =
-    Bench("block-unit: mm\nblock-tolerance: up to 6 ±0,1; up to 30 ±0,2; up to 120 ±0,3", "DE 1940")
+  block = "block-unit: mm\nblock-tolerance: up to 6 ±0,1; up to 30 ±0,2; up to 120 ±0,3"
+  bench = Bench("{block}\norigin: DE 1940")
   for (quantity, expected) in [
     ("6", "0.233 < 0.236 < 0.240 by up to 6 ±0,1"),
     ("6,5", "0.249 < 0.256 < 0.263 by up to 30 ±0,2"),
@@ -211,7 +211,7 @@ test "a size gets the first entry that goes up to it" {
     ("121", "_ < 4.764 < _"),
     ("2,5 cm", "_ < 0.984 < _"),
     ("16 SWG", "_ < 0.064 < _"),
-    ("1,500", "refused ambiguous"),
+    ("1,500", ambiguous),
   ] {
     expect bench.readings(quantity, "0.001 in") == expected
   }
@@ -262,7 +262,7 @@ test "a doubtful name or number in a general tolerance is asked about" {
   expect with_tolerances("fractions ±2/64").choices("1 in ± .01") == ["2 to 64", "0 2/64"]
   expect with_tolerances("up to 1,000 ±1").choices("1 in ± .01") == ["1000", "1.000"]
   expect with_tolerances("up to 6/10 ±1").choices("1 in ± .01") == ["0 6/10"]
-  expect with_tolerances(".XX ±1 Zoll").choices("1 in ± .01").size == 2
+  expect with_tolerances(".XX ±1 Zoll").choices("1 in ± .01", more: "origin: US 1942").size == 2
 }
 
 const pieces: List<Text> = [
@@ -271,14 +271,14 @@ const pieces: List<Text> = [
 ]
 
 test "a block's unit changes no reply that's ok without it" (jumbles: [[u8]]) {
-  plain = Bench("")
+  plain = Bench()
   bench = Bench("block-unit: {each("in", "mm")}")
   for jumble in jumbles {
     rest = jumble.first_items(5).map(piece => pieces[piece % pieces.size]).join("")
     for start in ["2", "2 in", "2 min", "2 in ± 1", "2 +1 -", "1.5-2.5", "2°"] {
       for tool in ["0.01 mm", "1 s", "0.1 deg"] {
         expected = plain.reply(start + rest, tool)
-        if expected.starts_with("ok\n") { expect bench.reply(start + rest, tool) == expected }
+        if expected.is_ok() { expect bench.reply(start + rest, tool) == expected }
       }
     }
   }

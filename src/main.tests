@@ -35,13 +35,7 @@ test "a request is answered, after datagrams that aren't" {
 
 test "displays that ask at once each get their own answer" {
   // Small tables load quickly, which leaves time for many orders of the tasks.
-  sources = Sources {
-    units: "unit,definition,zero,also,description\nin,[length],,,inch\nft,12 in,,,foot",
-    names: "names,unit,places,from,until",
-    gauges: "gauge,number,size",
-    stock: "list,size",
-  }
-
+  sources = supplied.only_units("in,[length],,,inch\nft,12 in,,,foot")
   with_server(sources, () => {
     replies = simulate(only: [], () => tasks.map_index(3, i => {
       send("bench-{i}", "convert\nid: {i}\nquantity: {i} ft\ntool: 1 in")

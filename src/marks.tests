@@ -1,7 +1,5 @@
 // Checks whole replies to quantities that have marks.
-import ./bench { Bench, full_block, inch_block }
-
-const unreadable = "refused unreadable"
+import ./bench { Bench, Reply, bad_request, full_block, inch_block, unknown_unit, unreadable }
 
 // Each has a tool that measures it, and some are refused.
 const quantities: List<(Text, Text)> = [
@@ -40,23 +38,20 @@ test "a size for reference loses only its general tolerance" {
   }
 }
 
-fn without_stock(reply: Str) -> Text {
-  reply.lines().filter(line => not line.starts_with("stock")).map(line => "{line}\n").join("")
-}
-
 test "a diameter is offered stock, and a radius isn't" {
   bench = Bench("{full_block}\nstock: bar")
   for quantity in [".250 DIA", "Ø.250", ".250 dia. TYP"] {
     expect bench.readings(quantity) == "6.23 < 6.35 < 6.47 by .XXX ±.005"
-    expect bench.reply(quantity).contains("stock-size: 1/4 in\nstock-value: 6.35\nstock-fits: yes")
+    expect bench.reply(quantity).text
+      .contains("stock-size: 1/4 in\nstock-value: 6.35\nstock-fits: yes")
   }
 
   for quantity in ["R.250", ".250 RAD"] {
     expect bench.readings(quantity) == "6.23 < 6.35 < 6.47 by .XXX ±.005"
-    expect not bench.reply(quantity).contains("stock")
+    expect not bench.reply(quantity).text.contains("stock")
   }
 
-  expect Bench("{full_block}\nstock: cheese").readings("R.250") == "refused bad_request"
+  expect Bench("{full_block}\nstock: cheese").readings("R.250") == bad_request
 }
 
 test "a marked size keeps its own limits" {
@@ -67,15 +62,19 @@ test "a marked size keeps its own limits" {
 }
 
 test "a mark needs no block, and gives no unit" {
-  bench = Bench("")
+  bench = Bench()
   expect bench.readings(`1/4" DIA.`) == "_ < 6.35 < _"
   expect bench.readings(each(".250 DIA", ".06 R MIN", "R.06 MIN")) == unreadable
 }
 
 test "a size in the block's millimetres can have a mark" {
   block = "block-unit: mm\nblock-tolerance: up to 6 ±0,1; up to 30 ±0,2; up to 120 ±0,3"
-  expect Bench(block, "DE 1940").readings("Ø25", "0.001 in")
+  expect Bench("{block}\norigin: DE 1940").readings("Ø25", "0.001 in")
     == "0.977 < 0.984 < 0.992 by up to 30 ±0,2"
+}
+
+fn without_stock(reply: Reply) -> Reply {
+  reply.without(["stock", "stock-size", "stock-value", "stock-fits"])
 }
 
 // Sizes, and what can follow each.
@@ -132,7 +131,7 @@ test "a mark before the size, after it or after its tolerance changes no figure"
 test "R is still a drill, and rad still an angle" {
   bench = Bench(full_block)
   expect bench.readings(each("R drill", "letter R drill")) == "_ < 8.61 < _"
-  expect bench.reply("R drill").contains("stock-size: ")
+  expect bench.reply("R drill").text.contains("stock-size: ")
   expect bench.readings("F drill to R drill") == "6.53 < 7.57 < 8.61"
   expect bench.readings(each("1 mm rad/deg", "1 mm rad per deg", "1 mm deg^-1 rad"))
     == "_ < 57.30 < _"
@@ -142,7 +141,7 @@ test "R is still a drill, and rad still an angle" {
 test "a diameter or a radius is marked only on a tool for lengths" {
   bench = Bench(full_block)
   expect bench.readings(each("Ø90 psi", "90 psi Ø", "R 90 psi", "R.5 psi"), "1 psi") == unreadable
-  expect bench.readings(each("90 psi DIA", "90 psi R"), "1 psi") == "refused unknown_unit"
+  expect bench.readings(each("90 psi DIA", "90 psi R"), "1 psi") == unknown_unit
 }
 
 test "a size has one mark at most, and none inside it or its tolerance" {
@@ -175,5 +174,5 @@ test "a mark isn't read in any other place" {
     expect bench.readings(quantity) == unreadable
   }
 
-  expect bench.readings("1.250 REF ± .01") == "refused unknown_unit"
+  expect bench.readings("1.250 REF ± .01") == unknown_unit
 }

@@ -1,16 +1,16 @@
 // Checks whole replies to numbers that follow # or No.
-import ./bench { Bench, inch_block }
+import ./bench { Bench, ambiguous, bad_request, inch_block, unreadable }
 import ./supplied
 import ./tables { Sources }
 
 test "a screw's number isn't read as a length" {
   quantity = each(`#10-3/4"`, "No. 6 3/8 in", "#10 in", "1 in ± #10 thou")
-  expect Bench("").readings(quantity) == "refused unreadable"
+  expect Bench().readings(quantity) == unreadable
 }
 
 test "a gauge or drill number is still read, or asked about" {
-  bench = Bench("")
-  expect bench.readings("#10") == "refused ambiguous"
+  bench = Bench("origin: US 1942")
+  expect bench.readings("#10") == ambiguous
   expect bench.readings("#30 drill") == "_ < 3.26 < _"
   expect bench.readings("No. 16 SWG ± .004 in") == "1.53 < 1.63 < 1.72"
 }
@@ -30,7 +30,7 @@ test "a number sign changes nothing before a gauge, and is refused before any ot
   has_block: Bool,
 ) {
   set_time_limit(120s)
-  bench = Bench("kind: difference\n{if has_block { inch_block } else { "" }}")
+  bench = Bench("origin: US 1942\nkind: difference\n{if has_block { inch_block } else { "" }}")
   sign = signs[draw % signs.size]
   for (unit, is_gauge) in units() {
     tool = if is_gauge { "0.001 mm" } else { "0.001 {unit}" }
@@ -39,11 +39,11 @@ test "a number sign changes nothing before a gauge, and is refused before any ot
       quantity = place.replace("@", "{sign}{number} {unit}")
 
       // MSG ends at 30, and no reading need lie between a gauge number and itself.
-      if not is_gauge or 3 < number <= 30 { expect plain.starts_with("ok\n") }
+      if not is_gauge or 3 < number <= 30 { expect plain.is_ok() }
       if is_gauge {
         expect bench.reply(quantity, tool) == plain
       } else {
-        expect (quantity, bench.readings(quantity, tool)) == (quantity, "refused unreadable")
+        expect (quantity, bench.readings(quantity, tool)) == (quantity, unreadable)
       }
     }
   }
@@ -56,16 +56,16 @@ test "a number sign is refused before a length, wherever a number is read" {
     "0.1 in - @",
   ] {
     quantity = place.replace("@", numbered)
-    expect (quantity, Bench("").readings(quantity)) == (quantity, "refused unreadable")
+    expect (quantity, Bench().readings(quantity)) == (quantity, unreadable)
   }
 
-  expect Bench("").readings("1 in", numbered) == "refused unreadable"
+  expect Bench().readings("1 in", numbered) == unreadable
   for field in [
     "tool-error: @",
     "{inch_block}\nblock-tolerance: .XX ±@",
     "{inch_block}\nblock-tolerance: .XX ±1 ft @",
   ] {
-    expect Bench(field.replace("@", numbered)).readings("1 in") == "refused bad_request"
+    expect Bench(field.replace("@", numbered)).readings("1 in") == bad_request
   }
 
   sources = supplied.sources()

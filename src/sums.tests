@@ -1,8 +1,8 @@
 // Checks whole replies to amounts that stand side by side.
-import ./bench { Bench, inch_block }
+import ./bench { Bench, Reply, ambiguous, bad_request, inch_block, unreadable }
 
-fn says_to_give_it_once(reply: Str, reason: Str = "unreadable") -> Bool {
-  reply.starts_with("refused\nreason: {reason}\n") and reply.contains("give the size once")
+fn says_to_give_it_once(reply: Reply, outcome: Str = unreadable) -> Bool {
+  reply.outcome() == outcome and reply.says("give the size once")
 }
 
 test "a size that's given twice is refused" {
@@ -20,16 +20,16 @@ test "a size that's given twice is refused" {
     ("12°-75'", "0.1 deg"),
     ("1 in ± 1/64 in 0.4 mm", "0.01 mm"),
   )
-  expect says_to_give_it_once(Bench("").reply(quantity, tool))
+  expect says_to_give_it_once(Bench().reply(quantity, tool))
 }
 
 test "a general tolerance that's given twice is a bad request" {
   bench = Bench("{inch_block}\nblock-tolerance: .XXX ±1/4 in 6.35 mm")
-  expect says_to_give_it_once(bench.reply("1.250"), "bad_request")
+  expect says_to_give_it_once(bench.reply("1.250"), bad_request)
 }
 
 test "the parts of one size are added up" {
-  bench = Bench("", "UK 1938")
+  bench = Bench("origin: UK 1938")
   for (quantity, tool, value) in [
     ("1 m 25 cm", "1 mm", "1250"),
     (`0'-6"`, "1 mm", "152"),
@@ -43,12 +43,12 @@ test "the parts of one size are added up" {
 }
 
 test "a part is whole by its value, and a mass can be a part of a weight" {
-  expect Bench("").readings(each("5.0 ft 3 in", "5 0/2 ft 3 in"), "1 in") == "_ < 63 < _"
-  expect Bench("").readings(each("2 lbf 4 oz", "2 lb 4 ozf"), "1 oz") == "_ < 36 < _"
+  expect Bench().readings(each("5.0 ft 3 in", "5 0/2 ft 3 in"), "1 in") == "_ < 63 < _"
+  expect Bench().readings(each("2 lbf 4 oz", "2 lb 4 ozf"), "1 oz") == "_ < 36 < _"
 }
 
 test "a doubtful name in a sum is asked about" {
-  expect Bench("", "").readings("1 gal 2 pt", "0.1 l") == "refused ambiguous"
+  expect Bench().readings("1 gal 2 pt", "0.1 l") == ambiguous
 }
 
 test "a dash doesn't make a sum of what isn't one" {
@@ -66,7 +66,7 @@ test "a dash doesn't make a sum of what isn't one" {
   ] {
     for gap in [" ", "-", " - "] {
       written = quantity.replace("@", gap)
-      expect (written, says_to_give_it_once(Bench("").reply(written, tool))) == (written, true)
+      expect (written, says_to_give_it_once(Bench().reply(written, tool))) == (written, true)
     }
   }
 }
@@ -84,8 +84,7 @@ test "a doubtful number in a sum is offered just the readings that can stand the
   ] {
     for place in ["@ ft 3 in", `1'-@"`, "1 yd @ ft 3 in", "1 km @ mm", `0 in to 1'-@"`] {
       quantity = place.replace("@", written)
-      usable =
-        readings.filter(reading => bench.reply(place.replace("@", reading)).starts_with("ok\n"))
+      usable = readings.filter(reading => bench.reply(place.replace("@", reading)).is_ok())
       if usable.is_empty() {
         expect says_to_give_it_once(bench.reply(quantity))
       } else {

@@ -1,4 +1,4 @@
-// The tables that come with the server, for other tests.
+// The tables that come with the server, and others in their place, for other tests.
 import ./tables { Sources, Tables }
 
 const units: [u8] = embed "../tables/units.csv"
@@ -15,6 +15,16 @@ pub fn sources() -> Sources {
   }
 }
 
-pub fn load() -> Tables {
-  tables.load(sources()) catch e { panic("{e.file}: {e.problem}") }
+// Tables that have these rows of units.csv, and nothing else.
+pub fn only_units(rows: Str) -> Sources {
+  Sources {
+    units: "unit,definition,zero,also,description\n{rows}",
+    names: "names,unit,places,from,until",
+    gauges: "gauge,number,size",
+    stock: "list,size",
+  }
+}
+
+pub fn load(from: Sources = sources()) -> Tables {
+  tables.load(from) catch e { panic("{e.file}: {e.problem}") }
 }

@@ -1,15 +1,15 @@
 // Checks whole replies to requests that give the tool's error.
-import ./bench { Bench, full_block, inch_block }
-
-const bad_request = "refused bad_request"
+import ./bench {
+  Bench, ambiguous, bad_request, full_block, inch_block, too_coarse, unknown_unit, wrong_kind,
+}
 
 fn out_by(error: Str, lines: Str = "", origin: Str = "US 1942") -> Bench {
-  Bench("tool-error: {error}\n{lines}", origin)
+  Bench("tool-error: {error}\norigin: {origin}\n{lines}")
 }
 
 test "the figures are higher on a tool that reads high" {
   error = each("+0.02 mm", "0.02", "0,002 cm", "+ .02", "2/100", "20 µm")
-  expect out_by(error).reply("1.250 ± .005 in") == """
+  expect out_by(error).reply("1.250 ± .005 in").text == """
     ok
     value: 31.77
     low: 31.65
@@ -34,7 +34,7 @@ test "the figures are lower on a tool that reads low" {
 
 test "a general tolerance and a stock size are shown as the tool reads them" {
   bench = out_by("-0.01", "block-unit: in\nblock-tolerance: .XXX ±.005\nstock: bar")
-  expect bench.reply(".250 DIA") == """
+  expect bench.reply(".250 DIA").text == """
     ok
     value: 6.34
     low: 6.22
@@ -54,10 +54,10 @@ test "a general tolerance and a stock size are shown as the tool reads them" {
 
 test "an error adds no limit that the drawing lacks" {
   expect out_by("+5")
-    .reply("90 psi max", "5 psi")
+    .reply("90 psi max", "5 psi").text
     .starts_with("ok\nvalue: 95\nhigh: 95\nunit: psi\nexact: 90\n")
   expect out_by("+5").readings("90 psi min", "5 psi") == "95 < 95 < _"
-  expect out_by("-2 thou", "stock: sheet").reply("16 SWG", "0.001 in") == """
+  expect out_by("-2 thou", "stock: sheet").reply("16 SWG", "0.001 in").text == """
     ok
     value: 0.062
     unit: in
@@ -74,9 +74,9 @@ test "an error adds no limit that the drawing lacks" {
 test "the error is added before the limits are rounded" {
   expect out_by("+1/32").readings("25 ± 1 mm", "1/64 in") == "63/64 < 1 1/64 < 1 3/64"
   expect out_by("0.004").readings("1.250 ± .005 in") == "31.63 < 31.75 < 31.88"
-  expect out_by("+1").readings("1.250 ± .005 in", "1 mm") == "refused too_coarse"
+  expect out_by("+1").readings("1.250 ± .005 in", "1 mm") == too_coarse
   expect out_by("+0.25").readings("1.250 ± .005 in", "1 mm") == "32 < 32 < 32"
-  expect out_by("+0.5").readings("32 ± .1 mm", "1 mm") == "refused too_coarse"
+  expect out_by("+0.5").readings("32 ± .1 mm", "1 mm") == too_coarse
 }
 
 test "a percentage is of the part's size, and a tie goes to an even reading" {
@@ -93,23 +93,24 @@ test "an error of zero adds only its own line" {
     ("90 psi max", "5 psi", "0 kg/cm²"),
     ("40 °F rise", "1 °C", "0 °F"),
   )
-  plain = Bench("").reply(quantity, tool)
-  expect plain.starts_with("ok\n") and not plain.contains("tool-error")
-  expect out_by(zero).reply(quantity, tool).replace("tool-error: {zero}\n", "") == plain
+  plain = Bench().reply(quantity, tool)
+  expect plain.is_ok() and not plain.text.contains("tool-error")
+  expect out_by(zero).reply(quantity, tool).text.replace("tool-error: {zero}\n", "") == plain.text
 }
 
 test "the stock size and its fit are the part's, however far out the tool is" {
   bench = out_by(each("+1/8 in", "-1/8 in", "100"), "stock: bar")
-  expect bench.reply(".250 ± .005 in").contains("exact: 6.35\nstock: bar\nstock-size: 1/4 in\n")
-  expect bench.reply(".250 ± .005 in").contains("stock-fits: yes\n")
-  expect bench.reply(".260 ± .005 in").contains("stock-fits: no\n")
+  expect bench.reply(".250 ± .005 in").text
+    .contains("exact: 6.35\nstock: bar\nstock-size: 1/4 in\n")
+  expect bench.reply(".250 ± .005 in").text.contains("stock-fits: yes\n")
+  expect bench.reply(".260 ± .005 in").text.contains("stock-fits: no\n")
 }
 
 test "an error in degrees is a difference, even beside a temperature" {
   error = each("+5", "5 °C", "5 K", "9 °F", "9 degrees Fahrenheit")
   expect out_by(error, "kind: temperature").readings("212 ± 9 °F", "1 °C") == "100 < 105 < 110"
-  expect out_by(error).readings("18 °F rise", "1 °C") == "refused wrong_kind"
-  expect out_by(error).readings("18 °F", "1 °C") == "refused ambiguous"
+  expect out_by(error).readings("18 °F rise", "1 °C") == wrong_kind
+  expect out_by(error).readings("18 °F", "1 °C") == ambiguous
 }
 
 test "a difference is refused on a tool that's out" {
@@ -122,13 +123,13 @@ test "a difference is refused on a tool that's out" {
     ("36 ± 2 °F", "0.5 °C", "+2", "kind: difference"),
   )
   reply = out_by(error, lines).reply(quantity, tool)
-  expect reply.starts_with("refused\nreason: wrong_kind\n")
-  expect reply.contains("leave the error out if you're taking two readings")
+  expect reply.outcome() == wrong_kind
+  expect reply.says("leave the error out if you're taking two readings")
 }
 
 test "an error of zero goes with a difference, and any error with a temperature or a rate" {
   expect out_by("0").readings("40 °F rise max", "0.5 °C") == "_ < 22.0 < 22.0"
-  expect out_by("0").reply("40 °F rise max", "0.5 °C").contains("\ntool-error: 0\n")
+  expect out_by("0").reply("40 °F rise max", "0.5 °C").text.contains("\ntool-error: 0\n")
   expect out_by("+2", "kind: temperature").readings("100 °F max", "0.5 °C") == "_ < 39.5 < 39.5"
   expect out_by("+1").readings("10 °F/min max", "0.5 °C/min") == "_ < 6.5 < 6.5"
 }
@@ -140,9 +141,9 @@ test "an error can be a mass that stands for its weight, or the other way round"
 
 test "pi in an error is rounded inward, unless it cancels" {
   expect out_by("1°").readings("1 ± .1 rad", "1 mrad") == "918 < 1017 < 1117"
-  expect out_by("1°").reply("1 ± .1 rad", "1 mrad").contains("\nexact: 1000\n")
+  expect out_by("1°").reply("1 ± .1 rad", "1 mrad").text.contains("\nexact: 1000\n")
   expect out_by("-10°").readings("5° ± 5°", "1 mrad") == "-174 < -87 < 0"
-  expect not out_by("-5°").reply("5°", "1 mrad").contains("exact")
+  expect not out_by("-5°").reply("5°", "1 mrad").text.contains("exact")
 }
 
 test "the origin and the title block say nothing about the error" {
@@ -152,12 +153,12 @@ test "the origin and the title block say nothing about the error" {
 }
 
 test "a doubtful name or comma in the error is asked about" {
-  on_tool = Bench("", "UK 1938").reply("5 l", "1 gal")
-  expect on_tool.starts_with("refused\nreason: ambiguous\n")
-  expect out_by("1 gal", "", "UK 1938").reply("5 l", "0.1 l")
-    == on_tool.replace("on the tool", "in tool-error")
+  on_tool = Bench("origin: UK 1938").reply("5 l", "1 gal")
+  expect on_tool.outcome() == ambiguous
+  expect out_by("1 gal", "", "UK 1938").reply("5 l", "0.1 l").text
+    == on_tool.text.replace("on the tool", "in tool-error")
   expect out_by(each("1,500", "-1,500 um")).choices("1 in") == ["1500", "1.500"]
-  expect out_by("16 gauge").readings("1 in") == "refused ambiguous"
+  expect out_by("16 gauge").readings("1 in") == ambiguous
 }
 
 test "any other mistake in the error is a bad request" {
@@ -171,9 +172,9 @@ test "any other mistake in the error is a bad request" {
 }
 
 test "the error is checked after the tool, and before the rest" {
-  expect out_by("high").readings("1 in", "1 furlongz") == "refused unknown_unit"
+  expect out_by("high").readings("1 in", "1 furlongz") == unknown_unit
   bench = out_by("2 psi", "kind: hot\nblock-unit: psi\nstock: none", "nowhere at all")
-  expect bench.reply("?") == """
+  expect bench.reply("?").text == """
     refused
     reason: bad_request
     message: in tool-error, the unit has to measure what the tool does
@@ -182,5 +183,5 @@ test "the error is checked after the tool, and before the rest" {
 }
 
 test "the list of fields names the error" {
-  expect Bench("error: 1").reply("1 in").ends_with("block-unit, block-tolerance, tool-error\n")
+  expect Bench("error: 1").reply("1 in").text.ends_with("block-unit, block-tolerance, tool-error\n")
 }
