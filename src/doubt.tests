@@ -1,9 +1,9 @@
 // Checks that the server asks whenever a name or a degree could mean two things. The proofs start
 // after the tables and the notation have been read, so these start from their text.
+import ./bench { Bench, ambiguous }
 import ./names { Origin }
-import ./protocol
 import ./supplied
-import ./tables { Sources, Tables }
+import ./tables { Sources }
 
 data Row { names: List<Text>, unit: Text, places: List<Text>, from: Int, until: Int }
 
@@ -25,15 +25,8 @@ fn Row.applies(self, place: Str, year: Str) -> Bool {
     and @from <= (year.to_int() else @from) <= @until
 }
 
-// Leaves out the lines that quote the drawing's names.
-fn reply(tables: Tables, quantity: Str, tool: Str, more: Str) -> Text {
-  request = "convert\nquantity: {quantity}\ntool: {tool}\n{more}"
-  text = protocol.reply_to(tables, request) else panic("there's no reply")
-  text.lines().filter(line => line.cut(':').0 is not "read" | "message").join("\n")
-}
-
 test "each name in names.csv has the origin's one meaning, or is asked about" {
-  tables = supplied.load()
+  bench = Bench()
   all = rows()
   place = each("", "UK", "US", "CA", "DE", "FR", "XX")
   year = each("", "1872", "1883", "1884", "1902", "1954", "1965", "1970", "1971")
@@ -41,14 +34,14 @@ test "each name in names.csv has the origin's one meaning, or is asked about" {
   for name in Set.of(all.flat_map(row => row.names)).keys() {
     listed = all.filter(row => row.names.has(name))
     units = Set.of(listed.filter(row => row.applies(place, year)).map(row => row.unit)).keys()
-    tool = if tables.could_be_gauge(name, Origin {}) { "mm" } else { listed[0].unit[..] }
+    tool = if bench.tables.could_be_gauge(name, Origin {}) { "mm" } else { listed[0].unit[..] }
     for quantity in ["16 @", "1 {tool} to 16 @", "16 {tool} ± 1 @"] {
-      got = reply(tables, quantity.replace("@", name), "0.001 {tool}", more)
+      got = bench.reply(quantity.replace("@", name), "0.001 {tool}", more).unquoted()
       if units[..] is [unit] {
-        expect got == reply(tables, quantity.replace("@", unit), "0.001 {tool}", more)
-        expect got.starts_with("ok\n") or (tool == "mm" and quantity.contains("±"))
+        expect got == bench.reply(quantity.replace("@", unit), "0.001 {tool}", more).unquoted()
+        expect got.is_ok() or (tool == "mm" and quantity.contains("±"))
       } else {
-        expect got.starts_with("refused\nreason: ambiguous\nchoice: ")
+        expect not got.choices().is_empty()
       }
     }
   }
@@ -116,12 +109,13 @@ test "tables load only if a spelling in capitals means all that its name does" (
   }
 
   expect is_complete
-  tool = if loaded.could_be_gauge(name, Origin {}) { "mm" } else { listed[0].unit[..] }
+  bench = Bench(tables: loaded)
+  tool = if bench.tables.could_be_gauge(name, Origin {}) { "mm" } else { listed[0].unit[..] }
   for place in ["UK", "US", "CA", "DE", "XX"] {
     for year in ["", "1872", "1884", "1902", "1965"] {
       more = "origin: {place} {year}\nkind: difference\nstock: wire"
-      expect reply(loaded, "16 {capitals}", "0.001 {tool}", more)
-        == reply(loaded, "16 {name}", "0.001 {tool}", more)
+      expect bench.reply("16 {capitals}", "0.001 {tool}", more).unquoted()
+        == bench.reply("16 {name}", "0.001 {tool}", more).unquoted()
     }
   }
 }
@@ -135,42 +129,37 @@ test "no unit can be spelled as the capitals of a doubtful name" {
   }
 }
 
-// The `read` lines of a reply, without the names that they quote.
-fn meanings_read(tables: Tables, quantity: Str, tool: Str, origin: Str) -> List<Text> {
-  request = "convert\nquantity: {quantity}\ntool: {tool}\norigin: {origin}\nkind: difference"
-  text = protocol.reply_to(tables, request) else panic("there's no reply")
-  text.lines().filter_map(line => line.strip_prefix("read: ")?.cut_text(" = ").1).map(m => "{m}")
-}
-
 test "the read line describes the meaning that was used" {
-  tables = supplied.load()
+  bench = Bench()
   units = supplied.sources().units.lines()
   all = rows()
   (place, year) = each(("UK", "1940"), ("US", "1940"), ("DE", "1940"), ("UK", "1880"))
   for row in all.filter(row => row.applies(place, year)) {
     defined = units.first_where(line => line.starts_with("{row.unit},")) else panic("it's a unit")
-    tool = if tables.could_be_gauge(row.names[0], Origin {}) { "mm" } else { row.unit[..] }
+    tool = if bench.tables.could_be_gauge(row.names[0], Origin {}) { "mm" } else { row.unit[..] }
     for name in row.names {
       if all.count(other => other.names.has(name) and other.applies(place, year)) > 1 { continue }
-      expect meanings_read(tables, "16 {name}", "0.001 {tool}", "{place} {year}")[..] is [meaning]
+      reply = bench.reply("16 {name}", "0.001 {tool}", "origin: {place} {year}\nkind: difference")
+      expect reply.values("read").filter_map(line => line.cut_text(" = ").1)[..] is [meaning]
         and defined.ends_with(",{meaning}")
     }
   }
 }
 
 test "a word for a difference counts wherever it stands" {
-  tables = supplied.load()
+  bench = Bench()
   mark = each("rise", "RISE", "Drop", "delta", "Δ", "diff", "diff.", "difference")
   for quantity in [
     "@ 9 °F", "9 °F @", "9 °F @ ± 1 °C", "9 ± 2 °F @", "9 °F @ max", "9 °F min @", "@ 9 to 18 °F",
   ] {
     marked = quantity.replace("@", mark)
     plain = quantity.replace("@", "")
-    as_difference = reply(tables, plain, "1 °C", "kind: difference")
-    expect as_difference.starts_with("ok\n")
-    expect reply(tables, marked, "1 °C", "") == as_difference
-    expect reply(tables, marked, "1 °C", "kind: temperature") == "refused\nreason: wrong_kind"
-    expect reply(tables, plain, "1 °C", "").starts_with("refused\nreason: ambiguous\n")
+    as_difference = bench.reply(plain, "1 °C", "kind: difference").unquoted()
+    expect as_difference.is_ok()
+    expect bench.reply(marked, "1 °C").unquoted() == as_difference
+    expect bench.reply(marked, "1 °C", "kind: temperature").unquoted().text
+      == "refused\nreason: wrong_kind\n"
+    expect bench.readings(plain, "1 °C") == ambiguous
   }
 }
 
@@ -181,7 +170,7 @@ const scales: List<Text> = [
 ]
 
 test "a word for degrees beside a scale's name changes nothing" {
-  tables = supplied.load()
+  bench = Bench()
   more = "origin: UK\n{each("", "kind: temperature", "kind: difference")}"
   form = each("DEGREES SCALE", "DEGREES-SCALE", "SCALE DEGREES")
   for word in degree_words {
@@ -195,20 +184,17 @@ test "a word for degrees beside a scale's name changes nothing" {
         ("9 @/min", "1 K/h"),
         ("1 Btu/lb @", "1 J/kg K"),
       ] {
-        got = reply(tables, quantity.replace("@", unit), tool.replace("@", unit), more)
-        expected = reply(tables, quantity.replace("@", scale), tool.replace("@", scale), more)
-        expect without_unit(got) == without_unit(expected)
+        got = bench.reply(quantity.replace("@", unit), tool.replace("@", unit), more).unquoted()
+        expected =
+          bench.reply(quantity.replace("@", scale), tool.replace("@", scale), more).unquoted()
+        expect got.without(["unit"]) == expected.without(["unit"])
       }
     }
   }
 }
 
-fn without_unit(reply: Str) -> Text {
-  reply.lines().filter(line => not line.starts_with("unit: ")).join("\n")
-}
-
 test "a mark for a difference doesn't change how a minus beside it is read" {
-  tables = supplied.load()
+  bench = Bench()
   form = each("Δ@ °F", "@ °FΔ", "delta @ °F", "@ °F rise")
   minuses = ["-", " -", "- ", " - "]
   for first in minuses {
@@ -219,7 +205,8 @@ test "a mark for a difference doesn't change how a minus beside it is read" {
         plain = plain.replace(name, "{number} °F")
       }
 
-      expect reply(tables, marked, "1 °C", "") == reply(tables, plain, "1 °C", "kind: difference")
+      expect bench.reply(marked, "1 °C").unquoted()
+        == bench.reply(plain, "1 °C", "kind: difference").unquoted()
     }
   }
 }

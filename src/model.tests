@@ -1,9 +1,11 @@
 // Checks whole replies against a plain model, which shares no code or tables with the server.
 import random { Rng }
+import ./bench {
+  Bench, Reply, ambiguous, bad_request, too_coarse, unreadable, wrong_dimension, wrong_kind,
+}
 import ./longhand { Number }
-import ./protocol
 import ./supplied
-import ./tables { Sources, Tables }
+import ./tables { Sources }
 
 type Measure = length | area | weight | pressure | torque | flow | angle | temperature
 
@@ -195,9 +197,9 @@ fn Tool.show(self, reading: Number) -> Text {
 data Stocked { list: Text, size: Written, unit: Unit }
 
 // The supplied tables, with other stock.
-fn tables_with(stock: [Stocked]) -> Tables {
+fn bench_with(stock: [Stocked]) -> Bench {
   rows = stock.map(item => "{item.list},\"{item.size.text}\"\n").join("")
-  tables.load(Sources { ..supplied.sources(), stock: "list,size\n{rows}" }) catch e { panic("{e}") }
+  Bench(tables: supplied.load(Sources { ..supplied.sources(), stock: "list,size\n{rows}" }))
 }
 
 fn Drawing.allows(self, size: Number) -> Bool {
@@ -275,20 +277,19 @@ fn request_for(drawing: Drawing, tool: Tool, list: Str? = none) -> Text {
 }
 
 fn expect_agreement(
-  tables: Tables,
+  bench: Bench,
   drawing: Drawing,
   tool: Tool,
   stock: [Stocked] = [],
   list: Str? = none,
 ) {
   request = request_for(drawing, tool, list)
-  reply = protocol.reply_to(tables, request) else panic("there's no reply")
-  lines = reply.lines().filter(line => line.cut(':').0 is not "message" | "unit" | "read")
+  reply = bench.send(request).without(["message", "unit", "read"])
   searched = stock.filter(item => item.list == (list else item.list))
   expected = expected_lines(drawing, tool, searched)
 
   // The request is on both sides so that a failure shows it.
-  expect "{request}\n{lines.join("\n")}" == "{request}\n{expected.join("\n")}"
+  expect "{request}\n{reply.text}" == "{request}\n{expected.join("\n")}\n"
 }
 
 type Count = Int where -3000 <= it <= 3000
@@ -311,7 +312,7 @@ test "lengths agree with the model" (
     Written.whole(above).of(deviation_unit).signed("+"),
     Written.whole(below).of(deviation_unit).signed("-"),
   )
-  expect_agreement(tables_with([]), drawing, Tool.in_parts(divisor, tool))
+  expect_agreement(bench_with([]), drawing, Tool.in_parts(divisor, tool))
 }
 
 test "temperatures and differences agree with the model" (
@@ -328,37 +329,37 @@ test "temperatures and differences agree with the model" (
     if is_temperature { size.above_zero_of(unit) } else { size },
     Written.whole(deviation).of(deviation_unit),
   )
-  expect_agreement(tables_with([]), drawing, Tool.in_parts(divisor, tool, is_temperature))
+  expect_agreement(bench_with([]), drawing, Tool.in_parts(divisor, tool, is_temperature))
 }
 
+const as_difference = "origin: {origin}\nkind: difference"
+
 test "a unit converts only to its own kind, and says so if that takes gravity" {
-  tables = tables_with([])
+  bench = bench_with([])
   unit = each(Unit.all)
   for tool in Unit.all {
-    request = "convert\nquantity: 1 {unit.symbol}\ntool: 1 {tool.symbol}\norigin: {origin}"
-    reply = protocol.reply_to(tables, "{request}\nkind: difference") else panic("there's no reply")
+    reply = bench.reply("1 {unit.symbol}", "1 {tool.symbol}", as_difference)
     if unit.measure == tool.measure {
-      expect reply.starts_with("ok\n")
-      expect reply.contains("read: a mass as its weight")
+      expect reply.is_ok()
+      expect reply.text.contains("read: a mass as its weight")
         == (unit.has_a_mass() != tool.has_a_mass())
     } else if unit == :radian and tool.measure == :length {
       // There it's a radius of 1, with no unit.
-      expect reply.starts_with("refused\nreason: unreadable\n")
+      expect reply.outcome() == unreadable
     } else {
-      expect reply.starts_with("refused\nreason: wrong_dimension\n")
+      expect reply.outcome() == wrong_dimension
     }
   }
 }
 
 test "the unit line can be read back as the tool's unit" {
-  tables = tables_with([])
+  bench = bench_with([])
   for unit in Unit.all {
-    ask = "convert\ntool: 1 {unit.symbol}\norigin: {origin}\nkind: difference\nquantity: 7"
-    first = protocol.reply_to(tables, "{ask} {unit.symbol}") else panic("there's no reply")
-    shown = first.lines().filter_map(line => line.strip_prefix("unit: "))
+    tool = "1 {unit.symbol}"
+    shown = bench.reply("7 {unit.symbol}", tool, as_difference).values("unit")
     expect shown.size == 1
-    again = protocol.reply_to(tables, "{ask} {shown[0]}") else panic("there's no reply")
-    expect again.contains("\nexact: 7\n") and not again.contains("weight")
+    again = bench.reply("7 {shown[0]}", tool, as_difference)
+    expect again.get("exact") == "7" and not again.text.contains("weight")
   }
 }
 
@@ -487,10 +488,10 @@ test "every kind of quantity agrees with the model" (seed: u64) {
   is_temperature = measure == :temperature and each(true, false)
   var draftsman = Draftsman { rng: random.new(seed), measure, is_temperature }
   stock = draftsman.stock()
-  tables = tables_with(stock)
+  bench = bench_with(stock)
   for list in [none, none, some("rack"), some("bin")] {
     for _ in 0..4 {
-      expect_agreement(tables, draftsman.drawing(), draftsman.tool(), stock, list)
+      expect_agreement(bench, draftsman.drawing(), draftsman.tool(), stock, list)
     }
   }
 }
@@ -506,11 +507,10 @@ fn places_for(amount: Written, other: Written) -> List<Drawing> {
   ]
 }
 
-fn expect_size_once(tables: Tables, drawing: Drawing, tool: Tool, reason: Str = "unreadable") {
+fn expect_size_once(bench: Bench, drawing: Drawing, tool: Tool, outcome: Str = unreadable) {
   request = request_for(drawing, tool)
-  reply = protocol.reply_to(tables, request) else panic("there's no reply")
-  expect (request, reply.lines()[1], reply.contains("give the size once"))
-    == (request, "reason: {reason}", true)
+  reply = bench.send(request)
+  expect (request, reply.outcome(), reply.says("give the size once")) == (request, outcome, true)
 }
 
 test "amounts side by side are added up if they make a sum, and are otherwise refused" (seed: u64) {
@@ -520,16 +520,16 @@ test "amounts side by side are added up if they make a sum, and are otherwise re
     is_temperature: false,
   }
 
-  tables = tables_with([])
+  bench = bench_with([])
   for size in [2, 2, 2, 2, 3, 3] {
     parts = List.filled_by(size, _ => draftsman.addend())
     is_sum = (every i in 1..size { parts[i - 1].leads_to(parts[i]) })
     tool = draftsman.tool()
     for drawing in places_for(added_up(parts), draftsman.amount()) {
       if is_sum {
-        expect_agreement(tables, drawing, tool)
+        expect_agreement(bench, drawing, tool)
       } else {
-        expect_size_once(tables, drawing, tool)
+        expect_size_once(bench, drawing, tool)
       }
     }
   }
@@ -538,7 +538,7 @@ test "amounts side by side are added up if they make a sum, and are otherwise re
 type Places = Int where 0 <= it <= 8
 
 test "a size that's written twice is never added to itself" (count: u8, places: Places) {
-  tables = tables_with([])
+  bench = bench_with([])
   step = Number(1, 10.pow(places))
   for unit in Unit.all {
     for other in Unit.all.filter(other => other.measure == unit.measure) {
@@ -547,11 +547,11 @@ test "a size that's written twice is never added to itself" (count: u8, places: 
         again = Addend { number: Written { text: value.as_shortest(), value }, unit: other }
         twice = added_up([Addend { number, unit }, again])
         tool = Tool.in_parts(64, other)
-        expect_size_once(tables, Drawing { text: twice.text, nominal: twice.value }, tool)
+        expect_size_once(bench, Drawing { text: twice.text, nominal: twice.value }, tool)
         if unit.measure == :length {
           block = "block-unit: inch\nblock-tolerance: fractions ±{twice.text}"
           drawing = Drawing { text: "1", nominal: Unit.inch.size(), block }
-          expect_size_once(tables, drawing, tool, "bad_request")
+          expect_size_once(bench, drawing, tool, bad_request)
         }
       }
     }
@@ -676,7 +676,7 @@ test "sizes with marks and a title block agree with the model" (seed: u64) {
   measure = each(Measure.length, Measure.angle, Measure.pressure)
   var draftsman = Draftsman { rng: random.new(seed), measure, is_temperature: false }
   stock = draftsman.stock()
-  tables = tables_with(stock)
+  bench = bench_with(stock)
   for _ in 0..24 {
     block = draftsman.title_block()
     (plain, general) = draftsman.covered(block)
@@ -694,7 +694,7 @@ test "sizes with marks and a title block agree with the model" (seed: u64) {
       is_radius: shape.has('R'),
     }
 
-    expect_agreement(tables, drawing, draftsman.tool(), stock)
+    expect_agreement(bench, drawing, draftsman.tool(), stock)
   }
 }
 
@@ -711,13 +711,13 @@ test "tools that read high or low agree with the model" (seed: u64) {
   is_temperature = measure == :temperature and each(true, false)
   var draftsman = Draftsman { rng: random.new(seed), measure, is_temperature }
   stock = draftsman.stock()
-  tables = tables_with(stock)
+  bench = bench_with(stock)
   for _ in 0..8 {
-    expect_agreement(tables, draftsman.drawing(), draftsman.worn_tool(), stock)
+    expect_agreement(bench, draftsman.drawing(), draftsman.worn_tool(), stock)
     block = draftsman.title_block()
     (plain, general) = draftsman.covered(block)
     drawing = Drawing { ..plain.under(general), block: block.lines() }
-    expect_agreement(tables, drawing, draftsman.worn_tool(), stock)
+    expect_agreement(bench, drawing, draftsman.worn_tool(), stock)
   }
 }
 
@@ -728,43 +728,40 @@ test "a quantity that's marked as a difference gets figures only on a true tool"
     is_temperature: false,
   }
 
-  tables = tables_with([])
+  bench = bench_with([])
   for form in ["@ rise", "@ DROP", "Δ@", "delta @", "@ diff.", "difference @"] {
     plain = draftsman.drawing()
     drawing = Drawing { ..plain, text: form.replace("@", plain.text), is_marked_difference: true }
-    expect_agreement(tables, drawing, Tool { ..draftsman.worn_tool(), kind: none })
+    expect_agreement(bench, drawing, Tool { ..draftsman.worn_tool(), kind: none })
   }
 }
 
 // The whole reply, apart from any line that repeats the error.
-fn reply_with(tables: Tables, drawing: Drawing, tool: Tool, error: Str?) -> List<Text> {
+fn reply_with(bench: Bench, drawing: Drawing, tool: Tool, error: Str?) -> Reply {
   line = error.map(text => "tool-error: {text}") else ""
-  request = "{request_for(drawing, tool)}\n{line}"
-  reply = protocol.reply_to(tables, request) else panic("there's no reply")
-  reply.lines().filter(other => other != line).map(other => "{other}")
+  reply = bench.send("{request_for(drawing, tool)}\n{line}")
+  if reply.get("tool-error") == error { reply.without(["tool-error"]) } else { reply }
 }
 
-fn about_the_part(lines: [Text]) -> List<Text> {
-  lines.filter(line => line.cut(':').0 is not "value" | "low" | "high" | "stock-value")
-}
+fn about_the_part(reply: Reply) -> Reply { reply.without(["value", "low", "high", "stock-value"]) }
 
 test "an error changes only the readings, and an error of zero changes nothing" (seed: u64) {
   measure = each(Measure.all)
   is_temperature = measure == :temperature and each(true, false)
   var draftsman = Draftsman { rng: random.new(seed), measure, is_temperature }
-  tables = tables_with(draftsman.stock())
+  bench = bench_with(draftsman.stock())
   for _ in 0..6 {
     (drawing, tool) = (draftsman.drawing(), draftsman.tool())
-    plain = reply_with(tables, drawing, tool, none)
+    plain = reply_with(bench, drawing, tool, none)
     zero =
       draftsman.pick(["0", "+0.00", "-0/8"]) + draftsman.pick(["", " {draftsman.unit().symbol}"])
-    expect reply_with(tables, drawing, tool, zero) == plain
+    expect reply_with(bench, drawing, tool, zero) == plain
 
     worn_tool = draftsman.worn_tool()
-    worn = reply_with(tables, drawing, tool, worn_tool.error?.text)
+    worn = reply_with(bench, drawing, tool, worn_tool.error?.text)
     if tool.kind == :difference and worn_tool.is_out() {
-      expect worn.has("reason: wrong_kind")
-    } else if not plain.has("reason: too_coarse") and not worn.has("reason: too_coarse") {
+      expect worn.outcome() == wrong_kind
+    } else if plain.outcome() != too_coarse and worn.outcome() != too_coarse {
       expect about_the_part(worn) == about_the_part(plain)
     }
   }
@@ -779,43 +776,35 @@ const pieces: List<Text> = [
 const tools: List<Text> = ["0.01 mm", "1/64 in", "1 °C", "1 mrad", "1 N", "1 in^0"]
 
 test "any jumble of notation is answered or refused" (jumbles: [[u8]], tool: u8, is_hot: Bool) {
-  tables = supplied.load()
+  bench = Bench("origin: UK 1940\n{if is_hot { "kind: temperature" } else { "" }}")
   start = each("", "1 ", "1 in ")
   for jumble in jumbles {
     quantity = jumble.first_items(9).map(piece => pieces[piece % pieces.size]).join("")
-    request = "convert\nquantity: {start}{quantity}\norigin: UK 1940\n"
-      + "tool: {tools[tool % tools.size]}\n{if is_hot { "kind: temperature" } else { "" }}"
-    reply = protocol.reply_to(tables, request) else panic("there's no reply")
-    expect reply.starts_with("ok\nvalue: ") or reply.starts_with("refused\nreason: ")
+    reply = bench.reply(start + quantity, tools[tool % tools.size])
+    expect reply.text.starts_with("ok\nvalue: ") or reply.text.starts_with("refused\nreason: ")
   }
 }
 
 test "any jumble of a title block is accepted, asked about or a bad request" (jumbles: [[u8]]) {
-  tables = supplied.load()
+  bench = Bench()
   start = each("", "in\nblock-tolerance: .XX ±", "in\nblock-tolerance: angles ±1°; up to ")
   for jumble in jumbles {
     block = start + jumble.first_items(4).map(piece => pieces[piece % pieces.size]).join("")
     for end in ["", " ±1"] {
-      request = "convert\nquantity: 1 in ± .1\ntool: 0.1 mm\nblock-unit: {block}{end}"
-      reply = protocol.reply_to(tables, request) else panic("there's no reply")
-      expect [
-        "ok\nvalue: 25.4\nlow: 22.9\nhigh: 27.9",
-        "refused\nreason: ambiguous",
-        "refused\nreason: bad_request",
-      ].any(head => reply.starts_with(head))
+      readings = bench.readings("1 in ± .1", "0.1 mm", "block-unit: {block}{end}")
+      expect readings == "22.9 < 25.4 < 27.9" or readings == ambiguous or readings == bad_request
     }
   }
 }
 
 test "any jumble of a tool's error is accepted, asked about or a bad request" (jumbles: [[u8]]) {
-  tables = supplied.load()
+  bench = Bench()
   start = each("", "1", "-1 ")
   for jumble in jumbles {
     error = start + jumble.first_items(4).map(piece => pieces[piece % pieces.size]).join("")
-    request = "convert\nquantity: 1 in ± .1\ntool: 0.1 mm\ntool-error: {error}"
-    reply = protocol.reply_to(tables, request) else panic("there's no reply")
-    expect (reply.contains("\nexact: 25.4\n") and reply.contains("\ntool-error: {error.trim()}\n"))
-      or reply.starts_with("refused\nreason: ambiguous")
-      or reply.starts_with("refused\nreason: bad_request")
+    reply = bench.reply("1 in ± .1", "0.1 mm", "tool-error: {error}")
+    expect (reply.get("exact") == "25.4" and reply.get("tool-error") == error.trim())
+      or reply.outcome() == ambiguous
+      or reply.outcome() == bad_request
   }
 }

@@ -1,12 +1,9 @@
+import ./bench { Bench }
 import ./supplied
 
-fn reply(request: Str) -> Text {
-  reply_to(supplied.load(), request) else panic("there's no reply")
-}
-
 test "a reply carries its request's id" {
-  expect reply("ping") == "ok\n"
-  expect reply("ping\r\n\r\n id : bench 2 \r\n") == "ok\nid: bench 2\n"
+  expect Bench().send("ping").text == "ok\n"
+  expect Bench().send("ping\r\n\r\n id : bench 2 \r\n").text == "ok\nid: bench 2\n"
 }
 
 test "a bad line is refused, with the id wherever that stands" {
@@ -16,11 +13,12 @@ test "a bad line is refused, with the id wherever that stands" {
     ("id: a\u{1b}[2J", "a line has a control character"),
     ("id: {"x".repeat(201)}", "id is longer than 200 bytes"),
   )
-  expect reply("ping\n{line}\nid: 7") == "refused\nid: 7\nreason: bad_request\nmessage: {why}\n"
+  expect Bench().send("ping\n{line}\nid: 7").text
+    == "refused\nid: 7\nreason: bad_request\nmessage: {why}\n"
 }
 
 test "a field can't be repeated, and has to be UTF-8" {
-  expect reply("ping\nid: 1\nid: 2").ends_with("id is given twice\n")
+  expect Bench().send("ping\nid: 1\nid: 2").text.ends_with("id is given twice\n")
   expect reply_to(supplied.load(), concat(["ping\nid: ", [0xff]]))
     == "refused\nreason: bad_request\nmessage: a line isn't UTF-8\n"
 }
@@ -33,7 +31,7 @@ test "only a request gets a reply" {
 }
 
 test "a refusal lists the choices" {
-  expect reply("convert\nquantity: 1 gal\ntool: 1 l") == """
+  expect Bench().send("convert\nquantity: 1 gal\ntool: 1 l").text == """
     refused
     reason: ambiguous
     message: it isn't certain what gal means
@@ -46,7 +44,8 @@ test "a refusal lists the choices" {
 test "a reply that's too large for a datagram is refused whole" {
   quantity = "{"9".repeat(180)} km^16 ± 1%"
   tool = ".{"0".repeat(180)}1 um^16"
-  expect reply("convert\nid: 7\nquantity: {quantity}\ntool: {tool}")
+  expect Bench()
+    .send("convert\nid: 7\nquantity: {quantity}\ntool: {tool}").text
     .starts_with("refused\nid: 7\nreason: too_large\nmessage: the reply")
 }
 
@@ -57,11 +56,11 @@ fn reply_from(sender: Str, request: Str) -> Text? {
 test "only a local sender gets a reply that's much larger than its request" {
   request = "convert\nquantity: 1 in\ntool: 1 mm"
   expect reply_from(each("127.0.0.1", "192.168.1.9", "::ffff:10.0.0.1", "fe80::1"), request)
-    == reply(request)
+    == Bench().send(request).text
 
   far = each("8.8.8.8", "2606:4700::1111")
   expect reply_from(far, request)
     == "refused\nreason: too_large\nmessage: the reply is over 99 bytes\n"
-  expect reply_from(far, request + "\n".repeat(400)) == reply(request)
+  expect reply_from(far, request + "\n".repeat(400)) == Bench().send(request).text
   expect reply_from(far, "convert") is none
 }

@@ -1,4 +1,4 @@
-import ./protocol
+import ./bench { Bench, ambiguous }
 import ./supplied
 
 fn size_of(tables: Tables, text: Str, written_origin: Str = "") -> Scale {
@@ -61,18 +61,11 @@ test "a product is the same with a space or a point as with a star, whatever its
   }
 }
 
-// Leaves out the lines that quote the drawing's names.
-fn reply(tables: Tables, quantity: Str, tool: Str) -> List<Text> {
-  request = "convert\nquantity: {quantity}\ntool: 0.001 {tool}\nkind: difference\nstock: wire"
-  text = protocol.reply_to(tables, request) else panic("there's no reply")
-  text.lines().filter(line => line.cut(':').0 is not "read" | "message").map(line => "{line}")
-}
-
 test "every spelling of a unit is read alike, even one that's new to the tables" {
-  loaded = supplied.load()
+  usual_bench = Bench("kind: difference\nstock: wire")
   for row in csv.decode<UnitRow>(supplied.sources().units, ',') {
-    var tables = copy loaded
-    tables.names.add("Novel", Meaning { unit: row.unit })
+    var bench = copy usual_bench
+    bench.tables.names.add("Novel", Meaning { unit: row.unit })
     for (quantity, tool) in [
       ("1.250 ± 2 @", row.unit[..]),
       ("1 @-2 {row.unit}", row.unit[..]),
@@ -85,11 +78,11 @@ test "every spelling of a unit is read alike, even one that's new to the tables"
     ] {
       // On a tool for lengths, rad marks a radius.
       usual = if row.unit == "rad" and tool == "mm" { "radian" } else { row.unit[..] }
-      expected = reply(tables, quantity.replace("@", usual), tool)
+      expected = bench.reply(quantity.replace("@", usual), "0.001 {tool}").unquoted()
       for name in spellings("Novel|{row.also}") {
         // Beside degrees, these marks stand for other units.
         if name is "'" | "\"" and quantity.contains("°") { continue }
-        got = reply(tables, quantity.replace("@", name), tool)
+        got = bench.reply(quantity.replace("@", name), "0.001 {tool}").unquoted()
         expect (quantity.replace("@", name), got) == (quantity.replace("@", name), expected)
       }
     }
@@ -152,11 +145,9 @@ test "a spelling in capitals is named as it's written, and needs the very places
 }
 
 test "a spelling in capitals that has every meaning is asked about, as its name is" {
-  tables = load(with_rows("GAL,US gal,US,,\nGAL,imp gal,UK GB CA AU NZ,,"))
-  request = "convert\nquantity: 10 GAL\ntool: 0.1 l"
-  expect protocol.reply_to(tables, request)?.starts_with("refused\nreason: ambiguous\n") == true
-  expect protocol.reply_to(tables, "{request}\norigin: UK 1938")?.starts_with("ok\nvalue: 45.5\n")
-    == true
+  bench = Bench(tables: load(with_rows("GAL,US gal,US,,\nGAL,imp gal,UK GB CA AU NZ,,")))
+  expect bench.readings("10 GAL", "0.1 l") == ambiguous
+  expect bench.readings("10 GAL", "0.1 l", "origin: UK 1938") == "_ < 45.5 < _"
 }
 
 test "a mistake in a gauge is reported with its row" {
