@@ -1,16 +1,11 @@
 // Checks whole replies to generated quantities that have dashes and slashes.
+import ./bench { Bench, Reply, ambiguous, unreadable }
 import ./numeral
-import ./protocol
 import ./ratio { Ratio }
 import ./supplied
-import ./tables { Tables }
+import ./tables { Sources }
 
-fn reply(tables: Tables, quantity: Str, tool: Str, origin: Str = "UK 1940") -> Text {
-  request = "convert\nquantity: {quantity}\ntool: {tool}\norigin: {origin}\nkind: difference"
-  protocol.reply_to(tables, request) else panic("there's no reply")
-}
-
-const unreadable = "refused\nreason: unreadable\n"
+const british = "origin: UK 1940\nkind: difference"
 
 // Picks one of the options, which have | between them.
 fn pick(options: Str, draw: u8) -> Text {
@@ -46,7 +41,7 @@ fn overflows(before: Str, number: Int) -> Bool {
 data DrawnPart { number: u8, spelling: u8, dash: u8 }
 
 test "a dash in a sum changes nothing in the reply" (parts: [DrawnPart; 3]) {
-  tables = supplied.load()
+  bench = Bench("origin: DE 1940\nkind: difference")
   for (sum, tool) in sums {
     var plain = "", dashed = "", is_sum = true
     for index, spellings in sum {
@@ -66,9 +61,9 @@ test "a dash in a sum changes nothing in the reply" (parts: [DrawnPart; 3]) {
     }
 
     for place in ["@", "-@", "@ max", "@ min", "@ ± 5%", "@ ± @", "-@ to @", "@ to -@"] {
-      expected = reply(tables, place.replace("@", plain), tool, "DE 1940")
-      expect expected.starts_with(if is_sum { "ok\n" } else { unreadable })
-      expect reply(tables, place.replace("@", dashed), tool, "DE 1940") == expected
+      expected = bench.reply(place.replace("@", plain), tool)
+      expect expected.outcome() == if is_sum { "ok" } else { unreadable }
+      expect bench.reply(place.replace("@", dashed), tool) == expected
     }
   }
 }
@@ -118,78 +113,76 @@ test "a dash gives a range only if the numbers rise and the unit stays the same"
   rise: GaugeNumber,
   draws: [u8; 3],
 ) {
-  tables = supplied.load()
+  bench = Bench(british)
   high = low + rise
   dash = pick(dashes, draws[0])
   for (first, tool) in units {
     start = pick(first, draws[1])
-    range = reply(tables, "{low} to {high} {start}", tool)
-    expect range.starts_with("ok\n")
-    expect reply(tables, "{low}{dash}{high} {start}", tool) == range
-    expect reply(tables, "{low} {start}{dash}{high}", tool).starts_with(unreadable)
+    range = bench.reply("{low} to {high} {start}", tool)
+    expect range.is_ok()
+    expect bench.reply("{low}{dash}{high} {start}", tool) == range
+    expect bench.readings("{low} {start}{dash}{high}", tool) == unreadable
     for (second, _) in units {
       end = pick(second, draws[2])
-      answer = reply(tables, "{low} {start}{dash}{high} {end}", tool)
+      answer = bench.reply("{low} {start}{dash}{high} {end}", tool)
       if first == second {
-        expect answer == reply(tables, "{low} {start} to {high} {end}", tool)
-        expect reply(tables, "{low} {start}{dash}{low} {end}", tool).starts_with(unreadable)
-        expect reply(tables, "{high} {start}{dash}{low} {end}", tool).starts_with(unreadable)
+        expect answer == bench.reply("{low} {start} to {high} {end}", tool)
+        expect bench.readings("{low} {start}{dash}{low} {end}", tool) == unreadable
+        expect bench.readings("{high} {start}{dash}{low} {end}", tool) == unreadable
       } else if (joined_units.has((first, second)) and not overflows(first, high))
           or (first == degrees and is_mark(end)) {
-        expect answer.starts_with("ok\n") and not answer.contains("low: ")
+        expect answer.is_ok() and answer.get("low") is none
       } else {
-        expect answer.starts_with(unreadable)
+        expect answer.outcome() == unreadable
       }
     }
   }
 }
 
 test "a slash between decimals gives limits only if the unit stays the same" (draws: [u8; 3]) {
-  tables = supplied.load()
+  bench = Bench(british)
   slash = pick("/| / |\u{2044}", draws[0])
   for (first, tool) in units {
     start = pick(first, draws[1])
-    range = reply(tables, "2.5 to 1.5 {start}", tool)
-    expect reply(tables, "2.5{slash}1.5 {start}", tool) == range
-    expect reply(tables, "2.5 {start}{slash}1.5", tool) == range
+    range = bench.reply("2.5 to 1.5 {start}", tool)
+    expect bench.reply("2.5{slash}1.5 {start}", tool) == range
+    expect bench.reply("2.5 {start}{slash}1.5", tool) == range
     for (second, _) in units {
       end = pick(second, draws[2])
-      answer = reply(tables, "2.5 {start}{slash}1.5 {end}", tool)
+      answer = bench.reply("2.5 {start}{slash}1.5 {end}", tool)
       if first == second {
-        expect answer == reply(tables, "2.5 {start} to 1.5 {end}", tool)
+        expect answer == bench.reply("2.5 {start} to 1.5 {end}", tool)
       } else if end == "rad" and tool == "0.001 mm" {
         // On a tool for lengths, that's no unit, but marks a radius.
-        expect answer == reply(tables, "R 2.5 to 1.5 {start}", tool)
+        expect answer == bench.reply("R 2.5 to 1.5 {start}", tool)
       } else {
-        expect answer.starts_with(unreadable)
+        expect answer.outcome() == unreadable
       }
     }
   }
 }
 
-const ambiguous = "refused\nreason: ambiguous\n"
-
 test "a slash makes only the fractions that a drawing would have, wherever it is" {
-  tables = supplied.load()
+  bench = Bench(british)
   place = each("@ in", "@ in max", "5'-@\"", "0 to @ in", "99 ± @ in", "99 in +0 -@", "99 in ± @%")
   for top in 0..=33 {
     for bottom in 0..=33 {
-      answer = reply(tables, place.replace("@", "{top}/{bottom}"), "0.01 mm")
+      answer = bench.reply(place.replace("@", "{top}/{bottom}"), "0.01 mm")
       if bottom == 0 or (place.starts_with("5'") and top >= 12 * bottom) {
-        expect answer.starts_with(unreadable)
+        expect answer.outcome() == unreadable
       } else if top == 1 or (top % 2 == 1 and bottom is 1 | 2 | 4 | 8 | 16 | 32) {
         mixed = "{top / bottom} {top % bottom}/{bottom}"
-        expect answer.starts_with("ok\n")
-        expect answer == reply(tables, place.replace("@", mixed), "0.01 mm")
+        expect answer.is_ok()
+        expect answer == bench.reply(place.replace("@", mixed), "0.01 mm")
       } else {
-        expect answer.starts_with(ambiguous)
+        expect answer.outcome() == ambiguous
       }
     }
   }
 }
 
 test "a sum with its parts run together never gets another size" {
-  tables = supplied.load()
+  bench = Bench(british)
   (start, unit, tool) = each(
     ("5ft", "in", "0.01 mm"),
     ("5 ft", `"`, "0.01 mm"),
@@ -198,31 +191,26 @@ test "a sum with its parts run together never gets another size" {
   )
   for whole in 0..=11 {
     for rest in ["", ".5", " 1/2", "-1/2", "½"] {
-      answer = reply(tables, "{start}{whole}{rest}{unit}", tool)
-      if answer != reply(tables, "{start} {whole}{rest}{unit}", tool) {
+      answer = bench.reply("{start}{whole}{rest}{unit}", tool)
+      if answer != bench.reply("{start} {whole}{rest}{unit}", tool) {
         // The digit could be a power here, as it is in "ft2 in" and "ft2-1/2 ft2".
-        expect answer.starts_with("refused\n")
+        expect answer.outcome().starts_with("refused ")
         expect 2 <= whole <= 9 and rest is "" | "-1/2"
       }
     }
   }
 }
 
-fn choices_in(question: Str) -> List<Text> {
-  expect question.starts_with(ambiguous)
-  question.lines().filter_map(line => line.strip_prefix("choice: ")).map(choice => "{choice}")
-}
-
 // The replies that the choices get, when each is sent in place of `written`.
-fn replies_to_choices(tables: Tables, place: Str, written: Str) -> List<Text> {
-  choices_in(reply(tables, place.replace("@", written), "0.001 mm"))
-    .map(choice => reply(tables, place.replace("@", choice), "0.001 mm"))
+fn replies_to_choices(bench: Bench, place: Str, written: Str) -> List<Reply> {
+  bench.choices(place.replace("@", written), "0.001 mm")
+    .map(choice => bench.reply(place.replace("@", choice), "0.001 mm"))
 }
 
 type Bottom = Int where 1 <= it <= 100
 
 test "each choice for a size is accepted, and means what was offered" (half: u8, bottom: Bottom) {
-  tables = supplied.load()
+  bench = Bench(british)
   top = 2 * Int(half)
 
   // Each place has its nominal size as a fraction, in tenths of a millimetre over `bottom`.
@@ -241,18 +229,18 @@ test "each choice for a size is accepted, and means what was offered" (half: u8,
     // A fraction that would make no sum isn't offered.
     if (place == "@ cm 3 mm" and top % bottom != 0)
         or (place.starts_with("1") and top >= 12 * bottom) {
-      answer = reply(tables, place.replace("@", "{top}/{bottom}"), "0.001 mm")
-      expect answer.starts_with(unreadable)
+      answer = bench.reply(place.replace("@", "{top}/{bottom}"), "0.001 mm")
+      expect answer.outcome() == unreadable
       continue
     }
 
-    var replies = replies_to_choices(tables, place, "{top}/{bottom}")
+    var replies = replies_to_choices(bench, place, "{top}/{bottom}")
     fraction = replies.pop() else panic("there's no choice")
-    expect fraction.contains("\nexact: {numeral.write_exactly(Ratio.of(size, 10 * bottom))}\n")
+    expect fraction.get("exact") == numeral.write_exactly(Ratio.of(size, 10 * bottom))
     if place == "@ mm" {
-      expect not fraction.contains("low: ")
+      expect fraction.get("low") is none
       expect replies[..] is [range]
-        and range.contains("low: {min(top, bottom)}.000\nhigh: {max(top, bottom)}.000\n")
+        and range.text.contains("low: {min(top, bottom)}.000\nhigh: {max(top, bottom)}.000\n")
     } else {
       expect replies.is_empty()
     }
@@ -260,12 +248,12 @@ test "each choice for a size is accepted, and means what was offered" (half: u8,
 }
 
 test "a gauge is offered only as a range" (half: GaugeNumber, bottom: GaugeNumber) {
-  tables = supplied.load()
+  bench = Bench(british)
   top = 2 * half
   for (prefix, gauge) in [("", "S.W.G."), ("", "gauge"), ("No. ", "B & S"), ("#", "drill")] {
-    expect replies_to_choices(tables, "{prefix}@ {gauge}", "{top}/{bottom}")
-      == [reply(tables, "{top} to {bottom} {gauge}", "0.001 mm")]
-    expect replies_to_choices(tables, "@ to 20 {gauge}", "{top}/{bottom}").is_empty()
+    expect replies_to_choices(bench, "{prefix}@ {gauge}", "{top}/{bottom}")
+      == [bench.reply("{top} to {bottom} {gauge}", "0.001 mm")]
+    expect replies_to_choices(bench, "@ to 20 {gauge}", "{top}/{bottom}").is_empty()
   }
 }
 
@@ -274,8 +262,8 @@ type Thousandths = Int where 0 <= it <= 999
 fn decimal(thousandths: Int) -> Text { "{thousandths / 1000}.{(thousandths % 1000).zero_pad(3)}" }
 
 // Whether a reply on a tool of 0.001 in has just these limits, which are in thousandths.
-fn has_limits(answer: Str, a: Int, b: Int) -> Bool {
-  answer.contains("\nlow: {decimal(min(a, b))}\nhigh: {decimal(max(a, b))}\n")
+fn has_limits(answer: Reply, a: Int, b: Int) -> Bool {
+  answer.text.contains("\nlow: {decimal(min(a, b))}\nhigh: {decimal(max(a, b))}\n")
 }
 
 test "a second limit with no whole part is read as written only if it's near the first" (
@@ -284,7 +272,7 @@ test "a second limit with no whole part is read as written only if it's near the
   second: Thousandths,
   draws: [u8; 4],
 ) {
-  tables = supplied.load()
+  bench = Bench(british)
   unit = pick(inches, draws[0])
   slash = pick("/| / |\u{2044}", draws[1])
   form = pick("A/B @|A @/B|A @/B @", draws[2]).replace("/", slash)
@@ -301,22 +289,22 @@ test "a second limit with no whole part is read as written only if it's near the
     restored = first - first % 1000 + second
     for start in [decimal(first), decimal(first).replace(".", ",")] {
       place = form.replace("A", start).replace("B", "{point}{second.zero_pad(3)}")
-      answer = reply(tables, place.replace("@", unit), "0.001 in")
+      answer = bench.reply(place.replace("@", unit), "0.001 in")
       if first >= 1000 and first - second >= 500 {
-        offered = choices_in(answer).map(choice => reply(tables, "{choice} {unit}", "0.001 in"))
+        offered = answer.choices().map(choice => bench.reply("{choice} {unit}", "0.001 in"))
         expect offered[..] is [shortened, as_written]
           and has_limits(shortened, first, restored)
           and has_limits(as_written, first, second)
       } else if first >= 1000 and start.has(',') {
         end = ".{second.zero_pad(3)}"
-        expect choices_in(answer) == ["{first} to {end}", "{decimal(first)} to {end}"]
+        expect answer.choices() == ["{first} to {end}", "{decimal(first)} to {end}"]
       } else {
         expect has_limits(answer, first, second)
       }
     }
 
     for end in ["{slash}{decimal(second)}", " to {point}{second.zero_pad(3)}"] {
-      expect has_limits(reply(tables, "{decimal(first)}{end} {unit}", "0.001 in"), first, second)
+      expect has_limits(bench.reply("{decimal(first)}{end} {unit}", "0.001 in"), first, second)
     }
   }
 }
@@ -336,16 +324,16 @@ test "both ranges for a doubtful comma beside a slash are accepted, and mean wha
   second: u16,
   draw: u8,
 ) {
-  tables = supplied.load()
+  bench = Bench(british)
   form = pick("A/B in|A in/B|A in / B in", draw)
   for (a, b) in [(Int(first), Int(second) + 1000), (Int(first) + 1000, Int(second))] {
     for (start, large_start, small_start) in ways_to_write(a) {
       for (end, large_end, small_end) in ways_to_write(b) {
-        answer = reply(tables, form.replace("A", start).replace("B", end), "0.001 in")
+        answer = bench.reply(form.replace("A", start).replace("B", end), "0.001 in")
         if (large_start, large_end) == (a, b) {
           expect has_limits(answer, a, b)
         } else {
-          offered = choices_in(answer).map(choice => reply(tables, "{choice} in", "0.001 in"))
+          offered = answer.choices().map(choice => bench.reply("{choice} in", "0.001 in"))
           expect offered[..] is [thousands, points]
             and has_limits(thousands, large_start, large_end)
             and has_limits(points, small_start, small_end)
@@ -365,7 +353,7 @@ test "two minus deviations need a slash, or a space before each minus and none a
   draws: [u8; 3],
 ) {
   set_time_limit(120s)
-  tables = supplied.load()
+  bench = Bench(british)
   minus = pick("-|−|–", draws[0])
   form = pick("S<A>B @|S @<A>B|S @<A @>B @", draws[1])
   nominal = 1000 + 1000 * Int(size)
@@ -381,11 +369,11 @@ test "two minus deviations need a slash, or a space before each minus and none a
           quantity = place
             .replace("<", before.replace("@", if sign_a < 0 { minus } else { "+" }))
             .replace(">", between.replace("@", if sign_b < 0 { minus } else { "+" }))
-          answer = reply(tables, quantity, "0.001 in")
+          answer = bench.reply(quantity, "0.001 in")
           if sign_a > 0 or sign_b > 0 or between.has('/') or (before == " @" and between == " @") {
             expect has_limits(answer, nominal + sign_a * a, nominal + sign_b * b)
           } else {
-            expect answer.starts_with(unreadable) and answer.contains(`"A -B -C" or "A -B/-C"`)
+            expect answer.outcome() == unreadable and answer.says(`"A -B -C" or "A -B/-C"`)
           }
         }
       }
@@ -397,7 +385,7 @@ test "three amounts with two dashes never get deviations" (
   numbers: [GaugeNumber; 3],
   draws: [u8; 5],
 ) {
-  tables = supplied.load()
+  bench = Bench(british)
   for (first, tool) in units {
     related = units.filter(row => row.1 == tool).map(row => row.0)
     for second in related {
@@ -405,11 +393,11 @@ test "three amounts with two dashes never get deviations" (
         quantity = "{numbers[0]} {pick(first, draws[0])}{pick(dashes, draws[1])}"
           + "{numbers[1]} {pick(second, draws[2])}{pick(dashes, draws[3])}"
           + "{numbers[2]} {pick(third, draws[4])}"
-        answer = reply(tables, quantity, tool)
+        answer = bench.reply(quantity, tool)
         if joined_units.has((first, second)) and joined_units.has((second, third)) {
-          expect answer.starts_with("ok\n") and not answer.contains("low: ")
+          expect answer.is_ok() and answer.get("low") is none
         } else {
-          expect answer.starts_with(unreadable)
+          expect answer.outcome() == unreadable
         }
       }
     }
@@ -435,11 +423,11 @@ const ordinary_units: List<(Text, Text)> = [
 
 const tolerances: List<Text> = [" ± N @", " +N -0 @", " +N @ -0", " -N -20 @", " +1 @/-N @"]
 
-fn tables_with_more_spellings() -> Tables {
+fn bench_with_more_spellings() -> Bench {
   spelled = supplied.sources().units
     .replace(",,,minute of angle", ",,moa|minutes of arc,minute of angle")
     .replace(",,,second of angle", ",,seconds of arc,second of angle")
-  tables.load(tables.Sources { ..supplied.sources(), units: spelled }) catch e { panic("{e}") }
+  Bench(british, supplied.load(Sources { ..supplied.sources(), units: spelled }))
 }
 
 test "a size takes its tolerance's unit unless that's a fine one" (
@@ -447,52 +435,51 @@ test "a size takes its tolerance's unit unless that's a fine one" (
   deviation: GaugeNumber,
   draw: u8,
 ) {
-  loaded = tables_with_more_spellings()
+  bench = bench_with_more_spellings()
   for row in fine_units + ordinary_units {
     (spellings, tool) = row
     unit = pick(spellings, draw)
     for form in tolerances {
       tolerance = form.replace("N", "{deviation}")
       with_every_unit = form.replace("N @", "N").replace("N", "{deviation} @")
-      in_full = reply(loaded, "{size} @{with_every_unit}".replace("@", unit), tool)
-      expect in_full.starts_with("ok\n")
-      lent = reply(loaded, "{size} {unit}{tolerance.replace(" @", "")}", tool)
-      expect if spellings == feet { lent.starts_with(unreadable) } else { lent == in_full }
-      answer = reply(loaded, "{size}{tolerance.replace("@", unit)}", tool)
-      expect if fine_units.has(row) { answer.starts_with(unreadable) } else { answer == in_full }
+      in_full = bench.reply("{size} @{with_every_unit}".replace("@", unit), tool)
+      expect in_full.is_ok()
+      lent = bench.reply("{size} {unit}{tolerance.replace(" @", "")}", tool)
+      expect if spellings == feet { lent.outcome() == unreadable } else { lent == in_full }
+      answer = bench.reply("{size}{tolerance.replace("@", unit)}", tool)
+      expect if fine_units.has(row) { answer.outcome() == unreadable } else { answer == in_full }
     }
 
-    range = reply(loaded, "{size} {unit} to 300 {unit}", tool)
-    expect range.starts_with("ok\n")
+    range = bench.reply("{size} {unit} to 300 {unit}", tool)
+    expect range.is_ok()
     for form in ["@ to 300 {unit}", "@ {unit} to 300", "@-300 {unit}"] {
-      expect reply(loaded, form.replace("@", "{size}"), tool) == range
+      expect bench.reply(form.replace("@", "{size}"), tool) == range
     }
   }
 }
 
 test "a size is offered a choice only if it could take its tolerance's unit" (draw: u8) {
-  loaded = tables_with_more_spellings()
+  bench = bench_with_more_spellings()
   for row in fine_units + ordinary_units {
     (spellings, tool) = row
     for form in tolerances {
       tolerance = form.replace("N", "2").replace("@", pick(spellings, draw))
-      answer = reply(loaded, "8/10{tolerance}", tool)
+      answer = bench.reply("8/10{tolerance}", tool)
       if fine_units.has(row) {
-        expect answer.starts_with(unreadable)
+        expect answer.outcome() == unreadable
       } else {
-        expect choices_in(answer)[..] is [choice]
-          and reply(loaded, "{choice}{tolerance}", tool).starts_with("ok\n")
+        expect answer.choices()[..] is [choice] and bench.reply("{choice}{tolerance}", tool).is_ok()
       }
     }
   }
 }
 
 test "a bare size gets no angle from any spelling of minutes or seconds" {
-  tables = supplied.load()
+  bench = Bench(british)
   for unit in "{minutes}|{seconds}".split('|') {
     for form in tolerances + [" +0° -N @", " ± 0° N @"] {
       quantity = "45{form.replace("N", "30").replace("@", unit)}"
-      expect reply(tables, quantity, "0.1 arcsec").starts_with("refused\n")
+      expect bench.reply(quantity, "0.1 arcsec").outcome().starts_with("refused ")
     }
   }
 }
