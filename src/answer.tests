@@ -1,35 +1,12 @@
+import ./bench {
+  Bench, Reply, bad_request, too_coarse, unknown_gauge, unreadable, wrong_dimension, wrong_kind,
+}
 import ./supplied
-
-fn request(quantity: Str, tool: Str, origin: Str = "", kind: Str = "") -> Message {
-  var message = Message { head: "convert" }
-  message.add("quantity", quantity)
-  message.add("tool", tool)
-  message.add("origin", origin)
-  if not kind.is_empty() { message.add("kind", kind) }
-  message
-}
-
-fn ask(quantity: Str, tool: Str, origin: Str = "", kind: Str = "") -> Message {
-  answer(supplied.load(), request(quantity, tool, origin, kind))
-}
-
-// Writes the answer as "low < value < high".
-fn readings(quantity: Str, tool: Str, origin: Str = "", kind: Str = "") -> Text {
-  reply = ask(quantity, tool, origin, kind)
-  ["low", "value", "high"].map(name => "{reply.get(name) else "_"}").join(" < ")
-}
-
-fn choices(quantity: Str, tool: Str, origin: Str = "") -> List<Text> {
-  _ = ask(quantity, tool, origin) catch refusal {
-    expect refusal.reason == :ambiguous
-    return refusal.choices.map(choice => "{choice.cut_text(" = ").0}")
-  }
-
-  []
-}
+import ./tables { Sources }
 
 test "a reply has the readings, the exact value, a stock size and what each name was taken for" {
-  expect ask("1 3/8 ± 1/64 in", "0.01 mm").text() == """
+  bench = Bench()
+  expect bench.reply("1 3/8 ± 1/64 in", "0.01 mm").text == """
     ok
     value: 34.92
     low: 34.53
@@ -43,98 +20,107 @@ test "a reply has the readings, the exact value, a stock size and what each name
     read: in = inch of 25.4 mm
 
     """
-  expect ask("1 kp/cm2", "1 lbf per sq in").get("unit") == "lbf/in^2"
+  expect bench.reply("1 kp/cm2", "1 lbf per sq in").get("unit") == "lbf/in^2"
 }
 
 test "limits are rounded inward" {
-  expect readings("25 ± 1 mm", "1/64 in") == "61/64 < 63/64 < 1 1/64"
-  expect readings(".505/.495 in", "0.02 mm") == "12.58 < 12.70 < 12.82"
-  expect readings("-1 in ± 10%", "1 mm") == "-27 < -25 < -23"
-  expect readings(`5'-3 1/2" ± 1/8"`, "1 mm") == "1610 < 1613 < 1616"
-  expect readings("20-25 lbf ft", "0.5 Nm") == "27.5 < 30.5 < 33.5"
+  bench = Bench()
+  expect bench.readings("25 ± 1 mm", "1/64 in") == "61/64 < 63/64 < 1 1/64"
+  expect bench.readings(".505/.495 in", "0.02 mm") == "12.58 < 12.70 < 12.82"
+  expect bench.readings("-1 in ± 10%", "1 mm") == "-27 < -25 < -23"
+  expect bench.readings(`5'-3 1/2" ± 1/8"`, "1 mm") == "1610 < 1613 < 1616"
+  expect bench.readings("20-25 lbf ft", "0.5 Nm") == "27.5 < 30.5 < 33.5"
 }
 
 test "a limit that's exactly on a reading is kept" {
-  expect readings("0.3 ± 0.1 in", "0.01 mm") == "5.08 < 7.62 < 10.16"
-  expect readings("1 ± 0.1 rad", "1 mrad") == "900 < 1000 < 1100"
-  expect readings("12°30' ± 15'", "0.25 deg") == "12.25 < 12.50 < 12.75"
+  bench = Bench()
+  expect bench.readings("0.3 ± 0.1 in", "0.01 mm") == "5.08 < 7.62 < 10.16"
+  expect bench.readings("1 ± 0.1 rad", "1 mrad") == "900 < 1000 < 1100"
+  expect bench.readings("12°30' ± 15'", "0.25 deg") == "12.25 < 12.50 < 12.75"
 }
 
 test "a limit that involves pi is rounded inward, and has no exact value" {
-  expect readings("30 ± 1 deg", "0.0001 rad") == "0.5062 < 0.5236 < 0.5410"
-  expect readings("1 rad ± 1°", "0.01 deg") == "56.30 < 57.30 < 58.29"
-  expect ask("30 deg", "0.0001 rad").get("exact") is none
+  bench = Bench()
+  expect bench.readings("30 ± 1 deg", "0.0001 rad") == "0.5062 < 0.5236 < 0.5410"
+  expect bench.readings("1 rad ± 1°", "0.01 deg") == "56.30 < 57.30 < 58.29"
+  reply = bench.reply("30 deg", "0.0001 rad")
+  expect reply.is_ok() and reply.get("exact") is none
 }
 
 test "a size or a limit in which pi cancels is exact" {
-  expect readings("5° ± 5°", "1 mrad") == "0 < 87 < 174"
-  expect readings("30' ± 0.5°", "1 mrad") == "0 < 9 < 17"
-  expect readings("1 rad ± 100%", "1 deg") == "0 < 57 < 114"
-  expect readings("1 mrad +1 deg -1 mrad", "1 deg") == "0 < 0 < 1"
-  expect readings("1 mrad -1 mrad -1 deg", "1 deg") == "0 < 0 < 0"
-  expect ask("-30 to 30 deg", "1 mrad").get("exact") == "0"
+  bench = Bench()
+  expect bench.readings("5° ± 5°", "1 mrad") == "0 < 87 < 174"
+  expect bench.readings("30' ± 0.5°", "1 mrad") == "0 < 9 < 17"
+  expect bench.readings("1 rad ± 100%", "1 deg") == "0 < 57 < 114"
+  expect bench.readings("1 mrad +1 deg -1 mrad", "1 deg") == "0 < 0 < 1"
+  expect bench.readings("1 mrad -1 mrad -1 deg", "1 deg") == "0 < 0 < 0"
+  expect bench.reply("-30 to 30 deg", "1 mrad").get("exact") == "0"
 }
 
 test "the value stays within the limits, even if the nominal size doesn't" {
-  expect readings(".03 in max", "0.1 mm") == "_ < 0.7 < 0.7"
-  expect readings(".01 in min", "0.2 mm") == "0.4 < 0.4 < _"
-  expect readings("1 in -.001 -.003", "0.01 mm") == "25.33 < 25.37 < 25.37"
-  expect readings("1/4 in", "0.1 mm") == "_ < 6.4 < _"
+  bench = Bench()
+  expect bench.readings(".03 in max", "0.1 mm") == "_ < 0.7 < 0.7"
+  expect bench.readings(".01 in min", "0.2 mm") == "0.4 < 0.4 < _"
+  expect bench.readings("1 in -.001 -.003", "0.01 mm") == "25.33 < 25.37 < 25.37"
+  expect bench.readings("1/4 in", "0.1 mm") == "_ < 6.4 < _"
+}
+
+fn has_too_much_pi(reply: Reply) -> Bool {
+  reply.outcome() == "refused too_large" and reply.says("pi to a power")
 }
 
 test "a unit with many powers of pi is refused, since it would be slow" {
+  bench = Bench()
   sum = List.filled_by(16, i => "1m pi^{15 - i}").join(" ")
-  expect ask("{sum} ± 1%", "1 mm/pi^15") fails Refusal { reason: :too_large, .. }
-  expect ask("1 mm", "1 mm rad^3/deg^3") fails Refusal { reason: :too_large, .. }
-  expect readings("1 rad^2", "1 deg^2") == "_ < 3283 < _"
+  expect has_too_much_pi(bench.reply("{sum} ± 1%", "1 mm/pi^15"))
+  expect has_too_much_pi(bench.reply("1 mm", "1 mm rad^3/deg^3"))
+  expect bench.readings("1 rad^2", "1 deg^2") == "_ < 3283 < _"
 }
 
 test "a tool that's too coarse gets no limits" {
-  expect ask(".2500 ± .0005 in", "0.1 mm") fails Refusal { reason: :too_coarse, .. }
+  expect Bench().readings(".2500 ± .0005 in", "0.1 mm") == too_coarse
 }
 
 test "dimensions have to agree, in every part" {
-  expect ask(
-    each("1 sq in", "1 in ± 1 s", "1 ft 3 oz", "1 in to 2 deg", "0 s"),
-    "1 mm",
-  ) fails Refusal { reason: :wrong_dimension, .. }
+  quantity = each("1 sq in", "1 in ± 1 s", "1 ft 3 oz", "1 in to 2 deg", "0 s")
+  expect Bench().readings(quantity, "1 mm") == wrong_dimension
 }
 
 test "a power after N m is the metre's" {
-  expect ask("5 N m⁻²", "1 Pa").get("exact") == "5"
-  expect ask("5 N/mm", "1 N·m^-1").get("exact") == "5000"
-  expect ask("5 N m^2", "1 J^2") fails Refusal { reason: :wrong_dimension, .. }
-  expect ask("5 m.m.²", "1 sq mm").get("exact") == "5"
+  bench = Bench()
+  expect bench.reply("5 N m⁻²", "1 Pa").get("exact") == "5"
+  expect bench.reply("5 N/mm", "1 N·m^-1").get("exact") == "5000"
+  expect bench.readings("5 N m^2", "1 J^2") == wrong_dimension
+  expect bench.reply("5 m.m.²", "1 sq mm").get("exact") == "5"
 }
 
 test "a sum's units have to get smaller" {
-  expect ask(each("1/2 in 1/4 in", "3 in 1 ft"), "1 mm") fails Refusal { reason: :unreadable, .. }
+  expect Bench().readings(each("1/2 in 1/4 in", "3 in 1 ft"), "1 mm") == unreadable
 }
 
 test "a gallon follows the drawing's origin, or is asked about" {
-  expect readings("10 gal/h", "0.1 l/h", "UK 1940") == "_ < 45.5 < _"
-  expect readings("10 gal/h", "0.1 l/h", "US 1940") == "_ < 37.9 < _"
-  expect ask("10 gal", "1 l", "UK").get("read") == "gal = imperial gallon"
-  expect choices("10 gal", "1 l", each("", "1940", "DE")) == ["US gal", "imp gal"]
-  expect choices("10 US gal ± 1 gal", "1 l") == ["US gal", "imp gal"]
+  bench = Bench()
+  expect bench.readings("10 gal/h", "0.1 l/h", "origin: UK 1940") == "_ < 45.5 < _"
+  expect bench.readings("10 gal/h", "0.1 l/h", "origin: US 1940") == "_ < 37.9 < _"
+  expect bench.reply("10 gal", "1 l", "origin: UK").get("read") == "gal = imperial gallon"
+  expect bench.choices("10 gal", "1 l", "origin: {each("", "1940", "DE")}") == ["US gal", "imp gal"]
+  expect bench.choices("10 US gal ± 1 gal", "1 l") == ["US gal", "imp gal"]
 }
 
 test "the drawing's origin says nothing of the tool's gallon" {
-  expect choices("10 gal", "1 gal", "UK") == ["US gal", "imp gal"]
-  expect readings("10 gal", "0.1 US gal", "UK") == "_ < 12.0 < _"
+  bench = Bench()
+  expect bench.choices("10 gal", "1 gal", "origin: UK") == ["US gal", "imp gal"]
+  expect bench.readings("10 gal", "0.1 US gal", "origin: UK") == "_ < 12.0 < _"
 }
 
 test "a request needs a quantity, and a tool with a step" {
-  expect answer(supplied.load(), Message { head: "convert" }) fails Refusal {
-    reason: :bad_request,
-    ..,
-  }
-
-  expect ask("1 in", each("mm", "0 mm", "-1 mm", "1")) fails Refusal { reason: :unreadable, .. }
+  bench = Bench()
+  expect bench.send("convert").outcome() == bad_request
+  expect bench.readings("1 in", each("mm", "0 mm", "-1 mm", "1")) == unreadable
 }
 
 test "a gauge number is looked up" {
-  tables = supplied.load()
+  bench = Bench()
   for (quantity, inches) in [
     ("16 S.W.G.", "0.064"),
     ("000 SWG", "0.372"),
@@ -148,73 +134,77 @@ test "a gauge number is looked up" {
     ("letter F drill", "0.257"),
     ("Z drill", "0.413"),
   ] {
-    expect answer(tables, request(quantity, "0.001 in")).get("exact") == inches
+    expect bench.reply(quantity, "0.001 in").get("exact") == inches
   }
 }
 
 test "a gauge can have a tolerance, but can't be one" {
-  expect readings("16 SWG ± .004 in", "0.01 mm") == "1.53 < 1.63 < 1.72"
-  expect readings("16-18 SWG", ".001 in") == "0.048 < 0.056 < 0.064"
-  expect readings("20 SWG min", "0.1 mm") == "1.0 < 1.0 < _"
-  expect ask(
-    each("16 ± 1 SWG", "16 SWG ± 2", "1 in 16 SWG", "16 SWG/s", "-16 SWG"),
-    "1 mm",
-  ) fails Refusal { reason: :unreadable, .. }
-  expect ask("1 mm", "1 SWG") fails Refusal { reason: :unreadable, .. }
+  bench = Bench()
+  expect bench.readings("16 SWG ± .004 in", "0.01 mm") == "1.53 < 1.63 < 1.72"
+  expect bench.readings("16-18 SWG", ".001 in") == "0.048 < 0.056 < 0.064"
+  expect bench.readings("20 SWG min", "0.1 mm") == "1.0 < 1.0 < _"
+  quantity = each("16 ± 1 SWG", "16 SWG ± 2", "1 in 16 SWG", "16 SWG/s", "-16 SWG")
+  expect bench.readings(quantity, "1 mm") == unreadable
+  expect bench.readings("1 mm", "1 SWG") == unreadable
 }
 
 test "a gauge follows the drawing's origin, or is asked about" {
-  expect ask("16 G", "0.01 mm", "UK 1938").get("read") == "G = Imperial Standard Wire Gauge"
-  expect choices("16 GAUGE", "0.01 mm", "US 1942") == ["AWG", "BWG", "MSG"]
-  expect choices("16 gauge", "0.01 mm", "UK") == ["SWG", "BWG"]
-  expect choices("#30", "0.01 mm", "UK 1938") == ["twist drill", "SWG", "AWG", "BWG", "MSG"]
+  bench = Bench()
+  expect bench.reply("16 G", "0.01 mm", "origin: UK 1938").get("read")
+    == "G = Imperial Standard Wire Gauge"
+  expect bench.choices("16 GAUGE", "0.01 mm", "origin: US 1942") == ["AWG", "BWG", "MSG"]
+  expect bench.choices("16 gauge", "0.01 mm", "origin: UK") == ["SWG", "BWG"]
+  expect bench.choices("#30", "0.01 mm", "origin: UK 1938")
+    == ["twist drill", "SWG", "AWG", "BWG", "MSG"]
 }
 
 test "a number that only one gauge has doesn't settle which is meant" {
-  expect choices("40 gauge", "0.01 mm", "US 1942") == ["AWG", "BWG", "MSG"]
+  expect Bench().choices("40 gauge", "0.01 mm", "origin: US 1942") == ["AWG", "BWG", "MSG"]
 }
 
 test "a number that a gauge doesn't have is refused" {
-  expect ask(each("51 SWG", "16.5 SWG", "1/4 drill"), "1 mm") fails Refusal {
-    reason: :unknown_gauge,
-    ..,
-  }
+  expect Bench().readings(each("51 SWG", "16.5 SWG", "1/4 drill"), "1 mm") == unknown_gauge
 }
 
 test "a temperature is counted from its zero, and its tolerance isn't" {
-  expect readings("925 ± 10 °F", "1 °C", kind: "temperature") == "491 < 496 < 501"
-  expect readings("212°F +0 -5°C", "1 deg C", kind: "temperature") == "95 < 100 < 100"
-  expect readings("-40 to 100 DEG. C", "1 °F", kind: "temperature") == "-40 < 86 < 212"
-  expect readings("0 °C to 212 °F", "0.1 K", kind: "temperature") == "273.2 < 323.2 < 373.1"
-  expect readings("80 °R max", "1 °C", "DE", "temperature") == "_ < 100 < 100"
-  expect readings("491.67 °R", "1 °C", "US", "temperature") == "_ < 0 < _"
+  bench = Bench()
+  expect bench.readings("925 ± 10 °F", "1 °C", "kind: temperature") == "491 < 496 < 501"
+  expect bench.readings("212°F +0 -5°C", "1 deg C", "kind: temperature") == "95 < 100 < 100"
+  expect bench.readings("-40 to 100 DEG. C", "1 °F", "kind: temperature") == "-40 < 86 < 212"
+  expect bench.readings("0 °C to 212 °F", "0.1 K", "kind: temperature") == "273.2 < 323.2 < 373.1"
+  expect bench.readings("80 °R max", "1 °C", "origin: DE\nkind: temperature") == "_ < 100 < 100"
+  expect bench.readings("491.67 °R", "1 °C", "origin: US\nkind: temperature") == "_ < 0 < _"
 }
 
 test "a difference is only scaled" {
-  expect readings("90 ± 9 °F", "1 °C", kind: "difference") == "45 < 50 < 55"
-  expect readings(each("90 °F rise ± 9", "Δ90 ± 9°F", "81-99 °F DROP"), "1 °C") == "45 < 50 < 55"
-  expect readings("90 °F rise max", "1 °C") == "_ < 50 < 50"
+  bench = Bench()
+  expect bench.readings("90 ± 9 °F", "1 °C", "kind: difference") == "45 < 50 < 55"
+  expect bench.readings(each("90 °F rise ± 9", "Δ90 ± 9°F", "81-99 °F DROP"), "1 °C")
+    == "45 < 50 < 55"
+  expect bench.readings("90 °F rise max", "1 °C") == "_ < 50 < 50"
 }
 
 test "a degree in a compound unit is a difference" {
-  expect ask("1 Btu/lb °F", "1 J/kg K").get("exact") == "4186.8"
-  expect ask("9 °F/min", "1 °C/h").get("exact") == "300"
+  bench = Bench()
+  expect bench.reply("1 Btu/lb °F", "1 J/kg K").get("exact") == "4186.8"
+  expect bench.reply("9 °F/min", "1 °C/h").get("exact") == "300"
 }
 
 test "degrees that could be either are asked about" {
-  expect choices(each("50 °F", "50 ± 5 K", "5-9 C"), "1 °C")
+  expect Bench().choices(each("50 °F", "50 ± 5 K", "5-9 C"), "1 °C")
     == ["kind: temperature", "kind: difference"]
 }
 
 test "degrees that are spelled out are still degrees" {
+  bench = Bench()
   (quantity, tool) = each(
     ("212 degrees Fahrenheit", "1 degree Celsius"),
     ("212 deg-F", "1 deg-C"),
     ("212 F°", "1 C°"),
   )
-  expect choices(quantity, tool) == ["kind: temperature", "kind: difference"]
-  expect readings(quantity, tool, kind: "temperature") == "_ < 100 < _"
-  expect readings(quantity, tool, kind: "difference") == "_ < 118 < _"
+  expect bench.choices(quantity, tool) == ["kind: temperature", "kind: difference"]
+  expect bench.readings(quantity, tool, "kind: temperature") == "_ < 100 < _"
+  expect bench.readings(quantity, tool, "kind: difference") == "_ < 118 < _"
 }
 
 test "what's written as a difference can't be called a temperature" {
@@ -227,62 +217,46 @@ test "what's written as a difference can't be called a temperature" {
     ("50 °F", "1 K m/m"),
     ("50 °F m/m ± 1 °F", "1 °C"),
   )
-  expect ask(quantity, tool, kind: "temperature") fails Refusal { reason: :wrong_kind, .. }
+  expect Bench().readings(quantity, tool, "kind: temperature") == wrong_kind
 }
 
-expect ask("50 °F", "1 °C", kind: "warm") fails Refusal { reason: :bad_request, .. }
+expect Bench().readings("50 °F", "1 °C", "kind: warm") == bad_request
 
 test "a mass stands for its weight only where the dimensions need that" {
-  expect readings("100 ± 5 LB./SQ.IN.", "0.01 bar") == "6.56 < 6.89 < 7.23"
-  expect readings("25 tons/sq in min", "1 MPa", "UK") == "387 < 387 < _"
-  expect ask("1 lbf", "1 kg").get("exact") == "0.45359237"
-  expect ask("1 lb", "1 N").text().ends_with("read: a mass as its weight under standard gravity\n")
-  expect not ask("1 lb ft", "1 kg m").text().contains("weight")
-  expect ask(each("1 lb", "1 lb s", "1 J/lb"), "1 Pa") fails Refusal {
-    reason: :wrong_dimension,
-    ..,
-  }
-
-  expect ask("1 m/s^2", "1 s/s") fails Refusal { reason: :wrong_dimension, .. }
+  bench = Bench()
+  expect bench.readings("100 ± 5 LB./SQ.IN.", "0.01 bar") == "6.56 < 6.89 < 7.23"
+  expect bench.readings("25 tons/sq in min", "1 MPa", "origin: UK") == "387 < 387 < _"
+  expect bench.reply("1 lbf", "1 kg").get("exact") == "0.45359237"
+  expect bench.reply("1 lb", "1 N").text
+    .ends_with("read: a mass as its weight under standard gravity\n")
+  unweighed = bench.reply("1 lb ft", "1 kg m")
+  expect unweighed.is_ok() and not unweighed.text.contains("weight")
+  expect bench.readings(each("1 lb", "1 lb s", "1 J/lb"), "1 Pa") == wrong_dimension
+  expect bench.readings("1 m/s^2", "1 s/s") == wrong_dimension
 }
 
 test "without standard gravity in the tables, a mass is never a weight" {
-  sources = tables.Sources {
-    units: """
-      unit,definition,zero,also,description
-      m,[length],,,
-      s,[time],,,
-      kg,[mass],,,
-      N,1 kg m/s^2,,,
-      """,
-    names: "names,unit,places,from,until",
-    gauges: "gauge,number,size",
-    stock: "list,size",
-  }
-
-  loaded = tables.load(sources)
-  expect answer(loaded, request("1 kg", "1 N")) fails Refusal { reason: :wrong_dimension, .. }
-  expect answer(loaded, request("1 kg/m-2 N/m", "1 N/m")) fails Refusal { reason: :unreadable, .. }
+  units = "m,[length],,,\ns,[time],,,\nkg,[mass],,,\nN,1 kg m/s^2,,,"
+  bench = Bench(tables: supplied.load(supplied.only_units(units)))
+  expect bench.readings("1 kg", "1 N") == wrong_dimension
+  expect bench.readings("1 kg/m-2 N/m", "1 N/m") == unreadable
 }
 
 test "a gn that's a grain isn't taken for gravity" {
   units = supplied.sources().units.replace("gn", "gee") + "gn,1/7000 lb,,,grain\n"
-  loaded = tables.load(tables.Sources { ..supplied.sources(), units })
-  expect answer(loaded, request("1 lb", "1 kg^2")) fails Refusal { reason: :wrong_dimension, .. }
+  bench = Bench(tables: supplied.load(Sources { ..supplied.sources(), units }))
+  expect bench.readings("1 lb", "1 kg^2") == wrong_dimension
 }
 
 test "half of a tolerance is refused" {
-  expect ask(
-    each("1 in +1 mm / 2 mm", "1 in +1 mm", "1 in -1 mm", "1 in - F drill"),
-    "1 mm",
-  ) fails Refusal { reason: :unreadable, .. }
+  quantity = each("1 in +1 mm / 2 mm", "1 in +1 mm", "1 in -1 mm", "1 in - F drill")
+  expect Bench().readings(quantity, "1 mm") == unreadable
 }
 
 fn offer(quantity: Str, list: Str, tool: Str = "0.01 mm") -> Text {
-  var message = request(quantity, tool)
-  message.add("stock", list)
-  reply = answer(supplied.load(), message)
-  ["stock-size", "stock-value", "stock-fits"].map(name => "{reply.get(name) else "_"}").join(", ")
+  reply = Bench("stock: {list}").reply(quantity, tool)
+  if not reply.is_ok() { return reply.outcome() }
+  ["stock-size", "stock-value", "stock-fits"].map(name => reply.get(name) else "_").join(", ")
 }
 
 test "the nearest stock size is offered, and judged if there's a tolerance" {
@@ -312,7 +286,7 @@ test "a size that's exactly on a limit fits, even if there's pi in both" {
 
 test "a list offers only what the tool measures, and has to exist" {
   expect offer("1 lb", "sheet", "1 g") == "_, _, _"
-  expect offer("1 mm", "cheese") fails Refusal { reason: :bad_request, .. }
+  expect offer("1 mm", "cheese") == bad_request
 }
 
 test "a dash joins the parts of one size" {
@@ -326,12 +300,13 @@ test "a dash joins the parts of one size" {
     ("5 FEET-6 IN", "1 mm", "_ < 1676 < _"),
     ("2 lb-4 oz", "1 g", "_ < 1021 < _"),
   )
-  expect readings(quantity, tool) == expected
+  expect Bench().readings(quantity, tool) == expected
 }
 
 test "a size with a dash in it is exact" {
-  expect ask(each("5 ft-6 inches", "5 FEET-6 IN"), "1 mm").get("exact") == "1676.4"
-  expect ask("2 lb-4 oz", "1 g").get("exact") == "1020.5828325"
+  bench = Bench()
+  expect bench.reply(each("5 ft-6 inches", "5 FEET-6 IN"), "1 mm").get("exact") == "1676.4"
+  expect bench.reply("2 lb-4 oz", "1 g").get("exact") == "1020.5828325"
 }
 
 test "after a deviation's sign, a dash joins only feet and inches" {
@@ -345,31 +320,28 @@ test "after a deviation's sign, a dash joins only feet and inches" {
     ("2 lb-4 oz +1 lb-4 oz", "1 oz", "32 < 36 < 52"),
     ("10 ft +1 foot-6 inches -1'-1\"", "1 in", "107 < 120 < 138"),
   )
-  expect readings(quantity, tool) == expected
+  expect Bench().readings(quantity, tool) == expected
 }
 
 test "minutes and seconds are joined if there are degrees anywhere" {
-  expect readings(each("30 min-36 sec to 1°", "1° to 30'-36 sec"), "0.001 deg")
+  expect Bench().readings(each("30 min-36 sec to 1°", "1° to 30'-36 sec"), "0.001 deg")
     == "0.510 < 0.755 < 1.000"
 }
 
 test "one minute and one second are parts of an angle too" {
   quantity =
     each("12 degrees 1 minute 1 second", "12 degrees-1 minute-1 second", "12° 1 Min. 1 Sec.")
-  expect ask(quantity, "1 arcsec").get("exact") == "43261"
+  expect Bench().reply(quantity, "1 arcsec").get("exact") == "43261"
 }
 
 test "a size doesn't borrow a thou that the tables spell in another way" {
   units = supplied.sources().units.replace("thou,0.001 in,,", "thou,0.001 in,,thous")
-  loaded = tables.load(tables.Sources { ..supplied.sources(), units })
-  expect answer(loaded, request("1.250 ± 2 thous", "0.001 mm")) fails Refusal {
-    reason: :unreadable,
-    ..,
-  }
+  bench = Bench(tables: supplied.load(Sources { ..supplied.sources(), units }))
+  expect bench.readings("1.250 ± 2 thous", "0.001 mm") == unreadable
 }
 
 test "a doubtful name in a sum with a dash is asked about" {
-  expect choices("5 ft-6 Zoll", "1 mm", "DE") == ["in", "Prussian Zoll"]
+  expect Bench().choices("5 ft-6 Zoll", "1 mm", "origin: DE") == ["in", "Prussian Zoll"]
 }
 
 test "the parts of a sum aren't taken for deviations" {
@@ -381,7 +353,7 @@ test "the parts of a sum aren't taken for deviations" {
     ("12°-30' +15'", "0.1 deg"),
     ("8 oz - 1 lb-4 oz", "1 g"),
   )
-  expect ask(quantity, tool) fails Refusal { reason: :unreadable, .. }
+  expect Bench().readings(quantity, tool) == unreadable
 }
 
 test "a dash between different units is refused" {
@@ -398,32 +370,35 @@ test "a dash between different units is refused" {
     ("1 gal-2 pt", "0.1 l"),
     ("10 °C-20 K rise", "1 °C"),
   )
-  expect ask(quantity, tool) fails Refusal { reason: :unreadable, .. }
+  expect Bench().readings(quantity, tool) == unreadable
 }
 
 test "a slash between different units is refused" {
   quantity = each(".75 in/1.0 ft", "25.0 mm/1.0 in", ".500 in/2.0 thou")
-  expect ask(quantity, "0.01 mm") fails Refusal { reason: :unreadable, .. }
+  expect Bench().readings(quantity, "0.01 mm") == unreadable
 }
 
 test "a dash within one unit is a range, however it's spelled" {
-  expect readings("10°-20°", "0.1 deg") == "10.0 < 15.0 < 20.0"
-  expect readings(`1"-2 in`, "0.1 mm") == "25.4 < 38.1 < 50.8"
-  expect readings("8 lb/sq in-10 psi", "0.01 bar") == "0.56 < 0.62 < 0.68"
+  bench = Bench()
+  expect bench.readings("10°-20°", "0.1 deg") == "10.0 < 15.0 < 20.0"
+  expect bench.readings(`1"-2 in`, "0.1 mm") == "25.4 < 38.1 < 50.8"
+  expect bench.readings("8 lb/sq in-10 psi", "0.01 bar") == "0.56 < 0.62 < 0.68"
 }
 
 test "the origin decides whether a range's two names are one unit" {
-  expect readings("1 gal-2 imp gal", "0.1 l", "UK") == "4.6 < 6.8 < 9.0"
-  expect ask("1 gal-2 imp gal", "0.1 l", "US") fails Refusal { reason: :unreadable, .. }
-  expect choices("1 gal-2 imp gal", "0.1 l") == ["US gal", "imp gal"]
+  bench = Bench()
+  expect bench.readings("1 gal-2 imp gal", "0.1 l", "origin: UK") == "4.6 < 6.8 < 9.0"
+  expect bench.readings("1 gal-2 imp gal", "0.1 l", "origin: US") == unreadable
+  expect bench.choices("1 gal-2 imp gal", "0.1 l") == ["US gal", "imp gal"]
 }
 
 test "two whole numbers with a slash are asked about" {
-  expect choices("8/10 psi", "0.01 bar") == ["8 to 10", "0 8/10"]
-  expect choices("30/32 psi", "0.01 bar") == ["30 to 32", "0 30/32"]
-  expect choices(each("9 psi ± 2/3", "9 psi +2/3 -0", "9 psi ± 2/3%"), "0.01 bar")
+  bench = Bench()
+  expect bench.choices("8/10 psi", "0.01 bar") == ["8 to 10", "0 8/10"]
+  expect bench.choices("30/32 psi", "0.01 bar") == ["30 to 32", "0 30/32"]
+  expect bench.choices(each("9 psi ± 2/3", "9 psi +2/3 -0", "9 psi ± 2/3%"), "0.01 bar")
     == ["2 to 3", "0 2/3"]
-  expect readings("8 to 10 psi", "0.01 bar") == "0.56 < 0.62 < 0.68"
+  expect bench.readings("8 to 10 psi", "0.01 bar") == "0.56 < 0.62 < 0.68"
 }
 
 test "a usual fraction, a gauge number and a tool's step aren't asked about" {
@@ -436,14 +411,12 @@ test "a usual fraction, a gauge number and a tool's step aren't asked about" {
     ("3/18446744073709551616 mm", "0.01 mm", "0.00"),
     ("1 in", "2/100 mm", "25 2/5"),
   )
-  expect ask(quantity, tool).get("value") == value
+  expect Bench().reply(quantity, tool).get("value") == value
 }
 
 test "a zero below the line is unreadable, except in a gauge" {
-  expect ask(each("0/0 in", "3/0 in", "20/0 in", "8/00 in", "1 in ± 2/0%"), "1 mm") fails Refusal {
-    reason: :unreadable,
-    ..,
-  }
+  expect Bench().readings(each("0/0 in", "3/0 in", "20/0 in", "8/00 in", "1 in ± 2/0%"), "1 mm")
+    == unreadable
 }
 
 test "a digit after a unit can begin the next part of a sum" {
@@ -454,57 +427,64 @@ test "a digit after a unit can begin the next part of a sum" {
     ("5ft1-1/2in", "61.5"),
     ("5ft2 1/2in", "62.5"),
   )
-  expect ask(quantity, "0.1 in").get("exact") == inches
+  expect Bench().reply(quantity, "0.1 in").get("exact") == inches
 }
 
-expect readings("1/4 in2-1/2 in2", "0.01 in2") == "0.25 < 0.38 < 0.50"
-expect readings("1.5 mm2/2.5 mm2", "0.1 mm2") == "1.5 < 2.0 < 2.5"
+expect Bench().readings("1/4 in2-1/2 in2", "0.01 in2") == "0.25 < 0.38 < 0.50"
+expect Bench().readings("1.5 mm2/2.5 mm2", "0.1 mm2") == "1.5 < 2.0 < 2.5"
 
 test "both choices for a falling pair of numbers can be used" {
-  expect choices("12/10 mm", "0.01 mm").map(choice => readings("{choice} mm", "0.01 mm"))
+  bench = Bench()
+  expect bench.choices("12/10 mm", "0.01 mm")
+      .map(choice => bench.readings("{choice} mm", "0.01 mm"))
     == ["10.00 < 11.00 < 12.00", "_ < 1.20 < _"]
 }
 
 test "a second limit that may have lost its whole part is asked about" {
-  offered = choices("1.495/.505 in", "0.01 mm")
+  bench = Bench()
+  offered = bench.choices("1.495/.505 in", "0.01 mm")
   expect offered == ["1.495 to 1.505", "1.495 to 0.505"]
-  expect offered.map(choice => readings("{choice} in", "0.01 mm"))
+  expect offered.map(choice => bench.readings("{choice} in", "0.01 mm"))
     == ["37.98 < 38.10 < 38.22", "12.83 < 25.40 < 37.97"]
-  expect choices(`1.505"/.495"`, "0.01 mm") == ["1.505 to 1.495", "1.505 to 0.495"]
-  expect choices("2.002/.998 in", "0.01 mm") == ["2.002 to 2.998", "2.002 to 0.998"]
-  expect choices("1.25/.75 in", "0.01 mm") == ["1.25 to 1.75", "1.25 to 0.75"]
+  expect bench.choices(`1.505"/.495"`, "0.01 mm") == ["1.505 to 1.495", "1.505 to 0.495"]
+  expect bench.choices("2.002/.998 in", "0.01 mm") == ["2.002 to 2.998", "2.002 to 0.998"]
+  expect bench.choices("1.25/.75 in", "0.01 mm") == ["1.25 to 1.75", "1.25 to 0.75"]
 }
 
 test "a doubtful comma in limits with a slash offers two whole ranges" {
-  speeds = choices("1,500/2,000 rpm", "1 rpm")
+  bench = Bench()
+  speeds = bench.choices("1,500/2,000 rpm", "1 rpm")
   expect speeds == ["1500 to 2000", "1.500 to 2.000"]
-  expect speeds.map(choice => readings("{choice} rpm", "1 rpm"))
+  expect speeds.map(choice => bench.readings("{choice} rpm", "1 rpm"))
     == ["1500 < 1750 < 2000", "2 < 2 < 2"]
-  sizes = choices("1,002/.998 in", "0.01 mm")
+  sizes = bench.choices("1,002/.998 in", "0.01 mm")
   expect sizes == ["1002 to .998", "1.002 to .998"]
-  expect sizes.map(choice => readings("{choice} in", "0.01 mm"))
+  expect sizes.map(choice => bench.readings("{choice} in", "0.01 mm"))
     == ["25.35 < 12738.07 < 25450.80", "25.35 < 25.40 < 25.45"]
-  expect choices("0,998/1,002 in", "0.01 mm") == ["0,998 to 1002", "0,998 to 1.002"]
+  expect bench.choices("0,998/1,002 in", "0.01 mm") == ["0,998 to 1002", "0,998 to 1.002"]
 }
 
 test "other questions about numbers with commas keep their choices" {
-  expect choices("1,495/.505 in", "0.01 mm") == ["1.495 to 1.505", "1.495 to 0.505"]
-  expect choices("1,500 to 2,000 rpm", "1 rpm") == ["1500", "1.500"]
-  expect choices("1,500/2,000 gal", "1 l") == ["US gal", "imp gal"]
+  bench = Bench()
+  expect bench.choices("1,495/.505 in", "0.01 mm") == ["1.495 to 1.505", "1.495 to 0.505"]
+  expect bench.choices("1,500 to 2,000 rpm", "1 rpm") == ["1500", "1.500"]
+  expect bench.choices("1,500/2,000 gal", "1 l") == ["US gal", "imp gal"]
 }
 
 test "other limits are read as they're written" {
-  expect readings(each("1.002/.998 in", ".998/1.002 in"), "0.01 mm") == "25.35 < 25.40 < 25.45"
-  expect readings("1.24/.75 in", "0.01 mm") == "19.05 < 25.27 < 31.49"
-  expect readings(each("1.495/0.505 in", "1.495 to .505 in"), "0.01 mm") == "12.83 < 25.40 < 37.97"
+  bench = Bench()
+  expect bench.readings(each("1.002/.998 in", ".998/1.002 in"), "0.01 mm")
+    == "25.35 < 25.40 < 25.45"
+  expect bench.readings("1.24/.75 in", "0.01 mm") == "19.05 < 25.27 < 31.49"
+  expect bench.readings(each("1.495/0.505 in", "1.495 to .505 in"), "0.01 mm")
+    == "12.83 < 25.40 < 37.97"
 }
 
 test "a shortened limit isn't asked about if neither choice could be used" {
-  expect ask(
-    each("1.495/.505", "1.495/.505 in max", "1.495/.505 in ± .001", "1.495 in/.505 mm"),
-    "0.01 mm",
-  ) fails Refusal { reason: :unreadable, .. }
-  expect ask("1.5/.5 SWG", "0.01 mm") fails Refusal { reason: :unknown_gauge, .. }
+  bench = Bench()
+  quantity = each("1.495/.505", "1.495/.505 in max", "1.495/.505 in ± .001", "1.495 in/.505 mm")
+  expect bench.readings(quantity, "0.01 mm") == unreadable
+  expect bench.readings("1.5/.5 SWG", "0.01 mm") == unknown_gauge
 }
 
 test "three amounts with two dashes are refused" {
@@ -522,36 +502,38 @@ test "three amounts with two dashes are refused" {
     ("45°-1°-30'", "0.1 deg"),
     ("45°-30'-0°-30'", "0.1 deg"),
   )
-  expect ask(quantity, tool) fails Refusal { reason: :unreadable, .. }
+  expect Bench().readings(quantity, tool) == unreadable
 }
 
 test "deviations that are spaced as signs, or have a slash or a plus, are read" {
-  expect readings(each(".250 -.001 -.003 in", ".250-.001/-.003 in"), "0.001 mm")
+  bench = Bench()
+  expect bench.readings(each(".250 -.001 -.003 in", ".250-.001/-.003 in"), "0.001 mm")
     == "6.274 < 6.324 < 6.324"
-  expect readings(".250-.001+.003 in", "0.001 mm") == "6.325 < 6.350 < 6.426"
+  expect bench.readings(".250-.001+.003 in", "0.001 mm") == "6.325 < 6.350 < 6.426"
 }
 
 test "a dash in a sum or a mixed number isn't a deviation's minus" {
-  expect readings(`12°-30'-36"`, "0.01 deg") == "_ < 12.51 < _"
-  expect readings("12°-30' -5' -15'", "0.01 deg") == "12.25 < 12.41 < 12.41"
-  expect readings("1-3/8-1-1/2 in", "0.01 mm") == "34.93 < 36.51 < 38.10"
-  expect readings(`10 ft -1'-1" -1-1/2"`, "0.5 in") == "107.0 < 118.5 < 118.5"
+  bench = Bench()
+  expect bench.readings(`12°-30'-36"`, "0.01 deg") == "_ < 12.51 < _"
+  expect bench.readings("12°-30' -5' -15'", "0.01 deg") == "12.25 < 12.41 < 12.41"
+  expect bench.readings("1-3/8-1-1/2 in", "0.01 mm") == "34.93 < 36.51 < 38.10"
+  expect bench.readings(`10 ft -1'-1" -1-1/2"`, "0.5 in") == "107.0 < 118.5 < 118.5"
 }
 
 test "a Δ beside a minus isn't taken for a space" {
-  expect ask("20Δ-25 -30 °F", "1 °F") fails Refusal { reason: :unreadable, .. }
-  expect ask("20Δ-25Δ-30Δ °F", "1 °F") fails Refusal { reason: :unreadable, .. }
-  expect readings("Δ20 -Δ1 -Δ3 °F", "1 °F") == "17 < 19 < 19"
+  bench = Bench()
+  expect bench.readings("20Δ-25 -30 °F", "1 °F") == unreadable
+  expect bench.readings("20Δ-25Δ-30Δ °F", "1 °F") == unreadable
+  expect bench.readings("Δ20 -Δ1 -Δ3 °F", "1 °F") == "17 < 19 < 19"
 }
 
 test "a size doesn't borrow minutes or seconds of angle from its tolerance" {
-  expect ask(
-    each("45 ± 30 arcmin", "45 +30 -0 arcsec", "8/10 ± 30 arcmin"),
-    "0.1 deg",
-  ) fails Refusal { reason: :unreadable, .. }
+  expect Bench().readings(each("45 ± 30 arcmin", "45 +30 -0 arcsec", "8/10 ± 30 arcmin"), "0.1 deg")
+    == unreadable
 }
 
 test "the numbers of an angle share a unit in every other way" {
-  expect readings(each("45° ± 30 arcmin", "45 ± 1/2°"), "0.1 deg") == "44.5 < 45.0 < 45.5"
-  expect readings(each("45 arcmin ± 30", "15-75 arcmin"), "1 arcmin") == "15 < 45 < 75"
+  bench = Bench()
+  expect bench.readings(each("45° ± 30 arcmin", "45 ± 1/2°"), "0.1 deg") == "44.5 < 45.0 < 45.5"
+  expect bench.readings(each("45 arcmin ± 30", "15-75 arcmin"), "1 arcmin") == "15 < 45 < 75"
 }
