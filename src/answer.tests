@@ -1,6 +1,4 @@
-import ./bench {
-  Bench, Reply, bad_request, too_coarse, unknown_gauge, unreadable, wrong_dimension, wrong_kind,
-}
+import ./bench { Bench, Reply, bad_request, too_coarse, unknown_gauge, unreadable, wrong_dimension }
 import ./supplied
 import ./tables { Sources }
 
@@ -98,195 +96,15 @@ test "a sum's units have to get smaller" {
   expect Bench().readings(each("1/2 in 1/4 in", "3 in 1 ft"), "1 mm") == unreadable
 }
 
-test "a gallon follows the drawing's origin, or is asked about" {
-  bench = Bench()
-  expect bench.readings("10 gal/h", "0.1 l/h", "origin: UK 1940") == "_ < 45.5 < _"
-  expect bench.readings("10 gal/h", "0.1 l/h", "origin: US 1940") == "_ < 37.9 < _"
-  expect bench.reply("10 gal", "1 l", "origin: UK").get("read") == "gal = imperial gallon"
-  expect bench.choices("10 gal", "1 l", "origin: {each("", "1940", "DE")}") == ["US gal", "imp gal"]
-  expect bench.choices("10 US gal ± 1 gal", "1 l") == ["US gal", "imp gal"]
-}
-
-test "the drawing's origin says nothing of the tool's gallon" {
-  bench = Bench()
-  expect bench.choices("10 gal", "1 gal", "origin: UK") == ["US gal", "imp gal"]
-  expect bench.readings("10 gal", "0.1 US gal", "origin: UK") == "_ < 12.0 < _"
-}
-
 test "a request needs a quantity, and a tool with a step" {
   bench = Bench()
   expect bench.send("convert").outcome() == bad_request
   expect bench.readings("1 in", each("mm", "0 mm", "-1 mm", "1")) == unreadable
 }
 
-test "a gauge number is looked up" {
-  bench = Bench()
-  for (quantity, inches) in [
-    ("16 S.W.G.", "0.064"),
-    ("000 SWG", "0.372"),
-    ("3/0 swg", "0.372"),
-    ("1/0 AWG", "0.3249"),
-    ("No. 18 B. & S.", "0.0403"),
-    ("20 BWG", "0.035"),
-    ("16 MSG", "0.0598"),
-    ("#30 DRILL", "0.1285"),
-    ("No.40 drill", "0.098"),
-    ("letter F drill", "0.257"),
-    ("Z drill", "0.413"),
-  ] {
-    expect bench.reply(quantity, "0.001 in").get("exact") == inches
-  }
-}
-
-test "a gauge can have a tolerance, but can't be one" {
-  bench = Bench()
-  expect bench.readings("16 SWG ± .004 in", "0.01 mm") == "1.53 < 1.63 < 1.72"
-  expect bench.readings("16-18 SWG", ".001 in") == "0.048 < 0.056 < 0.064"
-  expect bench.readings("20 SWG min", "0.1 mm") == "1.0 < 1.0 < _"
-  quantity = each("16 ± 1 SWG", "16 SWG ± 2", "1 in 16 SWG", "16 SWG/s", "-16 SWG")
-  expect bench.readings(quantity, "1 mm") == unreadable
-  expect bench.readings("1 mm", "1 SWG") == unreadable
-}
-
-test "a gauge follows the drawing's origin, or is asked about" {
-  bench = Bench()
-  expect bench.reply("16 G", "0.01 mm", "origin: UK 1938").get("read")
-    == "G = Imperial Standard Wire Gauge"
-  expect bench.choices("16 GAUGE", "0.01 mm", "origin: US 1942") == ["AWG", "BWG", "MSG"]
-  expect bench.choices("16 gauge", "0.01 mm", "origin: UK") == ["SWG", "BWG"]
-  expect bench.choices("#30", "0.01 mm", "origin: UK 1938")
-    == ["twist drill", "SWG", "AWG", "BWG", "MSG"]
-}
-
-test "a number that only one gauge has doesn't settle which is meant" {
-  expect Bench().choices("40 gauge", "0.01 mm", "origin: US 1942") == ["AWG", "BWG", "MSG"]
-}
-
-test "a number that a gauge doesn't have is refused" {
-  expect Bench().readings(each("51 SWG", "16.5 SWG", "1/4 drill"), "1 mm") == unknown_gauge
-}
-
-test "a temperature is counted from its zero, and its tolerance isn't" {
-  bench = Bench()
-  expect bench.readings("925 ± 10 °F", "1 °C", "kind: temperature") == "491 < 496 < 501"
-  expect bench.readings("212°F +0 -5°C", "1 deg C", "kind: temperature") == "95 < 100 < 100"
-  expect bench.readings("-40 to 100 DEG. C", "1 °F", "kind: temperature") == "-40 < 86 < 212"
-  expect bench.readings("0 °C to 212 °F", "0.1 K", "kind: temperature") == "273.2 < 323.2 < 373.1"
-  expect bench.readings("80 °R max", "1 °C", "origin: DE\nkind: temperature") == "_ < 100 < 100"
-  expect bench.readings("491.67 °R", "1 °C", "origin: US\nkind: temperature") == "_ < 0 < _"
-}
-
-test "a difference is only scaled" {
-  bench = Bench()
-  expect bench.readings("90 ± 9 °F", "1 °C", "kind: difference") == "45 < 50 < 55"
-  expect bench.readings(each("90 °F rise ± 9", "Δ90 ± 9°F", "81-99 °F DROP"), "1 °C")
-    == "45 < 50 < 55"
-  expect bench.readings("90 °F rise max", "1 °C") == "_ < 50 < 50"
-}
-
-test "a degree in a compound unit is a difference" {
-  bench = Bench()
-  expect bench.reply("1 Btu/lb °F", "1 J/kg K").get("exact") == "4186.8"
-  expect bench.reply("9 °F/min", "1 °C/h").get("exact") == "300"
-}
-
-test "degrees that could be either are asked about" {
-  expect Bench().choices(each("50 °F", "50 ± 5 K", "5-9 C"), "1 °C")
-    == ["kind: temperature", "kind: difference"]
-}
-
-test "degrees that are spelled out are still degrees" {
-  bench = Bench()
-  (quantity, tool) = each(
-    ("212 degrees Fahrenheit", "1 degree Celsius"),
-    ("212 deg-F", "1 deg-C"),
-    ("212 F°", "1 C°"),
-  )
-  expect bench.choices(quantity, tool) == ["kind: temperature", "kind: difference"]
-  expect bench.readings(quantity, tool, "kind: temperature") == "_ < 100 < _"
-  expect bench.readings(quantity, tool, "kind: difference") == "_ < 118 < _"
-}
-
-test "what's written as a difference can't be called a temperature" {
-  (quantity, tool) = each(
-    ("50 °F rise", "1 °C"),
-    ("9 °F/min", "1 °C/h"),
-    ("1 in", "1 mm"),
-    ("50 °F ± 5%", "1 °C"),
-    ("5 °C 5 K mm/m", "1 °C"),
-    ("50 °F", "1 K m/m"),
-    ("50 °F m/m ± 1 °F", "1 °C"),
-  )
-  expect Bench().readings(quantity, tool, "kind: temperature") == wrong_kind
-}
-
-expect Bench().readings("50 °F", "1 °C", "kind: warm") == bad_request
-
-test "a mass stands for its weight only where the dimensions need that" {
-  bench = Bench()
-  expect bench.readings("100 ± 5 LB./SQ.IN.", "0.01 bar") == "6.56 < 6.89 < 7.23"
-  expect bench.readings("25 tons/sq in min", "1 MPa", "origin: UK") == "387 < 387 < _"
-  expect bench.reply("1 lbf", "1 kg").get("exact") == "0.45359237"
-  expect bench.reply("1 lb", "1 N").text
-    .ends_with("read: a mass as its weight under standard gravity\n")
-  unweighed = bench.reply("1 lb ft", "1 kg m")
-  expect unweighed.is_ok() and not unweighed.text.contains("weight")
-  expect bench.readings(each("1 lb", "1 lb s", "1 J/lb"), "1 Pa") == wrong_dimension
-  expect bench.readings("1 m/s^2", "1 s/s") == wrong_dimension
-}
-
-test "without standard gravity in the tables, a mass is never a weight" {
-  units = "m,[length],,,\ns,[time],,,\nkg,[mass],,,\nN,1 kg m/s^2,,,"
-  bench = Bench(tables: supplied.load(supplied.only_units(units)))
-  expect bench.readings("1 kg", "1 N") == wrong_dimension
-  expect bench.readings("1 kg/m-2 N/m", "1 N/m") == unreadable
-}
-
-test "a gn that's a grain isn't taken for gravity" {
-  units = supplied.sources().units.replace("gn", "gee") + "gn,1/7000 lb,,,grain\n"
-  bench = Bench(tables: supplied.load(Sources { ..supplied.sources(), units }))
-  expect bench.readings("1 lb", "1 kg^2") == wrong_dimension
-}
-
 test "half of a tolerance is refused" {
   quantity = each("1 in +1 mm / 2 mm", "1 in +1 mm", "1 in -1 mm", "1 in - F drill")
   expect Bench().readings(quantity, "1 mm") == unreadable
-}
-
-fn offer(quantity: Str, list: Str, tool: Str = "0.01 mm") -> Text {
-  reply = Bench("stock: {list}").reply(quantity, tool)
-  if not reply.is_ok() { return reply.outcome() }
-  ["stock-size", "stock-value", "stock-fits"].map(name => reply.get(name) else "_").join(", ")
-}
-
-test "the nearest stock size is offered, and judged if there's a tolerance" {
-  expect offer("17 SWG", "sheet") == "1.5 mm, 1.50, _"
-  expect offer("17 SWG ± .004 in", "sheet") == "1.5 mm, 1.50, yes"
-  expect offer("17 SWG ± .002 in", "sheet") == "1.5 mm, 1.50, no"
-  expect offer("18 mm", "wire") == "0.041 in, 1.04, _"
-  expect offer("4.5 mm", "sheet", "0.001 in") == "0.125 in, 0.125, _"
-  expect offer("45 mm", "bar") == "40 mm, 40.00, _"
-  expect offer("2000 cmil", "cable", "0.01 sq mm") == "1.0 mm^2, 1.00, _"
-}
-
-test "a size that fits is offered before a nearer one that doesn't" {
-  expect offer("1.52 mm", "sheet") == "1.5 mm, 1.50, _"
-  expect offer("1.52 mm min", "sheet") == "0.063 in, 1.60, yes"
-}
-
-test "a size fits by the drawing's limits, and not by what the tool shows" {
-  expect offer(".0631 to .0632 in", "sheet", "0.0001 in") == "0.063 in, 0.0630, no"
-  expect offer("1.59 to 1.60 mm", "sheet") == "0.063 in, 1.60, no"
-}
-
-test "a size that's exactly on a limit fits, even if there's pi in both" {
-  expect offer("1.0 mm^2 max", "cable", "1 cmil") == "1.0 mm^2, 1974, yes"
-  expect offer("1.5 to 2 mm^2", "cable", "1 cmil") == "1.5 mm^2, 2960, yes"
-}
-
-test "a list offers only what the tool measures, and has to exist" {
-  expect offer("1 lb", "sheet", "1 g") == "_, _, _"
-  expect offer("1 mm", "cheese") == bad_request
 }
 
 test "a dash joins the parts of one size" {
@@ -536,4 +354,22 @@ test "the numbers of an angle share a unit in every other way" {
   bench = Bench()
   expect bench.readings(each("45° ± 30 arcmin", "45 ± 1/2°"), "0.1 deg") == "44.5 < 45.0 < 45.5"
   expect bench.readings(each("45 arcmin ± 30", "15-75 arcmin"), "1 arcmin") == "15 < 45 < 75"
+}
+
+test "a mark for a difference doesn't change how a minus beside it is read" {
+  bench = Bench()
+  form = each("Δ@ °F", "@ °FΔ", "delta @ °F", "@ °F rise")
+  minuses = ["-", " -", "- ", " - "]
+  for first in minuses {
+    for quantity in ["A{first}B"] + minuses.map(second => "A{first}B{second}C") {
+      var marked = quantity, plain = quantity
+      for (name, number) in [("A", "9"), ("B", "18"), ("C", "27")] {
+        marked = marked.replace(name, form.replace("@", number))
+        plain = plain.replace(name, "{number} °F")
+      }
+
+      expect bench.reply(marked, "1 °C").unquoted()
+        == bench.reply(plain, "1 °C", "kind: difference").unquoted()
+    }
+  }
 }

@@ -1,7 +1,40 @@
-// Checks whole replies to numbers that follow # or No.
-import ./bench { Bench, ambiguous, bad_request, inch_block, unreadable }
+// Checks whole replies to gauge and drill numbers, and to other numbers that follow # or No.
+import ./bench { Bench, ambiguous, bad_request, inch_block, unknown_gauge, unreadable }
 import ./supplied
 import ./tables { Sources }
+
+test "a gauge number is looked up" {
+  bench = Bench()
+  for (quantity, inches) in [
+    ("16 S.W.G.", "0.064"),
+    ("000 SWG", "0.372"),
+    ("3/0 swg", "0.372"),
+    ("1/0 AWG", "0.3249"),
+    ("No. 18 B. & S.", "0.0403"),
+    ("20 BWG", "0.035"),
+    ("16 MSG", "0.0598"),
+    ("#30 DRILL", "0.1285"),
+    ("No.40 drill", "0.098"),
+    ("letter F drill", "0.257"),
+    ("Z drill", "0.413"),
+  ] {
+    expect bench.reply(quantity, "0.001 in").get("exact") == inches
+  }
+}
+
+test "a gauge can have a tolerance, but can't be one" {
+  bench = Bench()
+  expect bench.readings("16 SWG ± .004 in", "0.01 mm") == "1.53 < 1.63 < 1.72"
+  expect bench.readings("16-18 SWG", ".001 in") == "0.048 < 0.056 < 0.064"
+  expect bench.readings("20 SWG min", "0.1 mm") == "1.0 < 1.0 < _"
+  quantity = each("16 ± 1 SWG", "16 SWG ± 2", "1 in 16 SWG", "16 SWG/s", "-16 SWG")
+  expect bench.readings(quantity, "1 mm") == unreadable
+  expect bench.readings("1 mm", "1 SWG") == unreadable
+}
+
+test "a number that a gauge doesn't have is refused" {
+  expect Bench().readings(each("51 SWG", "16.5 SWG", "1/4 drill"), "1 mm") == unknown_gauge
+}
 
 test "a screw's number isn't read as a length" {
   quantity = each(`#10-3/4"`, "No. 6 3/8 in", "#10 in", "1 in ± #10 thou")
