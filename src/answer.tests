@@ -1,6 +1,4 @@
 import ./bench { Bench, Reply, bad_request, too_coarse, unknown_gauge, unreadable, wrong_dimension }
-import ./supplied
-import ./tables { Sources }
 
 test "a reply has the readings, the exact value, a stock size and what each name was taken for" {
   bench = Bench()
@@ -150,12 +148,6 @@ test "one minute and one second are parts of an angle too" {
   quantity =
     each("12 degrees 1 minute 1 second", "12 degrees-1 minute-1 second", "12° 1 Min. 1 Sec.")
   expect Bench().reply(quantity, "1 arcsec").get("exact") == "43261"
-}
-
-test "a size doesn't borrow a thou that the tables spell in another way" {
-  units = supplied.sources().units.replace("thou,0.001 in,,", "thou,0.001 in,,thous")
-  bench = Bench(tables: supplied.load(Sources { ..supplied.sources(), units }))
-  expect bench.readings("1.250 ± 2 thous", "0.001 mm") == unreadable
 }
 
 test "a doubtful name in a sum with a dash is asked about" {
@@ -343,17 +335,6 @@ test "a Δ beside a minus isn't taken for a space" {
   expect bench.readings("20Δ-25 -30 °F", "1 °F") == unreadable
   expect bench.readings("20Δ-25Δ-30Δ °F", "1 °F") == unreadable
   expect bench.readings("Δ20 -Δ1 -Δ3 °F", "1 °F") == "17 < 19 < 19"
-}
-
-test "a size doesn't borrow minutes or seconds of angle from its tolerance" {
-  expect Bench().readings(each("45 ± 30 arcmin", "45 +30 -0 arcsec", "8/10 ± 30 arcmin"), "0.1 deg")
-    == unreadable
-}
-
-test "the numbers of an angle share a unit in every other way" {
-  bench = Bench()
-  expect bench.readings(each("45° ± 30 arcmin", "45 ± 1/2°"), "0.1 deg") == "44.5 < 45.0 < 45.5"
-  expect bench.readings(each("45 arcmin ± 30", "15-75 arcmin"), "1 arcmin") == "15 < 45 < 75"
 }
 
 test "a mark for a difference doesn't change how a minus beside it is read" {

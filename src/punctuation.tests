@@ -2,25 +2,10 @@
 import ./bench { Bench, Reply, ambiguous, unreadable }
 import ./numeral
 import ./ratio { Ratio }
-import ./supplied
-import ./tables { Sources }
-
-const british = "origin: UK 1940\nkind: difference"
-
-// Picks one of the options, which have | between them.
-fn pick(options: Str, draw: u8) -> Text {
-  all = options.split('|').list()
-  all[draw % all.size]
+import ./writing {
+  GaugeNumber, Thousandths, british, dashes, decimal, degrees, feet, has_limits, inches, minutes,
+  ounces, pick, pounds, seconds,
 }
-
-const dashes = "-| - |–| − "
-const feet = "ft|'|′|foot|feet|Ft|FT.|FEET|f.t."
-const inches = `in|"|''|ins|inch|inches|In|Inch|IN.|INCHES`
-const pounds = "lb|lbs|pound|pounds|Lb|Lbs.|LB|POUNDS"
-const ounces = "oz|ozs|ounce|ounces|OZ."
-const degrees = "°|º|deg|degs|degree|degrees|DEG."
-const minutes = "'|’|min|mins|minutes|MIN.|arcmin"
-const seconds = `"|”|sec|secs|seconds|SEC|arcsec`
 
 // The spellings of each part of a sum, and a tool that measures it.
 const sums: List<(List<Text>, Text)> = [
@@ -105,8 +90,6 @@ const joined_units: List<(Text, Text)> = [
 
 // Beside degrees, these are minutes and seconds.
 fn is_mark(spelling: Str) -> Bool { spelling is "'" | "′" | "\"" | "''" }
-
-type GaugeNumber = Int where 1 <= it <= 18
 
 test "a dash gives a range only if the numbers rise and the unit stays the same" (
   low: GaugeNumber,
@@ -257,15 +240,6 @@ test "a gauge is offered only as a range" (half: GaugeNumber, bottom: GaugeNumbe
   }
 }
 
-type Thousandths = Int where 0 <= it <= 999
-
-fn decimal(thousandths: Int) -> Text { "{thousandths / 1000}.{(thousandths % 1000).zero_pad(3)}" }
-
-// Whether a reply on a tool of 0.001 in has just these limits, which are in thousandths.
-fn has_limits(answer: Reply, a: Int, b: Int) -> Bool {
-  answer.text.contains("\nlow: {decimal(min(a, b))}\nhigh: {decimal(max(a, b))}\n")
-}
-
 test "a second limit with no whole part is read as written only if it's near the first" (
   whole: u8,
   first_part: Thousandths,
@@ -400,86 +374,6 @@ test "three amounts with two dashes never get deviations" (
           expect answer.outcome() == unreadable
         }
       }
-    }
-  }
-}
-
-// The spellings of the units that a drawing has for a tolerance on a size in a larger unit.
-const fine_units: List<(Text, Text)> = [
-  ("thou|THOU|mil|MILS", "0.001 mm"),
-  ("um|µm|micron|MICRONS", "0.001 mm"),
-  ("arcmin|ARCMIN.|arcmin^1|moa|minutes of arc", "0.1 arcsec"),
-  ("arcsec|ARCSEC.|arcsec^1|seconds of arc", "0.1 arcsec"),
-]
-
-const ordinary_units: List<(Text, Text)> = [
-  (feet, "0.001 mm"),
-  (inches, "0.001 mm"),
-  ("mm|millimetres", "0.001 mm"),
-  (degrees, "0.1 arcsec"),
-  ("rad|mrad|gon", "0.1 arcsec"),
-  ("min|minutes|s|SEC", "0.1 s"),
-]
-
-const tolerances: List<Text> = [" ± N @", " +N -0 @", " +N @ -0", " -N -20 @", " +1 @/-N @"]
-
-fn bench_with_more_spellings() -> Bench {
-  spelled = supplied.sources().units
-    .replace(",,,minute of angle", ",,moa|minutes of arc,minute of angle")
-    .replace(",,,second of angle", ",,seconds of arc,second of angle")
-  Bench(british, supplied.load(Sources { ..supplied.sources(), units: spelled }))
-}
-
-test "a size takes its tolerance's unit unless that's a fine one" (
-  size: u8,
-  deviation: GaugeNumber,
-  draw: u8,
-) {
-  bench = bench_with_more_spellings()
-  for row in fine_units + ordinary_units {
-    (spellings, tool) = row
-    unit = pick(spellings, draw)
-    for form in tolerances {
-      tolerance = form.replace("N", "{deviation}")
-      with_every_unit = form.replace("N @", "N").replace("N", "{deviation} @")
-      in_full = bench.reply("{size} @{with_every_unit}".replace("@", unit), tool)
-      expect in_full.is_ok()
-      lent = bench.reply("{size} {unit}{tolerance.replace(" @", "")}", tool)
-      expect if spellings == feet { lent.outcome() == unreadable } else { lent == in_full }
-      answer = bench.reply("{size}{tolerance.replace("@", unit)}", tool)
-      expect if fine_units.has(row) { answer.outcome() == unreadable } else { answer == in_full }
-    }
-
-    range = bench.reply("{size} {unit} to 300 {unit}", tool)
-    expect range.is_ok()
-    for form in ["@ to 300 {unit}", "@ {unit} to 300", "@-300 {unit}"] {
-      expect bench.reply(form.replace("@", "{size}"), tool) == range
-    }
-  }
-}
-
-test "a size is offered a choice only if it could take its tolerance's unit" (draw: u8) {
-  bench = bench_with_more_spellings()
-  for row in fine_units + ordinary_units {
-    (spellings, tool) = row
-    for form in tolerances {
-      tolerance = form.replace("N", "2").replace("@", pick(spellings, draw))
-      answer = bench.reply("8/10{tolerance}", tool)
-      if fine_units.has(row) {
-        expect answer.outcome() == unreadable
-      } else {
-        expect answer.choices()[..] is [choice] and bench.reply("{choice}{tolerance}", tool).is_ok()
-      }
-    }
-  }
-}
-
-test "a bare size gets no angle from any spelling of minutes or seconds" {
-  bench = Bench(british)
-  for unit in "{minutes}|{seconds}".split('|') {
-    for form in tolerances + [" +0° -N @", " ± 0° N @"] {
-      quantity = "45{form.replace("N", "30").replace("@", unit)}"
-      expect bench.reply(quantity, "0.1 arcsec").outcome().starts_with("refused ")
     }
   }
 }
