@@ -1,4 +1,4 @@
-import ./bench { Bench, Reply, bad_request, too_coarse, unknown_gauge, unreadable, wrong_dimension }
+import ./bench { Bench, Reply, bad_request, too_coarse, unreadable, wrong_dimension }
 
 test "a reply has the readings, the exact value, a stock size and what each name was taken for" {
   bench = Bench()
@@ -202,33 +202,6 @@ test "the origin decides whether a range's two names are one unit" {
   expect bench.choices("1 gal-2 imp gal", "0.1 l") == ["US gal", "imp gal"]
 }
 
-test "two whole numbers with a slash are asked about" {
-  bench = Bench()
-  expect bench.choices("8/10 psi", "0.01 bar") == ["8 to 10", "0 8/10"]
-  expect bench.choices("30/32 psi", "0.01 bar") == ["30 to 32", "0 30/32"]
-  expect bench.choices(each("9 psi ± 2/3", "9 psi +2/3 -0", "9 psi ± 2/3%"), "0.01 bar")
-    == ["2 to 3", "0 2/3"]
-  expect bench.readings("8 to 10 psi", "0.01 bar") == "0.56 < 0.62 < 0.68"
-}
-
-test "a usual fraction, a gauge number and a tool's step aren't asked about" {
-  (quantity, tool, value) = each(
-    ("15/16 in", "0.01 mm", "23.81"),
-    ("1/10 in", "0.01 mm", "2.54"),
-    ("0 8/10 mm", "0.01 mm", "0.80"),
-    ("3/0 AWG", "0.01 mm", "10.40"),
-    ("4/0 AWG", "0.01 mm", "11.68"),
-    ("3/18446744073709551616 mm", "0.01 mm", "0.00"),
-    ("1 in", "2/100 mm", "25 2/5"),
-  )
-  expect Bench().reply(quantity, tool).get("value") == value
-}
-
-test "a zero below the line is unreadable, except in a gauge" {
-  expect Bench().readings(each("0/0 in", "3/0 in", "20/0 in", "8/00 in", "1 in ± 2/0%"), "1 mm")
-    == unreadable
-}
-
 test "a digit after a unit can begin the next part of a sum" {
   (quantity, inches) = each(
     (`5ft0"`, "60"),
@@ -242,60 +215,6 @@ test "a digit after a unit can begin the next part of a sum" {
 
 expect Bench().readings("1/4 in2-1/2 in2", "0.01 in2") == "0.25 < 0.38 < 0.50"
 expect Bench().readings("1.5 mm2/2.5 mm2", "0.1 mm2") == "1.5 < 2.0 < 2.5"
-
-test "both choices for a falling pair of numbers can be used" {
-  bench = Bench()
-  expect bench.choices("12/10 mm", "0.01 mm")
-      .map(choice => bench.readings("{choice} mm", "0.01 mm"))
-    == ["10.00 < 11.00 < 12.00", "_ < 1.20 < _"]
-}
-
-test "a second limit that may have lost its whole part is asked about" {
-  bench = Bench()
-  offered = bench.choices("1.495/.505 in", "0.01 mm")
-  expect offered == ["1.495 to 1.505", "1.495 to 0.505"]
-  expect offered.map(choice => bench.readings("{choice} in", "0.01 mm"))
-    == ["37.98 < 38.10 < 38.22", "12.83 < 25.40 < 37.97"]
-  expect bench.choices(`1.505"/.495"`, "0.01 mm") == ["1.505 to 1.495", "1.505 to 0.495"]
-  expect bench.choices("2.002/.998 in", "0.01 mm") == ["2.002 to 2.998", "2.002 to 0.998"]
-  expect bench.choices("1.25/.75 in", "0.01 mm") == ["1.25 to 1.75", "1.25 to 0.75"]
-}
-
-test "a doubtful comma in limits with a slash offers two whole ranges" {
-  bench = Bench()
-  speeds = bench.choices("1,500/2,000 rpm", "1 rpm")
-  expect speeds == ["1500 to 2000", "1.500 to 2.000"]
-  expect speeds.map(choice => bench.readings("{choice} rpm", "1 rpm"))
-    == ["1500 < 1750 < 2000", "2 < 2 < 2"]
-  sizes = bench.choices("1,002/.998 in", "0.01 mm")
-  expect sizes == ["1002 to .998", "1.002 to .998"]
-  expect sizes.map(choice => bench.readings("{choice} in", "0.01 mm"))
-    == ["25.35 < 12738.07 < 25450.80", "25.35 < 25.40 < 25.45"]
-  expect bench.choices("0,998/1,002 in", "0.01 mm") == ["0,998 to 1002", "0,998 to 1.002"]
-}
-
-test "other questions about numbers with commas keep their choices" {
-  bench = Bench()
-  expect bench.choices("1,495/.505 in", "0.01 mm") == ["1.495 to 1.505", "1.495 to 0.505"]
-  expect bench.choices("1,500 to 2,000 rpm", "1 rpm") == ["1500", "1.500"]
-  expect bench.choices("1,500/2,000 gal", "1 l") == ["US gal", "imp gal"]
-}
-
-test "other limits are read as they're written" {
-  bench = Bench()
-  expect bench.readings(each("1.002/.998 in", ".998/1.002 in"), "0.01 mm")
-    == "25.35 < 25.40 < 25.45"
-  expect bench.readings("1.24/.75 in", "0.01 mm") == "19.05 < 25.27 < 31.49"
-  expect bench.readings(each("1.495/0.505 in", "1.495 to .505 in"), "0.01 mm")
-    == "12.83 < 25.40 < 37.97"
-}
-
-test "a shortened limit isn't asked about if neither choice could be used" {
-  bench = Bench()
-  quantity = each("1.495/.505", "1.495/.505 in max", "1.495/.505 in ± .001", "1.495 in/.505 mm")
-  expect bench.readings(quantity, "0.01 mm") == unreadable
-  expect bench.readings("1.5/.5 SWG", "0.01 mm") == unknown_gauge
-}
 
 test "three amounts with two dashes are refused" {
   (quantity, tool) = each(

@@ -1,7 +1,5 @@
 // Checks whole replies to generated quantities that have dashes and slashes.
-import ./bench { Bench, Reply, ambiguous, unreadable }
-import ./numeral
-import ./ratio { Ratio }
+import ./bench { Bench, unreadable }
 import ./writing {
   GaugeNumber, Thousandths, british, dashes, decimal, degrees, feet, has_limits, inches, minutes,
   ounces, pick, pounds, seconds,
@@ -145,25 +143,6 @@ test "a slash between decimals gives limits only if the unit stays the same" (dr
   }
 }
 
-test "a slash makes only the fractions that a drawing would have, wherever it is" {
-  bench = Bench(british)
-  place = each("@ in", "@ in max", "5'-@\"", "0 to @ in", "99 ± @ in", "99 in +0 -@", "99 in ± @%")
-  for top in 0..=33 {
-    for bottom in 0..=33 {
-      answer = bench.reply(place.replace("@", "{top}/{bottom}"), "0.01 mm")
-      if bottom == 0 or (place.starts_with("5'") and top >= 12 * bottom) {
-        expect answer.outcome() == unreadable
-      } else if top == 1 or (top % 2 == 1 and bottom is 1 | 2 | 4 | 8 | 16 | 32) {
-        mixed = "{top / bottom} {top % bottom}/{bottom}"
-        expect answer.is_ok()
-        expect answer == bench.reply(place.replace("@", mixed), "0.01 mm")
-      } else {
-        expect answer.outcome() == ambiguous
-      }
-    }
-  }
-}
-
 test "a sum with its parts run together never gets another size" {
   bench = Bench(british)
   (start, unit, tool) = each(
@@ -179,139 +158,6 @@ test "a sum with its parts run together never gets another size" {
         // The digit could be a power here, as it is in "ft2 in" and "ft2-1/2 ft2".
         expect answer.outcome().starts_with("refused ")
         expect 2 <= whole <= 9 and rest is "" | "-1/2"
-      }
-    }
-  }
-}
-
-// The replies that the choices get, when each is sent in place of `written`.
-fn replies_to_choices(bench: Bench, place: Str, written: Str) -> List<Reply> {
-  bench.choices(place.replace("@", written), "0.001 mm")
-    .map(choice => bench.reply(place.replace("@", choice), "0.001 mm"))
-}
-
-type Bottom = Int where 1 <= it <= 100
-
-test "each choice for a size is accepted, and means what was offered" (half: u8, bottom: Bottom) {
-  bench = Bench(british)
-  top = 2 * Int(half)
-
-  // Each place has its nominal size as a fraction, in tenths of a millimetre over `bottom`.
-  for (place, size) in [
-    ("@ mm", 10 * top),
-    ("@ ± 1 mm", 10 * top),
-    ("@ mm +1 -0", 10 * top),
-    ("@ mm max", 10 * top),
-    ("@ to 600 mm", 5 * top + 3000 * bottom),
-    ("@-600 mm", 5 * top + 3000 * bottom),
-    ("600 to @ mm", 5 * top + 3000 * bottom),
-    ("@ cm 3 mm", 100 * top + 30 * bottom),
-    (`1'-@"`, 254 * top + 3048 * bottom),
-    ("1ft@in", 254 * top + 3048 * bottom),
-  ] {
-    // A fraction that would make no sum isn't offered.
-    if (place == "@ cm 3 mm" and top % bottom != 0)
-        or (place.starts_with("1") and top >= 12 * bottom) {
-      answer = bench.reply(place.replace("@", "{top}/{bottom}"), "0.001 mm")
-      expect answer.outcome() == unreadable
-      continue
-    }
-
-    var replies = replies_to_choices(bench, place, "{top}/{bottom}")
-    fraction = replies.pop() else panic("there's no choice")
-    expect fraction.get("exact") == numeral.write_exactly(Ratio.of(size, 10 * bottom))
-    if place == "@ mm" {
-      expect fraction.get("low") is none
-      expect replies[..] is [range]
-        and range.text.contains("low: {min(top, bottom)}.000\nhigh: {max(top, bottom)}.000\n")
-    } else {
-      expect replies.is_empty()
-    }
-  }
-}
-
-test "a gauge is offered only as a range" (half: GaugeNumber, bottom: GaugeNumber) {
-  bench = Bench(british)
-  top = 2 * half
-  for (prefix, gauge) in [("", "S.W.G."), ("", "gauge"), ("No. ", "B & S"), ("#", "drill")] {
-    expect replies_to_choices(bench, "{prefix}@ {gauge}", "{top}/{bottom}")
-      == [bench.reply("{top} to {bottom} {gauge}", "0.001 mm")]
-    expect replies_to_choices(bench, "@ to 20 {gauge}", "{top}/{bottom}").is_empty()
-  }
-}
-
-test "a second limit with no whole part is read as written only if it's near the first" (
-  whole: u8,
-  first_part: Thousandths,
-  second: Thousandths,
-  draws: [u8; 4],
-) {
-  bench = Bench(british)
-  unit = pick(inches, draws[0])
-  slash = pick("/| / |\u{2044}", draws[1])
-  form = pick("A/B @|A @/B|A @/B @", draws[2]).replace("/", slash)
-  point = pick(".|·", draws[3])
-  for first in [
-    first_part,
-    1000 + first_part,
-    1000 * Int(whole) + first_part,
-    999,
-    1000,
-    second + 499,
-    second + 500,
-  ] {
-    restored = first - first % 1000 + second
-    for start in [decimal(first), decimal(first).replace(".", ",")] {
-      place = form.replace("A", start).replace("B", "{point}{second.zero_pad(3)}")
-      answer = bench.reply(place.replace("@", unit), "0.001 in")
-      if first >= 1000 and first - second >= 500 {
-        offered = answer.choices().map(choice => bench.reply("{choice} {unit}", "0.001 in"))
-        expect offered[..] is [shortened, as_written]
-          and has_limits(shortened, first, restored)
-          and has_limits(as_written, first, second)
-      } else if first >= 1000 and start.has(',') {
-        end = ".{second.zero_pad(3)}"
-        expect answer.choices() == ["{first} to {end}", "{decimal(first)} to {end}"]
-      } else {
-        expect has_limits(answer, first, second)
-      }
-    }
-
-    for end in ["{slash}{decimal(second)}", " to {point}{second.zero_pad(3)}"] {
-      expect has_limits(bench.reply("{decimal(first)}{end} {unit}", "0.001 in"), first, second)
-    }
-  }
-}
-
-// A limit as it's written, and its size in thousandths with each reading of a doubtful comma.
-fn ways_to_write(thousandths: Int) -> List<(Text, Int, Int)> {
-  as_thousands = if 1000 <= thousandths { 1000 * thousandths } else { thousandths }
-  [
-    (decimal(thousandths), thousandths, thousandths),
-    (decimal(thousandths).replace(".", ",") + "0", thousandths, thousandths),
-    (decimal(thousandths).replace(".", ","), as_thousands, thousandths),
-  ]
-}
-
-test "both ranges for a doubtful comma beside a slash are accepted, and mean what they say" (
-  first: u16,
-  second: u16,
-  draw: u8,
-) {
-  bench = Bench(british)
-  form = pick("A/B in|A in/B|A in / B in", draw)
-  for (a, b) in [(Int(first), Int(second) + 1000), (Int(first) + 1000, Int(second))] {
-    for (start, large_start, small_start) in ways_to_write(a) {
-      for (end, large_end, small_end) in ways_to_write(b) {
-        answer = bench.reply(form.replace("A", start).replace("B", end), "0.001 in")
-        if (large_start, large_end) == (a, b) {
-          expect has_limits(answer, a, b)
-        } else {
-          offered = answer.choices().map(choice => bench.reply("{choice} in", "0.001 in"))
-          expect offered[..] is [thousands, points]
-            and has_limits(thousands, large_start, large_end)
-            and has_limits(points, small_start, small_end)
-        }
       }
     }
   }

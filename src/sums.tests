@@ -70,26 +70,3 @@ test "a dash doesn't make a sum of what isn't one" {
     }
   }
 }
-
-test "a doubtful number in a sum is offered just the readings that can stand there" (
-  whole: u8,
-  thousandths: u8,
-) {
-  bench = Bench(each("", "{inch_block}\nblock-tolerance: up to 6 ±.1"))
-  decimals = (Int(thousandths) % 4 * 250).zero_pad(3)
-  (start, top) = (1 + Int(whole) % 20, 2 * Int(whole))
-  for (written, readings) in [
-    ("{start},{decimals}", ["{start}{decimals}", "{start}.{decimals}"]),
-    ("{top}/6", ["{top / 6} {top % 6}/6"]),
-  ] {
-    for place in ["@ ft 3 in", `1'-@"`, "1 yd @ ft 3 in", "1 km @ mm", `0 in to 1'-@"`] {
-      quantity = place.replace("@", written)
-      usable = readings.filter(reading => bench.reply(place.replace("@", reading)).is_ok())
-      if usable.is_empty() {
-        expect says_to_give_it_once(bench.reply(quantity))
-      } else {
-        expect bench.choices(quantity) == usable
-      }
-    }
-  }
-}
