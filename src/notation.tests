@@ -1,3 +1,4 @@
+import ./bench { Bench, wrong_dimension }
 import ./names { Origin }
 import ./supplied
 
@@ -21,6 +22,14 @@ test "a compound unit is read in each of its forms" {
 test "all that follows a slash is below the line" {
   expect term(each(".5 lb/hp hr", ".5 lb/hp/hr", ".5 lb/hp-hr", ".5 lb/(hp hr)"))
     == ".5 lb hp^-1 hr^-1"
+}
+
+test "a power after N m is the metre's" {
+  bench = Bench()
+  expect bench.reply("5 N m⁻²", "1 Pa").get("exact") == "5"
+  expect bench.reply("5 N/mm", "1 N·m^-1").get("exact") == "5000"
+  expect bench.readings("5 N m^2", "1 J^2") == wrong_dimension
+  expect bench.reply("5 m.m.²", "1 sq mm").get("exact") == "5"
 }
 
 test "a malformed term is refused" {

@@ -1,5 +1,8 @@
-// Checks whole replies to amounts that stand side by side.
+// Checks whole replies to amounts that stand side by side, with or without a dash between them.
 import ./bench { Bench, Reply, ambiguous, bad_request, inch_block, unreadable }
+import ./writing {
+  british, dashes, degrees, feet, inches, minutes, ounces, overflows, pick, pounds, seconds,
+}
 
 fn says_to_give_it_once(reply: Reply, outcome: Str = unreadable) -> Bool {
   reply.outcome() == outcome and reply.says("give the size once")
@@ -67,6 +70,117 @@ test "a dash doesn't make a sum of what isn't one" {
     for gap in [" ", "-", " - "] {
       written = quantity.replace("@", gap)
       expect (written, says_to_give_it_once(Bench().reply(written, tool))) == (written, true)
+    }
+  }
+}
+
+test "a sum's units have to get smaller" {
+  expect Bench().readings(each("1/2 in 1/4 in", "3 in 1 ft"), "1 mm") == unreadable
+}
+
+test "a dash joins the parts of one size" {
+  (quantity, tool, expected) = each(
+    ("12°-30'", "0.1 deg", "_ < 12.5 < _"),
+    ("45°-30'", "0.1 deg", "_ < 45.5 < _"),
+    ("12 deg - 30 min", "0.1 deg", "_ < 12.5 < _"),
+    (`45°-30'-36"`, "0.01 deg", "_ < 45.51 < _"),
+    ("12°-30' ± 0°-15'", "0.1 deg", "12.3 < 12.5 < 12.7"),
+    ("5 ft-6 inches", "1 mm", "_ < 1676 < _"),
+    ("5 FEET-6 IN", "1 mm", "_ < 1676 < _"),
+    ("2 lb-4 oz", "1 g", "_ < 1021 < _"),
+  )
+  expect Bench().readings(quantity, tool) == expected
+}
+
+test "a size with a dash in it is exact" {
+  bench = Bench()
+  expect bench.reply(each("5 ft-6 inches", "5 FEET-6 IN"), "1 mm").get("exact") == "1676.4"
+  expect bench.reply("2 lb-4 oz", "1 g").get("exact") == "1020.5828325"
+}
+
+test "minutes and seconds are joined if there are degrees anywhere" {
+  expect Bench().readings(each("30 min-36 sec to 1°", "1° to 30'-36 sec"), "0.001 deg")
+    == "0.510 < 0.755 < 1.000"
+}
+
+test "one minute and one second are parts of an angle too" {
+  quantity =
+    each("12 degrees 1 minute 1 second", "12 degrees-1 minute-1 second", "12° 1 Min. 1 Sec.")
+  expect Bench().reply(quantity, "1 arcsec").get("exact") == "43261"
+}
+
+test "a doubtful name in a sum with a dash is asked about" {
+  expect Bench().choices("5 ft-6 Zoll", "1 mm", "origin: DE") == ["in", "Prussian Zoll"]
+}
+
+// The spellings of each part of a sum, and a tool that measures it.
+const sums: List<(List<Text>, Text)> = [
+  ([feet, "{inches}|Zoll"], "0.01 mm"),
+  ([pounds, ounces], "0.01 g"),
+  ([pounds, ounces], "0.001 N"),
+  ([degrees, minutes], "0.1 arcsec"),
+  ([degrees, seconds], "0.1 arcsec"),
+  ([degrees, minutes, seconds], "0.1 arcsec"),
+  (["arcmin", "arcsec"], "0.1 arcsec"),
+]
+
+data DrawnPart { number: u8, spelling: u8, dash: u8 }
+
+test "a dash in a sum changes nothing in the reply" (parts: [DrawnPart; 3]) {
+  bench = Bench("origin: DE 1940\nkind: difference")
+  for (sum, tool) in sums {
+    var plain = "", dashed = "", is_sum = true
+    for index, spellings in sum {
+      part = parts[index]
+      number = pick("1 |2 |11|30|45 |2.5|1/2 |3 1/2 |3-1/2|3½ ", part.number)
+      term = number + pick(spellings, part.spelling)
+      whole = number.trim().to_int()
+      if whole is none and index < sum.size - 1 { is_sum = false }
+      if index > 0 {
+        if overflows(sum[index - 1], whole else 0) { is_sum = false }
+        plain += " "
+        dashed += pick("{dashes}| ", part.dash)
+      }
+
+      plain += term
+      dashed += term
+    }
+
+    for place in ["@", "-@", "@ max", "@ min", "@ ± 5%", "@ ± @", "-@ to @", "@ to -@"] {
+      expected = bench.reply(place.replace("@", plain), tool)
+      expect expected.outcome() == if is_sum { "ok" } else { unreadable }
+      expect bench.reply(place.replace("@", dashed), tool) == expected
+    }
+  }
+}
+
+test "a digit after a unit can begin the next part of a sum" {
+  (quantity, exact) = each(
+    (`5ft0"`, "60"),
+    ("5ft0 8/10in", "60.8"),
+    ("5ft1 1/2in", "61.5"),
+    ("5ft1-1/2in", "61.5"),
+    ("5ft2 1/2in", "62.5"),
+  )
+  expect Bench().reply(quantity, "0.1 in").get("exact") == exact
+}
+
+test "a sum with its parts run together never gets another size" {
+  bench = Bench(british)
+  (start, unit, tool) = each(
+    ("5ft", "in", "0.01 mm"),
+    ("5 ft", `"`, "0.01 mm"),
+    ("2lb", " oz", "1 g"),
+    ("9deg", "'", "1 arcsec"),
+  )
+  for whole in 0..=11 {
+    for rest in ["", ".5", " 1/2", "-1/2", "½"] {
+      answer = bench.reply("{start}{whole}{rest}{unit}", tool)
+      if answer != bench.reply("{start} {whole}{rest}{unit}", tool) {
+        // The digit could be a power here, as it is in "ft2 in" and "ft2-1/2 ft2".
+        expect answer.outcome().starts_with("refused ")
+        expect 2 <= whole <= 9 and rest is "" | "-1/2"
+      }
     }
   }
 }

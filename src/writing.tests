@@ -30,3 +30,8 @@ pub fn decimal(thousandths: Int) -> Text {
 pub fn has_limits(answer: Reply, a: Int, b: Int) -> Bool {
   answer.text.contains("\nlow: {decimal(min(a, b))}\nhigh: {decimal(max(a, b))}\n")
 }
+
+// Whether a number below 60 is too large for the part of a sum that follows this one.
+pub fn overflows(before: Str, number: Int) -> Bool {
+  (before == feet and number >= 12) or (before == pounds and number >= 16)
+}

@@ -1,55 +1,48 @@
-// Checks whole replies to generated quantities that have dashes and slashes.
+// Checks which dashes, slashes and signs after a size make a range, and which make deviations.
 import ./bench { Bench, unreadable }
 import ./writing {
-  GaugeNumber, Thousandths, british, dashes, decimal, degrees, feet, has_limits, inches, minutes,
-  ounces, pick, pounds, seconds,
+  GaugeNumber, Thousandths, british, dashes, decimal, degrees, feet, has_limits, inches, ounces,
+  overflows, pick, pounds,
 }
 
-// The spellings of each part of a sum, and a tool that measures it.
-const sums: List<(List<Text>, Text)> = [
-  ([feet, "{inches}|Zoll"], "0.01 mm"),
-  ([pounds, ounces], "0.01 g"),
-  ([pounds, ounces], "0.001 N"),
-  ([degrees, minutes], "0.1 arcsec"),
-  ([degrees, seconds], "0.1 arcsec"),
-  ([degrees, minutes, seconds], "0.1 arcsec"),
-  (["arcmin", "arcsec"], "0.1 arcsec"),
-]
-
-// Whether a number below 60 is too large for the part of a sum that follows this one.
-fn overflows(before: Str, number: Int) -> Bool {
-  (before == feet and number >= 12) or (before == pounds and number >= 16)
+test "a dash between different units is refused" {
+  (quantity, tool) = each(
+    (".500 in - 2 thou", "0.01 mm"),
+    ("5'-6", "0.01 mm"),
+    ("1 yd-2 ft", "1 mm"),
+    ("1 in-2 ft", "1 mm"),
+    ("1 in-2 kg", "1 mm"),
+    ("5 ft-6 in^2", "1 mm"),
+    ("16 SWG-18 AWG", "0.01 mm"),
+    ("12°-30", "0.1 deg"),
+    ("12 min-30 sec", "1 s"),
+    ("1 gal-2 pt", "0.1 l"),
+    ("10 °C-20 K rise", "1 °C"),
+  )
+  expect Bench().readings(quantity, tool) == unreadable
 }
 
-data DrawnPart { number: u8, spelling: u8, dash: u8 }
-
-test "a dash in a sum changes nothing in the reply" (parts: [DrawnPart; 3]) {
-  bench = Bench("origin: DE 1940\nkind: difference")
-  for (sum, tool) in sums {
-    var plain = "", dashed = "", is_sum = true
-    for index, spellings in sum {
-      part = parts[index]
-      number = pick("1 |2 |11|30|45 |2.5|1/2 |3 1/2 |3-1/2|3½ ", part.number)
-      term = number + pick(spellings, part.spelling)
-      whole = number.trim().to_int()
-      if whole is none and index < sum.size - 1 { is_sum = false }
-      if index > 0 {
-        if overflows(sum[index - 1], whole else 0) { is_sum = false }
-        plain += " "
-        dashed += pick("{dashes}| ", part.dash)
-      }
-
-      plain += term
-      dashed += term
-    }
-
-    for place in ["@", "-@", "@ max", "@ min", "@ ± 5%", "@ ± @", "-@ to @", "@ to -@"] {
-      expected = bench.reply(place.replace("@", plain), tool)
-      expect expected.outcome() == if is_sum { "ok" } else { unreadable }
-      expect bench.reply(place.replace("@", dashed), tool) == expected
-    }
-  }
+test "a slash between different units is refused" {
+  quantity = each(".75 in/1.0 ft", "25.0 mm/1.0 in", ".500 in/2.0 thou")
+  expect Bench().readings(quantity, "0.01 mm") == unreadable
 }
+
+test "a dash within one unit is a range, however it's spelled" {
+  bench = Bench()
+  expect bench.readings("10°-20°", "0.1 deg") == "10.0 < 15.0 < 20.0"
+  expect bench.readings(`1"-2 in`, "0.1 mm") == "25.4 < 38.1 < 50.8"
+  expect bench.readings("8 lb/sq in-10 psi", "0.01 bar") == "0.56 < 0.62 < 0.68"
+}
+
+test "the origin decides whether a range's two names are one unit" {
+  bench = Bench()
+  expect bench.readings("1 gal-2 imp gal", "0.1 l", "origin: UK") == "4.6 < 6.8 < 9.0"
+  expect bench.readings("1 gal-2 imp gal", "0.1 l", "origin: US") == unreadable
+  expect bench.choices("1 gal-2 imp gal", "0.1 l") == ["US gal", "imp gal"]
+}
+
+expect Bench().readings("1/4 in2-1/2 in2", "0.01 in2") == "0.25 < 0.38 < 0.50"
+expect Bench().readings("1.5 mm2/2.5 mm2", "0.1 mm2") == "1.5 < 2.0 < 2.5"
 
 // Each row has the spellings of one unit on a British drawing, and a tool that measures it.
 const units: List<(Text, Text)> = [
@@ -143,22 +136,91 @@ test "a slash between decimals gives limits only if the unit stays the same" (dr
   }
 }
 
-test "a sum with its parts run together never gets another size" {
-  bench = Bench(british)
-  (start, unit, tool) = each(
-    ("5ft", "in", "0.01 mm"),
-    ("5 ft", `"`, "0.01 mm"),
-    ("2lb", " oz", "1 g"),
-    ("9deg", "'", "1 arcsec"),
+test "half of a tolerance is refused" {
+  quantity = each("1 in +1 mm / 2 mm", "1 in +1 mm", "1 in -1 mm", "1 in - F drill")
+  expect Bench().readings(quantity, "1 mm") == unreadable
+}
+
+test "after a deviation's sign, a dash joins only feet and inches" {
+  (quantity, tool, expected) = each(
+    ("45° +0°-30'", "0.1 deg", "44.5 < 45.0 < 45.0"),
+    ("45° -1° -30'", "0.1 deg", "44.0 < 44.5 < 44.5"),
+    ("45°-1°/-30'", "0.1 deg", "44.0 < 44.5 < 44.5"),
+    ("45°-30' +1°-30'", "0.1 deg", "45.0 < 45.5 < 46.5"),
+    ("45°-30'-0°/-30'", "0.1 deg", "45.0 < 45.5 < 45.5"),
+    (`45° +3'-36"`, "0.01 deg", "44.99 < 45.00 < 45.05"),
+    ("2 lb-4 oz +1 lb-4 oz", "1 oz", "32 < 36 < 52"),
+    ("10 ft +1 foot-6 inches -1'-1\"", "1 in", "107 < 120 < 138"),
   )
-  for whole in 0..=11 {
-    for rest in ["", ".5", " 1/2", "-1/2", "½"] {
-      answer = bench.reply("{start}{whole}{rest}{unit}", tool)
-      if answer != bench.reply("{start} {whole}{rest}{unit}", tool) {
-        // The digit could be a power here, as it is in "ft2 in" and "ft2-1/2 ft2".
-        expect answer.outcome().starts_with("refused ")
-        expect 2 <= whole <= 9 and rest is "" | "-1/2"
+  expect Bench().readings(quantity, tool) == expected
+}
+
+test "the parts of a sum aren't taken for deviations" {
+  (quantity, tool) = each(
+    ("12°-30' - 13°-30'", "0.1 deg"),
+    ("13°-30'-12°-30'", "0.1 deg"),
+    ("0°-30' - 0°-45'", "0.1 deg"),
+    ("12° - 13°-30'", "0.1 deg"),
+    ("12°-30' +15'", "0.1 deg"),
+    ("8 oz - 1 lb-4 oz", "1 g"),
+  )
+  expect Bench().readings(quantity, tool) == unreadable
+}
+
+test "three amounts with two dashes are refused" {
+  (quantity, tool) = each(
+    ("13° - 12°-30'", "0.1 deg"),
+    ("20-25-30 psi", "1 psi"),
+    ("1 m-20 cm-5 mm", "1 mm"),
+    ("1 h-30 min-15 sec", "1 s"),
+    (".250-.001-.003 in", "0.001 mm"),
+    (".250 -.001-.003 in", "0.001 mm"),
+    (".250 - .001 - .003 in", "0.001 mm"),
+    (".250-0-.003 in", "0.001 mm"),
+    ("8/10-1-2 psi", "1 psi"),
+    ("45° -1°-30'", "0.1 deg"),
+    ("45°-1°-30'", "0.1 deg"),
+    ("45°-30'-0°-30'", "0.1 deg"),
+  )
+  expect Bench().readings(quantity, tool) == unreadable
+}
+
+test "deviations that are spaced as signs, or have a slash or a plus, are read" {
+  bench = Bench()
+  expect bench.readings(each(".250 -.001 -.003 in", ".250-.001/-.003 in"), "0.001 mm")
+    == "6.274 < 6.324 < 6.324"
+  expect bench.readings(".250-.001+.003 in", "0.001 mm") == "6.325 < 6.350 < 6.426"
+}
+
+test "a dash in a sum or a mixed number isn't a deviation's minus" {
+  bench = Bench()
+  expect bench.readings(`12°-30'-36"`, "0.01 deg") == "_ < 12.51 < _"
+  expect bench.readings("12°-30' -5' -15'", "0.01 deg") == "12.25 < 12.41 < 12.41"
+  expect bench.readings("1-3/8-1-1/2 in", "0.01 mm") == "34.93 < 36.51 < 38.10"
+  expect bench.readings(`10 ft -1'-1" -1-1/2"`, "0.5 in") == "107.0 < 118.5 < 118.5"
+}
+
+test "a Δ beside a minus isn't taken for a space" {
+  bench = Bench()
+  expect bench.readings("20Δ-25 -30 °F", "1 °F") == unreadable
+  expect bench.readings("20Δ-25Δ-30Δ °F", "1 °F") == unreadable
+  expect bench.readings("Δ20 -Δ1 -Δ3 °F", "1 °F") == "17 < 19 < 19"
+}
+
+test "a mark for a difference doesn't change how a minus beside it is read" {
+  bench = Bench()
+  form = each("Δ@ °F", "@ °FΔ", "delta @ °F", "@ °F rise")
+  minuses = ["-", " -", "- ", " - "]
+  for first in minuses {
+    for quantity in ["A{first}B"] + minuses.map(second => "A{first}B{second}C") {
+      var marked = quantity, plain = quantity
+      for (name, number) in [("A", "9"), ("B", "18"), ("C", "27")] {
+        marked = marked.replace(name, form.replace("@", number))
+        plain = plain.replace(name, "{number} °F")
       }
+
+      expect bench.reply(marked, "1 °C").unquoted()
+        == bench.reply(plain, "1 °C", "kind: difference").unquoted()
     }
   }
 }
