@@ -68,8 +68,8 @@ fn has_too_much_pi(reply: Reply) -> Bool {
 
 test "a unit with many powers of pi is refused, since it would be slow" {
   bench = Bench()
-  sum = List.filled_by(16, i => "1m pi^{15 - i}").join(" ")
-  expect has_too_much_pi(bench.reply("{sum} ± 1%", "1 mm/pi^15"))
+  powers = List.filled_by(16, i => "1m pi^{15 - i}").join(" ")
+  expect has_too_much_pi(bench.reply("{powers} ± 1%", "1 mm/pi^15"))
   expect has_too_much_pi(bench.reply("1 mm", "1 mm rad^3/deg^3"))
   expect bench.readings("1 rad^2", "1 deg^2") == "_ < 3283 < _"
 }

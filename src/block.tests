@@ -163,11 +163,13 @@ test "entries by size can stand beside one for angles" {
   expect bench.readings("1°", "1 deg") == "0 < 1 < 2 by angles ±1°"
 }
 
-test "pi can't leave it in doubt which entry is a size's own" {
+test "a size that pi would put too near to an entry's end to judge is no sum" {
   bench = with_tolerances("up to 4 ±.01; up to 5 ±1")
   rest = each(".8584", ".858407346410206761537356616720497115802830600")
   expect bench.readings("1 in pi {rest} in", "0.01 in") == unreadable
+}
 
+test "pi in the block's unit cancels, so it leaves no doubt which entry is a size's own" {
   with_pi = Bench("block-unit: in pi\nblock-tolerance: up to 13 ±.01; up to 14 ±1")
   expect with_pi.readings("1 ft pi 1 in pi", "0.01 in") == "40.81 < 40.84 < 40.87 by up to 13 ±.01"
   expect with_pi.readings("1 ft pi 1.{"0".repeat(50)}1 in pi", "0.01 in")

@@ -41,11 +41,20 @@ test "both choices for a falling pair of numbers can be used" {
 
 test "a slash makes only the fractions that a drawing would have, wherever it is" {
   bench = Bench(british)
-  place = each("@ in", "@ in max", "5'-@\"", "0 to @ in", "99 ± @ in", "99 in +0 -@", "99 in ± @%")
+  (place, follows_feet) = each(
+    ("@ in", false),
+    ("@ in max", false),
+    (`5'-@"`, true),
+    ("0 to @ in", false),
+    ("99 ± @ in", false),
+    ("99 in +0 -@", false),
+    ("99 in ± @%", false),
+  )
   for top in 0..=33 {
     for bottom in 0..=33 {
       answer = bench.reply(place.replace("@", "{top}/{bottom}"), "0.01 mm")
-      if bottom == 0 or (place.starts_with("5'") and top >= 12 * bottom) {
+      is_a_foot_or_more = top >= 12 * bottom
+      if bottom == 0 or (follows_feet and is_a_foot_or_more) {
         expect answer.outcome() == unreadable
       } else if top == 1 or (top % 2 == 1 and bottom is 1 | 2 | 4 | 8 | 16 | 32) {
         mixed = "{top / bottom} {top % bottom}/{bottom}"
@@ -70,24 +79,26 @@ test "each choice for a size is accepted, and means what was offered" (half: u8,
   bench = Bench(british)
   top = 2 * Int(half)
 
-  // Each place has its nominal size as a fraction, in tenths of a millimetre over `bottom`.
-  for (place, size) in [
-    ("@ mm", 10 * top),
-    ("@ ± 1 mm", 10 * top),
-    ("@ mm +1 -0", 10 * top),
-    ("@ mm max", 10 * top),
-    ("@ to 600 mm", 5 * top + 3000 * bottom),
-    ("@-600 mm", 5 * top + 3000 * bottom),
-    ("600 to @ mm", 5 * top + 3000 * bottom),
-    ("@ cm 3 mm", 100 * top + 30 * bottom),
-    (`1'-@"`, 254 * top + 3048 * bottom),
-    ("1ft@in", 254 * top + 3048 * bottom),
+  // In a sum, a part before the last has to be whole, and inches have to be less than a foot.
+  is_whole = top % bottom == 0
+  is_under_a_foot = top < 12 * bottom
+
+  // Each place has its nominal size as a fraction, in tenths of a millimetre over `bottom`, and
+  // whether the fraction can stand there. One that can't isn't offered.
+  for (place, size, can_stand) in [
+    ("@ mm", 10 * top, true),
+    ("@ ± 1 mm", 10 * top, true),
+    ("@ mm +1 -0", 10 * top, true),
+    ("@ mm max", 10 * top, true),
+    ("@ to 600 mm", 5 * top + 3000 * bottom, true),
+    ("@-600 mm", 5 * top + 3000 * bottom, true),
+    ("600 to @ mm", 5 * top + 3000 * bottom, true),
+    ("@ cm 3 mm", 100 * top + 30 * bottom, is_whole),
+    (`1'-@"`, 254 * top + 3048 * bottom, is_under_a_foot),
+    ("1ft@in", 254 * top + 3048 * bottom, is_under_a_foot),
   ] {
-    // A fraction that would make no sum isn't offered.
-    if (place == "@ cm 3 mm" and top % bottom != 0)
-        or (place.starts_with("1") and top >= 12 * bottom) {
-      answer = bench.reply(place.replace("@", "{top}/{bottom}"), "0.001 mm")
-      expect answer.outcome() == unreadable
+    if not can_stand {
+      expect bench.readings(place.replace("@", "{top}/{bottom}"), "0.001 mm") == unreadable
       continue
     }
 

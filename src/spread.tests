@@ -1,8 +1,8 @@
 // Checks which dashes, slashes and signs after a size make a range, and which make deviations.
 import ./bench { Bench, unreadable }
 import ./writing {
-  GaugeNumber, Thousandths, british, dashes, decimal, degrees, feet, has_limits, inches, ounces,
-  overflows, pick, pounds,
+  GaugeNumber, Thousandths, british, can_be_followed, dashes, decimal, degrees, feet, has_limits,
+  inches, ounces, pick, pounds,
 }
 
 test "a dash between different units is refused" {
@@ -99,12 +99,13 @@ test "a dash gives a range only if the numbers rise and the unit stays the same"
     for (second, _) in units {
       end = pick(second, draws[2])
       answer = bench.reply("{low} {start}{dash}{high} {end}", tool)
+      is_sum = (joined_units.has((first, second)) or (first == degrees and is_mark(end)))
+        and can_be_followed(F64(low), first, F64(high))
       if first == second {
         expect answer == bench.reply("{low} {start} to {high} {end}", tool)
         expect bench.readings("{low} {start}{dash}{low} {end}", tool) == unreadable
         expect bench.readings("{high} {start}{dash}{low} {end}", tool) == unreadable
-      } else if (joined_units.has((first, second)) and not overflows(first, high))
-          or (first == degrees and is_mark(end)) {
+      } else if is_sum {
         expect answer.is_ok() and answer.get("low") is none
       } else {
         expect answer.outcome() == unreadable

@@ -1,7 +1,7 @@
 // Checks whole replies to amounts that stand side by side, with or without a dash between them.
 import ./bench { Bench, Reply, ambiguous, bad_request, inch_block, unreadable }
 import ./writing {
-  british, dashes, degrees, feet, inches, minutes, ounces, overflows, pick, pounds, seconds,
+  british, can_be_followed, dashes, degrees, feet, inches, minutes, ounces, pick, pounds, seconds,
 }
 
 fn says_to_give_it_once(reply: Reply, outcome: Str = unreadable) -> Bool {
@@ -74,8 +74,9 @@ test "a dash doesn't make a sum of what isn't one" {
   }
 }
 
-test "a sum's units have to get smaller" {
-  expect Bench().readings(each("1/2 in 1/4 in", "3 in 1 ft"), "1 mm") == unreadable
+test "each part's unit has to be smaller than the one before, and go into it exactly" {
+  expect Bench().readings(each("1/2 in 1/4 in", "1 in 1/4 in", "3 in 1 ft", "1 in 1 cm"), "1 mm")
+    == unreadable
 }
 
 test "a dash joins the parts of one size" {
@@ -124,20 +125,32 @@ const sums: List<(List<Text>, Text)> = [
   (["arcmin", "arcsec"], "0.1 arcsec"),
 ]
 
+const numbers: List<(Text, F64)> = [
+  ("1 ", 1.0),
+  ("2 ", 2.0),
+  ("11", 11.0),
+  ("30", 30.0),
+  ("45 ", 45.0),
+  ("2.5", 2.5),
+  ("1/2 ", 0.5),
+  ("3 1/2 ", 3.5),
+  ("3-1/2", 3.5),
+  ("3½ ", 3.5),
+]
+
 data DrawnPart { number: u8, spelling: u8, dash: u8 }
+
+fn DrawnPart.written(self) -> Text { numbers[@number % numbers.size].0 }
+fn DrawnPart.value(self) -> F64 { numbers[@number % numbers.size].1 }
 
 test "a dash in a sum changes nothing in the reply" (parts: [DrawnPart; 3]) {
   bench = Bench("origin: DE 1940\nkind: difference")
   for (sum, tool) in sums {
-    var plain = "", dashed = "", is_sum = true
+    var plain = "", dashed = ""
     for index, spellings in sum {
       part = parts[index]
-      number = pick("1 |2 |11|30|45 |2.5|1/2 |3 1/2 |3-1/2|3½ ", part.number)
-      term = number + pick(spellings, part.spelling)
-      whole = number.trim().to_int()
-      if whole is none and index < sum.size - 1 { is_sum = false }
+      term = part.written() + pick(spellings, part.spelling)
       if index > 0 {
-        if overflows(sum[index - 1], whole else 0) { is_sum = false }
         plain += " "
         dashed += pick("{dashes}| ", part.dash)
       }
@@ -145,6 +158,10 @@ test "a dash in a sum changes nothing in the reply" (parts: [DrawnPart; 3]) {
       plain += term
       dashed += term
     }
+
+    is_sum = (every i in 1..sum.size {
+      can_be_followed(parts[i - 1].value(), sum[i - 1], parts[i].value())
+    })
 
     for place in ["@", "-@", "@ max", "@ min", "@ ± 5%", "@ ± @", "-@ to @", "@ to -@"] {
       expected = bench.reply(place.replace("@", plain), tool)

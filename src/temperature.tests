@@ -48,7 +48,7 @@ test "what's written as a difference can't be called a temperature" {
     ("9 °F/min", "1 °C/h"),
     ("1 in", "1 mm"),
     ("50 °F ± 5%", "1 °C"),
-    ("5 °C 5 K mm/m", "1 °C"),
+    ("5 °C 5 K mm/m", "1 °C"),  // a sum, of degrees and thousandths of a degree
     ("50 °F", "1 K m/m"),
     ("50 °F m/m ± 1 °F", "1 °C"),
   )

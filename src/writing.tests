@@ -31,7 +31,10 @@ pub fn has_limits(answer: Reply, a: Int, b: Int) -> Bool {
   answer.text.contains("\nlow: {decimal(min(a, b))}\nhigh: {decimal(max(a, b))}\n")
 }
 
-// Whether a number below 60 is too large for the part of a sum that follows this one.
-pub fn overflows(before: Str, number: Int) -> Bool {
-  (before == feet and number >= 12) or (before == pounds and number >= 16)
+// The rule for sums, for the units that a dash joins. `number` of `unit` can have `next` of a
+// smaller unit after it if it's whole, and `next` is less than one `unit`. No test draws 60 or
+// more.
+pub fn can_be_followed(number: F64, unit: Str, next: F64) -> Bool {
+  parts_in_unit = if unit == feet { 12.0 } else if unit == pounds { 16.0 } else { 60.0 }
+  number == number.floor() and next < parts_in_unit
 }
