@@ -50,6 +50,7 @@ fn check_largest_requests(port: net.Port) {
   for (quantity, start) in [
     // This is worked out in full, but its four numbers have over 370 digits each.
     (" km ± 1%".pad_start(199, '7'), "refused\nreason: too_large\nmessage: the reply is over"),
+    // The first of these three is a sum. The others aren't, which shows only once they're parsed.
     ("1 nmi 1 m 1 dm 1 cm 1 mm 1 um ± 1 mi 1 yd 1 ft 1 in 1 liniya 1 thou", "ok\n"),
     (
       "1 nmi 1 km 1 m 1 yd 1 shaku 1 dm 1 sun 1 in 1 cm 1 mm 1 thou 1 um ± 1 km",
@@ -103,51 +104,89 @@ fn check_largest_errors(port: net.Port) {
   }
 }
 
-// A sum with as many powers of pi as fit in `size` bytes, from `highest` down to its opposite.
-fn sum_of_powers(highest: Int, size: Size) -> Text {
-  var sum = ""
-  for power in reverse -highest..=highest {
-    term = "1m pi^{power} "
-    if sum.size + term.size <= size { sum.add(term) }
+// Requests are answered in turn, so one that's slow holds up every display. Pi is what can make one
+// slow, since each of its powers in a limit is worked out again for every stock size. So
+// check_slowest_requests checks that a request with many powers is refused quickly, and that the
+// slowest ones that are left still convert quickly.
+const max_pi_power = 2
+
+// `start` is how the reply has to begin.
+data Case { quantity: Text, tool: Text, start: Text }
+
+// Joins as many of the terms as fit in `size` bytes.
+fn side_by_side(terms: [Text], size: Size) -> Text {
+  var amount = ""
+  for term in terms {
+    if amount.size + term.size < size { amount.add("{term} ") }
   }
 
-  sum
+  amount
 }
 
-// The longest sum that fits in `size` bytes, with a power of pi in each part.
-fn longest_sum(pi_power: Int, size: Size) -> Text {
-  var sum = ""
-  for unit in [
+// Quantities with every power of pi that fits, from `highest` down to its opposite.
+fn with_many_powers(highest: Int) -> List<Text> {
+  terms = List.filled_by(2 * highest + 1, i => "1m pi^{highest - i}")
+  short = side_by_side(terms, 64)
+  ["{side_by_side(terms, 190)}± 1%", "{short}+{short}-{short}"]
+}
+
+// All the parts of a sum have the same power of pi, or one unit wouldn't go into the other.
+fn longest_sum(power: Int, size: Size) -> Text {
+  units = [
     "km^3/mm^2", "km^2/mm", "km^2/cm", "km^2/dm", "km^2/m", "km", "m", "dm", "cm", "mm", "um",
     "um^2/mm",
-  ] {
-    term = "1pi^{pi_power} {unit} "
-    if sum.size + term.size <= size { sum.add(term) }
-  }
-
-  sum
+  ]
+  side_by_side(units.map(unit => "1pi^{power} {unit}"), size)
 }
 
-// Requests are answered in turn, so one that's slow holds up every display. These are the slowest
-// kind that's known, at each size that a unit's powers allow, and it doesn't matter here which of
-// them are refused.
+// The second of these has another power in each deviation.
+fn with_longest_sums(power: Int) -> List<Text> {
+  [
+    "{longest_sum(power, 190)}± 1%",
+    "{longest_sum(power, 64)}+{longest_sum(-power, 64)}-{longest_sum(0, 64)}",
+  ]
+}
+
+// Each quantity on two tools with long steps, which have pi above the line and below it.
+fn on_tools(quantities: [Text], power: Int, start: Str) -> List<Case> {
+  tools = ["", "-"].map(sign => ".{"7".repeat(170)} mm pi^{sign}{power}")
+  quantities.flat_map(quantity => tools.map(tool => Case { quantity, tool, start }))
+}
+
+fn refused_for_their_powers() -> List<Case> {
+  no_sum = "refused\nreason: unreadable\nmessage: these amounts aren't the parts of one sum"
+  too_large = "refused\nreason: too_large\nmessage: "
+  var cases = List<Case>()
+  for power in 1..=max_pi_power { cases += on_tools(with_many_powers(power), power, no_sum) }
+
+  for power in max_pi_power + 1..=15 {
+    sums = with_longest_sums(power)
+    cases += on_tools(with_many_powers(power) + sums, power, "{too_large}on the tool")
+    cases += on_tools(sums, max_pi_power, "{too_large}a unit")
+  }
+
+  cases
+}
+
+fn slowest_to_convert() -> List<Case> {
+  var cases = on_tools(with_many_powers(0), 0, "ok\n")
+  for power in -max_pi_power..=max_pi_power {
+    for tool_power in 0..=max_pi_power {
+      cases += on_tools(with_longest_sums(power), tool_power, "ok\n")
+    }
+  }
+
+  cases
+}
+
 fn check_slowest_requests(port: net.Port, more_lines: Str = "") {
   socket = connect(port)
+  cases = refused_for_their_powers() + slowest_to_convert()
   started = Clock.monotonic()
   for _ in 0..4 {
-    for highest in 0..=15 {
-      short = sum_of_powers(highest, 64)
-      for quantity in [
-        "{sum_of_powers(highest, 190)}± 1%",
-        "{short}+{short}-{short}",
-        "{longest_sum(highest, 190)}± 1%",
-        "{longest_sum(highest, 64)}+{longest_sum(-highest, 64)}-{longest_sum(0, 64)}",
-      ] {
-        for sign in ["", "-"] {
-          tool = ".{"7".repeat(170)} mm pi^{sign}{highest}"
-          expect_reply(socket, "convert\nquantity: {quantity}\ntool: {tool}\n{more_lines}", "")
-        }
-      }
+    for case in cases {
+      request = "convert\nquantity: {case.quantity}\ntool: {case.tool}\n{more_lines}"
+      expect_reply(socket, request, case.start)
     }
   }
 
