@@ -277,3 +277,17 @@ test "a block's unit changes no reply that's ok without it" (jumbles: [[u8]]) {
     }
   }
 }
+
+test "a zero needs no unit however it's written, but a doubtful one is still asked about" {
+  bench = Bench()
+  expect bench.readings(each(`5' +0.000 -1/8"`, `5' +0,000 -1/8"`), "0.5 mm")
+    == "1521.0 < 1524.0 < 1524.0"
+  expect bench.choices(`5' +0/8 -1/8"`, "0.5 mm") == ["0 to 8", "0 0/8"]
+}
+
+test "a tolerance that takes the block's unit does so even if that's feet" {
+  bench = Bench("block-unit: ft")
+  expect bench.readings(`5'-0" ± 1/16`, "0.5 mm") == "1505.0 < 1524.0 < 1543.0"
+  expect bench.readings("5", "1 mm", "block-tolerance: fractions ±1/16")
+    == "1505 < 1524 < 1543 by fractions ±1/16"
+}

@@ -1,6 +1,8 @@
 // Checks the questions about numbers that could be read in two ways, and the choices that they
 // offer.
-import ./bench { Bench, Reply, ambiguous, inch_block, unknown_gauge, unreadable }
+import ./bench {
+  Bench, Reply, ambiguous, inch_block, unknown_gauge, unknown_unit, unreadable, wrong_dimension,
+}
 import ./numeral
 import ./ratio { Ratio }
 import ./writing { GaugeNumber, Thousandths, british, decimal, has_limits, inches, pick }
@@ -271,4 +273,34 @@ test "a doubtful number in a sum is offered just the readings that can stand the
       }
     }
   }
+}
+
+test "a slash or a shortened limit is asked about before the unit is, and a comma after it" {
+  bench = Bench()
+  expect bench.choices("8/10 gal", "0.1 l") == ["8 to 10", "0 8/10"]
+  expect bench.choices("1,500 gal", "0.1 l") == ["US gal", "imp gal"]
+  expect bench.readings("8/10 furlongz", "1 mm") == ambiguous
+  expect bench.readings("1,500 furlongz", "1 mm") == unknown_unit
+  expect bench.readings("1,500 psi", "1 mm") == wrong_dimension
+  expect bench.choices("1,495/.505 Zoll") == ["1.495 to 1.505", "1.495 to 0.505"]
+}
+
+test "a comma in a sum is offered both readings only if both make a sum" {
+  bench = Bench()
+  expect bench.choices("1 km 1,500 mm", "1 mm") == ["1500", "1.500"]
+  expect bench.choices("1,500 ft 1,500 in", "1 mm") == ["1500"]
+}
+
+test "a comma with one reading in its sum is asked about before what follows is read" {
+  bench = Bench()
+  expect bench.choices("1,500 ft 6 in ± 2/3") == ["1500"]
+  expect bench.choices("1 km 1,500 mm ± 2/3 mm") == ["2 to 3", "0 2/3"]
+}
+
+test "a comma in limits with a slash waits for their unit, and for the limit before it" {
+  bench = Bench()
+  expect bench.readings("1,500/2,000 psi") == wrong_dimension
+  expect bench.readings("1.2.3/2,000 in") == unreadable
+  expect bench.reply("1.5/2,000 in").says("the comma in 2,000")
+  expect bench.reply("1,500/2,000 in").says("the comma in 1,500")
 }

@@ -48,6 +48,12 @@ test "a gauge or drill number is still read, or asked about" {
   expect bench.readings("No. 16 SWG ± .004 in") == "1.53 < 1.63 < 1.72"
 }
 
+test "No can run into its number, and letter can't" {
+  bench = Bench()
+  expect bench.readings(each("No2 SWG", "No.2 SWG")) == "_ < 7.01 < _"
+  expect bench.readings("letter2 SWG") == unreadable
+}
+
 const signs: List<Text> = ["#", "# ", "No. ", "No.", "NO ", "no", "letter "]
 
 // Each unit in the tables, and whether it's a gauge.

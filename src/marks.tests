@@ -138,6 +138,11 @@ test "R is still a drill, and rad still an angle" {
   expect bench.readings("1 rad2", "1 deg2") == "_ < 3283 < _"
 }
 
+test "R before a drill's letter is a radius" {
+  reply = Bench("origin: US 1942").reply("R letter F drill")
+  expect reply.get("value") == "6.53" and reply.get("stock") is none
+}
+
 test "a diameter or a radius is marked only on a tool for lengths" {
   bench = Bench(full_block)
   expect bench.readings(each("Ø90 psi", "90 psi Ø", "R 90 psi", "R.5 psi"), "1 psi") == unreadable

@@ -1,5 +1,5 @@
 // Checks the stock size that a reply offers.
-import ./bench { Bench, bad_request }
+import ./bench { Bench, bad_request, too_coarse }
 
 fn offer(quantity: Str, list: Str, tool: Str = "0.01 mm") -> Text {
   reply = Bench("stock: {list}").reply(quantity, tool)
@@ -35,4 +35,10 @@ test "a size that's exactly on a limit fits, even if there's pi in both" {
 test "a list offers only what the tool measures, and has to exist" {
   expect offer("1 lb", "sheet", "1 g") == "_, _, _"
   expect offer("1 mm", "cheese") == bad_request
+}
+
+test "a list that doesn't exist is refused only once the tool has a reading" {
+  bench = Bench("stock: cheese")
+  expect bench.readings("1.250 ± .005 in", "1 mm") == too_coarse
+  expect bench.readings("1.250 ± .005 in", "0.01 mm") == bad_request
 }

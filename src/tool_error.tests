@@ -1,6 +1,7 @@
 // Checks whole replies to requests that give the tool's error.
 import ./bench {
-  Bench, ambiguous, bad_request, full_block, inch_block, too_coarse, unknown_unit, wrong_kind,
+  Bench, ambiguous, bad_request, full_block, inch_block, too_coarse, unknown_unit, wrong_dimension,
+  wrong_kind,
 }
 
 fn out_by(error: Str, lines: Str = "", origin: Str = "US 1942") -> Bench {
@@ -125,6 +126,12 @@ test "a difference is refused on a tool that's out" {
   reply = out_by(error, lines).reply(quantity, tool)
   expect reply.outcome() == wrong_kind
   expect reply.says("leave the error out if you're taking two readings")
+}
+
+test "a difference on a tool that's out is refused after its dimension, and before its stock" {
+  bench = Bench("tool-error: +5\n{each("", "stock: cheese")}")
+  expect bench.readings("2 psi drop", "0.5 mm") == wrong_dimension
+  expect bench.readings("2 psi drop max", "0.5 psi") == wrong_kind
 }
 
 test "an error of zero goes with a difference, and any error with a temperature or a rate" {

@@ -28,3 +28,19 @@ test "a gn that's a grain isn't taken for gravity" {
   bench = Bench(tables: supplied.load(Sources { ..supplied.sources(), units }))
   expect bench.readings("1 lb", "1 kg^2") == wrong_dimension
 }
+
+test "a mass can stand for its weight in a sum, in a compound unit of a range, and in an error" {
+  bench = Bench()
+  sum = bench.reply("1 kgf 500 g", "0.1 N")
+  expect sum.get("value") == "14.7" and sum.get("exact") == "14.709975"
+  expect bench.readings("1 lb ft-2 lbf ft", "0.01 Nm") == "1.36 < 2.03 < 2.71"
+  expect bench.readings("1 lb-2 lbf", "0.1 N") == unreadable
+  expect bench.readings("20 lb ft ± 2", "1 Nm", "tool-error: +1 kg m") == "35 < 37 < 39"
+}
+
+test "gravity that no mass accounts for is tried only between the parts of a sum" {
+  bench = Bench()
+  expect bench.reply("1 s^2 3 m", "1 m").says("aren't the parts of one sum")
+  expect bench.reply("1 s^2-2 gn s^2", "1 m").says("write limits as")
+  expect bench.readings("1 s^2", "1 m") == wrong_dimension
+}
