@@ -1,5 +1,6 @@
 // A drawing's title block, which gives its unit and general tolerances once for all of its sizes.
 import ./convert
+import ./doubts
 import ./glossary { Glossary }
 import ./notation { Amount, Factor, Quantity, Term }
 import ./numeral
@@ -7,7 +8,6 @@ import ./ratio { Ratio }
 import ./real { Real }
 import ./refusal { Refusal }
 import ./scale { Base, Dimension }
-import ./slash
 import ./tokens
 import ./tool { Tool }
 
@@ -89,7 +89,7 @@ fn read_upper_size(name: Str) -> Ratio {
   kinds = tokens.split(name).map(token => token.kind)
   [:word("up"), :word("to"), :numeral(size)] =
     kinds[..] else fail mistake("up to needs a number with no unit")
-  if slash.doubt_about(size) is some(doubt) { fail doubt.question([doubt.as_fraction()]) }
+  doubts.ask_about_slash(size, :among_others)
   numeral.read(size)
 }
 

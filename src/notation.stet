@@ -1,4 +1,5 @@
 // Parses a quantity as a drawing writes it. What its names mean is settled later.
+import ./doubts
 import ./glossary { Glossary, Part, Sum }
 import ./marks
 import ./numeral
@@ -100,7 +101,7 @@ pub fn parse_deviation(
   var parser = Parser { tokens, glossary, has_degrees: is_for_angles }
   var deviation = parser.amount(Sum.all)
   parser.expect_end()
-  for term in deviation.terms { check_deviation(term.numeral) }
+  for term in deviation.terms { doubts.ask_about_slash(term.numeral, :deviation) }
 
   deviation.fill_in_unit(block_unit)
   deviation
@@ -143,9 +144,9 @@ pub fn parse_quantity(
 
   if quantity.borrower_of_large_unit(glossary) is some(bare) { fail missing_unit(bare) }
 
-  quantity.check_slashes(glossary)
+  doubts.ask_about_slashes(quantity, glossary)
   quantity.fill_in_units(glossary, block_unit)
-  if has_slash { quantity.check_slashed_limits(glossary) }
+  if has_slash { doubts.ask_about_shortened_limit(quantity, glossary) }
   quantity
 }
 
@@ -190,52 +191,6 @@ fn Quantity.borrower_of_large_unit(self, glossary: Glossary) -> Term? {
   bare = try deviations.first_where(term => term.unit.is_empty() and not term.is_zero())
   unit = @amount.terms[0].unit
   if @only_unit() == unit and glossary.is_a_foot_or_more(unit) { bare } else { none }
-}
-
-fn Quantity.check_slashes(self, glossary: Glossary) {
-  @check_size(@amount, glossary)
-  match @spread {
-    :up_to(other) => @check_size(other, glossary)
-    :deviations(first, second) => {
-      for term in first.terms + second.terms { check_deviation(term.numeral) }
-    }
-    :percent(percent) => check_deviation(percent)
-    :unstated | :maximum | :minimum => {}
-  }
-}
-
-// Offers only what can stand in the numeral's place. A range has to be the whole quantity, and a
-// gauge has no fractions.
-fn Quantity.check_size(self, size: Amount, glossary: Glossary) {
-  for term in size.terms {
-    doubt = slash.doubt_about(term.numeral) else continue
-    terms = @terms()
-    is_alone = terms.size == 1 and @spread is :unstated
-    gauge = if term.unit.is_empty() {
-      terms.filter_map(other => glossary.gauge(other)).first()
-    } else {
-      glossary.gauge(term)
-    }
-
-    fail doubt.question(match gauge {
-      some(name) if is_alone => [doubt.as_gauges(name)]
-      some(_) => []
-      none if is_alone => [doubt.as_range(), doubt.as_fraction()]
-      none => [doubt.as_fraction()]
-    })
-  }
-}
-
-fn check_deviation(written: Str) {
-  doubt = slash.doubt_about(written) else return
-  fail doubt.question([doubt.as_range(), doubt.as_fraction()])
-}
-
-// A gauge's numbers are only names, and have no whole part to leave off.
-fn Quantity.check_slashed_limits(self, glossary: Glossary) {
-  if @terms()[..] is [first, second] and glossary.gauge(first) is none {
-    slash.check_limits(first.numeral, second.numeral)
-  }
 }
 
 // Makes the choices of a refusal to convert this quantity ones that can stand in it.
@@ -470,7 +425,7 @@ fn Amount.rises_to(self, other: Amount, glossary: Glossary) -> Bool {
 // The deviation "+0" needs no unit, so it's left with no terms.
 fn Amount.or_nothing(take self) -> Amount {
   if @terms[..] is [term] and term.unit.is_empty() and numeral.read(term.numeral).sign() == 0 {
-    check_deviation(term.numeral)
+    doubts.ask_about_slash(term.numeral, :deviation)
     return Amount { terms: [] }
   }
 
@@ -501,11 +456,11 @@ fn Parser.amount(edit self, joined: [Sum]) -> Amount {
     terms.push(@term())
   }
 
-  if terms.size > 1 and terms.first_where(term => term.unit.is_empty()) is some(bare) {
-    fail missing_unit(bare)
+  if terms.size > 1 {
+    if terms.first_where(term => term.unit.is_empty()) is some(bare) { fail missing_unit(bare) }
+    doubts.ask_about_sum(terms, sums.check(terms, @glossary))
   }
 
-  sums.check(terms, @glossary)
   Amount { terms }
 }
 

@@ -52,7 +52,7 @@ spec fn value_of_fraction(numeral: [u8]) -> Rational? {
 pub fn read(numeral: Str) -> Ratio {
   claim if succeeds { value_of(numeral) == result.value() }
 
-  if could_be_thousands(numeral) { fail comma_question(numeral) }
+  if could_be_thousands(numeral) { fail comma_question(numeral, comma_readings(numeral)) }
 
   value = if numeral.has('/') { read_fraction(numeral) } else { read_decimal(numeral) }
   value else fail Refusal(:unreadable, "{numeral} isn't a number")
@@ -64,16 +64,16 @@ pub fn style_of(numeral: Str) -> Style {
 }
 
 // 1,250 is 1250 in Coventry and 1.25 in Dessau.
-fn could_be_thousands(numeral: Str) -> Bool {
+pub fn could_be_thousands(numeral: Str) -> Bool {
   (before, after) = numeral.cut(',')
   after?.size == 3 and 1 <= before.size <= 3 and not before.starts_with("0")
 }
 
-pub fn comma_question(numeral: Str) -> Refusal {
+pub fn comma_question(numeral: Str, take choices: List<Text>) -> Refusal {
   Refusal {
     reason: :ambiguous,
     message: "the comma in {numeral} could mark thousands or decimals",
-    choices: comma_readings(numeral),
+    choices,
   }
 }
 

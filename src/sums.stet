@@ -8,17 +8,22 @@ import ./refusal { Refusal }
 
 // The numbers that one part of a sum can have. All but the first part have a `limit`, which is how
 // many of their unit make one of the unit before.
-data Slot { is_last: Bool, limit: Ratio? }
+pub type Slot { is_last: Bool, limit: Ratio? }
 
 fn Slot.takes(self, number: Ratio) -> Bool {
   (@is_last or number.is_whole()) and not (@limit is some(limit) and limit.is_at_most(number))
 }
 
-// Refuses terms that make no sum, however their numbers are read. A number or a unit that has no
-// meaning, or a unit of another dimension, is refused when it's converted.
-pub fn check(terms: [Term], glossary: Glossary) {
-  if terms.size < 2 { return }
-  var question: Refusal? = none
+// Those readings of one number that can stand here. What isn't a number at all is left for the
+// converter to refuse.
+pub fn Slot.usable(self, readings: [Text]) -> List<Text> {
+  readings.filter(reading => @takes(numeral.read(reading))) catch _ { copy readings }
+}
+
+// Refuses terms that make no sum, however their numbers are read, and otherwise returns the slot of
+// each. A unit that has no meaning, or is of another dimension, is refused when it's converted.
+pub fn check(terms: [Term], glossary: Glossary) -> List<Slot> {
+  var slots = List<Slot>()
   for index, term in terms {
     // A gauge number only names a whole size.
     if glossary.gauge(term) is not none { fail no_sum() }
@@ -27,16 +32,11 @@ pub fn check(terms: [Term], glossary: Glossary) {
       limit: if index == 0 { none } else { limit_after(terms[index - 1], term, glossary) },
     }
 
-    readings = numeral.comma_readings(term.numeral)
-    usable = readings.filter(reading => slot.takes(numeral.read(reading))) catch _ { continue }
-    if usable.is_empty() { fail no_sum() }
-    if usable.size < readings.size and question is none {
-      question = Refusal { ..numeral.comma_question(term.numeral), choices: usable }
-    }
+    if slot.usable(numeral.comma_readings(term.numeral)).is_empty() { fail no_sum() }
+    slots.push(slot)
   }
 
-  // The converter would ask about this comma too, but with a choice that's then refused.
-  if question is some(refusal) { fail refusal }
+  slots
 }
 
 fn limit_after(before: Term, term: Term, glossary: Glossary) -> Ratio? {
