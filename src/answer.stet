@@ -200,10 +200,7 @@ fn Question.answer(self, tables: Tables) -> Message {
   claim if succeeds { result.get("general") == @general }
   claim if succeeds { result.get("tool-error") == @error.written() }
 
-  converted = convert.convert(tables, @quantity, @kind, @origin, @tool) catch refusal {
-    fail @quantity.fit_choices(refusal)
-  }
-
+  converted = convert.convert(tables, @quantity, @kind, @origin, @tool)
   @check_error()
   search = @search(converted)
   tolerance = @error.shift_limits(converted.limits).tolerance()

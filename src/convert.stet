@@ -133,7 +133,7 @@ fn Converter.amount(self, amount: Amount) -> Real {
   for done, term in amount.terms {
     invariant every pi: Rational { @drawing().sum(amount.terms[..done], pi) == sum.at(pi) }
 
-    sum = sum.plus(@unit(term).times(numeral.read(term.numeral)))
+    sum = sum.plus(@unit(term).times(term.number()))
   }
 
   if amount.is_negative { sum.negated() } else { sum }

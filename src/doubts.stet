@@ -7,10 +7,12 @@
 //    deviation of zero, which is then dropped.
 // 2. Once it's parsed: any other slash in a number, from left to right.
 // 3. Once its numbers have their units: a second limit that may be shortened.
-// 4. As it's converted: any other comma, after that number's unit has been accepted.
+// 4. As it's converted: any other comma, after that number's unit has been accepted. It's offered
+//    its two readings, unless another question has been left in its Term.
 //
-// The last is asked by whatever first needs the number's value. So it comes with the first where
-// that's the parser, which reads the ends of a range with a dash, and a bare deviation with a sign.
+// That last question comes from `Term.number`, whoever calls it. So it's asked with the first where
+// the parser needs the value, as it does at the ends of a range with a dash, and for a bare
+// deviation with a sign.
 import big { Nat }
 import ./glossary { Glossary }
 import ./notation { Amount, Quantity, Term }
@@ -110,10 +112,30 @@ fn place_of(size: Term, quantity: Quantity, glossary: Glossary) -> Place {
   }
 }
 
-// Asks about two limits with a slash if the second may have lost its whole part. "1.495/.505" most
-// likely ends at 1.505, where "1.002/.998" means what it says.
-pub fn ask_about_shortened_limit(quantity: Quantity, glossary: Glossary) {
-  [first, second] = quantity.terms()[..] else return
+// For two limits with a slash between them, once they have their units.
+pub fn check_slashed_limits(edit quantity: Quantity, glossary: Glossary) {
+  :up_to(other) = edit quantity.spread else panic("a slash makes two limits")
+  edit first = quantity.amount.terms[0]
+  edit second = other.terms[0]
+  ask_about_shortened_limit(first, second, glossary)
+  first.question = comma_in_limits(first.numeral, first.numeral, second.numeral)
+  second.question = comma_in_limits(second.numeral, first.numeral, second.numeral)
+}
+
+// "1500" can't stand in the place of "1,500" in "1,500/2,000", since only decimals make such
+// limits. So the question about either comma offers whole ranges.
+fn comma_in_limits(written: Str, first: Str, second: Str) -> Refusal? {
+  if not numeral.could_be_thousands(written) { return none }
+  ranges = ["", "."].map(mark => {
+    "{numeral.settle_comma(first, mark)} to {numeral.settle_comma(second, mark)}"
+  })
+
+  numeral.comma_question(written, ranges)
+}
+
+// The second limit may have lost its whole part. "1.495/.505" most likely ends at 1.505, where
+// "1.002/.998" means what it says.
+fn ask_about_shortened_limit(first: Term, second: Term, glossary: Glossary) {
   end = second.numeral
 
   // A gauge's numbers are only names, and have no whole part to leave off.

@@ -3,8 +3,8 @@ import ./doubts
 import ./glossary { Glossary, Part, Sum }
 import ./marks
 import ./numeral
+import ./ratio { Ratio }
 import ./refusal { Refusal }
-import ./slash
 import ./sums
 import ./tokens { Kind, Token }
 
@@ -22,7 +22,11 @@ fn number_signs() -> List<Str> { ["no", "letter"] }
 pub data Factor { name: Text, power: Int }
 
 // A number and its unit, as in "3 1/2 in". In a gauge, the numeral may be "3/0" or a letter.
-pub data Term { numeral: Text, unit: List<Factor> }
+pub data Term {
+  numeral: Text,
+  unit: List<Factor>,
+  question: Refusal? = none,  // about the numeral, and left to be asked when its value is needed
+}
 
 // Terms that add up, as in "5 ft 3 1/2 in".
 pub data Amount { is_negative: Bool = false, terms: List<Term> }
@@ -42,12 +46,18 @@ pub data Quantity {
   is_marked_difference: Bool,
   is_radius: Bool,
   is_reference: Bool,
-  has_slash: Bool,  // between two limits
 }
 
 pub fn Term.lone_name(self) -> Str? {
   [factor] = @unit[..] else return none
   if factor.power == 1 { factor.name[..] } else { none }
+}
+
+pub fn Term.number(self) -> Ratio {
+  claim if succeeds { numeral.value_of(@numeral) == result.value() }
+
+  if @question is some(refusal) { fail refusal }
+  numeral.read(@numeral)
 }
 
 // How many places a decimal is written with. A whole number or a fraction has none.
@@ -57,7 +67,7 @@ fn Term.is_decimal(self) -> Bool { @places() is not none }
 
 // A numeral that can't be read, or is in doubt, isn't zero.
 fn Term.is_zero(self) -> Bool {
-  (numeral.read(@numeral).sign() == 0) catch _ { false }
+  (@number().sign() == 0) catch _ { false }
 }
 
 pub fn Spread.plus_or_minus(deviation: Amount) -> Spread {
@@ -134,7 +144,6 @@ pub fn parse_quantity(
     is_marked_difference,
     is_radius: marked.shape == :radius,
     is_reference: marked.is_reference,
-    has_slash,
   }
 
   // These come before any question about a slash, whose choices they would refuse.
@@ -146,7 +155,7 @@ pub fn parse_quantity(
 
   doubts.ask_about_slashes(quantity, glossary)
   quantity.fill_in_units(glossary, block_unit)
-  if has_slash { doubts.ask_about_shortened_limit(quantity, glossary) }
+  if has_slash { doubts.check_slashed_limits(edit quantity, glossary) }
   quantity
 }
 
@@ -191,15 +200,6 @@ fn Quantity.borrower_of_large_unit(self, glossary: Glossary) -> Term? {
   bare = try deviations.first_where(term => term.unit.is_empty() and not term.is_zero())
   unit = @amount.terms[0].unit
   if @only_unit() == unit and glossary.is_a_foot_or_more(unit) { bare } else { none }
-}
-
-// Makes the choices of a refusal to convert this quantity ones that can stand in it.
-pub fn Quantity.fit_choices(self, take refusal: Refusal) -> Refusal {
-  if @has_slash and @terms()[..] is [first, second] {
-    return slash.with_whole_ranges(refusal, first.numeral, second.numeral)
-  }
-
-  refusal
 }
 
 // Gives the unit in "1.250 ± .005 in" to both numbers. A number that can't share a unit takes the
@@ -381,8 +381,8 @@ fn Parser.sees_other_limit(self, size: Amount) -> Bool {
   start_part = @glossary.part(start) else return false
   end_part = @glossary.part(end) else return false
   if end_part != start_part { return end_part.comes_before(start_part) }
-  number = numeral.read(end.numeral)
-  numeral.read(start.numeral).is_at_most(number) or (size.terms.size > 1 and number.sign() > 0)
+  number = end.number()
+  start.number().is_at_most(number) or (size.terms.size > 1 and number.sign() > 0)
 }
 
 fn unclear_limits() -> Refusal {
@@ -419,12 +419,12 @@ fn Amount.rises_to(self, other: Amount, glossary: Glossary) -> Bool {
   [start] = @terms[..] else return false
   [end] = other.terms[..] else return false
   (start.unit.is_empty() or glossary.have_same_unit(start, end))
-    and not numeral.read(end.numeral).is_at_most(numeral.read(start.numeral))
+    and not end.number().is_at_most(start.number())
 }
 
 // The deviation "+0" needs no unit, so it's left with no terms.
 fn Amount.or_nothing(take self) -> Amount {
-  if @terms[..] is [term] and term.unit.is_empty() and numeral.read(term.numeral).sign() == 0 {
+  if @terms[..] is [term] and term.unit.is_empty() and term.number().sign() == 0 {
     doubts.ask_about_slash(term.numeral, :deviation)
     return Amount { terms: [] }
   }
