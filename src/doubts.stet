@@ -98,7 +98,7 @@ fn ask_about_size(size: Amount, quantity: Quantity, glossary: Glossary) {
 fn place_of(size: Term, quantity: Quantity, glossary: Glossary) -> Place {
   terms = quantity.terms()
   is_alone = terms.size == 1 and quantity.spread is :unstated
-  gauge = if size.unit.is_empty() {
+  gauge = if size.is_bare() {
     terms.filter_map(other => glossary.gauge(other)).first()
   } else {
     glossary.gauge(size)

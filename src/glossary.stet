@@ -63,7 +63,7 @@ pub fn Glossary.scale_in(self, first: Factor, second: Factor) -> Factor? {
 // its size, with its masses as weights if need be, so "lb/sq in" is psi.
 pub fn Glossary.have_same_unit(self, a: Term, b: Term) -> Bool {
   if a.unit == b.unit { return true }
-  if a.unit.is_empty() or b.unit.is_empty() { return false }
+  if a.is_bare() or b.is_bare() { return false }
   if a.lone_name() is some(name) and b.lone_name() is some(other) {
     return @share_a_meaning(name, other)
   }

@@ -1,4 +1,5 @@
 // Parses a quantity as a drawing writes it. What its names mean is settled later.
+import ./bare { Loan }
 import ./doubts
 import ./glossary { Glossary, Part, Sum }
 import ./marks
@@ -48,6 +49,8 @@ pub data Quantity {
   is_reference: Bool,
 }
 
+pub fn Term.is_bare(self) -> Bool { @unit.is_empty() }
+
 pub fn Term.lone_name(self) -> Str? {
   [factor] = @unit[..] else return none
   if factor.power == 1 { factor.name[..] } else { none }
@@ -60,15 +63,12 @@ pub fn Term.number(self) -> Ratio {
   numeral.read(@numeral)
 }
 
+pub fn Term.is_zero(self) -> Bool { @number().sign() == 0 }
+
 // How many places a decimal is written with. A whole number or a fraction has none.
 pub fn Term.places(self) -> Size? { @numeral.replace(",", ".").cut('.').1?.size }
 
-fn Term.is_decimal(self) -> Bool { @places() is not none }
-
-// A numeral that can't be read, or is in doubt, isn't zero.
-fn Term.is_zero(self) -> Bool {
-  (@number().sign() == 0) catch _ { false }
-}
+pub fn Term.is_decimal(self) -> Bool { @places() is not none }
 
 pub fn Spread.plus_or_minus(deviation: Amount) -> Spread {
   :deviations(Amount { ..deviation, is_negative: true }, deviation)
@@ -79,7 +79,7 @@ pub fn parse_term(tokens: [Token], glossary: Glossary) -> Term {
   var parser = Parser { tokens, glossary }
   term = parser.term()
   parser.expect_end()
-  if term.unit.is_empty() { fail missing_unit(term) }
+  bare.require_units([term])
   term
 }
 
@@ -89,7 +89,7 @@ pub fn parse_signed_term(tokens: [Token], glossary: Glossary, unit: List<Factor>
   is_negative = parser.eat_sign()
   var amount = Amount { is_negative, terms: [parser.term()] }
   parser.expect_end()
-  amount.fill_in_unit(unit)
+  bare.fill_in(edit amount, unit)
   amount
 }
 
@@ -113,7 +113,7 @@ pub fn parse_deviation(
   parser.expect_end()
   for term in deviation.terms { doubts.ask_about_slash(term.numeral, :deviation) }
 
-  deviation.fill_in_unit(block_unit)
+  bare.fill_in(edit deviation, block_unit)
   deviation
 }
 
@@ -146,15 +146,10 @@ pub fn parse_quantity(
     is_reference: marked.is_reference,
   }
 
-  // These come before any question about a slash, whose choices they would refuse.
-  if not has_block and quantity.would_borrow_fine_unit(glossary) {
-    fail missing_unit(quantity.amount.terms[0])
-  }
-
-  if quantity.borrower_of_large_unit(glossary) is some(bare) { fail missing_unit(bare) }
-
+  // A loan that's refused comes before any question about a slash, whose choices it would refuse.
+  loan = Loan.for_quantity(quantity, glossary, has_block)
   doubts.ask_about_slashes(quantity, glossary)
-  quantity.fill_in_units(glossary, block_unit)
+  loan.fill_in(edit quantity, glossary, block_unit)
   if has_slash { doubts.check_slashed_limits(edit quantity, glossary) }
   quantity
 }
@@ -172,7 +167,7 @@ pub fn Quantity.terms(self) -> List<Term> {
   }
 }
 
-fn Quantity.edit_amounts(edit self, change: fn(edit Amount)) {
+pub fn Quantity.edit_amounts(edit self, change: fn(edit Amount)) {
   change(edit @amount)
   match edit @spread {
     :up_to(other) => change(edit other)
@@ -184,60 +179,6 @@ fn Quantity.edit_amounts(edit self, change: fn(edit Amount)) {
   }
 }
 
-// "1.250 ± 2 thou" means 1.250 inches, and "45 ± 30 arcmin" means 45 degrees.
-fn Quantity.would_borrow_fine_unit(self, glossary: Glossary) -> Bool {
-  fine_units = ["thou", "mil", "um", "micron", Part.minutes.symbol, Part.seconds.symbol]
-  @spread is :deviations(_, _)
-    and @amount.terms[0].unit.is_empty()
-    and @terms().any(term => glossary.is_one_of(term, fine_units))
-}
-
-// A bare deviation that would take a length of a foot or more from the size. "5' ± 1/16" means a
-// sixteenth of an inch, and "2 m ± 5" five millimetres.
-fn Quantity.borrower_of_large_unit(self, glossary: Glossary) -> Term? {
-  :deviations(first, second) = @spread else return none
-  deviations = first.terms + second.terms
-  bare = try deviations.first_where(term => term.unit.is_empty() and not term.is_zero())
-  unit = @amount.terms[0].unit
-  if @only_unit() == unit and glossary.is_a_foot_or_more(unit) { bare } else { none }
-}
-
-// Gives the unit in "1.250 ± .005 in" to both numbers. A number that can't share a unit takes the
-// block's.
-fn Quantity.fill_in_units(edit self, glossary: Glossary, block_unit: List<Factor>) {
-  bare = @terms().first_where(term => term.unit.is_empty()) else return
-  shared = @only_unit()
-  if shared is none and (block_unit.is_empty() or @has_rival_unit(glossary, block_unit)) {
-    fail missing_unit(bare)
-  }
-
-  if @would_borrow_fine_unit(glossary) { @amount.terms[0].unit = block_unit }
-  unit = shared else block_unit
-  @edit_amounts(amount => amount.fill_in_unit(unit))
-}
-
-fn Amount.fill_in_unit(edit self, unit: List<Factor>) {
-  for edit term in @terms {
-    if term.unit.is_empty() { term.unit = unit }
-  }
-}
-
-// The unit that's written, if there's just one.
-fn Quantity.only_unit(self) -> List<Factor>? {
-  units = @terms().map(term => term.unit).filter(unit => not unit.is_empty())
-  first = try units.first()
-  if units.all(unit => unit == first) { first } else { none }
-}
-
-// Whether a bare deviation may be in the other one's unit and not the block's, as the 2 may in
-// "1.250 in +2 -1 thou".
-fn Quantity.has_rival_unit(self, glossary: Glossary, block_unit: List<Factor>) -> Bool {
-  :deviations(first, second) = @spread else return false
-  ends = [first, second].filter_map(deviation => deviation.terms.last())
-  ends.any(term => term.unit.is_empty())
-    and ends.any(term => not term.unit.is_empty() and not glossary.is_in(term, block_unit))
-}
-
 // Beside degrees, ' and " aren't feet and inches, and min and sec aren't times.
 fn Term.read_mark_as_angle(edit self, glossary: Glossary) {
   if @lone_name() == "'" or glossary.is_one_of(self, ["min"]) {
@@ -246,8 +187,6 @@ fn Term.read_mark_as_angle(edit self, glossary: Glossary) {
     @unit[0].name = Part.seconds.symbol
   }
 }
-
-fn missing_unit(term: Term) -> Refusal { Refusal(:unreadable, "{term.numeral} needs a unit") }
 
 type Parser {
   tokens: [Token],
@@ -352,25 +291,18 @@ fn Parser.spread(edit self, amount: Amount) -> Spread {
       fail unclear_minuses()
     }
 
-    return :deviations(first.or_nothing(), second.or_nothing())
+    return :deviations(bare.without_zero(first), bare.without_zero(second))
   }
 
   // "20-25" is a range, where ".500 -.002" may be half of a tolerance.
   other = Amount { ..first, is_negative: false }
   if not is_dash or not amount.rises_to(other, @glossary) {
-    have_units = (amount.terms + other.terms).all(term => not term.unit.is_empty())
+    have_units = (amount.terms + other.terms).all(term => not term.is_bare())
     fail if is_dash and have_units { maybe_given_twice(unclear_limits()) } else { unclear_limits() }
   }
 
-  if @has_block { check_is_no_thread(amount.terms[0], other.terms[0]) }
+  if @has_block { bare.check_is_no_thread(amount.terms[0], other.terms[0]) }
   :up_to(other)
-}
-
-// "1/4-28" and "10-32" are threads, so only decimals with a dash can take the block's unit.
-fn check_is_no_thread(start: Term, end: Term) {
-  if end.unit.is_empty() and not (start.is_decimal() and end.is_decimal()) {
-    fail missing_unit(start)
-  }
 }
 
 // Whether the dash after `size` leads to a second limit, as in "12°-30' - 13°-30'" and
@@ -406,7 +338,7 @@ fn unclear_minuses() -> Refusal {
 fn Amount.pairs_with(self, other: Amount, glossary: Glossary) -> Bool {
   first = @lone_decimal() else return false
   second = other.lone_decimal() else return false
-  first.unit.is_empty() or second.unit.is_empty() or glossary.have_same_unit(first, second)
+  first.is_bare() or second.is_bare() or glossary.have_same_unit(first, second)
 }
 
 fn Amount.lone_decimal(self) -> Term? {
@@ -418,18 +350,8 @@ fn Amount.lone_decimal(self) -> Term? {
 fn Amount.rises_to(self, other: Amount, glossary: Glossary) -> Bool {
   [start] = @terms[..] else return false
   [end] = other.terms[..] else return false
-  (start.unit.is_empty() or glossary.have_same_unit(start, end))
+  (start.is_bare() or glossary.have_same_unit(start, end))
     and not end.number().is_at_most(start.number())
-}
-
-// The deviation "+0" needs no unit, so it's left with no terms.
-fn Amount.or_nothing(take self) -> Amount {
-  if @terms[..] is [term] and term.unit.is_empty() and term.number().sign() == 0 {
-    doubts.ask_about_slash(term.numeral, :deviation)
-    return Amount { terms: [] }
-  }
-
-  self
 }
 
 fn Parser.sees_sign(self) -> Bool { @peek() is some(:plus | :minus) }
@@ -457,7 +379,7 @@ fn Parser.amount(edit self, joined: [Sum]) -> Amount {
   }
 
   if terms.size > 1 {
-    if terms.first_where(term => term.unit.is_empty()) is some(bare) { fail missing_unit(bare) }
+    bare.require_units(terms)
     doubts.ask_about_sum(terms, sums.check(terms, @glossary))
   }
 
@@ -485,7 +407,7 @@ fn Parser.term(edit self) -> Term {
 
   @at += 1
   var term = Term { numeral: written, unit: @unit() }
-  if is_numbered and term.unit.is_empty() {
+  if is_numbered and term.is_bare() {
     // "No. 30" by itself is a number in some gauge, and the tables say which it could be.
     term.unit.push(Factor { name: "No", power: 1 })
   } else if is_numbered and @glossary.gauge(term) is none {
