@@ -6,15 +6,13 @@ import ./marks
 import ./numeral
 import ./ratio { Ratio }
 import ./refusal { Refusal }
+import ./spread
 import ./sums
 import ./tokens { Kind, Token }
 
 // With this limit on the sum of a unit's powers, and the one on pi in tables.stet, no fraction gets
 // large enough to be slow.
 const max_total_power = 16
-
-// After a deviation's own sign, a dash joins only these sums. "+0°-30'" is two deviations.
-const joined_in_deviations: List<Sum> = [:length]
 
 // The words that come before a gauge or drill number. A # has been respelled as the first.
 fn number_signs() -> List<Str> { ["no", "letter"] }
@@ -126,25 +124,23 @@ pub fn parse_quantity(
 ) -> Quantity {
   has_block = not block_unit.is_empty()
   marked = marks.read(tokens, glossary, is_for_lengths)
-  unmarked = marked.tokens.filter(token => not marks_difference(token))
-  var parser = Parser { tokens: unmarked, glossary, has_block }
-  is_marked_difference = tokens.any(token => marks_difference(token))
+  var unmarked = marked.tokens.filter(token => not marks_difference(token))
   is_length = is_for_lengths and (has_block or marked.shape is not none)
-  one_limit = parser.take_max_or_min(is_length)
+  one_limit = spread.take_max_or_min(edit unmarked, is_length)
+  var parser = Parser { tokens: unmarked, glossary }
   parser.has_degrees = parser.sees_degrees()
   amount = parser.signed_amount(Sum.all)
   _ = parser.eat(:shape)
   has_slash = parser.peek() == :slash
-  spread = one_limit else parser.spread(amount)
-  parser.expect_end()
-
   var quantity = Quantity {
     amount,
-    spread,
-    is_marked_difference,
+    spread: one_limit else spread.read(edit parser, amount, has_block),
+    is_marked_difference: tokens.any(token => marks_difference(token)),
     is_radius: marked.shape == :radius,
     is_reference: marked.is_reference,
   }
+
+  parser.expect_end()
 
   // A loan that's refused comes before any question about a slash, whose choices it would refuse.
   loan = Loan.for_quantity(quantity, glossary, has_block)
@@ -188,24 +184,23 @@ fn Term.read_mark_as_angle(edit self, glossary: Glossary) {
   }
 }
 
-type Parser {
+pub type Parser {
   tokens: [Token],
-  glossary: Glossary,
+  pub readonly glossary: Glossary,
   at: Size = 0,
   has_degrees: Bool = false,
-  has_block: Bool = false,
 }
 
-fn Parser.peek(self, ahead: Size = 0) -> Kind? { @tokens.get(@at + ahead)?.kind }
+pub fn Parser.peek(self, ahead: Size = 0) -> Kind? { @tokens.get(@at + ahead)?.kind }
 
-fn Parser.eat(edit self, kind: Kind) -> Bool {
+pub fn Parser.eat(edit self, kind: Kind) -> Bool {
   if @peek() != kind { return false }
   @at += 1
   true
 }
 
 // Takes the next token if it's one of these words, in any case.
-fn Parser.eat_word(edit self, words: [Str]) -> Bool {
+pub fn Parser.eat_word(edit self, words: [Str]) -> Bool {
   :word(word) = @peek() else return false
   words.has(word.lower_ascii()) and @eat(:word(word))
 }
@@ -222,7 +217,7 @@ fn Parser.sees_name(self, ahead: Size = 0) -> Bool {
 }
 
 // The term that begins so many tokens ahead, if there's a number there.
-fn Parser.peek_term(self, ahead: Size) -> Term? {
+pub fn Parser.peek_term(self, ahead: Size) -> Term? {
   if @peek(ahead) is not some(:numeral(_)) { return none }
   var rest = Parser { ..self, at: @at + ahead }
   rest.term()
@@ -236,143 +231,38 @@ fn Parser.sees_degrees(self) -> Bool {
   false
 }
 
-// Removes a last word such as "max". In "5 min" and "5 ft/min", the last word is a unit, but a
-// lone number that's known to be a length has no minutes.
-fn Parser.take_max_or_min(edit self, is_length: Bool) -> Spread? {
-  :word(last) = @tokens.last()?.kind else return none
-  follows_size = match try @tokens.get(@tokens.size - 2)?.kind {
-    :word(word) => word.lower_ascii() != "per"
-    :power(_) | :close | :shape => true
-    :numeral(_) => is_length and @tokens.count(token => token.kind is :numeral(_)) == 1
-    else => false
-  }
-
-  spread: Spread = match last.lower_ascii() {
-    "max" | "maximum" => :maximum
-    "min" | "minimum" if follows_size => :minimum
-    else => return none
-  }
-
-  @tokens = @tokens[..@tokens.size - 1]
-  spread
-}
-
-fn Parser.spread(edit self, amount: Amount) -> Spread {
-  if @eat(:plus_or_minus) {
-    if @peek(1) == :percent and @peek() is some(:numeral(percent)) {
-      @at += 2
-      return :percent(percent)
-    }
-
-    return Spread.plus_or_minus(@amount(Sum.all))
-  }
-
-  if @eat_word(["to"]) { return :up_to(@signed_amount(Sum.all)) }
-
-  if @eat(:slash) {
-    other = @amount(Sum.all)
-    if not amount.pairs_with(other, @glossary) { fail unclear_limits() }
-    return :up_to(other)
-  }
-
-  if not @sees_sign() { return :unstated }
-  is_dash = @sees_dash()
-  is_spaced = @sees_spaced_sign()
-  is_limit = is_dash and @sees_other_limit(amount)
-  first = @signed_amount(if is_limit { Sum.all[..] } else { joined_in_deviations[..] })
-  if @peek() is not none {
-    has_slash = @eat(:slash)
-    if not @sees_sign() { fail unclear_limits() }
-    are_spaced = is_spaced and @sees_spaced_sign()
-    second = @signed_amount(joined_in_deviations)
-
-    // "20-25-30" may be a range with its middle, and "1 m-20 cm-5 mm" a sum.
-    if first.is_negative and second.is_negative and not has_slash and not are_spaced {
-      fail unclear_minuses()
-    }
-
-    return :deviations(bare.without_zero(first), bare.without_zero(second))
-  }
-
-  // "20-25" is a range, where ".500 -.002" may be half of a tolerance.
-  other = Amount { ..first, is_negative: false }
-  if not is_dash or not amount.rises_to(other, @glossary) {
-    have_units = (amount.terms + other.terms).all(term => not term.is_bare())
-    fail if is_dash and have_units { maybe_given_twice(unclear_limits()) } else { unclear_limits() }
-  }
-
-  if @has_block { bare.check_is_no_thread(amount.terms[0], other.terms[0]) }
-  :up_to(other)
-}
-
-// Whether the dash after `size` leads to a second limit, as in "12°-30' - 13°-30'" and
-// "12° - 13°-30'". There the dash in 13°-30' joins a sum, and isn't a deviation's minus.
-fn Parser.sees_other_limit(self, size: Amount) -> Bool {
-  start = size.terms[0]
-  end = @peek_term(1) else return false
-  start_part = @glossary.part(start) else return false
-  end_part = @glossary.part(end) else return false
-  if end_part != start_part { return end_part.comes_before(start_part) }
-  number = end.number()
-  start.number().is_at_most(number) or (size.terms.size > 1 and number.sign() > 0)
-}
-
-fn unclear_limits() -> Refusal {
-  Refusal(:unreadable, "write limits as \"A to B\", or give both deviations, as in \"A +0 -B\"")
-}
-
 // What's refused may be a size in a second unit, as in "1/4 in-6.35 mm".
-fn maybe_given_twice(refusal: Refusal) -> Refusal {
+pub fn maybe_given_twice(refusal: Refusal) -> Refusal {
   Refusal { ..refusal, message: "{refusal.message}; give the size once" }
 }
 
-fn unclear_minuses() -> Refusal {
-  Refusal(
-    :unreadable,
-    `write two minus deviations as "A -B -C" or "A -B/-C", or limits as "A to B"`,
-  )
-}
-
-// Whether a slash makes these a pair of limits, as in ".495/.505 in". "1/2.5" may be a fraction,
-// and ".75 in/1.0 ft" a taper.
-fn Amount.pairs_with(self, other: Amount, glossary: Glossary) -> Bool {
-  first = @lone_decimal() else return false
-  second = other.lone_decimal() else return false
-  first.is_bare() or second.is_bare() or glossary.have_same_unit(first, second)
-}
-
-fn Amount.lone_decimal(self) -> Term? {
-  [term] = @terms[..] else return none
-  if not @is_negative and term.is_decimal() { term } else { none }
-}
-
-// Whether these are rising numbers in one unit, which the first may leave out.
-fn Amount.rises_to(self, other: Amount, glossary: Glossary) -> Bool {
-  [start] = @terms[..] else return false
-  [end] = other.terms[..] else return false
-  (start.is_bare() or glossary.have_same_unit(start, end))
-    and not end.number().is_at_most(start.number())
-}
-
-fn Parser.sees_sign(self) -> Bool { @peek() is some(:plus | :minus) }
+pub fn Parser.sees_sign(self) -> Bool { @peek() is some(:plus | :minus) }
 
 // Whether the sign that's next has a space before it and none after it.
-fn Parser.sees_spaced_sign(self) -> Bool {
+pub fn Parser.sees_spaced_sign(self) -> Bool {
   @tokens[@at].follows_space and not @tokens[@at].precedes_space
 }
 
-fn Parser.sees_dash(self) -> Bool { @tokens.get(@at) is some(token) and token.is_dash() }
+pub fn Parser.sees_dash(self) -> Bool { @tokens.get(@at) is some(token) and token.is_dash() }
 
 // Takes any sign that's next, and returns whether it's a minus.
 fn Parser.eat_sign(edit self) -> Bool { not @eat(:plus) and @eat(:minus) }
 
-fn Parser.signed_amount(edit self, joined: [Sum]) -> Amount {
+// Takes a number with % after it, and returns its numeral.
+pub fn Parser.eat_percentage(edit self) -> Text? {
+  if @peek(1) != :percent { return none }
+  :numeral(percent) = @peek() else return none
+  @at += 2
+  percent
+}
+
+pub fn Parser.signed_amount(edit self, joined: [Sum]) -> Amount {
   is_negative = @eat_sign()
   Amount { ..@amount(joined), is_negative }
 }
 
 // `joined` has the sums whose parts can have a dash between them here.
-fn Parser.amount(edit self, joined: [Sum]) -> Amount {
+pub fn Parser.amount(edit self, joined: [Sum]) -> Amount {
   var terms: List<Term> = [@term()]
   while @peek() is some(:numeral(_)) or @eat_dash_in_sum(joined, terms[terms.size - 1]) {
     terms.push(@term())
