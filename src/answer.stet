@@ -6,7 +6,8 @@ import ./drawing { Drawing }
 import ./glossary { Glossary }
 import ./message { Message }
 import ./names { Origin }
-import ./notation { Amount, Quantity, Spread }
+import ./notation
+import ./quantity { Amount, Quantity, Spread }
 import ./rational { Rational }
 import ./real { rough_pi }
 import ./refusal { Refusal }

@@ -5,7 +5,7 @@
 // functions as it goes, and a Loan then deals with the whole quantity.
 import ./doubts
 import ./glossary { Glossary, Part }
-import ./notation { Amount, Factor, Quantity, Term }
+import ./quantity { Amount, Factor, Quantity, Term }
 import ./refusal { Refusal }
 
 // A number that stands by itself in a field takes no unit, and nor does a part of a sum.

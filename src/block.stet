@@ -2,8 +2,9 @@
 import ./convert
 import ./doubts
 import ./glossary { Glossary }
-import ./notation { Amount, Factor, Quantity, Term }
+import ./notation
 import ./numeral
+import ./quantity { Amount, Factor, Quantity, Term }
 import ./ratio { Ratio }
 import ./real { Real }
 import ./refusal { Refusal }

@@ -2,8 +2,8 @@
 import ./drawing { Drawing }
 import ./limits { Limits }
 import ./names { Origin, tool_origin }
-import ./notation { Amount, Quantity, Term }
 import ./numeral
+import ./quantity { Amount, Quantity, Term }
 import ./ratio { Ratio }
 import ./rational { Rational }
 import ./real { Real }

@@ -15,8 +15,8 @@
 // deviation with a sign.
 import big { Nat }
 import ./glossary { Glossary }
-import ./notation { Amount, Quantity, Term }
 import ./numeral
+import ./quantity { Amount, Quantity, Term }
 import ./ratio { Ratio }
 import ./refusal { Refusal }
 import ./sums { Slot }

@@ -3,8 +3,8 @@
 // has no certain meaning, or that measures something other than the tool does.
 import ./limits { Span }
 import ./names { Origin, tool_origin }
-import ./notation { Amount, Quantity, Term }
 import ./numeral
+import ./quantity { Amount, Quantity, Term }
 import ./rational { Rational, zero }
 import ./scale { Measure }
 import ./tables { Tables, gauge_number }

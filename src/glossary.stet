@@ -2,7 +2,7 @@
 // the origin doesn't settle counts as each unit that it could be, and is asked about when it's
 // converted.
 import ./names { Origin }
-import ./notation { Factor, Term }
+import ./quantity { Factor, Term }
 import ./ratio { Ratio }
 import ./real { Real }
 import ./scale { Base, Dimension, Scale }

@@ -1,7 +1,8 @@
 // Parses what follows a size: a tolerance, two deviations, a second limit, or "max" or "min".
 import ./bare
 import ./glossary { Glossary, Sum }
-import ./notation { Amount, Parser, Spread, Term, maybe_given_twice }
+import ./parser { Parser, maybe_given_twice }
+import ./quantity { Amount, Spread, Term }
 import ./refusal { Refusal }
 import ./tokens { Token }
 

@@ -1,8 +1,8 @@
 // Decides whether amounts that stand side by side are the parts of one size, as in "5 ft 3 in".
 // They may just as well be one size that's given twice, as in "1/4 in 6.35 mm".
 import ./glossary { Glossary }
-import ./notation { Term }
 import ./numeral
+import ./quantity { Term }
 import ./ratio { Ratio }
 import ./refusal { Refusal }
 

@@ -4,8 +4,9 @@ import system
 import ./glossary { Glossary }
 import ./message { Line }
 import ./names { Meaning, Names, Origin, Place, Year, key_of }
-import ./notation { Factor, Term }
+import ./notation
 import ./numeral
+import ./quantity { Factor, Term }
 import ./ratio { Ratio }
 import ./refusal { Refusal }
 import ./scale { Base, Dimension, Measure, Scale, plain_number }

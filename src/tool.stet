@@ -1,8 +1,9 @@
 // The volunteer's tool, which is written as its smallest step, such as "0.02 mm" or "1/64 in".
 import ./glossary { Glossary }
 import ./names { tool_origin }
-import ./notation { Factor }
+import ./notation
 import ./numeral { Style }
+import ./quantity { Factor }
 import ./ratio { Ratio }
 import ./refusal { Refusal }
 import ./scale { Base, Dimension, Scale }
