@@ -12,6 +12,7 @@ import ./scale { Scale }
 import ./tables { Tables }
 import ./temperature { Kind }
 import ./tool { Tool }
+import ./weight
 
 pub data Converted {
   nominal: Real,
@@ -150,21 +151,17 @@ fn Converter.unit(self, term: Term) -> Real {
 
 // "lb/sq in" means pounds-force, and a spring balance shows a force in kg. If the dimensions agree
 // only when the masses on one side or both are weights, returns the term's unit with that much
-// gravity. The dimensions leave just one power of gravity, so there's no choice to make.
+// gravity. No other power of it is accepted, or a time squared would convert to a length.
 fn Converter.as_weight(self, term: Term) -> Scale? {
   claim if succeeds and result is some(weighed) { @drawing().measure(term) == weighed.measure() }
 
   scale = @tables.scale(term.unit, @origin)
   if scale.dimension == @tool.scale.dimension { return none }
-  gravity = try @tables.gravity()
   on_drawing = @tables.mass_power(term.unit, @origin)
   on_tool = @tables.mass_power(@tool.unit, tool_origin)
-  for power in [on_drawing, -on_tool, on_drawing - on_tool] {
-    weighed = scale.times(gravity, power)
-    if weighed.dimension == @tool.scale.dimension { return weighed }
-  }
-
-  none
+  power = weight.gravity_power(scale, @tool.scale)
+  if not [on_drawing, -on_tool, on_drawing - on_tool].has(power) { return none }
+  weight.weigh(@tables, scale, @tool.scale)
 }
 
 fn Converter.in_tool_units(self, scale: Scale) -> Real {

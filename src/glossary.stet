@@ -5,8 +5,9 @@ import ./names { Origin }
 import ./quantity { Factor, Term }
 import ./ratio { Ratio }
 import ./real { Real }
-import ./scale { Base, Dimension, Scale }
+import ./scale { Dimension }
 import ./tables { Tables }
+import ./weight
 
 pub data Glossary { tables: read Tables, origin: Origin }
 
@@ -68,7 +69,12 @@ pub fn Glossary.have_same_unit(self, a: Term, b: Term) -> Bool {
     return @share_a_meaning(name, other)
   }
 
-  @tables.scale(a.unit, @origin) == @tables.scale(b.unit, @origin) or @weighed(a) == @weighed(b)
+  (first, second) = (@tables.scale(a.unit, @origin), @tables.scale(b.unit, @origin))
+  if first == second { return true }
+
+  // Two spellings of one unit can't depend on the tool, so all the masses in both are weighed.
+  masses = @tables.mass_power(a.unit, @origin) - @tables.mass_power(b.unit, @origin)
+  weight.gravity_power(first, second) == masses and weight.weigh(@tables, first, second) == second
 }
 
 pub fn Glossary.is_in(self, term: Term, unit: List<Factor>) -> Bool {
@@ -79,11 +85,10 @@ pub fn Glossary.is_in(self, term: Term, unit: List<Factor>) -> Bool {
 // measure different things, or if either has no one size.
 pub fn Glossary.size_in(self, unit: [Factor], other: [Factor]) -> Real? {
   (a, b) = (@tables.scale(unit, @origin), @tables.scale(other, @origin)) catch _ { return none }
-  gravity = @tables.gravity() else return a.in_units_of(b)
 
-  // Gravity has one length in it, so no other power of it could make the dimensions agree.
-  length = Int(Base.length)
-  a.times(gravity, b.dimension.powers[length] - a.dimension.powers[length]).in_units_of(b)
+  // Any power of gravity will do here. Each unit is weighed against the tool when it's converted,
+  // and refused there if no mass accounts for its power.
+  (try weight.weigh(@tables, a, b)).in_units_of(b)
 }
 
 // Tables that have no foot go by the metre. With neither, any length may be that long.
@@ -97,12 +102,6 @@ pub fn Glossary.is_a_foot_or_more(self, unit: [Factor]) -> Bool {
   }
 
   true
-}
-
-fn Glossary.weighed(self, term: Term) -> Scale {
-  scale = @tables.scale(term.unit, @origin)
-  gravity = @tables.gravity() else return scale
-  scale.times(gravity, @tables.mass_power(term.unit, @origin))
 }
 
 fn Glossary.share_a_meaning(self, name: Str, other: Str) -> Bool {
