@@ -131,7 +131,7 @@ pub fn Block.entry_for(self, glossary: Glossary, quantity: Quantity, tool: Tool)
     return @entry_by_size(glossary, quantity.amount)
   }
 
-  places = last.places() else return @entry_of(:fractions)
+  places = numeral.places_in(last.numeral) else return @entry_of(:fractions)
   @entry_of(:places(places)) else @entry_of(:decimals)
 }
 

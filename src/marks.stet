@@ -1,7 +1,7 @@
 // What a drawing writes around a size, such as "Ø", "TYP" and "REF". None of it changes a figure.
 import ./glossary { Glossary }
 import ./refusal { Refusal }
-import ./tokens { Shape, Token, shape_of }
+import ./tokens { Shape, Token, is_number_sign, shape_of }
 
 // `tokens` is what's left for the parser, which has a `:shape` where a mark stood inside the
 // quantity.
@@ -43,11 +43,12 @@ fn Marked.shape_at(self, index: Size, glossary: Glossary) -> Shape? {
   }
 }
 
-// The R of "R drill" names the drill, but in "R No. 30 drill" the number does.
+// The R of "R drill" names the drill. In "R No. 30 drill" the number does, though the tables have
+// No as the name of a gauge.
 fn Marked.is_gauge_letter(self, index: Size, glossary: Glossary) -> Bool {
   next = @tokens.get(index + 1) else return false
   next.kind is :word(name)
-    and not is_word(next, ["no"])
+    and not is_number_sign(name)
     and glossary.tables.could_be_gauge(name, glossary.origin)
 }
 

@@ -58,9 +58,12 @@ pub fn read(numeral: Str) -> Ratio {
   value else fail Refusal(:unreadable, "{numeral} isn't a number")
 }
 
+// How many places a decimal is written with. A whole number or a fraction has none.
+pub fn places_in(numeral: Str) -> Size? { numeral.replace(",", ".").cut('.').1?.size }
+
+// A tool whose step is a whole number shows decimals with no places.
 pub fn style_of(numeral: Str) -> Style {
-  if numeral.has('/') { return :fraction }
-  :decimal(numeral.replace(",", ".").cut('.').1?.size else 0)
+  if numeral.has('/') { :fraction } else { :decimal(places_in(numeral) else 0) }
 }
 
 // 1,250 is 1250 in Coventry and 1.25 in Dessau.

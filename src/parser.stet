@@ -5,14 +5,11 @@ import ./glossary { Glossary, Part, Sum }
 import ./quantity { Amount, Factor, Term }
 import ./refusal { Refusal }
 import ./sums
-import ./tokens { Kind, Token }
+import ./tokens { Kind, Token, is_gauge_prefix, number_sign }
 
 // With this limit on the sum of a unit's powers, and the one on pi in tables.stet, no fraction gets
 // large enough to be slow.
 const max_total_power = 16
-
-// The words that come before a gauge or drill number. A # has been respelled as the first.
-fn number_signs() -> List<Str> { ["no", "letter"] }
 
 pub type Parser {
   tokens: [Token],
@@ -124,7 +121,10 @@ fn Parser.eat_dash_in_sum(edit self, joined: [Sum], previous: Term) -> Bool {
 }
 
 pub fn Parser.term(edit self) -> Term {
-  is_numbered = @eat_word(number_signs()) or @follows_number_sign()
+  if @has_gauge_prefix(@at) { @at += 1 }
+
+  // In "1 ft #10 in", the sign was taken earlier, as a name in the unit before.
+  is_numbered = @has_gauge_prefix(@at - 1)
   written = match @peek() {
     some(:numeral(number)) => number
     some(:word(letter)) if letter.size == 1 and @sees_name(1) => letter
@@ -135,7 +135,7 @@ pub fn Parser.term(edit self) -> Term {
   var term = Term { numeral: written, unit: @unit() }
   if is_numbered and term.is_bare() {
     // "No. 30" by itself is a number in some gauge, and the tables say which it could be.
-    term.unit.push(Factor { name: "No", power: 1 })
+    term.unit.push(Factor { name: number_sign, power: 1 })
   } else if is_numbered and @glossary.gauge(term) is none {
     // "#10-3/4 in" is a screw's number and its length.
     fail Refusal(:unreadable, "a number after # or No. can only be a gauge or drill number")
@@ -154,9 +154,8 @@ fn Parser.read_mark_as_angle(self, edit term: Term) {
   }
 }
 
-// In "1 ft #10 in", the sign has been taken as a name in the unit before.
-fn Parser.follows_number_sign(self) -> Bool {
-  @tokens.get(@at - 1)?.kind is some(:word(word)) and number_signs().has(word.lower_ascii())
+fn Parser.has_gauge_prefix(self, index: Int) -> Bool {
+  @tokens.get(index)?.kind is some(:word(word)) and is_gauge_prefix(word)
 }
 
 // All that follows a slash is below the line, as drawings mean by "lb/hp hr".

@@ -49,10 +49,7 @@ pub fn Term.number(self) -> Ratio {
 
 pub fn Term.is_zero(self) -> Bool { @number().sign() == 0 }
 
-// How many places a decimal is written with. A whole number or a fraction has none.
-pub fn Term.places(self) -> Size? { @numeral.replace(",", ".").cut('.').1?.size }
-
-pub fn Term.is_decimal(self) -> Bool { @places() is not none }
+pub fn Term.is_decimal(self) -> Bool { numeral.places_in(@numeral) is not none }
 
 pub fn Spread.plus_or_minus(deviation: Amount) -> Spread {
   :deviations(Amount { ..deviation, is_negative: true }, deviation)

@@ -26,6 +26,18 @@ pub fn shape_of(word: Str) -> Shape? {
   }
 }
 
+// The word that a # is respelled as. names.csv says which gauges it could mean by itself.
+pub const number_sign = "No"
+
+// It's the one word that can run into its number, as in "No2" and "No.2".
+pub fn is_number_sign(word: Str) -> Bool { word.equals_no_case_ascii(number_sign) }
+
+// Whether a gauge or drill number has to follow. "letter" says so too, but is otherwise an ordinary
+// word, which doesn't run into a number and isn't the name of a gauge.
+pub fn is_gauge_prefix(word: Str) -> Bool {
+  is_number_sign(word) or word.equals_no_case_ascii("letter")
+}
+
 pub data Token { kind: Kind, follows_space: Bool, precedes_space: Bool }
 
 // A dash has a space on both sides or on neither, unlike a minus sign.
@@ -51,7 +63,7 @@ const spellings: List<(Text, Text)> = [
   ("℉", "°F"),
   ("µ", "u"),
   ("μ", "u"),
-  ("#", " No "),
+  ("#", " {number_sign} "),
   ("⁻¹", "^-1"),
   ("⁻²", "^-2"),
   ("⁻³", "^-3"),
@@ -176,7 +188,7 @@ fn Scanner.next(edit self) -> Kind {
     word = @eat_run(letters)
 
     // The point in "2 ft.6 in" might end the word or begin the number.
-    if @sees(".") and @sees(digits, 1) and word.lower_ascii() != "no" { fail @unreadable() }
+    if @sees(".") and @sees(digits, 1) and not is_number_sign(word) { fail @unreadable() }
     _ = @eat(".")
     return :word(word)
   }
@@ -192,7 +204,7 @@ fn Scanner.next(edit self) -> Kind {
 // a number.
 fn Scanner.power_after(edit self, word: Str) -> Int? {
   is_bare = letters.has(word[0])
-    and word.lower_ascii() != "no"
+    and not is_number_sign(word)
     and @sees(bare_powers)
     and not @sees(letters, 1)
     and not @sees(numeral_bytes, 1)
