@@ -202,7 +202,7 @@ fn Question.answer(self, tables: Tables) -> Message {
   claim if succeeds { result.get("tool-error") == @error.written() }
 
   converted = convert.convert(tables, @quantity, @kind, @origin, @tool)
-  @check_error()
+  @refuse_difference_on_untrue_tool()
   search = @search(converted)
   tolerance = @error.shift_limits(converted.limits).tolerance()
   readings = tolerance.on_tool(@error.shift_size(search.nominal), @tool.step)
@@ -220,7 +220,7 @@ fn Question.answer(self, tables: Tables) -> Message {
 
 // A fixed error cancels between two readings, but not on a tool that shows a difference directly.
 // A request can't say which it has.
-fn Question.check_error(self) {
+fn Question.refuse_difference_on_untrue_tool(self) {
   if (@quantity.is_marked_difference or @kind == :difference) and not @error.is_zero() {
     fail Refusal(
       :wrong_kind,

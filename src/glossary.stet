@@ -1,4 +1,5 @@
-// What the parser has to know of a drawing's units in order to read its punctuation. A name that
+// What has to be known of a drawing's units before it's converted: which are gauges, which a dash
+// joins, which are the same, and how they compare in size. Where only the name matters, one that
 // the origin doesn't settle counts as each unit that it could be, and is asked about when it's
 // converted.
 import ./names { Origin }
@@ -11,18 +12,18 @@ import ./weight
 
 pub data Glossary { tables: read Tables, origin: Origin }
 
-// The sums that a dash can join.
-pub type Sum = length | weight | angle
+// The only sums that can have a dash between their parts. sums.stet says what makes a sum at all.
+pub type DashedSum = length | weight | angle
 
-// The parts of each sum, from the largest down.
-pub table Part | sum: Sum | symbol: Str {
-  feet         | :length  | "ft"
-  inches       | :length  | "in"
-  pounds       | :weight  | "lb"
-  ounces       | :weight  | "oz"
-  degrees      | :angle   | "deg"
-  minutes      | :angle   | "arcmin"
-  seconds      | :angle   | "arcsec"
+// The parts of each of those sums, from the largest down.
+pub table Part | sum: DashedSum | symbol: Str {
+  feet         | :length        | "ft"
+  inches       | :length        | "in"
+  pounds       | :weight        | "lb"
+  ounces       | :weight        | "oz"
+  degrees      | :angle         | "deg"
+  minutes      | :angle         | "arcmin"
+  seconds      | :angle         | "arcsec"
 }
 
 pub fn Part.comes_before(self, other: Part) -> Bool { @sum == other.sum and Int(self) < Int(other) }
@@ -47,8 +48,8 @@ pub fn Glossary.gauge(self, term: Term) -> Text? {
 }
 
 // There's no angle in "degrees Fahrenheit" or "F°". If two neighbours are a word for degrees and a
-// temperature scale, returns the scale.
-pub fn Glossary.scale_in(self, first: Factor, second: Factor) -> Factor? {
+// temperature scale, returns the one that names the scale.
+pub fn Glossary.temperature_factor(self, first: Factor, second: Factor) -> Factor? {
   if first.power != second.power { return none }
   for (word, scale) in [(first, second), (second, first)] {
     if @share_a_meaning(word.name, Part.degrees.symbol)

@@ -1,7 +1,7 @@
 // Reads a quantity as a drawing writes it, and the numbers and units in other fields.
 import ./bare { Loan }
 import ./doubts
-import ./glossary { Glossary, Sum }
+import ./glossary { Glossary, DashedSum }
 import ./marks
 import ./parser { Parser }
 import ./quantity { Amount, Factor, Quantity, Term }
@@ -43,7 +43,7 @@ pub fn parse_deviation(
   is_for_angles: Bool,
 ) -> Amount {
   var parser = Parser(tokens, glossary, has_degrees: is_for_angles)
-  var deviation = parser.amount(Sum.all)
+  var deviation = parser.amount(DashedSum.all)
   parser.expect_end()
   for term in deviation.terms { doubts.ask_about_slash(term.numeral, :deviation) }
 
@@ -65,7 +65,7 @@ pub fn parse_quantity(
   one_limit = spread.take_max_or_min(edit unmarked, is_length)
   var parser = Parser(unmarked, glossary)
   parser.look_for_degrees()
-  amount = parser.signed_amount(Sum.all)
+  amount = parser.signed_amount(DashedSum.all)
   _ = parser.eat(:shape)
   has_slash = parser.peek() == :slash
   var quantity = Quantity {

@@ -1,11 +1,11 @@
 // Parses the pieces that every field is made of: units, terms, and amounts that may be sums.
 import ./bare
 import ./doubts
-import ./glossary { Glossary, Part, Sum }
+import ./glossary { Glossary, Part, DashedSum }
 import ./quantity { Amount, Factor, Term }
 import ./refusal { Refusal }
 import ./sums
-import ./tokens { Kind, Token, is_gauge_prefix, number_sign }
+import ./tokens { TokenKind, Token, is_gauge_prefix, number_sign }
 
 // With this limit on the sum of a unit's powers, and the one on pi in tables.stet, no fraction gets
 // large enough to be slow.
@@ -22,9 +22,9 @@ pub fn Parser.new(tokens: [Token], take glossary: Glossary, has_degrees: Bool = 
   Parser { tokens, glossary, has_degrees }
 }
 
-pub fn Parser.peek(self, ahead: Size = 0) -> Kind? { @tokens.get(@at + ahead)?.kind }
+pub fn Parser.peek(self, ahead: Size = 0) -> TokenKind? { @tokens.get(@at + ahead)?.kind }
 
-pub fn Parser.eat(edit self, kind: Kind) -> Bool {
+pub fn Parser.eat(edit self, kind: TokenKind) -> Bool {
   if @peek() != kind { return false }
   @at += 1
   true
@@ -89,13 +89,13 @@ pub fn Parser.eat_percentage(edit self) -> Text? {
   percent
 }
 
-pub fn Parser.signed_amount(edit self, joined: [Sum]) -> Amount {
+pub fn Parser.signed_amount(edit self, joined: [DashedSum]) -> Amount {
   is_negative = @eat_sign()
   Amount { ..@amount(joined), is_negative }
 }
 
 // `joined` has the sums whose parts can have a dash between them here.
-pub fn Parser.amount(edit self, joined: [Sum]) -> Amount {
+pub fn Parser.amount(edit self, joined: [DashedSum]) -> Amount {
   var terms: List<Term> = [@term()]
   while @peek() is some(:numeral(_)) or @eat_dash_in_sum(joined, terms[terms.size - 1]) {
     terms.push(@term())
@@ -110,7 +110,7 @@ pub fn Parser.amount(edit self, joined: [Sum]) -> Amount {
 }
 
 // The dash in 5'-3" only separates the parts of a sum.
-fn Parser.eat_dash_in_sum(edit self, joined: [Sum], previous: Term) -> Bool {
+fn Parser.eat_dash_in_sum(edit self, joined: [DashedSum], previous: Term) -> Bool {
   @sees_dash()
     and @glossary.part(previous) is some(before)
     and joined.has(before.sum)
@@ -190,7 +190,7 @@ fn Parser.product(edit self, sign: Int) -> List<Factor> {
     if not @sees_name() { return factors }
     written = @factor()
     factor = Factor { ..written, power: sign * written.power }
-    if factors.last() is some(last) and @glossary.scale_in(last, factor) is some(scale) {
+    if factors.last() is some(last) and @glossary.temperature_factor(last, factor) is some(scale) {
       factors[factors.size - 1] = scale
     } else {
       factors.push(factor)

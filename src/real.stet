@@ -9,24 +9,27 @@ import ./rational { Rational, brackets_move, identities, operands_swap, zero }
 
 part lemmas/real
 
-data Part { coefficient: Ratio, pi_power: Int }
+// A fraction times a power of pi.
+data Multiple { coefficient: Ratio, pi_power: Int }
 
-pub type Real { parts: List<Part> }
-  // Each power has at most one part, so the parts show whether pi has cancelled.
-  claim every j in 0..@parts.size {
-    every i in 0..j { @parts[i].pi_power != @parts[j].pi_power }
+pub type Real { multiples: List<Multiple> }
+  // Each power has at most one multiple, so the multiples show whether pi has cancelled.
+  claim every j in 0..@multiples.size {
+    every i in 0..j { @multiples[i].pi_power != @multiples[j].pi_power }
   }
 
-spec fn Part.at(self, pi: Rational) -> Rational { @coefficient.value().times(pi.power(@pi_power)) }
+spec fn Multiple.at(self, pi: Rational) -> Rational {
+  @coefficient.value().times(pi.power(@pi_power))
+}
 
-spec fn total(parts: [Part], pi: Rational) -> Rational {
-  last = parts.last() else return zero()
-  total(parts[..parts.size - 1], pi).plus(last.at(pi))
+spec fn total(multiples: [Multiple], pi: Rational) -> Rational {
+  last = multiples.last() else return zero()
+  total(multiples[..multiples.size - 1], pi).plus(last.at(pi))
 }
 
 pub spec fn Real.at(self, pi: Rational) -> Rational {
   opaque
-  total(@parts, pi)
+  total(@multiples, pi)
 }
 
 pub fn Real.of(coefficient: Ratio, pi_power: Int = 0) -> Real {
@@ -44,7 +47,7 @@ pub fn Real.of(coefficient: Ratio, pi_power: Int = 0) -> Real {
 
   claim result.has_pi() == (pi_power != 0 and coefficient.value() != zero())
 
-  Real { parts: [Part { coefficient, pi_power }] }
+  Real { multiples: [Multiple { coefficient, pi_power }] }
 }
 
 pub fn Real.plus(take self, other: Real) -> Real {
@@ -53,43 +56,48 @@ pub fn Real.plus(take self, other: Real) -> Real {
 
   prove every pi: Rational { @at(pi).plus(zero()) == @at(pi) } by { identities(@at(pi)) }
   var sum = self
-  for done, part in other.parts {
+  for done, multiple in other.multiples {
     invariant every pi: Rational {
-      sum.at(pi) == (old self).at(pi).plus(total(other.parts[..done], pi))
+      sum.at(pi) == (old self).at(pi).plus(total(other.multiples[..done], pi))
     }
 
     prove every pi: Rational {
-      (old self).at(pi).plus(total(other.parts[..=done], pi)) == sum.at(pi).plus(part.at(pi))
+      (old self).at(pi).plus(total(other.multiples[..=done], pi))
+        == sum.at(pi).plus(multiple.at(pi))
     } by {
-      brackets_move((old self).at(pi), total(other.parts[..done], pi), part.at(pi))
+      brackets_move((old self).at(pi), total(other.multiples[..done], pi), multiple.at(pi))
     }
 
-    sum.add(part)
+    sum.add(multiple)
   }
 
   sum
 }
 
-fn Real.add(edit self, part: Part) {
-  claim every pi: Rational { @at(pi) == (old self).at(pi).plus(part.at(pi)) }
-  claim if @has_pi() { (old self).has_pi() or part.has_pi() } by { identities(zero()) }
+fn Real.add(edit self, multiple: Multiple) {
+  claim every pi: Rational { @at(pi) == (old self).at(pi).plus(multiple.at(pi)) }
+  claim if @has_pi() { (old self).has_pi() or multiple.has_pi() } by { identities(zero()) }
 
-  if @parts.find_where(own => own.pi_power == part.pi_power) is some(at) {
-    sum = Part { ..part, coefficient: @parts[at].coefficient.plus(part.coefficient) }
-    prove every pi: Rational {
-      total(@parts.with_item_at(at, sum), pi) == total(@parts, pi).plus(part.at(pi))
-    } by {
-      brackets_move(
-        @parts[at].coefficient.value(),
-        part.coefficient.value(),
-        pi.power(part.pi_power),
-      )
-      one_part_grows(@parts, at, sum, part.at(pi), pi)
+  if @multiples.find_where(own => own.pi_power == multiple.pi_power) is some(at) {
+    sum = Multiple {
+      ..multiple,
+      coefficient: @multiples[at].coefficient.plus(multiple.coefficient),
     }
 
-    @parts[at] = sum
+    prove every pi: Rational {
+      total(@multiples.with_item_at(at, sum), pi) == total(@multiples, pi).plus(multiple.at(pi))
+    } by {
+      brackets_move(
+        @multiples[at].coefficient.value(),
+        multiple.coefficient.value(),
+        pi.power(multiple.pi_power),
+      )
+      one_multiple_grows(@multiples, at, sum, multiple.at(pi), pi)
+    }
+
+    @multiples[at] = sum
   } else {
-    @parts.push(part)
+    @multiples.push(multiple)
   }
 }
 
@@ -109,19 +117,24 @@ pub fn Real.negated(self) -> Real {
 
 pub fn Real.times(self, factor: Ratio) -> Real {
   claim every pi: Rational { result.at(pi) == @at(pi).times(factor.value()) } by {
-    every_part_scales(@parts, result.parts, factor.value(), pi)
+    every_multiple_scales(@multiples, result.multiples, factor.value(), pi)
   }
 
   claim if result.has_pi() { @has_pi() } by { identities(factor.value()) }
 
-  Real { parts: @parts.map(part => Part { ..part, coefficient: part.coefficient.times(factor) }) }
+  Real {
+    multiples: @multiples.map(multiple => Multiple {
+      ..multiple,
+      coefficient: multiple.coefficient.times(factor),
+    }),
+  }
 }
 
-spec fn Part.has_pi(self) -> Bool { @pi_power != 0 and @coefficient.value() != zero() }
+spec fn Multiple.has_pi(self) -> Bool { @pi_power != 0 and @coefficient.value() != zero() }
 
 pub spec fn Real.has_pi(self) -> Bool {
   opaque
-  any part in @parts { part.has_pi() }
+  any multiple in @multiples { multiple.has_pi() }
 }
 
 // Returns none if the number is irrational.
@@ -131,7 +144,10 @@ pub fn Real.fraction(self) -> Ratio? {
     every pi: Rational { exact.value() == @at(pi) }
   }
 
-  if @parts.any(part => part.pi_power != 0 and part.coefficient.sign() != 0) { return none }
+  if @multiples.any(multiple => multiple.pi_power != 0 and multiple.coefficient.sign() != 0) {
+    return none
+  }
+
   @approximate()
 }
 
@@ -142,41 +158,42 @@ pub fn Real.approximate(self) -> Ratio {
   claim result.value() == @at(rough_pi())
 
   var sum = Ratio.of(0)
-  for done, part in @parts {
-    invariant sum.value() == total(@parts[..done], rough_pi())
+  for done, multiple in @multiples {
+    invariant sum.value() == total(@multiples[..done], rough_pi())
 
-    sum = sum.plus(part.taking_pi_as(pi_bounds.low))
+    sum = sum.plus(multiple.taking_pi_as(pi_bounds.low))
   }
 
   sum
 }
 
-fn Part.taking_pi_as(self, pi: Ratio) -> Ratio {
+fn Multiple.taking_pi_as(self, pi: Ratio) -> Ratio {
   require pi.sign() > 0
   claim result.value() == @at(pi.value())
 
   @coefficient.times(pi.power(@pi_power))
 }
 
-// The sum of each part at whichever bound of pi makes it less, or else greater.
-spec fn extreme(parts: [Part], is_least: Bool) -> Rational {
-  last = parts.last() else return zero()
+// The sum of each multiple at whichever bound of pi makes it less, or else greater.
+spec fn extreme(multiples: [Multiple], is_least: Bool) -> Rational {
+  last = multiples.last() else return zero()
   (a, b) = (last.at(pi_bounds.low.value()), last.at(pi_bounds.high.value()))
-  extreme(parts[..parts.size - 1], is_least).plus(if a.is_at_most(b) == is_least { a } else { b })
+  extreme(multiples[..multiples.size - 1], is_least)
+    .plus(if a.is_at_most(b) == is_least { a } else { b })
 }
 
-pub spec fn Real.least(self) -> Rational { extreme(@parts, true) }
-pub spec fn Real.greatest(self) -> Rational { extreme(@parts, false) }
+pub spec fn Real.least(self) -> Rational { extreme(@multiples, true) }
+pub spec fn Real.greatest(self) -> Rational { extreme(@multiples, false) }
 
 pub fn Real.bounds(self) -> Bounds {
   claim result.low.value() == @least() and result.high.value() == @greatest()
 
   var low = Ratio.of(0), high = Ratio.of(0)
-  for done, part in @parts {
-    invariant low.value() == extreme(@parts[..done], true)
-    invariant high.value() == extreme(@parts[..done], false)
+  for done, multiple in @multiples {
+    invariant low.value() == extreme(@multiples[..done], true)
+    invariant high.value() == extreme(@multiples[..done], false)
 
-    (a, b) = (part.taking_pi_as(pi_bounds.low), part.taking_pi_as(pi_bounds.high))
+    (a, b) = (multiple.taking_pi_as(pi_bounds.low), multiple.taking_pi_as(pi_bounds.high))
     low = low.plus(smaller(a, b))
     high = high.plus(larger(a, b))
   }
@@ -190,13 +207,13 @@ pub proof fn bounds_are_right(number: Real, pi: Rational) {
   claim if pi_bounds.holds(pi) {
     number.least().is_at_most(number.at(pi)) and number.at(pi).is_at_most(number.greatest())
   } by {
-    total_is_between(number.parts, pi)
+    total_is_between(number.multiples, pi)
   }
 
   claim if not number.has_pi() {
     number.least() == number.at(pi) and number.greatest() == number.at(pi)
   } by {
-    total_without_pi(number.parts, pi)
+    total_without_pi(number.multiples, pi)
   }
 }
 

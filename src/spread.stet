@@ -1,13 +1,13 @@
 // Parses what follows a size: a tolerance, two deviations, a second limit, or "max" or "min".
 import ./bare
-import ./glossary { Glossary, Sum }
+import ./glossary { Glossary, DashedSum }
 import ./parser { Parser, maybe_given_twice }
 import ./quantity { Amount, Spread, Term }
 import ./refusal { Refusal }
 import ./tokens { Token }
 
 // After a deviation's own sign, a dash joins only these sums. "+0°-30'" is two deviations.
-const joined_in_deviations: List<Sum> = [:length]
+const joined_in_deviations: List<DashedSum> = [:length]
 
 // Removes a last word such as "max". In "5 min" and "5 ft/min", the last word is a unit, but a
 // lone number that's known to be a length has no minutes.
@@ -33,12 +33,12 @@ pub fn take_max_or_min(edit tokens: List<Token>, is_length: Bool) -> Spread? {
 // `size` is what the parser has just read.
 pub fn read(edit parser: Parser, size: Amount, has_block: Bool) -> Spread {
   if parser.eat(:plus_or_minus) { return tolerance(edit parser) }
-  if parser.eat_word(["to"]) { return :up_to(parser.signed_amount(Sum.all)) }
+  if parser.eat_word(["to"]) { return :up_to(parser.signed_amount(DashedSum.all)) }
   if parser.eat(:slash) { return slashed_limits(edit parser, size) }
   if not parser.sees_sign() { return :unstated }
 
   // Only what comes after it shows whether this is a deviation or the end of a range.
-  joined = if sees_other_limit(parser, size) { Sum.all[..] } else { joined_in_deviations[..] }
+  joined = if sees_other_limit(parser, size) { DashedSum.all[..] } else { joined_in_deviations[..] }
   first = signed(edit parser, joined)
   if parser.peek() is not none { return deviations(edit parser, first) }
   dashed_range(size, first, parser.glossary, has_block)
@@ -47,13 +47,13 @@ pub fn read(edit parser: Parser, size: Amount, has_block: Bool) -> Spread {
 // Reads what follows a ±.
 fn tolerance(edit parser: Parser) -> Spread {
   if parser.eat_percentage() is some(percent) { return :percent(percent) }
-  Spread.plus_or_minus(parser.amount(Sum.all))
+  Spread.plus_or_minus(parser.amount(DashedSum.all))
 }
 
 // A slash makes limits only of two decimals in one unit, as in ".495/.505 in". "1/2.5" may be a
 // fraction, and ".75 in/1.0 ft" a taper.
 fn slashed_limits(edit parser: Parser, size: Amount) -> Spread {
-  other = parser.amount(Sum.all)
+  other = parser.amount(DashedSum.all)
   first = lone_decimal(size) else fail unclear_limits()
   second = lone_decimal(other) else fail unclear_limits()
   if not (first.is_bare() or second.is_bare() or parser.glossary.have_same_unit(first, second)) {
@@ -71,7 +71,7 @@ fn lone_decimal(amount: Amount) -> Term? {
 // An amount after a sign, and how that sign is spaced.
 data Signed { amount: Amount, is_dash: Bool, is_spaced_as_sign: Bool }
 
-fn signed(edit parser: Parser, joined: [Sum]) -> Signed {
+fn signed(edit parser: Parser, joined: [DashedSum]) -> Signed {
   (is_dash, is_spaced_as_sign) = (parser.sees_dash(), parser.sees_spaced_sign())
   Signed { amount: parser.signed_amount(joined), is_dash, is_spaced_as_sign }
 }

@@ -12,8 +12,7 @@ import ./refusal { Refusal }
 import ./scale { Base, Dimension, Measure, Scale, plain_number }
 import ./tokens { Token }
 
-// Each power of pi is another 40 digits, and another part of a sum to weigh against every stock
-// size.
+// Each power of pi is another 40 digits, and another multiple to compare with every stock size.
 const max_pi_power = 2
 
 // A gauge isn't proportional to its numbers, so it lists the size of each.

@@ -1,7 +1,7 @@
 // Splits a quantity into numerals, words and signs.
 import ./refusal { Refusal }
 
-pub type Kind =
+pub type TokenKind =
   | numeral(Text)  // in a form that the module numeral reads
   | word(Text)     // letters, or one of the marks ° ' " Δ
   | power(Int)
@@ -38,7 +38,7 @@ pub fn is_gauge_prefix(word: Str) -> Bool {
   is_number_sign(word) or word.equals_no_case_ascii("letter")
 }
 
-pub data Token { kind: Kind, follows_space: Bool, precedes_space: Bool }
+pub data Token { kind: TokenKind, follows_space: Bool, precedes_space: Bool }
 
 // A dash has a space on both sides or on neither, unlike a minus sign.
 pub fn Token.is_dash(self) -> Bool { @kind == :minus and @follows_space == @precedes_space }
@@ -82,7 +82,7 @@ const fraction_signs: List<(Text, Text)> = [
   ("⅞", "7/8"),
 ]
 
-const signs: List<(Text, Kind)> = [
+const signs: List<(Text, TokenKind)> = [
   ("+", :plus),
   ("-", :minus),
   ("±", :plus_or_minus),
@@ -182,7 +182,7 @@ fn Scanner.shape_word(edit self, before: [Token]) -> Text? {
 
 fn Scanner.sees_numeral(self) -> Bool { @sees(digits) or (@sees(".") and @sees(digits, 1)) }
 
-fn Scanner.next(edit self) -> Kind {
+fn Scanner.next(edit self) -> TokenKind {
   if @sees_numeral() { return :numeral(@numeral()) }
   if @sees(letters) {
     word = @eat_run(letters)

@@ -1,4 +1,4 @@
-fn kinds(text: Str) -> List<Kind> { split(text).map(token => token.kind) }
+fn kinds(text: Str) -> List<TokenKind> { split(text).map(token => token.kind) }
 
 test "a mixed number is one numeral, however it's typed" {
   expect kinds(each("1 3/8", "1-3/8", "1⅜", "1 ⅜", "1-⅜", "1  3\u{2044}8")) == [:numeral("1 3/8")]
