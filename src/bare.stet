@@ -35,9 +35,12 @@ pub type Loan {
   size_takes_block_unit: Bool,  // even if there's a unit to share
 }
 
-// Refuses a size or a tolerance that can't take the other's unit.
-pub fn Loan.for_quantity(quantity: Quantity, glossary: Glossary, has_block: Bool) -> Loan {
-  shared = only_unit(quantity)
+// Returns none if no number is bare. Refuses a size or a tolerance that can't take the other's
+// unit.
+pub fn Loan.for_quantity(quantity: Quantity, glossary: Glossary, has_block: Bool) -> Loan? {
+  terms = quantity.terms()
+  if not terms.any(term => term.is_bare()) { return none }
+  shared = only_unit(terms)
   :deviations(first, second) = quantity.spread
     else return Loan { shared, size_takes_block_unit: false }
   size = quantity.amount.terms[0]
@@ -57,10 +60,9 @@ pub fn Loan.for_quantity(quantity: Quantity, glossary: Glossary, has_block: Bool
   Loan { shared, size_takes_block_unit }
 }
 
-fn only_unit(quantity: Quantity) -> List<Factor>? {
-  written = quantity.terms().filter(term => not term.is_bare())
-  first = try written.first()
-  if written.all(term => term.unit == first.unit) { first.unit } else { none }
+fn only_unit(terms: [Term]) -> List<Factor>? {
+  first = try terms.first_where(term => not term.is_bare())
+  if terms.all(term => term.is_bare() or term.unit == first.unit) { first.unit } else { none }
 }
 
 // Whether the term's unit is one that a drawing has for a tolerance on a size in a larger unit.

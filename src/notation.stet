@@ -81,7 +81,7 @@ pub fn parse_quantity(
   // A loan that's refused comes before any question about a slash, whose choices it would refuse.
   loan = Loan.for_quantity(quantity, glossary, has_block)
   doubts.ask_about_slashes(quantity, glossary)
-  loan.fill_in(edit quantity, glossary, block_unit)
+  if loan is some(needed) { needed.fill_in(edit quantity, glossary, block_unit) }
   if has_slash { doubts.check_slashed_limits(edit quantity, glossary) }
   quantity
 }

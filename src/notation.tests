@@ -1,7 +1,7 @@
 import ./bench { Bench, wrong_dimension }
 import ./names { Origin }
 import ./supplied
-import ./refusal
+import ./refusal { Refusal }
 
 fn Term.outline(self) -> Text {
   ([@numeral] + @unit.map(factor => "{factor.name}^{factor.power}")).join(" ").replace("^1", "")
@@ -36,12 +36,12 @@ test "a power after N m is the metre's" {
 test "a malformed term is refused" {
   text =
     each("", "in", "5", "5 lb/", "5 lb per", "5 lb/(in", "5 a/(b/c)", "5 sq", "5 sq in2", "5 in 6")
-  expect term(text) fails refusal.Refusal { reason: :unreadable, .. }
+  expect term(text) fails Refusal { reason: :unreadable, .. }
 }
 
 test "a unit's powers are limited" {
   expect term("1 in^8/ft^8") == "1 in^8 ft^-8"
-  expect term("1 in^8/ft^9") fails refusal.Refusal { reason: :too_large, .. }
+  expect term("1 in^8/ft^9") fails Refusal { reason: :too_large, .. }
 }
 
 fn Amount.outline(self) -> Text {
@@ -105,14 +105,11 @@ test "a tolerance that could be read in two ways is refused" {
     "2 in ± -1",
     "max",
   )
-  expect quantity(text) fails refusal.Refusal { reason: :unreadable, .. }
+  expect quantity(text) fails Refusal { reason: :unreadable, .. }
 }
 
 test "a fraction that could be a range is refused" {
-  expect quantity(each("20/25 lb", "90/100 psi", "2/3 in")) fails refusal.Refusal {
-    reason: :ambiguous,
-    ..,
-  }
+  expect quantity(each("20/25 lb", "90/100 psi", "2/3 in")) fails Refusal { reason: :ambiguous, .. }
 
   expect quantity("0 20/25 lb") == "[0 20/25 lb]"
   expect quantity("13/16 in") == "[13/16 in]"
@@ -120,10 +117,7 @@ test "a fraction that could be a range is refused" {
 }
 
 test "a size doesn't borrow the fine unit of its tolerance" {
-  expect quantity(each("1.250 ± 2 thou", "25 +10 -0 µm")) fails refusal.Refusal {
-    reason: :unreadable,
-    ..,
-  }
+  expect quantity(each("1.250 ± 2 thou", "25 +10 -0 µm")) fails Refusal { reason: :unreadable, .. }
 
   expect quantity("10 thou ± 2") == "[10 thou] -[2 thou] [2 thou]"
   expect quantity("2-4 thou") == "[2 thou] to [4 thou]"
