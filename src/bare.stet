@@ -8,7 +8,7 @@ import ./glossary { Glossary, Part }
 import ./quantity { Amount, Factor, Quantity, Term }
 import ./refusal { Refusal }
 
-// A number that stands by itself in a field takes no unit, and nor does a part of a sum.
+// For numbers that have no unit to take, such as a tool's step or the parts of a sum.
 pub fn require_units(terms: [Term]) {
   if terms.first_where(term => term.is_bare()) is some(term) { fail missing_unit(term) }
 }
@@ -67,14 +67,8 @@ fn only_unit(terms: [Term]) -> List<Factor>? {
 
 // Whether the term's unit is one that a drawing has for a tolerance on a size in a larger unit.
 fn is_fine(term: Term, glossary: Glossary) -> Bool {
-  glossary.is_one_of(term, [
-    "thou",
-    "mil",
-    "um",
-    "micron",
-    Part.minutes.symbol,
-    Part.seconds.symbol,
-  ])
+  fine_units = ["thou", "mil", "um", "micron", Part.minutes.symbol, Part.seconds.symbol]
+  glossary.is_one_of(term, fine_units)
 }
 
 // Unlike `without_zero`, this raises no doubt. "5 m ± 1,500" would need a unit with either reading.

@@ -100,6 +100,13 @@ test "tables with no foot go by the metre, and with neither they lend no length"
   expect if lends { reply.is_ok() } else { asks_for_a_unit(reply) }
 }
 
+test "a size doesn't borrow the fine unit of its tolerance" {
+  bench = Bench()
+  expect bench.readings(each("1.250 ± 2 thou", "25 +10 -0 µm")) == unreadable
+  expect bench.readings("10 thou ± 2", "1 thou") == "8 < 10 < 12"
+  expect bench.readings("2-4 thou", "1 thou") == "2 < 3 < 4"
+}
+
 test "a size doesn't borrow minutes or seconds of angle from its tolerance" {
   expect Bench().readings(each("45 ± 30 arcmin", "45 +30 -0 arcsec", "8/10 ± 30 arcmin"), "0.1 deg")
     == unreadable

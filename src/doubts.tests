@@ -29,6 +29,14 @@ test "a usual fraction, a gauge number and a tool's step aren't asked about" {
   expect Bench().reply(quantity, tool).get("value") == value
 }
 
+test "a fraction that could be a range is refused" {
+  bench = Bench()
+  expect bench.readings(each("20/25 lb", "90/100 psi", "2/3 in")) == ambiguous
+  expect bench.readings("0 20/25 lb", "0.1 lb") == "_ < 0.8 < _"
+  expect bench.readings("13/16 in", "1/48 in") == "_ < 13/16 < _"
+  expect bench.readings("1/3 in", "1/48 in") == "_ < 1/3 < _"
+}
+
 test "a zero below the line is unreadable, except in a gauge" {
   expect Bench().readings(each("0/0 in", "3/0 in", "20/0 in", "8/00 in", "1 in ± 2/0%"), "1 mm")
     == unreadable

@@ -1,7 +1,8 @@
+// Checks what each form of unit and tolerance is parsed to.
 import ./bench { Bench, wrong_dimension }
 import ./names { Origin }
-import ./supplied
 import ./refusal { Refusal }
+import ./supplied
 
 fn Term.outline(self) -> Text {
   ([@numeral] + @unit.map(factor => "{factor.name}^{factor.power}")).join(" ").replace("^1", "")
@@ -106,19 +107,4 @@ test "a tolerance that could be read in two ways is refused" {
     "max",
   )
   expect quantity(text) fails Refusal { reason: :unreadable, .. }
-}
-
-test "a fraction that could be a range is refused" {
-  expect quantity(each("20/25 lb", "90/100 psi", "2/3 in")) fails Refusal { reason: :ambiguous, .. }
-
-  expect quantity("0 20/25 lb") == "[0 20/25 lb]"
-  expect quantity("13/16 in") == "[13/16 in]"
-  expect quantity("1/3 in") == "[1/3 in]"
-}
-
-test "a size doesn't borrow the fine unit of its tolerance" {
-  expect quantity(each("1.250 ± 2 thou", "25 +10 -0 µm")) fails Refusal { reason: :unreadable, .. }
-
-  expect quantity("10 thou ± 2") == "[10 thou] -[2 thou] [2 thou]"
-  expect quantity("2-4 thou") == "[2 thou] to [4 thou]"
 }
