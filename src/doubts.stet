@@ -8,11 +8,11 @@
 // 2. Once it's parsed: any other slash in a number, from left to right.
 // 3. Once its numbers have their units: a second limit that may be shortened.
 // 4. As it's converted: any other comma, after that number's unit has been accepted. It's offered
-//    its two readings, unless another question has been left in its Term.
+//    its two readings by `numeral.read`, unless a question has been left in its Term.
 //
-// That last question comes from `Term.number`, whoever calls it. So it's asked with the first where
-// the parser needs the value, as it does at the ends of a range with a dash, and for a bare
-// deviation with a sign.
+// The last is asked whenever the number's value is first needed. So it's asked as early as the
+// first at the ends of a range with a dash, and in a bare deviation with a sign, which the parser
+// reads.
 import big { Nat }
 import ./glossary { Glossary }
 import ./numeral
