@@ -1,13 +1,22 @@
 # Units From Old Drawings
 
-A UDP server that converts a quantity from an old drawing to the units on a volunteer's tool. It
-rounds the limits inward, so they're never looser than the drawing's, and names the nearest stock
-size. When a name could mean two things, it asks.
+This program is for volunteers who restore an aircraft from old drawings, which are full of
+fractional inches, wire gauges and forgotten units. It's a UDP server. A bench display sends it a
+quantity as the drawing has it, and it replies with the size and its limits in the units on the
+volunteer's tool, and with the nearest stock size.
+
+It rounds the limits inward, so they're never looser than the drawing's. When a name such as `gal`
+or `gauge` could mean two things, it asks which is meant.
+
+## Converting a quantity
+
+Build the server and start it, from the top of this project:
 
     stet build
     tmp/main --listen 127.0.0.1:7400 --tables tables
 
-Then, from another bash shell:
+Then run this in another bash shell. It asks about 16 gauge sheet on a British drawing of 1938, for
+a micrometer that reads in steps of 0.01 mm.
 
     exec 3<>/dev/udp/127.0.0.1/7400
     ask() { cat <<< "$1" >&3; timeout 2 dd bs=1232 count=1 status=none <&3; }
@@ -32,7 +41,11 @@ The reply is:
     read: G = Imperial Standard Wire Gauge
     read: in = inch of 25.4 mm
 
-With `origin: US 1942`, it's:
+So aim for 1.63 mm, and accept any reading from 1.53 to 1.72. The 16 SWG sheet in stock is within
+the tolerance. The `read` lines say what the drawing's names were taken to mean.
+
+An American drawing could mean any of three gauges. So with `origin: US 1942`, the reply is a
+question:
 
     refused
     reason: ambiguous
@@ -41,8 +54,46 @@ With `origin: US 1942`, it's:
     choice: BWG = Birmingham or Stubs iron wire gauge
     choice: MSG = Manufacturers' Standard Gauge for sheet steel
 
+To answer it, send the request again with a choice in place of the `G`, as in `16 AWG ± .004 in`.
+
+## How far you can rely on it
+
+The arithmetic is proved. Once a quantity has been read, the limits in the reply allow nothing that
+it doesn't, and the value is within them. A name gets a meaning only if the origin rules out the
+others that the tables list. What's been read as a difference is never converted as a temperature,
+and a stock size that's said to fit does fit.
+
+The reading is only tested. That covers what the numbers, dashes, slashes and marks in a quantity
+are taken to mean, and how the tables are loaded. If a quantity is misread, its limits can be wrong.
+[The last section](#whats-proved-and-whats-tested) has the full account.
+
 **The files in tables/ are a starting set, written without the standards at hand.** Check them
 against the museum's own references, and put the workshop's real stock in stock.csv.
+
+## What to check against the drawing
+
+The writing can't settle everything, and in these cases the program doesn't warn you.
+
+- `3/4` and `7/8` are always fractions. For the range, write `3 to 4`.
+- `13/8 in` is a fraction too, even if the drawing meant 1 3/8.
+- A point is always a decimal point, even in a German `1.500 kg`.
+- The point in `DIA.25` is a decimal point too. For 25, write `DIA. 25`.
+- `1.24/.75 in` is .75 to 1.24, even if the drawing meant 1.24 to 1.75.
+- `1.998/.002 in` is asked about, but it isn't offered 2.002 as its second limit. For that, write
+  `1.998 to 2.002 in`.
+- A thread such as `10-32 in` is taken for a range.
+- `+20°-25°` is 20 to 25, even if the drawing meant -25 to +20.
+- With `block-unit: in`, `5 to 5'-6"` starts at 5 in.
+- A bare tolerance that takes the title block's unit does so even if that's feet or metres. With
+  `block-unit: m`, `2 ± 5` allows 5 m either way.
+- `10 DRILL` is always a number drill, and never one of 10 mm.
+- With the supplied tables, `Stubs` is always BWG, and `SWG` is always the Imperial gauge, whatever
+  the origin.
+- `lb/ft` is a quotient, and not a torque. For a torque, write `lb ft`.
+- `70 °F rise to 100 °F` is a difference throughout, and not two temperatures.
+- A temperature below absolute zero isn't refused.
+- The tables accept names that no request can use, such as `µin`, `Fuß` and `in H2O`. So try any
+  name that you add to them.
 
 ## The protocol
 
@@ -50,26 +101,30 @@ A request is one datagram of UTF-8, and so is its reply. The first line is `conv
 get just `ok`. Each later line is `name: value`. The server keeps nothing between requests, so if no
 reply comes, send the request again.
 
-| In a request | |
+A request has to have a `quantity` and a `tool`. Its other fields are optional.
+
+| Field | What it gives |
 |-|-|
-| `quantity` | As the drawing has it. Required. |
-| `tool` | The tool's smallest step, such as `0.02 mm`, `1/64 in` or `5 psi`. Required. |
+| `quantity` | The quantity, as the drawing has it. |
+| `tool` | The tool's smallest step, such as `0.02 mm`, `1/64 in` or `5 psi`. |
 | `tool-error` | How much too high the tool reads, such as `+0.02 mm`. A minus means that it reads low. |
 | `origin` | The drawing's place, year or both, as in `UK 1938`. |
-| `kind` | `temperature` or `difference`, for a quantity in degrees. Any other can be a `difference` too. |
+| `kind` | Whether a quantity in degrees is a `temperature` or a `difference`. Any other quantity can be a `difference` too. |
 | `stock` | The stock list to search. Without it, all are searched. |
 | `block-unit` | The unit of length in the drawing's title block, such as `in`. |
 | `block-tolerance` | The title block's general tolerances, such as `fractions ±1/64; .XX ±.01`. |
-| `id` | Anything. The reply repeats it. |
+| `id` | Any text, which the reply repeats. |
 
-| In an `ok` | |
+A reply begins with `ok` or `refused`. An `ok` can have these fields.
+
+| Field | What it gives |
 |-|-|
 | `value` | The tool's reading that's nearest the nominal size and within the limits. It's a decimal or a fraction, as the step was. |
 | `low`, `high` | The lowest and highest readings within the tolerance. Each is there only if the drawing has that limit. |
 | `unit` | The tool's unit. |
 | `exact` | The nominal size before rounding, unless pi makes that irrational. |
 | `stock`, `stock-size`, `stock-value` | The stock size's list, its name, and its nearest reading on the tool. They're left out for a radius, or if no stock has the tool's dimension. |
-| `stock-fits` | `yes` or `no`, if the drawing has a limit. |
+| `stock-fits` | Whether the stock size is within the drawing's limits, as `yes` or `no`. It's left out if there are none. |
 | `general` | The entry of `block-tolerance` that gave the limits, as it was written. |
 | `tool-error` | The request's field, as it was written. The readings already allow for it. |
 | `read` | What a name on the drawing was taken to mean. There's one for each, and a display should show them. |
@@ -86,7 +141,9 @@ at most three times the bytes that it sent, so it should pad its request with bl
 
 ## Quantities
 
-| | |
+A quantity can be written in any of these forms.
+
+| Form | Examples |
 |-|-|
 | Numbers | `.375 in`, `12,5 mm`, `1 3/8 in`, `1-3/8"`, `1⅜ in` |
 | Sums | `5'-3 1/2"`, `2 lb 4 oz`, `2 lb-4 oz`, `12°30'`, `12°-30'` |
@@ -97,6 +154,14 @@ at most three times the bytes that it sent, so it should pad its request with bl
 | Differences | `40 °F rise`, `40 °F drop`, `Δ40 °F` |
 | Marks | `Ø25 mm`, `.06 in R max`, `1/4" DIA. TYP`, `1.250 in REF`, `(1.250 in)` |
 
+A number after `#` or `No.` can only be a gauge or drill number. With any other unit, as in the
+screw `#10-3/4"`, it's `unreadable` in a quantity, and a mistake in any other field or in the
+tables. `#10` by itself is asked about.
+
+### Numbers with no unit
+
+A number that's written with no unit is called bare.
+
 A size with no unit takes its tolerance's, unless that's thou, microns, or minutes or seconds of
 angle. So with no title block, `1.250 ± 2 thou` and `45 ± 30 arcmin` are `unreadable`.
 
@@ -104,9 +169,7 @@ A tolerance or a deviation with no unit takes its size's, unless that's a length
 So `5' ± 1/16` and `2 m ± 5` are `unreadable`, with or without a title block, and the message asks
 for the unit. A zero needs none, as in `5' +1/8" -0`.
 
-A number after `#` or `No.` can only be a gauge or drill number. With any other unit, as in the
-screw `#10-3/4"`, it's `unreadable` in a quantity, and a mistake in any other field or in the
-tables. `#10` by itself is asked about.
+### Sums, ranges and deviations
 
 Amounts that stand side by side make a sum only if all of these hold:
 
@@ -132,6 +195,8 @@ Two minus deviations need a slash between them, as in `.250-.001/-.003 in`, or e
 each minus and none after it, as in `.250 -.001 -.003 in`. Any others, such as `.250-.001-.003 in`
 and `20-25-30 psi`, are `unreadable`. A pair that has a plus needs neither.
 
+### Numbers that are asked about
+
 Two whole numbers with a slash and no whole part are a fraction only if the top is 1, or the top is
 odd and the bottom is a power of two. Any other is `ambiguous`, with a choice for each reading:
 `12/10 mm` offers `12 to 10` and `1 2/10`. A size is offered only what can stand in its place. A
@@ -148,6 +213,8 @@ A comma that could mark thousands is `ambiguous`. In two limits with a slash, un
 shortened, the choices are two whole ranges: `1,500/2,000 rpm` offers `1500 to 2000` and then
 `1.500 to 2.000`.
 
+### Marks
+
 Marks can be in capitals or small letters, and work with or without a title block.
 
 - `Ø`, `⌀` and `DIA` mark a diameter, and `R` and `RAD` a radius. One can stand before the size,
@@ -156,14 +223,6 @@ Marks can be in capitals or small letters, and work with or without a title bloc
 - `TYP` at the end changes nothing.
 - `REF` at the end, or brackets round the whole quantity, marks a size that's only for reference. No
   general tolerance covers it.
-
-The writing can't settle everything, so check these against the drawing:
-
-- `3/4` and `7/8` are always fractions. For the range, write `3 to 4`.
-- `1.24/.75 in` is .75 to 1.24, even if the drawing meant 1.24 to 1.75.
-- A thread such as `10-32 in` is taken for a range.
-- A point is always a decimal point, even in a German `1.500 kg`.
-- So is the point in `DIA.25`. For 25, write `DIA. 25`.
 
 ## The title block
 
@@ -254,7 +313,7 @@ request and the tables to say, and end at the text of the reply's fields. So if 
 misread, its limits can be wrong. src/drawing.stet defines what a quantity means once it's read, and
 the main claims are on `Question.answer` and `Question.under` in src/answer.stet.
 
-Proved, for every `ok`:
+These are proved for every `ok`:
 
 - **Limits.** `low` and `high` are readings of the tool. They allow nothing that the drawing
   doesn't, and leave out no reading that it allows. That covers sums, ranges, deviations, percents,
@@ -284,16 +343,17 @@ The limits are still never looser, and a `yes` still means that the size fits. B
 those 40 places, and a reading that they can't show to be within the limits is left out. With pi,
 it isn't proved that the search finds every stock size that fits.
 
-Also proved:
+These are proved too:
 
 - Once a quantity is in the tool's units, it's refused only if the tool has no reading within its
   limits, it's a difference and the tool has an error, the stock list doesn't exist, or the answer
   is too large to send.
 - No reply is over 1,232 bytes, or over three times the request unless its sender counts as local.
 
-Checked on every call: that reducing a fraction to its lowest terms leaves no remainder.
+One thing is checked on every call, which is that reducing a fraction to its lowest terms leaves no
+remainder.
 
-Only tested:
+These are only tested:
 
 - Reading the request, its notation and its tool, including the words that mark a difference, that
   `degrees Fahrenheit` is just a scale, and that all the spellings of a unit are read alike.
@@ -311,6 +371,7 @@ Only tested:
   without, two different units give no range, a dash with no slash gives no pair of minus
   deviations, a shortened second limit is asked about, and each choice for a size with a doubtful
   slash, or for a comma beside a slash, is accepted and means what it says.
+- Which question is asked first, when a quantity has more than one doubt.
 - Which amounts make a sum, and that one size that's written in two units is never added to itself.
 - Which units a bare size takes from its tolerance, or a bare tolerance from its size, and which
   numbers take the title block's.
