@@ -72,7 +72,7 @@ against the museum's own references, and put the workshop's real stock in stock.
 
 ## What to check against the drawing
 
-The writing can't settle everything, and in these cases the program doesn't warn you.
+The writing can't settle everything, so look out for each of these yourself.
 
 - `3/4` and `7/8` are always fractions. For the range, write `3 to 4`.
 - `13/8 in` is a fraction too, even if the drawing meant 1 3/8.
