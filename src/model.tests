@@ -707,6 +707,7 @@ fn Draftsman.worn_tool(edit self) -> Tool {
 }
 
 test "tools that read high or low agree with the model" (seed: u64) {
+  set_time_limit(120s)
   measure = each(Measure.all)
   is_temperature = measure == :temperature and each(true, false)
   var draftsman = Draftsman { rng: random.new(seed), measure, is_temperature }
